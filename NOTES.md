@@ -1,0 +1,53 @@
+# Notes
+
+## Open questions
+The brief is silent on these. Each line says what the app does until the cooperative decides.
+
+- **May two households agree on another figure than the suggested one?** No. They agree to the suggested figure, and a household that wants another changes its saving or its budget.
+- **How long is the contribution paid, and who collects it?** The app records a monthly figure with no end, and moves no money. A later rent increase doesn't change it.
+- **Who counts as a member?** Anyone can make an account, but sees no flat until the office has checked their listing against its register.
+- **Is a flat tied to its agreed swap for good?** No, only until the swap is called off or the keys have changed hands. Its new occupant may then list it.
+- **Are rents cold or warm?** The form asks for warm rents, with service charges and heating, since that's what a household pays.
+
+## Rules that always hold
+
+### Money
+1. The suggested contribution is the smallest amount, possibly zero, that gives the downsizer the saving they stated.
+2. The growing household's new rent plus the contribution is never over its budget. If it would be, there's no match.
+3. Nobody pays more by moving to a smaller flat, and nobody gets a contribution that's more than their new rent.
+4. Once a swap is proposed, its flats, its rents and its contribution never change.
+
+### Agreeing
+5. A swap is agreed only when each household has said yes itself, to the listings as they stand.
+6. A flat is in only one agreed swap at a time, even if two accounts list it.
+7. A listing can't be changed or deleted while it's in an agreed swap.
+8. Only the office approves an exchange, only after both households have agreed, and never one that's their own.
+9. Only you can change what your listing says. Only the office can let it onto the board, and never their own.
+
+### Who sees what
+10. Your address and phone number appear only while you're in a swap that both have agreed to, and only to the other household and the office.
+11. Other members don't see your name, email address or flat number until you've both agreed.
+12. Nobody else is shown your budget, and no other member is shown your current rent or your saving. A member can still narrow down someone's limit, from the contribution or by changing their own figures until a match goes away.
+13. A proposal is seen only by its two households.
+
+| Who | Sees | Does |
+|-|-|-|
+| A visitor | How the board works | Joins, or signs in |
+| Someone whose listing isn't checked | Their own listing and swaps | Writes, changes or deletes their listing |
+| A member with a checked listing | Also the flats on the board, with no names, and what each match would cost them | Also pauses their listing, and proposes, agrees to or leaves a swap |
+| The office (staff) | The board, each listing's owner, flat number and rents, and the swaps that were agreed | Checks listings, approves or declines exchanges, records handovers, and invites or disables members |
+| An admin | The same as the office | Also gives out roles |
+
+## Other rules that a user would notice
+- An account has one listing, which looks for either less space or more.
+- A match pairs a downsizer with a growing household that has fewer rooms. Each flat has to have the rooms that its new household asked for, and be step-free if they need that.
+- A saving may be zero, and can't be more than the current rent.
+- Changing the flat number, or saving a listing that the office sent back, sends it to the office to be checked again.
+- Open proposals lapse when either listing changes or leaves the board, or when either flat goes into another agreed swap. A change of address or phone number doesn't end them.
+- If two households propose to each other, that's an agreement.
+- Someone who was turned down can't ask the same household again until one of the listings has changed.
+- A household can make 20 proposals in 24 hours.
+- Either household can call off an agreed swap until the office approves it. After that only the office can, and it has to give a reason.
+- The office sets a moving day, which can't be in the past in Berlin, and may move it. From that day on it can record the handover, which deletes both listings and their addresses.
+- Disabling an account takes its listing off the board, and ends its swaps that aren't yet approved.
+- People get an email when their listing is checked, when a newly checked flat matches theirs, and when someone else moves their swap on. No email has a name, an address or a figure in it.
