@@ -1,0 +1,37 @@
+// The households that the tests share.
+import ../share/homes { Flat, Home, Wish }
+
+// Helga has had four rooms for decades, at an old rent. She wants two, and to pay €50 less.
+pub const helga_home = Home {
+  flat_number: 1041,
+  flat: Flat {
+    district: :pankow,
+    rooms: 4,
+    area: 96,
+    floor: 3,
+    is_step_free: false,
+    has_balcony: true,
+    new_rent: 980,
+    description: "Bright corner flat on a quiet courtyard, five minutes from a primary school.",
+  },
+  current_rent: 610,
+  wish: Wish { aim: :downsize(50), min_rooms: 2, needs_step_free: false },
+}
+
+// Emre's family has outgrown two rooms. A swap with Helga takes 720.50 - (610 - 50) = €160.50 a
+// month, so they'd pay 980 + 160.50 = €1,140.50.
+pub const emre_home = Home {
+  flat_number: 2217,
+  flat: Flat {
+    district: :neukoelln,
+    rooms: 2,
+    area: 54,
+    floor: 0,
+    is_step_free: true,
+    has_balcony: false,
+    new_rent: 720.50,
+    description: "Ground floor with a door to the shared garden. The bathroom was redone in 2024.",
+  },
+  current_rent: 655,
+  wish: Wish { aim: :grow(1_234), min_rooms: 3.5, needs_step_free: false },
+}
