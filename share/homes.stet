@@ -54,3 +54,14 @@ pub data Home { flat_number: FlatNumber, flat: Flat, current_rent: Rent, wish: W
     "To get less space, ask for fewer rooms than you have now.",
     not (wish.aim is :grow(_) and wish.min_rooms <= flat.rooms),
     "To get more space, ask for more rooms than you have now."
+
+// Why another flat isn't a match for a member's own, in words for that member.
+pub table Obstacle   | text: Str {
+  same_direction     | "Looking for the same as you"
+  too_few_rooms      | "Fewer rooms than you need"
+  not_smaller        | "No smaller than yours"
+  has_steps          | "Not step-free"
+  mine_does_not_suit | "Your flat doesn't suit them"
+  over_my_budget     | "Over your budget"
+  over_their_budget  | "Beyond their budget"
+}
