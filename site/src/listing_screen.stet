@@ -1,8 +1,8 @@
 // A member's own listing.
 import ../../src/listings
-import ./layout { Layout }
+import ./layout { Shell }
 
-view ListingScreen() at "/" in Layout {
+view ListingScreen() at "/" in Shell {
   live mine = await Server.listings.mine()
 
   <h1>"Your listing"</h1>
@@ -11,5 +11,4 @@ view ListingScreen() at "/" in Layout {
   } else {
     <p class="empty">"You haven't listed your flat yet."</p>
   }
-  <button on.click={Server.sign_out("/")}>"Sign out"</button>
 }
