@@ -28,3 +28,16 @@
 fieldset[name=code] { display: contents }
 .own-name { max-width: 11rem; overflow: hidden; text-overflow: ellipsis }
 .short-form { max-width: 30rem }
+.invitation { max-width: 42rem }
+
+/* Two cards of the same width, one above the other on a phone. */
+.pair { display: grid; grid-template-columns: repeat(auto-fit, minmax(min(100%, 22rem), 1fr)); gap: 1.25rem }
+.card.stack { align-content: start }
+.eyebrow { color: var(--muted-foreground); font-size: 0.8em; font-weight: 600; letter-spacing: 0.05em; text-transform: uppercase }
+.facts { display: flex; flex-wrap: wrap; gap: 0.4rem }
+.typed { overflow-wrap: anywhere; white-space: pre-line }
+
+.figures { display: block; margin: 0 }
+.figures > div { display: flex; justify-content: space-between; gap: 1.5rem; padding-block: 0.5rem; border-top: 1px solid var(--border) }
+.figures dt { color: var(--muted-foreground); font-weight: normal }
+.figures dd { margin: 0; font-variant-numeric: tabular-nums; font-weight: 600; overflow-wrap: anywhere; text-align: end }

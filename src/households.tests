@@ -1,5 +1,9 @@
 // The households that the tests share.
+import server/scenarios { TestClient }
+import ../share/contacts { Contact }
 import ../share/homes { Flat, Home, Wish }
+import ./account { joined }
+import ./listings { Details }
 
 // Helga has had four rooms for decades, at an old rent. She wants two, and to pay €50 less.
 pub const helga_home = Home {
@@ -34,4 +38,19 @@ pub const emre_home = Home {
   },
   current_rent: 655,
   wish: Wish { aim: :grow(1_234), min_rooms: 3.5, needs_step_free: false },
+}
+
+// Each address has its owner's name in it, so that a leak is easy to spot.
+pub fn details(name: Str, home: Home) -> Details {
+  Details {
+    home,
+    contact: Contact { street: "{name}straße 7", postcode: 13187, phone: "030 555 {name}" },
+  }
+}
+
+// Someone who has joined and listed their flat.
+pub fn listed(name: Str, home: Home) -> TestClient {
+  member = joined(name)
+  member.send(Server.listings.create(details(name, home)))
+  member
 }

@@ -12,8 +12,8 @@ fn refusal(before: State, user_id: Str, role: Role = :member, make_edit: fn(edit
 
 fn two_listings() -> State {
   var db = State {}
-  db.listings.insert("helga", Listing { home: helga_home })
-  db.listings.insert("emre", Listing { home: emre_home })
+  db.listings.insert("helga", Listing { email: "", home: helga_home })
+  db.listings.insert("emre", Listing { email: "", home: emre_home })
   db
 }
 
@@ -25,9 +25,24 @@ test "only staff can set someone else's name" {
 
 test "only its owner can change what a listing says" {
   (before, role) = (two_listings(), each(Role.member, Role.admin))
-  changed = Listing { home: Home { ..helga_home, current_rent: 700 } }
+  changed = Listing { email: "", home: Home { ..helga_home, current_rent: 700 } }
   expect refusal(before, "helga", db => db.listings.put("helga", changed)) is none
   expect refusal(before, "emre", role, db => db.listings.put("helga", changed)) is not none
   expect refusal(before, "emre", role, db => db.listings.put("lena", changed)) is not none
   expect refusal(before, "emre", role, db => db.listings.remove("helga")) is not none
+}
+
+test "only its owner can change an address" {
+  contact = SavedContact { street: "Florastraße 12", postcode: 13187, phone: "" }
+  for (user_id, owner_id, is_allowed) in [
+    ("helga", "helga", true), ("emre", "helga", false), ("helga", "emre", false),
+  ] {
+    broken = refusal(
+      two_listings(),
+      user_id,
+      :admin,
+      db => db.contacts.put("helga", Private(owner_id, contact)),
+    )
+    expect (broken is none) == is_allowed
+  }
 }

@@ -3,6 +3,8 @@ import calls { CallError }
 import site
 import ./layout { Brand, Layout }
 import ./account_screen
+import ./home_screen
+import ./listing_form
 import ./listing_screen
 import ./people_screen
 import ./reset_screens

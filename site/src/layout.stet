@@ -32,7 +32,7 @@ pub view Shell(children: view()) in Layout {
     <header>
       <Brand/>
       <nav>
-        <NavLink section="" icon={icons.house} label="My listing"/>
+        <NavLink section="listing" icon={icons.house} label="My listing"/>
         if @is_staff {
           <NavLink section="people" icon={icons.users} label="People"/>
         }

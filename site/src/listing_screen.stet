@@ -1,14 +1,83 @@
 // A member's own listing.
-import ../../src/listings
+import calls
+import widgets/dialog
+import ../../src/listings { Details, OwnListing }
+import ./flats { FlatDescription, FlatFacts }
 import ./layout { Shell }
+import ./welcome { HowItWorks }
+import ./wording { euros }
 
-view ListingScreen() at "/" in Shell {
+view ListingScreen() at "/listing" in Shell {
   live mine = await Server.listings.mine()
 
-  <h1>"Your listing"</h1>
-  if @mine is some(home) {
-    <p>"{home.flat.rooms} rooms in {home.flat.district.title}"</p>
-  } else {
-    <p class="empty">"You haven't listed your flat yet."</p>
-  }
+  <title>"My listing"</title>
+  if @mine is some(listing) { <Listing listing={listing}/> } else { <Invitation/> }
+}
+
+// For someone who has no listing.
+pub view Invitation() {
+  <h1>"Start with your flat"</h1>
+  <div class="card stack invitation">
+    <HowItWorks/>
+    <p><a class="button primary" href="/listing/edit">"List your flat"</a></p>
+  </div>
+}
+
+view Listing(listing: OwnListing) {
+  live home = listing.details.home
+  live decision = calls.deciding_on(listing.details)
+
+  <header>
+    <h1>"My listing"</h1>
+    <div class="row">
+      <a class="button" href="/listing/edit">"Change"</a>
+      <button
+        class="ghost"
+        on.click={
+          if await dialog.confirm(
+            "Delete your listing?",
+            detail: "Your address is deleted with it.",
+            accept: "Delete it",
+            is_destructive: true,
+          ) {
+            await Server.listings.delete(@decision.seen)
+          }
+        }
+      >
+        "Delete"
+      </button>
+    </div>
+  </header>
+  <div class="pair">
+    <div class="card stack">
+      <p class="eyebrow">"What members see"</p>
+      <h2>{flats.title(@home.flat)}</h2>
+      <FlatFacts flat={@home.flat}/>
+      <FlatDescription flat={@home.flat}/>
+      <dl class="figures">
+        <div><dt>"Rent for a new occupant"</dt><dd>{euros(@home.flat.new_rent)}</dd></div>
+      </dl>
+    </div>
+    <div class="card stack">
+      <p class="eyebrow">"What they don't"</p>
+      <PrivateFigures details={listing.details}/>
+    </div>
+  </div>
+}
+
+view PrivateFigures(details: Details) {
+  live home = details.home
+  live contact = details.contact
+
+  <dl class="figures">
+    <div><dt>"Your current rent"</dt><dd>{euros(@home.current_rent)}</dd></div>
+    match @home.wish.aim {
+      :downsize(saving) => <div><dt>"Saving you need"</dt><dd>{euros(saving)}</dd></div>
+      :grow(budget) => <div><dt>"Most you can spend"</dt><dd>{euros(budget)}</dd></div>
+    }
+    <div><dt>"Looking for"</dt><dd>{wording.wish(@home.wish)}</dd></div>
+    <div><dt>"Flat number"</dt><dd>"{@home.flat_number}"</dd></div>
+    <div><dt>"Address"</dt><dd>"{@contact.street}, {@contact.postcode} Berlin"</dd></div>
+    if not @contact.phone.is_blank() { <div><dt>"Phone"</dt><dd>{@contact.phone}</dd></div> }
+  </dl>
 }

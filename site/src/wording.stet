@@ -1,5 +1,6 @@
 // How amounts and flats are put into words.
 import locale
+import ../../share/homes { Rooms, Wish }
 import ../../share/money { Euros }
 
 // Cents are shown only if there are some.
@@ -12,4 +13,12 @@ pub fn difference(current: Euros, next: Euros) -> Text {
   if next < current { return "{euros(current - next)} less than today" }
   if next > current { return "{euros(next - current)} more than today" }
   "the same as today"
+}
+
+pub fn rooms(count: Rooms) -> Text {
+  if count == 1 { "1 room" } else { "{locale.number(count)} rooms" }
+}
+
+pub fn wish(wanted: Wish) -> Text {
+  "At least {rooms(wanted.min_rooms)}" + if wanted.needs_step_free { ", step-free" } else { "" }
 }

@@ -1,0 +1,203 @@
+// The screens where a member lists their flat, and changes that listing.
+import editing { Draft }
+import router
+import widgets/toasts
+import ../../share/homes { District, Flat, Home }
+import ../../src/listings { Details }
+import ./layout { Field, Shell }
+import ./wording { euros }
+
+view ListingFormScreen() at "/listing/edit" in Shell {
+  live mine = await Server.listings.mine()
+
+  if @mine is some(listing) { <ListingEditor details={listing.details}/> } else { <NewListing/> }
+}
+
+view NewListing() {
+  var draft = Draft<Details>.blank()
+
+  <title>"List your flat"</title>
+  <h1>"List your flat"</h1>
+  <form
+    edits={edit @draft}
+    key={"new"}
+    on.submit={
+      await Server.listings.create(form)
+      router.push("/listing")
+    }
+  >
+    <ListingFields details={edit @draft}/>
+    <footer><button class="primary">"Send to the office"</button></footer>
+  </form>
+}
+
+view ListingEditor(details: Details) {
+  var draft = Draft.of(details)
+
+  <title>"Change your listing"</title>
+  <h1>"Change your listing"</h1>
+  <form
+    edits={edit @draft}
+    key={"saved"}
+    on.submit={
+      await Server.listings.update(form)
+      toasts.show("Your listing is saved.", kind: :success)
+      router.push("/listing")
+    }
+  >
+    <ListingFields details={edit @draft}/>
+    <footer>
+      <button class="primary">"Save"</button>
+      <button type="button" on.click={router.push("/listing")}>"Cancel"</button>
+    </footer>
+  </form>
+}
+
+view ListingFields(edit details: Draft<Details>) {
+  <Part title="Your flat" note="Members see this on the board, without your name.">
+    <FlatFields flat={edit @details.home.flat}/>
+  </Part>
+  <Part title="The rents" note="Use the warm rent, with service charges and heating.">
+    <div class="fields">
+      <MoneyField
+        label="Your current rent"
+        hint="Other members don't see this."
+        value={edit @details.home.current_rent}
+      />
+      <MoneyField
+        label="Rent for a new occupant"
+        hint="The office can tell you."
+        value={edit @details.home.flat.new_rent}
+      />
+    </div>
+  </Part>
+  <Part title="What you need" note="Your saving or your budget isn't shown to anyone.">
+    <WishFields home={edit @details.home}/>
+  </Part>
+  <Part
+    title="Where you live"
+    note="Another household sees this only once you've both agreed. The office checks the flat number."
+  >
+    <div class="fields">
+      <Field
+        label="Street and house number"
+        autocomplete="street-address"
+        required
+        value={edit @details.contact.street}
+      />
+      <Field
+        label="Postcode"
+        inputmode="numeric"
+        autocomplete="postal-code"
+        required
+        value={edit @details.contact.postcode}
+      />
+      <Field
+        label="Flat number on your lease"
+        inputmode="numeric"
+        required
+        value={edit @details.home.flat_number}
+      />
+      <Field
+        label="Phone (optional)"
+        type="tel"
+        autocomplete="tel"
+        value={edit @details.contact.phone}
+      />
+    </div>
+  </Part>
+}
+
+view Part(title: Str, note: Str, children: view()) {
+  <section class="part">
+    <hgroup><h2>{title}</h2><p>{note}</p></hgroup>
+    <div class="stack">children()</div>
+  </section>
+}
+
+view FlatFields(edit flat: Draft<Flat>) {
+  <div class="fields">
+    <div>
+      <label>
+        "District"
+        <select required value={edit @flat.district}>
+          <option value="">"Choose…"</option>
+          for district in District.all {
+            <option value={district.name}>{district.title}</option>
+          }
+        </select>
+      </label>
+    </div>
+    <Field label="Rooms" type="number" step="0.5" required value={edit @flat.rooms}/>
+    <Field label="Size in m²" type="number" required value={edit @flat.area}/>
+    <Field label="Floor (0 is the ground floor)" type="number" required value={edit @flat.floor}/>
+    <label>
+      <input type="checkbox" checked={edit @flat.is_step_free}/>"It's step-free, or has a lift"
+    </label>
+    <label><input type="checkbox" checked={edit @flat.has_balcony}/>"It has a balcony"</label>
+  </div>
+  <label>
+    "What's it like? (optional)"
+    <textarea rows="3" value={edit @flat.description}></textarea>
+    <small>"Leave out your street and your name."</small>
+  </label>
+}
+
+view WishFields(edit home: Draft<Home>) {
+  <fieldset class="fields aims" aria-label="What you're looking for">
+    <label>
+      <input type="radio" name="aim" value="downsize" required checked={edit @home.wish.aim}/>
+      "Less space"
+    </label>
+    <label>
+      <input type="radio" name="aim" value="grow" required checked={edit @home.wish.aim}/>
+      "More space"
+    </label>
+  </fieldset>
+  <div class="fields">
+    <Field
+      label="Fewest rooms you'd take"
+      type="number"
+      step="0.5"
+      required
+      value={edit @home.wish.min_rooms}
+    />
+    if @home.wish.aim.downsize.is_on() {
+      <MoneyField
+        label="Saving you need"
+        hint={saving_hint(@home)}
+        value={edit @home.wish.aim.downsize}
+      />
+    } else if @home.wish.aim.grow.is_on() {
+      <MoneyField
+        label="Most you can spend"
+        hint="That's rent and contribution together."
+        value={edit @home.wish.aim.grow}
+      />
+    }
+  </div>
+  <label>
+    <input type="checkbox" checked={edit @home.wish.needs_step_free}/>"I need a step-free flat"
+  </label>
+}
+
+fn saving_hint(home: Draft<Home>) -> Text {
+  match (home.current_rent.value(), home.wish.aim.downsize.value()) {
+    (some(rent), some(saving)) if saving <= rent =>
+      "You'd pay at most {euros(rent - saving)} a month."
+    else => "Enter 0 if you just don't want to pay more."
+  }
+}
+
+view MoneyField(label: Str, hint: Str, ...input) {
+  <div>
+    <label>
+      {label}
+      <span class="input">
+        <input type="number" step="0.01" aria-label={label} required .../>
+        <span class="muted">"€ a month"</span>
+      </span>
+      <small>{hint}</small>
+    </label>
+  </div>
+}

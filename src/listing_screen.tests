@@ -1,0 +1,83 @@
+import test_tabs { BrowserTab, css }
+import server/scenarios
+import ./account { joined }
+import ./households { details, helga_home, listed }
+import ./main { play }
+import ./listings
+
+fn fill_in_as_helga(tab: BrowserTab) {
+  tab.click("Less space")
+  for (label, text) in [
+    ("District", "pankow"),
+    ("Rooms", "3.5"),
+    ("Size in m²", "96"),
+    ("Floor (0 is the ground floor)", "3"),
+    ("Your current rent", "610.40"),
+    ("Rent for a new occupant", "980"),
+    ("Fewest rooms you'd take", "2"),
+    ("Saving you need", "50"),
+    ("Street and house number", "Florastraße 12"),
+    ("Postcode", "13187"),
+    ("Flat number on your lease", "1041"),
+  ] {
+    tab.type(label, text)
+  }
+}
+
+test "a member lists their flat, and reads it back" with scenarios, test_tabs {
+  play(() => {
+    tab = joined("helga").open_tab("/")
+    tab.click("List your flat")
+    fill_in_as_helga(tab)
+    tab.click("It has a balcony")
+    tab.click("I need a step-free flat")
+    expect tab.is_visible("You'd pay at most €560.40 a month.")
+    tab.click("Send to the office")
+
+    expect tab.is_visible("3.5 rooms in Pankow")
+    expect tab.texts(css(".facts .badge")) == ["96 m²", "Floor 3", "Balcony"]
+    expect tab.texts(css("dd")) == [
+      "€980",
+      "€610.40",
+      "€50",
+      "At least 2 rooms, step-free",
+      "1041",
+      "Florastraße 12, 13187 Berlin",
+    ]
+  })
+}
+
+test "the form says what's wrong, and saves nothing" with scenarios, test_tabs {
+  (label, text, message) = each(
+    ("Saving you need", "610.41", "The saving can't be more than your current rent."),
+    ("Fewest rooms you'd take", "3.5", "To get less space, ask for fewer rooms than you have now."),
+    ("Your current rent", "1.25", "Enter an amount from €50 to €20,000."),
+    ("Postcode", "80331", "Enter a Berlin postcode."),
+  )
+
+  play(() => {
+    helga = joined("helga")
+    tab = helga.open_tab("/listing/edit")
+    fill_in_as_helga(tab)
+    tab.type(label, text)
+    tab.click("Send to the office")
+    expect tab.has_text(css("form"), message)
+    expect helga.send(Server.listings.mine()) is none
+  })
+}
+
+test "a member changes their listing, and then deletes it" with scenarios, test_tabs {
+  play(() => {
+    tab = listed("helga", helga_home).open_tab("/listing")
+    tab.click("Change")
+    tab.click("More space")
+    tab.type("Most you can spend", "1300")
+    tab.type("Fewest rooms you'd take", "5")
+    tab.click("Save")
+    expect tab.texts(css("dd"))[1..4] == ["€610", "€1,300", "At least 5 rooms"]
+
+    tab.click("Delete")
+    tab.click("Delete it")
+    expect tab.is_visible("Start with your flat")
+  })
+}
