@@ -1,5 +1,6 @@
 // What a household says about its flat, and about the one that it's looking for. A form shows the
 // message that follows each `where`.
+import ./costs { Side }
 import ./money { Rent, Saving }
 
 pub table District           | title: Str {
@@ -54,6 +55,10 @@ pub data Home { flat_number: FlatNumber, flat: Flat, current_rent: Rent, wish: W
     "To get less space, ask for fewer rooms than you have now.",
     not (wish.aim is :grow(_) and wish.min_rooms <= flat.rooms),
     "To get more space, ask for more rooms than you have now."
+
+pub fn Home.side(self) -> Side {
+  if @wish.aim is :downsize(_) { :downsizer } else { :grower }
+}
 
 // Why another flat isn't a match for a member's own, in words for that member.
 pub table Obstacle   | text: Str {

@@ -41,3 +41,8 @@ fieldset[name=code] { display: contents }
 .figures > div { display: flex; justify-content: space-between; gap: 1.5rem; padding-block: 0.5rem; border-top: 1px solid var(--border) }
 .figures dt { color: var(--muted-foreground); font-weight: normal }
 .figures dd { margin: 0; font-variant-numeric: tabular-nums; font-weight: 600; overflow-wrap: anywhere; text-align: end }
+
+.cards { display: grid; grid-template-columns: repeat(auto-fill, minmax(min(100%, 21rem), 1fr)); gap: 1.25rem; margin: 0; padding: 0; list-style: none }
+.cards > li { margin: 0 }
+.notice { display: flex; flex-wrap: wrap; gap: 0.75rem 2rem; align-items: center; justify-content: space-between }
+.under { display: block; color: var(--muted-foreground) }

@@ -1,8 +1,10 @@
 // The households that the tests share.
+import calls { Edit }
 import server/scenarios { TestClient }
 import ../share/contacts { Contact }
 import ../share/homes { Flat, Home, Wish }
-import ./account { joined }
+import ./account { joined, signed_in }
+import ./checks { entry_of }
 import ./listings { Details }
 
 // Helga has had four rooms for decades, at an old rent. She wants two, and to pay €50 less.
@@ -53,4 +55,20 @@ pub fn listed(name: Str, home: Home) -> TestClient {
   member = joined(name)
   member.send(Server.listings.create(details(name, home)))
   member
+}
+
+// Someone whose listing the office has checked.
+pub fn on_board(name: Str, home: Home) -> TestClient {
+  member = listed(name, home)
+  signed_in("admin").send(Server.checks.confirm(entry_of(name)))
+  member
+}
+
+pub fn saved_details(member: TestClient) -> Details {
+  member.send(Server.listings.mine())?.details else panic("they have no listing")
+}
+
+pub fn change_home(member: TestClient, home: Home) {
+  saved = saved_details(member)
+  _ = member.send(Server.listings.update(Edit.of(saved, Details { ..saved, home })))
 }

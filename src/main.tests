@@ -14,3 +14,6 @@ pub fn play(scene: fn()) {
 
   scenarios.run(main, settings: settings, scene)
 }
+
+// Gives each open tab the time to hear of what other people have done.
+pub fn catch_up() { scenarios.wait(3s) }

@@ -6,20 +6,38 @@ import server/saved_state
 import server/store
 import ../share/contacts { Phone, Postcode, Street }
 import ../share/homes { Home }
+import ../share/stages { Standing }
 import ./roles { Role }
+import ./rules
 
 // A form shows the message that follows each `where`.
 pub type UserName = Text
   where not it.is_blank() and it.char_count() <= 100, "Enter a name of up to 100 characters."
 
-pub data Listing { email: Text, home: Home }
+pub data Listing {
+  email: Text,
+  home: Home,
+  standing: Standing = :unchecked,
+  sent_at: Moment,         // when it last went to the office
+  office_note: Text = "",  // why it was last sent back
+}
+
+// An unchecked listing may name any flat, or a refusal would tell a stranger which ones are listed.
+pub data ListingIndexes { checked_flat: store.Index<Int> }
+
+pub ListingIndexes is store.Indexes<Text, Listing> {
+  fn add_keys(edit self, _owner_id: Text, listing: Listing) {
+    if listing.standing.is_checked { @checked_flat.add_unique(listing.home.flat_number) }
+  }
+}
 
 pub data SavedContact { street: Street, postcode: Postcode, phone: Phone }
 
 pub type State {
-  pub names: store.Table<Text, UserName> = store.Table(),                  // by user id
-  pub listings: store.Table<Text, Listing> = store.Table(),                // by their owner's id
-  pub contacts: store.Table<Text, Private<SavedContact>> = store.Table(),  // the same
+  // These three are by member id.
+  pub names: store.Table<Text, UserName> = store.Table(),
+  pub listings: store.Table<Text, Listing, store.InMemory, ListingIndexes> = store.Table(),
+  pub contacts: store.Table<Text, Private<SavedContact>> = store.Table(),
 }
 
 pub State is store.Tables
@@ -43,27 +61,23 @@ pub State is saved_state.Stored {
   staff_role = Role.staff.rank()  // The lowest rank for an export that takes `Staff`.
 
   // This runs after every change, whichever mutation, job or sign-up made it. If a rule is broken,
-  // nothing is saved. To add a rule, copy one of these, and test it in state.tests.
+  // nothing is saved. Each `proved require` shows that no change ever breaks that rule.
   fn rules(before: State, after: State, edit tx: saved_state.Tx) {
-    // A new table won't compile until it's listed here. Give it a rule, or write `name: _`.
-    State { names, listings, contacts } = after
+    // A new table won't compile until it's listed here, which is a reminder to give it a rule.
+    State { names: _, listings: _, contacts: _ } = after
 
-    only_own_name = names.all_changes(before.names, (member_id, _, _) => member_id == tx.user_id)
-    tx.guard_rule(
-      "only staff can set someone else's name",
-      only_own_name or tx.role >= Role.staff.rank(),
-    )
+    tx.guard_rule("only staff can set someone else's name", rules.only_own_name(before, after, tx))
 
-    only_own_listing = listings.all_changes(before.listings, (owner_id, old_row, new_row) => {
-      owner_id == tx.user_id or old_row?.home == new_row?.home
-    })
+    own_listing = rules.only_own_listing(before, after, tx)
+    kept_own_listing = tx.keeps_rule("only its owner can change what a listing says", own_listing)
+    proved require kept_own_listing
 
-    tx.guard_rule("only its owner can change what a listing says", only_own_listing)
+    own_contact = rules.only_own_contact(before, after, tx)
+    kept_own_contact = tx.keeps_rule("only its owner can change an address", own_contact)
+    proved require kept_own_contact
 
-    only_own_contact = contacts.all_changes(before.contacts, (owner_id, _, new_row) => {
-      owner_id == tx.user_id and (new_row is none or new_row?.owner == owner_id)
-    })
-
-    tx.guard_rule("only its owner can change an address", only_own_contact)
+    checked = rules.office_checks_listings(before, after, tx)
+    kept_checked = tx.keeps_rule("only the office lets a listing onto the board", checked)
+    proved require kept_checked
   }
 }

@@ -10,10 +10,14 @@ fn refusal(before: State, user_id: Str, role: Role = :member, make_edit: fn(edit
   tx.broken_rule.map(broken => "{broken.text()}")
 }
 
+fn listing(home: Home, standing: Standing = :on_board) -> Listing {
+  Listing { email: "", home, standing, sent_at: Moment.epoch() }
+}
+
 fn two_listings() -> State {
   var db = State {}
-  db.listings.insert("helga", Listing { email: "", home: helga_home })
-  db.listings.insert("emre", Listing { email: "", home: emre_home })
+  db.listings.insert("helga", listing(helga_home))
+  db.listings.insert("emre", listing(emre_home))
   db
 }
 
@@ -25,10 +29,15 @@ test "only staff can set someone else's name" {
 
 test "only its owner can change what a listing says" {
   (before, role) = (two_listings(), each(Role.member, Role.admin))
-  changed = Listing { email: "", home: Home { ..helga_home, current_rent: 700 } }
+  changed = listing(Home { ..helga_home, current_rent: 700 })
   expect refusal(before, "helga", db => db.listings.put("helga", changed)) is none
   expect refusal(before, "emre", role, db => db.listings.put("helga", changed)) is not none
-  expect refusal(before, "emre", role, db => db.listings.put("lena", changed)) is not none
+  expect refusal(
+    before,
+    "emre",
+    role,
+    db => db.listings.put("lena", listing(emre_home, :unchecked)),
+  ) is not none
   expect refusal(before, "emre", role, db => db.listings.remove("helga")) is not none
 }
 
@@ -45,4 +54,16 @@ test "only its owner can change an address" {
     )
     expect (broken is none) == is_allowed
   }
+}
+
+test "only the office lets a listing onto the board, and not their own" {
+  var before = State {}
+  before.listings.insert("helga", listing(helga_home, each(Standing.unchecked, Standing.sent_back)))
+  checked = listing(helga_home, each(Standing.on_board, Standing.paused))
+  expect refusal(before, "clerk", :staff, db => db.listings.put("helga", checked)) is none
+  expect refusal(before, "helga", :staff, db => db.listings.put("helga", checked)) is not none
+  expect refusal(before, "emre", db => db.listings.put("helga", checked)) is not none
+
+  another_flat = listing(Home { ..helga_home, flat_number: 9 })
+  expect refusal(two_listings(), "helga", db => db.listings.put("helga", another_flat)) is not none
 }

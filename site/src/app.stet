@@ -6,6 +6,7 @@ import ./account_screen
 import ./home_screen
 import ./listing_form
 import ./listing_screen
+import ./office_screen
 import ./people_screen
 import ./reset_screens
 import ./welcome { Welcome }

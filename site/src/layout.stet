@@ -34,6 +34,7 @@ pub view Shell(children: view()) in Layout {
       <nav>
         <NavLink section="listing" icon={icons.house} label="My listing"/>
         if @is_staff {
+          <NavLink section="office" icon={icons.stamp} label="Office"/>
           <NavLink section="people" icon={icons.users} label="People"/>
         }
       </nav>

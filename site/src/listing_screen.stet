@@ -31,6 +31,9 @@ view Listing(listing: OwnListing) {
     <h1>"My listing"</h1>
     <div class="row">
       <a class="button" href="/listing/edit">"Change"</a>
+      if listing.standing is :on_board {
+        <button on.click={await Server.listings.set_paused(true)}>"Pause"</button>
+      }
       <button
         class="ghost"
         on.click={
@@ -48,6 +51,7 @@ view Listing(listing: OwnListing) {
       </button>
     </div>
   </header>
+  <StandingNotice listing={listing}/>
   <div class="pair">
     <div class="card stack">
       <p class="eyebrow">"What members see"</p>
@@ -63,6 +67,27 @@ view Listing(listing: OwnListing) {
       <PrivateFigures details={listing.details}/>
     </div>
   </div>
+}
+
+// Says why a listing isn't on the board, if it isn't.
+pub view StandingNotice(listing: OwnListing) {
+  match listing.standing {
+    :on_board => {}
+    :unchecked => <div class="alert notice">
+      <p>
+        <b>"The office is checking your listing."</b>
+        " You'll get an email when it's on the board, and can see your matches then."
+      </p>
+    </div>
+    :sent_back => <div class="alert warning notice">
+      <p class="typed"><b>"The office sent your listing back."</b>" {listing.office_note}"</p>
+      <a class="button" href="/listing/edit">"Correct it"</a>
+    </div>
+    :paused => <div class="alert notice">
+      <p><b>"Your listing is paused."</b>" Nobody can see it or propose a swap."</p>
+      <button on.click={await Server.listings.set_paused(false)}>"Put back on the board"</button>
+    </div>
+  }
 }
 
 view PrivateFigures(details: Details) {

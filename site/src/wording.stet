@@ -1,5 +1,6 @@
 // How amounts and flats are put into words.
 import locale
+import ../../share/costs { Side }
 import ../../share/homes { Rooms, Wish }
 import ../../share/money { Euros }
 
@@ -21,4 +22,9 @@ pub fn rooms(count: Rooms) -> Text {
 
 pub fn wish(wanted: Wish) -> Text {
   "At least {rooms(wanted.min_rooms)}" + if wanted.needs_step_free { ", step-free" } else { "" }
+}
+
+pub table direction(side: Side) -> Str {
+  :downsizer => "less space"
+  :grower    => "more space"
 }

@@ -1,0 +1,82 @@
+// The office checks each listing against its register, so that only members get onto the board, and
+// each with the flat that's really theirs.
+import calls { Seen }
+import server/backend { Staff, Tx }
+import ../share/costs { Side }
+import ../share/homes { Flat }
+import ../share/money { Euros }
+import ../share/stages { Reason, Standing }
+import ./access
+import ./account
+import ./state { Listing, State }
+
+// A listing as the office sees it, which is without its address, its saving or its budget.
+pub data Entry {
+  key id: Text,
+  name: Text,
+  email: Text,
+  side: Side,
+  flat_number: Int,
+  flat: Flat,
+  current_rent: Euros,
+  standing: Standing,
+}
+
+pub data ListedEntry { entry: Entry, sent_at: Moment, is_own: Bool }
+
+fn entry_for(db: State, id: Str, listing: Listing) -> Entry {
+  home = listing.home
+  Entry {
+    id,
+    name: account.name_of(db, id),
+    email: listing.email,
+    side: home.side(),
+    flat_number: home.flat_number,
+    flat: home.flat,
+    current_rent: home.current_rent,
+    standing: listing.standing,
+  }
+}
+
+// The one that has waited longest comes first.
+export query list(staff: Staff, db: State) -> List<ListedEntry> {
+  entries = access.all_listings(db, staff).map(((id, listing)) => ListedEntry {
+    entry: entry_for(db, id, listing),
+    sent_at: listing.sent_at,
+    is_own: id == staff.id,
+  })
+
+  entries.sorted_by(listed => listed.sent_at)
+}
+
+fn seen_listing(db: State, tx: Tx, seen: Seen<Entry>) -> Listing {
+  listing = access.listing_to_check(db, tx, seen.value.id)
+  seen.check_unchanged(entry_for(db, seen.value.id, listing))
+  listing
+}
+
+export mutation confirm(_: Staff, edit db: State, edit tx: Tx, seen: Seen<Entry>) {
+  listing = seen_listing(db, tx, seen)
+  if listing.standing is not :unchecked {
+    fail calls.invalid("That listing isn't waiting to be checked.")
+  }
+
+  number = listing.home.flat_number
+  if db.listings.find(it => it.checked_flat, number) is some((other_id, _)) {
+    fail calls.invalid("{account.name_of(db, other_id)} has already listed flat {number}.")
+  }
+
+  db.listings.put(seen.value.id, Listing { ..listing, standing: :on_board })
+}
+
+// This also takes a listing off the board.
+export mutation send_back(
+  _: Staff,
+  edit db: State,
+  edit tx: Tx,
+  seen: Seen<Entry>,
+  reason: Reason,
+) {
+  listing = seen_listing(db, tx, seen)
+  db.listings.put(seen.value.id, Listing { ..listing, standing: :sent_back, office_note: reason })
+}

@@ -1,0 +1,92 @@
+import test_tabs { css }
+import server/scenarios { TestClient }
+import ../share/homes { Home }
+import ./account { signed_in }
+import ./households { change_home, details, emre_home, helga_home, listed, on_board }
+import ./listings
+import ./main { catch_up, play }
+import ./people { invited }
+
+pub fn entry_of(name: Str) -> Seen<Entry> {
+  entries = signed_in("admin").send(Server.checks.list())
+  Seen.of(entries.first_where(it => it.entry.name == name)?.entry else panic("not listed"))
+}
+
+fn standing_of(member: TestClient) -> Standing? { member.send(Server.listings.mine())?.standing }
+
+test "only the office checks a listing, and never their own" with scenarios {
+  play(() => {
+    (helga, (clerk, _)) = (listed("helga", helga_home), invited("clerk", :staff))
+    clerk.send(Server.listings.create(details("clerk", emre_home)))
+    expect helga.send(Server.checks.confirm(entry_of("helga"))) fails e and e.kind is :forbidden
+    expect clerk.send(Server.checks.confirm(entry_of("clerk"))) fails e
+      and e.message == "A colleague has to check your own listing."
+    clerk.send(Server.checks.confirm(entry_of("helga")))
+    expect standing_of(helga) == :on_board and standing_of(clerk) == :unchecked
+  })
+}
+
+test "a flat is on the board once, even if two people list it" with scenarios {
+  play(() => {
+    (helga, _) = (on_board("helga", helga_home), listed("hans", helga_home))
+    helga.send(Server.listings.set_paused(each(true, false)))
+    expect signed_in("admin").send(Server.checks.confirm(entry_of("hans"))) fails e
+      and e.message == "helga has already listed flat 1041."
+  })
+}
+
+test "a check is of the flat number that the office saw" with scenarios {
+  play(() => {
+    (helga, office) = (listed("helga", helga_home), signed_in("admin"))
+    seen = entry_of("helga")
+    change_home(helga, Home { ..helga_home, flat_number: 9 })
+    expect office.send(Server.checks.confirm(seen)) fails e and e.message.contains("changed since")
+
+    office.send(Server.checks.confirm(entry_of("helga")))
+    change_home(helga, Home { ..helga_home, flat_number: 9, current_rent: 620 })
+    expect standing_of(helga) == :on_board
+    change_home(helga, helga_home)
+    expect standing_of(helga) == :unchecked
+  })
+}
+
+test "pausing and resuming doesn't get round the check" with scenarios {
+  play(() => {
+    helga = listed("helga", helga_home)
+    expect helga.send(Server.listings.set_paused(each(true, false))) fails e
+      and e.message == "The office hasn't put your listing on the board."
+  })
+}
+
+test "the office sends a listing back, and then puts it on the board" with scenarios, test_tabs {
+  play(() => {
+    member = listed("helga", helga_home).open_tab("/listing")
+    expect member.has_text(css(".alert"), "The office is checking your listing")
+    office = signed_in("admin").open_tab("/office")
+    expect office.texts(css(".card h3")) == ["helga, flat 1041"]
+    expect office.texts(css(".card dd")) == ["€610", "€980"]
+    office.click("Send back helga's listing")
+    office.type("Reason", "The new rent is €995.")
+    office.click("Send it back")
+    expect office.is_visible("No listing is waiting.")
+
+    catch_up()
+    expect member.has_text(css(".alert"), "The new rent is €995.")
+    member.click("Change")
+    member.type("Rent for a new occupant", "995")
+    member.click("Save")
+    catch_up()
+    office.click("Put helga's flat on the board")
+    office.click("Listings")
+    expect office.texts(css("tbody td"))[1..8]
+      == ["1041", "Pankow", "4", "€610", "€995", "less space", "On the board"]
+
+    catch_up()
+    member.click("Pause")
+    catch_up()
+    expect office.has_text(css("tbody"), "Paused")
+    member.click("Put back on the board")
+    catch_up()
+    expect office.has_text(css("tbody"), "On the board")
+  })
+}
