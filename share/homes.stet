@@ -1,7 +1,7 @@
 // What a household says about its flat, and about the one that it's looking for. A form shows the
 // message that follows each `where`.
-import ./costs { Side }
-import ./money { Rent, Saving }
+import ./costs { Costs, Side }
+import ./money { Euros, Rent, Saving }
 
 pub table District           | title: Str {
   charlottenburg_wilmersdorf | "Charlottenburg-Wilmersdorf"
@@ -60,6 +60,10 @@ pub fn Home.side(self) -> Side {
   if @wish.aim is :downsize(_) { :downsizer } else { :grower }
 }
 
+pub fn Home.costs_in(self, next: Flat, contribution: Euros) -> Costs {
+  Costs { side: @side(), current_rent: @current_rent, next_rent: next.new_rent, contribution }
+}
+
 // Why another flat isn't a match for a member's own, in words for that member.
 pub table Obstacle   | text: Str {
   same_direction     | "Looking for the same as you"
@@ -67,6 +71,5 @@ pub table Obstacle   | text: Str {
   not_smaller        | "No smaller than yours"
   has_steps          | "Not step-free"
   mine_does_not_suit | "Your flat doesn't suit them"
-  over_my_budget     | "Over your budget"
   over_their_budget  | "Beyond their budget"
 }

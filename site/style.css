@@ -46,3 +46,11 @@ fieldset[name=code] { display: contents }
 .cards > li { margin: 0 }
 .notice { display: flex; flex-wrap: wrap; gap: 0.75rem 2rem; align-items: center; justify-content: space-between }
 .under { display: block; color: var(--muted-foreground) }
+.outcome { color: var(--muted-foreground) }
+.outcome b { color: var(--foreground); font-family: var(--font-heading); font-size: 2em; line-height: 1 }
+
+/* The link in a match's title covers its whole card. */
+.match { position: relative }
+.match:hover { border-color: var(--primary) }
+.match h2 a { color: inherit; text-decoration: none }
+.match h2 a::after { content: ""; position: absolute; inset: 0 }

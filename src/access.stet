@@ -4,8 +4,12 @@ import calls
 import server/backend { Staff, Tx, User }
 import server/private_rows
 import ../share/contacts { Contact }
+import ../share/homes { Home }
+import ./roles { Role }
 import ./roles
 import ./state { Listing, SavedContact, State }
+
+fn is_office(user: User) -> Bool { user.role >= Role.staff.rank() }
 
 // ## Listings
 
@@ -21,6 +25,33 @@ pub fn listing_to_check(db: State, tx: Tx, owner_id: Str) -> Listing {
   }
 
   db.listings.get(owner_id) else fail calls.not_found("That listing has been deleted.")
+}
+
+// ## The board
+// These homes are whole, for matching. board.stet sends only the part that members may see.
+
+// The user's own home, if the office has checked it.
+pub fn checked_home(db: State, user: User) -> Home? {
+  listing = try db.listings.get(user.id)
+  if listing.standing.is_checked { listing.home } else { none }
+}
+
+fn may_see_board(db: State, user: User) -> Bool {
+  is_office(user) or checked_home(db, user) is not none
+}
+
+// Everyone else's homes that are on offer, by their owners' ids.
+pub fn board(db: State, user: User) -> List<(Text, Home)>? {
+  if not may_see_board(db, user) { return none }
+  db.homes_on_offer().filter(((id, _)) => id != user.id)
+}
+
+pub fn home_on_board(db: State, user: User, owner_id: Str) -> Home {
+  if may_see_board(db, user) and owner_id != user.id and db.home_on_offer(owner_id) is some(home) {
+    return home
+  }
+
+  fail calls.not_found("That flat isn't on the board any more.")
 }
 
 // ## Addresses

@@ -42,6 +42,38 @@ pub const emre_home = Home {
   wish: Wish { aim: :grow(1_234), min_rooms: 3.5, needs_step_free: false },
 }
 
+// Lena's flat is cheap enough that Helga needs no contribution.
+pub const lena_home = Home {
+  flat_number: 3305,
+  flat: Flat {
+    district: :lichtenberg,
+    rooms: 2.5,
+    area: 61,
+    floor: 2,
+    is_step_free: false,
+    has_balcony: true,
+    new_rent: 540,
+  },
+  current_rent: 495,
+  wish: Wish { aim: :grow(1_300), min_rooms: 3, needs_step_free: false },
+}
+
+// Otto is downsizing too. He matches Lena, but is too dear for Emre.
+pub const otto_home = Home {
+  flat_number: 4410,
+  flat: Flat {
+    district: :mitte,
+    rooms: 3.5,
+    area: 88,
+    floor: 5,
+    is_step_free: true,
+    has_balcony: true,
+    new_rent: 1_150,
+  },
+  current_rent: 700,
+  wish: Wish { aim: :downsize(100), min_rooms: 1.5, needs_step_free: false },
+}
+
 // Each address has its owner's name in it, so that a leak is easy to spot.
 pub fn details(name: Str, home: Home) -> Details {
   Details {

@@ -3,7 +3,9 @@ import ../share/contribution { Downsizer, Grower }
 import ../share/homes { Flat, Home, Obstacle, Wish }
 import ../share/money { Euros }
 
-pub type Fit = matches(Euros) | blocked(Obstacle)
+// A growing household is told how far its own budget falls short. A downsizer isn't, since that
+// would give the other's budget away.
+pub type Fit = matches(Euros) | short_by(Euros) | blocked(Obstacle)
 
 // How `theirs` fits the household that lives in `mine`.
 pub fn fit(mine: Home, theirs: Home) -> Fit {
@@ -25,7 +27,8 @@ pub fn fit(mine: Home, theirs: Home) -> Fit {
   if flaw(theirs.flat, mine) is some(obstacle) { return :blocked(obstacle) }
   if flaw(mine.flat, theirs) is not none { return :blocked(:mine_does_not_suit) }
   if contribution.suggest(downsizer, grower) is some(amount) { return :matches(amount) }
-  :blocked(if mine.wish.aim is :grow(_) { :over_my_budget } else { :over_their_budget })
+  if mine.wish.aim is :downsize(_) { return :blocked(:over_their_budget) }
+  :short_by(grower.next_rent + contribution.needed(downsizer) - grower.budget)
 }
 
 // What the brief asks of a swap in which `larger` is given up for `smaller`.

@@ -42,6 +42,16 @@ pub type State {
 
 pub State is store.Tables
 
+// A member's home, if others may propose a swap with it.
+pub fn State.home_on_offer(self, owner_id: Str) -> Home? {
+  listing = try @listings.get(owner_id)
+  if listing.standing is :on_board { listing.home } else { none }
+}
+
+pub fn State.homes_on_offer(self) -> List<(Text, Home)> {
+  @listings.all().keys().filter_map(id => @home_on_offer(id).map(home => (id, home)))
+}
+
 pub const database = saved_state.Database<State>.new()
 
 // Users sign in with an email address that they've shown is theirs. Their session is in a cookie.

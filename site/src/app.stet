@@ -3,9 +3,11 @@ import calls { CallError }
 import site
 import ./layout { Brand, Layout }
 import ./account_screen
+import ./board_screen
 import ./home_screen
 import ./listing_form
 import ./listing_screen
+import ./offer_screen
 import ./office_screen
 import ./people_screen
 import ./reset_screens

@@ -32,6 +32,8 @@ pub view Shell(children: view()) in Layout {
     <header>
       <Brand/>
       <nav>
+        <NavLink section="" icon={icons.sparkles} label="Matches"/>
+        <NavLink section="board" icon={icons.layout_list} label="Board"/>
         <NavLink section="listing" icon={icons.house} label="My listing"/>
         if @is_staff {
           <NavLink section="office" icon={icons.stamp} label="Office"/>

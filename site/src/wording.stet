@@ -1,8 +1,9 @@
 // How amounts and flats are put into words.
 import locale
-import ../../share/costs { Side }
-import ../../share/homes { Rooms, Wish }
+import ../../share/costs { Costs, Side }
+import ../../share/homes { Home, Rooms, Wish }
 import ../../share/money { Euros }
+import ../../src/board { Prospect }
 
 // Cents are shown only if there are some.
 pub fn euros(amount: Euros) -> Text {
@@ -10,7 +11,8 @@ pub fn euros(amount: Euros) -> Text {
 }
 
 // Compares a new monthly cost with the current one.
-pub fn difference(current: Euros, next: Euros) -> Text {
+pub fn difference(costs: Costs) -> Text {
+  (current, next) = (costs.current_rent, costs.monthly())
   if next < current { return "{euros(current - next)} less than today" }
   if next > current { return "{euros(next - current)} more than today" }
   "the same as today"
@@ -27,4 +29,33 @@ pub fn wish(wanted: Wish) -> Text {
 pub table direction(side: Side) -> Str {
   :downsizer => "less space"
   :grower    => "more space"
+}
+
+pub fn aim(home: Home) -> Text {
+  match home.wish.aim {
+    :downsize(saving) =>
+      "Smaller flats in which you'd pay at most {euros(home.current_rent - saving)} a month."
+    :grow(budget) =>
+      "Larger flats in which you'd pay at most {euros(budget)} a month, contribution included."
+  }
+}
+
+pub fn prospect(found: Prospect) -> Text {
+  match found {
+    :matches(costs) => "A match at {euros(costs.monthly())}"
+    :short_by(amount) => "{euros(amount)} over your budget"
+    :blocked(obstacle) => obstacle.text
+    :unknown => ""
+  }
+}
+
+// Says who pays whom, to one of the two households.
+pub fn contribution(costs: Costs) -> Text {
+  amount = euros(costs.contribution)
+  match costs.side {
+    _ if costs.contribution == 0 => "No contribution is needed. You each just pay your new rent."
+    :downsizer =>
+      "The other household pays you {amount} a month. That's the least that gives you your saving."
+    :grower => "You pay the other household {amount} a month. That's the least that lets them move."
+  }
 }

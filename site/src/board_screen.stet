@@ -1,0 +1,86 @@
+// Every flat on the board, with the reason why each is or isn't a match.
+import fields
+import locale
+import extra/data_table { DataTable, Query }
+import ../../share/homes { Flat }
+import ../../src/board { Offer }
+import ./layout { Shell }
+import ./wording
+
+data Row { id: Text, flat: Flat, district: Text, wants: Text, fit: Text, is_match: Bool }
+
+Row is fields.Fields
+
+const columns = [
+  data_table.column("district", "District", filter: true),
+  data_table.column("flat.rooms", "Rooms"),
+  data_table.column("flat.area", "m²"),
+  data_table.column("flat.is_step_free", "Step-free", filter: true),
+  data_table.column("flat.new_rent", "New rent"),
+  data_table.column("wants", "They want", filter: true),
+  data_table.column("fit", "For you"),
+]
+
+fn row_for(offer: Offer) -> Row {
+  Row {
+    id: offer.id,
+    flat: offer.flat,
+    district: offer.flat.district.title,
+    wants: wording.direction(offer.side),
+    fit: wording.prospect(offer.prospect),
+    is_match: offer.prospect is :matches(_),
+  }
+}
+
+view BoardScreen(
+  edit search: Text = "",
+  edit filter: Text = "",
+  edit sort: Text = "",
+  edit page: Int = 1,
+  edit page_size: Int = 25,
+) at "/board" in Shell {
+  live offers = await Server.board.list()
+  live rows = (@offers else []).map(row_for).sorted_by(row => (not row.is_match, row.flat.rooms))
+  live query = Query {
+    search: @search,
+    filter: @filter,
+    sort: @sort,
+    page: @page,
+    page_size: @page_size,
+  }
+
+  live table = data_table.table(
+    @rows,
+    row => row.id,
+    columns,
+    @query,
+    on.query: (@search, @filter, @sort, @page, @page_size) = value.parts(),
+  )
+
+  <title>"The board"</title>
+  <hgroup>
+    <h1>"The board"</h1>
+    <p>"The flats that other members would swap."</p>
+  </hgroup>
+  if @offers is none {
+    <div class="empty">
+      <p>"The board opens once the office has checked your own listing."</p>
+      <a href="/listing">"Go to your listing"</a>
+    </div>
+  } else {
+    <DataTable table={@table} label="Flats" empty="No other flat is on the board yet.">
+      view cell(row, field) {
+        match field {
+          "district" => <a class="row-link" href="/board/{row.id}">{row.district}</a>
+          "flat.rooms" => "{locale.number(row.flat.rooms)}"
+          "flat.is_step_free" => if row.flat.is_step_free { "Yes" } else { "No" }
+          "flat.new_rent" => "{wording.euros(row.flat.new_rent)}"
+          "fit" => <span class={if row.is_match { "badge success" } else { "muted" }}>
+            {row.fit}
+          </span>
+          else => "{@table.cell_text(row, field)}"
+        }
+      }
+    </DataTable>
+  }
+}

@@ -1,0 +1,70 @@
+import test_tabs { css }
+import server/scenarios
+import ./account { joined, signed_in }
+import ./households { emre_home, helga_home, lena_home, listed, on_board, otto_home }
+import ./listings
+import ./main { play }
+
+test "only the office and members with a checked listing see the board" with scenarios {
+  play(() => {
+    (helga, _) = (on_board("helga", helga_home), on_board("emre", emre_home))
+    id = (helga.send(Server.board.list()) else [])[0].id
+    for stranger in [joined("nosy"), listed("lena", lena_home)] {
+      expect stranger.send(Server.board.list()) is none
+      expect stranger.send(Server.board.one(id)) fails e and e.kind is :not_found
+    }
+
+    offers = signed_in("admin").send(Server.board.list()) else []
+    expect offers.map(offer => offer.prospect) == [:unknown, :unknown]
+  })
+}
+
+test "a paused or unchecked listing isn't on the board" with scenarios {
+  play(() => {
+    (helga, emre) = (on_board("helga", helga_home), on_board("emre", emre_home))
+    _ = listed("lena", lena_home)
+    some([offer]) = helga.send(Server.board.list()) else panic("only Emre's is on the board")
+    emre.send(Server.listings.set_paused(true))
+    expect helga.send(Server.board.list())?.size == 0
+    expect helga.send(Server.board.one(offer.id)) fails e and e.kind is :not_found
+  })
+}
+
+test "a downsizer's matches come cheapest first, with what each costs" with scenarios, test_tabs {
+  play(() => {
+    helga = on_board("helga", helga_home)
+    tab = helga.open_tab("/")
+    expect tab.has_text(css(".empty"), "Nothing matches yet.")
+    _ = (on_board("emre", emre_home), on_board("lena", lena_home), on_board("otto", otto_home))
+    tab.reload()
+    expect tab.texts(css(".match h2")) == ["2.5 rooms in Lichtenberg", "2 rooms in Neukölln"]
+    expect tab.texts(css(".outcome"))
+      == ["€540 a month, €70 less than today", "€560 a month, €50 less than today"]
+    expect tab.texts(css(".key")) == ["€540 rent", "€720.50 rent", "− €160.50 contribution"]
+
+    tab.click("2 rooms in Neukölln")
+    expect tab.has_text(css("main"), "The other household pays you €160.50 a month.")
+
+    // Of the longer bar's €720.50, today's rent is 84.7%, and the two parts 77.7% and 22.3%.
+    widths = ["today", "rent", "contribution"].map(
+      bar => tab.attribute(css(".bar.{bar}"), "style") else ""
+    )
+    expect widths == ["width: 84%;", "width: 77%;", "width: 22%;"]
+  })
+}
+
+test "a growing household sees why each flat is or isn't a match" with scenarios, test_tabs {
+  play(() => {
+    _ = (on_board("helga", helga_home), on_board("lena", lena_home), on_board("otto", otto_home))
+    tab = on_board("emre", emre_home).open_tab("/")
+    expect tab.texts(css(".outcome")) == ["€1,140.50 a month, €485.50 more than today"]
+
+    // Otto needs 720.50 - (700 - 100) = €120.50, on top of a rent of €1,150.
+    tab.click("Board")
+    expect tab.texts(css("tbody td")) == [
+      "Pankow", "4", "96", "No", "€980", "less space", "A match at €1,140.50",
+      "Lichtenberg", "2.5", "61", "No", "€540", "more space", "Looking for the same as you",
+      "Mitte", "3.5", "88", "Yes", "€1,150", "less space", "€36.50 over your budget",
+    ]
+  })
+}
