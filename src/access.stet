@@ -8,6 +8,7 @@ import ../share/homes { Home }
 import ./roles { Role }
 import ./roles
 import ./state { Listing, SavedContact, State }
+import ./swap_rows { Swap }
 
 fn is_office(user: User) -> Bool { user.role >= Role.staff.rank() }
 
@@ -52,6 +53,18 @@ pub fn home_on_board(db: State, user: User, owner_id: Str) -> Home {
   }
 
   fail calls.not_found("That flat isn't on the board any more.")
+}
+
+// ## Swaps
+
+// The newest comes first.
+pub fn own_swaps(db: State, user: User) -> List<(Text, Swap)> {
+  db.swaps.all_with_key(it => it.member, user.id).reversed().to_list()
+}
+
+pub fn own_swap(db: State, user: User, id: Str) -> Swap {
+  if db.swaps.get(id) is some(swap) and swap.terms.involves(user.id) { return swap }
+  fail calls.not_found("There's no such swap.")
 }
 
 // ## Addresses

@@ -24,7 +24,7 @@ export query one(user: User, db: State, id: Text) -> Offer {
   offer(id, access.home_on_board(db, user, id), access.checked_home(db, user))
 }
 
-fn offer(id: Str, theirs: Home, mine: Home?) -> Offer {
+pub fn offer(id: Str, theirs: Home, mine: Home?) -> Offer {
   Offer {
     id,
     flat: theirs.flat,

@@ -1,8 +1,10 @@
 // The tests that `State.rules` makes of every change. NOTES.md has the rules in a user's words.
 // They repeat what the mutations check, and share no helper with them, so one slip can't fool both.
 import server/saved_state { Tx }
+import ../share/stages { Stage }
 import ./roles { Role }
 import ./state { State }
+import ./swap_rows { Party, Swap, Terms }
 
 fn is_office(tx: Tx) -> Bool { tx.role >= Role.staff.rank() }
 
@@ -33,4 +35,82 @@ pub fn office_checks_listings(before: State, after: State, tx: Tx) -> Bool {
       and earlier.home.flat_number == listing.home.flat_number
     not listing.standing.is_checked or was_checked or (is_office(tx) and owner_id != tx.user_id)
   })
+}
+
+// ## Swaps
+
+// Someone who works in the office is just a household in a swap of their own.
+type Actor = proposer | asked | office | outsider
+
+fn actor(swap: Swap, tx: Tx) -> Actor {
+  Terms { downsizer, grower, .. } = swap.terms
+  if tx.user_id == downsizer.member_id or tx.user_id == grower.member_id {
+    return if tx.user_id == swap.proposer_id { :proposer } else { :asked }
+  }
+
+  if is_office(tx) { :office } else { :outsider }
+}
+
+// A proposal can lapse by an outsider's doing, when they agree a swap with one of its flats.
+table may_move(from: Stage, to: Stage, who: Actor) -> Bool {
+  :proposed | :agreed | :asked => true
+  :proposed | :lapsed | _      => true
+  _         | _       | _      => false
+}
+
+// This also keeps a swap from being deleted, or its terms from being changed.
+pub fn swaps_move_in_order(before: State, after: State, tx: Tx) -> Bool {
+  after.swaps.all_changes(before.swaps, (_, old_row, new_row) => {
+    swap = new_row else return false
+    earlier = old_row else return swap.stage is :proposed and actor(swap, tx) is :proposer
+    swap.terms == earlier.terms
+      and swap.proposer_id == earlier.proposer_id
+      and may_move(earlier.stage, swap.stage, actor(swap, tx))
+  })
+}
+
+pub fn agreed_as_listed(before: State, after: State) -> Bool {
+  after.swaps.all_changes(before.swaps, (_, _, new_row) => {
+    swap = new_row else return true
+    swap.stage is not :proposed | :agreed
+      or (is_on_board(after, swap.terms.downsizer) and is_on_board(after, swap.terms.grower))
+  })
+}
+
+fn is_on_board(db: State, party: Party) -> Bool {
+  db.listings.get(party.member_id) is some(listing)
+    and listing.standing is :on_board
+    and listing.home == party.home
+}
+
+pub fn contributions_are_fair(before: State, after: State) -> Bool {
+  after.swaps.all_new_values(before.swaps, swap => swap.terms, is_fair)
+}
+
+// Any amount above zero has to give just the saving, or a cent less would do.
+fn is_fair(terms: Terms) -> Bool {
+  (larger, smaller, amount) = (terms.downsizer.home, terms.grower.home, terms.contribution)
+  :downsize(saving) = larger.wish.aim else return false
+  :grow(budget) = smaller.wish.aim else return false
+  saved = larger.current_rent - (smaller.flat.new_rent - amount)
+  is_least = if amount == 0 { saved >= saving } else { amount > 0 and saved == saving }
+  is_least and larger.flat.new_rent + amount <= budget and larger.flat.rooms > smaller.flat.rooms
+}
+
+pub fn one_agreed_swap_per_flat(before: State, after: State) -> Bool {
+  after.swaps.all_new_values(
+    before.swaps,
+    swap => (
+      swap.stage.holds_flats,
+      swap.terms.downsizer.home.flat_number,
+      swap.terms.grower.home.flat_number,
+    ),
+    ((is_held, larger, smaller)) => {
+      not is_held or (swaps_holding(after, larger) <= 1 and swaps_holding(after, smaller) <= 1)
+    },
+  )
+}
+
+fn swaps_holding(db: State, flat_number: Int) -> Int {
+  db.swaps.count_by(it => it.held_flat, flat_number)
 }

@@ -9,6 +9,7 @@ import ../share/homes { Home }
 import ../share/stages { Standing }
 import ./roles { Role }
 import ./rules
+import ./swap_rows { Swap, SwapIndexes }
 
 // A form shows the message that follows each `where`.
 pub type UserName = Text
@@ -38,14 +39,25 @@ pub type State {
   pub names: store.Table<Text, UserName> = store.Table(),
   pub listings: store.Table<Text, Listing, store.InMemory, ListingIndexes> = store.Table(),
   pub contacts: store.Table<Text, Private<SavedContact>> = store.Table(),
+
+  pub swaps: store.Table<Text, Swap, store.InMemory, SwapIndexes> = store.Table(),  // by id
 }
 
 pub State is store.Tables
 
+pub fn State.is_held(self, flat_number: Int) -> Bool {
+  @swaps.count_by(it => it.held_flat, flat_number) > 0
+}
+
+pub fn State.is_in_agreed_swap(self, member_id: Str) -> Bool {
+  @swaps.count_by(it => it.held_member, member_id) > 0
+}
+
 // A member's home, if others may propose a swap with it.
 pub fn State.home_on_offer(self, owner_id: Str) -> Home? {
   listing = try @listings.get(owner_id)
-  if listing.standing is :on_board { listing.home } else { none }
+  is_free = not @is_held(listing.home.flat_number)
+  if listing.standing is :on_board and is_free { listing.home } else { none }
 }
 
 pub fn State.homes_on_offer(self) -> List<(Text, Home)> {
@@ -74,7 +86,7 @@ pub State is saved_state.Stored {
   // nothing is saved. Each `proved require` shows that no change ever breaks that rule.
   fn rules(before: State, after: State, edit tx: saved_state.Tx) {
     // A new table won't compile until it's listed here, which is a reminder to give it a rule.
-    State { names: _, listings: _, contacts: _ } = after
+    State { names: _, listings: _, contacts: _, swaps: _ } = after
 
     tx.guard_rule("only staff can set someone else's name", rules.only_own_name(before, after, tx))
 
@@ -89,5 +101,24 @@ pub State is saved_state.Stored {
     checked = rules.office_checks_listings(before, after, tx)
     kept_checked = tx.keeps_rule("only the office lets a listing onto the board", checked)
     proved require kept_checked
+
+    in_order = rules.swaps_move_in_order(before, after, tx)
+    kept_in_order = tx.keeps_rule("each step of a swap is taken by the right person", in_order)
+    proved require kept_in_order
+
+    as_listed = rules.agreed_as_listed(before, after)
+    kept_as_listed = tx.keeps_rule("households agree to the listings as they stand", as_listed)
+    proved require kept_as_listed
+  }
+
+  // These are proved too, and a release tests them on the rows that it starts with.
+  fn invariants(before: State, after: State, edit checks: saved_state.Checks) {
+    fair = rules.contributions_are_fair(before, after)
+    kept_fair = checks.keeps_rule("a contribution is the least that satisfies both", fair)
+    proved require kept_fair
+
+    once = rules.one_agreed_swap_per_flat(before, after)
+    kept_once = checks.keeps_rule("a flat is in only one agreed swap", once)
+    proved require kept_once
   }
 }

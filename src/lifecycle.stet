@@ -1,0 +1,33 @@
+// Moves swaps from one stage to the next. The callers have checked who is asking.
+import calls
+import server/backend { Tx }
+import ../share/stages { Stage }
+import ./state { State }
+import ./swap_rows { Party, Step, Swap }
+
+pub fn advance(edit db: State, edit tx: Tx, id: Str, take swap: Swap, stage: Stage) {
+  swap.stage = stage
+  swap.history.push(Step { stage, at: tx.now, by_id: tx.user_id })
+  db.swaps.put(id, swap)
+}
+
+// The second household says yes, which takes both flats off the board.
+pub fn agree(edit db: State, edit tx: Tx, id: Str, swap: Swap) {
+  if not (is_current(db, swap.terms.downsizer) and is_current(db, swap.terms.grower)) {
+    fail calls.invalid("One of the listings has changed since this was proposed.")
+  }
+
+  advance(edit db, edit tx, id, swap, :agreed)
+  lapse_proposals(edit db, edit tx, swap.terms.downsizer.member_id)
+  lapse_proposals(edit db, edit tx, swap.terms.grower.member_id)
+}
+
+fn is_current(db: State, party: Party) -> Bool { db.home_on_offer(party.member_id) == party.home }
+
+// Ends each proposal that this member has made or been sent, since its terms no longer stand.
+pub fn lapse_proposals(edit db: State, edit tx: Tx, member_id: Str) {
+  for id in db.swaps.all_with_key(it => it.member, member_id).keys() {
+    swap = db.swaps.get(id) else continue
+    if swap.stage is :proposed { advance(edit db, edit tx, id, swap, :lapsed) }
+  }
+}

@@ -1,0 +1,61 @@
+// What the two households do: one proposes a swap, and the other agrees to it.
+import calls { Seen }
+import server/backend { Tx, User }
+import ../share/homes { Home }
+import ./access
+import ./board { Offer }
+import ./lifecycle
+import ./matching
+import ./state { State }
+import ./swap_rows { Party, Swap, Terms }
+
+// Says yes to the figure in `seen`, and returns the swap's id.
+export mutation propose(user: User, edit db: State, edit tx: Tx, seen: Seen<Offer>) -> Text {
+  other_id = seen.value.id
+  theirs = access.home_on_board(db, user, other_id)
+  mine = own_home_on_offer(db, user)
+  seen.check_unchanged(board.offer(other_id, theirs, mine))
+  terms =
+    terms_for(Party { member_id: user.id, home: mine }, Party { member_id: other_id, home: theirs })
+
+  earlier = access.own_swaps(db, user).filter(((_, swap)) => swap.terms == terms)
+  if earlier.first_where(((_, swap)) => swap.stage is :proposed) is some((id, _)) {
+    swap = access.own_swap(db, user, id)
+    if swap.proposer_id != user.id { lifecycle.agree(edit db, edit tx, id, swap) }
+    return id
+  }
+
+  id = tx.new_id()
+  swap = Swap { terms, proposer_id: user.id, stage: :proposed, history: [] }
+  lifecycle.advance(edit db, edit tx, id, swap, :proposed)
+  id
+}
+
+fn own_home_on_offer(db: State, user: User) -> Home {
+  if db.is_in_agreed_swap(user.id) {
+    fail calls.invalid("Your flat is already in an agreed swap.")
+  }
+
+  db.home_on_offer(user.id)
+    else fail calls.invalid("Your own listing has to be on the board first.")
+}
+
+fn terms_for(me: Party, other: Party) -> Terms {
+  :matches(contribution) =
+    matching.fit(me.home, other.home) else fail calls.invalid("That flat isn't a match for yours.")
+  match me.home.side() {
+    :downsizer => Terms { downsizer: me, grower: other, contribution }
+    :grower => Terms { downsizer: other, grower: me, contribution }
+  }
+}
+
+// A swap's terms never change, so its id says just what's being agreed to.
+export mutation accept(user: User, edit db: State, edit tx: Tx, id: Text) {
+  swap = access.own_swap(db, user, id)
+  if swap.stage is not :proposed { fail calls.invalid(swap.stage.summary) }
+  if swap.proposer_id == user.id {
+    fail calls.forbidden("You proposed this, so it's for the other household to agree.")
+  }
+
+  lifecycle.agree(edit db, edit tx, id, swap)
+}

@@ -1,0 +1,100 @@
+import tasks
+import server/scenarios { TestClient, kill, start, stored_rows }
+import ./account { signed_in }
+import ./households { change_home, emre_home, helga_home, lena_home, on_board, otto_home }
+import ./main { play }
+
+// The offer of this home, as `member` sees it on the board.
+pub fn offer_of(member: TestClient, home: Home) -> Seen<Offer> {
+  offers = member.send(Server.board.list()) else []
+  Seen.of(offers.first_where(offer => offer.flat == home.flat) else panic("not on the board"))
+}
+
+pub fn propose_to(member: TestClient, home: Home) -> Text {
+  member.send(Server.proposals.propose(offer_of(member, home)))
+}
+
+fn board_size(member: TestClient) -> Int { member.send(Server.board.list())?.size else 0 }
+
+test "an agreed swap takes both flats off the board, and ends their other proposals"
+    with scenarios {
+  play(() => {
+    (helga, emre) = (on_board("helga", helga_home), on_board("emre", emre_home))
+    (lena, _) = (on_board("lena", lena_home), on_board("otto", otto_home))
+    (with_emre, with_lena) = (propose_to(emre, helga_home), propose_to(lena, helga_home))
+    stale = offer_of(lena, helga_home)
+    expect board_size(lena) == 3
+
+    helga.send(Server.proposals.accept(with_emre))
+    kill()
+    start([])
+    expect board_size(lena) == 1
+    expect helga.send(Server.proposals.accept(with_lena)) fails e and e.message.contains("lapsed")
+    expect lena.send(Server.proposals.propose(stale)) fails e
+      and e.message == "That flat isn't on the board any more."
+    expect propose_to(helga, lena_home) fails e
+      and e.message == "Your flat is already in an agreed swap."
+  })
+}
+
+test "only the household that was asked can agree" with scenarios {
+  play(() => {
+    (_, emre) = (on_board("helga", helga_home), on_board("emre", emre_home))
+    id = propose_to(emre, helga_home)
+    expect emre.send(Server.proposals.accept(id)) fails e and e.kind is :forbidden
+    for outsider in [on_board("lena", lena_home), signed_in("admin")] {
+      expect outsider.send(Server.proposals.accept(id)) fails e and e.kind is :not_found
+    }
+
+    // Proposing twice isn't a second yes.
+    expect propose_to(emre, helga_home) == id
+    expect board_size(signed_in("admin")) == 3
+  })
+}
+
+test "nobody proposes a figure that they haven't seen, or one of their own" with scenarios {
+  play(() => {
+    (helga, emre) = (on_board("helga", helga_home), on_board("emre", emre_home))
+    seen = offer_of(emre, helga_home)
+    free = Offer { ..seen.value, prospect: :matches(emre_home.costs_in(helga_home.flat, 0)) }
+    expect emre.send(Server.proposals.propose(Seen.of(free))) fails e and e.kind is :invalid
+
+    change_home(helga, Home { ..helga_home, current_rent: 600 })
+    expect emre.send(Server.proposals.propose(seen)) fails e and e.message.contains("changed since")
+  })
+}
+
+test "a swap that would break a budget can't be proposed by either side" with scenarios {
+  play(() => {
+    (otto, emre) = (on_board("otto", otto_home), on_board("emre", emre_home))
+    expect propose_to(otto, emre_home) fails e and e.message == "That flat isn't a match for yours."
+    expect propose_to(emre, otto_home) fails e and e.message == "That flat isn't a match for yours."
+  })
+}
+
+test "two households that propose to each other at once have agreed" with scenarios {
+  play(() => {
+    members = [on_board("helga", helga_home), on_board("emre", emre_home)]
+    offers = [offer_of(members[0], emre_home), offer_of(members[1], helga_home)]
+    simulate(only: [], () => {
+      ids = tasks.map_index(2, i => members[i].send(Server.proposals.propose(offers[i])))
+      expect ids[0] == ids[1]
+    })
+
+    expect stored_rows("swaps").size == 1 and board_size(signed_in("admin")) == 0
+  })
+}
+
+test "of two households that accept the same flat at once, only one gets it" with scenarios {
+  play(() => {
+    helga = on_board("helga", helga_home)
+    families = [on_board("emre", emre_home), on_board("lena", lena_home)]
+    ids = [propose_to(helga, emre_home), propose_to(helga, lena_home)]
+    simulate(only: [], () => {
+      replies = tasks.map_index(2, i => families[i].post_call(Server.proposals.accept(ids[i])))
+      expect replies.map(reply => reply.status()).sorted() == [200, 400]
+    })
+
+    expect board_size(signed_in("admin")) == 1
+  })
+}

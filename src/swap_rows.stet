@@ -1,0 +1,39 @@
+// How a swap is saved.
+import server/store
+import ../share/homes { Home }
+import ../share/money { Euros }
+import ../share/stages { Stage }
+
+// A household, with its listing as that stood when the swap was proposed.
+pub data Party { member_id: Text, home: Home }
+
+pub data Terms { downsizer: Party, grower: Party, contribution: Euros }
+
+pub data Step { stage: Stage, at: Moment, by_id: Text }
+
+// `history` has a step for each stage so far, beginning with the proposal.
+pub data Swap { terms: Terms, proposer_id: Text, stage: Stage, history: List<Step> }
+
+pub fn Terms.involves(self, member_id: Str) -> Bool {
+  member_id == @downsizer.member_id or member_id == @grower.member_id
+}
+
+// The `held` indexes have only the swaps that are agreed and not yet over.
+pub data SwapIndexes {
+  member: store.Index<Text>,
+  held_member: store.Index<Text>,
+  held_flat: store.Index<Int>,
+}
+
+pub SwapIndexes is store.Indexes<Text, Swap> {
+  fn add_keys(edit self, _id: Text, swap: Swap) {
+    Terms { downsizer, grower, .. } = swap.terms
+    @member.add(downsizer.member_id)
+    @member.add(grower.member_id)
+    if not swap.stage.holds_flats { return }
+    @held_member.add(downsizer.member_id)
+    @held_member.add(grower.member_id)
+    @held_flat.add(downsizer.home.flat_number)
+    @held_flat.add(grower.home.flat_number)
+  }
+}
