@@ -8,6 +8,7 @@ import ../share/money { Euros }
 import ../share/stages { Reason, Standing }
 import ./access
 import ./account
+import ./lifecycle
 import ./state { Listing, State }
 
 // A listing as the office sees it, which is without its address, its saving or its budget.
@@ -66,6 +67,7 @@ export mutation confirm(_: Staff, edit db: State, edit tx: Tx, seen: Seen<Entry>
     fail calls.invalid("{account.name_of(db, other_id)} has already listed flat {number}.")
   }
 
+  if db.is_held(number) { fail calls.invalid("Flat {number} is in an agreed swap.") }
   db.listings.put(seen.value.id, Listing { ..listing, standing: :on_board })
 }
 
@@ -77,6 +79,10 @@ export mutation send_back(
   seen: Seen<Entry>,
   reason: Reason,
 ) {
-  listing = seen_listing(db, tx, seen)
-  db.listings.put(seen.value.id, Listing { ..listing, standing: :sent_back, office_note: reason })
+  _ = seen_listing(db, tx, seen)
+  if db.is_in_agreed_swap(seen.value.id) {
+    fail calls.invalid("That listing is in an agreed swap, so decline the swap first.")
+  }
+
+  lifecycle.take_off_board(edit db, edit tx, seen.value.id, reason)
 }

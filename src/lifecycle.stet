@@ -2,7 +2,7 @@
 import calls
 import server/backend { Tx }
 import ../share/stages { Stage }
-import ./state { State }
+import ./state { Listing, State }
 import ./swap_rows { Party, Step, Swap }
 
 pub fn advance(edit db: State, edit tx: Tx, id: Str, take swap: Swap, stage: Stage) {
@@ -30,4 +30,21 @@ pub fn lapse_proposals(edit db: State, edit tx: Tx, member_id: Str) {
     swap = db.swaps.get(id) else continue
     if swap.stage is :proposed { advance(edit db, edit tx, id, swap, :lapsed) }
   }
+}
+
+pub fn take_off_board(edit db: State, edit tx: Tx, member_id: Str, reason: Str) {
+  listing = db.listings.get(member_id) else return
+  lapse_proposals(edit db, edit tx, member_id)
+  db.listings.put(member_id, Listing { ..listing, standing: :sent_back, office_note: reason })
+}
+
+// Someone who can't sign in can't answer anyone. A swap that's approved is left to the office.
+pub fn remove_member(edit db: State, edit tx: Tx, member_id: Str) {
+  if db.swaps.all_with_key(it => it.held_member, member_id).keys().first() is some(id)
+      and db.swaps.get(id) is some(swap)
+      and swap.stage is :agreed {
+    advance(edit db, edit tx, id, swap, :called_off)
+  }
+
+  take_off_board(edit db, edit tx, member_id, "Your account was disabled for a while.")
 }

@@ -6,12 +6,18 @@ import ../share/contacts { Contact }
 import ../share/homes { Home }
 import ../share/stages { Standing }
 import ./access
+import ./lifecycle
 import ./state { Listing, SavedContact, State }
 
 // All that a member fills in.
 pub data Details { home: Home, contact: Contact }
 
-pub data OwnListing { details: Details, standing: Standing, office_note: Text }
+pub data OwnListing {
+  details: Details,
+  standing: Standing,
+  office_note: Text,
+  is_in_agreed_swap: Bool,
+}
 
 export query mine(user: User, db: State) -> OwnListing? {
   listing = try access.own_listing(db, user)
@@ -19,6 +25,7 @@ export query mine(user: User, db: State) -> OwnListing? {
     details: details_of(db, user, listing),
     standing: listing.standing,
     office_note: listing.office_note,
+    is_in_agreed_swap: db.is_in_agreed_swap(user.id),
   }
 }
 
@@ -32,7 +39,11 @@ fn save_contact(edit db: State, owner_id: Str, contact: Contact) {
   db.contacts.put(owner_id, Private(owner_id, SavedContact { street, postcode, phone }))
 }
 
-fn existing(db: State, user: User) -> Listing {
+fn listing_to_change(db: State, user: User) -> Listing {
+  if db.is_in_agreed_swap(user.id) {
+    fail calls.invalid("Your listing can't change while it's in an agreed swap.")
+  }
+
   access.own_listing(db, user) else fail calls.not_found("Your listing has been deleted.")
 }
 
@@ -44,32 +55,34 @@ export mutation create(user: User, edit db: State, edit tx: Tx, details: Details
 }
 
 export mutation update(user: User, edit db: State, edit tx: Tx, change: Edit<Details>) -> Details {
-  var listing = existing(db, user)
+  var listing = listing_to_change(db, user)
   details = change.over(details_of(db, user, listing))
   if listing.standing is :sent_back or details.home.flat_number != listing.home.flat_number {
     listing.standing = :unchecked
     listing.sent_at = tx.now
   }
 
+  if details.home != listing.home { lifecycle.lapse_proposals(edit db, edit tx, user.id) }
   listing.home = details.home
   db.listings.put(user.id, listing)
   save_contact(edit db, user.id, details.contact)
   details
 }
 
-export mutation set_paused(user: User, edit db: State, is_paused: Bool) {
-  var listing = existing(db, user)
+export mutation set_paused(user: User, edit db: State, edit tx: Tx, is_paused: Bool) {
+  var listing = listing_to_change(db, user)
   if not listing.standing.is_checked {
     fail calls.invalid("The office hasn't put your listing on the board.")
   }
 
+  if is_paused { lifecycle.lapse_proposals(edit db, edit tx, user.id) }
   listing.standing = if is_paused { :paused } else { :on_board }
   db.listings.put(user.id, listing)
 }
 
-export mutation delete(user: User, edit db: State, seen: Seen<Details>) {
-  listing = access.own_listing(db, user) else return
-  seen.check_unchanged(details_of(db, user, listing))
+export mutation delete(user: User, edit db: State, edit tx: Tx, seen: Seen<Details>) {
+  seen.check_unchanged(details_of(db, user, listing_to_change(db, user)))
+  lifecycle.lapse_proposals(edit db, edit tx, user.id)
   db.listings.remove(user.id)
   db.contacts.remove(user.id)
 }

@@ -1,13 +1,18 @@
-// What the two households do: one proposes a swap, and the other agrees to it.
+// What the two households do: one proposes a swap, the other agrees to it, and either can step
+// back.
 import calls { Seen }
 import server/backend { Tx, User }
 import ../share/homes { Home }
+import ../share/stages { Stage }
 import ./access
 import ./board { Offer }
 import ./lifecycle
 import ./matching
 import ./state { State }
 import ./swap_rows { Party, Swap, Terms }
+
+// Each proposal is saved for good and sends an email, so there's a limit.
+const max_proposals_a_day = 20
 
 // Says yes to the figure in `seen`, and returns the swap's id.
 export mutation propose(user: User, edit db: State, edit tx: Tx, seen: Seen<Offer>) -> Text {
@@ -25,6 +30,11 @@ export mutation propose(user: User, edit db: State, edit tx: Tx, seen: Seen<Offe
     return id
   }
 
+  if earlier.any(((_, swap)) => swap.stage is :turned_down and swap.proposer_id == user.id) {
+    fail calls.invalid("That household has already turned this swap down.")
+  }
+
+  check_daily_limit(db, user, tx.now)
   id = tx.new_id()
   swap = Swap { terms, proposer_id: user.id, stage: :proposed, history: [] }
   lifecycle.advance(edit db, edit tx, id, swap, :proposed)
@@ -38,6 +48,17 @@ fn own_home_on_offer(db: State, user: User) -> Home {
 
   db.home_on_offer(user.id)
     else fail calls.invalid("Your own listing has to be on the board first.")
+}
+
+fn check_daily_limit(db: State, user: User, now: Moment) {
+  recent = access.own_swaps(db, user).count(((_, swap)) => {
+    swap.proposer_id == user.id
+      and swap.history.any(step => step.stage is :proposed and now - step.at < 24h)
+  })
+
+  if recent >= max_proposals_a_day {
+    fail calls.invalid("You've made a lot of proposals today. Please go on tomorrow.")
+  }
 }
 
 fn terms_for(me: Party, other: Party) -> Terms {
@@ -58,4 +79,23 @@ export mutation accept(user: User, edit db: State, edit tx: Tx, id: Text) {
   }
 
   lifecycle.agree(edit db, edit tx, id, swap)
+}
+
+// Withdraws a proposal, or turns it down. If it has been agreed meanwhile, the caller is told.
+export mutation say_no(user: User, edit db: State, edit tx: Tx, id: Text) {
+  swap = access.own_swap(db, user, id)
+  if swap.stage is not :proposed { fail calls.invalid(swap.stage.summary) }
+  stage = if swap.proposer_id == user.id { Stage.withdrawn } else { Stage.turned_down }
+  lifecycle.advance(edit db, edit tx, id, swap, stage)
+}
+
+// A flat can only be viewed once its address is known, so either household may still step back.
+export mutation call_off(user: User, edit db: State, edit tx: Tx, id: Text) {
+  swap = access.own_swap(db, user, id)
+  if swap.stage is :approved {
+    fail calls.forbidden("The office has approved this swap, so only the office can stop it.")
+  }
+
+  if swap.stage is not :agreed { fail calls.invalid(swap.stage.summary) }
+  lifecycle.advance(edit db, edit tx, id, swap, :called_off)
 }

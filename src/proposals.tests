@@ -1,8 +1,13 @@
 import tasks
-import server/scenarios { TestClient, kill, start, stored_rows }
+import server/scenarios { TestClient, kill, move_clock, start, stored_rows }
 import ./account { signed_in }
-import ./households { change_home, emre_home, helga_home, lena_home, on_board, otto_home }
+import ./checks { entry_of }
+import ./listings { Details }
+import ./households {
+  saved_details, change_home, emre_home, helga_home, lena_home, on_board, otto_home,
+}
 import ./main { play }
+import ./people
 
 // The offer of this home, as `member` sees it on the board.
 pub fn offer_of(member: TestClient, home: Home) -> Seen<Offer> {
@@ -12,6 +17,14 @@ pub fn offer_of(member: TestClient, home: Home) -> Seen<Offer> {
 
 pub fn propose_to(member: TestClient, home: Home) -> Text {
   member.send(Server.proposals.propose(offer_of(member, home)))
+}
+
+// Helga and Emre, and the id of the swap that they've both agreed to.
+pub fn agreed_swap() -> (TestClient, TestClient, Text) {
+  (helga, emre) = (on_board("helga", helga_home), on_board("emre", emre_home))
+  id = propose_to(emre, helga_home)
+  helga.send(Server.proposals.accept(id))
+  (helga, emre, id)
 }
 
 fn board_size(member: TestClient) -> Int { member.send(Server.board.list())?.size else 0 }
@@ -96,5 +109,96 @@ test "of two households that accept the same flat at once, only one gets it" wit
     })
 
     expect board_size(signed_in("admin")) == 1
+  })
+}
+
+// ## Stepping back
+
+test "a proposal lapses when a listing changes or leaves the board" with scenarios {
+  how = each("changed", "paused", "deleted", "sent back", "disabled")
+  play(() => {
+    (helga, emre) = (on_board("helga", helga_home), on_board("emre", emre_home))
+    (id, office) = (propose_to(emre, helga_home), signed_in("admin"))
+    match how {
+      "changed" => change_home(emre, Home { ..emre_home, current_rent: 656 })
+      "paused" => emre.send(Server.listings.set_paused(true))
+      "deleted" => emre.send(Server.listings.delete(Seen.of(saved_details(emre))))
+      "sent back" => office.send(Server.checks.send_back(entry_of("emre"), "Wrong rent."))
+      else => office.send(Server.people.set_disabled(entry_of("emre").value.id, true))
+    }
+
+    expect helga.send(Server.proposals.accept(id)) fails e and e.message.contains("lapsed")
+  })
+}
+
+test "a new phone number doesn't end a proposal" with scenarios {
+  play(() => {
+    (helga, emre) = (on_board("helga", helga_home), on_board("emre", emre_home))
+    (id, saved) = (propose_to(emre, helga_home), saved_details(emre))
+    var changed = copy saved
+    changed.contact.phone = "0176 555 0101"
+    _ = emre.send(Server.listings.update(calls.Edit.of(saved, changed)))
+    helga.send(Server.proposals.accept(id))
+  })
+}
+
+test "a listing is fixed while it's in an agreed swap, and free once that's called off"
+    with scenarios {
+  play(() => {
+    (helga, emre, id) = agreed_swap()
+    fixed = "Your listing can't change while it's in an agreed swap."
+    dearer = Home { ..helga_home, current_rent: 640 }
+    expect change_home(helga, dearer) fails e and e.message == fixed
+    expect helga.send(Server.listings.set_paused(true)) fails e and e.message == fixed
+    expect emre.send(Server.listings.delete(Seen.of(saved_details(emre)))) fails e
+      and e.message == fixed
+    expect signed_in("admin").send(Server.checks.send_back(entry_of("emre"), "No.")) fails e
+      and e.message.contains("decline the swap first")
+
+    emre.send(Server.proposals.call_off(id))
+    change_home(helga, dearer)
+    expect board_size(emre) == 1
+  })
+}
+
+test "withdrawing too late doesn't undo an agreement unawares" with scenarios {
+  play(() => {
+    (_, emre, id) = agreed_swap()
+    expect emre.send(Server.proposals.say_no(id)) fails e
+      and e.message.starts_with("Both households have agreed")
+  })
+}
+
+test "after a no, only the household that said it can ask again" with scenarios {
+  play(() => {
+    (helga, emre) = (on_board("helga", helga_home), on_board("emre", emre_home))
+    helga.send(Server.proposals.say_no(propose_to(emre, helga_home)))
+    expect propose_to(emre, helga_home) fails e
+      and e.message == "That household has already turned this swap down."
+    emre.send(Server.proposals.accept(propose_to(helga, emre_home)))
+  })
+}
+
+test "a household can make 20 proposals in 24 hours" with scenarios {
+  play(() => {
+    (_, emre) = (on_board("helga", helga_home), on_board("emre", emre_home))
+    for _ in 0..20 {
+      emre.send(Server.proposals.say_no(propose_to(emre, helga_home)))
+    }
+
+    move_clock(23h)
+    expect propose_to(emre, helga_home) fails e and e.message.contains("go on tomorrow")
+    move_clock(1h)
+    _ = propose_to(emre, helga_home)
+  })
+}
+
+test "disabling an account frees the household that had agreed with it" with scenarios {
+  play(() => {
+    (helga, _, id) = agreed_swap()
+    signed_in("admin").send(Server.people.set_disabled(entry_of("emre").value.id, true))
+    expect helga.send(Server.proposals.call_off(id)) fails e
+      and e.message == "This swap was called off."
+    expect board_size(helga) == 0 and board_size(signed_in("admin")) == 1
   })
 }

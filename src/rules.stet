@@ -37,6 +37,12 @@ pub fn office_checks_listings(before: State, after: State, tx: Tx) -> Bool {
   })
 }
 
+pub fn agreed_listings_stay(before: State, after: State) -> Bool {
+  after.listings.all_changes(before.listings, (owner_id, old_row, new_row) => {
+    old_row?.home == new_row?.home or after.swaps.count_by(it => it.held_member, owner_id) == 0
+  })
+}
+
 // ## Swaps
 
 // Someone who works in the office is just a household in a swap of their own.
@@ -53,9 +59,11 @@ fn actor(swap: Swap, tx: Tx) -> Actor {
 
 // A proposal can lapse by an outsider's doing, when they agree a swap with one of its flats.
 table may_move(from: Stage, to: Stage, who: Actor) -> Bool {
-  :proposed | :agreed | :asked => true
-  :proposed | :lapsed | _      => true
-  _         | _       | _      => false
+  :proposed | :agreed or :turned_down | :asked                         => true
+  :proposed | :withdrawn              | :proposer                      => true
+  :proposed | :lapsed                 | _                              => true
+  :agreed   | :called_off             | :proposer or :asked or :office => true
+  _         | _                       | _                              => false
 }
 
 // This also keeps a swap from being deleted, or its terms from being changed.

@@ -102,6 +102,10 @@ pub State is saved_state.Stored {
     kept_checked = tx.keeps_rule("only the office lets a listing onto the board", checked)
     proved require kept_checked
 
+    frozen = rules.agreed_listings_stay(before, after)
+    kept_frozen = tx.keeps_rule("a listing doesn't change while it's in an agreed swap", frozen)
+    proved require kept_frozen
+
     in_order = rules.swaps_move_in_order(before, after, tx)
     kept_in_order = tx.keeps_rule("each step of a swap is taken by the right person", in_order)
     proved require kept_in_order

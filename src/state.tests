@@ -1,6 +1,9 @@
 // These tests break each rule in `State.rules` on purpose. The mutations never do, so nothing else
 // would notice if a rule were weakened or removed.
-import ./households { emre_home, helga_home }
+import ../share/homes { Wish }
+import ../share/stages { Stage }
+import ./households { emre_home, helga_home, lena_home }
+import ./swap_rows { Party, Terms }
 
 // Returns the name of the rule that refuses this edit, or none if they all allow it.
 fn refusal(before: State, user_id: Str, role: Role = :member, make_edit: fn(edit State)) -> Text? {
@@ -66,4 +69,105 @@ test "only the office lets a listing onto the board, and not their own" {
 
   another_flat = listing(Home { ..helga_home, flat_number: 9 })
   expect refusal(two_listings(), "helga", db => db.listings.put("helga", another_flat)) is not none
+}
+
+// ## Swaps
+
+const terms = Terms {
+  downsizer: Party { member_id: "helga", home: helga_home },
+  grower: Party { member_id: "emre", home: emre_home },
+  contribution: 160.50,
+}
+
+// Emre has proposed this one to Helga.
+fn swap_at(stage: Stage) -> Swap { Swap { terms, proposer_id: "emre", stage, history: [] } }
+
+fn with_swap(stage: Stage) -> State {
+  var db = two_listings()
+  db.swaps.insert("1", swap_at(stage))
+  db
+}
+
+// Everyone here but Lena works in the office, which gives Emre and Helga no say beyond their own.
+fn who_may_move(from: Stage, to: Stage) -> List<Text> {
+  people: List<Text> = ["emre", "helga", "clerk", "lena"]
+  people.filter(who => {
+    role = if who == "lena" { Role.member } else { Role.staff }
+    refusal(with_swap(from), who, role, db => db.swaps.put("1", swap_at(to))) is none
+  })
+}
+
+test "each step of a swap is taken by the right person" {
+  var moves = List<Text>()
+  for from in Stage.all {
+    for to in Stage.all.filter(it => it != from) {
+      people = who_may_move(from, to)
+      if not people.is_empty() { moves.push("{from.name} > {to.name}: {people.join(" ")}") }
+    }
+  }
+
+  expect moves == [
+    "proposed > agreed: helga",
+    "proposed > withdrawn: emre",
+    "proposed > turned_down: helga",
+    "proposed > lapsed: emre helga clerk lena",
+    "agreed > called_off: emre helga clerk",
+  ]
+}
+
+test "a swap begins as its proposer's own proposal, and keeps its terms" {
+  (before, proposed) = (two_listings(), swap_at(:proposed))
+  expect refusal(before, "emre", db => db.swaps.put("1", proposed)) is none
+  expect refusal(before, each("helga", "lena"), db => db.swaps.put("1", proposed)) is not none
+  expect refusal(before, "emre", db => db.swaps.put("1", swap_at(:agreed))) is not none
+  expect refusal(with_swap(:proposed), "emre", db => db.swaps.remove("1")) is not none
+
+  other_flat = Party { member_id: "emre", home: Home { ..emre_home, flat_number: 9 } }
+  altered = Swap { ..swap_at(:called_off), terms: Terms { ..terms, grower: other_flat } }
+  expect refusal(with_swap(:agreed), "emre", db => db.swaps.put("1", altered)) is not none
+}
+
+test "households agree to the listings as they stand" {
+  var before = with_swap(:proposed)
+  changed = each(listing(emre_home, :paused), listing(Home { ..emre_home, current_rent: 700 }))
+  before.listings.put("emre", changed)
+  expect refusal(before, "helga", db => db.swaps.put("1", swap_at(:agreed))) is not none
+}
+
+test "a listing doesn't change while it's in an agreed swap" {
+  stage = each(Stage.proposed, Stage.agreed, Stage.approved, Stage.called_off)
+  broken = refusal(with_swap(stage), "helga", db => db.listings.remove("helga"))
+  expect (broken is not none) == (stage is :agreed | :approved)
+}
+
+test "a contribution is the least that satisfies both" {
+  thrifty = Home { ..emre_home, wish: Wish { ..emre_home.wish, aim: :grow(1_140.49) } }
+  unfair = each(
+    Terms { ..terms, contribution: 160.49 },
+    Terms { ..terms, contribution: 160.51 },
+    Terms { ..terms, contribution: 0 },
+    Terms { ..terms, grower: Party { member_id: "emre", home: thrifty } },
+    Terms { ..terms, grower: Party { member_id: "lena", home: lena_home }, contribution: -20 },
+  )
+
+  before = with_swap(:proposed)
+  var after = copy before
+  expect rules.contributions_are_fair(State {}, after)
+  after.swaps.put("2", Swap { ..swap_at(:proposed), terms: unfair })
+  expect not rules.contributions_are_fair(before, after)
+}
+
+test "a flat is in only one agreed swap, even under another account" {
+  var before = with_swap(each(Stage.agreed, Stage.approved))
+  second = Terms {
+    downsizer: Party { member_id: "hans", home: helga_home },
+    grower: Party { member_id: "lena", home: lena_home },
+    contribution: 0,
+  }
+
+  var after = copy before
+  after.swaps.put("2", Swap { ..swap_at(:proposed), terms: second })
+  expect rules.one_agreed_swap_per_flat(before, after)
+  after.swaps.put("2", Swap { ..swap_at(:agreed), terms: second })
+  expect not rules.one_agreed_swap_per_flat(before, after)
 }
