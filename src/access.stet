@@ -63,8 +63,27 @@ pub fn own_swaps(db: State, user: User) -> List<(Text, Swap)> {
 }
 
 pub fn own_swap(db: State, user: User, id: Str) -> Swap {
-  if db.swaps.get(id) is some(swap) and swap.terms.involves(user.id) { return swap }
+  if db.swaps.get(id) is some(found) and found.terms.involves(user.id) { return found }
   fail calls.not_found("There's no such swap.")
+}
+
+// The office hears of a swap only once both households have agreed to it.
+pub fn swap(db: State, user: User, id: Str) -> Swap {
+  if db.swaps.get(id) is some(found) and may_see_swap(user, found) { return found }
+  fail calls.not_found("There's no such swap.")
+}
+
+fn may_see_swap(user: User, found: Swap) -> Bool {
+  found.terms.involves(user.id) or (is_office(user) and found.stage.was_agreed)
+}
+
+// Someone who works in the office is just a household in a swap of their own.
+pub fn may_see_costs(user: User, found: Swap, owner_id: Str) -> Bool {
+  owner_id == user.id or (is_office(user) and not found.terms.involves(user.id))
+}
+
+pub fn may_see_identity(user: User, found: Swap, owner_id: Str) -> Bool {
+  owner_id == user.id or found.stage.was_agreed
 }
 
 // ## Addresses
@@ -74,6 +93,27 @@ pub fn own_contact(db: State, user: User) -> Contact? {
 
   stored = try db.contacts.get(user.id)
   as_contact(try stored.read(private_rows.read_as(user.id)))
+}
+
+// The only way to another household's address.
+pub fn contact_in_swap(db: State, user: User, swap_id: Str, owner_id: Str) -> Contact? {
+  claim if result is not none {
+    db.contacts.row(owner_id)?.owner == owner_id
+      and db.swaps.row(swap_id) is some(agreed)
+      and agreed.stage is :agreed | :approved
+      and is_party(agreed, owner_id)
+      and (is_party(agreed, user.id) or user.role >= Role.staff.rank())
+  }
+
+  found = try db.swaps.get(swap_id)
+  if not (found.stage.holds_flats and found.terms.involves(owner_id)) { return none }
+  if not may_see_swap(user, found) { return none }
+  stored = try db.contacts.get(owner_id)
+  as_contact(try stored.read(private_rows.read_as(owner_id)))
+}
+
+spec fn is_party(found: Swap, member_id: Str) -> Bool {
+  member_id == found.terms.downsizer.member_id or member_id == found.terms.grower.member_id
 }
 
 fn as_contact(saved: SavedContact) -> Contact {
