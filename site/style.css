@@ -54,3 +54,5 @@ fieldset[name=code] { display: contents }
 .match:hover { border-color: var(--primary) }
 .match h2 a { color: inherit; text-decoration: none }
 .match h2 a::after { content: ""; position: absolute; inset: 0 }
+.match.my-turn { border-color: var(--ochre); box-shadow: 0 0 0 1px var(--ochre) }
+.match-foot { color: var(--primary-text) }

@@ -9,34 +9,40 @@ import ./matching
 import ./state { State }
 
 // It's `:unknown` for someone in the office who has no checked listing to compare.
-pub type Prospect = matches(Costs) | short_by(Euros) | blocked(Obstacle) | unknown
+pub type Prospect = matches(Costs) | turned_down | short_by(Euros) | blocked(Obstacle) | unknown
 
 // Another household's listing, with nothing that says who they are or what they pay.
 pub data Offer { key id: Text, flat: Flat, side: Side, prospect: Prospect }
 
 // Returns none for someone who may not see the board yet.
 export query list(user: User, db: State) -> List<Offer>? {
-  mine = access.checked_home(db, user)
-  (try access.board(db, user)).map(((id, home)) => offer(id, home, mine))
+  (try access.board(db, user)).map(((id, home)) => offer(db, user, id, home))
 }
 
 export query one(user: User, db: State, id: Text) -> Offer {
-  offer(id, access.home_on_board(db, user, id), access.checked_home(db, user))
+  offer(db, user, id, access.home_on_board(db, user, id))
 }
 
-pub fn offer(id: Str, theirs: Home, mine: Home?) -> Offer {
-  Offer {
-    id,
-    flat: theirs.flat,
-    side: theirs.side(),
-    prospect: mine.map(home => prospect(home, theirs)) else :unknown,
-  }
+pub fn offer(db: State, user: User, id: Str, theirs: Home) -> Offer {
+  Offer { id, flat: theirs.flat, side: theirs.side(), prospect: prospect(db, user, theirs) }
 }
 
-fn prospect(mine: Home, theirs: Home) -> Prospect {
+fn prospect(db: State, user: User, theirs: Home) -> Prospect {
+  mine = access.checked_home(db, user) else return :unknown
   match matching.fit(mine, theirs) {
+    :matches(_) if was_turned_down(db, user, mine, theirs) => :turned_down
     :matches(amount) => :matches(mine.costs_in(theirs.flat, amount))
     :short_by(amount) => :short_by(amount)
     :blocked(obstacle) => :blocked(obstacle)
   }
+}
+
+// A no stands for as long as both listings stay as they were.
+fn was_turned_down(db: State, user: User, mine: Home, theirs: Home) -> Bool {
+  access.own_swaps(db, user).any(((_, swap)) => {
+    homes = (swap.terms.downsizer.home, swap.terms.grower.home)
+    swap.stage is :turned_down
+      and swap.proposer_id == user.id
+      and (homes == (mine, theirs) or homes == (theirs, mine))
+  })
 }

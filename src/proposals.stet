@@ -19,18 +19,18 @@ export mutation propose(user: User, edit db: State, edit tx: Tx, seen: Seen<Offe
   other_id = seen.value.id
   theirs = access.home_on_board(db, user, other_id)
   mine = own_home_on_offer(db, user)
-  seen.check_unchanged(board.offer(other_id, theirs, mine))
+  offer = board.offer(db, user, other_id, theirs)
+  seen.check_unchanged(offer)
   terms =
     terms_for(Party { member_id: user.id, home: mine }, Party { member_id: other_id, home: theirs })
 
-  earlier = access.own_swaps(db, user).filter(((_, swap)) => swap.terms == terms)
-  if earlier.first_where(((_, swap)) => swap.stage is :proposed) is some((id, _)) {
+  if open_proposal(db, user, terms) is some(id) {
     swap = access.own_swap(db, user, id)
     if swap.proposer_id != user.id { lifecycle.agree(edit db, edit tx, id, swap) }
     return id
   }
 
-  if earlier.any(((_, swap)) => swap.stage is :turned_down and swap.proposer_id == user.id) {
+  if offer.prospect is :turned_down {
     fail calls.invalid("That household has already turned this swap down.")
   }
 
@@ -48,6 +48,15 @@ fn own_home_on_offer(db: State, user: User) -> Home {
 
   db.home_on_offer(user.id)
     else fail calls.invalid("Your own listing has to be on the board first.")
+}
+
+// Either household may have proposed this already.
+fn open_proposal(db: State, user: User, terms: Terms) -> Text? {
+  for (id, swap) in access.own_swaps(db, user) {
+    if swap.stage is :proposed and swap.terms == terms { return id }
+  }
+
+  none
 }
 
 fn check_daily_limit(db: State, user: User, now: Moment) {

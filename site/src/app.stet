@@ -11,6 +11,7 @@ import ./offer_screen
 import ./office_screen
 import ./people_screen
 import ./reset_screens
+import ./swap_screen
 import ./welcome { Welcome }
 
 const config = site.Config {}

@@ -6,7 +6,7 @@
   print-color-adjust: exact;
 }
 .cost-bars > span { color: var(--muted-foreground) }
-b { text-align: end; font-variant-numeric: tabular-nums }
+.cost-bars > b { text-align: end; font-variant-numeric: tabular-nums }
 
 .track { display: flex; height: 1.25rem }
 .bar:first-child { border-start-start-radius: 4px; border-end-start-radius: 4px }

@@ -3,6 +3,20 @@ import ../../share/costs { Costs }
 import ../../share/money { Euros }
 import ./wording { euros }
 
+pub view CostsCard(costs: Costs, children: view()) {
+  <div class="card stack">
+    <p class="eyebrow">"What you'd pay"</p>
+    <Outcome costs={costs}/>
+    <CostBars costs={costs}/>
+    <p>{wording.contribution(costs)}</p>
+    children()
+  </div>
+}
+
+pub view Outcome(costs: Costs) {
+  <p class="outcome"><b>{euros(costs.monthly())}</b>" a month, {wording.difference(costs)}"</p>
+}
+
 pub view CostBars(costs: Costs) {
   // A downsizer's contribution is a part of their new rent, and a grower's comes on top of theirs.
   live own_rent = min(costs.next_rent, costs.monthly())

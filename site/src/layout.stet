@@ -4,7 +4,9 @@ import router
 import widgets/dialog
 import widgets/toasts
 import ../../src/account
+import ../../src/swaps
 import ./sign_in { SignInAgain }
+import ./swap_parts
 
 // Goes around every screen.
 pub view Layout(children: view()) {
@@ -23,6 +25,7 @@ pub view Layout(children: view()) {
 // Goes around the screens that need an account.
 pub view Shell(children: view()) in Layout {
   live name = await Server.account.my_name()
+  live swaps = await Server.swaps.mine()
   live is_staff = await Server.account.is_staff()
 
   // Shows what other households and the office have done meanwhile.
@@ -34,6 +37,12 @@ pub view Shell(children: view()) in Layout {
       <nav>
         <NavLink section="" icon={icons.sparkles} label="Matches"/>
         <NavLink section="board" icon={icons.layout_list} label="Board"/>
+        <NavLink
+          section="swaps"
+          icon={icons.arrow_left_right}
+          label="My swaps"
+          waiting={@swaps.count(swap_parts.is_my_turn)}
+        />
         <NavLink section="listing" icon={icons.house} label="My listing"/>
         if @is_staff {
           <NavLink section="office" icon={icons.stamp} label="Office"/>
@@ -64,10 +73,13 @@ pub view Plain(children: view()) in Layout {
   <main class="flow narrow"><Brand/> children()</main>
 }
 
-view NavLink(section: Str, icon: icons.Drawing, label: Str) {
+view NavLink(section: Str, icon: icons.Drawing, label: Str, waiting: Int = 0) {
   <a href="/{section}" aria-current={if (router.segments().first() else "") == section { "page" }}>
     <Icon name={icon}/>
     {label}
+    if waiting > 0 {
+      <span class="badge warning" title="Waiting for you">"{waiting}"</span>
+    }
   </a>
 }
 

@@ -35,7 +35,10 @@ view ListingEditor(details: Details) {
   var draft = Draft.of(details)
 
   <title>"Change your listing"</title>
-  <h1>"Change your listing"</h1>
+  <hgroup>
+    <h1>"Change your listing"</h1>
+    <p>"A change to anything but your address or phone number ends your open proposals."</p>
+  </hgroup>
   <form
     edits={edit @draft}
     key={"saved"}

@@ -25,31 +25,10 @@ pub view Invitation() {
 
 view Listing(listing: OwnListing) {
   live home = listing.details.home
-  live decision = calls.deciding_on(listing.details)
 
   <header>
     <h1>"My listing"</h1>
-    <div class="row">
-      <a class="button" href="/listing/edit">"Change"</a>
-      if listing.standing is :on_board {
-        <button on.click={await Server.listings.set_paused(true)}>"Pause"</button>
-      }
-      <button
-        class="ghost"
-        on.click={
-          if await dialog.confirm(
-            "Delete your listing?",
-            detail: "Your address is deleted with it.",
-            accept: "Delete it",
-            is_destructive: true,
-          ) {
-            await Server.listings.delete(@decision.seen)
-          }
-        }
-      >
-        "Delete"
-      </button>
-    </div>
+    if not listing.is_in_agreed_swap { <Buttons listing={listing}/> }
   </header>
   <StandingNotice listing={listing}/>
   <div class="pair">
@@ -69,9 +48,39 @@ view Listing(listing: OwnListing) {
   </div>
 }
 
+view Buttons(listing: OwnListing) {
+  live decision = calls.deciding_on(listing.details)
+
+  <div class="row">
+    <a class="button" href="/listing/edit">"Change"</a>
+    if listing.standing is :on_board {
+      <button on.click={await Server.listings.set_paused(true)}>"Pause"</button>
+    }
+    <button
+      class="ghost"
+      on.click={
+        if await dialog.confirm(
+          "Delete your listing?",
+          detail: "Your address is deleted with it, and any open proposals lapse.",
+          accept: "Delete it",
+          is_destructive: true,
+        ) {
+          await Server.listings.delete(@decision.seen)
+        }
+      }
+    >
+      "Delete"
+    </button>
+  </div>
+}
+
 // Says why a listing isn't on the board, if it isn't.
 pub view StandingNotice(listing: OwnListing) {
   match listing.standing {
+    _ if listing.is_in_agreed_swap => <div class="alert notice">
+      <p><b>"Your flat is in an agreed swap,"</b>" so it's off the board and can't be changed."</p>
+      <a class="button" href="/">"Go to your swap"</a>
+    </div>
     :on_board => {}
     :unchecked => <div class="alert notice">
       <p>
@@ -102,7 +111,7 @@ view PrivateFigures(details: Details) {
     }
     <div><dt>"Looking for"</dt><dd>{wording.wish(@home.wish)}</dd></div>
     <div><dt>"Flat number"</dt><dd>"{@home.flat_number}"</dd></div>
-    <div><dt>"Address"</dt><dd>"{@contact.street}, {@contact.postcode} Berlin"</dd></div>
+    <div><dt>"Address"</dt><dd>{wording.address(@contact)}</dd></div>
     if not @contact.phone.is_blank() { <div><dt>"Phone"</dt><dd>{@contact.phone}</dd></div> }
   </dl>
 }

@@ -1,13 +1,24 @@
 // One flat on the board.
+import calls
+import router
+import widgets/dialog
 import ../../share/costs { Costs }
 import ../../src/board { Offer }
-import ./cost_bars { CostBars }
+import ../../src/listings
+import ../../src/proposals
+import ../../src/swaps { ShownSwap }
+import ./cost_bars { CostsCard }
 import ./flats { FlatDescription, FlatFacts }
 import ./layout { Shell }
+import ./swap_parts
 import ./wording { euros }
 
 view OfferScreen(id: Text) at "/board/{id}" in Shell {
   live offer = await Server.board.one(id)
+  live mine = await Server.listings.mine()
+  live swaps = await Server.swaps.mine()
+  live is_on_board =
+    @mine is some(listing) and listing.standing is :on_board and not listing.is_in_agreed_swap
 
   <title>{flats.title(@offer.flat)}</title>
   <hgroup>
@@ -21,11 +32,16 @@ view OfferScreen(id: Text) at "/board/{id}" in Shell {
       <FlatDescription flat={@offer.flat}/>
       <dl class="figures">
         <div><dt>"Rent for a new occupant"</dt><dd>{euros(@offer.flat.new_rent)}</dd></div>
-        <div><dt>"Address"</dt><dd class="muted">"Shown once you both agree"</dd></div>
+        <swap_parts.HiddenAddress/>
       </dl>
     </div>
     match @offer.prospect {
-      :matches(costs) => <Deal costs={costs}/>
+      :matches(costs) => <Deal
+        offer={@offer}
+        costs={costs}
+        open={swap_parts.open_proposal(@swaps, id)}
+        may_propose={@is_on_board}
+      />
       :unknown => {}
       else => <div class="card stack">
         <p class="eyebrow">"Not a match"</p>
@@ -36,11 +52,24 @@ view OfferScreen(id: Text) at "/board/{id}" in Shell {
   </div>
 }
 
-view Deal(costs: Costs) {
-  <div class="card stack">
-    <p class="eyebrow">"What you'd pay"</p>
-    <p class="outcome"><b>{euros(costs.monthly())}</b>" a month, {wording.difference(costs)}"</p>
-    <CostBars costs={costs}/>
-    <p>{wording.contribution(costs)}</p>
-  </div>
+view Deal(offer: Offer, costs: Costs, open: ShownSwap?, may_propose: Bool) {
+  live decision = calls.deciding_on(offer)
+
+  fn propose() {
+    detail = "If they agree too, you'll see each other's names and addresses, and the office is asked to approve."
+    if await dialog.confirm(wording.agreement(costs), detail: detail, accept: "Yes, I agree") {
+      id = await Server.proposals.propose(@decision.seen)
+      router.push("/swaps/{id}")
+    }
+  }
+
+  <CostsCard costs={costs}>
+    if open is some(swap) {
+      <p><a class="button" href="/swaps/{swap.id}">"Go to the proposal"</a></p>
+    } else if may_propose {
+      <p><button class="primary" on.click={await propose()}>"Propose this swap"</button></p>
+    } else {
+      <p class="muted">"You can propose a swap only while your own flat is on the board."</p>
+    }
+  </CostsCard>
 }

@@ -1,5 +1,6 @@
 // How amounts and flats are put into words.
 import locale
+import ../../share/contacts { Contact }
 import ../../share/costs { Costs, Side }
 import ../../share/homes { Home, Rooms, Wish }
 import ../../share/money { Euros }
@@ -43,6 +44,7 @@ pub fn aim(home: Home) -> Text {
 pub fn prospect(found: Prospect) -> Text {
   match found {
     :matches(costs) => "A match at {euros(costs.monthly())}"
+    :turned_down => "They said no"
     :short_by(amount) => "{euros(amount)} over your budget"
     :blocked(obstacle) => obstacle.text
     :unknown => ""
@@ -59,3 +61,15 @@ pub fn contribution(costs: Costs) -> Text {
     :grower => "You pay the other household {amount} a month. That's the least that lets them move."
   }
 }
+
+// The question that a household answers when it proposes or accepts.
+pub fn agreement(costs: Costs) -> Text {
+  (amount, rent) = (euros(costs.contribution), euros(costs.next_rent))
+  match costs.side {
+    _ if costs.contribution == 0 => "Agree to a rent of {rent}, with no contribution?"
+    :downsizer => "Agree to get {amount} a month towards a rent of {rent}?"
+    :grower => "Agree to pay {amount} a month on top of a rent of {rent}?"
+  }
+}
+
+pub fn address(contact: Contact) -> Text { "{contact.street}, {contact.postcode} Berlin" }

@@ -1,0 +1,102 @@
+// One swap, for either of its households or for the office.
+import widgets/dialog
+import ../../src/proposals
+import ../../src/swaps { Household, ShownSwap }
+import ./cost_bars { CostBars, CostsCard }
+import ./layout { Shell }
+import ./swap_parts { History, HouseholdCard, Progress, StageBadge, sides }
+import ./wording
+import ./flats
+
+view SwapScreen(id: Text) at "/swaps/{id}" in Shell {
+  live swap = await Server.swaps.one(id)
+
+  <title>"Swap"</title>
+  <HouseholdsView swap={@swap}/>
+  <History events={@swap.history}/>
+}
+
+pub view HouseholdsView(swap: ShownSwap) {
+  (mine, theirs) = sides(swap)
+
+  <header>
+    <h1>"Your swap for {flats.title(theirs.flat)}"</h1>
+    <StageBadge swap={swap}/>
+  </header>
+  <Progress stage={swap.stage}/>
+  <NextStep swap={swap}/>
+  <div class="pair">
+    <HouseholdCard heading="Their flat" household={theirs} stage={swap.stage}/>
+    if mine.costs is some(costs) { <CostsCard costs={costs}/> }
+  </div>
+}
+
+view NextStep(swap: ShownSwap) {
+  <div class="alert notice next-step">
+    match swap.stage {
+      :proposed if swap.viewpoint is :asked => <Answer swap={swap}/>
+      :proposed => {
+        <p>"You've agreed to the figure. You'll get an email when the other household answers."</p>
+        <button on.click={await Server.proposals.say_no(swap.id)}>"Withdraw"</button>
+      }
+      :agreed => {
+        <p>
+          <b>"You've both agreed."</b>
+          " Get in touch and see each other's flats. Either of you can step back until the office approves."
+        </p>
+        <button on.click={await call_off(swap.id)}>"Call it off"</button>
+      }
+      else => <p>{swap.stage.summary}</p>
+    }
+  </div>
+}
+
+view Answer(swap: ShownSwap) {
+  <p><b>"This household would like to swap with you."</b>" They've agreed to the figure below."</p>
+  <div class="row">
+    <button on.click={await Server.proposals.say_no(swap.id)}>"No, thank you"</button>
+    <button class="primary" on.click={await accept(swap)}>"Agree"</button>
+  </div>
+}
+
+fn accept(swap: ShownSwap) {
+  costs = sides(swap).0.costs else panic("a household is sent its own costs")
+  detail = "You'll see each other's names and addresses, both flats leave the board, and the office is asked to approve."
+  if await dialog.confirm(wording.agreement(costs), detail: detail, accept: "Yes, I agree") {
+    await Server.proposals.accept(swap.id)
+  }
+}
+
+fn call_off(id: Text) {
+  detail = "Both flats go back on the board, and the addresses are hidden again."
+  if await dialog.confirm(
+    "Call this swap off?",
+    detail: detail,
+    accept: "Yes, call it off",
+    decline: "Keep it",
+    is_destructive: true,
+  ) {
+    await Server.proposals.call_off(id)
+  }
+}
+
+view SwapsScreen() at "/swaps" in Shell {
+  live swaps = await Server.swaps.mine()
+  live open = @swaps.filter(swap_parts.is_open)
+  live earlier = @swaps.filter(swap => not swap_parts.is_open(swap))
+
+  <title>"My swaps"</title>
+  <h1>"My swaps"</h1>
+  if @open.is_empty() {
+    <p class="empty">"No swap is under way. Those that you propose or are offered will be here."</p>
+  }
+  <ul class="list">
+    for swap in @open { <swap_parts.SwapLine swap={swap}/> }
+  </ul>
+  if not @earlier.is_empty() {
+    <h2>"Earlier"</h2>
+    <ul class="list">
+      for swap in @earlier { <swap_parts.SwapLine swap={swap}/> }
+    </ul>
+  }
+}
