@@ -64,14 +64,32 @@ pub fn own_swaps(db: State, user: User) -> List<(Text, Swap)> {
 
 pub fn own_swap(db: State, user: User, id: Str) -> Swap {
   if db.swaps.get(id) is some(found) and found.terms.involves(user.id) { return found }
-  fail calls.not_found("There's no such swap.")
+  fail no_such_swap()
 }
 
 // The office hears of a swap only once both households have agreed to it.
 pub fn swap(db: State, user: User, id: Str) -> Swap {
   if db.swaps.get(id) is some(found) and may_see_swap(user, found) { return found }
-  fail calls.not_found("There's no such swap.")
+  fail no_such_swap()
 }
+
+// The newest comes first.
+pub fn agreed_swaps(db: State, _: Staff) -> List<(Text, Swap)> {
+  db.swaps.all().reversed().to_list().filter(((_, found)) => found.stage.was_agreed)
+}
+
+pub fn swap_to_decide(db: State, tx: Tx, id: Str) -> Swap {
+  roles.check_at_least(tx.role, :staff)
+  found = db.swaps.get(id) else fail no_such_swap()
+  if not found.stage.was_agreed { fail no_such_swap() }
+  if found.terms.involves(tx.user_id) {
+    fail calls.forbidden("A colleague has to decide on your own swap.")
+  }
+
+  found
+}
+
+fn no_such_swap() -> calls.CallError { calls.not_found("There's no such swap.") }
 
 fn may_see_swap(user: User, found: Swap) -> Bool {
   found.terms.involves(user.id) or (is_office(user) and found.stage.was_agreed)

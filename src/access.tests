@@ -6,7 +6,8 @@ import ../share/contacts { Contact }
 import ../share/homes { Flat, FlatNumber, Home, Wish }
 import ./account { joined, signed_in }
 import ./checks { entry_of }
-import ./households { details, emre_home, helga_home, on_board, saved_details }
+import ./exchanges { march, position }
+import ./households { listed, details, emre_home, helga_home, on_board, saved_details }
 import ./main { play }
 import ./people { invited }
 import ./proposals { propose_to }
@@ -116,10 +117,11 @@ fn set_up_users(name: Str) -> Customer {
   ((clerk, _), (leaver, leaver_id)) =
     (invited("clerk-{name}", :staff), invited("left-{name}", :staff))
   partner = swap_partner(name, user)
+  leave_work_for_office(name)
   Customer {
     people: [user, partner],
     staff: [copy admin, copy clerk],  // They may see every user's data.
-    staff_only: ["/_calls/people/*", "/_calls/checks/*"],
+    staff_only: ["/_calls/people/*", "/_calls/checks/*", "/_calls/exchanges/*"],
     refused: [(signed_out, "/_calls/account/my_name"), (clerk, only_for_admins)],
     leavers: [(leaver, admin.new_call(Server.people.set_disabled(leaver_id, true)))],
   }
@@ -144,4 +146,20 @@ fn swap_partner(name: Str, user: TestClient) -> TestClient {
   user.send(Server.proposals.call_off(id))
   _ = propose_to(partner, home)
   partner
+}
+
+// Leaves a listing to check, and a swap whose handover is due.
+fn leave_work_for_office(name: Str) {
+  first: FlatNumber = if name == access_test.names[0] { 100 } else { 200 }
+  _ = listed("waiting-{name}", Home { ..helga_home, flat_number: first })
+  home = Home {
+    ..helga_home,
+    flat_number: first + 1,
+    flat: Flat { ..helga_home.flat, area: first + 1 },
+  }
+
+  downsizer = on_board("downsizer-{name}", home)
+  id = propose_to(on_board("grower-{name}", Home { ..emre_home, flat_number: first + 2 }), home)
+  downsizer.send(Server.proposals.accept(id))
+  signed_in("admin").send(Server.exchanges.approve(position(downsizer, id), march(1)))
 }

@@ -1,4 +1,4 @@
-// Moves swaps from one stage to the next. The callers have checked who is asking.
+// Moves swaps and listings from one stage to the next. The callers have checked who is asking.
 import calls
 import server/backend { Tx }
 import ../share/stages { Stage }
@@ -36,6 +36,12 @@ pub fn take_off_board(edit db: State, edit tx: Tx, member_id: Str, reason: Str) 
   listing = db.listings.get(member_id) else return
   lapse_proposals(edit db, edit tx, member_id)
   db.listings.put(member_id, Listing { ..listing, standing: :sent_back, office_note: reason })
+}
+
+pub fn delete_listing(edit db: State, member_id: Str) {
+  if db.is_in_agreed_swap(member_id) { panic("a listing outlasts its agreed swap") }
+  db.listings.remove(member_id)
+  db.contacts.remove(member_id)
 }
 
 // Someone who can't sign in can't answer anyone. A swap that's approved is left to the office.

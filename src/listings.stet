@@ -83,6 +83,5 @@ export mutation set_paused(user: User, edit db: State, edit tx: Tx, is_paused: B
 export mutation delete(user: User, edit db: State, edit tx: Tx, seen: Seen<Details>) {
   seen.check_unchanged(details_of(db, user, listing_to_change(db, user)))
   lifecycle.lapse_proposals(edit db, edit tx, user.id)
-  db.listings.remove(user.id)
-  db.contacts.remove(user.id)
+  lifecycle.delete_listing(edit db, user.id)
 }

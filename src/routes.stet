@@ -5,6 +5,7 @@ import ./account
 import ./account_mail
 import ./board
 import ./checks
+import ./exchanges
 import ./listings
 import ./people
 import ./proposals
@@ -24,6 +25,7 @@ pub fn add(edit router: backend.Router) {
   account.add_routes(edit router)
   board.add_routes(edit router)
   checks.add_routes(edit router)
+  exchanges.add_routes(edit router)
   listings.add_routes(edit router)
   people.add_routes(edit router)
   proposals.add_routes(edit router)

@@ -16,14 +16,22 @@ pub fn only_own_name(before: State, after: State, tx: Tx) -> Bool {
 
 pub fn only_own_listing(before: State, after: State, tx: Tx) -> Bool {
   after.listings.all_changes(before.listings, (owner_id, old_row, new_row) => {
-    owner_id == tx.user_id or (is_office(tx) and old_row?.home == new_row?.home)
+    owner_id == tx.user_id
+      or (is_office(tx) and old_row?.home == new_row?.home)
+      or (new_row is none and is_handover(before, tx, owner_id))
   })
 }
 
 pub fn only_own_contact(before: State, after: State, tx: Tx) -> Bool {
   after.contacts.all_changes(before.contacts, (owner_id, _, new_row) => {
-    owner_id == tx.user_id and (new_row is none or new_row?.owner == owner_id)
+    contact = new_row else return owner_id == tx.user_id or is_handover(before, tx, owner_id)
+    owner_id == tx.user_id and contact.owner == owner_id
   })
+}
+
+// The office deletes a listing and its address only as it ends that member's agreed swap.
+fn is_handover(before: State, tx: Tx, owner_id: Str) -> Bool {
+  is_office(tx) and before.swaps.count_by(it => it.held_member, owner_id) > 0
 }
 
 // The check is of one flat number, so it doesn't carry over to another.
@@ -59,11 +67,13 @@ fn actor(swap: Swap, tx: Tx) -> Actor {
 
 // A proposal can lapse by an outsider's doing, when they agree a swap with one of its flats.
 table may_move(from: Stage, to: Stage, who: Actor) -> Bool {
-  :proposed | :agreed or :turned_down | :asked                         => true
-  :proposed | :withdrawn              | :proposer                      => true
-  :proposed | :lapsed                 | _                              => true
-  :agreed   | :called_off             | :proposer or :asked or :office => true
-  _         | _                       | _                              => false
+  :proposed            | :agreed or :turned_down | :asked                         => true
+  :proposed            | :withdrawn              | :proposer                      => true
+  :proposed            | :lapsed                 | _                              => true
+  :agreed              | :called_off             | :proposer or :asked or :office => true
+  :agreed or :approved | :approved or :declined  | :office                        => true
+  :approved            | :completed              | :office                        => true
+  _                    | _                       | _                              => false
 }
 
 // This also keeps a swap from being deleted, or its terms from being changed.

@@ -111,7 +111,11 @@ test "each step of a swap is taken by the right person" {
     "proposed > withdrawn: emre",
     "proposed > turned_down: helga",
     "proposed > lapsed: emre helga clerk lena",
+    "agreed > approved: clerk",
     "agreed > called_off: emre helga clerk",
+    "agreed > declined: clerk",
+    "approved > completed: clerk",
+    "approved > declined: clerk",
   ]
 }
 

@@ -1,4 +1,5 @@
 // How a swap is saved.
+import time
 import server/store
 import ../share/homes { Home }
 import ../share/money { Euros }
@@ -12,7 +13,14 @@ pub data Terms { downsizer: Party, grower: Party, contribution: Euros }
 pub data Step { stage: Stage, at: Moment, by_id: Text }
 
 // `history` has a step for each stage so far, beginning with the proposal.
-pub data Swap { terms: Terms, proposer_id: Text, stage: Stage, history: List<Step> }
+pub data Swap {
+  terms: Terms,
+  proposer_id: Text,
+  stage: Stage,
+  history: List<Step>,
+  moving_day: time.Date? = none,
+  office_note: Text = "",  // why it was declined
+}
 
 pub fn Terms.involves(self, member_id: Str) -> Bool {
   member_id == @downsizer.member_id or member_id == @grower.member_id

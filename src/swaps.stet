@@ -1,4 +1,5 @@
 // Swaps, as their two households and the office see them.
+import time
 import server/backend { User }
 import ../share/contacts { Contact }
 import ../share/costs { Costs }
@@ -35,6 +36,8 @@ pub data ShownSwap {
   downsizer: Household,
   grower: Household,
   history: List<Event>,
+  moving_day: time.Date?,
+  office_note: Text,
 }
 
 export query mine(user: User, db: State) -> List<ShownSwap> {
@@ -54,6 +57,8 @@ pub fn shown(db: State, user: User, id: Str, swap: Swap) -> ShownSwap {
     contribution: terms.contribution,
     downsizer: household(db, user, id, swap, terms.downsizer, moving_to: terms.grower.home.flat),
     grower: household(db, user, id, swap, terms.grower, moving_to: terms.downsizer.home.flat),
+    moving_day: swap.moving_day,
+    office_note: swap.office_note,
     history: swap.history.map(step => Event {
       stage: step.stage,
       at: step.at,

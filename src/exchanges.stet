@@ -1,0 +1,76 @@
+// What the office does with a swap that both households have agreed to.
+import calls { Seen }
+import time
+import tzdata
+import server/backend { Now, Staff, Tx, User }
+import ../share/stages { Reason, Stage }
+import ./access
+import ./lifecycle
+import ./state { State }
+import ./swap_rows { Swap }
+import ./swaps { ShownSwap }
+
+// All that a colleague could have changed since a swap was shown.
+pub data Position { key id: Text, stage: Stage, moving_day: time.Date? }
+
+// The newest comes first.
+export query list(staff: Staff, db: State) -> List<ShownSwap> {
+  user = User.of_staff(staff)
+  access.agreed_swaps(db, staff).map(((id, swap)) => swaps.shown(db, user, id, swap))
+}
+
+export query today(_: Staff, now: Now) -> time.Date { date_in_berlin(now) }
+
+fn date_in_berlin(now: Moment) -> time.Date {
+  tzdata.load("Europe/Berlin")?.to_local(now).date else panic("Berlin's zone is built in")
+}
+
+fn swap_to_decide(db: State, tx: Tx, seen: Seen<Position>) -> Swap {
+  id = seen.value.id
+  swap = access.swap_to_decide(db, tx, id)
+  if not swap.stage.holds_flats { fail calls.invalid(swap.stage.summary) }
+  seen.check_unchanged(Position { id, stage: swap.stage, moving_day: swap.moving_day })
+  swap
+}
+
+// Approving a swap again changes its moving day.
+export mutation approve(
+  _: Staff,
+  edit db: State,
+  edit tx: Tx,
+  seen: Seen<Position>,
+  moving_day: time.Date,
+) {
+  swap = swap_to_decide(db, tx, seen)
+  if swap.moving_day == moving_day { return }
+  if moving_day < date_in_berlin(tx.now) {
+    fail calls.invalid("That day has already passed.", field: "moving_day")
+  }
+
+  lifecycle.advance(edit db, edit tx, seen.value.id, Swap { ..swap, moving_day }, :approved)
+}
+
+export mutation decline(
+  _: Staff,
+  edit db: State,
+  edit tx: Tx,
+  seen: Seen<Position>,
+  reason: Reason,
+) {
+  swap = swap_to_decide(db, tx, seen)
+  declined = Swap { ..swap, moving_day: none, office_note: reason }
+  lifecycle.advance(edit db, edit tx, seen.value.id, declined, :declined)
+}
+
+// Neither listing is true once the households have moved, so both go, with their addresses.
+export mutation complete(_: Staff, edit db: State, edit tx: Tx, seen: Seen<Position>) {
+  swap = swap_to_decide(db, tx, seen)
+  if swap.stage is not :approved { fail calls.invalid("This swap has to be approved first.") }
+  if swap.moving_day is some(day) and date_in_berlin(tx.now) < day {
+    fail calls.invalid("The moving day hasn't come yet.")
+  }
+
+  lifecycle.advance(edit db, edit tx, seen.value.id, swap, :completed)
+  lifecycle.delete_listing(edit db, swap.terms.downsizer.member_id)
+  lifecycle.delete_listing(edit db, swap.terms.grower.member_id)
+}

@@ -1,0 +1,119 @@
+import tasks
+import server/scenarios { TestClient, move_clock, power_loss, start, stored_rows }
+import ./account { signed_in }
+import ./checks { entry_of }
+import ./households { details, emre_home, helga_home, listed, on_board }
+import ./listings
+import ./main { play }
+import ./people { invited }
+import ./proposals { agreed_swap, propose_to }
+
+// A scene starts on 1 March 2027, just after 10:00 in Berlin.
+pub fn march(day: Int) -> time.Date { time.Date.of(2027, 3, day) else panic("not a day in March") }
+
+pub fn position(viewer: TestClient, id: Str) -> Seen<Position> {
+  swap = viewer.send(Server.swaps.one(id))
+  Seen.of(Position { id, stage: swap.stage, moving_day: swap.moving_day })
+}
+
+test "only the office decides, and only once both have agreed" with scenarios {
+  play(() => {
+    (helga, emre) = (on_board("helga", helga_home), on_board("emre", emre_home))
+    (id, office) = (propose_to(emre, helga_home), signed_in("admin"))
+    expect office.send(Server.exchanges.list()).is_empty()
+    expect office.send(Server.exchanges.approve(position(emre, id), march(20))) fails e
+      and e.kind is :not_found
+
+    helga.send(Server.proposals.accept(id))
+    seen = position(helga, id)
+    expect helga.send(Server.exchanges.approve(seen, march(20))) fails e and e.kind is :forbidden
+    expect office.send(Server.exchanges.complete(seen)) fails e
+      and e.message == "This swap has to be approved first."
+    office.send(Server.exchanges.approve(seen, march(20)))
+    power_loss()
+    start([])
+    expect position(emre, id).value == Position { id, stage: :approved, moving_day: march(20) }
+    expect emre.send(Server.proposals.call_off(id)) fails e and e.kind is :forbidden
+  })
+}
+
+test "someone in the office is just a household in their own swap" with scenarios {
+  play(() => {
+    (helga, (clerk, _)) = (on_board("helga", helga_home), invited("clerk", :staff))
+    clerk.send(Server.listings.create(details("clerk", emre_home)))
+    signed_in("admin").send(Server.checks.confirm(entry_of("clerk")))
+    id = propose_to(clerk, helga_home)
+    helga.send(Server.proposals.accept(id))
+    expect clerk.send(Server.exchanges.approve(position(clerk, id), march(20))) fails e
+      and e.message == "A colleague has to decide on your own swap."
+    expect clerk.send(Server.swaps.one(id)).downsizer.costs is none
+  })
+}
+
+test "the days go by Berlin's clock" with scenarios {
+  play(() => {
+    ((_, _, id), office) = (agreed_swap(), signed_in("admin"))
+    office.send(Server.exchanges.approve(position(office, id), march(2)))
+    move_clock(13h + 30m)
+    expect office.send(Server.exchanges.complete(position(office, id))) fails e
+      and e.message == "The moving day hasn't come yet."
+
+    // It's now 00:30 on the 2nd in Berlin, and still the 1st in UTC.
+    move_clock(1h)
+    expect office.send(Server.exchanges.approve(position(office, id), march(1))) fails e
+      and e.message == "That day has already passed."
+    office.send(Server.exchanges.complete(position(office, id)))
+  })
+}
+
+test "a handover deletes both listings, and each can list their new flat" with scenarios {
+  play(() => {
+    ((helga, emre, id), office) = (agreed_swap(), signed_in("admin"))
+    office.send(Server.exchanges.approve(position(office, id), march(1)))
+    office.send(Server.exchanges.complete(position(office, id)))
+    expect stored_rows("listings").is_empty() and stored_rows("contacts").is_empty()
+
+    // The finished swap doesn't show the address that Emre lists next.
+    emre.send(Server.listings.create(details("emre", helga_home)))
+    office.send(Server.checks.confirm(entry_of("emre")))
+    record = helga.send(Server.swaps.one(id))
+    expect record.contribution == 160.50 and record.grower.reach is none
+  })
+}
+
+test "a flat in an approved swap can't be listed by another account" with scenarios {
+  play(() => {
+    ((_, _, id), office) = (agreed_swap(), signed_in("admin"))
+    office.send(Server.exchanges.approve(position(office, id), march(20)))
+    office.send(Server.people.set_disabled(entry_of("helga").value.id, true))
+    _ = listed("hans", helga_home)
+    expect office.send(Server.checks.confirm(entry_of("hans"))) fails e
+      and e.message == "Flat 1041 is in an agreed swap."
+  })
+}
+
+test "a decision made on an old screen is refused" with scenarios {
+  play(() => {
+    ((_, _, id), office) = (agreed_swap(), signed_in("admin"))
+    stale = position(office, id)
+    invited("clerk", :staff).0.send(Server.exchanges.approve(stale, march(20)))
+    expect office.send(Server.exchanges.decline(stale, "No.")) fails e
+      and e.message.contains("changed since")
+  })
+}
+
+test "of an approval and a calling off at the same time, just one stands" with scenarios {
+  play(() => {
+    ((helga, _, id), office) = (agreed_swap(), signed_in("admin"))
+    seen = position(office, id)
+    simulate(only: [], () => {
+      (approval, calling_off) = tasks.all(
+        () => office.post_call(Server.exchanges.approve(seen, march(20))),
+        () => helga.post_call(Server.proposals.call_off(id)),
+      )
+
+      outcome = (approval.status(), calling_off.status(), position(helga, id).value.stage)
+      expect outcome is (200, 403, :approved) | (400, 200, :called_off)
+    })
+  })
+}
