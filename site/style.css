@@ -56,3 +56,9 @@ fieldset[name=code] { display: contents }
 .match h2 a::after { content: ""; position: absolute; inset: 0 }
 .match.my-turn { border-color: var(--ochre); box-shadow: 0 0 0 1px var(--ochre) }
 .match-foot { color: var(--primary-text) }
+.swap-line a { font-weight: 600 }
+.payment { font-size: 1.15em }
+
+@media print {
+  main button, .progress { display: none }
+}

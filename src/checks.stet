@@ -23,7 +23,7 @@ pub data Entry {
   standing: Standing,
 }
 
-pub data ListedEntry { entry: Entry, sent_at: Moment, is_own: Bool }
+pub data ListedEntry { entry: Entry, sent_at: Moment, is_own: Bool, is_in_agreed_swap: Bool }
 
 fn entry_for(db: State, id: Str, listing: Listing) -> Entry {
   home = listing.home
@@ -45,6 +45,7 @@ export query list(staff: Staff, db: State) -> List<ListedEntry> {
     entry: entry_for(db, id, listing),
     sent_at: listing.sent_at,
     is_own: id == staff.id,
+    is_in_agreed_swap: db.is_in_agreed_swap(id),
   })
 
   entries.sorted_by(listed => listed.sent_at)

@@ -68,7 +68,7 @@ test "the office sends a listing back, and then puts it on the board" with scena
     office.click("Send back helga's listing")
     office.type("Reason", "The new rent is €995.")
     office.click("Send it back")
-    expect office.is_visible("No listing is waiting.")
+    expect office.is_visible("Nothing is waiting for the office.")
 
     catch_up()
     expect member.has_text(css(".alert"), "The new rent is €995.")

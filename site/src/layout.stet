@@ -35,18 +35,18 @@ pub view Shell(children: view()) in Layout {
     <header>
       <Brand/>
       <nav>
-        <NavLink section="" icon={icons.sparkles} label="Matches"/>
-        <NavLink section="board" icon={icons.layout_list} label="Board"/>
+        <NavLink to="/" icon={icons.sparkles} label="Matches"/>
+        <NavLink to="/board" icon={icons.layout_list} label="Board"/>
         <NavLink
-          section="swaps"
+          to="/swaps"
           icon={icons.arrow_left_right}
           label="My swaps"
           waiting={@swaps.count(swap_parts.is_my_turn)}
         />
-        <NavLink section="listing" icon={icons.house} label="My listing"/>
+        <NavLink to="/listing" icon={icons.house} label="My listing"/>
         if @is_staff {
-          <NavLink section="office" icon={icons.stamp} label="Office"/>
-          <NavLink section="people" icon={icons.users} label="People"/>
+          <NavLink to="/office" icon={icons.stamp} label="Office"/>
+          <NavLink to="/people" icon={icons.users} label="People"/>
         }
       </nav>
       <div class="row">
@@ -73,8 +73,10 @@ pub view Plain(children: view()) in Layout {
   <main class="flow narrow"><Brand/> children()</main>
 }
 
-view NavLink(section: Str, icon: icons.Drawing, label: Str, waiting: Int = 0) {
-  <a href="/{section}" aria-current={if (router.segments().first() else "") == section { "page" }}>
+view NavLink(to: Href, icon: icons.Drawing, label: Str, waiting: Int = 0) {
+  live section: Text = "/{router.segments().first() else ""}"
+
+  <a href={to} aria-current={if "{to}" == @section { "page" }}>
     <Icon name={icon}/>
     {label}
     if waiting > 0 {

@@ -83,7 +83,7 @@ pub view ListingsTable(entries: List<ListedEntry>) {
     listed,
     district: listed.entry.flat.district.title,
     wants: wording.direction(listed.entry.side),
-    status: listed.entry.standing.title,
+    status: if listed.is_in_agreed_swap { "In a swap" } else { listed.entry.standing.title },
   })
 
   live table =
@@ -98,7 +98,8 @@ pub view ListingsTable(entries: List<ListedEntry>) {
         "listed.entry.flat.rooms" => "{locale.number(entry.flat.rooms)}"
         "listed.entry.current_rent" => "{euros(entry.current_rent)}"
         "listed.entry.flat.new_rent" => "{euros(entry.flat.new_rent)}"
-        "actions" => if entry.standing.is_checked and not row.listed.is_own {
+        "actions" => if entry.standing.is_checked
+            and not (row.listed.is_own or row.listed.is_in_agreed_swap) {
           <SendBack listed={row.listed} class="small ghost"/>
         }
         else => "{@table.cell_text(row, field)}"

@@ -1,19 +1,34 @@
 // The office's desk. For anyone else the queries are refused, and they get the error page.
+import time
 import widgets/tabs
+import ../../share/costs { Side }
 import ../../src/checks { ListedEntry }
+import ../../src/exchanges
+import ../../src/swaps { ShownSwap }
 import ./layout { Shell }
 import ./office_listings { ListingsTable, ListingToCheck }
+import ./office_swap { is_handover_due }
+import ./office_swaps { SwapsTable, SwapsToDo }
 
 table Section | title: Str {
   to_do       | "To do"
   listings    | "Listings"
+  swaps       | "Swaps"
 }
 
 view OfficeScreen(edit show: Section = :to_do) at "/office" in Shell {
   live entries = await Server.checks.list()
+  live swaps = await Server.exchanges.list()
+  live today = await Server.exchanges.today()
 
   <title>"Office"</title>
   <h1>"Office"</h1>
+  <dl class="stats">
+    <div><dt>"Want less space"</dt><dd>"{looking(@entries, :downsizer)}"</dd></div>
+    <div><dt>"Want more space"</dt><dd>"{looking(@entries, :grower)}"</dd></div>
+    <div><dt>"Swaps under way"</dt><dd>"{@swaps.count(swap => swap.stage.holds_flats)}"</dd></div>
+    <div><dt>"Swaps completed"</dt><dd>"{@swaps.count(swap => swap.stage is :completed)}"</dd></div>
+  </dl>
   <tabs.Tabs
     id="office"
     aria-label="Office"
@@ -25,23 +40,39 @@ view OfficeScreen(edit show: Section = :to_do) at "/office" in Shell {
   </tabs.Tabs>
   <tabs.Panel id="office" class="stack">
     match @show {
-      :to_do => <ToDo entries={@entries}/>
+      :to_do => <ToDo entries={@entries} swaps={@swaps} today={@today}/>
       :listings => <ListingsTable entries={@entries}/>
+      :swaps => <SwapsTable swaps={@swaps}/>
     }
   </tabs.Panel>
 }
 
-view ToDo(entries: List<ListedEntry>) {
-  live unchecked = entries.filter(listed => listed.entry.standing is :unchecked)
+// How many households of one kind are on the board.
+fn looking(entries: [ListedEntry], side: Side) -> Int {
+  entries.count(
+    it => it.entry.side == side and it.entry.standing is :on_board and not it.is_in_agreed_swap
+  )
+}
 
-  <hgroup>
-    <h2>"Listings to check"</h2>
-    <p>
-      "Anyone can make an account, so compare the name, the email address and the flat with your register."
-    </p>
-  </hgroup>
-  if @unchecked.is_empty() { <p class="empty">"No listing is waiting."</p> }
-  <ul class="cards">
-    for listed in @unchecked key listed.entry.id { <ListingToCheck listed={listed}/> }
-  </ul>
+view ToDo(entries: List<ListedEntry>, swaps: List<ShownSwap>, today: time.Date) {
+  live unchecked = entries.filter(listed => listed.entry.standing is :unchecked)
+  live agreed = swaps.filter(swap => swap.stage is :agreed).reversed()
+  live due = swaps.filter(swap => is_handover_due(swap, today)).reversed()
+
+  if @unchecked.is_empty() and @agreed.is_empty() and @due.is_empty() {
+    <p class="empty">"Nothing is waiting for the office."</p>
+  }
+  <SwapsToDo title="Swaps to approve" swaps={@agreed}/>
+  <SwapsToDo title="Handovers to record" swaps={@due}/>
+  if not @unchecked.is_empty() {
+    <hgroup>
+      <h2>"Listings to check"</h2>
+      <p>
+        "Anyone can make an account, so compare the name, the email address and the flat with your register."
+      </p>
+    </hgroup>
+    <ul class="cards">
+      for listed in @unchecked key listed.entry.id { <ListingToCheck listed={listed}/> }
+    </ul>
+  }
 }

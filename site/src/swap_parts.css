@@ -4,4 +4,3 @@
 .progress li[aria-current] { color: var(--foreground); font-weight: 600 }
 
 dd.locked { display: flex; gap: 0.4rem; align-items: center; color: var(--muted-foreground); font-weight: normal }
-.swap-line a { font-weight: 600 }

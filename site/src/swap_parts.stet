@@ -29,6 +29,28 @@ pub view StageBadge(swap: ShownSwap) {
   }
 }
 
+pub view SwapHeader(title: Str, swap: ShownSwap) {
+  <header>
+    <h1>{title}</h1>
+    <div class="row">
+      <StageBadge swap={swap}/>
+      if swap.stage is :approved | :completed {
+        <button class="ghost" on.click={Window.print()}><Icon name={icons.printer}/>"Print"</button>
+      }
+    </div>
+  </header>
+}
+
+pub view Summary(swap: ShownSwap) {
+  <p class="typed">
+    <b>{swap.stage.summary}</b>
+    if swap.stage is :approved and swap.moving_day is some(day) {
+      " The moving day is {locale.date(day, :long)}."
+    }
+    if swap.stage is :declined { " {swap.office_note}" }
+  </p>
+}
+
 const way_through: [Stage] = [:proposed, :agreed, :approved, :completed]
 
 // Draws nothing for a swap that has stopped short.

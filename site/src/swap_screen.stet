@@ -4,7 +4,8 @@ import ../../src/proposals
 import ../../src/swaps { Household, ShownSwap }
 import ./cost_bars { CostBars, CostsCard }
 import ./layout { Shell }
-import ./swap_parts { History, HouseholdCard, Progress, StageBadge, sides }
+import ./office_swap { OfficesView }
+import ./swap_parts { History, HouseholdCard, Progress, Summary, SwapHeader, sides }
 import ./wording
 import ./flats
 
@@ -12,17 +13,18 @@ view SwapScreen(id: Text) at "/swaps/{id}" in Shell {
   live swap = await Server.swaps.one(id)
 
   <title>"Swap"</title>
-  <HouseholdsView swap={@swap}/>
+  if @swap.viewpoint is :office {
+    <OfficesView swap={@swap}/>
+  } else {
+    <HouseholdsView swap={@swap}/>
+  }
   <History events={@swap.history}/>
 }
 
 pub view HouseholdsView(swap: ShownSwap) {
   (mine, theirs) = sides(swap)
 
-  <header>
-    <h1>"Your swap for {flats.title(theirs.flat)}"</h1>
-    <StageBadge swap={swap}/>
-  </header>
+  <SwapHeader title="Your swap for {flats.title(theirs.flat)}" swap={swap}/>
   <Progress stage={swap.stage}/>
   <NextStep swap={swap}/>
   <div class="pair">
@@ -46,7 +48,7 @@ view NextStep(swap: ShownSwap) {
         </p>
         <button on.click={await call_off(swap.id)}>"Call it off"</button>
       }
-      else => <p>{swap.stage.summary}</p>
+      else => <Summary swap={swap}/>
     }
   </div>
 }

@@ -1,0 +1,111 @@
+// One swap as the office sees it, with the decisions that are open to it.
+import calls
+import time
+import widgets/dialog
+import ../../src/exchanges { Position }
+import ../../src/swaps { Household, ShownSwap }
+import ./cost_bars { CostBars, Outcome }
+import ./layout { Field }
+import ./reason_dialog { ReasonDialog }
+import ./swap_parts { HouseholdCard, Progress, Summary, SwapHeader }
+import ./wording { euros }
+
+pub fn name_of(household: Household) -> Text { household.identity?.name else "" }
+
+pub fn title(swap: ShownSwap) -> Text { "{name_of(swap.downsizer)} and {name_of(swap.grower)}" }
+
+pub fn is_handover_due(swap: ShownSwap, today: time.Date) -> Bool {
+  swap.stage is :approved and swap.moving_day is some(day) and day <= today
+}
+
+pub view OfficesView(swap: ShownSwap) {
+  <SwapHeader title={title(swap)} swap={swap}/>
+  <Progress stage={swap.stage}/>
+  <div class="alert notice">
+    <Summary swap={swap}/>
+    if swap.stage.holds_flats { <Decisions swap={swap}/> }
+  </div>
+  <p class="payment">
+    if swap.contribution == 0 {
+      "No contribution is needed."
+    } else {
+      "{name_of(swap.grower)} pays {name_of(swap.downsizer)} "
+      <b>"{euros(swap.contribution)} a month."</b>
+    }
+  </p>
+  <div class="pair">
+    <Party heading="Downsizing from" household={swap.downsizer} swap={swap}/>
+    <Party heading="Growing out of" household={swap.grower} swap={swap}/>
+  </div>
+}
+
+view Party(heading: Str, household: Household, swap: ShownSwap) {
+  <HouseholdCard heading={heading} household={household} stage={swap.stage}>
+    if household.costs is some(costs) {
+      <Outcome costs={costs}/>
+      <CostBars costs={costs}/>
+    }
+  </HouseholdCard>
+}
+
+type Question = moving_day | reason
+
+view Decisions(swap: ShownSwap) {
+  live today = Server.exchanges.today()
+  live decision =
+    calls.deciding_on(Position { id: swap.id, stage: swap.stage, moving_day: swap.moving_day })
+  var asking: Question? = none
+
+  fn record_handover() {
+    detail = "This completes the swap, and deletes both listings with their addresses."
+    if await dialog.confirm(
+      "Have the keys changed hands?",
+      detail: detail,
+      accept: "Yes, they have",
+    ) {
+      await Server.exchanges.complete(@decision.seen)
+    }
+  }
+
+  <div class="row">
+    <button on.click={@asking = :reason}>"Decline"</button>
+    <button class.primary={swap.stage is :agreed} on.click={@asking = :moving_day}>
+      if swap.stage is :agreed { "Approve" } else { "Change the day" }
+    </button>
+    if @today is some(today) and is_handover_due(swap, today) {
+      <button class="primary" on.click={await record_handover()}>"Record the handover"</button>
+    }
+  </div>
+  match @asking {
+    none => {}
+    some(:moving_day) => <MovingDayDialog
+      current={swap.moving_day}
+      on.send={await Server.exchanges.approve(@decision.seen, value)}
+      on.close={@asking = none}
+    />
+    some(:reason) => <ReasonDialog
+      title="Decline this swap"
+      accept="Decline it"
+      on.send={await Server.exchanges.decline(@decision.seen, value)}
+      on.close={@asking = none}
+    />
+  }
+}
+
+view MovingDayDialog(current: time.Date?, on.send: time.Date, on.close) {
+  fn send(moving_day: time.Date) {
+    await on.send(moving_day)
+    await on.close()
+  }
+
+  <dialog.Dialog aria-label="Moving day" on.close={on.close()}>
+    <h2>"When do they move?"</h2>
+    <form on.submit={await send(form)}>
+      <Field label="Moving day" name="moving_day" type="date" value={current} required autofocus/>
+      <footer>
+        <button type="button" on.click={on.close()}>"Cancel"</button>
+        <button class="primary">"Approve for that day"</button>
+      </footer>
+    </form>
+  </dialog.Dialog>
+}

@@ -1,0 +1,66 @@
+import test_tabs { css }
+import server/scenarios
+import ./account { signed_in }
+import ./households { lena_home, listed, on_board, otto_home }
+import ./main { catch_up, play }
+import ./proposals { agreed_swap }
+
+test "the office approves a swap, and records the handover on the day" with scenarios, test_tabs {
+  play(() => {
+    helga = agreed_swap().0.open_tab("/")
+    _ = (on_board("otto", otto_home), listed("lena", lena_home))
+    office = signed_in("admin").open_tab("/office")
+    expect office.texts(css(".stats dd")) == ["1", "0", "1", "0"]
+    expect office.texts(css(".swap-line small"))
+      == ["4 rooms for 2, with a contribution of €160.50"]
+
+    office.click("helga and emre")
+    expect office.texts(css(".payment")) == ["emre pays helga €160.50 a month."]
+    expect office.texts(css(".cost-bars b")) == ["€610", "€560", "€655", "€1,140.50"]
+    office.click("Approve")
+    office.type("Moving day", "2027-02-28")
+    office.click("Approve for that day")
+    expect office.is_visible("That day has already passed.")
+    office.type("Moving day", "2027-03-02")
+    office.click("Approve for that day")
+    catch_up()
+    expect helga.has_text(css(".alert"), "The moving day is March 2, 2027.")
+    expect not helga.is_visible("Call it off") and not office.is_visible("Record the handover")
+
+    scenarios.move_clock(24h)
+    office.visit("/office")
+    expect office.is_visible("Handovers to record") and not office.is_visible("Swaps to approve")
+    office.click("helga and emre")
+    office.click("Record the handover")
+    office.click("Yes, they have")
+    office.visit("/office?show=swaps")
+    expect office.texts(css(".stats dd")) == ["1", "0", "0", "1"]
+    expect office.texts(css("tbody td"))
+      == ["helga", "emre", "4 rooms for 2", "€160.50", "Mar 2, 2027", "Completed"]
+  })
+}
+
+test "a declined swap gives its reason, and frees both flats" with scenarios, test_tabs {
+  play(() => {
+    (_, emre, id) = agreed_swap()
+    office = signed_in("admin").open_tab("/office?show=listings")
+    expect office.count(css("td", text: "In a swap")) == 2
+    office.visit("/swaps/{id}")
+    office.click("Decline")
+    office.type("Reason", "Flat 2217 is due for renovation.")
+    office.click("Decline it")
+
+    tab = emre.open_tab("/swaps/{id}")
+    expect tab.has_text(css(".alert"), "Flat 2217 is due for renovation.")
+    expect tab.texts(css(".history li > div")).last() == "Declined by the office"
+    tab.click("Matches")
+    expect tab.count(css(".match")) == 1
+  })
+}
+
+test "a member who opens the office's desk is turned away" with scenarios, test_tabs {
+  play(() => {
+    tab = on_board("otto", otto_home).open_tab("/office")
+    expect tab.is_visible("Back to the start") and not tab.is_visible("To do")
+  })
+}
