@@ -50,4 +50,4 @@ The brief is silent on these. Each line says what the app does until the coopera
 - Either household can call off an agreed swap until the office approves it. After that only the office can, and it has to give a reason.
 - The office sets a moving day, which can't be in the past in Berlin, and may move it. From that day on it can record the handover, which deletes both listings and their addresses.
 - Disabling an account takes its listing off the board, and ends its swaps that aren't yet approved.
-- People get an email when their listing is checked, when a newly checked flat matches theirs, and when someone else moves their swap on. No email has a name, an address or a figure in it.
+- People get an email when their listing is checked, when a newly checked flat matches theirs, and when someone else moves their swap on. The office gets one at 8:00 on each day that a listing or a swap is waiting for it. No email has a name, an address or a figure in it.

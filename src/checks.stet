@@ -3,12 +3,14 @@
 import calls { Seen }
 import server/backend { Staff, Tx }
 import ../share/costs { Side }
-import ../share/homes { Flat }
+import ../share/homes { Flat, Home }
 import ../share/money { Euros }
 import ../share/stages { Reason, Standing }
 import ./access
 import ./account
 import ./lifecycle
+import ./matching
+import ./notices
 import ./state { Listing, State }
 
 // A listing as the office sees it, which is without its address, its saving or its budget.
@@ -70,6 +72,14 @@ export mutation confirm(_: Staff, edit db: State, edit tx: Tx, seen: Seen<Entry>
 
   if db.is_held(number) { fail calls.invalid("Flat {number} is in an agreed swap.") }
   db.listings.put(seen.value.id, Listing { ..listing, standing: :on_board })
+  announce(db, edit tx, seen.value.id, listing.home)
+}
+
+fn announce(db: State, edit tx: Tx, owner_id: Str, home: Home) {
+  notices.tell(edit tx, owner_id, :on_board)
+  for (id, other) in db.homes_on_offer() {
+    if matching.fit(other, home) is :matches(_) { notices.tell(edit tx, id, :new_match) }
+  }
 }
 
 // This also takes a listing off the board.
@@ -86,4 +96,5 @@ export mutation send_back(
   }
 
   lifecycle.take_off_board(edit db, edit tx, seen.value.id, reason)
+  notices.tell(edit tx, seen.value.id, :sent_back)
 }

@@ -1,10 +1,10 @@
 // What the office does with a swap that both households have agreed to.
 import calls { Seen }
 import time
-import tzdata
 import server/backend { Now, Staff, Tx, User }
 import ../share/stages { Reason, Stage }
 import ./access
+import ./berlin
 import ./lifecycle
 import ./state { State }
 import ./swap_rows { Swap }
@@ -19,11 +19,7 @@ export query list(staff: Staff, db: State) -> List<ShownSwap> {
   access.agreed_swaps(db, staff).map(((id, swap)) => swaps.shown(db, user, id, swap))
 }
 
-export query today(_: Staff, now: Now) -> time.Date { date_in_berlin(now) }
-
-fn date_in_berlin(now: Moment) -> time.Date {
-  tzdata.load("Europe/Berlin")?.to_local(now).date else panic("Berlin's zone is built in")
-}
+export query today(_: Staff, now: Now) -> time.Date { berlin.date(now) }
 
 fn swap_to_decide(db: State, tx: Tx, seen: Seen<Position>) -> Swap {
   id = seen.value.id
@@ -43,7 +39,7 @@ export mutation approve(
 ) {
   swap = swap_to_decide(db, tx, seen)
   if swap.moving_day == moving_day { return }
-  if moving_day < date_in_berlin(tx.now) {
+  if moving_day < berlin.date(tx.now) {
     fail calls.invalid("That day has already passed.", field: "moving_day")
   }
 
@@ -66,7 +62,7 @@ export mutation decline(
 export mutation complete(_: Staff, edit db: State, edit tx: Tx, seen: Seen<Position>) {
   swap = swap_to_decide(db, tx, seen)
   if swap.stage is not :approved { fail calls.invalid("This swap has to be approved first.") }
-  if swap.moving_day is some(day) and date_in_berlin(tx.now) < day {
+  if swap.moving_day is some(day) and berlin.date(tx.now) < day {
     fail calls.invalid("The moving day hasn't come yet.")
   }
 

@@ -2,10 +2,16 @@
 import calls
 import server/backend { Tx }
 import ../share/stages { Stage }
+import ./notices
 import ./state { Listing, State }
 import ./swap_rows { Party, Step, Swap }
 
+// Saves a swap at its next stage, and tells each household that didn't take this step.
 pub fn advance(edit db: State, edit tx: Tx, id: Str, take swap: Swap, stage: Stage) {
+  for member_id in [swap.terms.downsizer.member_id, swap.terms.grower.member_id] {
+    if member_id != tx.user_id { notices.tell(edit tx, member_id, :swap_moved(id, stage)) }
+  }
+
   swap.stage = stage
   swap.history.push(Step { stage, at: tx.now, by_id: tx.user_id })
   db.swaps.put(id, swap)

@@ -7,6 +7,7 @@ import ./board
 import ./checks
 import ./exchanges
 import ./listings
+import ./notices
 import ./people
 import ./proposals
 import ./reset
@@ -34,6 +35,8 @@ pub fn add(edit router: backend.Router) {
   backend.add_sign_out(edit router, database)
   router.background(() => account_mail.send_codes(database))
   router.background(() => account_mail.send_links(database))
+  router.background(() => notices.send_queued())
+  router.background(() => notices.remind_office_daily())
 }
 
 // Says who sent each request.

@@ -1,0 +1,100 @@
+// Emails that tell people to look at the board. A match may take months to come, so nobody should
+// have to keep checking. Mail isn't private, so these have no names, addresses or figures.
+import error
+import json { Json }
+import smtp
+import server/backend { Tx }
+import server/jobs
+import server/mail
+import ../share/stages { Stage }
+import ./berlin
+import ./mail_settings { Mailer }
+import ./roles { Role }
+import ./state { database, State }
+
+pub type News = on_board | sent_back | new_match | swap_moved(Text, Stage) | office_has_work
+
+data Notice { recipient_id: Text, news: News }
+
+Notice is Json { is_saved = true }
+
+data Notices {}
+
+Notices is jobs.Queue {
+  name = "notices"
+  Value = Notice
+}
+
+// The email is saved with this change, and sent afterwards.
+pub fn tell(edit tx: Tx, recipient_id: Str, news: News) {
+  Notices {}.add(edit tx, recipient_id, Notice { recipient_id, news })
+}
+
+// Runs until the server stops. account_mail.stet logs what's wrong with the settings.
+pub fn send_queued() {
+  (mailer, site_url) = (mail_settings.mailer(), mail_settings.site_url()) catch _ { return }
+  Notices {}.run_calls(database, :one_peer, job => send(mailer, site_url, job))
+}
+
+fn send(mailer: Mailer, site_url: Href, job: jobs.Job<Notice>) {
+  member = database.members().get(job.value.recipient_id) else return
+  if member.disabled { return }
+  address = smtp.Address.parse_international(member.name)
+    else fail jobs.give_up(error.other("that address can't be mailed"))
+
+  news = job.value.news
+  message = smtp.Mail {
+    sender: smtp.Mailbox { name: "Smaller Flat, Smaller Rent", address: mailer.sender },
+    to: [smtp.Mailbox { name: "", address }],
+    subject: subject(news),
+    text: "{subject(news)}. Sign in to see more:\n\n{link(site_url, news)}\n",
+  }
+
+  jobs.require_sent(mail.try_send_smtp(mailer.relay, job.idempotency_key, message))
+}
+
+fn subject(news: News) -> Text {
+  match news {
+    :on_board => "Your flat is on the board"
+    :sent_back => "The office has sent your listing back"
+    :new_match => "A new flat matches yours"
+    :office_has_work => "Something is waiting for the office"
+    :swap_moved(_, stage) => swap_subject(stage)
+  }
+}
+
+table swap_subject(stage: Stage) -> Str {
+  :proposed    => "A household would like to swap with you"
+  :agreed      => "You've both agreed to your swap"
+  :approved    => "The office has set your moving day"
+  :completed   => "Your swap is complete"
+  :withdrawn   => "A proposal to you was withdrawn"
+  :turned_down => "Your proposal was turned down"
+  :lapsed      => "A proposal has lapsed"
+  :called_off  => "Your swap was called off"
+  :declined    => "The office has declined your swap"
+}
+
+fn link(site_url: Href, news: News) -> Href {
+  match news {
+    :swap_moved(id, _) => "{site_url}/swaps/{id}"
+    :office_has_work => "{site_url}/office"
+    :on_board | :sent_back | :new_match => "{site_url}/"
+  }
+}
+
+// Anyone can list a flat, so the office gets one email a morning, and not one for each.
+pub fn remind_office_daily() {
+  jobs.daily(database, "remind office", berlin.time_zone(), remind_office, hour: 8)
+}
+
+fn remind_office(edit db: State, edit tx: Tx) {
+  has_work = db.listings.all().values().any(listing => listing.standing is :unchecked)
+    or db.swaps.all().values().any(swap => swap.stage is :agreed)
+  if not has_work { return }
+  for member in copy tx.members.list().items {
+    if member.role >= Role.staff.rank() and not member.invited {
+      tell(edit tx, member.id, :office_has_work)
+    }
+  }
+}

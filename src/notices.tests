@@ -1,0 +1,81 @@
+import server/scenarios { Checkpoint, checkpoint, last_as_reply, set_peer, wait }
+import ./account { signed_in }
+import ./checks { entry_of }
+import ./exchanges { march, position }
+import ./households { emre_home, helga_home, lena_home, listed, on_board, otto_home }
+import ./main { play }
+import ./proposals { agreed_swap, propose_to }
+
+// Waits for the queue to empty, and returns the subjects in alphabetical order.
+fn subjects(since: Checkpoint, name: Str) -> List<Text> {
+  wait(5s)
+  mails = since.outgoing_calls("MAIL {name}@example.com")
+  mails.map(mail => last_as_reply([mail]).header("subject")).sorted()
+}
+
+test "a checked listing is announced to its owner, and to those it matches" with scenarios {
+  play(() => {
+    _ = (on_board("emre", emre_home), on_board("lena", lena_home), listed("otto", otto_home))
+    wait(5s)
+    since = checkpoint()
+    signed_in("admin").send(Server.checks.confirm(entry_of("otto")))
+    expect subjects(since, "otto") == ["Your flat is on the board"]
+    expect subjects(since, "lena") == ["A new flat matches yours"]
+    expect subjects(since, "emre").is_empty()
+
+    signed_in("admin").send(Server.checks.send_back(entry_of("emre"), "Wrong rent."))
+    expect subjects(since, "emre") == ["The office has sent your listing back"]
+  })
+}
+
+test "each household hears what others do to its swap, and no details" with scenarios {
+  play(() => {
+    (helga, emre) = (on_board("helga", helga_home), on_board("emre", emre_home))
+    (lena, office) = (on_board("lena", lena_home), signed_in("admin"))
+    wait(5s)
+    since = checkpoint()
+    (id, _) = (propose_to(helga, emre_home), propose_to(lena, helga_home))
+    expect subjects(since, "emre") == ["A household would like to swap with you"]
+    expect last_as_reply(since.outgoing_calls("MAIL emre@example.com"))
+      .contains("https://app.example/swaps/{id}")
+
+    emre.send(Server.proposals.accept(id))
+    office.send(Server.exchanges.approve(position(office, id), march(20)))
+    expect subjects(since, "lena") == ["A proposal has lapsed"]
+    expect subjects(since, "emre")
+      == ["A household would like to swap with you", "The office has set your moving day"]
+    expect subjects(since, "helga").has("You've both agreed to your swap")
+    for secret in ["straße", "030 555", "160.50"] { expect since.places_reached(secret).is_empty() }
+  })
+}
+
+test "an email waits while the relay is down" with scenarios {
+  play(() => {
+    (helga, _, id) = agreed_swap()
+    wait(5s)
+    set_peer("smtp", :down)
+    helga.send(Server.proposals.call_off(id))
+    wait(1m)
+    since = checkpoint()
+    set_peer("smtp", :ok)
+    wait(10m)
+    expect subjects(since, "emre") == ["Your swap was called off"]
+  })
+}
+
+test "the office gets one reminder a morning, while something is waiting" with scenarios {
+  play(() => {
+    _ = (listed("helga", helga_home), listed("emre", emre_home))
+    since = checkpoint()
+    wait(24h)
+    expect subjects(since, "admin") == ["Something is waiting for the office"]
+    expect subjects(since, "helga").is_empty()
+
+    for name in ["helga", "emre"] {
+      signed_in("admin").send(Server.checks.confirm(entry_of(name)))
+    }
+
+    wait(24h)
+    expect subjects(since, "admin").size == 1
+  })
+}
