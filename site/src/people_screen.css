@@ -1,0 +1,1 @@
+.changes { --gap: 0.25rem; justify-content: end }
