@@ -4,38 +4,72 @@ import server/backend { Tx }
 import ../share/stages { Stage }
 import ./notices
 import ./state { Listing, State }
-import ./swap_rows { Party, Step, Swap }
+import ./swap_rows { Party, Step, Swap, Terms }
 
-// Saves a swap at its next stage, and tells each household that didn't take this step.
-pub fn advance(edit db: State, edit tx: Tx, id: Str, take swap: Swap, stage: Stage) {
-  for member_id in [swap.terms.downsizer.member_id, swap.terms.grower.member_id] {
+// Saves the caller's proposal, and returns its id.
+pub fn propose(edit db: State, edit tx: Tx, terms: Terms) -> Text {
+  id = tx.new_id()
+  history: List<Step> = [Step { stage: :proposed, at: tx.now, by_id: tx.user_id }]
+  db.swaps.insert(id, Swap { terms, proposer_id: tx.user_id, stage: :proposed, history })
+  tell_households(edit tx, id, terms, :proposed)
+  id
+}
+
+pub fn advance(edit db: State, edit tx: Tx, id: Str, swap: Swap, stage: Stage) {
+  db.swaps.put(id, swap.after(Step { stage, at: tx.now, by_id: tx.user_id }))
+  tell_households(edit tx, id, swap.terms, stage)
+}
+
+// Whoever took the step knows of it already.
+fn tell_households(edit tx: Tx, id: Str, terms: Terms, stage: Stage) {
+  claim tx.user_id == old tx.user_id and tx.role == old tx.role
+
+  for member_id in [terms.downsizer.member_id, terms.grower.member_id] {
     if member_id != tx.user_id { notices.tell(edit tx, member_id, :swap_moved(id, stage)) }
   }
-
-  swap.stage = stage
-  swap.history.push(Step { stage, at: tx.now, by_id: tx.user_id })
-  db.swaps.put(id, swap)
 }
 
 // The second household says yes, which takes both flats off the board.
 pub fn agree(edit db: State, edit tx: Tx, id: Str, swap: Swap) {
+  lapse_proposals(edit db, edit tx, swap.terms.downsizer.member_id, keep: id)
+  lapse_proposals(edit db, edit tx, swap.terms.grower.member_id, keep: id)
   if not (is_current(db, swap.terms.downsizer) and is_current(db, swap.terms.grower)) {
     fail calls.invalid("One of the listings has changed since this was proposed.")
   }
 
   advance(edit db, edit tx, id, swap, :agreed)
-  lapse_proposals(edit db, edit tx, swap.terms.downsizer.member_id)
-  lapse_proposals(edit db, edit tx, swap.terms.grower.member_id)
 }
 
 fn is_current(db: State, party: Party) -> Bool { db.home_on_offer(party.member_id) == party.home }
 
 // Ends each proposal that this member has made or been sent, since its terms no longer stand.
-pub fn lapse_proposals(edit db: State, edit tx: Tx, member_id: Str) {
-  for id in db.swaps.all_with_key(it => it.member, member_id).keys() {
-    swap = db.swaps.get(id) else continue
-    if swap.stage is :proposed { advance(edit db, edit tx, id, swap, :lapsed) }
+pub fn lapse_proposals(edit db: State, edit tx: Tx, member_id: Str, keep: Str = "") {
+  // The rules' proofs need to know that this does nothing else.
+  claim only_lapsed(old db, db)
+  claim tx.user_id == old tx.user_id and tx.role == old tx.role
+
+  for swap_id in db.swaps.all_with_key(it => it.member, member_id).keys() {
+    invariant only_lapsed(old db, db)
+    invariant tx.user_id == old tx.user_id and tx.role == old tx.role
+
+    swap = db.swaps.get(swap_id) else continue
+    if swap.stage is :proposed and swap_id != keep {
+      advance(edit db, edit tx, swap_id, swap, :lapsed)
+    }
   }
+}
+
+spec fn only_lapsed(before: State, after: State) -> Bool {
+  identical(after, State { ..before, swaps: after.swaps })
+    and every id: Text { is_same_or_lapsed(before.swaps.row(id), after.swaps.row(id)) }
+}
+
+spec fn is_same_or_lapsed(before: Swap?, after: Swap?) -> Bool {
+  identical(before, after)
+    or (before is some(was)
+      and after is some(now)
+      and was.stage is :proposed
+      and identical(now, Swap { ..was, stage: :lapsed, history: now.history }))
 }
 
 pub fn take_off_board(edit db: State, edit tx: Tx, member_id: Str, reason: Str) {
@@ -44,8 +78,19 @@ pub fn take_off_board(edit db: State, edit tx: Tx, member_id: Str, reason: Str) 
   db.listings.put(member_id, Listing { ..listing, standing: :sent_back, office_note: reason })
 }
 
+fn check_listing_may_change(db: State, member_id: Str) {
+  if db.is_in_agreed_swap(member_id) {
+    fail calls.invalid("Your listing can't change while it's in an agreed swap.")
+  }
+}
+
+pub fn save_listing(edit db: State, member_id: Str, listing: Listing) {
+  check_listing_may_change(db, member_id)
+  db.listings.put(member_id, listing)
+}
+
 pub fn delete_listing(edit db: State, member_id: Str) {
-  if db.is_in_agreed_swap(member_id) { panic("a listing outlasts its agreed swap") }
+  check_listing_may_change(db, member_id)
   db.listings.remove(member_id)
   db.contacts.remove(member_id)
 }

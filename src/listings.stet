@@ -39,23 +39,20 @@ fn save_contact(edit db: State, owner_id: Str, contact: Contact) {
   db.contacts.put(owner_id, Private(owner_id, SavedContact { street, postcode, phone }))
 }
 
-fn listing_to_change(db: State, user: User) -> Listing {
-  if db.is_in_agreed_swap(user.id) {
-    fail calls.invalid("Your listing can't change while it's in an agreed swap.")
-  }
-
+fn existing(db: State, user: User) -> Listing {
   access.own_listing(db, user) else fail calls.not_found("Your listing has been deleted.")
 }
 
 export mutation create(user: User, edit db: State, edit tx: Tx, details: Details) {
   if db.listings.has(user.id) { fail calls.invalid("You've already listed your flat.") }
+
   email = tx.members.get(user.id)?.name else panic("the caller has an account")
-  db.listings.insert(user.id, Listing { email, home: details.home, sent_at: tx.now })
+  lifecycle.save_listing(edit db, user.id, Listing { email, home: details.home, sent_at: tx.now })
   save_contact(edit db, user.id, details.contact)
 }
 
 export mutation update(user: User, edit db: State, edit tx: Tx, change: Edit<Details>) -> Details {
-  var listing = listing_to_change(db, user)
+  var listing = existing(db, user)
   details = change.over(details_of(db, user, listing))
   if listing.standing is :sent_back or details.home.flat_number != listing.home.flat_number {
     listing.standing = :unchecked
@@ -64,24 +61,24 @@ export mutation update(user: User, edit db: State, edit tx: Tx, change: Edit<Det
 
   if details.home != listing.home { lifecycle.lapse_proposals(edit db, edit tx, user.id) }
   listing.home = details.home
-  db.listings.put(user.id, listing)
+  lifecycle.save_listing(edit db, user.id, listing)
   save_contact(edit db, user.id, details.contact)
   details
 }
 
 export mutation set_paused(user: User, edit db: State, edit tx: Tx, is_paused: Bool) {
-  var listing = listing_to_change(db, user)
+  var listing = existing(db, user)
   if not listing.standing.is_checked {
     fail calls.invalid("The office hasn't put your listing on the board.")
   }
 
   if is_paused { lifecycle.lapse_proposals(edit db, edit tx, user.id) }
   listing.standing = if is_paused { :paused } else { :on_board }
-  db.listings.put(user.id, listing)
+  lifecycle.save_listing(edit db, user.id, listing)
 }
 
 export mutation delete(user: User, edit db: State, edit tx: Tx, seen: Seen<Details>) {
-  seen.check_unchanged(details_of(db, user, listing_to_change(db, user)))
+  seen.check_unchanged(details_of(db, user, existing(db, user)))
   lifecycle.lapse_proposals(edit db, edit tx, user.id)
   lifecycle.delete_listing(edit db, user.id)
 }

@@ -26,7 +26,10 @@ export mutation propose(user: User, edit db: State, edit tx: Tx, seen: Seen<Offe
 
   if open_proposal(db, user, terms) is some(id) {
     swap = access.own_swap(db, user, id)
-    if swap.proposer_id != user.id { lifecycle.agree(edit db, edit tx, id, swap) }
+    if swap.stage is :proposed and swap.proposer_id != user.id {
+      lifecycle.agree(edit db, edit tx, id, swap)
+    }
+
     return id
   }
 
@@ -35,10 +38,7 @@ export mutation propose(user: User, edit db: State, edit tx: Tx, seen: Seen<Offe
   }
 
   check_daily_limit(db, user, tx.now)
-  id = tx.new_id()
-  swap = Swap { terms, proposer_id: user.id, stage: :proposed, history: [] }
-  lifecycle.advance(edit db, edit tx, id, swap, :proposed)
-  id
+  lifecycle.propose(edit db, edit tx, terms)
 }
 
 fn own_home_on_offer(db: State, user: User) -> Home {

@@ -22,6 +22,10 @@ pub data Swap {
   office_note: Text = "",  // why it was declined
 }
 
+pub fn Swap.after(self, step: Step) -> Swap {
+  Swap { ..self, stage: step.stage, history: @history + [step] }
+}
+
 pub fn Terms.involves(self, member_id: Str) -> Bool {
   member_id == @downsizer.member_id or member_id == @grower.member_id
 }

@@ -79,7 +79,6 @@ view Decisions(swap: ShownSwap) {
   match @asking {
     none => {}
     some(:moving_day) => <MovingDayDialog
-      current={swap.moving_day}
       on.send={await Server.exchanges.approve(@decision.seen, value)}
       on.close={@asking = none}
     />
@@ -92,7 +91,7 @@ view Decisions(swap: ShownSwap) {
   }
 }
 
-view MovingDayDialog(current: time.Date?, on.send: time.Date, on.close) {
+view MovingDayDialog(on.send: time.Date, on.close) {
   fn send(moving_day: time.Date) {
     await on.send(moving_day)
     await on.close()
@@ -101,7 +100,7 @@ view MovingDayDialog(current: time.Date?, on.send: time.Date, on.close) {
   <dialog.Dialog aria-label="Moving day" on.close={on.close()}>
     <h2>"When do they move?"</h2>
     <form on.submit={await send(form)}>
-      <Field label="Moving day" name="moving_day" type="date" value={current} required autofocus/>
+      <Field label="Moving day" name="moving_day" type="date" required autofocus/>
       <footer>
         <button type="button" on.click={on.close()}>"Cancel"</button>
         <button class="primary">"Approve for that day"</button>
