@@ -37,12 +37,14 @@ fn prospect(db: State, user: User, theirs: Home) -> Prospect {
   }
 }
 
-// A no stands for as long as both listings stay as they were.
+// A no stands until either listing changes, or the household that said it proposes after all.
 fn was_turned_down(db: State, user: User, mine: Home, theirs: Home) -> Bool {
-  access.own_swaps(db, user).any(((_, swap)) => {
+  for (_, swap) in access.own_swaps(db, user) {
     homes = (swap.terms.downsizer.home, swap.terms.grower.home)
-    swap.stage is :turned_down
-      and swap.proposer_id == user.id
-      and (homes == (mine, theirs) or homes == (theirs, mine))
-  })
+    if homes == (mine, theirs) or homes == (theirs, mine) {
+      return swap.stage is :turned_down and swap.proposer_id == user.id
+    }
+  }
+
+  false
 }

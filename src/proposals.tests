@@ -175,7 +175,9 @@ test "after a no, only the household that said it can ask again" with scenarios 
     helga.send(Server.proposals.say_no(propose_to(emre, helga_home)))
     expect propose_to(emre, helga_home) fails e
       and e.message == "That household has already turned this swap down."
-    emre.send(Server.proposals.accept(propose_to(helga, emre_home)))
+    id = propose_to(helga, emre_home)
+    expect offer_of(emre, helga_home).value.prospect is :matches(_)
+    emre.send(Server.proposals.accept(id))
   })
 }
 
