@@ -43,7 +43,7 @@ test "a downsizer's matches come cheapest first, with what each costs" with scen
     expect tab.texts(css(".key")) == ["€540 rent", "€720.50 rent", "− €160.50 contribution"]
 
     tab.click("2 rooms in Neukölln")
-    expect tab.has_text(css("main"), "The other household pays you €160.50 a month.")
+    expect tab.has_text(css("main"), "A contribution of €160.50 a month to you")
 
     // Of the longer bar's €720.50, today's rent is 84.7%, and the two parts 77.7% and 22.3%.
     widths = ["today", "rent", "contribution"].map(
@@ -61,10 +61,10 @@ test "a growing household sees why each flat is or isn't a match" with scenarios
 
     // Otto needs 720.50 - (700 - 100) = €120.50, on top of a rent of €1,150.
     tab.click("Board")
-    expect tab.texts(css("tbody td")) == [
-      "Pankow", "4", "96", "No", "€980", "less space", "A match at €1,140.50",
-      "Lichtenberg", "2.5", "61", "No", "€540", "more space", "Looking for the same as you",
-      "Mitte", "3.5", "88", "Yes", "€1,150", "less space", "€36.50 over your budget",
+    expect tab.texts(css("tbody tr")) == [
+      "Pankow 4 96 No €980 less space A match at €1,140.50",
+      "Mitte 3.5 88 Yes €1,150 less space €36.50 over your budget",
+      "Lichtenberg 2.5 61 No €540 more space Looking for the same as you",
     ]
   })
 }

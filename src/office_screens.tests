@@ -9,13 +9,14 @@ test "the office approves a swap, and records the handover on the day" with scen
   play(() => {
     helga = agreed_swap().0.open_tab("/")
     _ = (on_board("otto", otto_home), listed("lena", lena_home))
-    office = signed_in("admin").open_tab("/office")
+    office = signed_in("admin").open_tab("/")
     expect office.texts(css(".stats dd")) == ["1", "0", "1", "0"]
     expect office.texts(css(".swap-line small"))
       == ["4 rooms for 2, with a contribution of €160.50"]
 
     office.click("helga and emre")
-    expect office.texts(css(".payment")) == ["emre pays helga €160.50 a month."]
+    expect office.texts(css(".payment"))
+      == ["The contribution is €160.50 a month, from emre to helga."]
     expect office.texts(css(".cost-bars b")) == ["€610", "€560", "€655", "€1,140.50"]
     office.click("Approve")
     office.type("Moving day", "2027-02-28")

@@ -52,7 +52,7 @@ test "a figure that changes on the screen isn't proposed unread" with scenarios,
     catch_up()
     tab.click("Yes, I agree")
     expect tab.has_text(css("body"), "has changed since")
-    expect tab.has_text(css("main"), "You pay the other household €210.50 a month.")
+    expect tab.has_text(css("main"), "A contribution of €210.50 a month from you")
     expect emre.send(Server.swaps.mine()).is_empty()
   })
 }

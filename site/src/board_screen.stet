@@ -3,7 +3,7 @@ import fields
 import locale
 import extra/data_table { DataTable, Query }
 import ../../share/homes { Flat }
-import ../../src/board { Offer }
+import ../../src/board { Offer, Prospect }
 import ./layout { Shell }
 import ./wording
 
@@ -32,6 +32,13 @@ fn row_for(offer: Offer) -> Row {
   }
 }
 
+// Matches come first, and then the flats that only money is in the way of.
+table distance(prospect: Prospect) -> Int {
+  :matches(_)                                  => 0
+  :short_by(_) or :blocked(:over_their_budget) => 1
+  else                                         => 2
+}
+
 view BoardScreen(
   edit search: Text = "",
   edit filter: Text = "",
@@ -40,7 +47,7 @@ view BoardScreen(
   edit page_size: Int = 25,
 ) at "/board" in Shell {
   live offers = await Server.board.list()
-  live rows = (@offers else []).map(row_for).sorted_by(row => (not row.is_match, row.flat.rooms))
+  live rows = (@offers else []).sorted_by(it => (distance(it.prospect), it.flat.rooms)).map(row_for)
   live query = Query {
     search: @search,
     filter: @filter,

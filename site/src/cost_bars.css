@@ -2,6 +2,7 @@
   display: grid;
   grid-template-columns: auto 1fr auto;
   gap: 0.4rem 0.75rem;
+  align-content: start;
   align-items: center;
   print-color-adjust: exact;
 }
@@ -21,6 +22,6 @@
   background: repeating-linear-gradient(135deg, var(--ochre) 0 3px, var(--ochre-wash) 3px 6px);
 }
 
-.sum { grid-column: 2 / -1; display: flex; flex-wrap: wrap; gap: 0 1rem; margin: 0; font-size: 0.875em }
+.sum { grid-column: 1 / -1; display: flex; flex-wrap: wrap; gap: 0 1rem; margin: 0; font-size: 0.875em }
 .key { color: var(--muted-foreground) }
 .key::before { content: ""; display: inline-block; width: 0.7em; height: 0.7em; margin-inline-end: 0.4em; border-radius: 2px }

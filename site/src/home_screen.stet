@@ -1,4 +1,5 @@
 // The first screen after signing in, which has a member's matches, or the swap that they've agreed.
+import router
 import ../../share/costs { Costs }
 import ../../src/account
 import ../../src/board { Offer }
@@ -29,31 +30,43 @@ view HomeScreen() at "/" in Shell {
     </hgroup>
     <StandingNotice listing={listing}/>
     if listing.standing is :on_board { <Matches offers={@offers else []} swaps={@swaps}/> }
+  } else if @is_staff {
+    <ToTheDesk/>
   } else {
-    if @is_staff {
-      <div class="alert notice">
-        <p>"You're signed in for the office."</p>
-        <a class="button" href="/office">"Go to the office's desk"</a>
+    if @swaps.first_where(swap => swap.stage is :completed) is some(swap) {
+      <div class="alert success notice">
+        <p><b>"Your swap is complete."</b>" We hope that you're happy in your new flat."</p>
+        <a class="button" href="/swaps/{swap.id}">"See what you agreed"</a>
       </div>
     }
     <Invitation/>
   }
 }
 
-data Match { offer: Offer, costs: Costs }
+// Most people in the office have no flat to swap.
+view ToTheDesk() {
+  task redirect { router.replace("/office") }
 
-// The cheapest for this member comes first.
-fn matches_in(offers: [Offer]) -> List<Match> {
+  <title>"Office"</title>
+}
+
+data Match { offer: Offer, costs: Costs, proposal: ShownSwap? }
+
+fn Match.is_my_turn(self) -> Bool { @proposal is some(swap) and swap_parts.is_my_turn(swap) }
+
+// Those that wait for an answer come first, and then the cheapest for this member.
+fn matches_in(offers: [Offer], swaps: [ShownSwap]) -> List<Match> {
   var matches = List<Match>()
   for offer in offers {
-    if offer.prospect is :matches(costs) { matches.push(Match { offer, costs }) }
+    :matches(costs) = offer.prospect else continue
+    matches.push(Match { offer, costs, proposal: swap_parts.open_proposal(swaps, offer.id) })
   }
 
-  matches.sorted_by(found => (found.costs.monthly(), found.costs.contribution))
+  matches.sorted_by(it => (not it.is_my_turn(), it.costs.monthly(), it.costs.contribution))
 }
 
 view Matches(offers: List<Offer>, swaps: List<ShownSwap>) {
-  live matches = matches_in(offers)
+  live matches = matches_in(offers, swaps)
 
   if @matches.is_empty() {
     <div class="empty">
@@ -63,20 +76,17 @@ view Matches(offers: List<Offer>, swaps: List<ShownSwap>) {
   }
   <ul class="cards">
     for found in @matches key found.offer.id {
-      <MatchCard found={found} proposal={swap_parts.open_proposal(swaps, found.offer.id)}/>
+      <MatchCard found={found}/>
     }
   </ul>
 }
 
-view MatchCard(found: Match, proposal: ShownSwap?) {
+view MatchCard(found: Match) {
   live title = flats.title(found.offer.flat)
 
-  <li
-    class="card stack match"
-    class.my-turn={proposal is some(swap) and swap_parts.is_my_turn(swap)}
-  >
+  <li class="card match" class.my-turn={found.is_my_turn()}>
     <h2>
-      if proposal is some(swap) {
+      if found.proposal is some(swap) {
         <a href="/swaps/{swap.id}">{@title}</a>
       } else {
         <a href="/board/{found.offer.id}">{@title}</a>
@@ -86,7 +96,7 @@ view MatchCard(found: Match, proposal: ShownSwap?) {
     <Outcome costs={found.costs}/>
     <CostBars costs={found.costs}/>
     <p class="match-foot">
-      if proposal is some(swap) {
+      if found.proposal is some(swap) {
         <StageBadge swap={swap}/>
       } else {
         "See the flat, and propose a swap →"

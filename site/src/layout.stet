@@ -4,6 +4,7 @@ import router
 import widgets/dialog
 import widgets/toasts
 import ../../src/account
+import ../../src/listings
 import ../../src/swaps
 import ./sign_in { SignInAgain }
 import ./swap_parts
@@ -26,7 +27,9 @@ pub view Layout(children: view()) {
 pub view Shell(children: view()) in Layout {
   live name = await Server.account.my_name()
   live swaps = await Server.swaps.mine()
+  live mine = await Server.listings.mine()
   live is_staff = await Server.account.is_staff()
+  live is_office_only = @is_staff and @mine is none
 
   // Shows what other households and the office have done meanwhile.
   task live { await Server.follow_changes() }
@@ -35,19 +38,19 @@ pub view Shell(children: view()) in Layout {
     <header>
       <Brand/>
       <nav>
-        <NavLink to="/" icon={icons.sparkles} label="Matches"/>
+        if @is_staff { <NavLink to="/office" icon={icons.stamp} label="Office"/> }
+        if not @is_office_only { <NavLink to="/" icon={icons.sparkles} label="Matches"/> }
         <NavLink to="/board" icon={icons.layout_list} label="Board"/>
-        <NavLink
-          to="/swaps"
-          icon={icons.arrow_left_right}
-          label="My swaps"
-          waiting={@swaps.count(swap_parts.is_my_turn)}
-        />
-        <NavLink to="/listing" icon={icons.house} label="My listing"/>
-        if @is_staff {
-          <NavLink to="/office" icon={icons.stamp} label="Office"/>
-          <NavLink to="/people" icon={icons.users} label="People"/>
+        if not (@is_office_only and @swaps.is_empty()) {
+          <NavLink
+            to="/swaps"
+            icon={icons.arrow_left_right}
+            label="My swaps"
+            waiting={@swaps.count(swap_parts.is_my_turn)}
+          />
         }
+        <NavLink to="/listing" icon={icons.house} label="My listing"/>
+        if @is_staff { <NavLink to="/people" icon={icons.users} label="People"/> }
       </nav>
       <div class="row">
         <a class="button ghost" href="/account" aria-label="Your account">
@@ -80,7 +83,7 @@ view NavLink(to: Href, icon: icons.Drawing, label: Str, waiting: Int = 0) {
     <Icon name={icon}/>
     {label}
     if waiting > 0 {
-      <span class="badge warning" title="Waiting for you">"{waiting}"</span>
+      <span class="badge count" title="Waiting for you">"{waiting}"</span>
     }
   </a>
 }
@@ -92,7 +95,7 @@ pub view Brand() {
       <path class="small" d="m19 15 5.5-5 5.5 5v9H19z"/>
       <path class="window" d="M4 10h3v3H4zm6 0h3v3h-3zm-6 6h3v3H4zm6 0h3v3h-3zm13 0h3v3h-3z"/>
     </svg>
-    "Smaller Flat, Smaller Rent"
+    <span>"Smaller Flat, Smaller Rent"</span>
   </a>
 }
 

@@ -74,7 +74,7 @@ view ListingFields(edit details: Draft<Details>) {
       />
     </div>
   </Part>
-  <Part title="What you need" note="Your saving or your budget isn't shown to anyone.">
+  <Part title="What you need" note="Other members aren't shown your saving or your budget.">
     <WishFields home={edit @details.home}/>
   </Part>
   <Part

@@ -69,7 +69,7 @@ Row is fields.Fields
 const columns = [
   data_table.column("listed.entry.name", "Member", also_shows: ["listed.entry.email"]),
   data_table.column("listed.entry.flat_number", "Flat"),
-  data_table.column("district", "District", filter: true),
+  data_table.column("district", "District", filter: true, cell_class: "wrap"),
   data_table.column("listed.entry.flat.rooms", "Rooms"),
   data_table.column("listed.entry.current_rent", "Rent"),
   data_table.column("listed.entry.flat.new_rent", "New rent"),
@@ -100,7 +100,7 @@ pub view ListingsTable(entries: List<ListedEntry>) {
         "listed.entry.flat.new_rent" => "{euros(entry.flat.new_rent)}"
         "actions" => if entry.standing.is_checked
             and not (row.listed.is_own or row.listed.is_in_agreed_swap) {
-          <SendBack listed={row.listed} class="small ghost"/>
+          <SendBack listed={row.listed} class="small"/>
         }
         else => "{@table.cell_text(row, field)}"
       }

@@ -5,9 +5,10 @@ import widgets/dialog
 import ../../src/exchanges { Position }
 import ../../src/swaps { Household, ShownSwap }
 import ./cost_bars { CostBars, Outcome }
-import ./layout { Field }
+import ./layout { Field, Shell }
 import ./reason_dialog { ReasonDialog }
 import ./swap_parts { HouseholdCard, Progress, Summary, SwapHeader }
+import ./swap_screen { SwapInFull }
 import ./wording { euros }
 
 pub fn name_of(household: Household) -> Text { household.identity?.name else "" }
@@ -16,6 +17,13 @@ pub fn title(swap: ShownSwap) -> Text { "{name_of(swap.downsizer)} and {name_of(
 
 pub fn is_handover_due(swap: ShownSwap, today: time.Date) -> Bool {
   swap.stage is :approved and swap.moving_day is some(day) and day <= today
+}
+
+view OfficeSwapScreen(id: Text) at "/office/swaps/{id}" in Shell {
+  live swap = await Server.swaps.one(id)
+
+  <title>"Swap"</title>
+  <SwapInFull swap={@swap}/>
 }
 
 pub view OfficesView(swap: ShownSwap) {
@@ -29,8 +37,9 @@ pub view OfficesView(swap: ShownSwap) {
     if swap.contribution == 0 {
       "No contribution is needed."
     } else {
-      "{name_of(swap.grower)} pays {name_of(swap.downsizer)} "
-      <b>"{euros(swap.contribution)} a month."</b>
+      "The contribution is "
+      <b>"{euros(swap.contribution)} a month,"</b>
+      " from {name_of(swap.grower)} to {name_of(swap.downsizer)}."
     }
   </p>
   <div class="pair">
@@ -42,6 +51,7 @@ pub view OfficesView(swap: ShownSwap) {
 view Party(heading: Str, household: Household, swap: ShownSwap) {
   <HouseholdCard heading={heading} household={household} stage={swap.stage}>
     if household.costs is some(costs) {
+      <p class="eyebrow">"Their costs in the other flat"</p>
       <Outcome costs={costs}/>
       <CostBars costs={costs}/>
     }
@@ -99,6 +109,7 @@ view MovingDayDialog(on.send: time.Date, on.close) {
 
   <dialog.Dialog aria-label="Moving day" on.close={on.close()}>
     <h2>"When do they move?"</h2>
+    <p>"Members enter the rents themselves, so compare those with your register first."</p>
     <form on.submit={await send(form)}>
       <Field label="Moving day" name="moving_day" type="date" required autofocus/>
       <footer>

@@ -11,12 +11,12 @@ import ./wording { euros }
 pub view SwapsToDo(title: Str, swaps: List<ShownSwap>) {
   if swaps.is_empty() { return }
   <h2>{title}</h2>
-  <ul class="list">
+  <ul class="list card swap-lines">
     for swap in swaps {
       <li class="swap-line">
         <div>
-          <a href="/swaps/{swap.id}">{office_swap.title(swap)}</a>
-          <small>"{exchange(swap)}, with a contribution of {euros(swap.contribution)}"</small>
+          <a href="/office/swaps/{swap.id}">{office_swap.title(swap)}</a>
+          <small>"{exchange(swap)}, with {contribution(swap)}"</small>
         </div>
         if swap.viewpoint is not :office { <span class="badge">"For a colleague"</span> }
         if swap.moving_day is some(day) { <span class="badge">{locale.date(day)}</span> }
@@ -27,6 +27,14 @@ pub view SwapsToDo(title: Str, swaps: List<ShownSwap>) {
 
 fn exchange(swap: ShownSwap) -> Text {
   "{wording.rooms(swap.downsizer.flat.rooms)} for {locale.number(swap.grower.flat.rooms)}"
+}
+
+fn contribution(swap: ShownSwap) -> Text {
+  if swap.contribution == 0 {
+    "no contribution"
+  } else {
+    "a contribution of {euros(swap.contribution)}"
+  }
 }
 
 data Row {
@@ -66,7 +74,7 @@ pub view SwapsTable(swaps: List<ShownSwap>) {
   <DataTable table={@table} label="Swaps" empty="No two households have agreed yet.">
     view cell(row, field) {
       match field {
-        "downsizer" => <a class="row-link" href="/swaps/{row.id}">{row.downsizer}</a>
+        "downsizer" => <a class="row-link" href="/office/swaps/{row.id}">{row.downsizer}</a>
         "contribution" => "{euros(row.contribution)}"
         "moving_day" => if row.moving_day is some(day) { "{locale.date(day)}" }
         else => "{@table.cell_text(row, field)}"

@@ -1,1 +1,1 @@
-.changes { --gap: 0.25rem; justify-content: end }
+.changes { --gap: 0.4rem; justify-content: end }

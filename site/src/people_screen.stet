@@ -13,8 +13,7 @@ data Row { person: Person, role: Text, status: Text }
 Row is fields.Fields
 
 const columns = [
-  data_table.column("person.name", "Name"),
-  data_table.column("person.email", "Email"),
+  data_table.column("person.name", "Name", also_shows: ["person.email"]),
   data_table.column("role", "Role", filter: true),
   data_table.column("status", "Status", filter: true),
   data_table.actions_column("Changes", width: 400),
@@ -57,10 +56,12 @@ view PeopleScreen() at "/people" in Shell {
   </header>
   <DataTable table={@table} label="People">
     view cell(row, field) {
-      if field != "actions" {
-        "{@table.cell_text(row, field)}"
-      } else if row.person.may_change {
-        <Changes person={row.person} is_admin={@is_admin}/>
+      match field {
+        "person.name" => <div>{row.person.name}<small class="under">{row.person.email}</small></div>
+        "actions" => if row.person.may_change {
+          <Changes person={row.person} is_admin={@is_admin}/>
+        }
+        else => "{@table.cell_text(row, field)}"
       }
     }
   </DataTable>
@@ -104,7 +105,7 @@ view Changes(person: Person, is_admin: Bool) {
   <div class="row changes">
     for role in Role.all.filter(it => is_admin and it != person.role) key role {
       <button
-        class="small ghost"
+        class="small"
         aria-label="Make {person.email} {role_name(role)}"
         on.click={await Server.people.set_role(person.id, role)}
       >
@@ -112,16 +113,12 @@ view Changes(person: Person, is_admin: Bool) {
       </button>
     }
     verb = if person.is_disabled { "Enable" } else { "Disable" }
-    <button
-      class="small ghost"
-      aria-label="{verb} {person.email}"
-      on.click={await switch_access(person)}
-    >
+    <button class="small" aria-label="{verb} {person.email}" on.click={await switch_access(person)}>
       {verb}
     </button>
     if person.is_invited {
       <button
-        class="small ghost"
+        class="small"
         aria-label="Delete {person.email}"
         on.click={await Server.people.withdraw(person.id)}
       >

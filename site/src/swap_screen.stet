@@ -13,12 +13,12 @@ view SwapScreen(id: Text) at "/swaps/{id}" in Shell {
   live swap = await Server.swaps.one(id)
 
   <title>"Swap"</title>
-  if @swap.viewpoint is :office {
-    <OfficesView swap={@swap}/>
-  } else {
-    <HouseholdsView swap={@swap}/>
-  }
-  <History events={@swap.history}/>
+  <SwapInFull swap={@swap}/>
+}
+
+pub view SwapInFull(swap: ShownSwap) {
+  if swap.viewpoint is :office { <OfficesView swap={swap}/> } else { <HouseholdsView swap={swap}/> }
+  <History events={swap.history}/>
 }
 
 pub view HouseholdsView(swap: ShownSwap) {
@@ -34,7 +34,7 @@ pub view HouseholdsView(swap: ShownSwap) {
 }
 
 view NextStep(swap: ShownSwap) {
-  <div class="alert notice next-step">
+  <div class="alert notice">
     match swap.stage {
       :proposed if swap.viewpoint is :asked => <Answer swap={swap}/>
       :proposed => {
@@ -91,14 +91,17 @@ view SwapsScreen() at "/swaps" in Shell {
   <h1>"My swaps"</h1>
   if @open.is_empty() {
     <p class="empty">"No swap is under way. Those that you propose or are offered will be here."</p>
+  } else {
+    <SwapLines swaps={@open}/>
   }
-  <ul class="list">
-    for swap in @open { <swap_parts.SwapLine swap={swap}/> }
-  </ul>
   if not @earlier.is_empty() {
     <h2>"Earlier"</h2>
-    <ul class="list">
-      for swap in @earlier { <swap_parts.SwapLine swap={swap}/> }
-    </ul>
+    <SwapLines swaps={@earlier}/>
   }
+}
+
+view SwapLines(swaps: List<ShownSwap>) {
+  <ul class="list card swap-lines">
+    for swap in swaps { <swap_parts.SwapLine swap={swap}/> }
+  </ul>
 }

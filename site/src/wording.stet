@@ -57,8 +57,8 @@ pub fn contribution(costs: Costs) -> Text {
   match costs.side {
     _ if costs.contribution == 0 => "No contribution is needed. You each just pay your new rent."
     :downsizer =>
-      "The other household pays you {amount} a month. That's the least that gives you your saving."
-    :grower => "You pay the other household {amount} a month. That's the least that lets them move."
+      "A contribution of {amount} a month to you is the least that gives you your saving."
+    :grower => "A contribution of {amount} a month from you is the least that lets them move."
   }
 }
 
