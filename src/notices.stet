@@ -3,6 +3,7 @@
 import error
 import json { Json }
 import smtp
+import time
 import server/backend { Tx }
 import server/jobs
 import server/mail
@@ -89,12 +90,18 @@ pub fn remind_office_daily() {
 }
 
 fn remind_office(edit db: State, edit tx: Tx) {
-  has_work = db.listings.all().values().any(listing => listing.standing is :unchecked)
-    or db.swaps.all().values().any(swap => swap.stage is :agreed)
-  if not has_work { return }
+  if not office_has_work(db, berlin.date(tx.now)) { return }
   for member in copy tx.members.list().items {
     if member.role >= Role.staff.rank() and not member.invited {
       tell(edit tx, member.id, :office_has_work)
     }
   }
+}
+
+fn office_has_work(db: State, today: time.Date) -> Bool {
+  db.listings.all().values().any(listing => listing.standing is :unchecked)
+    or db.swaps.all().values().any(swap => {
+      swap.stage is :agreed
+        or (swap.stage is :approved and swap.moving_day is some(day) and day <= today)
+    })
 }

@@ -79,3 +79,16 @@ test "the office gets one reminder a morning, while something is waiting" with s
     expect subjects(since, "admin").size == 1
   })
 }
+
+test "the office is reminded of a swap to approve, and of a handover on its day" with scenarios {
+  play(() => {
+    ((_, _, id), office, since) = (agreed_swap(), signed_in("admin"), checkpoint())
+    wait(24h)
+    expect subjects(since, "admin").size == 1
+    office.send(Server.exchanges.approve(position(office, id), march(4)))
+    wait(24h)
+    expect subjects(since, "admin").size == 1
+    wait(24h)
+    expect subjects(since, "admin").size == 2
+  })
+}
