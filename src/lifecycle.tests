@@ -1,0 +1,113 @@
+// Four households and the office act in a generated order, beside a plain model of who has said
+// yes.
+import server/scenarios { TestClient }
+import ../share/homes { Home }
+import ./account { signed_in }
+import ./board
+import ./exchanges { march, position }
+import ./households { emre_home, helga_home, lena_home, on_board, otto_home }
+import ./listings
+import ./main { play }
+import ./proposals
+import ./swaps { ShownSwap }
+
+type Name = helga | otto | emre | lena
+
+table home_of(name: Name) -> Home {
+  :helga => helga_home
+  :otto  => otto_home
+  :emre  => emre_home
+  :lena  => lena_home
+}
+
+// These are the three pairs that match, with each household in turn as the one that acts.
+const pairs: [(Name, Name)] = [
+  (:helga, :emre), (:emre, :helga), (:helga, :lena), (:lena, :helga), (:otto, :lena),
+  (:lena, :otto),
+]
+
+type Deed = propose | accept | say_no | call_off | pause_and_resume | approve | decline
+type PairNumber = Int where 0 <= it < 6
+
+// Each pair is a household and the one that it has said yes to.
+type Model { yeses: Set<(Name, Name)> = Set() }
+
+fn Model.have_agreed(self, a: Name, b: Name) -> Bool { @yeses.has((a, b)) and @yeses.has((b, a)) }
+
+fn Model.record(edit self, deed: Deed, me: Name, other: Name) {
+  match deed {
+    :propose | :accept => {
+      _ = @yeses.add((me, other))
+      if not @have_agreed(me, other) { return }
+      @forget(me)
+      @forget(other)
+      _ = (@yeses.add((me, other)), @yeses.add((other, me)))
+    }
+    :say_no | :call_off | :decline => {
+      _ = (@yeses.swap_remove((me, other)), @yeses.swap_remove((other, me)))
+    }
+    :pause_and_resume => @forget(me)
+    :approve => {}
+  }
+}
+
+fn Model.forget(edit self, name: Name) {
+  for other in Name.all {
+    _ = (@yeses.swap_remove((name, other)), @yeses.swap_remove((other, name)))
+  }
+}
+
+// Returns whether the server allowed it.
+fn attempt(deed: Deed, member: TestClient, office: TestClient, other: Name) -> Bool {
+  flat = home_of(other).flat
+  with_them = member.send(Server.swaps.mine())
+    .filter(it => flat == it.downsizer.flat or flat == it.grower.flat)
+  id = with_them.first()?.id else ""
+  offers = member.send(Server.board.list()) else []
+  {
+    match deed {
+      :propose => {
+        offer = offers.first_where(it => it.flat == flat) else return false
+        _ = member.send(Server.proposals.propose(calls.Seen.of(offer)))
+      }
+      :accept => member.send(Server.proposals.accept(id))
+      :say_no => member.send(Server.proposals.say_no(id))
+      :call_off => member.send(Server.proposals.call_off(id))
+      :pause_and_resume => for is_paused in [true, false] {
+        member.send(Server.listings.set_paused(is_paused))
+      }
+      :approve => office.send(Server.exchanges.approve(position(member, id), march(20)))
+      :decline => office.send(Server.exchanges.decline(position(member, id), "No."))
+    }
+  } catch refusal {
+    expect refusal.kind is :invalid | :forbidden | :not_found
+    return false
+  }
+
+  true
+}
+
+// Every other deed is a proposal, or few runs would get as far as an agreement.
+test "in any order, an address is seen just by the household that it's agreed with" (
+  steps: [(PairNumber, Deed, PairNumber); 6],
+) with scenarios {
+  set_time_limit(2m)
+  play(() => {
+    (members, office) =
+      (Name.all.map(name => on_board(name.name, home_of(name))), signed_in("admin"))
+    var model = Model {}
+    for (first, next_deed, second) in steps {
+      for (deed, (me, other)) in [(Deed.propose, pairs[first]), (next_deed, pairs[second])] {
+        if attempt(deed, members[Int(me)], office, other) { model.record(deed, me, other) }
+        for viewer in Name.all { check_addresses(model, viewer, members[Int(viewer)]) }
+      }
+    }
+  })
+}
+
+fn check_addresses(model: Model, viewer: Name, member: TestClient) {
+  reply = member.post_call(Server.swaps.mine())
+  seen = Name.all.filter(other => other != viewer and reply.contains("{other.name}straße"))
+  expect seen == Name.all.filter(other => model.have_agreed(viewer, other))
+  expect seen.size <= 1
+}
