@@ -6,7 +6,6 @@ import server/private_rows
 import ../share/contacts { Contact }
 import ../share/homes { Home }
 import ./roles { Role }
-import ./roles
 import ./state { Listing, SavedContact, State }
 import ./swap_rows { Swap }
 

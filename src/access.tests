@@ -8,10 +8,10 @@ import ./account { joined, signed_in }
 import ./checks { entry_of }
 import ./exchanges { march, position }
 import ./households { listed, details, emre_home, helga_home, on_board, saved_details }
+import ./listings { Details }
 import ./main { play }
 import ./people { invited }
 import ./proposals { propose_to }
-import ./listings { Details }
 
 // This fails if a user can see or change what's another's, or use what's only for staff. It finds
 // each export by itself, so only list here what's meant to be shared.

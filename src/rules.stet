@@ -39,9 +39,11 @@ pub fn office_checks_listings(before: State, after: State, tx: Tx) -> Bool {
   after.listings.all_changes(before.listings, (owner_id, old_row, new_row) => {
     listing = new_row else return true
     was_checked = old_row is some(earlier)
-      and earlier.standing.is_checked
+      and earlier.standing is :on_board | :paused
       and earlier.home.flat_number == listing.home.flat_number
-    not listing.standing.is_checked or was_checked or (is_office(tx) and owner_id != tx.user_id)
+    listing.standing is :unchecked | :sent_back
+      or was_checked
+      or (is_office(tx) and owner_id != tx.user_id)
   })
 }
 
@@ -119,7 +121,7 @@ pub fn one_agreed_swap_per_flat(before: State, after: State) -> Bool {
   after.swaps.all_new_values(
     before.swaps,
     swap => (
-      swap.stage.holds_flats,
+      swap.stage is :agreed | :approved,
       swap.terms.downsizer.home.flat_number,
       swap.terms.grower.home.flat_number,
     ),

@@ -39,6 +39,14 @@ pub data SwapIndexes {
 
 pub SwapIndexes is store.Indexes<Text, Swap> {
   fn add_keys(edit self, _id: Text, swap: Swap) {
+    // The rules count by these indexes, so only this claim would notice a swap that's left out.
+    claim if swap.stage is :agreed | :approved {
+      @held_flat.has(swap.terms.downsizer.home.flat_number)
+        and @held_flat.has(swap.terms.grower.home.flat_number)
+        and @held_member.has(swap.terms.downsizer.member_id)
+        and @held_member.has(swap.terms.grower.member_id)
+    }
+
     Terms { downsizer, grower, .. } = swap.terms
     @member.add(downsizer.member_id)
     @member.add(grower.member_id)
