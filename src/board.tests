@@ -1,9 +1,13 @@
-import test_tabs { css }
+import test_tabs { BrowserTab, css }
 import server/scenarios
 import ./account { joined, signed_in }
 import ./households { emre_home, helga_home, lena_home, listed, on_board, otto_home }
 import ./listings
 import ./main { play }
+
+fn bar_widths(tab: BrowserTab) -> List<Text> {
+  ["today", "rent", "contribution"].map(bar => tab.attribute(css(".bar.{bar}"), "style") else "")
+}
 
 test "only the office and members with a checked listing see the board" with scenarios {
   play(() => {
@@ -35,6 +39,7 @@ test "a downsizer's matches come cheapest first, with what each costs" with scen
     helga = on_board("helga", helga_home)
     tab = helga.open_tab("/")
     expect tab.has_text(css(".empty"), "Nothing matches yet.")
+    expect tab.is_visible("Smaller flats in which you'd pay at most €560 a month.")
     _ = (on_board("emre", emre_home), on_board("lena", lena_home), on_board("otto", otto_home))
     tab.reload()
     expect tab.texts(css(".match h2")) == ["2.5 rooms in Lichtenberg", "2 rooms in Neukölln"]
@@ -46,10 +51,7 @@ test "a downsizer's matches come cheapest first, with what each costs" with scen
     expect tab.has_text(css("main"), "A contribution of €160.50 a month to you")
 
     // Of the longer bar's €720.50, today's rent is 84.7%, and the two parts 77.7% and 22.3%.
-    widths = ["today", "rent", "contribution"].map(
-      bar => tab.attribute(css(".bar.{bar}"), "style") else ""
-    )
-    expect widths == ["width: 84%;", "width: 77%;", "width: 22%;"]
+    expect bar_widths(tab) == ["width: 84%;", "width: 77%;", "width: 22%;"]
   })
 }
 
@@ -58,6 +60,10 @@ test "a growing household sees why each flat is or isn't a match" with scenarios
     _ = (on_board("helga", helga_home), on_board("lena", lena_home), on_board("otto", otto_home))
     tab = on_board("emre", emre_home).open_tab("/")
     expect tab.texts(css(".outcome")) == ["€1,140.50 a month, €485.50 more than today"]
+    expect tab.has_text(css("hgroup"), "you'd pay at most €1,234 a month")
+
+    // Of €1,140.50, today's rent is 57.4%, the new one 85.9% and the contribution 14.1%.
+    expect bar_widths(tab) == ["width: 57%;", "width: 85%;", "width: 14%;"]
 
     // Otto needs 720.50 - (700 - 100) = €120.50, on top of a rent of €1,150.
     tab.click("Board")

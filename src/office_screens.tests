@@ -38,6 +38,10 @@ test "the office approves a swap, and records the handover on the day" with scen
     expect office.texts(css(".stats dd")) == ["1", "0", "0", "1"]
     expect office.texts(css("tbody td"))
       == ["helga", "emre", "4 rooms for 2", "€160.50", "Mar 2, 2027", "Completed"]
+
+    helga.reload()
+    helga.click("See what you agreed")
+    expect helga.is_visible("The keys have been handed over.")
   })
 }
 
@@ -50,6 +54,10 @@ test "a declined swap gives its reason, and frees both flats" with scenarios, te
     office.click("Decline")
     office.type("Reason", "Flat 2217 is due for renovation.")
     office.click("Decline it")
+
+    _ = on_board("lena", lena_home)
+    office.visit("/office")
+    expect office.texts(css(".stats dd")) == ["1", "2", "0", "0"]
 
     tab = emre.open_tab("/swaps/{id}")
     expect tab.has_text(css(".alert"), "Flat 2217 is due for renovation.")

@@ -109,3 +109,27 @@ test "calling a swap off hides the address, and brings the matches back" with sc
     expect tab.is_visible("This swap was called off.") and not tab.screen().contains("straße")
   })
 }
+
+test "a proposal comes before a cheaper match, and a lapse names nobody" with scenarios, test_tabs {
+  play(() => {
+    (helga, emre) = (on_board("helga", helga_home), on_board("emre", emre_home))
+    lena = on_board("lena", lena_home)
+    id = propose_to(emre, helga_home)
+    expect helga.open_tab("/").texts(css(".match h2"))
+      == ["2 rooms in Neukölln", "2.5 rooms in Lichtenberg"]
+
+    lena.send(Server.proposals.accept(propose_to(helga, lena_home)))
+    expect emre.open_tab("/swaps/{id}").texts(css(".history li > div"))
+      == ["Proposed by you", "Lapsed"]
+  })
+}
+
+test "someone in an agreed swap isn't offered a second" with scenarios, test_tabs {
+  play(() => {
+    (helga, _) = (agreed_swap().0, on_board("lena", lena_home))
+    tab = helga.open_tab("/board")
+    tab.click("Lichtenberg")
+    expect tab.is_visible("You can propose a swap only while your own flat is on the board.")
+    expect not tab.is_visible("Propose this swap")
+  })
+}
