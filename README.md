@@ -36,7 +36,7 @@ The proofs take the store and the sign-in library at their word.
 
 ## What's only tested
 - That the board lists every match, and that the screens and their bars show the right figures.
-- That names, current rents, savings, budgets and proposals stay hidden. Tests compare every reply in two worlds that differ in one secret.
+- That names, current rents, savings, budgets and proposals stay hidden. For an address, a budget and a rent, tests compare what each query sends in two worlds that differ only in that.
 - That allowed steps succeed, that proposals lapse, the moving day's rules, the limit on proposals, and the emails.
 - Screens that are out of date, people acting at once, lost replies and restarts.
 
