@@ -20,7 +20,7 @@ The brief is silent on these. Each line says what the app does until the coopera
 ### Agreeing
 5. A swap is agreed only when each household has said yes itself, to the listings as they stand.
 6. A flat is in only one agreed swap at a time, even if two accounts list it.
-7. A listing can't be changed or deleted while it's in an agreed swap.
+7. A listing, with its address and phone number, can't be changed, paused or deleted while it's in an agreed swap.
 8. Only the office approves an exchange, only after both households have agreed, and never one that's their own.
 9. Only you can change what your listing says. Only the office can let it onto the board, and never their own.
 

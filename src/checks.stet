@@ -70,7 +70,10 @@ export mutation confirm(_: Staff, edit db: State, edit tx: Tx, seen: Seen<Entry>
     fail calls.invalid("{account.name_of(db, other_id)} has already listed flat {number}.")
   }
 
-  if db.is_held(number) { fail calls.invalid("Flat {number} is in an agreed swap.") }
+  if db.is_held(number) or db.is_in_agreed_swap(seen.value.id) {
+    fail calls.invalid("Flat {number} is in an agreed swap.")
+  }
+
   db.listings.put(seen.value.id, Listing { ..listing, standing: :on_board })
   announce(db, edit tx, seen.value.id, listing.home)
 }

@@ -2,12 +2,14 @@ import tasks
 import server/scenarios { TestClient, kill, move_clock, start, stored_rows }
 import ./account { signed_in }
 import ./checks { entry_of }
+import ./exchanges { march, position }
 import ./listings { Details }
 import ./households {
   saved_details, change_home, emre_home, helga_home, lena_home, on_board, otto_home,
 }
 import ./main { play }
 import ./people
+import ./swaps
 
 // The offer of this home, as `member` sees it on the board.
 pub fn offer_of(member: TestClient, home: Home) -> Seen<Offer> {
@@ -158,6 +160,32 @@ test "a listing is fixed while it's in an agreed swap, and free once that's call
     emre.send(Server.proposals.call_off(id))
     change_home(helga, dearer)
     expect board_size(emre) == 1
+  })
+}
+
+test "an address and a phone number are fixed too, until the swap is over" with scenarios {
+  (is_approved, part) = (each(false, true), each("street", "postcode", "phone"))
+  play(() => {
+    ((helga, emre, id), office) = (agreed_swap(), signed_in("admin"))
+    if is_approved {
+      office.send(Server.exchanges.approve(position(office, id), march(20)))
+    }
+
+    saved = saved_details(helga)
+    var changed = copy saved
+    match part {
+      "street" => changed.contact.street = "Elsewhere 1"
+      "postcode" => changed.contact.postcode = 10115
+      else => changed.contact.phone = "0176 555 0101"
+    }
+
+    saving = Server.listings.update(calls.Edit.of(saved, changed))
+    expect helga.send(saving) fails e
+      and e.message == "Your listing can't change while it's in an agreed swap."
+    expect emre.send(Server.swaps.one(id)).downsizer.reach?.contact == saved.contact
+
+    office.send(Server.exchanges.decline(position(office, id), "No."))
+    expect helga.send(saving) == changed
   })
 }
 

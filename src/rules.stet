@@ -3,7 +3,7 @@
 import server/saved_state { Tx }
 import ../share/stages { Stage }
 import ./roles { Role }
-import ./state { State }
+import ./state { Listing, State }
 import ./swap_rows { Party, Swap, Terms }
 
 fn is_office(tx: Tx) -> Bool { tx.role >= Role.staff.rank() }
@@ -17,21 +17,25 @@ pub fn only_own_name(before: State, after: State, tx: Tx) -> Bool {
 pub fn only_own_listing(before: State, after: State, tx: Tx) -> Bool {
   after.listings.all_changes(before.listings, (owner_id, old_row, new_row) => {
     owner_id == tx.user_id
-      or (is_office(tx) and old_row?.home == new_row?.home)
-      or (new_row is none and is_handover(before, tx, owner_id))
+      or (is_office(tx) and says_the_same(old_row, new_row))
+      or (new_row is none and is_handover(before, after, tx, owner_id))
   })
+}
+
+fn says_the_same(old_row: Listing?, new_row: Listing?) -> Bool {
+  old_row?.home == new_row?.home and old_row?.email == new_row?.email
 }
 
 pub fn only_own_contact(before: State, after: State, tx: Tx) -> Bool {
   after.contacts.all_changes(before.contacts, (owner_id, _, new_row) => {
-    contact = new_row else return owner_id == tx.user_id or is_handover(before, tx, owner_id)
+    contact = new_row else return owner_id == tx.user_id or is_handover(before, after, tx, owner_id)
     owner_id == tx.user_id and contact.owner == owner_id
   })
 }
 
 // The office deletes a listing and its address only as it ends that member's agreed swap.
-fn is_handover(before: State, tx: Tx, owner_id: Str) -> Bool {
-  is_office(tx) and before.swaps.count_by(it => it.held_member, owner_id) > 0
+fn is_handover(before: State, after: State, tx: Tx, owner_id: Str) -> Bool {
+  is_office(tx) and is_held(before, owner_id) and not is_held(after, owner_id)
 }
 
 // The check is of one flat number, so it doesn't carry over to another.
@@ -47,10 +51,45 @@ pub fn office_checks_listings(before: State, after: State, tx: Tx) -> Bool {
   })
 }
 
-pub fn agreed_listings_stay(before: State, after: State) -> Bool {
+// The office may still take it off the board, as it does when it disables the account.
+pub fn agreed_listings_stay(before: State, after: State, tx: Tx) -> Bool {
   after.listings.all_changes(before.listings, (owner_id, old_row, new_row) => {
-    old_row?.home == new_row?.home or after.swaps.count_by(it => it.held_member, owner_id) == 0
+    is_free(before, after, owner_id)
+      or (new_row is none and is_handover(before, after, tx, owner_id))
+      or (is_office(tx) and says_the_same(old_row, new_row) and new_row?.standing == :sent_back)
   })
+}
+
+pub fn agreed_addresses_stay(before: State, after: State, tx: Tx) -> Bool {
+  after.contacts.all_changes(before.contacts, (owner_id, _, new_row) => {
+    is_free(before, after, owner_id)
+      or (new_row is none and is_handover(before, after, tx, owner_id))
+  })
+}
+
+// Both ends count, so a change can't edit a listing as it agrees a swap or calls one off.
+fn is_free(before: State, after: State, member_id: Str) -> Bool {
+  not is_held(before, member_id) and not is_held(after, member_id)
+}
+
+fn is_held(db: State, member_id: Str) -> Bool {
+  db.swaps.count_by(it => it.held_member, member_id) > 0
+}
+
+// A handover deletes both listings with their addresses, and no other step of a swap deletes any.
+pub fn only_handovers_delete(before: State, after: State) -> Bool {
+  after.swaps.all_changes(before.swaps, (_, old_row, new_row) => {
+    swap = new_row else return true
+    if old_row?.stage is not some(:agreed | :approved) { return true }
+    ends_rightly(before, after, swap.stage, swap.terms.downsizer.member_id)
+      and ends_rightly(before, after, swap.stage, swap.terms.grower.member_id)
+  })
+}
+
+fn ends_rightly(before: State, after: State, stage: Stage, member_id: Str) -> Bool {
+  left = (after.listings.has(member_id), after.contacts.has(member_id))
+  if stage is :completed { return left == (false, false) }
+  left == (before.listings.has(member_id), before.contacts.has(member_id))
 }
 
 // ## Swaps
@@ -125,8 +164,8 @@ pub fn one_agreed_swap_per_flat(before: State, after: State) -> Bool {
       swap.terms.downsizer.home.flat_number,
       swap.terms.grower.home.flat_number,
     ),
-    ((is_held, larger, smaller)) => {
-      not is_held or (swaps_holding(after, larger) <= 1 and swaps_holding(after, smaller) <= 1)
+    ((is_agreed, larger, smaller)) => {
+      not is_agreed or (swaps_holding(after, larger) <= 1 and swaps_holding(after, smaller) <= 1)
     },
   )
 }

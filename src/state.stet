@@ -102,9 +102,17 @@ pub State is saved_state.Stored {
     kept_checked = tx.keeps_rule("only the office lets a listing onto the board", checked)
     proved require kept_checked
 
-    frozen = rules.agreed_listings_stay(before, after)
+    frozen = rules.agreed_listings_stay(before, after, tx)
     kept_frozen = tx.keeps_rule("a listing doesn't change while it's in an agreed swap", frozen)
     proved require kept_frozen
+
+    settled = rules.agreed_addresses_stay(before, after, tx)
+    kept_settled = tx.keeps_rule("an address doesn't change while it's in an agreed swap", settled)
+    proved require kept_settled
+
+    handed_over = rules.only_handovers_delete(before, after)
+    kept_handed_over = tx.keeps_rule("a swap's listings go just at its handover", handed_over)
+    proved require kept_handed_over
 
     in_order = rules.swaps_move_in_order(before, after, tx)
     kept_in_order = tx.keeps_rule("each step of a swap is taken by the right person", in_order)

@@ -17,11 +17,23 @@ fn listing(home: Home, standing: Standing = :on_board) -> Listing {
   Listing { email: "", home, standing, sent_at: Moment.epoch() }
 }
 
+fn address(owner_id: Str, street: Street) -> Private<SavedContact> {
+  Private(owner_id, SavedContact { street, postcode: 13187, phone: "" })
+}
+
 fn two_listings() -> State {
   var db = State {}
-  db.listings.insert("helga", listing(helga_home))
-  db.listings.insert("emre", listing(emre_home))
+  for (id, home) in [("helga", helga_home), ("emre", emre_home)] {
+    db.listings.insert(id, listing(home))
+    db.contacts.insert(id, address(id, "Altstraße 1"))
+  }
+
   db
+}
+
+fn delete_listing(edit db: State, owner_id: Str) {
+  db.listings.remove(owner_id)
+  db.contacts.remove(owner_id)
 }
 
 test "only staff can set someone else's name" {
@@ -42,6 +54,10 @@ test "only its owner can change what a listing says" {
     db => db.listings.put("lena", listing(emre_home, :unchecked)),
   ) is not none
   expect refusal(before, "emre", role, db => db.listings.remove("helga")) is not none
+
+  redirected = Listing { ..listing(helga_home), email: "emre@example.com" }
+  expect refusal(before, "emre", role, db => db.listings.put("helga", redirected))
+    == "only its owner can change what a listing says"
 }
 
 test "only its owner can change an address" {
@@ -93,8 +109,15 @@ fn who_may_move(from: Stage, to: Stage) -> List<Text> {
   people: List<Text> = ["emre", "helga", "clerk", "lena"]
   people.filter(who => {
     role = if who == "lena" { Role.member } else { Role.staff }
-    refusal(with_swap(from), who, role, db => db.swaps.put("1", swap_at(to))) is none
+    refusal(with_swap(from), who, role, db => move_swap(edit db, to)) is none
   })
+}
+
+fn move_swap(edit db: State, to: Stage) {
+  db.swaps.put("1", swap_at(to))
+  if to is :completed {
+    for id in ["helga", "emre"] { delete_listing(edit db, id) }
+  }
 }
 
 test "each step of a swap is taken by the right person" {
@@ -138,10 +161,53 @@ test "households agree to the listings as they stand" {
   expect refusal(before, "helga", db => db.swaps.put("1", swap_at(:agreed))) is not none
 }
 
-test "a listing doesn't change while it's in an agreed swap" {
+const listing_is_fixed = "a listing doesn't change while it's in an agreed swap"
+const address_is_fixed = "an address doesn't change while it's in an agreed swap"
+
+test "no part of a listing changes while it's in an agreed swap" {
   stage = each(Stage.proposed, Stage.agreed, Stage.approved, Stage.called_off)
-  broken = refusal(with_swap(stage), "helga", db => db.listings.remove("helga"))
-  expect (broken is not none) == (stage is :agreed | :approved)
+  (id, home) = each(("helga", helga_home), ("emre", emre_home))
+  before = with_swap(stage)
+  refusals = [
+    refusal(before, id, db => delete_listing(edit db, id)),
+    refusal(before, id, db => db.listings.put(id, listing(Home { ..home, current_rent: 700 }))),
+    refusal(before, id, db => db.listings.put(id, listing(home, :paused))),
+    refusal(before, id, db => db.listings.put(id, Listing { ..listing(home), email: "new" })),
+    refusal(before, id, db => db.contacts.put(id, address(id, "Neustraße 2"))),
+  ]
+
+  if stage is :agreed | :approved {
+    expect refusals[..4].all(it => it == listing_is_fixed) and refusals[4] == address_is_fixed
+  } else {
+    expect refusals.all(it => it is none)
+  }
+}
+
+test "an address doesn't change as its swap is agreed or called off" {
+  (from, to) = each((Stage.proposed, Stage.agreed), (Stage.agreed, Stage.called_off))
+  broken = refusal(with_swap(from), "helga", db => {
+    move_swap(edit db, to)
+    db.contacts.put("helga", address("helga", "Neustraße 2"))
+  })
+
+  expect broken == address_is_fixed
+}
+
+test "the office can only take an agreed listing off the board" {
+  standing = each(Standing.sent_back, Standing.paused, Standing.unchecked)
+  changed = listing(helga_home, standing)
+  broken = refusal(with_swap(:approved), "clerk", :staff, db => db.listings.put("helga", changed))
+  expect (broken is none) == (standing is :sent_back)
+}
+
+test "a swap's listings and addresses go at its handover, and not when it's declined" {
+  (to, gone) = (each(Stage.completed, Stage.declined), each(0..=2))
+  broken = refusal(with_swap(:approved), "clerk", :staff, db => {
+    db.swaps.put("1", swap_at(to))
+    for id in ["helga", "emre"][..gone] { delete_listing(edit db, id) }
+  })
+
+  expect (broken is none) == ((to, gone) is (:completed, 2) | (:declined, 0))
 }
 
 test "a contribution is the least that satisfies both" {
