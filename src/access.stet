@@ -6,6 +6,7 @@ import server/private_rows
 import ../share/contacts { Contact }
 import ../share/homes { Home }
 import ./roles { Role }
+import ./secrets { is_party }
 import ./state { Listing, SavedContact, State }
 import ./swap_rows { Swap }
 
@@ -127,10 +128,6 @@ pub fn contact_in_swap(db: State, user: User, swap_id: Str, owner_id: Str) -> Co
   if not may_see_swap(user, found) { return none }
   stored = try db.contacts.get(owner_id)
   as_contact(try stored.read(private_rows.read_as(owner_id)))
-}
-
-spec fn is_party(found: Swap, member_id: Str) -> Bool {
-  member_id == found.terms.downsizer.member_id or member_id == found.terms.grower.member_id
 }
 
 fn as_contact(saved: SavedContact) -> Contact {

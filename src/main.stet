@@ -13,12 +13,20 @@ import server/http
 import server/private_rows
 import server/saved_state
 import ./access
+import ./exchanges
+import ./listings
 import ./people
+import ./privacy
 import ./routes
 import ./state { database }
+import ./swaps
 
 // No other code can look inside a saved address.
 claim never uses private_rows.read_as except [access.own_contact, access.contact_in_swap]
+
+// And only these exports reach those two. privacy.stet proves what each of the queries gives away.
+claim never uses access.contact_in_swap except [swaps.mine, swaps.one, exchanges.list]
+claim never uses access.own_contact except [listings.mine, listings.update, listings.delete]
 
 fn main() {
   system.private_file_modes()  // so that this machine's other users can't read what it saves

@@ -1,0 +1,83 @@
+// Proves that a query tells its caller nothing but what secrets.stet lets them know. Each function
+// calls an export on two states that look alike to the caller, and claims the same reply or refusal
+// from both. Nothing calls this code. Add a function for each new query.
+part privacy_lemmas
+
+import calls { CallError }
+import error
+import server/backend { Staff, User }
+import ./access
+import ./account
+import ./exchanges
+import ./listings
+import ./secrets { is_office, look_alike }
+import ./state { State }
+import ./swaps
+
+pub fn my_name(user: User, a: State, b: State) -> ProofOnly<Bool> fails nothing {
+  proved require look_alike(user, a, b)
+  claim result
+
+  same_outcome(a, b, db => account.my_name(user, db))
+}
+
+pub fn my_listing(user: User, a: State, b: State) -> ProofOnly<Bool> fails nothing {
+  proved require look_alike(user, a, b)
+  claim result
+
+  proof same_held_member(user, a, b, user.id)
+  same_outcome(a, b, db => listings.mine(user, db))
+}
+
+pub fn my_swaps(user: User, a: State, b: State) -> ProofOnly<Bool> fails nothing {
+  proved require look_alike(user, a, b)
+  claim result
+
+  proof same_own_swaps(user, a, b)
+  proof same_shown_swaps(user, a, b, access.own_swaps(a, user), access.own_swaps(b, user))
+  same_outcome(a, b, db => swaps.mine(user, db))
+}
+
+pub fn one_swap(user: User, a: State, b: State, id: Text) -> ProofOnly<Bool> fails nothing {
+  proved require look_alike(user, a, b)
+  claim result
+
+  same_outcome(a, b, db => swaps.one(user, db, id))
+}
+
+// ## The office
+// The server library lets only the office call an export that takes `Staff`.
+
+pub fn office_swaps(staff: Staff, a: State, b: State) -> ProofOnly<Bool> fails nothing {
+  proved require is_office(User.of_staff(staff)), look_alike(User.of_staff(staff), a, b)
+  claim result
+
+  spec user = User.of_staff(staff)
+  proof same_agreed_swaps(staff, a, b)
+  proof same_shown_swaps(user, a, b, access.agreed_swaps(a, staff), access.agreed_swaps(b, staff))
+  same_outcome(a, b, db => exchanges.list(staff, db))
+}
+
+// ## Comparing
+
+type Outcome<T> = replied(T) | refused(CallError) | failed(error.Error)
+
+fn same_outcome<T>(
+  a: State,
+  b: State,
+  ask: fn(State) -> T fails CallError | error.Error,
+) -> ProofOnly<Bool> {
+  (one, other) = (outcome(() => ask(a)), outcome(() => ask(b)))
+  proof_only(identical(one, other))
+}
+
+fn outcome<T>(ask: fn() -> T fails CallError | error.Error) -> Outcome<T> {
+  reply = ask() catch failure {
+    return match failure {
+      CallError(refusal) => :refused(refusal)
+      error.Error(fault) => :failed(fault)
+    }
+  }
+
+  :replied(reply)
+}

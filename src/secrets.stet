@@ -1,0 +1,102 @@
+// What each user may know, as NOTES.md's rules 10 to 13 have it. privacy.stet proves that no query
+// tells them more. This shares no helper with access.stet, so one slip can't fool both.
+import server/backend { User }
+import ../share/homes { Home }
+import ./roles { Role }
+import ./state { State }
+import ./swap_rows { Party, Step, Swap }
+
+// Whether two states agree on all that the user may know. Whatever isn't named here may differ in
+// any way, so a field or a table that's added later is a secret until it's listed.
+pub spec fn look_alike(user: User, a: State, b: State) -> Bool {
+  identical(a.listings.row(user.id), b.listings.row(user.id))
+    and (every id: Text { same_person(user, a, b, id) })
+    and (every id: Text { same_swap_row(user, a.swaps.row(id), b.swaps.row(id)) })
+}
+
+pub spec fn is_office(user: User) -> Bool { user.role >= Role.staff.rank() }
+
+pub spec fn is_party(swap: Swap, member_id: Str) -> Bool {
+  member_id == swap.terms.downsizer.member_id or member_id == swap.terms.grower.member_id
+}
+
+pub spec fn is_agreed(swap: Swap) -> Bool { swap.stage is :agreed | :approved }
+
+pub spec fn was_agreed(swap: Swap) -> Bool {
+  swap.stage is :agreed | :approved | :completed | :called_off | :declined
+}
+
+// ## People
+
+pub spec fn same_person(user: User, a: State, b: State, id: Str) -> Bool {
+  (if may_know_name(user, a, id) { identical(a.names.row(id), b.names.row(id)) })
+    and (if may_know_address(user, a, id) {
+      identical(a.contacts.row(id), b.contacts.row(id))
+        and a.listings.row(id)?.email == b.listings.row(id)?.email
+    })
+}
+
+spec fn may_know_name(user: User, db: State, owner_id: Str) -> Bool {
+  user.id == owner_id or is_office(user) or any id: Text {
+    db.swaps.row(id) is some(swap)
+      and was_agreed(swap)
+      and is_party(swap, owner_id)
+      and is_party(swap, user.id)
+  }
+}
+
+spec fn may_know_address(user: User, db: State, owner_id: Str) -> Bool {
+  user.id == owner_id or any id: Text {
+    db.swaps.row(id) is some(swap)
+      and is_agreed(swap)
+      and is_party(swap, owner_id)
+      and (is_party(swap, user.id) or is_office(user))
+  }
+}
+
+// ## Swaps
+
+pub spec fn may_know_of(user: User, row: Swap?) -> Bool {
+  row is some(swap) and (is_party(swap, user.id) or (is_office(user) and was_agreed(swap)))
+}
+
+// A swap that the user may not know of needn't even exist in the other state.
+pub spec fn same_swap_row(user: User, a: Swap?, b: Swap?) -> Bool {
+  if may_know_of(user, a) or may_know_of(user, b) {
+    a is some(one) and b is some(other) and same_swap(user, one, other)
+  }
+}
+
+pub spec fn same_swap(user: User, a: Swap, b: Swap) -> Bool {
+  a.stage == b.stage
+    and a.proposer_id == b.proposer_id
+    and a.moving_day == b.moving_day
+    and a.office_note == b.office_note
+    and a.terms.contribution == b.terms.contribution
+    and same_party(user, a, a.terms.downsizer, b.terms.downsizer)
+    and same_party(user, a, a.terms.grower, b.terms.grower)
+    and a.history.size == b.history.size
+    and every i in 0..a.history.size { same_step(a, a.history[i], b.history[i]) }
+}
+
+spec fn same_party(user: User, swap: Swap, a: Party, b: Party) -> Bool {
+  a.member_id == b.member_id
+    and same_advert(a.home, b.home)
+    and (if a.member_id == user.id { a.home == b.home })
+    and (if was_agreed(swap) { a.home.flat_number == b.home.flat_number })
+    and (if not is_party(swap, user.id) { a.home.current_rent == b.home.current_rent })
+}
+
+// The flat, and whether its household wants less space or more.
+spec fn same_advert(a: Home, b: Home) -> Bool {
+  a.flat == b.flat and (a.wish.aim is :downsize(_)) == (b.wish.aim is :downsize(_))
+}
+
+// Nobody learns who made a proposal lapse, or who in the office took a step.
+pub spec fn same_step(swap: Swap, a: Step, b: Step) -> Bool {
+  a.stage == b.stage
+    and a.at == b.at
+    and (a.stage is :lapsed
+      or a.by_id == b.by_id
+      or not (is_party(swap, a.by_id) or is_party(swap, b.by_id)))
+}
