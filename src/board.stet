@@ -7,6 +7,7 @@ import ../share/money { Euros }
 import ./access
 import ./matching
 import ./state { State }
+import ./swap_rows { Party }
 
 // It's `:unknown` for someone in the office who has no checked listing to compare.
 pub type Prospect = matches(Costs) | turned_down | short_by(Euros) | blocked(Obstacle) | unknown
@@ -24,13 +25,14 @@ export query one(user: User, db: State, id: Text) -> Offer {
 }
 
 pub fn offer(db: State, user: User, id: Str, theirs: Home) -> Offer {
-  Offer { id, flat: theirs.flat, side: theirs.side(), prospect: prospect(db, user, theirs) }
+  Offer { id, flat: theirs.flat, side: theirs.side(), prospect: prospect(db, user, id, theirs) }
 }
 
-fn prospect(db: State, user: User, theirs: Home) -> Prospect {
+fn prospect(db: State, user: User, id: Str, theirs: Home) -> Prospect {
   mine = access.checked_home(db, user) else return :unknown
   match matching.fit(mine, theirs) {
-    :matches(_) if was_turned_down(db, user, mine, theirs) => :turned_down
+    :matches(_) if was_turned_down(db, user, mine, Party { member_id: id, home: theirs }) =>
+      :turned_down
     :matches(amount) => :matches(mine.costs_in(theirs.flat, amount))
     :short_by(amount) => :short_by(amount)
     :blocked(obstacle) => :blocked(obstacle)
@@ -38,13 +40,10 @@ fn prospect(db: State, user: User, theirs: Home) -> Prospect {
 }
 
 // A no stands until either listing changes, or the household that said it proposes after all.
-fn was_turned_down(db: State, user: User, mine: Home, theirs: Home) -> Bool {
-  for (_, swap) in access.own_swaps(db, user) {
-    homes = (swap.terms.downsizer.home, swap.terms.grower.home)
-    if homes == (mine, theirs) or homes == (theirs, mine) {
-      return swap.stage is :turned_down and swap.proposer_id == user.id
-    }
-  }
-
-  false
+pub fn was_turned_down(db: State, user: User, mine: Home, other: Party) -> Bool {
+  me = Party { member_id: user.id, home: mine }
+  (_, latest) = access.own_swaps(db, user)
+      .first_where(((_, swap)) => swap.terms.is_between(me, other))
+    else return false
+  latest.stage is :turned_down and latest.proposer_id == user.id
 }

@@ -8,6 +8,8 @@ import error
 import server/backend { Staff, User }
 import ./access
 import ./account
+import ./board
+import ./checks
 import ./exchanges
 import ./listings
 import ./secrets { is_office, look_alike }
@@ -45,6 +47,22 @@ pub fn one_swap(user: User, a: State, b: State, id: Text) -> ProofOnly<Bool> fai
   same_outcome(a, b, db => swaps.one(user, db, id))
 }
 
+pub fn whole_board(user: User, a: State, b: State) -> ProofOnly<Bool> fails nothing {
+  proved require look_alike(user, a, b)
+  claim result
+
+  proof same_board(user, a, b)
+  same_outcome(a, b, db => board.list(user, db))
+}
+
+pub fn one_offer(user: User, a: State, b: State, id: Text) -> ProofOnly<Bool> fails nothing {
+  proved require look_alike(user, a, b)
+  claim result
+
+  proof same_shown_offer(user, a, b, id)
+  same_outcome(a, b, db => board.one(user, db, id))
+}
+
 // ## The office
 // The server library lets only the office call an export that takes `Staff`.
 
@@ -56,6 +74,14 @@ pub fn office_swaps(staff: Staff, a: State, b: State) -> ProofOnly<Bool> fails n
   proof same_agreed_swaps(staff, a, b)
   proof same_shown_swaps(user, a, b, access.agreed_swaps(a, staff), access.agreed_swaps(b, staff))
   same_outcome(a, b, db => exchanges.list(staff, db))
+}
+
+pub fn office_listings(staff: Staff, a: State, b: State) -> ProofOnly<Bool> fails nothing {
+  proved require is_office(User.of_staff(staff)), look_alike(User.of_staff(staff), a, b)
+  claim result
+
+  proof same_listings(staff, a, b)
+  same_outcome(a, b, db => checks.list(staff, db))
 }
 
 // ## Comparing

@@ -2,8 +2,12 @@
 // states that look alike.
 part of privacy
 
-import ./secrets { is_agreed, is_party, may_know_of, was_agreed }
-import ./swap_rows { Swap }
+import ../share/homes { Home }
+import ./matching
+import ./secrets {
+  checked_home, is_agreed, is_party, may_know_of, may_see_board, on_offer, was_agreed,
+}
+import ./swap_rows { Party, Swap }
 
 proof fn filter_keeps_order<T: Exact>(items: [T], keep: fn(T) -> Bool, before: fn(T, T) -> Bool) {
   require items.strictly_sorted(before)
@@ -16,13 +20,28 @@ proof fn filter_keeps_order<T: Exact>(items: [T], keep: fn(T) -> Bool, before: f
   filter_is(earlier, keep)
 }
 
+spec fn has_id<T: Exact>(rows: [(Text, T)], id: Text) -> Bool {
+  any row in rows { row.0 == id }
+}
+
+// Two lists that are sorted by id, and have the same ids, have each at the same place.
+proof fn line_up<T: Exact>(xs: [(Text, T)], ys: [(Text, T)], before: fn(Text, Text) -> Bool) {
+  require xs.strictly_sorted((x, y) => before(x.0, y.0)), every row in xs { has_id(ys, row.0) }
+  require ys.strictly_sorted((x, y) => before(x.0, y.0)), every row in ys { has_id(xs, row.0) }
+  claim xs.size == ys.size and every i in 0..xs.size { xs[i].0 == ys[i].0 }
+
+  map_is(xs, row => row.0)
+  map_is(ys, row => row.0)
+  same_members_sorted(xs.map(row => row.0), ys.map(row => row.0), before)
+}
+
 // ## Lists of swaps
 
 // Whether `rows` has just the swaps that are wanted, with the newest first.
 spec fn lists_swaps(db: State, rows: [(Text, Swap)], is_wanted: fn(Swap) -> Bool) -> Bool {
   (every (id, swap) in rows { identical(db.swaps.row(id), some(swap)) and is_wanted(swap) })
     and (every id: Text {
-      if db.swaps.row(id) is some(swap) and is_wanted(swap) { rows.map(row => row.0).has(id) }
+      if db.swaps.row(id) is some(swap) and is_wanted(swap) { has_id(rows, id) }
     })
     and rows.strictly_sorted((x, y) => x.0 > y.0)
 }
@@ -58,7 +77,7 @@ proof fn same_own_swaps(user: User, a: State, b: State) {
   own_swaps_are(a, user)
   own_swaps_are(b, user)
   (xs, ys) = (access.own_swaps(a, user), access.own_swaps(b, user))
-  same_members_sorted(xs.map(row => row.0), ys.map(row => row.0), (x, y) => x > y)
+  line_up(xs, ys, (x, y) => x > y)
 }
 
 proof fn same_agreed_swaps(staff: Staff, a: State, b: State) {
@@ -74,7 +93,7 @@ proof fn same_agreed_swaps(staff: Staff, a: State, b: State) {
   agreed_swaps_are(a, staff)
   agreed_swaps_are(b, staff)
   (xs, ys) = (access.agreed_swaps(a, staff), access.agreed_swaps(b, staff))
-  same_members_sorted(xs.map(row => row.0), ys.map(row => row.0), (x, y) => x > y)
+  line_up(xs, ys, (x, y) => x > y)
 }
 
 proof fn same_shown_swap(user: User, a: State, b: State, id: Text, x: Swap, y: Swap) {
@@ -111,4 +130,146 @@ proof fn same_held_member(user: User, a: State, b: State, member_id: Text) {
 
   held_member_is(a, member_id)
   held_member_is(b, member_id)
+}
+
+// ## The board
+
+proof fn on_offer_is(db: State, owner_id: Text) {
+  claim identical(db.home_on_offer(owner_id), on_offer(db, owner_id))
+
+  listing = db.listings.row(owner_id) else return
+  prove db.is_held(listing.home.flat_number) == secrets.is_taken(db, listing.home.flat_number)
+}
+
+proof fn same_fit(mine: Home, x: Home, y: Home) {
+  require secrets.same_advert(x, y), secrets.same_terms(mine, x, y)
+  claim identical(matching.fit(mine, x), matching.fit(mine, y))
+}
+
+proof fn same_no(user: User, a: State, b: State, id: Text, mine: Home, x: Home, y: Home) {
+  require look_alike(user, a, b), id != user.id, on_offer(a, id) == x, on_offer(b, id) == y
+  claim board.was_turned_down(a, user, mine, Party { member_id: id, home: x })
+    == board.was_turned_down(b, user, mine, Party { member_id: id, home: y })
+
+  same_own_swaps(user, a, b)
+  (xs, ys) = (access.own_swaps(a, user), access.own_swaps(b, user))
+  me = Party { member_id: user.id, home: mine }
+  prove every i in 0..xs.size {
+    xs[i].1.terms.is_between(me, Party { member_id: id, home: x })
+      == ys[i].1.terms.is_between(me, Party { member_id: id, home: y })
+  } by {
+    prove secrets.same_answer(user, a, b, xs[i].0) and secrets.same_swap(user, xs[i].1, ys[i].1)
+  }
+}
+
+proof fn same_shown_offer(user: User, a: State, b: State, id: Text) {
+  require look_alike(user, a, b)
+  claim if may_see_board(user, a) and id != user.id {
+    (a.home_on_offer(id) is none) == (b.home_on_offer(id) is none)
+      and if a.home_on_offer(id) is some(x) and b.home_on_offer(id) is some(y) {
+        identical(board.offer(a, user, id, x), board.offer(b, user, id, y))
+      }
+  }
+
+  on_offer_is(a, id)
+  on_offer_is(b, id)
+  if may_see_board(user, a)
+      and id != user.id
+      and on_offer(a, id) is some(x)
+      and on_offer(b, id) is some(y)
+      and checked_home(user, a) is some(mine) {
+    same_fit(mine, x, y)
+    same_no(user, a, b, id, mine, x, y)
+  }
+}
+
+// Whether `rows` has just the others' homes that are on offer, in the order of their owners' ids.
+spec fn lists_offers(db: State, user: User, rows: [(Text, Home)]) -> Bool {
+  (every (id, home) in rows {
+    id != user.id and identical(db.home_on_offer(id), some(home))
+  })
+    and (every id: Text {
+      if id != user.id and db.home_on_offer(id) is not none { has_id(rows, id) }
+    })
+    and rows.strictly_sorted((x, y) => x.0 < y.0)
+}
+
+proof fn offers_keep_order(db: State, ids: [Text]) {
+  require ids.strictly_sorted((x, y) => x < y)
+
+  spec rows = ids.filter_map(id => db.home_on_offer(id).map(home => (id, home)))
+  claim rows.strictly_sorted((x, y) => x.0 < y.0) and every row in rows { ids.has(row.0) }
+
+  if ids.size > 0 { offers_keep_order(db, ids[..ids.size - 1]) }
+}
+
+proof fn board_is(db: State, user: User) {
+  claim (access.board(db, user) is not none) == may_see_board(user, db)
+  claim if access.board(db, user) is some(rows) { lists_offers(db, user, rows) }
+
+  prove every id: Text {
+    if db.home_on_offer(id) is not none { db.listings.all().keys().has(id) }
+  }
+
+  prove every id: Text {
+    if db.home_on_offer(id) is not none { has_id(db.homes_on_offer(), id) }
+  }
+
+  filter_is(db.homes_on_offer(), ((id, _)) => id != user.id)
+  offers_keep_order(db, db.listings.all().keys())
+
+  filter_keeps_order(db.homes_on_offer(), ((id, _)) => id != user.id, (x, y) => x.0 < y.0)
+}
+
+proof fn same_board(user: User, a: State, b: State) {
+  require look_alike(user, a, b)
+  claim (access.board(a, user) is none) == (access.board(b, user) is none)
+  claim if access.board(a, user) is some(xs) and access.board(b, user) is some(ys) {
+    xs.size == ys.size and every i in 0..xs.size {
+      identical(board.offer(a, user, xs[i].0, xs[i].1), board.offer(b, user, ys[i].0, ys[i].1))
+    }
+  }
+
+  board_is(a, user)
+  board_is(b, user)
+  (some(xs), some(ys)) = (access.board(a, user), access.board(b, user)) else return
+  prove every id: Text {
+    if id != user.id {
+      (a.home_on_offer(id) is none) == (b.home_on_offer(id) is none)
+    }
+  } by {
+    same_shown_offer(user, a, b, id)
+  }
+
+  line_up(xs, ys, (x, y) => x < y)
+  prove every i in 0..xs.size {
+    identical(board.offer(a, user, xs[i].0, xs[i].1), board.offer(b, user, ys[i].0, ys[i].1))
+  } by {
+    same_shown_offer(user, a, b, xs[i].0)
+  }
+}
+
+// ## The office's list
+
+proof fn all_listings_are(db: State, staff: Staff) {
+  spec rows = access.all_listings(db, staff)
+  claim every (id, listing) in rows { identical(db.listings.row(id), some(listing)) }
+  claim every id: Text {
+    if db.listings.row(id) is not none { has_id(rows, id) }
+  }
+
+  claim rows.strictly_sorted((x, y) => x.0 < y.0)
+}
+
+proof fn same_listings(staff: Staff, a: State, b: State) {
+  require is_office(User.of_staff(staff)), look_alike(User.of_staff(staff), a, b)
+  claim identical(checks.list(staff, a), checks.list(staff, b))
+
+  all_listings_are(a, staff)
+  all_listings_are(b, staff)
+  (xs, ys) = (access.all_listings(a, staff), access.all_listings(b, staff))
+  line_up(xs, ys, (x, y) => x < y)
+  prove every id: Text { a.is_in_agreed_swap(id) == b.is_in_agreed_swap(id) } by {
+    same_held_member(User.of_staff(staff), a, b, id)
+  }
 }

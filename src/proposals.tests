@@ -209,6 +209,24 @@ test "after a no, only the household that said it can ask again" with scenarios 
   })
 }
 
+test "a no ends when the listing changes, and isn't passed on to another account" with scenarios {
+  is_new_account = each(false, true)
+  play(() => {
+    (helga, emre) = (on_board("helga", helga_home), on_board("emre", emre_home))
+    helga.send(Server.proposals.say_no(propose_to(emre, helga_home)))
+    expect offer_of(emre, helga_home).value.prospect is :turned_down
+    if is_new_account {
+      helga.send(Server.listings.delete(Seen.of(saved_details(helga))))
+      _ = on_board("hans", helga_home)
+    } else {
+      change_home(helga, Home { ..helga_home, current_rent: 620 })
+    }
+
+    expect offer_of(emre, helga_home).value.prospect is :matches(_)
+    _ = propose_to(emre, helga_home)
+  })
+}
+
 test "a household can make 20 proposals in 24 hours" with scenarios {
   play(() => {
     (_, emre) = (on_board("helga", helga_home), on_board("emre", emre_home))

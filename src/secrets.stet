@@ -1,9 +1,9 @@
 // What each user may know, as NOTES.md's rules 10 to 13 have it. privacy.stet proves that no query
 // tells them more. This shares no helper with access.stet, so one slip can't fool both.
 import server/backend { User }
-import ../share/homes { Home }
+import ../share/homes { Flat, Home, Wish }
 import ./roles { Role }
-import ./state { State }
+import ./state { Listing, State }
 import ./swap_rows { Party, Step, Swap }
 
 // Whether two states agree on all that the user may know. Whatever isn't named here may differ in
@@ -12,6 +12,13 @@ pub spec fn look_alike(user: User, a: State, b: State) -> Bool {
   identical(a.listings.row(user.id), b.listings.row(user.id))
     and (every id: Text { same_person(user, a, b, id) })
     and (every id: Text { same_swap_row(user, a.swaps.row(id), b.swaps.row(id)) })
+    and (every id: Text {
+      if may_see_board(user, a) and id != user.id { same_offer(user, a, b, id) }
+    })
+    and (every id: Text {
+      if is_office(user) { same_entry(a.listings.row(id), b.listings.row(id)) }
+    })
+    and (every id: Text { same_answer(user, a, b, id) })
 }
 
 pub spec fn is_office(user: User) -> Bool { user.role >= Role.staff.rank() }
@@ -54,7 +61,89 @@ spec fn may_know_address(user: User, db: State, owner_id: Str) -> Bool {
   }
 }
 
+// ## Listings
+
+pub spec fn checked_home(user: User, db: State) -> Home? {
+  listing = try db.listings.row(user.id)
+  if listing.standing is :on_board | :paused { listing.home } else { none }
+}
+
+pub spec fn may_see_board(user: User, db: State) -> Bool {
+  is_office(user) or checked_home(user, db) is not none
+}
+
+pub spec fn is_taken(db: State, flat_number: Int) -> Bool {
+  any id: Text {
+    db.swaps.row(id) is some(swap)
+      and is_agreed(swap)
+      and (swap.terms.downsizer.home.flat_number == flat_number
+        or swap.terms.grower.home.flat_number == flat_number)
+  }
+}
+
+pub spec fn on_offer(db: State, owner_id: Str) -> Home? {
+  listing = try db.listings.row(owner_id)
+  is_free = not is_taken(db, listing.home.flat_number)
+  if listing.standing is :on_board and is_free { listing.home } else { none }
+}
+
+// A listing that isn't on offer needn't even exist in the other state.
+pub spec fn same_offer(user: User, a: State, b: State, owner_id: Str) -> Bool {
+  match (on_offer(a, owner_id), on_offer(b, owner_id)) {
+    (some(one), some(other)) => same_advert(one, other)
+      and (if checked_home(user, a) is some(mine) { same_terms(mine, one, other) })
+    (one, other) => one is none and other is none
+  }
+}
+
+// The flat, and whether its household wants less space or more.
+pub spec fn same_advert(a: Home, b: Home) -> Bool {
+  a.flat == b.flat and (a.wish.aim is :downsize(_)) == (b.wish.aim is :downsize(_))
+}
+
+// All that matching has to give away to the household in `mine`. That's whether their flat suits,
+// and either the most that a downsizer would pay, or whether a budget is enough.
+pub spec fn same_terms(mine: Home, a: Home, b: Home) -> Bool {
+  suits(mine.flat, a.wish) == suits(mine.flat, b.wish)
+    and match (mine.wish.aim, a.wish.aim, b.wish.aim) {
+      (:grow(_), :downsize(one), :downsize(other)) => a.current_rent - one == b.current_rent - other
+      (:downsize(saving), :grow(one), :grow(other)) => {
+        price = mine.flat.new_rent + max(a.flat.new_rent - (mine.current_rent - saving), 0)
+        (price <= one) == (price <= other)
+      }
+      else => true
+    }
+}
+
+spec fn suits(flat: Flat, wish: Wish) -> Bool {
+  flat.rooms >= wish.min_rooms and (flat.is_step_free or not wish.needs_step_free)
+}
+
+// What the office checks against its register, which is neither a saving nor a budget.
+pub spec fn same_entry(a: Listing?, b: Listing?) -> Bool {
+  (some(one), some(other)) = (a, b) else return a is none and b is none
+  one.email == other.email
+    and one.standing == other.standing
+    and one.sent_at == other.sent_at
+    and one.home.flat_number == other.home.flat_number
+    and one.home.current_rent == other.home.current_rent
+    and same_advert(one.home, other.home)
+}
+
 // ## Swaps
+
+// A no stands until a listing changes, so a household may know whether the other listing in a swap
+// of its own still says what it did.
+pub spec fn same_answer(user: User, a: State, b: State, id: Str) -> Bool {
+  if a.swaps.row(id) is some(one) and b.swaps.row(id) is some(other) and is_party(one, user.id) {
+    is_current(user, a, one.terms.downsizer) == is_current(user, b, other.terms.downsizer)
+      and is_current(user, a, one.terms.grower) == is_current(user, b, other.terms.grower)
+  }
+}
+
+spec fn is_current(user: User, db: State, party: Party) -> Bool {
+  party.member_id == user.id or on_offer(db, party.member_id) == party.home
+}
 
 pub spec fn may_know_of(user: User, row: Swap?) -> Bool {
   row is some(swap) and (is_party(swap, user.id) or (is_office(user) and was_agreed(swap)))
@@ -85,11 +174,6 @@ spec fn same_party(user: User, swap: Swap, a: Party, b: Party) -> Bool {
     and (if a.member_id == user.id { a.home == b.home })
     and (if was_agreed(swap) { a.home.flat_number == b.home.flat_number })
     and (if not is_party(swap, user.id) { a.home.current_rent == b.home.current_rent })
-}
-
-// The flat, and whether its household wants less space or more.
-spec fn same_advert(a: Home, b: Home) -> Bool {
-  a.flat == b.flat and (a.wish.aim is :downsize(_)) == (b.wish.aim is :downsize(_))
 }
 
 // Nobody learns who made a proposal lapse, or who in the office took a step.

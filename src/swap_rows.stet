@@ -30,6 +30,10 @@ pub fn Terms.involves(self, member_id: Str) -> Bool {
   member_id == @downsizer.member_id or member_id == @grower.member_id
 }
 
+pub fn Terms.is_between(self, one: Party, other: Party) -> Bool {
+  (@downsizer == one and @grower == other) or (@downsizer == other and @grower == one)
+}
+
 // The `held` indexes have only the swaps that are agreed and not yet over.
 pub data SwapIndexes {
   member: store.Index<Text>,
