@@ -10,6 +10,7 @@ import ./swap_rows { Party, Step, Swap }
 // any way, so a field or a table that's added later is a secret until it's listed.
 pub spec fn look_alike(user: User, a: State, b: State) -> Bool {
   identical(a.listings.row(user.id), b.listings.row(user.id))
+    and on_offer(a, user.id) == on_offer(b, user.id)
     and (every id: Text { same_person(user, a, b, id) })
     and (every id: Text { same_swap_row(user, a.swaps.row(id), b.swaps.row(id)) })
     and (every id: Text {
@@ -183,4 +184,80 @@ pub spec fn same_step(swap: Swap, a: Step, b: Step) -> Bool {
     and (a.stage is :lapsed
       or a.by_id == b.by_id
       or not (is_party(swap, a.by_id) or is_party(swap, b.by_id)))
+}
+
+// ## What stays secret
+// If `look_alike` asked for too much, privacy.stet would prove too little. So each of these names a
+// secret, and shows that two states look alike however it differs.
+
+spec fn have_no_swap(db: State, user: User, owner_id: Str) -> Bool {
+  every id: Text {
+    not (db.swaps.row(id) is some(swap) and is_party(swap, user.id) and is_party(swap, owner_id))
+  }
+}
+
+// Even from the office, and even from a household that had agreed earlier.
+pub proof fn address_is_secret(user: User, a: State, b: State, owner_id: Text) {
+  require identical(b, State { ..a, contacts: b.contacts }),
+    b.contacts.differs_only_at(a.contacts, owner_id)
+  require user.id != owner_id,
+    every id: Text {
+      if a.swaps.row(id) is some(swap)
+          and swap.stage is :agreed | :approved
+          and is_party(swap, owner_id) {
+        not is_party(swap, user.id) and not is_office(user)
+      }
+    }
+
+  claim look_alike(user, a, b)
+}
+
+pub proof fn name_is_secret(user: User, a: State, b: State, owner_id: Text) {
+  require identical(b, State { ..a, names: b.names }), b.names.differs_only_at(a.names, owner_id)
+  require user.id != owner_id,
+    not is_office(user),
+    every id: Text {
+      if a.swaps.row(id) is some(swap) and is_party(swap, owner_id) and is_party(swap, user.id) {
+        swap.stage is :proposed | :withdrawn | :turned_down | :lapsed
+      }
+    }
+
+  claim look_alike(user, a, b)
+}
+
+// From the office too.
+pub proof fn proposal_is_secret(user: User, a: State, b: State, id: Text, swap: Swap) {
+  require identical(b, State { ..a, swaps: b.swaps }), b.swaps.differs_only_at(a.swaps, id)
+  require a.swaps.row(id) is none, identical(b.swaps.row(id), some(swap))
+  require swap.stage is :proposed | :withdrawn | :turned_down | :lapsed, not is_party(swap, user.id)
+  claim look_alike(user, a, b)
+}
+
+// Of a listing on the board, that's its email address, its flat number, its current rent, and a
+// saving or a budget, as long as a downsizer's limit stays the same and a budget is ample.
+pub proof fn figures_are_secret(
+  user: User,
+  a: State,
+  b: State,
+  owner_id: Text,
+  one: Listing,
+  other: Listing,
+) {
+  require identical(b, State { ..a, listings: b.listings }),
+    b.listings.differs_only_at(a.listings, owner_id)
+  require identical(a.listings.row(owner_id), some(one)),
+    identical(b.listings.row(owner_id), some(other))
+  require user.id != owner_id, not is_office(user), have_no_swap(a, user, owner_id)
+  require not is_taken(a, one.home.flat_number), not is_taken(a, other.home.flat_number)
+  require one.standing == other.standing, one.home.flat == other.home.flat
+  require other.home.wish == Wish { ..one.home.wish, aim: other.home.wish.aim }
+  require match (one.home.wish.aim, other.home.wish.aim) {
+    (:downsize(x), :downsize(y)) => one.home.current_rent - x == other.home.current_rent - y
+    (:grow(x), :grow(y)) => x == y
+      or checked_home(user, a) is some(mine)
+        and min(x, y) >= mine.flat.new_rent + one.home.flat.new_rent
+    else => false
+  }
+
+  claim look_alike(user, a, b)
 }
