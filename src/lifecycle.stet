@@ -3,6 +3,7 @@ import calls
 import server/backend { Tx }
 import ../share/stages { Stage }
 import ./notices
+import ./secrets
 import ./state { Listing, State }
 import ./swap_rows { Party, Step, Swap, Terms }
 
@@ -44,8 +45,9 @@ fn is_current(db: State, party: Party) -> Bool { db.home_on_offer(party.member_i
 
 // Ends each proposal that this member has made or been sent, since its terms no longer stand.
 pub fn lapse_proposals(edit db: State, edit tx: Tx, member_id: Str, keep: Str = "") {
-  // The rules' proofs need to know that this does nothing else.
+  // The proofs about rules and privacy need to know that this does nothing else.
   claim only_lapsed(old db, db)
+  claim holds_the_same(old db, db)
   claim tx.user_id == old tx.user_id and tx.role == old tx.role
 
   for swap_id in db.swaps.all_with_key(it => it.member, member_id).keys() {
@@ -62,6 +64,15 @@ pub fn lapse_proposals(edit db: State, edit tx: Tx, member_id: Str, keep: Str = 
 spec fn only_lapsed(before: State, after: State) -> Bool {
   identical(after, State { ..before, swaps: after.swaps })
     and every id: Text { is_same_or_lapsed(before.swaps.row(id), after.swaps.row(id)) }
+}
+
+spec fn holds_the_same(before: State, after: State) -> Bool {
+  (every number: Int {
+    secrets.is_taken(after, number) == secrets.is_taken(before, number)
+  })
+    and (every id: Text {
+      secrets.has_agreed(after, id) == secrets.has_agreed(before, id)
+    })
 }
 
 spec fn is_same_or_lapsed(before: Swap?, after: Swap?) -> Bool {

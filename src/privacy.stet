@@ -2,6 +2,7 @@
 // calls an export on two states that look alike to the caller, and claims the same reply or refusal
 // from both. Nothing calls this code. Add a function for each new query.
 part privacy_lemmas
+part privacy_writes
 
 import calls { CallError }
 import error

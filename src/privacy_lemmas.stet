@@ -3,11 +3,12 @@
 part of privacy
 
 import ../share/homes { Home }
+import ../share/money { Euros }
 import ./matching
 import ./secrets {
   checked_home, is_agreed, is_party, may_know_of, may_see_board, on_offer, was_agreed,
 }
-import ./swap_rows { Party, Swap }
+import ./swap_rows { Party, Swap, Terms }
 
 proof fn filter_keeps_order<T: Exact>(items: [T], keep: fn(T) -> Bool, before: fn(T, T) -> Bool) {
   require items.strictly_sorted(before)
@@ -118,27 +119,15 @@ proof fn same_shown_swaps(user: User, a: State, b: State, xs: [(Text, Swap)], ys
 
 // ## Counts
 
-proof fn held_member_is(db: State, member_id: Text) {
-  claim db.is_in_agreed_swap(member_id) == any id: Text {
-    db.swaps.row(id) is some(swap) and is_agreed(swap) and is_party(swap, member_id)
-  }
-}
-
 proof fn same_held_member(user: User, a: State, b: State, member_id: Text) {
   require look_alike(user, a, b), member_id == user.id or is_office(user)
-  claim a.is_in_agreed_swap(member_id) == b.is_in_agreed_swap(member_id)
-
-  held_member_is(a, member_id)
-  held_member_is(b, member_id)
+  claim secrets.has_agreed(a, member_id) == secrets.has_agreed(b, member_id)
 }
 
 // ## The board
 
 proof fn on_offer_is(db: State, owner_id: Text) {
   claim identical(db.home_on_offer(owner_id), on_offer(db, owner_id))
-
-  listing = db.listings.row(owner_id) else return
-  prove db.is_held(listing.home.flat_number) == secrets.is_taken(db, listing.home.flat_number)
 }
 
 proof fn same_fit(mine: Home, x: Home, y: Home) {
@@ -246,6 +235,95 @@ proof fn same_board(user: User, a: State, b: State) {
     identical(board.offer(a, user, xs[i].0, xs[i].1), board.offer(b, user, ys[i].0, ys[i].1))
   } by {
     same_shown_offer(user, a, b, xs[i].0)
+  }
+}
+
+// ## Proposing
+
+proof fn same_proposals_today(user: User, a: State, b: State, now: Moment) {
+  require look_alike(user, a, b)
+  claim proposals.proposals_today(a, user, now) == proposals.proposals_today(b, user, now)
+
+  same_own_swaps(user, a, b)
+  (xs, ys) = (access.own_swaps(a, user), access.own_swaps(b, user))
+  prove every i in 0..xs.size {
+    is_recent(xs[i].1, user, now) == is_recent(ys[i].1, user, now)
+  } by {
+    prove secrets.same_swap(user, xs[i].1, ys[i].1)
+  }
+
+  prove identical(
+    xs.map(row => is_recent(row.1, user, now)),
+    ys.map(row => is_recent(row.1, user, now)),
+  )
+}
+
+spec fn is_recent(swap: Swap, user: User, now: Moment) -> Bool {
+  swap.proposer_id == user.id
+    and swap.history.any(step => step.stage is :proposed and now - step.at < 24h)
+}
+
+proof fn same_open_proposal(
+  user: User,
+  a: State,
+  b: State,
+  id: Text,
+  mine: Home,
+  x: Home,
+  y: Home,
+  amount: Euros,
+) {
+  require look_alike(user, a, b), id != user.id, on_offer(a, id) == x, on_offer(b, id) == y
+
+  spec me = Party { member_id: user.id, home: mine }
+  spec one = Party { member_id: id, home: x }
+  spec other = Party { member_id: id, home: y }
+  claim proposals.open_proposal(a, user, Terms { downsizer: me, grower: one, contribution: amount })
+    == proposals.open_proposal(b, user, Terms {
+      downsizer: me,
+      grower: other,
+      contribution: amount,
+    })
+
+  claim proposals.open_proposal(a, user, Terms { downsizer: one, grower: me, contribution: amount })
+    == proposals.open_proposal(b, user, Terms {
+      downsizer: other,
+      grower: me,
+      contribution: amount,
+    })
+
+  same_own_swaps(user, a, b)
+  same_parties(user, a, b, access.own_swaps(a, user), access.own_swaps(b, user), me, one, other)
+}
+
+// In each of the user's swaps, the same side is theirs, and the same side is the other's listing.
+proof fn same_parties(
+  user: User,
+  a: State,
+  b: State,
+  xs: [(Text, Swap)],
+  ys: [(Text, Swap)],
+  me: Party,
+  one: Party,
+  other: Party,
+) {
+  require look_alike(user, a, b), same_rows(user, a, b, xs, ys), me.member_id == user.id
+  require every (_, swap) in xs { is_party(swap, user.id) }
+  require one.member_id == other.member_id, one.member_id != user.id
+  require on_offer(a, one.member_id) == one.home, on_offer(b, other.member_id) == other.home
+  claim every i in 0..xs.size {
+    (p, q) = (xs[i].1, ys[i].1)
+    p.stage == q.stage
+      and p.proposer_id == q.proposer_id
+      and p.terms.contribution == q.terms.contribution
+      and (p.terms.downsizer == me) == (q.terms.downsizer == me)
+      and (p.terms.grower == me) == (q.terms.grower == me)
+      and (p.terms.downsizer == one) == (q.terms.downsizer == other)
+      and (p.terms.grower == one) == (q.terms.grower == other)
+  }
+
+  prove every i in 0..xs.size {
+    secrets.same_answer(user, a, b, xs[i].0) and secrets.same_swap(user, xs[i].1, ys[i].1)
   }
 }
 

@@ -8,6 +8,7 @@ import ./access
 import ./board { Offer }
 import ./lifecycle
 import ./matching
+import ./secrets
 import ./state { State }
 import ./swap_rows { Party, Swap, Terms }
 
@@ -16,6 +17,27 @@ const max_proposals_a_day = 20
 
 // Says yes to the figure in `seen`, and returns the swap's id.
 export mutation propose(user: User, edit db: State, edit tx: Tx, seen: Seen<Offer>) -> Text {
+  match meaning_of_yes(db, user, tx.now, seen) {
+    :proposal(terms) => lifecycle.propose(edit db, edit tx, terms)
+    :repeat(id) => id
+    :agreement(id) => {
+      lifecycle.agree(edit db, edit tx, id, access.own_swap(db, user, id))
+      id
+    }
+  }
+}
+
+// Either household may have proposed the same swap already.
+pub type Yes = proposal(Terms) | repeat(Text) | agreement(Text)
+
+// Refuse a proposal here, and not in `propose`, so that the proof about privacy covers it.
+pub fn meaning_of_yes(db: State, user: User, now: Moment, seen: Seen<Offer>) -> Yes {
+  // Nobody says yes to another figure than the one that they saw.
+  claim if succeeds and result is :proposal(terms) { was_shown(seen.value, terms) }
+  claim if succeeds and result is :agreement(id) {
+    db.swaps.row(id) is some(swap) and was_shown(seen.value, swap.terms)
+  }
+
   other_id = seen.value.id
   theirs = access.home_on_board(db, user, other_id)
   mine = own_home_on_offer(db, user)
@@ -24,21 +46,25 @@ export mutation propose(user: User, edit db: State, edit tx: Tx, seen: Seen<Offe
   terms =
     terms_for(Party { member_id: user.id, home: mine }, Party { member_id: other_id, home: theirs })
 
-  if open_proposal(db, user, terms) is some(id) {
-    swap = access.own_swap(db, user, id)
-    if swap.stage is :proposed and swap.proposer_id != user.id {
-      lifecycle.agree(edit db, edit tx, id, swap)
-    }
-
-    return id
-  }
-
   if offer.prospect is :turned_down {
     fail calls.invalid("That household has already turned this swap down.")
   }
 
-  check_daily_limit(db, user, tx.now)
-  lifecycle.propose(edit db, edit tx, terms)
+  if open_proposal(db, user, terms) is some(id) {
+    is_own = access.own_swap(db, user, id).proposer_id == user.id
+    return if is_own { :repeat(id) } else { :agreement(id) }
+  }
+
+  check_daily_limit(db, user, now)
+  :proposal(terms)
+}
+
+spec fn was_shown(offer: Offer, terms: Terms) -> Bool {
+  other = if offer.side is :downsizer { terms.downsizer } else { terms.grower }
+  offer.prospect is :matches(costs)
+    and terms.contribution == costs.contribution
+    and other.member_id == offer.id
+    and other.home.flat == offer.flat
 }
 
 fn own_home_on_offer(db: State, user: User) -> Home {
@@ -50,24 +76,29 @@ fn own_home_on_offer(db: State, user: User) -> Home {
     else fail calls.invalid("Your own listing has to be on the board first.")
 }
 
-// Either household may have proposed this already.
-fn open_proposal(db: State, user: User, terms: Terms) -> Text? {
-  for (id, swap) in access.own_swaps(db, user) {
-    if swap.stage is :proposed and swap.terms == terms { return id }
+pub fn open_proposal(db: State, user: User, terms: Terms) -> Text? {
+  claim if result is some(id) {
+    db.swaps.row(id) is some(swap)
+      and swap.stage is :proposed
+      and swap.terms == terms
+      and secrets.is_party(swap, user.id)
   }
 
-  none
+  access.own_swaps(db, user)
+    .first_where(((_, swap)) => swap.stage is :proposed and swap.terms == terms)?.0
 }
 
 fn check_daily_limit(db: State, user: User, now: Moment) {
-  recent = access.own_swaps(db, user).count(((_, swap)) => {
+  if proposals_today(db, user, now) >= max_proposals_a_day {
+    fail calls.invalid("You've made a lot of proposals today. Please go on tomorrow.")
+  }
+}
+
+pub fn proposals_today(db: State, user: User, now: Moment) -> Int {
+  access.own_swaps(db, user).count(((_, swap)) => {
     swap.proposer_id == user.id
       and swap.history.any(step => step.stage is :proposed and now - step.at < 24h)
   })
-
-  if recent >= max_proposals_a_day {
-    fail calls.invalid("You've made a lot of proposals today. Please go on tomorrow.")
-  }
 }
 
 fn terms_for(me: Party, other: Party) -> Terms {

@@ -3,6 +3,7 @@
 import server/saved_state { Tx }
 import ../share/stages { Stage }
 import ./roles { Role }
+import ./secrets
 import ./state { Listing, State }
 import ./swap_rows { Party, Swap, Terms }
 
@@ -73,6 +74,8 @@ fn is_free(before: State, after: State, member_id: Str) -> Bool {
 }
 
 fn is_held(db: State, member_id: Str) -> Bool {
+  claim result == secrets.has_agreed(db, member_id)
+
   db.swaps.count_by(it => it.held_member, member_id) > 0
 }
 

@@ -34,6 +34,12 @@ pub spec fn was_agreed(swap: Swap) -> Bool {
   swap.stage is :agreed | :approved | :completed | :called_off | :declined
 }
 
+pub spec fn has_agreed(db: State, member_id: Str) -> Bool {
+  any id: Text {
+    db.swaps.row(id) is some(swap) and is_agreed(swap) and is_party(swap, member_id)
+  }
+}
+
 // ## People
 
 pub spec fn same_person(user: User, a: State, b: State, id: Str) -> Bool {

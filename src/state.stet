@@ -9,6 +9,7 @@ import ../share/homes { Home }
 import ../share/stages { Standing }
 import ./roles { Role }
 import ./rules
+import ./secrets
 import ./swap_rows { Swap, SwapIndexes }
 
 // A form shows the message that follows each `where`.
@@ -46,10 +47,14 @@ pub type State {
 pub State is store.Tables
 
 pub fn State.is_held(self, flat_number: Int) -> Bool {
+  claim result == secrets.is_taken(self, flat_number)
+
   @swaps.count_by(it => it.held_flat, flat_number) > 0
 }
 
 pub fn State.is_in_agreed_swap(self, member_id: Str) -> Bool {
+  claim result == secrets.has_agreed(self, member_id)
+
   @swaps.count_by(it => it.held_member, member_id) > 0
 }
 
