@@ -39,11 +39,30 @@ fn save_contact(edit db: State, owner_id: Str, contact: Contact) {
   db.contacts.put(owner_id, Private(owner_id, SavedContact { street, postcode, phone }))
 }
 
+// The details are saved as they were sent, and the address goes into no name or listing, where
+// others might see it.
+spec fn saves(before: State, after: State, owner_id: Str, details: Details) -> Bool {
+  Contact { street, postcode, phone } = details.contact
+  earlier = before.listings.row(owner_id)
+  identical(
+    after.contacts.row(owner_id),
+    some(Private(owner_id, SavedContact { street, postcode, phone })),
+  )
+    and identical(after.names, before.names)
+    and after.listings.differs_only_at(before.listings, owner_id)
+    and after.listings.row(owner_id) is some(listing)
+    and listing.home == details.home
+    and listing.office_note == (earlier?.office_note else "")
+    and (if earlier is some(was) { listing.email == was.email })
+}
+
 fn existing(db: State, user: User) -> Listing {
   access.own_listing(db, user) else fail calls.not_found("Your listing has been deleted.")
 }
 
 export mutation create(user: User, edit db: State, edit tx: Tx, details: Details) {
+  claim if succeeds { saves(old db, db, user.id, details) }
+
   if db.listings.has(user.id) { fail calls.invalid("You've already listed your flat.") }
 
   email = tx.members.get(user.id)?.name else panic("the caller has an account")
@@ -52,6 +71,8 @@ export mutation create(user: User, edit db: State, edit tx: Tx, details: Details
 }
 
 export mutation update(user: User, edit db: State, edit tx: Tx, change: Edit<Details>) -> Details {
+  claim if succeeds { saves(old db, db, user.id, result) }
+
   var listing = existing(db, user)
   details = change.over(details_of(db, user, listing))
   if listing.standing is :sent_back or details.home.flat_number != listing.home.flat_number {

@@ -95,6 +95,16 @@ fn ends_rightly(before: State, after: State, stage: Stage, member_id: Str) -> Bo
   left == (before.listings.has(member_id), before.contacts.has(member_id))
 }
 
+pub fn listings_have_addresses(before: State, after: State) -> Bool {
+  after.listings.all_changes(before.listings, (id, old_row, new_row) => {
+    (old_row is none) == (new_row is none) or has_both_or_neither(after, id)
+  }) and after.contacts.all_changes(before.contacts, (id, _, _) => has_both_or_neither(after, id))
+}
+
+fn has_both_or_neither(db: State, owner_id: Str) -> Bool {
+  db.listings.has(owner_id) == db.contacts.has(owner_id)
+}
+
 // ## Swaps
 
 // Someone who works in the office is just a household in a swap of their own.
@@ -128,6 +138,16 @@ pub fn swaps_move_in_order(before: State, after: State, tx: Tx) -> Bool {
     swap.terms == earlier.terms
       and swap.proposer_id == earlier.proposer_id
       and may_move(earlier.stage, swap.stage, actor(swap, tx))
+  })
+}
+
+// The other household reads these as the office's word, so nothing of a member's may get into them.
+pub fn only_office_writes_on_swaps(before: State, after: State, tx: Tx) -> Bool {
+  after.swaps.all_changes(before.swaps, (_, old_row, new_row) => {
+    swap = new_row else return true
+    actor(swap, tx) is :office
+      or (swap.office_note == (old_row?.office_note else "")
+        and swap.moving_day == old_row?.moving_day)
   })
 }
 

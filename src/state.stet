@@ -123,6 +123,10 @@ pub State is saved_state.Stored {
     kept_in_order = tx.keeps_rule("each step of a swap is taken by the right person", in_order)
     proved require kept_in_order
 
+    official = rules.only_office_writes_on_swaps(before, after, tx)
+    kept_official = tx.keeps_rule("only the office sets a moving day or gives a reason", official)
+    proved require kept_official
+
     as_listed = rules.agreed_as_listed(before, after)
     kept_as_listed = tx.keeps_rule("households agree to the listings as they stand", as_listed)
     proved require kept_as_listed
@@ -130,6 +134,10 @@ pub State is saved_state.Stored {
 
   // These are proved too, and a release tests them on the rows that it starts with.
   fn invariants(before: State, after: State, edit checks: saved_state.Checks) {
+    paired = rules.listings_have_addresses(before, after)
+    kept_paired = checks.keeps_rule("an address is kept just as long as its listing", paired)
+    proved require kept_paired
+
     fair = rules.contributions_are_fair(before, after)
     kept_fair = checks.keeps_rule("a contribution is the least that satisfies both", fair)
     proved require kept_fair

@@ -1,5 +1,6 @@
 // These tests break each rule in `State.rules` on purpose. The mutations never do, so nothing else
 // would notice if a rule were weakened or removed.
+import time
 import ../share/homes { Wish }
 import ../share/stages { Stage }
 import ./households { emre_home, helga_home, lena_home }
@@ -154,6 +155,18 @@ test "a swap begins as its proposer's own proposal, and keeps its terms" {
   expect refusal(with_swap(:agreed), "emre", db => db.swaps.put("1", altered)) is not none
 }
 
+test "only the office sets a moving day or gives a reason, and not on their own swap" {
+  ended = swap_at(:called_off)
+  written = each(
+    Swap { ..ended, office_note: "Ring me on 030 555" },
+    Swap { ..ended, moving_day: time.Date.of(2027, 3, 20) },
+  )
+
+  expect refusal(with_swap(:agreed), "clerk", :staff, db => db.swaps.put("1", written)) is none
+  expect refusal(with_swap(:agreed), "emre", :staff, db => db.swaps.put("1", written))
+    == "only the office sets a moving day or gives a reason"
+}
+
 test "households agree to the listings as they stand" {
   var before = with_swap(:proposed)
   changed = each(listing(emre_home, :paused), listing(Home { ..emre_home, current_rent: 700 }))
@@ -208,6 +221,22 @@ test "a swap's listings and addresses go at its handover, and not when it's decl
   })
 
   expect (broken is none) == ((to, gone) is (:completed, 2) | (:declined, 0))
+}
+
+test "an address is kept just as long as its listing" {
+  (before, table_name) = (two_listings(), each("listings", "contacts"))
+  var after = copy before
+  if table_name == "listings" {
+    after.listings.remove("helga")
+  } else {
+    after.contacts.remove("helga")
+  }
+
+  expect not rules.listings_have_addresses(before, after)
+  expect not rules.listings_have_addresses(State {}, after)
+
+  delete_listing(edit after, "helga")
+  expect rules.listings_have_addresses(before, after)
 }
 
 test "a contribution is the least that satisfies both" {
