@@ -43,6 +43,12 @@ fn may_see_board(db: State, user: User) -> Bool {
 
 // Everyone else's homes that are on offer, by their owners' ids.
 pub fn board(db: State, user: User) -> List<(Text, Home)>? {
+  claim if result is some(rows) {
+    every id: Text {
+      (id != user.id and secrets.on_offer(db, id) is not none) == rows.any(row => row.0 == id)
+    }
+  }
+
   if not may_see_board(db, user) { return none }
   db.homes_on_offer().filter(((id, _)) => id != user.id)
 }

@@ -6,6 +6,7 @@ import ../share/homes { Flat, Home, Obstacle }
 import ../share/money { Euros }
 import ./access
 import ./matching
+import ./secrets
 import ./state { State }
 import ./swap_rows { Party }
 
@@ -17,14 +18,52 @@ pub data Offer { key id: Text, flat: Flat, side: Side, prospect: Prospect }
 
 // Returns none for someone who may not see the board yet.
 export query list(user: User, db: State) -> List<Offer>? {
+  // No flat that's on offer is left out.
+  claim succeeds and (result is not none) == secrets.may_see_board(user, db)
+  claim if succeeds and result is some(offers) {
+    every id: Text {
+      (id != user.id and secrets.on_offer(db, id) is not none)
+        == offers.any(shown => shown.id == id)
+    }
+  }
+
+  claim if succeeds and result is some(offers) {
+    every shown in offers { is_true_to_listings(db, user, shown) }
+  }
+
   (try access.board(db, user)).map(((id, home)) => offer(db, user, id, home))
 }
 
 export query one(user: User, db: State, id: Text) -> Offer {
+  claim if succeeds { result.id == id and is_true_to_listings(db, user, result) }
+
   offer(db, user, id, access.home_on_board(db, user, id))
 }
 
+spec fn is_true_to_listings(db: State, user: User, shown: Offer) -> Bool {
+  secrets.on_offer(db, shown.id) is some(theirs)
+    and shown.flat == theirs.flat
+    and if secrets.checked_home(user, db) is some(mine) { is_right(shown.prospect, mine, theirs) }
+}
+
+// A match is shown just when there is one, and its figures leave the member within their own limit.
+spec fn is_right(prospect: Prospect, mine: Home, theirs: Home) -> Bool {
+  :matches(costs) =
+    prospect else return (prospect is :turned_down) == (matching.fit(mine, theirs) is :matches(_))
+  matching.fit(mine, theirs) == :matches(costs.contribution)
+    and costs.current_rent == mine.current_rent
+    and costs.next_rent == theirs.flat.new_rent
+    and match mine.wish.aim {
+      :downsize(saving) => costs.side is :downsizer
+        and 0 <= costs.next_rent - costs.contribution <= mine.current_rent - saving
+      :grow(budget) => costs.side is :grower and costs.next_rent + costs.contribution <= budget
+    }
+}
+
 pub fn offer(db: State, user: User, id: Str, theirs: Home) -> Offer {
+  claim result.id == id and result.flat == theirs.flat
+  claim if secrets.checked_home(user, db) is some(mine) { is_right(result.prospect, mine, theirs) }
+
   Offer { id, flat: theirs.flat, side: theirs.side(), prospect: prospect(db, user, id, theirs) }
 }
 

@@ -1,6 +1,7 @@
 // The tests that `State.rules` makes of every change. NOTES.md has the rules in a user's words.
 // They repeat what the mutations check, and share no helper with them, so one slip can't fool both.
 import server/saved_state { Tx }
+import ../share/homes { Flat, Wish }
 import ../share/stages { Stage }
 import ./roles { Role }
 import ./secrets
@@ -177,6 +178,21 @@ fn is_fair(terms: Terms) -> Bool {
   saved = larger.current_rent - (smaller.flat.new_rent - amount)
   is_least = if amount == 0 { saved >= saving } else { amount > 0 and saved == saving }
   is_least and larger.flat.new_rent + amount <= budget and larger.flat.rooms > smaller.flat.rooms
+}
+
+pub fn flats_suit(before: State, after: State) -> Bool {
+  after.swaps.all_new_values(
+    before.swaps,
+    swap => swap.terms,
+    terms => {
+      (larger, smaller) = (terms.downsizer.home, terms.grower.home)
+      suits(smaller.flat, larger.wish) and suits(larger.flat, smaller.wish)
+    },
+  )
+}
+
+fn suits(flat: Flat, wish: Wish) -> Bool {
+  flat.rooms >= wish.min_rooms and (flat.is_step_free or not wish.needs_step_free)
 }
 
 pub fn one_agreed_swap_per_flat(before: State, after: State) -> Bool {

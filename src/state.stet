@@ -66,6 +66,10 @@ pub fn State.home_on_offer(self, owner_id: Str) -> Home? {
 }
 
 pub fn State.homes_on_offer(self) -> List<(Text, Home)> {
+  claim every id: Text {
+    (secrets.on_offer(self, id) is not none) == result.any(row => row.0 == id)
+  }
+
   @listings.all().keys().filter_map(id => @home_on_offer(id).map(home => (id, home)))
 }
 
@@ -141,6 +145,10 @@ pub State is saved_state.Stored {
     fair = rules.contributions_are_fair(before, after)
     kept_fair = checks.keeps_rule("a contribution is the least that satisfies both", fair)
     proved require kept_fair
+
+    suited = rules.flats_suit(before, after)
+    kept_suited = checks.keeps_rule("each flat suits the household that would move in", suited)
+    proved require kept_suited
 
     once = rules.one_agreed_swap_per_flat(before, after)
     kept_once = checks.keeps_rule("a flat is in only one agreed swap", once)

@@ -256,6 +256,29 @@ test "a contribution is the least that satisfies both" {
   expect not rules.contributions_are_fair(before, after)
 }
 
+test "each flat suits the household that would move in" {
+  var unsuited = copy terms, db = State {}
+  match each("rooms for Helga", "rooms for Emre", "steps") {
+    "rooms for Helga" => unsuited.downsizer.home = Home {
+      ..helga_home,
+      wish: Wish { ..helga_home.wish, min_rooms: 2.5 },
+    }
+    "rooms for Emre" => unsuited.grower.home = Home {
+      ..emre_home,
+      wish: Wish { ..emre_home.wish, min_rooms: 4.5 },
+    }
+    else => unsuited.grower.home = Home {
+      ..emre_home,
+      wish: Wish { ..emre_home.wish, needs_step_free: true },
+    }
+  }
+
+  db.swaps.put("1", swap_at(:proposed))
+  expect rules.flats_suit(State {}, db)
+  db.swaps.put("1", Swap { ..swap_at(:proposed), terms: unsuited })
+  expect not rules.flats_suit(State {}, db)
+}
+
 test "a flat is in only one agreed swap, even under another account" {
   var before = with_swap(each(Stage.agreed, Stage.approved))
   second = Terms {

@@ -49,6 +49,11 @@ export query one(user: User, db: State, id: Text) -> ShownSwap {
 }
 
 pub fn shown(db: State, user: User, id: Str, swap: Swap) -> ShownSwap {
+  // Everyone is shown the figure that was saved, and each household the rent of the other's flat.
+  claim result.contribution == swap.terms.contribution
+  claim shows_costs(result.downsizer, swap.terms.downsizer, swap.terms.grower, result.contribution)
+  claim shows_costs(result.grower, swap.terms.grower, swap.terms.downsizer, result.contribution)
+
   terms = swap.terms
   ShownSwap {
     id,
@@ -65,6 +70,14 @@ pub fn shown(db: State, user: User, id: Str, swap: Swap) -> ShownSwap {
       by: taken_by(db, user, swap, step),
     }),
   }
+}
+
+spec fn shows_costs(shown: Household, party: Party, other: Party, contribution: Euros) -> Bool {
+  costs = shown.costs else return not shown.is_mine
+  costs.contribution == contribution
+    and costs.current_rent == party.home.current_rent
+    and costs.next_rent == other.home.flat.new_rent
+    and (costs.side is :downsizer) == (party.home.wish.aim is :downsize(_))
 }
 
 fn viewpoint(user: User, swap: Swap) -> Viewpoint {
