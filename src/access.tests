@@ -1,20 +1,18 @@
-import calls { Edit }
 import server/access_test { Customer }
-import server/scenarios { TestClient, anonymous }
-import server/two_worlds
-import ../share/contacts { Contact }
-import ../share/homes { Flat, FlatNumber, Home, Wish }
+import server/scenarios { TestClient }
+import ../share/homes { Flat, FlatNumber, Home }
 import ./account { joined, signed_in }
 import ./checks { entry_of }
 import ./exchanges { march, position }
-import ./households { listed, details, emre_home, helga_home, on_board, saved_details }
-import ./listings { Details }
+import ./households { listed, details, emre_home, helga_home, on_board }
+import ./listings
 import ./main { play }
 import ./people { invited }
 import ./proposals { propose_to }
 
 // This fails if a user can see or change what's another's, or use what's only for staff. It finds
-// each export by itself, so only list here what's meant to be shared.
+// each export by itself, so only list here what's meant to be shared. A `:shared` route may send
+// anything, so privacy.tests tries those.
 test "each route keeps users apart" with scenarios {
   set_time_limit(5m)
   access_test.run(play, set_up_users, [
@@ -23,83 +21,6 @@ test "each route keeps users apart" with scenarios {
     :shared("/_calls/board/*"),
     :shared("/_calls/proposals/propose"),
   ])
-}
-
-// The test above lets a `:shared` route send anything. Each of the next ones plays a scene twice,
-// changing only a secret, and fails if any route then sends an outsider something different.
-test "only staff can tell what a member's email address is" with scenarios {
-  set_time_limit(5m)
-  two_worlds.run(play, worlds => {
-    (admin, (bo, _)) = (signed_in("admin"), invited("bo"))
-    _ = worlds.secretly_either(
-      owner: admin,
-      outsiders: [bo, anonymous()],
-      () => admin.post_call(Server.people.invite("Ann", "ann@example.com", :member)),
-      () => admin.post_call(Server.people.invite("Ann", "amy@example.com", :member)),
-    )
-  })
-}
-
-test "nobody can tell where someone lives while no swap is agreed" with scenarios {
-  set_time_limit(5m)
-  is_called_off = each(false, true)
-  two_worlds.run(play, worlds => {
-    (helga, emre) = (on_board("helga", helga_home), on_board("emre", emre_home))
-    id = propose_to(emre, helga_home)
-    if is_called_off {
-      helga.send(Server.proposals.accept(id))
-      helga.send(Server.proposals.call_off(id))
-    }
-
-    saved = saved_details(helga)
-    moved = Details { ..saved, contact: Contact { street: "Elsewhere 1", postcode: 10115 } }
-    _ = worlds.secretly_either(
-      owner: helga,
-      outsiders: [emre, signed_in("admin"), anonymous()],
-      () => helga.post_call(Server.listings.update(Edit.of(saved, saved))),
-      () => helga.post_call(Server.listings.update(Edit.of(saved, moved))),
-    )
-  })
-}
-
-test "neither the other household nor the office can tell a budget that's enough" with scenarios {
-  set_time_limit(5m)
-  two_worlds.run(play, worlds => {
-    (helga, emre, office) = (on_board("helga", helga_home), joined("emre"), signed_in("admin"))
-    richer = Home { ..emre_home, wish: Wish { ..emre_home.wish, aim: :grow(1_999) } }
-    _ = worlds.secretly_either(
-      owner: emre,
-      outsiders: [copy helga, copy office],
-      () => emre.post_call(Server.listings.create(details("emre", emre_home))),
-      () => emre.post_call(Server.listings.create(details("emre", richer))),
-    )
-
-    office.send(Server.checks.confirm(entry_of("emre")))
-    helga.send(Server.proposals.accept(propose_to(emre, helga_home)))
-  })
-}
-
-// Both of Helga's rents and savings come to the same contribution.
-test "the other household can't tell a downsizer's rent from their saving" with scenarios {
-  set_time_limit(5m)
-  two_worlds.run(play, worlds => {
-    (helga, emre) = (joined("helga"), on_board("emre", emre_home))
-    dearer = Home {
-      ..helga_home,
-      current_rent: 660,
-      wish: Wish { ..helga_home.wish, aim: :downsize(100) },
-    }
-
-    _ = worlds.secretly_either(
-      owner: helga,
-      outsiders: [copy emre],
-      () => helga.post_call(Server.listings.create(details("helga", helga_home))),
-      () => helga.post_call(Server.listings.create(details("helga", dearer))),
-    )
-
-    signed_in("admin").send(Server.checks.confirm(entry_of("helga")))
-    helga.send(Server.proposals.accept(propose_to(emre, helga_home)))
-  })
 }
 
 // List what a lower role may use after `except`, so that a route that's added later is refused too.

@@ -1,0 +1,129 @@
+// Each test plays a scene twice, changing only a secret, and fails if any route then sends an
+// outsider something different. Unlike the proofs, they find each new export by themselves, and
+// cover signing in, ids and all that the server library adds to a reply.
+import calls { Edit, Seen }
+import server/scenarios { TestClient, anonymous }
+import server/two_worlds
+import ../share/contacts { Contact }
+import ../share/homes { Home, Wish }
+import ./account { joined, signed_in }
+import ./checks { entry_of }
+import ./exchanges { march, position }
+import ./households {
+  details, emre_home, helga_home, lena_home, on_board, otto_home, saved_details,
+}
+import ./listings { Details }
+import ./main { play }
+import ./people { invited }
+import ./proposals { propose_to }
+
+// A member who, with the office, has used every route that writes, and has no listing left.
+// two_worlds only tries a write if it has seen an outsider make it work.
+fn old_hand(name: Str) -> TestClient {
+  ((member, _), office) = (invited(name), signed_in("admin"))
+  first = details(name, lena_home)
+  member.send(Server.listings.create(first))
+  office.send(Server.checks.send_back(entry_of(name), "Wrong rent."))
+  _ = member.send(Server.listings.update(Edit.of(first, first)))
+  member.send(Server.listings.delete(Seen.of(first)))
+  put_on_board(member, name, lena_home)
+  for is_paused in [true, false] { member.send(Server.listings.set_paused(is_paused)) }
+
+  otto = on_board("otto", otto_home)
+  member.send(Server.proposals.say_no(propose_to(member, otto_home)))
+  member.send(Server.proposals.call_off(agree(otto, member, lena_home)))
+  office.send(Server.exchanges.decline(position(member, agree(otto, member, lena_home)), "No."))
+  id = agree(otto, member, lena_home)
+  office.send(Server.exchanges.approve(position(member, id), march(1)))
+  office.send(Server.exchanges.complete(position(member, id)))
+  member
+}
+
+fn put_on_board(member: TestClient, name: Str, home: Home) {
+  member.send(Server.listings.create(details(name, home)))
+  signed_in("admin").send(Server.checks.confirm(entry_of(name)))
+}
+
+fn agree(proposer: TestClient, asked: TestClient, asked_home: Home) -> Text {
+  id = propose_to(proposer, asked_home)
+  asked.send(Server.proposals.accept(id))
+  id
+}
+
+test "only staff can tell what a member's email address is" with scenarios {
+  set_time_limit(10m)
+  two_worlds.run(play, worlds => {
+    (admin, bo) = (signed_in("admin"), old_hand("bo"))
+    _ = worlds.secretly_either(
+      owner: admin,
+      outsiders: [bo, anonymous()],
+      () => admin.post_call(Server.people.invite("Ann", "ann@example.com", :member)),
+      () => admin.post_call(Server.people.invite("Ann", "amy@example.com", :member)),
+    )
+  })
+}
+
+test "nobody can tell where someone lives while no swap is agreed" with scenarios {
+  set_time_limit(10m)
+  is_called_off = each(false, true)
+  two_worlds.run(play, worlds => {
+    (emre, helga) = (old_hand("emre"), on_board("helga", helga_home))
+    put_on_board(emre, "emre", emre_home)
+    id = propose_to(emre, helga_home)
+    if is_called_off {
+      helga.send(Server.proposals.accept(id))
+      helga.send(Server.proposals.call_off(id))
+    }
+
+    saved = saved_details(helga)
+    moved = Details { ..saved, contact: Contact { street: "Elsewhere 1", postcode: 10115 } }
+    _ = worlds.secretly_either(
+      owner: helga,
+      outsiders: [emre, signed_in("admin"), anonymous()],
+      () => helga.post_call(Server.listings.update(Edit.of(saved, saved))),
+      () => helga.post_call(Server.listings.update(Edit.of(saved, moved))),
+    )
+  })
+}
+
+test "neither the other household nor the office can tell a budget that's enough" with scenarios {
+  set_time_limit(10m)
+  two_worlds.run(play, worlds => {
+    (helga, emre, office) = (old_hand("helga"), joined("emre"), signed_in("admin"))
+    put_on_board(helga, "helga", helga_home)
+    richer = Home { ..emre_home, wish: Wish { ..emre_home.wish, aim: :grow(1_999) } }
+    _ = worlds.secretly_either(
+      owner: emre,
+      outsiders: [copy helga, copy office, anonymous()],
+      () => emre.post_call(Server.listings.create(details("emre", emre_home))),
+      () => emre.post_call(Server.listings.create(details("emre", richer))),
+    )
+
+    office.send(Server.checks.confirm(entry_of("emre")))
+    _ = agree(emre, helga, helga_home)
+  })
+}
+
+// Both of Helga's rents and savings come to the same contribution.
+test "the other household can't tell a downsizer's rent from their saving" with scenarios {
+  set_time_limit(10m)
+  two_worlds.run(play, worlds => {
+    (emre, helga) = (old_hand("emre"), joined("helga"))
+    put_on_board(emre, "emre", emre_home)
+    dearer = Home {
+      ..helga_home,
+      current_rent: 660,
+      wish: Wish { ..helga_home.wish, aim: :downsize(100) },
+    }
+
+    _ = worlds.secretly_either(
+      owner: helga,
+      outsiders: [copy emre, anonymous()],
+      () => helga.post_call(Server.listings.create(details("helga", helga_home))),
+      () => helga.post_call(Server.listings.create(details("helga", dearer))),
+    )
+
+    signed_in("admin").send(Server.checks.confirm(entry_of("helga")))
+    _ = agree(emre, helga, helga_home)
+  })
+}
