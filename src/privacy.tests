@@ -2,7 +2,7 @@
 // outsider something different. Unlike the proofs, they find each new export by themselves, and
 // cover signing in, ids and all that the server library adds to a reply.
 import calls { Edit, Seen }
-import server/scenarios { TestClient, anonymous }
+import server/scenarios { Reply, TestClient, anonymous, as_user }
 import server/two_worlds
 import ../share/contacts { Contact }
 import ../share/homes { Home, Wish }
@@ -15,7 +15,8 @@ import ./households {
 import ./listings { Details }
 import ./main { play }
 import ./people { invited }
-import ./proposals { propose_to }
+import ./proposals { offer_of, propose_to }
+import ./reset
 
 // A member who, with the office, has used every route that writes, and has no listing left.
 // two_worlds only tries a write if it has seen an outsider make it work.
@@ -125,5 +126,94 @@ test "the other household can't tell a downsizer's rent from their saving" with 
 
     signed_in("admin").send(Server.checks.confirm(entry_of("helga")))
     _ = agree(emre, helga, helga_home)
+  })
+}
+
+test "the other household can't tell a growing one's current rent, even once agreed"
+    with scenarios {
+  set_time_limit(10m)
+  two_worlds.run(play, worlds => {
+    (helga, emre) = (old_hand("helga"), joined("emre"))
+    put_on_board(helga, "helga", helga_home)
+    dearer = Home { ..emre_home, current_rent: 699 }
+    _ = worlds.secretly_either(
+      owner: emre,
+      outsiders: [copy helga, anonymous()],
+      () => emre.post_call(Server.listings.create(details("emre", emre_home))),
+      () => emre.post_call(Server.listings.create(details("emre", dearer))),
+    )
+
+    signed_in("admin").send(Server.checks.confirm(entry_of("emre")))
+    helga.send(Server.proposals.say_no(propose_to(emre, helga_home)))
+    _ = agree(helga, emre, emre_home)
+  })
+}
+
+// Puts this home on the board for a new member, and returns the reply that signed them in.
+fn newcomer(name: Str, home: Home) -> Reply {
+  put_on_board(joined(name), name, home)
+  anonymous().post_call(Server.account.sign_in("{name}@example.com", "a-password"))
+}
+
+// The name, the email address, the flat number, the address and the phone number all differ. The
+// flat stays on the board, with one proposal turned down, one withdrawn and one open. The open one
+// is the outsider's own, since they could rightly learn the secret by agreeing to the other's.
+test "a member can't tell whose flat it is before both have agreed" with scenarios {
+  set_time_limit(10m)
+  (mine, theirs) = each((helga_home, emre_home), (emre_home, helga_home))
+
+  // two_worlds would replay these with Ann's own code and password. The next test goes without
+  // them.
+  with_credentials: [Str] = ["POST /_calls/account/join", "POST /_calls/account/sign_in"]
+  two_worlds.run(play, except: with_credentials, worlds => {
+    me = old_hand("me")
+    put_on_board(me, "me", mine)
+    signing_in = worlds.secretly_either(
+      owner: signed_in("admin"),
+      outsiders: [copy me, anonymous()],
+      () => newcomer("ann", theirs),
+      () => newcomer("amy", Home { ..theirs, flat_number: 7 }),
+    )
+
+    other = as_user("other").with_login(signing_in)
+    other.send(Server.proposals.say_no(propose_to(me, theirs)))
+    other.send(Server.proposals.say_no(propose_to(other, mine)))
+    _ = propose_to(me, theirs)
+  })
+}
+
+fn answers_to_guesses(email: Text) -> List<(Int, Text)> {
+  replies = [
+    anonymous().post_call(Server.account.join("Nosy", email, "a-guess-at-it", none)),
+    anonymous().post_call(Server.account.join("Nosy", email, "a-guess-at-it", "k7qm-2x9d-ht4b")),
+    anonymous().post_call(Server.account.sign_in(email, "a-guess-at-it")),
+    anonymous().post_call(Server.reset.send_link(email)),
+  ]
+
+  replies.map(reply => (reply.status(), copy reply.body))
+}
+
+test "without its code or password, nobody can tell that an address has an account" with scenarios {
+  play(() => {
+    _ = on_board("ann", helga_home)
+    expect answers_to_guesses("ann@example.com") == answers_to_guesses("amy@example.com")
+  })
+}
+
+// The secret is two proposals, one turned down and one open. Lena is after Helga's flat too, and
+// proposes afterwards, so even her own swap's id is compared.
+test "neither a third household nor the office can tell that a swap was proposed" with scenarios {
+  set_time_limit(10m)
+  two_worlds.run(play, worlds => {
+    lena = old_hand("lena")
+    put_on_board(lena, "lena", lena_home)
+    (helga, emre) = (on_board("helga", helga_home), on_board("emre", emre_home))
+    outsiders = [copy lena, signed_in("admin"), anonymous()]
+    _ = worlds.secretly(owner: emre, outsiders: outsiders, () => {
+      helga.send(Server.proposals.say_no(propose_to(emre, helga_home)))
+      helga.post_call(Server.proposals.propose(offer_of(helga, emre_home)))
+    })
+
+    _ = propose_to(lena, helga_home)
   })
 }
