@@ -1,21 +1,23 @@
+import calls { Seen }
 import server/access_test { Customer }
 import server/scenarios { TestClient }
 import ../share/homes { Flat, FlatNumber, Home }
 import ./account { joined, signed_in }
-import ./checks { entry_of }
+import ./checks { entry_shown_to }
 import ./exchanges { march, position }
-import ./households { listed, details, emre_home, helga_home, on_board }
+import ./households { details, emre_home, helga_home, listed, on_board }
 import ./listings
 import ./main { play }
-import ./people { invited }
+import ./people { id_of }
 import ./proposals { propose_to }
+import ./swaps
 
 // This fails if a user can see or change what's another's, or use what's only for staff. It finds
 // each export by itself, so only list here what's meant to be shared. A `:shared` route may send
 // anything, so privacy.tests tries those.
 test "each route keeps users apart" with scenarios {
   set_time_limit(5m)
-  access_test.run(play, set_up_users, [
+  access_test.run(play_with_board, set_up_users, [
     :shared("/_calls/account/join"),
     :shared("/_calls/reset/*"),
     :shared("/_calls/board/*"),
@@ -29,17 +31,43 @@ const only_for_admins = """
   /_calls/people/set_disabled
   """
 
+// Each flat has an area of its own, since `propose_to` finds it by what the board shows.
+fn home_for(name: Str, like: Home, serial: Int) -> Home {
+  number = serial + if name == access_test.names[0] { 100 } else { 200 }
+  Home { ..like, flat_number: number, flat: Flat { ..like.flat, area: number } }
+}
+
+// These listings are checked before the set-up, so that its own check can come last.
+fn play_with_board(scene: fn()) {
+  play(() => {
+    for name in access_test.names {
+      _ = on_board(name, home_for(name, helga_home, 1))
+      _ = on_board("partner-{name}", home_for(name, emre_home, 2))
+      _ = on_board("downsizer-{name}", home_for(name, helga_home, 3))
+      _ = on_board("grower-{name}", home_for(name, emre_home, 4))
+    }
+
+    scene()
+  })
+}
+
 // This is called for each of two users, on one server. If the test can't make an export work, it
 // prints a line to add here, and a release waits for that.
 fn set_up_users(name: Str) -> Customer {
-  (user, signed_out, admin) = (joined(name), joined("old-{name}"), signed_in("admin"))
+  (user, partner, admin) = (signed_in(name), signed_in("partner-{name}"), signed_in("admin"))
+  signed_out = joined("old-{name}")
   expect signed_out.post("/_calls/sign_out", "").status() == 204
-  ((clerk, _), (leaver, leaver_id)) =
-    (invited("clerk-{name}", :staff), invited("left-{name}", :staff))
-  partner = swap_partner(name, user)
-  leave_work_for_office(name)
+  (clerk, leaver) = (joined("clerk-{name}"), joined("left-{name}"))
+  (clerk_id, leaver_id) = (id_of(admin, "clerk-{name}"), id_of(admin, "left-{name}"))
+  for id in [clerk_id, copy leaver_id] { admin.send(Server.people.set_role(id, :staff)) }
+  called_off = take_each_step(user, partner, home_for(name, helga_home, 1))
+  newcomer = list_twice("newcomer-{name}", home_for(name, helga_home, 5))
+
+  // The test checks that this stops working once they've left.
+  _ = leaver.send(Server.swaps.one(called_off))
+  do_office_work(name, admin)
   Customer {
-    people: [user, partner],
+    people: [user, partner, newcomer],
     staff: [copy admin, copy clerk],  // They may see every user's data.
     staff_only: ["/_calls/people/*", "/_calls/checks/*", "/_calls/exchanges/*"],
     refused: [(signed_out, "/_calls/account/my_name"), (clerk, only_for_admins)],
@@ -47,39 +75,37 @@ fn set_up_users(name: Str) -> Customer {
   }
 }
 
-// Lists a flat for `user` and for a partner of theirs, and takes the two through each kind of step.
-fn swap_partner(name: Str, user: TestClient) -> TestClient {
-  number: FlatNumber = if name == access_test.names[0] { 10 } else { 20 }
-  home = Home {
-    ..helga_home,
-    flat_number: number,
-    flat: Flat { ..helga_home.flat, area: number + 80 },
-  }
-
-  user.send(Server.listings.create(details(name, home)))
-  signed_in("admin").send(Server.checks.confirm(entry_of(name)))
-  partner = on_board("partner-{name}", Home { ..emre_home, flat_number: number + 1 })
-
+// Takes `user`, who lives in `home`, and a partner of theirs through each kind of step. Returns the
+// id of a swap that the office may see.
+fn take_each_step(user: TestClient, partner: TestClient, home: Home) -> Text {
+  for is_paused in [true, false] { user.send(Server.listings.set_paused(is_paused)) }
   partner.send(Server.proposals.say_no(propose_to(partner, home)))
   id = propose_to(partner, home)
   user.send(Server.proposals.accept(id))
   user.send(Server.proposals.call_off(id))
   _ = propose_to(partner, home)
-  partner
+  id
+}
+
+// Someone who has deleted a listing, and whose next one is waiting for the office.
+fn list_twice(name: Str, home: Home) -> TestClient {
+  member = listed(name, emre_home)
+  member.send(Server.listings.delete(Seen.of(details(name, emre_home))))
+  member.send(Server.listings.create(details(name, home)))
+  member
 }
 
 // Leaves a listing to check, and a swap whose handover is due.
-fn leave_work_for_office(name: Str) {
-  first: FlatNumber = if name == access_test.names[0] { 100 } else { 200 }
-  _ = listed("waiting-{name}", Home { ..helga_home, flat_number: first })
-  home = Home {
-    ..helga_home,
-    flat_number: first + 1,
-    flat: Flat { ..helga_home.flat, area: first + 1 },
-  }
-
-  downsizer = on_board("downsizer-{name}", home)
-  id = propose_to(on_board("grower-{name}", Home { ..emre_home, flat_number: first + 2 }), home)
+fn do_office_work(name: Str, office: TestClient) {
+  _ = listed("waiting-{name}", home_for(name, helga_home, 6))
+  downsizer = signed_in("downsizer-{name}")
+  id = propose_to(signed_in("grower-{name}"), home_for(name, helga_home, 3))
   downsizer.send(Server.proposals.accept(id))
-  signed_in("admin").send(Server.exchanges.approve(position(downsizer, id), march(1)))
+
+  // Each of these only works once. So that every other user can try it first, no request after it
+  // may come from one of them or list them.
+  (agreed, entry) = (position(downsizer, id), entry_shown_to(office, "newcomer-{name}"))
+  office.send(Server.exchanges.approve(agreed, march(1)))
+  office.send(Server.checks.confirm(entry))
+  office.send(Server.people.invite("new-{name}", "new-{name}@example.com", :member))
 }

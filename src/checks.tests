@@ -7,8 +7,10 @@ import ./listings
 import ./main { catch_up, play }
 import ./people { invited }
 
-pub fn entry_of(name: Str) -> Seen<Entry> {
-  entries = signed_in("admin").send(Server.checks.list())
+pub fn entry_of(name: Str) -> Seen<Entry> { entry_shown_to(signed_in("admin"), name) }
+
+pub fn entry_shown_to(office: TestClient, name: Str) -> Seen<Entry> {
+  entries = office.send(Server.checks.list())
   Seen.of(entries.first_where(it => it.entry.name == name)?.entry else panic("not listed"))
 }
 
