@@ -28,7 +28,7 @@ The brief is silent on these. Each line says what the app does until the coopera
 10. Your address and phone number appear only while you're in a swap that both have agreed to, and only to the other household and the office.
 11. Other members don't see your name, email address or flat number until you've both agreed.
 12. Nobody else is shown your budget, and no other member is shown your current rent or your saving. A member can still narrow down someone's limit, from the contribution or by changing their own figures until a match goes away.
-13. A proposal is seen only by its two households.
+13. A proposal is seen only by its two households, and nobody else can tell that there is one.
 
 | Who | Sees | Does |
 |-|-|-|

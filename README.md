@@ -22,26 +22,45 @@ For any two listings (src/matching.stet, share/contribution.stet):
 - They match exactly when the flats suit each other and some contribution satisfies both. The suggested one is the smallest that gives the downsizer their saving, and keeps the other household within its budget.
 - The downsizer never pays more than today, and never gets more than their new rent.
 
+For what's shown and agreed to (src/board.stet, src/swaps.stet, src/proposals.stet):
+- The board has every other flat that's on offer. It shows a match just when there is one, with that contribution and the right rents, unless it says that the household has turned it down.
+- A swap shows the contribution and the rents that were saved.
+- The terms worked out for a proposal have the flat and the contribution that the member was shown.
+
 For every change that the server can save (src/rules.stet). These are also checked on each change as it runs.
-- A swap's contribution is that smallest amount, and its terms never change.
+- A swap's contribution is that smallest amount, each flat suits the household that would move in, and its terms never change.
 - A swap is proposed by one of its households and agreed by the other, while both listings are on the board and say what the swap says.
-- A flat number is in only one agreed swap at a time, and a listing's flat, rents and wishes don't change while it's in one. That the number is the right one rests on the office's check.
-- Only the office approves a swap, only once it's agreed, and never their own. Only the office lets a listing onto the board, and never their own.
-- Only its owner can change a listing's flat, rents, wishes or address. The office can delete a listing, but only one that was in an agreed swap.
+- A flat number is in only one agreed swap at a time. That the number is the right one rests on the office's check.
+- While a swap is agreed or approved, its households can't change, pause or delete their listings, addresses or phone numbers. The office can only take such a listing off the board, or delete it at the handover.
+- Only the office approves a swap, sets its moving day or gives a reason, and never for their own. It approves only once both have agreed. Only the office lets a listing onto the board, and never their own.
+- Only its owner can change a listing's flat, rents, wishes, email or address. A handover deletes both listings, and an address goes whenever its listing does.
 
-For addresses (src/access.stet):
-- Only two functions can read a saved address or phone number. One gives users their own. The other gives it only while a swap is agreed or approved, to that swap's households or the office. That each query passes them the real caller, and sends the answer to nobody else, is only tested.
+For who sees what (src/privacy.stet and src/privacy_writes.stet). src/secrets.stet lists all that a user may know. The queries about the board, listings and swaps give a caller the same reply or refusal, however the rest of the saved data differs. So do the mutations of listings and swaps. So none of them gives away:
+- an address or a phone number, except to its owner, and to the other household and the office while a swap is agreed or approved;
+- a name, an email address or a flat number to another member, before both have agreed;
+- a current rent or a saving to another member, or a budget to anyone else;
+- a proposal, or even that there is one, to anyone but its two households, until it's agreed.
 
-The proofs take the store and the sign-in library at their word.
+Matching has to tell a member three things about a flat on the board, and the proofs allow them: whether their own flat suits that household, the most that a downsizer would pay, and whether a budget is enough. A household may also tell whether the other listing in a swap of its own has changed. The office sees current rents, so it can work out a saving from a contribution.
+
+Only five exports can read a saved address, and the compiler refuses a sixth (src/main.stet). Saving a listing is proved to put the address in no name, and in no field of the listing.
+
+### Where the proofs stop
+- They take the store and the sign-in library at their word, including who the caller is and whether they're in the office. They stop at what an export returns, so they don't cover the page, mail, logs, panics or timing.
+- The proofs of privacy cover the exports that they name, so a new export needs one of its own. They leave out accounts and the People screen. For proposing, the proof stops at the function that checks a proposal, just before it's saved.
+- They're about one call at a time. That no mutation copies a secret to where a later query may show it is only tested, apart from the rules above.
+- Rows that an earlier release saved are tested at a start, for their contribution, their flats, one agreed swap a flat, and an address for each listing.
 
 ## What's only tested
-- That the board lists every match, and that the screens and their bars show the right figures.
-- That names, current rents, savings, budgets and proposals stay hidden. For an address, a budget and a rent, tests compare what each query sends in two worlds that differ only in that.
-- That allowed steps succeed, that proposals lapse, the moving day's rules, the limit on proposals, and the emails.
+- That the screens and their bars show the right figures.
+- That no route at all gives away one of the secrets above, or lets a user at another's data. src/privacy.tests plays a scene in two worlds that differ only in a secret, and compares all that outsiders are sent as they try each read and write. It and src/access.tests find a new export by themselves.
+- That allowed steps succeed, that an address does appear once both have agreed, that proposals lapse, that a no stands, the moving day's rules, the limit on proposals, and the emails.
 - Screens that are out of date, people acting at once, lost replies and restarts.
 
+That only the office can set someone else's name is checked on each change as it runs, and isn't proved.
+
 ## The code
-src/ is the server. Start at state.stet for the data, rules.stet for its rules, and access.stet for who may see and do what. site/src/ is the page, which starts in app.stet, and share/ has what both use. The .tests files are the tests.
+src/ is the server. Start at state.stet for the data, rules.stet for its rules, access.stet for who may see and do what, and secrets.stet for what each user may know. site/src/ is the page, which starts in app.stet, and share/ has what both use. The .tests files are the tests.
 
 The page uses Stet's look, data tables, dialogs, tabs, toasts and icons. Matches and listings to check are cards and not tables, since each has a drawing or a description to read. The cost bars are drawn by hand, since there's no part for charts.
 

@@ -1,5 +1,6 @@
 // What each user may know, as NOTES.md's rules 10 to 13 have it. privacy.stet proves that no query
-// tells them more. This shares no helper with access.stet, so one slip can't fool both.
+// tells them more. None of this runs, and it calls no helper of access.stet's, so one slip can't
+// fool both. Other modules' claims use its definitions too.
 import server/backend { User }
 import ../share/homes { Flat, Home, Wish }
 import ./roles { Role }
@@ -7,7 +8,8 @@ import ./state { Listing, State }
 import ./swap_rows { Party, Step, Swap }
 
 // Whether two states agree on all that the user may know. Whatever isn't named here may differ in
-// any way, so a field or a table that's added later is a secret until it's listed.
+// any way, so a field or a table that's added later is a secret until it's listed. The exception is
+// a field of Flat, all of which is for the board.
 pub spec fn look_alike(user: User, a: State, b: State) -> Bool {
   identical(a.listings.row(user.id), b.listings.row(user.id))
     and on_offer(a, user.id) == on_offer(b, user.id)
