@@ -23,8 +23,8 @@ For any two listings (src/matching.stet, share/contribution.stet):
 - The downsizer never pays more than today, and never gets more than their new rent.
 
 For what's shown and agreed to (src/board.stet, src/swaps.stet, src/proposals.stet):
-- The board has every other flat that's on offer. It shows a match just when there is one, with that contribution and the right rents, unless it says that the household has turned it down.
-- A swap shows the contribution and the rents that were saved.
+- The board has every other flat that's on offer. To a member with a checked listing, it shows a match just when there is one, with that contribution and the right rents, unless it says that the household has turned it down.
+- The function that turns a swap into a reply gives the contribution and the rents that were saved.
 - The terms worked out for a proposal have the flat and the contribution that the member was shown.
 
 For every change that the server can save (src/rules.stet). These are also checked on each change as it runs.
@@ -43,7 +43,7 @@ For who sees what (src/privacy.stet and src/privacy_writes.stet). src/secrets.st
 
 Matching has to tell a member three things about a flat on the board, and the proofs allow them: whether their own flat suits that household, the most that a downsizer would pay, and whether a budget is enough. A household may also tell whether the other listing in a swap of its own has changed. The office sees current rents, so it can work out a saving from a contribution.
 
-Only five exports can read a saved address, and the compiler refuses a sixth (src/main.stet). Saving a listing is proved to put the address in no name, and in no field of the listing.
+Only the six exports that src/main.stet lists can read a saved address, and the compiler refuses any other. Saving a listing stores its address and its flat just as they were sent, and leaves every name and the office's note alone, so the address isn't copied into those.
 
 ### Where the proofs stop
 - They take the store and the sign-in library at their word, including who the caller is and whether they're in the office. They stop at what an export returns, so they don't cover the page, mail, logs, panics or timing.
