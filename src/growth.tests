@@ -1,14 +1,19 @@
 // Swaps are kept for good, and an open page's queries run again after anyone's save. So no call's
 // work may grow faster than the data. These tests count the memory that a call asks for, which
 // follows the rows that it reads and is the same on any machine.
+import calls { Seen }
 import sim
 import server/backend
 import server/private_rows { Private }
+import server/saved_state
 import ../share/homes { Home }
 import ./board
 import ./households { emre_home, helga_home }
+import ./listings
+import ./proposals
 import ./state { Listing, SavedContact, State }
 import ./swap_rows { Party, Step, Swap, Terms }
+import ./swaps
 
 fn add_listing(edit db: State, party: Party) {
   id = party.member_id
@@ -48,4 +53,31 @@ fn work_for_board(db: State) -> Int {
 test "the board doesn't go through all of a member's swaps for each of their matches" {
   apart = work_for_board(sought_after(50, 0)) + work_for_board(sought_after(1, 200))
   expect work_for_board(sought_after(50, 200)) < 2 * apart
+}
+
+// Between them, these make each walk over listings or swaps that a member can set off.
+type Request = board | offer | listing | swaps | propose | pause
+
+fn work_for(request: Request, member_id: Str, other_id: Str, take db: State) -> Int {
+  user = backend.fake_user(member_id)
+  seen = Seen.of(board.one(user, db, other_id))
+  var saved = db, tx = saved_state.fake_tx(member_id, Moment.epoch() + 48h)
+  sim.bytes_allocated(() => match request {
+    :board => { _ = board.list(user, saved) }
+    :offer => { _ = board.one(user, saved, other_id) }
+    :listing => { _ = listings.mine(user, saved) }
+    :swaps => { _ = swaps.mine(user, saved) }
+    :propose => { _ = proposals.propose(user, edit saved, edit tx, seen) }
+    :pause => listings.set_paused(user, edit saved, edit tx, true)
+  })
+}
+
+// Work that went by the listings times the swaps, or by the square of either, would be 16 times.
+test "with four times the listings and swaps, no call does much over four times the work" {
+  request = each(Request.all)
+  (member_id, other_id) = each(("helga", "family-0"), ("family-0", "helga"))
+  (families, proposals) = each((1, 100), (25, 0), (25, 100))
+  small = work_for(request, member_id, other_id, sought_after(families, proposals))
+  large = work_for(request, member_id, other_id, sought_after(4 * families, 4 * proposals))
+  expect large <= 6 * small
 }
