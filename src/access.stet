@@ -68,6 +68,11 @@ pub fn own_swaps(db: State, user: User) -> List<(Text, Swap)> {
   db.swaps.all_with_key(it => it.member, user.id).reversed().to_list()
 }
 
+// The newest comes first.
+pub fn own_swaps_with(db: State, user: User, other_id: Str) -> List<(Text, Swap)> {
+  db.swaps.all_with_key(it => it.pair, (user.id, other_id)).reversed().to_list()
+}
+
 pub fn own_swap(db: State, user: User, id: Str) -> Swap {
   if db.swaps.get(id) is some(found) and found.terms.involves(user.id) { return found }
   fail no_such_swap()

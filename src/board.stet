@@ -81,7 +81,7 @@ fn prospect(db: State, user: User, id: Str, theirs: Home) -> Prospect {
 // A no stands until either listing changes, or the household that said it proposes after all.
 pub fn was_turned_down(db: State, user: User, mine: Home, other: Party) -> Bool {
   me = Party { member_id: user.id, home: mine }
-  (_, latest) = access.own_swaps(db, user)
+  (_, latest) = access.own_swaps_with(db, user, other.member_id)
       .first_where(((_, swap)) => swap.terms.is_between(me, other))
     else return false
   latest.stage is :turned_down and latest.proposer_id == user.id

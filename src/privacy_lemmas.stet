@@ -51,6 +51,11 @@ proof fn own_swaps_are(db: State, user: User) {
   claim lists_swaps(db, access.own_swaps(db, user), swap => is_party(swap, user.id))
 }
 
+proof fn swaps_with_are(db: State, user: User, id: Text) {
+  spec rows = access.own_swaps_with(db, user, id)
+  claim lists_swaps(db, rows, swap => secrets.is_pair(swap, user.id, id))
+}
+
 proof fn agreed_swaps_are(db: State, staff: Staff) {
   claim lists_swaps(db, access.agreed_swaps(db, staff), was_agreed)
 
@@ -78,6 +83,18 @@ proof fn same_own_swaps(user: User, a: State, b: State) {
   own_swaps_are(a, user)
   own_swaps_are(b, user)
   (xs, ys) = (access.own_swaps(a, user), access.own_swaps(b, user))
+  line_up(xs, ys, (x, y) => x > y)
+}
+
+proof fn same_swaps_with(user: User, a: State, b: State, id: Text) {
+  require look_alike(user, a, b)
+
+  spec xs = access.own_swaps_with(a, user, id)
+  spec ys = access.own_swaps_with(b, user, id)
+  claim same_rows(user, a, b, xs, ys) and every (_, swap) in xs { is_party(swap, user.id) }
+
+  swaps_with_are(a, user, id)
+  swaps_with_are(b, user, id)
   line_up(xs, ys, (x, y) => x > y)
 }
 
@@ -140,8 +157,8 @@ proof fn same_no(user: User, a: State, b: State, id: Text, mine: Home, x: Home, 
   claim board.was_turned_down(a, user, mine, Party { member_id: id, home: x })
     == board.was_turned_down(b, user, mine, Party { member_id: id, home: y })
 
-  same_own_swaps(user, a, b)
-  (xs, ys) = (access.own_swaps(a, user), access.own_swaps(b, user))
+  same_swaps_with(user, a, b, id)
+  (xs, ys) = (access.own_swaps_with(a, user, id), access.own_swaps_with(b, user, id))
   me = Party { member_id: user.id, home: mine }
   prove every i in 0..xs.size {
     xs[i].1.terms.is_between(me, Party { member_id: id, home: x })

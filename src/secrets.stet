@@ -30,6 +30,12 @@ pub spec fn is_party(swap: Swap, member_id: Str) -> Bool {
   member_id == swap.terms.downsizer.member_id or member_id == swap.terms.grower.member_id
 }
 
+pub spec fn is_pair(swap: Swap, one_id: Str, other_id: Str) -> Bool {
+  (downsizer_id, grower_id) = (swap.terms.downsizer.member_id, swap.terms.grower.member_id)
+  (downsizer_id == one_id and grower_id == other_id)
+    or (downsizer_id == other_id and grower_id == one_id)
+}
+
 pub spec fn is_agreed(swap: Swap) -> Bool { swap.stage is :agreed | :approved }
 
 pub spec fn was_agreed(swap: Swap) -> Bool {

@@ -37,6 +37,7 @@ pub fn Terms.is_between(self, one: Party, other: Party) -> Bool {
 // The `held` indexes have only the swaps that are agreed and not yet over.
 pub data SwapIndexes {
   member: store.Index<Text>,
+  pair: store.Index<(Text, Text)>,  // the two members, each way round
   held_member: store.Index<Text>,
   held_flat: store.Index<Int>,
 }
@@ -54,6 +55,8 @@ pub SwapIndexes is store.Indexes<Text, Swap> {
     Terms { downsizer, grower, .. } = swap.terms
     @member.add(downsizer.member_id)
     @member.add(grower.member_id)
+    @pair.add((downsizer.member_id, grower.member_id))
+    @pair.add((grower.member_id, downsizer.member_id))
     if not swap.stage.holds_flats { return }
     @held_member.add(downsizer.member_id)
     @held_member.add(grower.member_id)
