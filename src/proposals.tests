@@ -227,6 +227,20 @@ test "a no ends when the listing changes, and isn't passed on to another account
   })
 }
 
+test "a no doesn't come back once the household that said it has proposed" with scenarios {
+  play(() => {
+    (helga, emre) = (on_board("helga", helga_home), on_board("emre", emre_home))
+    helga.send(Server.proposals.say_no(propose_to(emre, helga_home)))
+    change_home(emre, Home { ..emre_home, current_rent: 656 })
+    _ = propose_to(helga, emre_home)
+
+    // Emre corrects his rent, which ends Helga's proposal, so he has to make one himself.
+    change_home(emre, emre_home)
+    expect offer_of(emre, helga_home).value.prospect is :matches(_)
+    helga.send(Server.proposals.accept(propose_to(emre, helga_home)))
+  })
+}
+
 test "a household can make 20 proposals in 24 hours" with scenarios {
   play(() => {
     (_, emre) = (on_board("helga", helga_home), on_board("emre", emre_home))
