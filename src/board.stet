@@ -43,7 +43,35 @@ export query one(user: User, db: State, id: Text) -> Offer {
 spec fn is_true_to_listings(db: State, user: User, shown: Offer) -> Bool {
   secrets.on_offer(db, shown.id) is some(theirs)
     and shown.flat == theirs.flat
-    and if secrets.checked_home(user, db) is some(mine) { is_right(shown.prospect, mine, theirs) }
+    and is_right_for(db, user, shown, theirs)
+}
+
+// A match is held back just while a no stands.
+spec fn is_right_for(db: State, user: User, shown: Offer, theirs: Home) -> Bool {
+  mine = secrets.checked_home(user, db) else return true
+  (me, other) =
+    (Party { member_id: user.id, home: mine }, Party { member_id: shown.id, home: theirs })
+  is_right(shown.prospect, mine, theirs)
+    and if matching.fit(mine, theirs) is :matches(_) {
+      (shown.prospect is :turned_down) == no_stands(db, me, other)
+    }
+}
+
+// `other` has turned down these very listings, and neither household has proposed since. Later
+// swaps have greater ids.
+spec fn no_stands(db: State, me: Party, other: Party) -> Bool {
+  any id: Text {
+    db.swaps.row(id) is some(swap)
+      and swap.stage is :turned_down
+      and swap.proposer_id == me.member_id
+      and ((swap.terms.downsizer == me and swap.terms.grower == other)
+        or (swap.terms.downsizer == other and swap.terms.grower == me))
+      and every later_id: Text {
+        if later_id > id and db.swaps.row(later_id) is some(later) {
+          not secrets.is_pair(later, me.member_id, other.member_id)
+        }
+      }
+  }
 }
 
 // A match is shown just when there is one, and its figures leave the member within their own limit.
@@ -62,7 +90,7 @@ spec fn is_right(prospect: Prospect, mine: Home, theirs: Home) -> Bool {
 
 pub fn offer(db: State, user: User, id: Str, theirs: Home) -> Offer {
   claim result.id == id and result.flat == theirs.flat
-  claim if secrets.checked_home(user, db) is some(mine) { is_right(result.prospect, mine, theirs) }
+  claim is_right_for(db, user, result, theirs)
 
   Offer { id, flat: theirs.flat, side: theirs.side(), prospect: prospect(db, user, id, theirs) }
 }
@@ -80,6 +108,8 @@ fn prospect(db: State, user: User, id: Str, theirs: Home) -> Prospect {
 
 // A no stands until either listing changes, or the household that said it proposes after all.
 pub fn was_turned_down(db: State, user: User, mine: Home, other: Party) -> Bool {
+  claim result == no_stands(db, Party { member_id: user.id, home: mine }, other)
+
   me = Party { member_id: user.id, home: mine }
   (_, latest) = access.own_swaps_with(db, user, other.member_id)
       .first_where(((_, swap)) => swap.terms.is_between(me, other))
