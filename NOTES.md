@@ -45,7 +45,7 @@ The brief is silent on these. Each line says what the app does until the coopera
 - Changing the flat number, or saving a listing that the office sent back, sends it to the office to be checked again. Changing a rent doesn't, so the office compares the rents when it approves a swap.
 - Open proposals lapse when either listing changes or leaves the board, or when either flat goes into another agreed swap. A change of address or phone number doesn't end them.
 - If two households propose to each other, that's an agreement.
-- Someone who was turned down can't ask the same household again until one of the listings has changed, or that household has made a proposal of its own.
+- Someone who was turned down can't ask the same household again while both listings say what they said then. Any later proposal between the two ends that no for good.
 - A household can make 20 proposals in 24 hours.
 - Either household can call off an agreed swap until the office approves it. After that only the office can, and it has to give a reason.
 - The office sets a moving day, which can't be in the past in Berlin, and may move it. From that day on it can record the handover, which deletes both listings and their addresses.

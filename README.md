@@ -23,7 +23,7 @@ For any two listings (src/matching.stet, share/contribution.stet):
 - The downsizer never pays more than today, and never gets more than their new rent.
 
 For what's shown and agreed to (src/board.stet, src/swaps.stet, src/proposals.stet):
-- The board has every other flat that's on offer. To a member with a checked listing, it shows a match just when there is one, with that contribution and the right rents, unless it says that the household has turned it down.
+- The board has every other flat that's on offer. To a member with a checked listing, it shows a match just when there is one, with that contribution and the right rents, unless that household has turned down these very listings and neither has proposed since. Then it says so instead.
 - The function that turns a swap into a reply gives the contribution and the rents that were saved.
 - The terms worked out for a proposal have the flat and the contribution that the member was shown.
 
@@ -54,7 +54,7 @@ Only the six exports that src/main.stet lists can read a saved address, and the 
 ## What's only tested
 - That the screens and their bars show the right figures.
 - That no route at all gives away one of the secrets above, or lets a user at another's data. src/privacy.tests plays a scene in two worlds that differ only in a secret, and compares all that outsiders are sent as they try each read and write. It and src/access.tests find a new export by themselves.
-- That allowed steps succeed, that an address does appear once both have agreed, that proposals lapse, that a no stands, the moving day's rules, the limit on proposals, and the emails.
+- That allowed steps succeed, that an address does appear once both have agreed, that proposals lapse, that proposing is refused while a no stands, the moving day's rules, the limit on proposals, and the emails.
 - Screens that are out of date, people acting at once, lost replies and restarts.
 
 That only the office can set someone else's name is checked on each change as it runs, and isn't proved.

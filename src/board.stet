@@ -106,13 +106,13 @@ fn prospect(db: State, user: User, id: Str, theirs: Home) -> Prospect {
   }
 }
 
-// A no stands until either listing changes, or the household that said it proposes after all.
+// Only the latest swap between the two households counts, so any new proposal ends a no for good.
 pub fn was_turned_down(db: State, user: User, mine: Home, other: Party) -> Bool {
   claim result == no_stands(db, Party { member_id: user.id, home: mine }, other)
 
-  me = Party { member_id: user.id, home: mine }
-  (_, latest) = access.own_swaps_with(db, user, other.member_id)
-      .first_where(((_, swap)) => swap.terms.is_between(me, other))
-    else return false
-  latest.stage is :turned_down and latest.proposer_id == user.id
+  swaps = access.own_swaps_with(db, user, other.member_id)
+  (_, latest) = swaps.first() else return false
+  latest.stage is :turned_down
+    and latest.proposer_id == user.id
+    and latest.terms.is_between(Party { member_id: user.id, home: mine }, other)
 }
