@@ -2,6 +2,7 @@ import test_tabs { css }
 import server/scenarios
 import ../share/homes { Home }
 import ./households { change_home, emre_home, helga_home, lena_home, on_board }
+import ./listings
 import ./main { catch_up, play }
 import ./proposals { agreed_swap, propose_to }
 import ./swaps
@@ -131,5 +132,17 @@ test "someone in an agreed swap isn't offered a second" with scenarios, test_tab
     tab.click("Lichtenberg")
     expect tab.is_visible("You can propose a swap only while your own flat is on the board.")
     expect not tab.is_visible("Propose this swap")
+  })
+}
+
+test "a flat that leaves the board as it's being read says so inside the usual frame"
+    with scenarios, test_tabs {
+  play(() => {
+    (helga, tab) = (on_board("helga", helga_home), on_board("emre", emre_home).open_tab("/"))
+    tab.click("4 rooms in Pankow")
+    helga.send(Server.listings.set_paused(true))
+    catch_up()
+    expect tab.texts(css("h1")) == ["That flat isn't on the board any more."]
+    expect tab.count(css(".brand")) == 1 and tab.count(css("main")) == 1
   })
 }
