@@ -1,7 +1,7 @@
 // The page. Each screen is a view with an address, in one of the files that's imported here.
 import calls { CallError }
 import site
-import ./layout { Brand, Layout }
+import ./layout { Shell }
 import ./account_screen
 import ./board_screen
 import ./home_screen
@@ -17,16 +17,13 @@ import ./welcome { Welcome }
 const config = site.Config {}
 
 // This takes a screen's place if there's no such address, or if a query that the screen awaits is
-// refused.
-view ErrorPage(error: CallError) at else in Layout {
+// refused. A visitor is refused the shell too, so the welcome is drawn outside it.
+view ErrorPage(error: CallError) at else in Shell {
   // If a session has just ended, the layout is already offering a sign-in.
   if error.kind is :signed_out and not Server.session_ended {
     <Welcome/>
   } else {
-    <main class="flow narrow">
-      <Brand/>
-      <h1>{error.message}</h1>
-      <p><a class="button" href="/">"Back to the start"</a></p>
-    </main>
+    <h1>{error.message}</h1>
+    <p><a class="button" href="/">"Back to the start"</a></p>
   }
 }
