@@ -9,7 +9,7 @@ import ./households { emre_home, helga_home, lena_home, on_board, otto_home }
 import ./listings
 import ./main { play }
 import ./proposals
-import ./swaps { ShownSwap }
+import ./swaps { Viewpoint }
 
 type Name = helga | otto | emre | lena
 
@@ -88,7 +88,7 @@ fn attempt(deed: Deed, member: TestClient, office: TestClient, other: Name) -> B
 }
 
 // Every other deed is a proposal, or few runs would get as far as an agreement.
-test "in any order, an address is seen just by the household that it's agreed with" (
+test "in any order, just the right proposals stay open, and just the right addresses are seen" (
   steps: [(PairNumber, Deed, PairNumber); 6],
 ) with scenarios {
   set_time_limit(2m)
@@ -99,7 +99,10 @@ test "in any order, an address is seen just by the household that it's agreed wi
     for (first, next_deed, second) in steps {
       for (deed, (me, other)) in [(Deed.propose, pairs[first]), (next_deed, pairs[second])] {
         if attempt(deed, members[Int(me)], office, other) { model.record(deed, me, other) }
-        for viewer in Name.all { check_addresses(model, viewer, members[Int(viewer)]) }
+        for viewer in Name.all {
+          check_addresses(model, viewer, members[Int(viewer)])
+          check_proposals(model, viewer, members[Int(viewer)])
+        }
       }
     }
   })
@@ -110,4 +113,23 @@ fn check_addresses(model: Model, viewer: Name, member: TestClient) {
   seen = Name.all.filter(other => other != viewer and reply.contains("{other.name}straße"))
   expect seen == Name.all.filter(other => model.have_agreed(viewer, other))
   expect seen.size <= 1
+}
+
+// The rules let anyone's change end any proposal, so this is what says which ones have to stay.
+fn check_proposals(model: Model, viewer: Name, member: TestClient) {
+  open = member.send(Server.swaps.mine()).filter(it => it.stage is :proposed)
+  for other in Name.all.filter(it => it != viewer) {
+    flat = home_of(other).flat
+    shown = open.filter(it => flat == it.downsizer.flat or flat == it.grower.flat)
+    expected: List<Viewpoint> = match (
+      model.yeses.has((viewer, other)),
+      model.yeses.has((other, viewer)),
+    ) {
+      (true, false) => [:proposer]
+      (false, true) => [:asked]
+      else => []
+    }
+
+    expect shown.map(it => it.viewpoint) == expected
+  }
 }
