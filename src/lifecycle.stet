@@ -54,7 +54,7 @@ pub fn lapse_proposals(edit db: State, edit tx: Tx, member_id: Str, keep: Str = 
     invariant only_lapsed(old db, db)
     invariant tx.user_id == old tx.user_id and tx.role == old tx.role
 
-    swap = db.swaps.get(swap_id) else continue
+    swap = db.swaps.get(swap_id) else panic("no swap is ever deleted")
     if swap.stage is :proposed and swap_id != keep {
       advance(edit db, edit tx, swap_id, swap, :lapsed)
     }
