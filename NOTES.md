@@ -42,7 +42,7 @@ The brief is silent on these. Each line says what the app does until the coopera
 - An account has one listing, which looks for either less space or more.
 - A match pairs a downsizer with a growing household that has fewer rooms. Each flat has to have the rooms that its new household asked for, and be step-free if they need that.
 - A saving may be zero, and can't be more than the current rent.
-- Changing the flat number, or saving a listing that the office sent back, sends it to the office to be checked again. Changing a rent doesn't, so the office compares the rents when it approves a swap.
+- Changing the flat number, or saving a listing that the office sent back, sends it to the office to be checked again. It then goes on the board even if it was paused. No other change is checked, so the office compares both flats and their rents when it approves a swap.
 - Open proposals lapse when either listing changes or leaves the board, or when either flat goes into another agreed swap. A change of address or phone number doesn't end them.
 - If two households propose to each other, that's an agreement.
 - Someone who was turned down can't ask the same household again while both listings say what they said then. Any later proposal between the two ends that no for good.

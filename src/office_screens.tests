@@ -19,6 +19,7 @@ test "the office approves a swap, and records the handover on the day" with scen
       == ["The contribution is €160.50 a month, from emre to helga."]
     expect office.texts(css(".cost-bars b")) == ["€610", "€560", "€655", "€1,140.50"]
     office.click("Approve")
+    expect office.has_text(css("dialog"), "compare both flats and their rents with your register")
     office.type("Moving day", "2027-02-28")
     office.click("Approve for that day")
     expect office.is_visible("That day has already passed.")
