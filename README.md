@@ -43,18 +43,21 @@ For who sees what (src/privacy.stet and src/privacy_writes.stet). src/secrets.st
 
 Matching has to tell a member three things about a flat on the board, and the proofs allow them: whether their own flat suits that household, the most that a downsizer would pay, and whether a budget is enough. A household may also tell whether the other listing in a swap of its own has changed. The office sees current rents, so it can work out a saving from a contribution.
 
-Only the six exports that src/main.stet lists can read a saved address, and the compiler refuses any other. Saving a listing stores its address and its flat just as they were sent, and leaves every name and the office's note alone, so the address isn't copied into those.
+Code can reach a saved address only through the six exports that src/main.stet lists, and the compiler refuses any other way. It doesn't stop new code from calling one of the six and passing the address on. Saving a listing stores its address and its flat just as they were sent, and leaves every name and the office's note alone, so the address isn't copied into those.
 
 ### Where the proofs stop
 - They take the store and the sign-in library at their word, including who the caller is and whether they're in the office. They stop at what an export returns, so they don't cover the page, mail, logs, panics or timing.
 - The proofs of privacy cover the exports that they name, so a new export needs one of its own. They leave out accounts and the People screen. For proposing, the proof stops at the function that checks a proposal, just before it's saved.
 - They're about one call at a time. That no mutation copies a secret to where a later query may show it is only tested, apart from the rules above.
+- They treat an account's id as public, and it's sent with each of that member's flats.
+- A deleted address is gone from every screen at once, but can stay in the server's files for up to two days, and in backups.
 - Rows that an earlier release saved are tested at a start, for their contribution, their flats, one agreed swap a flat, and an address for each listing.
 
 ## What's only tested
-- That the screens and their bars show the right figures.
+- That the screens and their bars show the right figures, and that the board gives the right reason or shortfall for a flat that isn't a match.
 - That no route at all gives away one of the secrets above, or lets a user at another's data. src/privacy.tests plays a scene in two worlds that differ only in a secret, and compares all that outsiders are sent as they try each read and write. It and src/access.tests find a new export by themselves.
-- That allowed steps succeed, that an address does appear once both have agreed, that proposals lapse, that proposing is refused while a no stands, the moving day's rules, the limit on proposals, and the emails.
+- That allowed steps succeed, that an address does appear once both have agreed, that proposals lapse when they should and only then, that proposing is refused while a no stands, the moving day's rules, the limit on proposals, and the emails.
+- That the work of a member's call grows no faster than the listings and swaps.
 - Screens that are out of date, people acting at once, lost replies and restarts.
 
 That only the office can set someone else's name is checked on each change as it runs, and isn't proved.

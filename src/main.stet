@@ -24,7 +24,8 @@ import ./swaps
 // No other code can look inside a saved address.
 claim never uses private_rows.read_as except [access.own_contact, access.contact_in_swap]
 
-// And only these exports reach those two. privacy.stet proves what each of the queries gives away.
+// And those two are reached only through these exports. Other code could still call one of these,
+// so don't pass on what they return. privacy.stet proves what each of the queries gives away.
 claim never uses access.contact_in_swap except [swaps.mine, swaps.one, exchanges.list]
 claim never uses access.own_contact except [listings.mine, listings.update, listings.delete]
 
