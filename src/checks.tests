@@ -2,10 +2,16 @@ import test_tabs { css }
 import server/scenarios { TestClient }
 import ../share/homes { Home }
 import ./account { signed_in }
-import ./households { change_home, details, emre_home, helga_home, listed, on_board }
+import ./board
+import ./households {
+  change_home, details, emre_home, helga_home, listed, on_board, pass_check, round_emre,
+  round_helga,
+}
 import ./listings
 import ./main { catch_up, play }
 import ./people { invited }
+import ./proposals { propose_to }
+import ./swaps
 
 pub fn entry_of(name: Str) -> Seen<Entry> { entry_shown_to(signed_in("admin"), name) }
 
@@ -49,6 +55,30 @@ test "a check is of the flat number that the office saw" with scenarios {
     expect standing_of(helga) == :on_board
     change_home(helga, helga_home)
     expect standing_of(helga) == :unchecked
+  })
+}
+
+// The contribution for each flat on a member's board, or none if it isn't a match.
+fn contributions(member: TestClient) -> List<Euros?> {
+  offers = member.send(Server.board.list()) else panic("they may not see the board")
+  offers.map(offer => if offer.prospect is :matches(costs) { costs.contribution } else { none })
+}
+
+test "a new rent takes a flat off the board until it's checked, even if it's changed back"
+    with scenarios {
+  play(() => {
+    (helga, emre) = (on_board("helga", round_helga), on_board("emre", round_emre))
+    id = propose_to(helga, round_emre)
+    change_home(emre, Home { ..round_emre, flat: Flat { ..round_emre.flat, new_rent: 300 } })
+    expect helga.send(Server.swaps.one(id)).stage is :lapsed
+    expect contributions(helga) == []
+    waiting = entry_of("emre").value
+    expect waiting.standing is :unchecked and waiting.flat.new_rent == 300
+
+    change_home(emre, round_emre)
+    expect entry_of("emre").value.standing is :unchecked and contributions(helga) == []
+    pass_check("emre")
+    expect contributions(helga) == [some(150)] and contributions(emre) == [some(150)]
   })
 }
 

@@ -74,6 +74,16 @@ pub const otto_home = Home {
   wish: Wish { aim: :downsize(100), min_rooms: 1.5, needs_step_free: false },
 }
 
+// Helga and Emre at round figures, which match at 720 - (620 - 50) = €150.
+pub const round_helga = Home { ..helga_home, flat_number: 1, current_rent: 620 }
+
+pub const round_emre = Home {
+  flat_number: 2,
+  flat: Flat { ..emre_home.flat, district: :pankow, new_rent: 720 },
+  current_rent: 690,
+  wish: Wish { aim: :grow(1_250), min_rooms: 3, needs_step_free: false },
+}
+
 // Each address has its owner's name in it, so that a leak is easy to spot.
 pub fn details(name: Str, home: Home) -> Details {
   Details {
@@ -92,9 +102,11 @@ pub fn listed(name: Str, home: Home) -> TestClient {
 // Someone whose listing the office has checked.
 pub fn on_board(name: Str, home: Home) -> TestClient {
   member = listed(name, home)
-  signed_in("admin").send(Server.checks.confirm(entry_of(name)))
+  pass_check(name)
   member
 }
+
+pub fn pass_check(name: Str) { signed_in("admin").send(Server.checks.confirm(entry_of(name))) }
 
 pub fn saved_details(member: TestClient) -> Details {
   member.send(Server.listings.mine())?.details else panic("they have no listing")
