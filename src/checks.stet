@@ -60,6 +60,14 @@ fn seen_listing(db: State, tx: Tx, seen: Seen<Entry>) -> Listing {
 }
 
 export mutation confirm(_: Staff, edit db: State, edit tx: Tx, seen: Seen<Entry>) {
+  // What goes on the board is what the office was looking at.
+  claim if succeeds {
+    db.listings.row(seen.value.id) is some(checked)
+      and checked.home.flat_number == seen.value.flat_number
+      and checked.home.flat == seen.value.flat
+      and checked.home.current_rent == seen.value.current_rent
+  }
+
   listing = seen_listing(db, tx, seen)
   if listing.standing is not :unchecked {
     fail calls.invalid("That listing isn't waiting to be checked.")

@@ -84,6 +84,29 @@ pub const round_emre = Home {
   wish: Wish { aim: :grow(1_250), min_rooms: 3, needs_step_free: false },
 }
 
+// Emre's home, with each fact that the office checks changed in turn.
+pub const emre_with_other_facts: [Home] = [
+  Home { ..round_emre, flat_number: 9 },
+  Home { ..round_emre, flat: Flat { ..round_emre.flat, district: :mitte } },
+  Home { ..round_emre, flat: Flat { ..round_emre.flat, rooms: 2.5 } },
+  Home { ..round_emre, flat: Flat { ..round_emre.flat, area: 55 } },
+  Home { ..round_emre, flat: Flat { ..round_emre.flat, floor: 1 } },
+  Home { ..round_emre, flat: Flat { ..round_emre.flat, is_step_free: false } },
+  Home { ..round_emre, flat: Flat { ..round_emre.flat, has_balcony: true } },
+  Home { ..round_emre, flat: Flat { ..round_emre.flat, new_rent: 719.99 } },
+  Home { ..round_emre, current_rent: 690.01 },
+]
+
+// The same home unchanged, and then with each of the other things changed in turn.
+pub const emre_with_same_facts: [Home] = [
+  round_emre,
+  Home { ..round_emre, flat: Flat { ..round_emre.flat, description: "Newly painted." } },
+  Home { ..round_emre, wish: Wish { ..round_emre.wish, aim: :grow(1_300) } },
+  Home { ..round_emre, wish: Wish { ..round_emre.wish, min_rooms: 4 } },
+  Home { ..round_emre, wish: Wish { ..round_emre.wish, needs_step_free: true } },
+  Home { ..round_emre, wish: Wish { ..round_emre.wish, aim: :downsize(50), min_rooms: 1 } },
+]
+
 // Each address has its owner's name in it, so that a leak is easy to spot.
 pub fn details(name: Str, home: Home) -> Details {
   Details {

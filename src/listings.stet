@@ -7,6 +7,7 @@ import ../share/homes { Home }
 import ../share/stages { Standing }
 import ./access
 import ./lifecycle
+import ./rules
 import ./state { Listing, SavedContact, State }
 
 // All that a member fills in.
@@ -72,6 +73,12 @@ export mutation create(user: User, edit db: State, edit tx: Tx, details: Details
 
 export mutation update(user: User, edit db: State, edit tx: Tx, change: Edit<Details>) -> Details {
   claim if succeeds { saves(old db, db, user.id, result) }
+
+  // A checked listing stays as it stood, unless one of the facts that were checked has changed.
+  claim if succeeds and (old db).listings.row(user.id) is some(was) and was.standing.is_checked {
+    db.listings.row(user.id)?.standing
+      == if rules.has_same_facts(was.home, result.home) { was.standing } else { :unchecked }
+  }
 
   var listing = existing(db, user)
   details = change.over(details_of(db, user, listing))

@@ -1,7 +1,7 @@
 // The tests that `State.rules` makes of every change. NOTES.md has the rules in a user's words.
 // They repeat what the mutations check, and share no helper with them, so one slip can't fool both.
 import server/saved_state { Tx }
-import ../share/homes { Flat, Wish }
+import ../share/homes { Flat, Home, Wish }
 import ../share/stages { Stage }
 import ./roles { Role }
 import ./secrets
@@ -40,17 +40,32 @@ fn is_handover(before: State, after: State, tx: Tx, owner_id: Str) -> Bool {
   is_office(tx) and is_held(before, owner_id) and not is_held(after, owner_id)
 }
 
-// The check is of one flat number, so it doesn't carry over to another.
+// A check is of the facts that the office saw, so it doesn't carry over to any others.
 pub fn office_checks_listings(before: State, after: State, tx: Tx) -> Bool {
   after.listings.all_changes(before.listings, (owner_id, old_row, new_row) => {
     listing = new_row else return true
     was_checked = old_row is some(earlier)
       and earlier.standing is :on_board | :paused
-      and earlier.home.flat_number == listing.home.flat_number
+      and has_same_facts(earlier.home, listing.home)
     listing.standing is :unchecked | :sent_back
       or was_checked
       or (is_office(tx) and owner_id != tx.user_id)
   })
+}
+
+// A new field won't compile until it's listed here, as one that the office checks or doesn't.
+pub fn has_same_facts(checked: Home, home: Home) -> Bool {
+  Home { flat_number, flat, current_rent, wish: _ } = checked
+  Flat { district, rooms, area, floor, is_step_free, has_balcony, new_rent, description: _ } = flat
+  home.flat_number == flat_number
+    and home.flat.district == district
+    and home.flat.rooms == rooms
+    and home.flat.area == area
+    and home.flat.floor == floor
+    and home.flat.is_step_free == is_step_free
+    and home.flat.has_balcony == has_balcony
+    and home.flat.new_rent == new_rent
+    and home.current_rent == current_rent
 }
 
 // The office may still take it off the board, as it does when it disables the account.

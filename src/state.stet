@@ -108,7 +108,7 @@ pub State is saved_state.Stored {
     proved require kept_own_contact
 
     checked = rules.office_checks_listings(before, after, tx)
-    kept_checked = tx.keeps_rule("only the office lets a listing onto the board", checked)
+    kept_checked = tx.keeps_rule("a flat is on the board only as the office checked it", checked)
     proved require kept_checked
 
     frozen = rules.agreed_listings_stay(before, after, tx)

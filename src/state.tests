@@ -1,9 +1,11 @@
 // These tests break each rule in `State.rules` on purpose. The mutations never do, so nothing else
 // would notice if a rule were weakened or removed.
 import time
-import ../share/homes { Wish }
+import ../share/homes { Flat, Wish }
 import ../share/stages { Stage }
-import ./households { emre_home, helga_home, lena_home }
+import ./households {
+  emre_home, emre_with_other_facts, emre_with_same_facts, helga_home, lena_home, round_emre,
+}
 import ./swap_rows { Party, Terms }
 
 // Returns the name of the rule that refuses this edit, or none if they all allow it.
@@ -17,6 +19,12 @@ fn refusal(before: State, user_id: Str, role: Role = :member, make_edit: fn(edit
 fn listing(home: Home, standing: Standing = :on_board) -> Listing {
   Listing { email: "", home, standing, sent_at: Moment.epoch() }
 }
+
+fn reworded(home: Home) -> Home {
+  Home { ..home, flat: Flat { ..home.flat, description: "New." } }
+}
+
+fn dearer_listing(home: Home) -> Listing { listing(Home { ..home, current_rent: 700 }, :unchecked) }
 
 fn address(owner_id: Str, street: Street) -> Private<SavedContact> {
   Private(owner_id, SavedContact { street, postcode: 13187, phone: "" })
@@ -45,7 +53,7 @@ test "only staff can set someone else's name" {
 
 test "only its owner can change what a listing says" {
   (before, role) = (two_listings(), each(Role.member, Role.admin))
-  changed = listing(Home { ..helga_home, current_rent: 700 })
+  changed = each(listing(reworded(helga_home)), dearer_listing(helga_home))
   expect refusal(before, "helga", db => db.listings.put("helga", changed)) is none
   expect refusal(before, "emre", role, db => db.listings.put("helga", changed)) is not none
   expect refusal(
@@ -86,6 +94,20 @@ test "only the office lets a listing onto the board, and not their own" {
 
   another_flat = listing(Home { ..helga_home, flat_number: 9 })
   expect refusal(two_listings(), "helga", db => db.listings.put("helga", another_flat)) is not none
+}
+
+test "a check carries over just to a listing with the same facts" {
+  (from, to) = (each(Standing.on_board, Standing.paused), each(Standing.on_board, Standing.paused))
+  var before = State {}
+  before.listings.insert("emre", listing(round_emre, from))
+  for home in emre_with_other_facts {
+    expect refusal(before, "emre", :staff, db => db.listings.put("emre", listing(home, to)))
+      == "a flat is on the board only as the office checked it"
+  }
+
+  for home in emre_with_same_facts {
+    expect refusal(before, "emre", db => db.listings.put("emre", listing(home, to))) is none
+  }
 }
 
 // ## Swaps
@@ -183,14 +205,15 @@ test "no part of a listing changes while it's in an agreed swap" {
   before = with_swap(stage)
   refusals = [
     refusal(before, id, db => delete_listing(edit db, id)),
-    refusal(before, id, db => db.listings.put(id, listing(Home { ..home, current_rent: 700 }))),
+    refusal(before, id, db => db.listings.put(id, dearer_listing(home))),
+    refusal(before, id, db => db.listings.put(id, listing(reworded(home)))),
     refusal(before, id, db => db.listings.put(id, listing(home, :paused))),
     refusal(before, id, db => db.listings.put(id, Listing { ..listing(home), email: "new" })),
     refusal(before, id, db => db.contacts.put(id, address(id, "Neustraße 2"))),
   ]
 
   if stage is :agreed | :approved {
-    expect refusals[..4].all(it => it == listing_is_fixed) and refusals[4] == address_is_fixed
+    expect refusals[..5].all(it => it == listing_is_fixed) and refusals[5] == address_is_fixed
   } else {
     expect refusals.all(it => it is none)
   }
