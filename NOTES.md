@@ -9,7 +9,6 @@ The brief is silent on these. Each line says what the app does until the coopera
 - **Is a flat tied to its agreed swap for good?** No, only until the swap is called off or the keys have changed hands. Its new occupant may then list it.
 - **Are rents cold or warm?** The form asks for warm rents, with service charges and heating, since that's what a household pays.
 - **May a member find out another's limit?** Today they can. By changing their own rent about 20 times, a downsizer finds a budget to the cent, unnoticed, and can then ask for all of it. A growing household is shown the most that a downsizer would pay, and the office, which also sees their rent, can work out their saving. A daily limit on changes would slow the first, but only matching in rounds would stop it.
-- **Should every change to a flat be checked again?** Only a new flat number is, and the office never checks an address. So a checked member can describe a flat that they don't have, give a false address, learn the real one of whoever agrees, and call the swap off. The office sees that swap afterwards. Checking again would take each changed listing off the board meanwhile.
 - **Can a household block another?** No. A member can propose and withdraw 20 times a day, which is 40 emails, and gets past a no by changing a figure by a cent. Each proposal stays in both households' lists for good. The office can't see any of it, but can disable the account if it's told.
 - **May a former partner recognise a later listing?** The page doesn't point it out, but the server sends each flat with its owner's account id. So someone who once agreed a swap with you can tell that any later listing is yours, though not its address. Giving each listing an id of its own would stop that.
 - **May someone in the office have a listing?** Yes. They can't check it or decide on their own swap. But they see every owner's name and rent, and can send back a rival's listing or decline a rival's swap.
@@ -29,12 +28,13 @@ The brief is silent on these. Each line says what the app does until the coopera
 7. A listing, with its address and phone number, can't be changed, paused or deleted while it's in an agreed swap.
 8. Only the office approves an exchange, only after both households have agreed, and never one that's their own.
 9. Only you can change what your listing says. Only the office can let it onto the board, and never their own.
+10. A flat's facts and rents are on the board only as the office last checked them. A listing that an earlier release left checked counts as checked as it stood then.
 
 ### Who sees what
-10. Your address and phone number appear only while you're in a swap that both have agreed to, and only to the other household and the office.
-11. Other members don't see your name, email address or flat number until you've both agreed.
-12. Nobody else is shown your budget, and no other member is shown your current rent or your saving. A member can still work out someone's limit, as the open questions say.
-13. A proposal is seen only by its two households, and nobody else can tell that there is one.
+11. Your address and phone number appear only while you're in a swap that both have agreed to, and only to the other household and the office.
+12. Other members don't see your name, email address or flat number until you've both agreed.
+13. Nobody else is shown your budget, and no other member is shown your current rent or your saving. A member can still work out someone's limit, as the open questions say.
+14. A proposal is seen only by its two households, and nobody else can tell that there is one.
 
 | Who | Sees | Does |
 |-|-|-|
@@ -48,7 +48,8 @@ The brief is silent on these. Each line says what the app does until the coopera
 - An account has one listing, which looks for either less space or more.
 - A match pairs a downsizer with a growing household that has fewer rooms. Each flat has to have the rooms that its new household asked for, and be step-free if they need that.
 - A saving may be zero, and can't be more than the current rent.
-- Changing the flat number, or saving a listing that the office sent back, sends it to the office to be checked again. It then goes on the board even if it was paused. No other change is checked, so the office compares both flats and their rents when it approves a swap.
+- Changing the flat number, district, rooms, area, floor, step-free access, balcony or either rent sends a listing to be checked again, and changing it back doesn't restore the check. So does saving a listing that the office sent back. Once it's checked, it goes on the board even if it was paused. The form says which changes those are.
+- The description, what the household needs, the address and the phone number can change with no check.
 - Open proposals lapse when either listing changes or leaves the board, or when either flat goes into another agreed swap. A change of address or phone number doesn't end them.
 - If two households propose to each other, that's an agreement.
 - Someone who was turned down can't ask the same household again while both listings say what they said then. Any later proposal between the two ends that no for good.

@@ -33,6 +33,7 @@ For every change that the server can save (src/rules.stet). These are also check
 - A flat number is in only one agreed swap at a time. That the number is the right one rests on the office's check.
 - While a swap is agreed or approved, its households can't change, pause or delete their listings, addresses or phone numbers. The office can only take such a listing off the board, or delete it at the handover.
 - Only the office approves a swap, sets its moving day or gives a reason, and never for their own. It approves only once both have agreed. Only the office lets a listing onto the board, and never their own.
+- A listing stays checked only while its flat number, district, rooms, area, floor, step-free access, balcony and both rents stay the same. Saving any other change leaves it checked (src/listings.stet), and the office can only put on the board the facts that it was shown (src/checks.stet).
 - Only its owner can change a listing's flat, rents, wishes, email or address. A handover deletes both listings, and an address goes whenever its listing does.
 
 For who sees what (src/privacy.stet and src/privacy_writes.stet). src/secrets.stet lists all that a user may know. The queries about the board, listings and swaps give a caller the same reply or refusal, however the rest of the saved data differs. So do the mutations of listings and swaps. So none of them gives away:

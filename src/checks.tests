@@ -1,11 +1,13 @@
+import tasks
 import test_tabs { css }
 import server/scenarios { TestClient }
-import ../share/homes { Home }
+import ../share/contacts { Contact }
+import ../share/homes { Home, Wish }
 import ./account { signed_in }
 import ./board
 import ./households {
-  change_home, details, emre_home, helga_home, listed, on_board, pass_check, round_emre,
-  round_helga,
+  change_home, details, emre_home, emre_with_other_facts, emre_with_same_facts, helga_home, listed,
+  on_board, pass_check, round_emre, round_helga, saved_details,
 }
 import ./listings
 import ./main { catch_up, play }
@@ -43,18 +45,51 @@ test "a flat is on the board once, even if two people list it" with scenarios {
   })
 }
 
-test "a check is of the flat number that the office saw" with scenarios {
+test "a check is of the facts that the office saw" with scenarios {
   play(() => {
-    (helga, office) = (listed("helga", helga_home), signed_in("admin"))
-    seen = entry_of("helga")
-    change_home(helga, Home { ..helga_home, flat_number: 9 })
-    expect office.send(Server.checks.confirm(seen)) fails e and e.message.contains("changed since")
+    (emre, office) = (listed("emre", round_emre), signed_in("admin"))
+    seen = entry_of("emre")
+    for home in emre_with_other_facts {
+      change_home(emre, home)
+      expect office.send(Server.checks.confirm(seen)) fails e
+        and e.message.contains("changed since")
+    }
+  })
+}
 
-    office.send(Server.checks.confirm(entry_of("helga")))
-    change_home(helga, Home { ..helga_home, flat_number: 9, current_rent: 620 })
-    expect standing_of(helga) == :on_board
-    change_home(helga, helga_home)
-    expect standing_of(helga) == :unchecked
+test "a change to any one fact needs a new check, and no other change does" with scenarios {
+  standing = each(Standing.on_board, Standing.paused)
+  play(() => {
+    emre = on_board("emre", round_emre)
+    emre.send(Server.listings.set_paused(standing is :paused))
+    for home in emre_with_same_facts {
+      change_home(emre, home)
+      expect standing_of(emre) == standing
+    }
+
+    for home in emre_with_other_facts {
+      change_home(emre, home)
+      expect standing_of(emre) == :unchecked
+      change_home(emre, round_emre)
+      expect standing_of(emre) == :unchecked
+      pass_check("emre")
+      emre.send(Server.listings.set_paused(standing is :paused))
+    }
+  })
+}
+
+test "a listing that changes as the office checks it is left to be checked" with scenarios {
+  play(() => {
+    (emre, office) = (listed("emre", round_emre), signed_in("admin"))
+    seen = entry_of("emre")
+    simulate(only: [], () => {
+      _ = tasks.all(
+        () => office.post_call(Server.checks.confirm(seen)),
+        () => change_home(emre, Home { ..round_emre, current_rent: 300 }),
+      )
+    })
+
+    expect standing_of(emre) == :unchecked
   })
 }
 
@@ -79,6 +114,24 @@ test "a new rent takes a flat off the board until it's checked, even if it's cha
     expect entry_of("emre").value.standing is :unchecked and contributions(helga) == []
     pass_check("emre")
     expect contributions(helga) == [some(150)] and contributions(emre) == [some(150)]
+  })
+}
+
+test "a new saving, description, address and phone number need no check" with scenarios {
+  play(() => {
+    (helga, emre) = (on_board("helga", round_helga), on_board("emre", round_emre))
+    saved = saved_details(helga)
+    var changed = copy saved
+    changed.home = Home {
+      ..round_helga,
+      flat: Flat { ..round_helga.flat, description: "Newly painted." },
+      wish: Wish { ..round_helga.wish, aim: :downsize(80) },
+    }
+
+    changed.contact = Contact { street: "Elsewhere 1", postcode: 10115, phone: "0176 555 0101" }
+    expect helga.send(Server.listings.update(calls.Edit.of(saved, changed))) == changed
+    expect signed_in("admin").send(Server.checks.list()).all(it => it.entry.standing is :on_board)
+    expect contributions(helga) == [some(180)] and contributions(emre) == [some(180)]
   })
 }
 

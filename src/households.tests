@@ -2,7 +2,7 @@
 import calls { Edit }
 import server/scenarios { TestClient }
 import ../share/contacts { Contact }
-import ../share/homes { Flat, Home, Wish }
+import ../share/homes { Aim, Flat, Home, Wish }
 import ./account { joined, signed_in }
 import ./checks { entry_of }
 import ./listings { Details }
@@ -129,11 +129,16 @@ pub fn on_board(name: Str, home: Home) -> TestClient {
   member
 }
 
-pub fn pass_check(name: Str) { signed_in("admin").send(Server.checks.confirm(entry_of(name))) }
+pub fn pass_check(name: Str) {
+  signed_in("admin").send(Server.checks.confirm(entry_of(name)))
+}
 
 pub fn saved_details(member: TestClient) -> Details {
   member.send(Server.listings.mine())?.details else panic("they have no listing")
 }
+
+// The same home, with another saving or budget, which needs no new check.
+pub fn with_aim(home: Home, aim: Aim) -> Home { Home { ..home, wish: Wish { ..home.wish, aim } } }
 
 pub fn change_home(member: TestClient, home: Home) {
   saved = saved_details(member)

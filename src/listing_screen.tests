@@ -1,7 +1,7 @@
 import test_tabs { BrowserTab, css }
 import server/scenarios
 import ./account { joined }
-import ./households { details, helga_home, listed }
+import ./households { details, helga_home, listed, on_board, round_emre }
 import ./main { play }
 import ./listings
 
@@ -79,5 +79,28 @@ test "a member changes their listing, and then deletes it" with scenarios, test_
     tab.click("Delete")
     tab.click("Delete it")
     expect tab.is_visible("Start with your flat")
+  })
+}
+
+test "the form says which changes send a checked listing back to the office"
+    with scenarios, test_tabs {
+  is_paused = each(false, true)
+  play(() => {
+    emre = on_board("emre", round_emre)
+    emre.send(Server.listings.set_paused(is_paused))
+    tab = emre.open_tab("/listing/edit")
+    for words in [
+      "take your listing off the board until the office has checked it again",
+      "the district, rooms, size, floor, step-free access, balcony, either rent or the flat number",
+      "Your description, what you need, your address and your phone number need no check.",
+    ] {
+      expect tab.has_text(css(".alert"), words)
+    }
+
+    tab.type("Rent for a new occupant", "300")
+    tab.click("Save")
+    expect tab.has_text(css(".alert"), "The office is checking your listing.")
+    tab.click("Change")
+    expect tab.count(css(".alert")) == 0
   })
 }

@@ -3,7 +3,7 @@ import calls { Edit, Seen }
 import server/backend { Tx, User }
 import server/private_rows { Private }
 import ../share/contacts { Contact }
-import ../share/homes { Home }
+import ../share/homes { Flat, Home }
 import ../share/stages { Standing }
 import ./access
 import ./lifecycle
@@ -71,6 +71,13 @@ export mutation create(user: User, edit db: State, edit tx: Tx, details: Details
   save_contact(edit db, user.id, details.contact)
 }
 
+// The office checks the flat number, the current rent, and all of the flat but its description.
+fn needs_new_check(saved: Home, changed: Home) -> Bool {
+  changed.flat_number != saved.flat_number
+    or changed.current_rent != saved.current_rent
+    or changed.flat != Flat { ..saved.flat, description: changed.flat.description }
+}
+
 export mutation update(user: User, edit db: State, edit tx: Tx, change: Edit<Details>) -> Details {
   claim if succeeds { saves(old db, db, user.id, result) }
 
@@ -82,7 +89,7 @@ export mutation update(user: User, edit db: State, edit tx: Tx, change: Edit<Det
 
   var listing = existing(db, user)
   details = change.over(details_of(db, user, listing))
-  if listing.standing is :sent_back or details.home.flat_number != listing.home.flat_number {
+  if listing.standing is :sent_back or needs_new_check(listing.home, details.home) {
     listing.standing = :unchecked
     listing.sent_at = tx.now
   }

@@ -5,7 +5,8 @@ import ./checks { entry_of }
 import ./exchanges { march, position }
 import ./listings { Details }
 import ./households {
-  saved_details, change_home, emre_home, helga_home, lena_home, on_board, otto_home,
+  saved_details, change_home, emre_home, helga_home, lena_home, on_board, otto_home, pass_check,
+  with_aim,
 }
 import ./main { play }
 import ./people
@@ -75,6 +76,7 @@ test "nobody proposes a figure that they haven't seen, or one of their own" with
     expect emre.send(Server.proposals.propose(Seen.of(free))) fails e and e.kind is :invalid
 
     change_home(helga, Home { ..helga_home, current_rent: 600 })
+    pass_check("helga")
     expect emre.send(Server.proposals.propose(seen)) fails e and e.message.contains("changed since")
   })
 }
@@ -117,12 +119,13 @@ test "of two households that accept the same flat at once, only one gets it" wit
 // ## Stepping back
 
 test "a proposal lapses when a listing changes or leaves the board" with scenarios {
-  how = each("changed", "paused", "deleted", "sent back", "disabled")
+  how = each("changed", "new budget", "paused", "deleted", "sent back", "disabled")
   play(() => {
     (helga, emre) = (on_board("helga", helga_home), on_board("emre", emre_home))
     (id, office) = (propose_to(emre, helga_home), signed_in("admin"))
     match how {
       "changed" => change_home(emre, Home { ..emre_home, current_rent: 656 })
+      "new budget" => change_home(emre, with_aim(emre_home, :grow(1_235)))
       "paused" => emre.send(Server.listings.set_paused(true))
       "deleted" => emre.send(Server.listings.delete(Seen.of(saved_details(emre))))
       "sent back" => office.send(Server.checks.send_back(entry_of("emre"), "Wrong rent."))
@@ -159,6 +162,7 @@ test "a listing is fixed while it's in an agreed swap, and free once that's call
 
     emre.send(Server.proposals.call_off(id))
     change_home(helga, dearer)
+    pass_check("helga")
     expect board_size(emre) == 1
   })
 }
@@ -220,6 +224,7 @@ test "a no ends when the listing changes, and isn't passed on to another account
       _ = on_board("hans", helga_home)
     } else {
       change_home(helga, Home { ..helga_home, current_rent: 620 })
+      pass_check("helga")
     }
 
     expect offer_of(emre, helga_home).value.prospect is :matches(_)
@@ -231,10 +236,10 @@ test "a no doesn't come back once the household that said it has proposed" with 
   play(() => {
     (helga, emre) = (on_board("helga", helga_home), on_board("emre", emre_home))
     helga.send(Server.proposals.say_no(propose_to(emre, helga_home)))
-    change_home(emre, Home { ..emre_home, current_rent: 656 })
+    change_home(emre, with_aim(emre_home, :grow(1_235)))
     _ = propose_to(helga, emre_home)
 
-    // Emre corrects his rent, which ends Helga's proposal, so he has to make one himself.
+    // Emre corrects his budget, which ends Helga's proposal, so he has to make one himself.
     change_home(emre, emre_home)
     expect offer_of(emre, helga_home).value.prospect is :matches(_)
     helga.send(Server.proposals.accept(propose_to(emre, helga_home)))

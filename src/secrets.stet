@@ -1,4 +1,4 @@
-// What each user may know, as NOTES.md's rules 10 to 13 have it. privacy.stet proves that no query
+// What each user may know, as "Who sees what" in NOTES.md has it. privacy.stet proves that no query
 // tells them more. None of this runs, and it calls no helper of access.stet's, so one slip can't
 // fool both. Other modules' claims use its definitions too.
 import server/backend { User }

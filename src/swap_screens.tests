@@ -1,7 +1,6 @@
 import test_tabs { css }
 import server/scenarios
-import ../share/homes { Home }
-import ./households { change_home, emre_home, helga_home, lena_home, on_board }
+import ./households { change_home, emre_home, helga_home, lena_home, on_board, with_aim }
 import ./listings
 import ./main { catch_up, play }
 import ./proposals { agreed_swap, propose_to }
@@ -49,7 +48,7 @@ test "a figure that changes on the screen isn't proposed unread" with scenarios,
     tab = emre.open_tab("/")
     tab.click("4 rooms in Pankow")
     tab.click("Propose this swap")
-    change_home(helga, Home { ..helga_home, current_rent: 560 })
+    change_home(helga, with_aim(helga_home, :downsize(100)))
     catch_up()
     tab.click("Yes, I agree")
     expect tab.has_text(css("body"), "has changed since")

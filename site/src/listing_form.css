@@ -1,4 +1,4 @@
-form { max-width: 58rem }
+form, .notice { max-width: 58rem }
 .part { display: grid; grid-template-columns: 16rem 1fr; gap: 1rem 3rem; align-items: start; padding-block: 1.5rem 0.5rem; border-top: 1px solid var(--border) }
 .fields { display: grid; grid-template-columns: 1fr 1fr; gap: 1rem; align-items: start }
 textarea { min-height: 5rem }

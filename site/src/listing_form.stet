@@ -10,7 +10,11 @@ import ./wording { euros }
 view ListingFormScreen() at "/listing/edit" in Shell {
   live mine = await Server.listings.mine()
 
-  if @mine is some(listing) { <ListingEditor details={listing.details}/> } else { <NewListing/> }
+  if @mine is some(listing) {
+    <ListingEditor details={listing.details} is_checked={listing.standing.is_checked}/>
+  } else {
+    <NewListing/>
+  }
 }
 
 view NewListing() {
@@ -31,7 +35,7 @@ view NewListing() {
   </form>
 }
 
-view ListingEditor(details: Details) {
+view ListingEditor(details: Details, is_checked: Bool) {
   var draft = Draft.of(details)
 
   <title>"Change your listing"</title>
@@ -39,6 +43,7 @@ view ListingEditor(details: Details) {
     <h1>"Change your listing"</h1>
     <p>"A change to anything but your address or phone number ends your open proposals."</p>
   </hgroup>
+  if is_checked { <NewCheckNotice/> }
   <form
     edits={edit @draft}
     key={"saved"}
@@ -54,6 +59,17 @@ view ListingEditor(details: Details) {
       <button type="button" on.click={router.push("/listing")}>"Cancel"</button>
     </footer>
   </form>
+}
+
+view NewCheckNotice() {
+  <div class="alert notice">
+    <p>
+      <b>"Some changes take your listing off the board until the office has checked it again:"</b>
+      " the district, rooms, size, floor, step-free access, balcony, either rent or the flat number."
+      " Changing them back doesn't undo that."
+      " Your description, what you need, your address and your phone number need no check."
+    </p>
+  </div>
 }
 
 view ListingFields(edit details: Draft<Details>) {

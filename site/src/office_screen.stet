@@ -68,7 +68,7 @@ view ToDo(entries: List<ListedEntry>, swaps: List<ShownSwap>, today: time.Date) 
     <hgroup>
       <h2>"Listings to check"</h2>
       <p>
-        "Anyone can make an account, so compare the name, the email address and the flat with your register."
+        "Anyone can make an account, so compare the name, the email address, the flat and its rents with your register."
       </p>
     </hgroup>
     <ul class="cards">

@@ -109,9 +109,7 @@ view MovingDayDialog(on.send: time.Date, on.close) {
 
   <dialog.Dialog aria-label="Moving day" on.close={on.close()}>
     <h2>"When do they move?"</h2>
-    <p>
-      "Members can change a listing after its check, so compare both flats and their rents with your register first."
-    </p>
+    <p>"Before you approve, compare both flats and their rents with your register."</p>
     <form on.submit={await send(form)}>
       <Field label="Moving day" name="moving_day" type="date" required autofocus/>
       <footer>
