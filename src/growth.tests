@@ -15,7 +15,7 @@ import ./state { Listing, SavedContact, State }
 import ./swap_rows { Party, Step, Swap, Terms }
 import ./swaps
 
-fn add_listing(edit db: State, party: Party) {
+pub fn add_listing(edit db: State, party: Party) {
   id = party.member_id
   listing = Listing { email: "", home: party.home, standing: :on_board, sent_at: Moment.epoch() }
   db.listings.insert(id, listing)

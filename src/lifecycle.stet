@@ -80,7 +80,8 @@ spec fn is_same_or_lapsed(before: Swap?, after: Swap?) -> Bool {
     or (before is some(was)
       and after is some(now)
       and was.stage is :proposed
-      and identical(now, Swap { ..was, stage: :lapsed, history: now.history }))
+      and identical(now, Swap { ..was, stage: :lapsed, history: now.history })
+      and (was.history.is_empty() or now.history.first() == was.history.first()))
 }
 
 pub fn take_off_board(edit db: State, edit tx: Tx, member_id: Str, reason: Str) {

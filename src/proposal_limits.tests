@@ -1,10 +1,19 @@
 // How often one account may propose.
+import calls { Edit, Seen }
 import time
+import server/backend
+import server/saved_state
 import server/scenarios { TestClient, checkpoint, move_clock, wait }
-import ./account { signed_in }
-import ./households { on_board, round_emre, round_helga }
+import ../share/money { Euros, Rent }
+import ./berlin
+import ./board
+import ./growth { add_listing }
+import ./households { on_board, round_emre, round_helga, with_aim }
+import ./listings { Details }
 import ./main { play }
 import ./proposals { propose_to }
+import ./state { State }
+import ./swap_rows { Party, Step, Swap, Terms }
 import ./swaps
 
 // Moves the clock to that time in Berlin, in the January after the scene begins.
@@ -36,4 +45,95 @@ test "a fourth proposal to one household is refused, and they hear nothing of it
     expect since.outgoing_calls("MAIL helga@example.com").is_empty()
     expect helga.send(Server.swaps.mine()).size == 3
   })
+}
+
+// ## Beside a plain list of who asked when
+
+type Ending = withdrawn | turned_down | lapsed | accepted | proposed_back
+
+// These often add up to 720 hours, or to a millisecond either side.
+table Gap         | length: Duration {
+  instant         | 1ms
+  day             | 24h
+  almost_ten_days | 240h - 1ms
+  ten_days        | 240h
+}
+
+type EarlierCount = Int where 0 <= it <= 5
+
+fn may_ask(asked_at: [Moment], now: Moment) -> Bool { asked_at.count(at => now < at + 720h) < 3 }
+
+// Emre has proposed at these times, as often as an earlier release let him.
+fn with_earlier_proposals(times: [Moment]) -> State {
+  var db = State {}
+  downsizer = Party { member_id: "helga", home: round_helga }
+  grower = Party { member_id: "emre", home: round_emre }
+  add_listing(edit db, downsizer)
+  add_listing(edit db, grower)
+  for serial, at in times {
+    db.swaps.insert(serial.zero_pad(6), Swap {
+      terms: Terms { downsizer, grower, contribution: 150 },
+      proposer_id: "emre",
+      stage: :withdrawn,
+      history: [Step { stage: :proposed, at, by_id: "emre" }],
+    })
+  }
+
+  db
+}
+
+fn ask(edit db: State, me: Str, other: Str, now: Moment) -> Text {
+  var tx = saved_state.fake_tx(me, now)
+  user = backend.fake_user(me)
+  proposals.propose(user, edit db, edit tx, Seen.of(board.one(user, db, other)))
+}
+
+fn end_swap(edit db: State, id: Text, me: Str, other: Str, now: Moment, ending: Ending) {
+  actor = if ending is :withdrawn { me } else { other }
+  var tx = saved_state.fake_tx(actor, now)
+  user = backend.fake_user(actor)
+  match ending {
+    :withdrawn | :turned_down => proposals.say_no(user, edit db, edit tx, id)
+    :lapsed => {}
+    :accepted => proposals.accept(user, edit db, edit tx, id)
+    :proposed_back => { expect ask(edit db, other, me, now) == id }
+  }
+
+  if ending is :accepted | :proposed_back { proposals.call_off(user, edit db, edit tx, id) }
+}
+
+// This makes an open proposal lapse, and gets past a no.
+fn set_emres_budget(edit db: State, now: Moment, budget: Rent) {
+  var tx = saved_state.fake_tx("emre", now)
+  emre = backend.fake_user("emre")
+  saved = listings.mine(emre, db)?.details else panic("he has a listing")
+  changed = Details { ..saved, home: with_aim(saved.home, :grow(budget)) }
+  _ = listings.update(emre, edit db, edit tx, Edit.of(saved, changed))
+}
+
+test "in any order, just a fourth in 720 hours is refused, and told the first day that's allowed" (
+  earlier: EarlierCount,
+  steps: [(Bool, Gap, Ending); 14],
+) {
+  // Midnight in Berlin, which is the day before in UTC. The clocks go forward on 28 March.
+  var now = time.parse("2027-03-01T00:00:00+01:00") else panic("not a time")
+  var asked_at = [List.filled_by(earlier, i => now - 24h * (earlier - i)), List<Moment>()]
+  var db = with_earlier_proposals(asked_at[0])
+  for serial, (is_helga, gap, ending) in steps {
+    (who, me, other) = if is_helga { (1, "helga", "emre") } else { (0, "emre", "helga") }
+    now += gap.length
+    if may_ask(asked_at[who], now) {
+      id = ask(edit db, me, other, now)
+      asked_at[who].push(now)
+      end_swap(edit db, id, me, other, now, ending)
+      set_emres_budget(edit db, now, Rent(1_251 + Euros.units(serial)))
+    } else {
+      ends = asked_at[who].map(at => at + 720h)
+      day = berlin.date(ends.filter(at => may_ask(asked_at[who], at)).min() else panic("never"))
+      expect ask(edit db, me, other, now) fails calls.CallError(e)
+        and e.message.contains(" {day.day} {time.month_names[day.month - 1]}")
+    }
+  }
+
+  expect db.swaps.size() == asked_at[0].size + asked_at[1].size
 }

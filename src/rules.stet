@@ -157,6 +157,44 @@ pub fn swaps_move_in_order(before: State, after: State, tx: Tx) -> Bool {
   })
 }
 
+// The limit on proposals goes by the first step of each swap's history.
+pub fn proposals_keep_their_time(before: State, after: State, tx: Tx) -> Bool {
+  after.swaps.all_changes(before.swaps, (_, old_row, new_row) => {
+    swap = new_row else return true
+    earlier = old_row else return swap.history.first()?.at == tx.now
+    earlier.history.is_empty() or swap.history.first() == earlier.history.first()
+  })
+}
+
+// A change adds one swap between two accounts at most, and only if its proposer has made fewer than
+// three to that account in the last 720 hours, however those ended.
+pub fn nobody_is_pestered(before: State, after: State, tx: Tx) -> Bool {
+  after.swaps.all_changes(before.swaps, (_, old_row, new_row) => {
+    (none, some(swap)) = (old_row, new_row) else return true
+    Terms { downsizer, grower, .. } = swap.terms
+    asked_id = if swap.proposer_id == grower.member_id {
+      downsizer.member_id
+    } else {
+      grower.member_id
+    }
+
+    pair = (swap.proposer_id, asked_id)
+    recent = before.swaps
+      .all_with_key(it => it.pair, pair)
+      .reversed()
+      .to_list()
+      .count(((_, earlier)) => {
+        earlier.proposer_id == swap.proposer_id
+          and earlier.history.first() is some(step)
+          and tx.now - step.at < 720h
+      })
+
+    recent < 3
+      and after.swaps.count_by(it => it.pair, pair)
+        <= before.swaps.count_by(it => it.pair, pair) + 1
+  })
+}
+
 // The other household reads these as the office's word, so nothing of a member's may get into them.
 pub fn only_office_writes_on_swaps(before: State, after: State, tx: Tx) -> Bool {
   after.swaps.all_changes(before.swaps, (_, old_row, new_row) => {

@@ -127,6 +127,14 @@ pub State is saved_state.Stored {
     kept_in_order = tx.keeps_rule("each step of a swap is taken by the right person", in_order)
     proved require kept_in_order
 
+    dated = rules.proposals_keep_their_time(before, after, tx)
+    kept_dated = tx.keeps_rule("a proposal keeps the time at which it was made", dated)
+    proved require kept_dated
+
+    in_peace = rules.nobody_is_pestered(before, after, tx)
+    kept_in_peace = tx.keeps_rule("nobody asks one household a fourth time in 30 days", in_peace)
+    proved require kept_in_peace
+
     official = rules.only_office_writes_on_swaps(before, after, tx)
     kept_official = tx.keeps_rule("only the office sets a moving day or gives a reason", official)
     proved require kept_official

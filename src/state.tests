@@ -6,7 +6,7 @@ import ../share/stages { Stage }
 import ./households {
   emre_home, emre_with_other_facts, emre_with_same_facts, helga_home, lena_home, round_emre,
 }
-import ./swap_rows { Party, Terms }
+import ./swap_rows { Party, Step, Terms }
 
 // Returns the name of the rule that refuses this edit, or none if they all allow it.
 fn refusal(before: State, user_id: Str, role: Role = :member, make_edit: fn(edit State)) -> Text? {
@@ -119,7 +119,11 @@ const terms = Terms {
 }
 
 // Emre has proposed this one to Helga.
-fn swap_at(stage: Stage) -> Swap { Swap { terms, proposer_id: "emre", stage, history: [] } }
+fn swap_at(stage: Stage) -> Swap {
+  Swap { terms, proposer_id: "emre", stage, history: [proposal_at(Moment.epoch())] }
+}
+
+fn proposal_at(at: Moment) -> Step { Step { stage: :proposed, at, by_id: "emre" } }
 
 fn with_swap(stage: Stage) -> State {
   var db = two_listings()
@@ -175,6 +179,36 @@ test "a swap begins as its proposer's own proposal, and keeps its terms" {
   other_flat = Party { member_id: "emre", home: Home { ..emre_home, flat_number: 9 } }
   altered = Swap { ..swap_at(:called_off), terms: Terms { ..terms, grower: other_flat } }
   expect refusal(with_swap(:agreed), "emre", db => db.swaps.put("1", altered)) is not none
+}
+
+test "a proposal keeps the time at which it was made" {
+  history: List<Step> = if each(false, true) { [proposal_at(Moment.epoch() - 1ms)] } else { [] }
+  (before, stage) = each((two_listings(), Stage.proposed), (with_swap(:proposed), Stage.withdrawn))
+  expect refusal(before, "emre", db => db.swaps.put("1", Swap { ..swap_at(stage), history }))
+    == "a proposal keeps the time at which it was made"
+}
+
+const no_fourth = "nobody asks one household a fourth time in 30 days"
+
+test "nobody asks one household a fourth time in 30 days, however the three ended" {
+  (age, stage) = (each(720h - 1ms, 720h), each(Stage.withdrawn, Stage.lapsed, Stage.declined))
+  var before = two_listings()
+  for id in ["1", "2", "3"] {
+    before.swaps.insert(id, Swap { ..swap_at(stage), history: [proposal_at(Moment.epoch() - age)] })
+  }
+
+  expect refusal(before, "emre", db => db.swaps.put("4", swap_at(:proposed)))
+    == if age < 720h { some(no_fourth) } else { none }
+  from_helga = Swap { ..swap_at(:proposed), proposer_id: "helga" }
+  expect refusal(before, "helga", db => db.swaps.put("4", from_helga)) is none
+}
+
+test "nor can four be made in one change" {
+  broken = refusal(two_listings(), "emre", db => {
+    for id in ["1", "2", "3", "4"] { db.swaps.put(id, swap_at(:proposed)) }
+  })
+
+  expect broken == no_fourth
 }
 
 test "only the office sets a moving day or gives a reason, and not on their own swap" {
