@@ -9,7 +9,7 @@ The brief is silent on these. Each line says what the app does until the coopera
 - **Is a flat tied to its agreed swap for good?** No, only until the swap is called off or the keys have changed hands. Its new occupant may then list it.
 - **Are rents cold or warm?** The form asks for warm rents, with service charges and heating, since that's what a household pays.
 - **May a member find out another's limit?** Today they can. By changing their own rent about 20 times, a downsizer finds a budget to the cent, unnoticed, and can then ask for all of it. A growing household is shown the most that a downsizer would pay, and the office, which also sees their rent, can work out their saving. A daily limit on changes would slow the first, but only matching in rounds would stop it.
-- **Can a household block another?** No. A member can propose and withdraw 20 times a day, which is 40 emails, and gets past a no by changing a figure by a cent. Each proposal stays in both households' lists for good. The office can't see any of it, but can disable the account if it's told.
+- **Can a household block another?** No.
 - **May a former partner recognise a later listing?** The page doesn't point it out, but the server sends each flat with its owner's account id. So someone who once agreed a swap with you can tell that any later listing is yours, though not its address. Giving each listing an id of its own would stop that.
 - **May someone in the office have a listing?** Yes. They can't check it or decide on their own swap. But they see every owner's name and rent, and can send back a rival's listing or decline a rival's swap.
 - **How long is personal data kept?** Accounts and swaps, with their names, rents, savings and budgets, are kept for good. A disabled member's listing and address stay too, since only its owner or a handover can delete a listing.
@@ -29,12 +29,13 @@ The brief is silent on these. Each line says what the app does until the coopera
 8. Only the office approves an exchange, only after both households have agreed, and never one that's their own.
 9. Only you can change what your listing says. Only the office can let it onto the board, and never their own.
 10. A flat's facts and rents are on the board only as the office last checked them. A listing that an earlier release left checked counts as checked as it stood then.
+11. Nobody makes a fourth proposal to the same account within 30 days (720 hours). Each counts however it ended, even if an earlier release saved it, and editing, deleting or relisting resets nothing.
 
 ### Who sees what
-11. Your address and phone number appear only while you're in a swap that both have agreed to, and only to the other household and the office.
-12. Other members don't see your name, email address or flat number until you've both agreed.
-13. Nobody else is shown your budget, and no other member is shown your current rent or your saving. A member can still work out someone's limit, as the open questions say.
-14. A proposal is seen only by its two households, and nobody else can tell that there is one.
+12. Your address and phone number appear only while you're in a swap that both have agreed to, and only to the other household and the office.
+13. Other members don't see your name, email address or flat number until you've both agreed.
+14. Nobody else is shown your budget, and no other member is shown your current rent or your saving. A member can still work out someone's limit, as the open questions say.
+15. A proposal is seen only by its two households, and nobody else can tell that there is one.
 
 | Who | Sees | Does |
 |-|-|-|
@@ -53,7 +54,8 @@ The brief is silent on these. Each line says what the app does until the coopera
 - Open proposals lapse when either listing changes or leaves the board, or when either flat goes into another agreed swap. A change of address or phone number doesn't end them.
 - If two households propose to each other, that's an agreement.
 - Someone who was turned down can't ask the same household again while both listings say what they said then. Any later proposal between the two ends that no for good.
-- A household can make 20 proposals in 24 hours.
+- A household can make 20 proposals in 24 hours, and three to any one account in 30 days. A fourth is told the day and the time in Berlin at which that second limit ends, even if the daily one applies too. While a no stands, they're told of the no instead.
+- Agreeing to a proposal, even by proposing the same swap back, counts towards neither limit, and neither refuses it.
 - Either household can call off an agreed swap until the office approves it. After that only the office can, and it has to give a reason.
 - The office sets a moving day, which can't be in the past in Berlin, and may move it. From that day on it can record the handover, which deletes both listings and their addresses.
 - Disabling an account takes its listing off the board, and ends its swaps that aren't yet approved.

@@ -30,6 +30,7 @@ For what's shown and agreed to (src/board.stet, src/swaps.stet, src/proposals.st
 For every change that the server can save (src/rules.stet). These are also checked on each change as it runs.
 - A swap's contribution is that smallest amount, each flat suits the household that would move in, and its terms never change.
 - A swap is proposed by one of its households and agreed by the other, while both listings are on the board and say what the swap says.
+- No account makes a proposal to another if it has made three to them in the last 720 hours, and the time of a proposal never changes.
 - A flat number is in only one agreed swap at a time. That the number is the right one rests on the office's check.
 - While a swap is agreed or approved, its households can't change, pause or delete their listings, addresses or phone numbers. The office can only take such a listing off the board, or delete it at the handover.
 - Only the office approves a swap, sets its moving day or gives a reason, and never for their own. It approves only once both have agreed. Only the office lets a listing onto the board, and never their own.
@@ -57,7 +58,7 @@ Code can reach a saved address only through the six exports that src/main.stet l
 ## What's only tested
 - That the screens and their bars show the right figures, and that the board gives the right reason or shortfall for a flat that isn't a match.
 - That no route at all gives away one of the secrets above, or lets a user at another's data. src/privacy.tests plays a scene in two worlds that differ only in a secret, and compares all that outsiders are sent as they try each read and write. It and src/access.tests find a new export by themselves.
-- That allowed steps succeed, that an address does appear once both have agreed, that proposals lapse when they should and only then, that proposing is refused while a no stands, the moving day's rules, the limit on proposals, and the emails.
+- That allowed steps succeed, that an address does appear once both have agreed, that proposals lapse when they should and only then, that proposing is refused while a no stands, the moving day's rules, the daily limit on proposals, the day that a fourth proposal is told, and the emails.
 - That the work of a member's call grows no faster than the listings and swaps.
 - Screens that are out of date, people acting at once, lost replies and restarts.
 

@@ -61,7 +61,7 @@ type Request = board | offer | listing | swaps | propose | pause
 fn work_for(request: Request, member_id: Str, other_id: Str, take db: State) -> Int {
   user = backend.fake_user(member_id)
   seen = Seen.of(board.one(user, db, other_id))
-  var saved = db, tx = saved_state.fake_tx(member_id, Moment.epoch() + 48h)
+  var saved = db, tx = saved_state.fake_tx(member_id, Moment.epoch() + 720h)
   sim.bytes_allocated(() => match request {
     :board => { _ = board.list(user, saved) }
     :offer => { _ = board.one(user, saved, other_id) }

@@ -280,6 +280,27 @@ spec fn is_recent(swap: Swap, user: User, now: Moment) -> Bool {
     and swap.history.any(step => step.stage is :proposed and now - step.at < 24h)
 }
 
+proof fn same_proposal_times(user: User, a: State, b: State, id: Text, now: Moment) {
+  require look_alike(user, a, b)
+  claim identical(
+    proposals.recent_proposal_times(a, user, id, now),
+    proposals.recent_proposal_times(b, user, id, now),
+  )
+
+  same_swaps_with(user, a, b, id)
+  (xs, ys) = (access.own_swaps_with(a, user, id), access.own_swaps_with(b, user, id))
+  prove every i in 0..xs.size {
+    proposals.time_if_counted(xs[i].1, user, now) == proposals.time_if_counted(ys[i].1, user, now)
+  } by {
+    prove secrets.same_swap(user, xs[i].1, ys[i].1)
+  }
+
+  prove identical(
+    xs.map(row => proposals.time_if_counted(row.1, user, now)),
+    ys.map(row => proposals.time_if_counted(row.1, user, now)),
+  )
+}
+
 proof fn same_open_proposal(
   user: User,
   a: State,

@@ -60,6 +60,7 @@ pub fn propose(user: User, a: State, b: State, now: Moment, seen: Seen<Offer>) -
   proof same_held_member(user, a, b, user.id)
   proof same_shown_offer(user, a, b, seen.value.id)
   proof same_proposals_today(user, a, b, now)
+  proof same_proposal_times(user, a, b, seen.value.id, now)
   proof on_offer_is(a, user.id)
   proof on_offer_is(b, user.id)
   proof on_offer_is(a, seen.value.id)

@@ -1,17 +1,24 @@
 // How often one account may propose.
 import calls { Edit, Seen }
+import sim
+import tasks
+import test_tabs { css }
 import time
 import server/backend
 import server/saved_state
 import server/scenarios { TestClient, checkpoint, move_clock, wait }
+import ../share/homes { Flat, Home }
 import ../share/money { Euros, Rent }
+import ./account { signed_in }
 import ./berlin
 import ./board
 import ./growth { add_listing }
-import ./households { on_board, round_emre, round_helga, with_aim }
+import ./households {
+  change_home, details, on_board, pass_check, round_emre, round_helga, saved_details, with_aim,
+}
 import ./listings { Details }
 import ./main { play }
-import ./proposals { propose_to }
+import ./proposals { offer_of, propose_to }
 import ./state { State }
 import ./swap_rows { Party, Step, Swap, Terms }
 import ./swaps
@@ -37,6 +44,15 @@ fn after_three_proposals() -> (TestClient, TestClient) {
   (helga, emre)
 }
 
+// Another home that matches Emre's.
+fn downsizer(serial: Int) -> Home {
+  Home {
+    ..round_helga,
+    flat_number: 100 + serial,
+    flat: Flat { ..round_helga.flat, area: 100 + serial },
+  }
+}
+
 test "a fourth proposal to one household is refused, and they hear nothing of it" with scenarios {
   play(() => {
     ((helga, emre), since) = (after_three_proposals(), checkpoint())
@@ -44,6 +60,93 @@ test "a fourth proposal to one household is refused, and they hear nothing of it
     wait(5s)
     expect since.outgoing_calls("MAIL helga@example.com").is_empty()
     expect helga.send(Server.swaps.mine()).size == 3
+  })
+}
+
+test "editing and relisting reset nothing, and the limit ends after just 720 hours" with scenarios {
+  sim.set_max_delay(0ms)  // so that each call comes at just the time that's set
+  play(() => {
+    (_, emre) = after_three_proposals()
+    refusal = "You can propose to one household three times in 30 days. You may ask them again on 31 January, after 10:00."
+    change_home(emre, with_aim(round_emre, :grow(1_250.01)))
+    expect propose_to(emre, round_helga) fails e and e.message == refusal
+
+    emre.send(Server.listings.delete(Seen.of(saved_details(emre))))
+    emre.send(Server.listings.create(details("emre", round_emre)))
+    pass_check("emre")
+    expect propose_to(emre, round_helga) fails e and e.message == refusal
+
+    set_january(31, "09:59")
+    returning = signed_in("emre")
+    expect propose_to(returning, round_helga) fails e and e.message == refusal
+    set_january(31, "10:00")
+    _ = propose_to(returning, round_helga)
+  })
+}
+
+test "someone who has asked three times can ask another household, and can agree" with scenarios {
+  is_proposed_back = each(false, true)
+  play(() => {
+    (helga, emre) = after_three_proposals()
+    _ = on_board("otto", downsizer(0))
+    _ = propose_to(emre, downsizer(0))
+
+    id = propose_to(helga, round_emre)
+    if is_proposed_back {
+      expect propose_to(emre, round_helga) == id
+    } else {
+      emre.send(Server.proposals.accept(id))
+    }
+
+    swap = helga.send(Server.swaps.one(id))
+    expect swap.stage is :agreed and swap.contribution == 150
+  })
+}
+
+test "the page says when they may ask again" with scenarios, test_tabs {
+  play(() => {
+    tab = after_three_proposals().1.open_tab("/")
+    tab.click("4 rooms in Pankow")
+    tab.click("Propose this swap")
+    tab.click("Yes, I agree")
+    expect tab.has_text(css("body"), "You may ask them again on 31 January, after 10:00.")
+  })
+}
+
+test "proposing and withdrawing from several tabs at once still makes only three" with scenarios {
+  play(() => {
+    (helga, emre) = (on_board("helga", round_helga), on_board("emre", round_emre))
+    seen = offer_of(emre, round_helga)
+    simulate(only: [], () => {
+      _ = tasks.map_index(3, _ => {
+        for _ in 0..3 {
+          id = emre.send(Server.proposals.propose(seen)) catch refusal {
+            expect refusal.message.contains("three times in 30 days")
+            continue
+          }
+
+          _ = emre.post_call(Server.proposals.say_no(id))
+        }
+      })
+    })
+
+    expect helga.send(Server.swaps.mine()).size == 3
+  })
+}
+
+test "a household can make 20 proposals in 24 hours" with scenarios {
+  play(() => {
+    emre = on_board("emre", round_emre)
+    for serial in 0..7 { _ = on_board("downsizer-{serial}", downsizer(serial)) }
+    for serial in 0..20 {
+      emre.send(Server.proposals.say_no(propose_to(emre, downsizer(serial / 3))))
+    }
+
+    move_clock(23h)
+    expect propose_to(emre, downsizer(0)) fails e and e.message.contains("again on 31 March")
+    expect propose_to(emre, downsizer(6)) fails e and e.message.contains("go on tomorrow")
+    move_clock(1h)
+    _ = propose_to(emre, downsizer(6))
   })
 }
 

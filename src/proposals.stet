@@ -5,6 +5,7 @@ import server/backend { Tx, User }
 import ../share/homes { Home }
 import ../share/stages { Stage }
 import ./access
+import ./berlin
 import ./board { Offer }
 import ./lifecycle
 import ./matching
@@ -14,6 +15,10 @@ import ./swap_rows { Party, Swap, Terms }
 
 // Each proposal is saved for good and sends an email, so there's a limit.
 const max_proposals_a_day = 20
+
+// And so that nobody is pestered, there's one for each household that's asked.
+const max_proposals_to_one = 3
+const proposal_window = 720h
 
 // Says yes to the figure in `seen`, and returns the swap's id.
 export mutation propose(user: User, edit db: State, edit tx: Tx, seen: Seen<Offer>) -> Text {
@@ -55,6 +60,7 @@ pub fn meaning_of_yes(db: State, user: User, now: Moment, seen: Seen<Offer>) -> 
     return if is_own { :repeat(id) } else { :agreement(id) }
   }
 
+  check_household_limit(db, user, other_id, now)
   check_daily_limit(db, user, now)
   :proposal(terms)
 }
@@ -86,6 +92,31 @@ pub fn open_proposal(db: State, user: User, terms: Terms) -> Text? {
 
   access.own_swaps(db, user)
     .first_where(((_, swap)) => swap.stage is :proposed and swap.terms == terms)?.0
+}
+
+fn check_household_limit(db: State, user: User, other_id: Str, now: Moment) {
+  recent = recent_proposal_times(db, user, other_id, now).sorted()
+  if recent.size < max_proposals_to_one { return }
+
+  // An earlier release allowed more than the limit, so the oldest isn't always the one to wait for.
+  free_at = recent[recent.size - max_proposals_to_one] + proposal_window
+  day = berlin.time_zone().format("%-d %B, after %H:%M", free_at)
+  fail calls.invalid(
+    "You can propose to one household three times in 30 days. You may ask them again on {day}."
+  )
+}
+
+pub fn recent_proposal_times(db: State, user: User, other_id: Str, now: Moment) -> List<Moment> {
+  claim result.size == access.own_swaps_with(db, user, other_id)
+    .count(((_, swap)) => time_if_counted(swap, user, now) is not none)
+
+  access.own_swaps_with(db, user, other_id)
+    .filter_map(((_, swap)) => time_if_counted(swap, user, now))
+}
+
+pub fn time_if_counted(swap: Swap, user: User, now: Moment) -> Moment? {
+  step = try swap.history.first()
+  if swap.proposer_id == user.id and now - step.at < proposal_window { step.at } else { none }
 }
 
 fn check_daily_limit(db: State, user: User, now: Moment) {

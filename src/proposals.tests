@@ -1,5 +1,5 @@
 import tasks
-import server/scenarios { TestClient, kill, move_clock, start, stored_rows }
+import server/scenarios { TestClient, kill, start, stored_rows }
 import ./account { signed_in }
 import ./checks { entry_of }
 import ./exchanges { march, position }
@@ -243,20 +243,6 @@ test "a no doesn't come back once the household that said it has proposed" with 
     change_home(emre, emre_home)
     expect offer_of(emre, helga_home).value.prospect is :matches(_)
     helga.send(Server.proposals.accept(propose_to(emre, helga_home)))
-  })
-}
-
-test "a household can make 20 proposals in 24 hours" with scenarios {
-  play(() => {
-    (_, emre) = (on_board("helga", helga_home), on_board("emre", emre_home))
-    for _ in 0..20 {
-      emre.send(Server.proposals.say_no(propose_to(emre, helga_home)))
-    }
-
-    move_clock(23h)
-    expect propose_to(emre, helga_home) fails e and e.message.contains("go on tomorrow")
-    move_clock(1h)
-    _ = propose_to(emre, helga_home)
   })
 }
 
