@@ -12,7 +12,7 @@ The brief is silent on these. Each line says what the app does until the coopera
 - **Can a household block another?** No.
 - **May a former partner recognise a later listing?** The page doesn't point it out, but the server sends each flat with its owner's account id. So someone who once agreed a swap with you can tell that any later listing is yours, though not its address. Giving each listing an id of its own would stop that.
 - **May someone in the office have a listing?** Yes. They can't check it or decide on their own swap. But they see every owner's name and rent, and can send back a rival's listing or decline a rival's swap.
-- **How long is personal data kept?** Accounts and swaps, with their names, rents, savings and budgets, are kept for good. A disabled member's listing and address stay too, since only its owner or a handover can delete a listing.
+- **How long is personal data kept?** Accounts and swaps, with their names, rents, savings and budgets, are kept for good.
 
 ## Rules that always hold
 
@@ -30,19 +30,20 @@ The brief is silent on these. Each line says what the app does until the coopera
 9. Only you can change what your listing says. Only the office can let it onto the board, and never their own.
 10. A flat's facts and rents are on the board only as the office last checked them. A listing that an earlier release left checked counts as checked as it stood then.
 11. Nobody makes a fourth proposal to the same account within 30 days (720 hours). Each counts however it ended, even if an earlier release saved it, and editing, deleting or relisting resets nothing.
+12. Nobody but you can delete your listing while your account is enabled, except by the handover.
 
 ### Who sees what
-12. Your address and phone number appear only while you're in a swap that both have agreed to, and only to the other household and the office.
-13. Other members don't see your name, email address or flat number until you've both agreed.
-14. Nobody else is shown your budget, and no other member is shown your current rent or your saving. A member can still work out someone's limit, as the open questions say.
-15. A proposal is seen only by its two households, and nobody else can tell that there is one.
+13. Your address and phone number appear only while you're in a swap that both have agreed to, and only to the other household and the office.
+14. Other members don't see your name, email address or flat number until you've both agreed.
+15. Nobody else is shown your budget, and no other member is shown your current rent or your saving. A member can still work out someone's limit, as the open questions say.
+16. A proposal is seen only by its two households, and nobody else can tell that there is one.
 
 | Who | Sees | Does |
 |-|-|-|
 | A visitor | How the board works | Joins, or signs in |
 | Someone whose listing isn't checked | Their own listing and swaps | Writes, changes or deletes their listing |
 | A member with a checked listing | Also the flats on the board, with no names, and what each match would cost them | Also pauses their listing, and proposes, agrees to or leaves a swap |
-| The office (staff) | The board, each listing's owner, flat number and rents, and the swaps that were agreed | Checks listings, approves or declines exchanges, records handovers, and invites or disables members |
+| The office (staff) | The board, each listing's owner, flat number and rents, and the swaps that were agreed | Checks listings, approves or declines exchanges, records handovers, invites or disables members, and deletes a disabled account's listing |
 | An admin | The same as the office | Also gives out roles |
 
 ## Other rules that a user would notice
@@ -59,4 +60,5 @@ The brief is silent on these. Each line says what the app does until the coopera
 - Either household can call off an agreed swap until the office approves it. After that only the office can, and it has to give a reason.
 - The office sets a moving day, which can't be in the past in Berlin, and may move it. From that day on it can record the handover, which deletes both listings and their addresses.
 - Disabling an account takes its listing off the board, and ends its swaps that aren't yet approved.
+- Anyone in the office can then delete that listing from its list, after confirming, unless it's in an approved swap. The address and phone number go with it, unseen. Past swaps stay as they are, and no email is sent.
 - People get an email when their listing is checked, when a newly checked flat matches theirs, and when someone else moves their swap on. The office gets one at 8:00 on each day that a listing or a swap is waiting for it. No email has a name, an address or a figure in it.

@@ -36,6 +36,7 @@ For every change that the server can save (src/rules.stet). These are also check
 - Only the office approves a swap, sets its moving day or gives a reason, and never for their own. It approves only once both have agreed. Only the office lets a listing onto the board, and never their own.
 - A listing stays checked only while its flat number, district, rooms, area, floor, step-free access, balcony and both rents stay the same. Saving any other change leaves it checked (src/listings.stet), and the office can only put on the board the facts that it was shown (src/checks.stet).
 - Only its owner can change a listing's flat, rents, wishes, email or address. A handover deletes both listings, and an address goes whenever its listing does.
+- Apart from a handover, only its owner can delete a listing, or the office while that account is disabled. The office's deletion changes no swap and no other listing (src/checks.stet).
 
 For who sees what (src/privacy.stet and src/privacy_writes.stet). src/secrets.stet lists all that a user may know. The queries about the board, listings and swaps give a caller the same reply or refusal, however the rest of the saved data differs. So do the mutations of listings and swaps. So none of them gives away:
 - an address or a phone number, except to its owner, and to the other household and the office while a swap is agreed or approved;
@@ -48,7 +49,7 @@ Matching has to tell a member three things about a flat on the board, and the pr
 Code can reach a saved address only through the six exports that src/main.stet lists, and the compiler refuses any other way. It doesn't stop new code from calling one of the six and passing the address on. Saving a listing stores its address and its flat just as they were sent, and leaves every name and the office's note alone, so the address isn't copied into those.
 
 ### Where the proofs stop
-- They take the store and the sign-in library at their word, including who the caller is and whether they're in the office. They stop at what an export returns, so they don't cover the page, mail, logs, panics or timing.
+- They take the store and the sign-in library at their word, including who the caller is, whether they're in the office, and whether an account is disabled. They stop at what an export returns, so they don't cover the page, mail, logs, panics or timing.
 - The proofs of privacy cover the exports that they name, so a new export needs one of its own. They leave out accounts and the People screen. For proposing, the proof stops at the function that checks a proposal, just before it's saved.
 - They're about one call at a time. That no mutation copies a secret to where a later query may show it is only tested, apart from the rules above.
 - They treat an account's id as public, and it's sent with each of that member's flats.
@@ -58,7 +59,7 @@ Code can reach a saved address only through the six exports that src/main.stet l
 ## What's only tested
 - That the screens and their bars show the right figures, and that the board gives the right reason or shortfall for a flat that isn't a match.
 - That no route at all gives away one of the secrets above, or lets a user at another's data. src/privacy.tests plays a scene in two worlds that differ only in a secret, and compares all that outsiders are sent as they try each read and write. It and src/access.tests find a new export by themselves.
-- That allowed steps succeed, that an address does appear once both have agreed, that proposals lapse when they should and only then, that proposing is refused while a no stands, the moving day's rules, the daily limit on proposals, the day that a fourth proposal is told, and the emails.
+- That allowed steps succeed, such as deleting a disabled account's listing, that an address does appear once both have agreed, that proposals lapse when they should and only then, that proposing is refused while a no stands, the moving day's rules, the daily limit on proposals, the day that a fourth proposal is told, and the emails.
 - That the work of a member's call grows no faster than the listings and swaps.
 - Screens that are out of date, people acting at once, lost replies and restarts.
 

@@ -25,8 +25,20 @@ pub fn listing_to_check(db: State, tx: Tx, owner_id: Str) -> Listing {
     fail calls.forbidden("A colleague has to check your own listing.")
   }
 
-  db.listings.get(owner_id) else fail calls.not_found("That listing has been deleted.")
+  db.listings.get(owner_id) else fail no_such_listing()
 }
+
+// Someone whose account is disabled can't sign in to delete their listing, so the office may.
+pub fn listing_to_delete(db: State, tx: Tx, owner_id: Str) -> Listing {
+  roles.check_at_least(tx.role, :staff)
+  if tx.members.get(owner_id)?.disabled != true {
+    fail calls.forbidden("The office can only delete the listing of a disabled account.")
+  }
+
+  db.listings.get(owner_id) else fail no_such_listing()
+}
+
+fn no_such_listing() -> calls.CallError { calls.not_found("That listing has been deleted.") }
 
 // ## The board
 // These homes are whole, for matching. board.stet sends only the part that members may see.

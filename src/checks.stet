@@ -1,5 +1,5 @@
 // The office checks each listing against its register, so that only members get onto the board, and
-// each with the flat that's really theirs.
+// each with the flat that's really theirs. It also deletes the listings of those who have left.
 import calls { Seen }
 import server/backend { Staff, Tx }
 import ../share/costs { Side }
@@ -108,4 +108,26 @@ export mutation send_back(
 
   lifecycle.take_off_board(edit db, edit tx, seen.value.id, reason)
   notices.tell(edit tx, seen.value.id, :sent_back)
+}
+
+// For someone who has left. Disabling them ended every swap of theirs that wasn't yet approved.
+export mutation delete(_: Staff, edit db: State, edit tx: Tx, seen: Seen<Entry>) {
+  spec id = seen.value.id
+
+  // Their address goes with it, and nothing else changes.
+  claim if succeeds {
+    db.listings.row(id) is none
+      and db.contacts.row(id) is none
+      and db.listings.differs_only_at((old db).listings, id)
+      and db.contacts.differs_only_at((old db).contacts, id)
+      and identical(db, State { ..old db, listings: db.listings, contacts: db.contacts })
+  }
+
+  owner_id = seen.value.id
+  seen.check_unchanged(entry_for(db, owner_id, access.listing_to_delete(db, tx, owner_id)))
+  if db.is_in_agreed_swap(owner_id) {
+    fail calls.invalid("That listing is in an approved swap, so decline the swap first.")
+  }
+
+  lifecycle.delete_listing(edit db, owner_id)
 }

@@ -1,11 +1,12 @@
 // What becomes of the listing and the address of someone whose account is disabled.
+import tasks
 import test_tabs { css }
-import server/scenarios { TestClient, checkpoint, stored_rows }
+import server/scenarios { TestClient, checkpoint, stored_rows, wait }
 import ./account { signed_in }
 import ./checks { entry_of }
 import ./exchanges { march, position }
 import ./households {
-  details, listed, on_board, pass_check, round_emre, round_helga, saved_details,
+  change_home, details, listed, on_board, pass_check, round_emre, round_helga, saved_details,
 }
 import ./listings
 import ./main { play }
@@ -26,6 +27,10 @@ test "the office deletes a leaver's listing, and the address goes with it"
     _ = (on_board("helga", round_helga), on_board("emre", round_emre))
     set_disabled("emre", true)
     office = signed_in("admin").open_tab("/office?show=listings")
+    expect office.count(css("td", text: "Account disabled")) == 1
+    expect not office.is_visible("Delete helga's listing")
+    office.click("Delete emre's listing")
+    office.click("Cancel")
     office.click("Delete emre's listing")
     expect is_saved("emrestraße") and not office.screen().contains("emrestraße")
 
@@ -33,6 +38,85 @@ test "the office deletes a leaver's listing, and the address goes with it"
     expect office.count(css("tbody tr")) == 1 and not office.has_text(css("tbody"), "emre")
     expect not is_saved("emrestraße") and not is_saved("030 555 emre")
     expect is_saved("helgastraße")
+  })
+}
+
+const not_disabled = "The office can only delete the listing of a disabled account."
+
+test "only the office deletes another's listing, and only while they're disabled" with scenarios {
+  play(() => {
+    (helga, _) = (on_board("helga", round_helga), on_board("emre", round_emre))
+    office = signed_in("admin")
+    expect office.send(Server.checks.delete(entry_of("emre"))) fails e and e.message == not_disabled
+    stale = entry_of("emre")
+
+    set_disabled("emre", true)
+    deleting = Server.checks.delete(entry_of("emre"))
+    expect helga.send(deleting) fails e and e.kind is :forbidden
+    expect office.send(Server.checks.delete(stale)) fails e and e.message.contains("changed since")
+    set_disabled("emre", false)
+    expect office.send(deleting) fails e and e.message == not_disabled
+
+    set_disabled("emre", true)
+    office.send(deleting)
+    expect office.send(Server.checks.list()).map(it => it.entry.name) == ["helga"]
+    expect office.send(deleting) fails e and e.message == "That listing has been deleted."
+
+    set_disabled("emre", false)
+    emre = signed_in("emre")
+    expect emre.send(Server.listings.mine()) is none and not is_saved("emrestraße")
+    emre.send(Server.listings.create(details("emre", round_emre)))
+    pass_check("emre")
+    _ = propose_to(emre, round_helga)
+  })
+}
+
+test "a leaver's listing stays while it's in an approved swap, and the swap stays after it"
+    with scenarios, test_tabs {
+  play(() => {
+    (helga, office) = (on_board("helga", round_helga), signed_in("admin"))
+    bring_emre_to(:approved, helga, office)
+    set_disabled("emre", true)
+    deleting = Server.checks.delete(entry_of("emre"))
+    expect office.send(deleting) fails e
+      and e.message == "That listing is in an approved swap, so decline the swap first."
+    expect not office.open_tab("/office?show=listings").is_visible("Delete emre's listing")
+
+    id = helga.send(Server.swaps.mine())[0].id
+    office.send(Server.exchanges.decline(position(office, id), "He has left."))
+    declined = helga.send(Server.swaps.one(id))
+    office.send(deleting)
+    expect declined.stage is :declined and declined.contribution == 150
+    expect helga.send(Server.swaps.mine()) == [declined]
+  })
+}
+
+test "the reply to a leaver's last save, which has their address, is gone in two days"
+    with scenarios {
+  play(() => {
+    change_home(listed("emre", round_emre), round_emre)
+    set_disabled("emre", true)
+    signed_in("admin").send(Server.checks.delete(entry_of("emre")))
+    wait(48h)
+    expect not is_saved("emrestraße")
+  })
+}
+
+test "if an account is enabled as its listing is deleted, the listing goes whole or stays whole"
+    with scenarios {
+  play(() => {
+    (_, office) = (listed("emre", round_emre), signed_in("admin"))
+    set_disabled("emre", true)
+    seen = entry_of("emre")
+    simulate(only: [], () => {
+      (deletion, _) = tasks.all(
+        () => office.post_call(Server.checks.delete(seen)),
+        () => office.send(Server.people.set_disabled(seen.value.id, false)),
+      )
+
+      outcome = (deletion.status(), stored_rows("listings").size, stored_rows("contacts").size)
+      expect outcome is (200, 0, 0) | (403, 1, 1)
+    })
   })
 }
 

@@ -37,6 +37,10 @@ fn old_hand(name: Str) -> TestClient {
   id = agree(otto, member, lena_home)
   office.send(Server.exchanges.approve(position(member, id), march(1)))
   office.send(Server.exchanges.complete(position(member, id)))
+
+  otto.send(Server.listings.create(details("otto", lena_home)))
+  office.send(Server.people.set_disabled(entry_of("otto").value.id, true))
+  office.send(Server.checks.delete(entry_of("otto")))
   member
 }
 

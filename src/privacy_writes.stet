@@ -136,6 +136,20 @@ pub fn send_back(
   same_reply(a, b, start, (db, tx) => checks.send_back(staff, edit db, edit tx, seen, reason))
 }
 
+pub fn delete_for_leaver(
+  staff: Staff,
+  a: State,
+  b: State,
+  start: Tx,
+  seen: Seen<Entry>,
+) -> ProofOnly<Bool> fails nothing {
+  proved require is_office(User.of_staff(staff)), look_alike(User.of_staff(staff), a, b)
+  claim result
+
+  proof same_held_member(User.of_staff(staff), a, b, seen.value.id)
+  same_reply(a, b, start, (db, tx) => checks.delete(staff, edit db, edit tx, seen))
+}
+
 pub fn approve(
   staff: Staff,
   a: State,

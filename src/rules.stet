@@ -20,7 +20,7 @@ pub fn only_own_listing(before: State, after: State, tx: Tx) -> Bool {
   after.listings.all_changes(before.listings, (owner_id, old_row, new_row) => {
     owner_id == tx.user_id
       or (is_office(tx) and says_the_same(old_row, new_row))
-      or (new_row is none and is_handover(before, after, tx, owner_id))
+      or (new_row is none and office_may_delete(before, after, tx, owner_id))
   })
 }
 
@@ -30,12 +30,18 @@ fn says_the_same(old_row: Listing?, new_row: Listing?) -> Bool {
 
 pub fn only_own_contact(before: State, after: State, tx: Tx) -> Bool {
   after.contacts.all_changes(before.contacts, (owner_id, _, new_row) => {
-    contact = new_row else return owner_id == tx.user_id or is_handover(before, after, tx, owner_id)
+    contact = new_row else return owner_id == tx.user_id or office_may_delete(before, after, tx, owner_id)
     owner_id == tx.user_id and contact.owner == owner_id
   })
 }
 
-// The office deletes a listing and its address only as it ends that member's agreed swap.
+// The office deletes a listing and its address only at a handover, or if the account is disabled.
+fn office_may_delete(before: State, after: State, tx: Tx, owner_id: Str) -> Bool {
+  is_handover(before, after, tx, owner_id)
+    or (is_office(tx) and tx.members.get(owner_id) is some(owner) and owner.disabled)
+}
+
+// The office is ending that member's agreed swap.
 fn is_handover(before: State, after: State, tx: Tx, owner_id: Str) -> Bool {
   is_office(tx) and is_held(before, owner_id) and not is_held(after, owner_id)
 }

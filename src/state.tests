@@ -69,6 +69,32 @@ test "only its owner can change what a listing says" {
     == "only its owner can change what a listing says"
 }
 
+test "the office may delete a disabled account's listing, but not change it" {
+  (role, is_disabled, deletes) =
+    (each(Role.member, Role.staff), each(false, true), each(false, true))
+  var tx = saved_state.fake_tx("clerk", Moment.epoch(), role.rank())
+  id = members.add_account(edit tx, "helga@example.com", members.no_password(), database).id
+  if is_disabled {
+    members.disable(edit tx, id, members.allowed_by_app(), database)
+  }
+
+  var before = State {}
+  before.listings.insert(id, listing(helga_home, :sent_back))
+  before.contacts.insert(id, address(id, "Altstraße 1"))
+
+  var after = copy before
+  if deletes {
+    delete_listing(edit after, id)
+  } else {
+    after.listings.put(id, dearer_listing(helga_home))
+    after.contacts.put(id, address(id, "Neustraße 2"))
+  }
+
+  is_allowed = role is :staff and is_disabled and deletes
+  expect rules.only_own_listing(before, after, tx) == is_allowed
+  expect rules.only_own_contact(before, after, tx) == is_allowed
+}
+
 test "only its owner can change an address" {
   contact = SavedContact { street: "Florastraße 12", postcode: 13187, phone: "" }
   for (user_id, owner_id, is_allowed) in [

@@ -3,9 +3,11 @@ import calls
 import fields
 import locale
 import extra/data_table { DataTable }
+import widgets/dialog
 import widgets/relative_time { RelativeTime }
 import widgets/toasts
 import ../../src/checks { ListedEntry }
+import ../../src/people { Person }
 import ./flats { FlatDescription, FlatFacts }
 import ./reason_dialog { ReasonDialog }
 import ./wording { euros }
@@ -62,7 +64,21 @@ view SendBack(listed: ListedEntry, ...button) {
   }
 }
 
-data Row { listed: ListedEntry, district: Text, wants: Text, status: Text }
+view DeleteListing(listed: ListedEntry) {
+  live decision = calls.deciding_on(listed.entry)
+  live title = "Delete {listed.entry.name}'s listing"
+
+  fn delete() {
+    detail = "Their address and phone number are deleted with it, for good. Their past swaps stay."
+    if await dialog.confirm("{@title}?", detail: detail, accept: "Delete it", is_destructive: true) {
+      await Server.checks.delete(@decision.seen)
+    }
+  }
+
+  <button class="small" aria-label={@title} on.click={await delete()}>"Delete"</button>
+}
+
+data Row { listed: ListedEntry, is_disabled: Bool, district: Text, wants: Text, status: Text }
 
 Row is fields.Fields
 
@@ -75,17 +91,35 @@ const columns = [
   data_table.column("listed.entry.flat.new_rent", "New rent"),
   data_table.column("wants", "Wants", filter: true),
   data_table.column("status", "Status", filter: true),
-  data_table.actions_column("Send back", width: 120),
+  data_table.actions_column("Changes", width: 120),
 ]
 
-pub view ListingsTable(entries: List<ListedEntry>) {
-  live rows = entries.map(listed => Row {
+fn row_for(listed: ListedEntry, is_disabled: Bool) -> Row {
+  status = if listed.is_in_agreed_swap {
+    "In a swap"
+  } else if is_disabled {
+    "Account disabled"
+  } else {
+    listed.entry.standing.title
+  }
+
+  Row {
     listed,
+    is_disabled,
     district: listed.entry.flat.district.title,
     wants: wording.direction(listed.entry.side),
-    status: if listed.is_in_agreed_swap { "In a swap" } else { listed.entry.standing.title },
-  })
+    status,
+  }
+}
 
+fn disabled_ids(everyone: [Person]) -> Set<Text> {
+  Set.of(everyone.filter(person => person.is_disabled).map(person => person.id))
+}
+
+pub view ListingsTable(entries: List<ListedEntry>) {
+  live everyone = Server.people.list()
+  live disabled = disabled_ids(@everyone else [])
+  live rows = entries.map(listed => row_for(listed, @disabled.has(listed.entry.id)))
   live table =
     data_table.table(@rows, row => row.listed.entry.id, columns, default_sort: "listed.entry.name")
 
@@ -98,9 +132,12 @@ pub view ListingsTable(entries: List<ListedEntry>) {
         "listed.entry.flat.rooms" => "{locale.number(entry.flat.rooms)}"
         "listed.entry.current_rent" => "{euros(entry.current_rent)}"
         "listed.entry.flat.new_rent" => "{euros(entry.flat.new_rent)}"
-        "actions" => if entry.standing.is_checked
-            and not (row.listed.is_own or row.listed.is_in_agreed_swap) {
-          <SendBack listed={row.listed} class="small"/>
+        "actions" => if not (row.listed.is_own or row.listed.is_in_agreed_swap) {
+          if row.is_disabled {
+            <DeleteListing listed={row.listed}/>
+          } else if entry.standing.is_checked {
+            <SendBack listed={row.listed} class="small"/>
+          }
         }
         else => "{@table.cell_text(row, field)}"
       }

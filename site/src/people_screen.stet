@@ -129,7 +129,7 @@ view Changes(person: Person, is_admin: Bool) {
 }
 
 fn switch_access(person: Person) {
-  detail = "They're signed out, their listing leaves the board, and any swap of theirs that isn't yet approved ends."
+  detail = "They're signed out, their listing leaves the board, and any swap of theirs that isn't yet approved ends. You can then delete their listing, under Office and Listings."
   if person.is_disabled
       or await dialog.confirm(
         "Disable {person.name}?",
