@@ -104,3 +104,15 @@ test "the form says which changes send a checked listing back to the office"
     expect tab.count(css(".alert")) == 0
   })
 }
+
+const warning = "Another household can work your figure out from its matches, so give one that you'd be content with."
+
+test "the form warns that a saving or a budget can be worked out" with scenarios, test_tabs {
+  aim = each("Less space", "More space")
+  play(() => {
+    tab = joined("helga").open_tab("/listing/edit")
+    tab.click(aim)
+    expect tab.has_text(css("form"), "Other members aren't shown your saving or your budget.")
+    expect tab.has_text(css("form"), warning)
+  })
+}
