@@ -3,7 +3,7 @@ import server/scenarios { anonymous }
 import ./account { joined, signed_in }
 import ./main { play }
 
-const addresses: [Str] = [
+pub const addresses: [Str] = [
   "/", "/board", "/board/gone", "/listing", "/listing/edit", "/swaps", "/swaps/gone", "/account",
   "/office", "/office/swaps/gone", "/people", "/forgot-password", "/reset", "/nowhere",
 ]

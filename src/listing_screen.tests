@@ -1,6 +1,7 @@
 import test_tabs { BrowserTab, css }
 import server/scenarios
 import ./account { joined }
+import ./error_screen { addresses }
 import ./households { details, helga_home, listed, on_board, round_emre }
 import ./main { play }
 import ./listings
@@ -114,5 +115,21 @@ test "the form warns that a saving or a budget can be worked out" with scenarios
     tab.click(aim)
     expect tab.has_text(css("form"), "Other members aren't shown your saving or your budget.")
     expect tab.has_text(css("form"), warning)
+  })
+}
+
+test "each screen that has a member's saving or budget has that warning" with scenarios, test_tabs {
+  (home, label) = each((helga_home, "Saving you need"), (round_emre, "Most you can spend"))
+  play(() => {
+    tab = on_board("ann", home).open_tab("/")
+    var with_figure = List<Text>(), with_warning = List<Text>()
+    for address in addresses {
+      tab.visit(address)
+      if tab.has_text(css("main"), label) { with_figure.push(address) }
+      if tab.has_text(css("main"), warning) { with_warning.push(address) }
+    }
+
+    expect with_figure.has("/listing/edit")
+    expect with_warning == with_figure
   })
 }
