@@ -8,7 +8,6 @@ The brief is silent on these. Each line says what the app does until the coopera
 - **Who counts as a member?** Anyone can make an account, but sees no flat until the office has checked their listing against its register. Strangers can still fill the office's list, or the server's memory, so the cooperative may prefer to invite everyone (share/joining.stet).
 - **Is a flat tied to its agreed swap for good?** No, only until the swap is called off or the keys have changed hands. Its new occupant may then list it.
 - **Are rents cold or warm?** The form asks for warm rents, with service charges and heating, since that's what a household pays.
-- **May a member find out another's limit?** Today they can. By changing their own rent about 20 times, a downsizer finds a budget to the cent, unnoticed, and can then ask for all of it. A growing household is shown the most that a downsizer would pay, and the office, which also sees their rent, can work out their saving. A daily limit on changes would slow the first, but only matching in rounds would stop it.
 - **Can a household block another?** No.
 - **May a former partner recognise a later listing?** The page doesn't point it out, but the server sends each flat with its owner's account id. So someone who once agreed a swap with you can tell that any later listing is yours, though not its address. Giving each listing an id of its own would stop that.
 - **May someone in the office have a listing?** Yes. They can't check it or decide on their own swap. But they see every owner's name and rent, and can send back a rival's listing or decline a rival's swap.
@@ -35,7 +34,7 @@ The brief is silent on these. Each line says what the app does until the coopera
 ### Who sees what
 13. Your address and phone number appear only while you're in a swap that both have agreed to, and only to the other household and the office.
 14. Other members don't see your name, email address or flat number until you've both agreed.
-15. Nobody else is shown your budget, and no other member is shown your current rent or your saving. A member can still work out someone's limit, as the open questions say.
+15. Nobody else is shown your budget, and no other member is shown your current rent or your saving. Another household can still work out your figure from its matches, with no limit on its tries, and the listing form says so.
 16. A proposal is seen only by its two households, and nobody else can tell that there is one.
 
 | Who | Sees | Does |

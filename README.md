@@ -44,7 +44,7 @@ For who sees what (src/privacy.stet and src/privacy_writes.stet). src/secrets.st
 - a current rent or a saving to another member, or a budget to anyone else;
 - a proposal, or even that there is one, to anyone but its two households, until it's agreed.
 
-Matching has to tell a member three things about a flat on the board, and the proofs allow them: whether their own flat suits that household, the most that a downsizer would pay, and whether a budget is enough. A household may also tell whether the other listing in a swap of its own has changed. The office sees current rents, so it can work out a saving from a contribution.
+Matching has to tell a member three things about a flat on the board, and the proofs allow them: whether their own flat suits that household, the most that a downsizer would pay, and whether a budget is enough. So by changing their own saving, a downsizer can work out a budget. A household may also tell whether the other listing in a swap of its own has changed. The office sees current rents, so it can work out a saving from a contribution.
 
 Code can reach a saved address only through the six exports that src/main.stet lists, and the compiler refuses any other way. It doesn't stop new code from calling one of the six and passing the address on. Saving a listing stores its address and its flat just as they were sent, and leaves every name and the office's note alone, so the address isn't copied into those.
 

@@ -41,6 +41,9 @@ pub fn aim(home: Home) -> Text {
   }
 }
 
+// Goes wherever a member's own saving or budget is.
+pub const figure_warning = "Another household can work your figure out from its matches, so give one that you'd be content with."
+
 pub fn prospect(found: Prospect) -> Text {
   match found {
     :matches(costs) => "A match at {euros(costs.monthly())}"
