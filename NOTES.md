@@ -1,17 +1,7 @@
 # Notes
 
 ## Open questions
-The brief is silent on these. Each line says what the app does until the cooperative decides.
-
-- **May two households agree on another figure than the suggested one?** No. They agree to the suggested figure, and a household that wants another changes its saving or its budget.
-- **How long is the contribution paid, and who collects it?** The app records a monthly figure with no end, and moves no money. A later rent increase doesn't change it.
-- **Who counts as a member?** Anyone can make an account, but sees no flat until the office has checked their listing against its register. Strangers can still fill the office's list, or the server's memory, so the cooperative may prefer to invite everyone (share/joining.stet).
-- **Is a flat tied to its agreed swap for good?** No, only until the swap is called off or the keys have changed hands. Its new occupant may then list it.
-- **Are rents cold or warm?** The form asks for warm rents, with service charges and heating, since that's what a household pays.
-- **Can a household block another?** No.
-- **May a former partner recognise a later listing?** The page doesn't point it out, but the server sends each flat with its owner's account id. So someone who once agreed a swap with you can tell that any later listing is yours, though not its address. Giving each listing an id of its own would stop that.
-- **May someone in the office have a listing?** Yes. They can't check it or decide on their own swap. But they see every owner's name and rent, and can send back a rival's listing or decline a rival's swap.
-- **How long is personal data kept?** Accounts and swaps, with their names, rents, savings and budgets, are kept for good.
+There are none.
 
 ## Rules that always hold
 
@@ -61,3 +51,14 @@ The brief is silent on these. Each line says what the app does until the coopera
 - Disabling an account takes its listing off the board, and ends its swaps that aren't yet approved.
 - Anyone in the office can then delete that listing from its list, after confirming, unless it's in an approved swap. The address and phone number go with it, unseen. Past swaps stay as they are, and no email is sent.
 - People get an email when their listing is checked, when a newly checked flat matches theirs, and when someone else moves their swap on. The office gets one at 8:00 on each day that a listing or a swap is waiting for it. No email has a name, an address or a figure in it.
+
+### What the cooperative has decided
+- Only the suggested figure can be agreed, so a household that wants another changes its saving or its budget. The figure has no end date, a later rent increase doesn't change it, and the app moves no money.
+- Anyone may join, and sees no flat until the office has checked their listing.
+- Rents are warm, with service charges and heating.
+- A flat is free again after its handover, and its new occupant may list it.
+- The office doesn't see or check an address before both households agree. It may work out a saving from a rent and a contribution.
+- A former partner may recognise a later listing, by the account's id that's sent with it.
+- Someone in the office may have a listing. They can't check it or decide on their own swap, and otherwise see and do all that the office does.
+- Nobody can block another member.
+- Accounts and swaps, with their names, rents, savings and budgets, are kept for good.

@@ -2,7 +2,7 @@
 
 A swap board for a Berlin housing cooperative. Members list their flat, and say what they need to save or the most that they can spend. The app finds direct swaps, and works out the smallest monthly contribution that lets the downsizer pay less without breaking the other household's budget. Both households agree to the figure, then see each other's address, and the office approves the exchange.
 
-NOTES.md has the open questions and the rules.
+NOTES.md has the rules, and what the cooperative has decided.
 
 ## Starting it
 It's written in Stet, and its tests and `stet run --watch` need Node 22.15 or later.
