@@ -30,7 +30,8 @@ fn says_the_same(old_row: Listing?, new_row: Listing?) -> Bool {
 
 pub fn only_own_contact(before: State, after: State, tx: Tx) -> Bool {
   after.contacts.all_changes(before.contacts, (owner_id, _, new_row) => {
-    contact = new_row else return owner_id == tx.user_id or office_may_delete(before, after, tx, owner_id)
+    contact =
+      new_row else return owner_id == tx.user_id or office_may_delete(before, after, tx, owner_id)
     owner_id == tx.user_id and contact.owner == owner_id
   })
 }

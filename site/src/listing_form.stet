@@ -90,7 +90,10 @@ view ListingFields(edit details: Draft<Details>) {
       />
     </div>
   </Part>
-  <Part title="What you need" note="Other members aren't shown your saving or your budget. {wording.figure_warning}">
+  <Part
+    title="What you need"
+    note="Other members aren't shown your saving or your budget. {wording.figure_warning}"
+  >
     <WishFields home={edit @details.home}/>
   </Part>
   <Part

@@ -44,7 +44,9 @@ view Listing(listing: OwnListing) {
     <div class="card stack">
       <p class="eyebrow">"What they don't"</p>
       <PrivateFigures details={listing.details}/>
-      <p class="muted">"Members aren't shown your saving or your budget. {wording.figure_warning}"</p>
+      <p class="muted">
+        "Members aren't shown your saving or your budget. {wording.figure_warning}"
+      </p>
     </div>
   </div>
 }

@@ -70,7 +70,12 @@ view DeleteListing(listed: ListedEntry) {
 
   fn delete() {
     detail = "Their address and phone number are deleted with it, for good. Their past swaps stay."
-    if await dialog.confirm("{@title}?", detail: detail, accept: "Delete it", is_destructive: true) {
+    if await dialog.confirm(
+      "{@title}?",
+      detail: detail,
+      accept: "Delete it",
+      is_destructive: true,
+    ) {
       await Server.checks.delete(@decision.seen)
     }
   }
