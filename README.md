@@ -34,9 +34,14 @@ For every change that the server can save (src/rules.stet). These are also check
 - A flat number is in only one agreed swap at a time. That the number is the right one rests on the office's check.
 - While a swap is agreed or approved, its households can't change, pause or delete their listings, addresses or phone numbers. The office can only take such a listing off the board, or delete it at the handover.
 - Only the office approves a swap, sets its moving day or gives a reason, and never for their own. It approves only once both have agreed. Only the office lets a listing onto the board, and never their own.
-- A listing stays checked only while its flat number, district, rooms, area, floor, step-free access, balcony and both rents stay the same. Saving any other change leaves it checked (src/listings.stet), and the office can only put on the board the facts that it was shown (src/checks.stet).
+- A listing stays checked only while its flat number, district, rooms, area, floor, step-free access, balcony and both rents stay the same.
 - Only its owner can change a listing's flat, rents, wishes, email or address. A handover deletes both listings, and an address goes whenever its listing does.
-- Apart from a handover, only its owner can delete a listing, or the office while that account is disabled. The office's deletion changes no swap and no other listing (src/checks.stet).
+- Apart from a handover, only its owner can delete a listing, or the office while that account is disabled.
+
+For saving, checking and deleting a listing (src/listings.stet, src/checks.stet):
+- A save that changes none of the facts above leaves a checked listing on the board, or paused, as it was.
+- A check goes through only if the flat, its number and its rents are those that the office's page sent. That the page shows them is only tested.
+- The office's deletion removes that listing and its address, and changes no swap and no other listing.
 
 For who sees what (src/privacy.stet and src/privacy_writes.stet). src/secrets.stet lists all that a user may know. The queries about the board, listings and swaps give a caller the same reply or refusal, however the rest of the saved data differs. So do the mutations of listings and swaps. So none of them gives away:
 - an address or a phone number, except to its owner, and to the other household and the office while a swap is agreed or approved;

@@ -29,6 +29,8 @@ pub fn update(user: User, a: State, b: State, start: Tx, change: Edit<Details>) 
   claim result
 
   proof same_held_member(user, a, b, user.id)
+  prove identical(access.own_listing(a, user), access.own_listing(b, user))
+  prove identical(access.own_contact(a, user), access.own_contact(b, user))
   same_reply(a, b, start, (db, tx) => listings.update(user, edit db, edit tx, change))
 }
 

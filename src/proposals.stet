@@ -100,13 +100,14 @@ fn check_household_limit(db: State, user: User, other_id: Str, now: Moment) {
 
   // An earlier release allowed more than the limit, so the oldest isn't always the one to wait for.
   free_at = recent[recent.size - max_proposals_to_one] + proposal_window
-  day = berlin.time_zone().format("%-d %B, after %H:%M", free_at)
+  day_and_time = berlin.time_zone().format("%-d %B, after %H:%M", free_at)
   fail calls.invalid(
-    "You can propose to one household three times in 30 days. You may ask them again on {day}."
+    "You can propose to one household three times in 30 days. You may ask them again on {day_and_time}."
   )
 }
 
 pub fn recent_proposal_times(db: State, user: User, other_id: Str, now: Moment) -> List<Moment> {
+  // The proof of the rule about a fourth proposal needs this as a count.
   claim result.size == access.own_swaps_with(db, user, other_id)
     .count(((_, swap)) => time_if_counted(swap, user, now) is not none)
 
@@ -114,6 +115,7 @@ pub fn recent_proposal_times(db: State, user: User, other_id: Str, now: Moment) 
     .filter_map(((_, swap)) => time_if_counted(swap, user, now))
 }
 
+// A swap's first step is its proposal.
 pub fn time_if_counted(swap: Swap, user: User, now: Moment) -> Moment? {
   step = try swap.history.first()
   if swap.proposer_id == user.id and now - step.at < proposal_window { step.at } else { none }
