@@ -6,10 +6,10 @@ There are none.
 ## Rules that always hold
 
 ### Money
-1. The suggested contribution is the smallest amount, possibly zero, that gives the downsizer the saving they stated.
-2. The growing household's new rent plus the contribution is never over its budget. If it would be, there's no match.
-3. Nobody pays more by moving to a smaller flat, and nobody gets a contribution that's more than their new rent.
-4. Once a swap is proposed, its flats, its rents and its contribution never change.
+1. The suggested contribution is the smallest amount, possibly zero, that gives the downsizer the saving they stated, for as long as it runs.
+2. The growing household's new rent plus the contribution is never over its budget, and the term is never longer than it would pay. If either would be, there's no match.
+3. Nobody pays more by moving to a smaller flat while the contribution runs, and nobody gets a contribution that's more than their new rent.
+4. Once a swap is proposed, its flats, its rents, its contribution and the term that was offered never change.
 
 ### Agreeing
 5. A swap is agreed only when each household has said yes itself, to the listings as they stand.
@@ -24,23 +24,32 @@ There are none.
 ### Who sees what
 13. Your address and phone number appear only while you're in a swap that both have agreed to, and only to the other household and the office.
 14. Other members don't see your name, email address or flat number until you've both agreed.
-15. Nobody else is shown your budget, and no other member is shown your current rent or your saving. Another household can still work out your figure from its matches, with no limit on its tries, and the listing form says so.
+15. Nobody else is shown your budget or the longest you'd pay, and no other member is shown your current rent or your saving. Another household can still work out your figure from its matches, with no limit on its tries, and the listing form says so.
 16. A proposal is seen only by its two households, and nobody else can tell that there is one.
+
+### Payments
+17. You're never listed as paying another amount, or for more months, than you saw when you said yes.
+18. A completed swap's contribution is listed exactly once for each month of its term, and in no other, unless the office ends it early or its receiver completes another swap. Disabling an account changes no payment.
+19. Only the office ends a contribution early, with a reason, and never their own. The last month that it names is the current one in Berlin or later, and earlier than the last month so far.
+20. Only its two households and the office see a swap's payments, and the office's list has no address, saving or budget. Of a receiver's next swap, the payer learns only that they've moved, and so which month is the last. A new partner isn't told of an earlier contribution.
 
 | Who | Sees | Does |
 |-|-|-|
 | A visitor | How the board works | Joins, or signs in |
 | Someone whose listing isn't checked | Their own listing and swaps | Writes, changes or deletes their listing |
 | A member with a checked listing | Also the flats on the board, with no names, and what each match would cost them | Also pauses their listing, and proposes, agrees to or leaves a swap |
-| The office (staff) | The board, each listing's owner, flat number and rents, and the swaps that were agreed | Checks listings, approves or declines exchanges, records handovers, invites or disables members, and deletes a disabled account's listing |
+| The office (staff) | The board, each listing's owner, flat number and rents, the swaps that were agreed, and each month's payments | Checks listings, approves or declines exchanges, records handovers, ends contributions early, invites or disables members, and deletes a disabled account's listing |
 | An admin | The same as the office | Also gives out roles |
 
 ## Other rules that a user would notice
 - An account has one listing, which looks for either less space or more.
 - A match pairs a downsizer with a growing household that has fewer rooms. Each flat has to have the rooms that its new household asked for, and be step-free if they need that.
 - A saving may be zero, and can't be more than the current rent.
+- A downsizer says how long they need their saving, and a growing household the longest it would pay: 1 to 30 whole years, or "no end", which is the default and the longest. Listings and swaps that an earlier release saved have no end.
+- A contribution's term is the downsizer's choice, so a household that matches sees it. A zero contribution has no term, and years don't affect that match. The board gives the years as the reason only when nothing else is in the way.
+- Before saying yes, each household sees the term, the total and what it would pay afterwards, or that there's no end. A downsizer who'd then pay more than today is warned, with the difference. The office sees the term and the total before approving.
 - Changing the flat number, district, rooms, area, floor, step-free access, balcony or either rent sends a listing to be checked again, and changing it back doesn't restore the check. So does saving a listing that the office sent back. Once it's checked, it goes on the board even if it was paused. The form says which changes those are.
-- The description, what the household needs, the address and the phone number can change with no check.
+- The description, what the household needs, its years, the address and the phone number can change with no check.
 - Open proposals lapse when either listing changes or leaves the board, or when either flat goes into another agreed swap. A change of address or phone number doesn't end them.
 - If two households propose to each other, that's an agreement.
 - Someone who was turned down can't ask the same household again while both listings say what they said then. Any later proposal between the two ends that no for good.
@@ -48,12 +57,17 @@ There are none.
 - Agreeing to a proposal, even by proposing the same swap back, counts towards neither limit, and neither refuses it.
 - Either household can call off an agreed swap until the office approves it. After that only the office can, and it has to give a reason.
 - The office sets a moving day, which can't be in the past in Berlin, and may move it. From that day on it can record the handover, which deletes both listings and their addresses.
+- There are twelve whole payments a year. The first is for the first calendar month that begins on or after the moving day. From approval on, a swap's page and printout have the first and last month, the number of payments and the total.
+- The office's list for a month, by default the current one in Berlin, has each completed swap with a payment in it, and their sum. It goes by the payer's flat number and then the receiver's. Those are the flats that they last moved into, even in the list for an earlier month. It downloads as a CSV file, in which no name can run as a formula.
+- The office confirms before it ends a contribution. If the last month is before the first, nothing is paid. Both households see the reason, and the new months and total beside what was agreed. If the office ends it again, sooner still, the new reason replaces the old.
+- When a receiver completes another swap, the contribution to them ends with the month before that swap's first month, even if that swap has no contribution, unless it ends by then anyway. That goes by the moving day, however late the handover is recorded, and covers swaps that an earlier release completed, for which no email is sent. A payer who swaps again goes on paying.
+- Matching counts neither. A member's listing form, and the office's page for a swap that's agreed or approved, say what would end and what's still owed.
 - Disabling an account takes its listing off the board, and ends its swaps that aren't yet approved.
 - Anyone in the office can then delete that listing from its list, after confirming, unless it's in an approved swap. The address and phone number go with it, unseen. Past swaps stay as they are, and no email is sent.
-- People get an email when their listing is checked, when a newly checked flat matches theirs, and when someone else moves their swap on. The office gets one at 8:00 on each day that a listing or a swap is waiting for it. No email has a name, an address or a figure in it.
+- People get an email when their listing is checked, when a newly checked flat matches theirs, and when someone else moves their swap on. Both households get one when the office ends their contribution, and the payer does when the receiver's move ends it. Only that email goes to a disabled account too, since its payments go on. The office gets one at 8:00 on each day that a listing or a swap is waiting for it. No email has a name, an address or a figure in it.
 
 ### What the cooperative has decided
-- Only the suggested figure can be agreed, so a household that wants another changes its saving or its budget. The figure has no end date, a later rent increase doesn't change it, and the app moves no money.
+- Only the suggested figure can be agreed, so a household that wants another changes its saving or its budget. A later rent increase doesn't change it, and the app moves no money.
 - Anyone may join, and sees no flat until the office has checked their listing.
 - Rents are warm, with service charges and heating.
 - A flat is free again after its handover, and its new occupant may list it.
