@@ -2,6 +2,7 @@
 // message that follows each `where`.
 import ./costs { Costs, Side }
 import ./money { Euros, Rent, Saving }
+import ./months { Years }
 
 pub table District           | title: Str {
   charlottenburg_wilmersdorf | "Charlottenburg-Wilmersdorf"
@@ -46,7 +47,9 @@ pub data Flat {
 // A downsizer states the saving that they need, and a growing household the most that it can spend.
 pub type Aim = downsize(Saving) | grow(Rent)
 
-pub data Wish { aim: Aim, min_rooms: Rooms, needs_step_free: Bool }
+// `years` is how long a downsizer needs their saving, or the longest that a growing household would
+// pay. It's none for no end.
+pub data Wish { aim: Aim, min_rooms: Rooms, needs_step_free: Bool, years: Years? = none }
 
 pub data Home { flat_number: FlatNumber, flat: Flat, current_rent: Rent, wish: Wish }
   where not (wish.aim is :downsize(saving) and saving > current_rent),
@@ -72,4 +75,6 @@ pub table Obstacle   | text: Str {
   has_steps          | "Not step-free"
   mine_does_not_suit | "Your flat doesn't suit them"
   over_their_budget  | "Beyond their budget"
+  over_my_years      | "Needs more years than you'd pay"
+  over_their_years   | "More years than they'd pay"
 }

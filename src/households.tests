@@ -3,6 +3,7 @@ import calls { Edit }
 import server/scenarios { TestClient }
 import ../share/contacts { Contact }
 import ../share/homes { Aim, Flat, Home, Wish }
+import ../share/months { Years }
 import ./account { joined, signed_in }
 import ./checks { entry_of }
 import ./listings { Details }
@@ -84,6 +85,10 @@ pub const round_emre = Home {
   wish: Wish { aim: :grow(1_250), min_rooms: 3, needs_step_free: false },
 }
 
+// The same two, with a term of five years, and a longest of ten.
+pub const helga_for_5_years = with_years(round_helga, 5)
+pub const emre_for_10_years = with_years(round_emre, 10)
+
 // Emre's home, with each fact that the office checks changed in turn.
 pub const emre_with_other_facts: [Home] = [
   Home { ..round_emre, flat_number: 9 },
@@ -104,6 +109,7 @@ pub const emre_with_same_facts: [Home] = [
   Home { ..round_emre, wish: Wish { ..round_emre.wish, aim: :grow(1_300) } },
   Home { ..round_emre, wish: Wish { ..round_emre.wish, min_rooms: 4 } },
   Home { ..round_emre, wish: Wish { ..round_emre.wish, needs_step_free: true } },
+  emre_for_10_years,
   Home { ..round_emre, wish: Wish { ..round_emre.wish, aim: :downsize(50), min_rooms: 1 } },
 ]
 
@@ -139,6 +145,10 @@ pub fn saved_details(member: TestClient) -> Details {
 
 // The same home, with another saving or budget, which needs no new check.
 pub fn with_aim(home: Home, aim: Aim) -> Home { Home { ..home, wish: Wish { ..home.wish, aim } } }
+
+pub fn with_years(home: Home, years: Years?) -> Home {
+  Home { ..home, wish: Wish { ..home.wish, years } }
+}
 
 pub fn change_home(member: TestClient, home: Home) {
   saved = saved_details(member)

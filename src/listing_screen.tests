@@ -39,6 +39,7 @@ test "a member lists their flat, and reads it back" with scenarios, test_tabs {
     expect tab.texts(css(".facts .badge")) == ["96 m²", "Floor 3", "Balcony"]
     expect tab.texts(css("dd")) == [
       "€980",
+      "No end",
       "€610.40",
       "€50",
       "At least 2 rooms, step-free",
@@ -75,7 +76,7 @@ test "a member changes their listing, and then deletes it" with scenarios, test_
     tab.type("Most you can spend", "1300")
     tab.type("Fewest rooms you'd take", "5")
     tab.click("Save")
-    expect tab.texts(css("dd"))[1..4] == ["€610", "€1,300", "At least 5 rooms"]
+    expect tab.texts(css("dd"))[1..5] == ["€610", "€1,300", "No end", "At least 5 rooms"]
 
     tab.click("Delete")
     tab.click("Delete it")

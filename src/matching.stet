@@ -2,6 +2,7 @@
 import ../share/contribution { Downsizer, Grower }
 import ../share/homes { Flat, Home, Obstacle, Wish }
 import ../share/money { Euros }
+import ../share/months { Years }
 
 // A growing household is told how far its own budget falls short. A downsizer isn't, since that
 // would give the other's budget away.
@@ -26,7 +27,11 @@ pub fn fit(mine: Home, theirs: Home) -> Fit {
     budgets(mine, theirs) else budgets(theirs, mine) else return :blocked(:same_direction)
   if flaw(theirs.flat, mine) is some(obstacle) { return :blocked(obstacle) }
   if flaw(mine.flat, theirs) is not none { return :blocked(:mine_does_not_suit) }
-  if contribution.suggest(downsizer, grower) is some(amount) { return :matches(amount) }
+  if contribution.suggest(downsizer, grower) is some(amount) {
+    if amount > 0 and years_obstacle(mine, theirs) is some(obstacle) { return :blocked(obstacle) }
+    return :matches(amount)
+  }
+
   if mine.wish.aim is :downsize(_) { return :blocked(:over_their_budget) }
   :short_by(grower.next_rent + contribution.needed(downsizer) - grower.budget)
 }
@@ -41,6 +46,12 @@ pub spec fn works(larger: Home, smaller: Home, amount: Euros) -> Bool {
     and amount >= 0
     and larger.current_rent - (smaller.flat.new_rent - amount) >= saving
     and larger.flat.new_rent + amount <= budget
+    and (amount == 0 or length(larger.wish) <= length(smaller.wish))
+}
+
+// No end is longer than any number of years.
+spec fn length(wish: Wish) -> Int {
+  if wish.years is some(years) { years } else { months.max_years + 1 }
 }
 
 spec fn meets(flat: Flat, wish: Wish) -> Bool {
@@ -55,6 +66,21 @@ fn budgets(larger: Home, smaller: Home) -> (Downsizer, Grower)? {
     Downsizer { current_rent: larger.current_rent, saving, next_rent: smaller.flat.new_rent },
     Grower { budget, next_rent: larger.flat.new_rent },
   )
+}
+
+// Neither household is told how many years apart they are.
+fn years_obstacle(mine: Home, theirs: Home) -> Obstacle? {
+  match mine.side() {
+    :downsizer if is_longer(mine.wish.years, theirs.wish.years) => :over_their_years
+    :grower if is_longer(theirs.wish.years, mine.wish.years) => :over_my_years
+    else => none
+  }
+}
+
+fn is_longer(needed: Years?, longest: Years?) -> Bool {
+  limit = longest else return false
+  years = needed else return true
+  years > limit
 }
 
 // Why the household that lives in `home` wouldn't move into `flat`, money aside.

@@ -240,6 +240,17 @@ fn is_fair(terms: Terms) -> Bool {
   is_least and larger.flat.new_rent + amount <= budget and larger.flat.rooms > smaller.flat.rooms
 }
 
+pub fn terms_are_short_enough(before: State, after: State) -> Bool {
+  after.swaps.all_new_values(
+    before.swaps,
+    swap => swap.terms,
+    terms => {
+      longest = terms.grower.home.wish.years else return true
+      terms.contribution == 0 or (terms.downsizer.home.wish.years is some(years) and years <= longest)
+    },
+  )
+}
+
 pub fn flats_suit(before: State, after: State) -> Bool {
   after.swaps.all_new_values(
     before.swaps,

@@ -154,6 +154,10 @@ pub State is saved_state.Stored {
     kept_fair = checks.keeps_rule("a contribution is the least that satisfies both", fair)
     proved require kept_fair
 
+    short = rules.terms_are_short_enough(before, after)
+    kept_short = checks.keeps_rule("a term is no longer than its payer would pay", short)
+    proved require kept_short
+
     suited = rules.flats_suit(before, after)
     kept_suited = checks.keeps_rule("each flat suits the household that would move in", suited)
     proved require kept_suited

@@ -5,6 +5,7 @@ import ../share/homes { Flat, Wish }
 import ../share/stages { Stage }
 import ./households {
   emre_home, emre_with_other_facts, emre_with_same_facts, helga_home, lena_home, round_emre,
+  with_years,
 }
 import ./swap_rows { Party, Step, Terms }
 
@@ -337,6 +338,19 @@ test "a contribution is the least that satisfies both" {
   expect rules.contributions_are_fair(State {}, after)
   after.swaps.put("2", Swap { ..swap_at(:proposed), terms: unfair })
   expect not rules.contributions_are_fair(before, after)
+}
+
+test "a term is no longer than its payer would pay, unless there's no contribution" {
+  (needed, contribution) = (each(some(4), some(5), none), each(terms.contribution, 0))
+  chosen = Terms {
+    downsizer: Party { member_id: "helga", home: with_years(helga_home, needed) },
+    grower: Party { member_id: "emre", home: with_years(emre_home, 4) },
+    contribution,
+  }
+
+  var db = State {}
+  db.swaps.put("1", Swap { ..swap_at(:proposed), terms: chosen })
+  expect rules.terms_are_short_enough(State {}, db) == (needed == 4 or contribution == 0)
 }
 
 test "each flat suits the household that would move in" {

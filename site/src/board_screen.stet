@@ -32,11 +32,12 @@ fn row_for(offer: Offer) -> Row {
   }
 }
 
-// Matches come first, and then the flats that only money is in the way of.
+// Matches come first, and then the flats that only money or its years are in the way of.
 table distance(prospect: Prospect) -> Int {
   :matches(_)                                  => 0
   :short_by(_) or :blocked(:over_their_budget) => 1
-  else                                         => 2
+  :blocked(:over_my_years) or :blocked(:over_their_years) => 1
+  else => 2
 }
 
 view BoardScreen(

@@ -3,6 +3,7 @@ import editing { Draft }
 import router
 import widgets/toasts
 import ../../share/homes { District, Flat, Home }
+import ../../share/months { Years }
 import ../../src/listings { Details }
 import ./layout { Field, Shell }
 import ./wording { euros }
@@ -190,11 +191,21 @@ view WishFields(edit home: Draft<Home>) {
         hint={saving_hint(@home)}
         value={edit @home.wish.aim.downsize}
       />
+      <YearsField
+        label="How long you need the saving"
+        hint="A contribution to you stops after that. A household that matches sees this."
+        years={edit @home.wish.years}
+      />
     } else if @home.wish.aim.grow.is_on() {
       <MoneyField
         label="Most you can spend"
         hint="That's rent and contribution together."
         value={edit @home.wish.aim.grow}
+      />
+      <YearsField
+        label="Longest you'd pay"
+        hint="That's for a contribution. This is as private as your budget."
+        years={edit @home.wish.years}
       />
     }
   </div>
@@ -209,6 +220,21 @@ fn saving_hint(home: Draft<Home>) -> Text {
       "You'd pay at most {euros(rent - saving)} a month."
     else => "Enter 0 if you just don't want to pay more."
   }
+}
+
+view YearsField(label: Str, hint: Str, edit years: Draft<Years?>) {
+  <div>
+    <label>
+      {label}
+      <select aria-label={label} value={edit @years}>
+        <option value="">"No end"</option>
+        for count in 1..=months.max_years {
+          <option value="{count}">{wording.years(count)}</option>
+        }
+      </select>
+      <small>{hint}</small>
+    </label>
+  </div>
 }
 
 view MoneyField(label: Str, hint: Str, ...input) {

@@ -39,6 +39,9 @@ view Listing(listing: OwnListing) {
       <FlatDescription flat={@home.flat}/>
       <dl class="figures">
         <div><dt>"Rent for a new occupant"</dt><dd>{euros(@home.flat.new_rent)}</dd></div>
+        if @home.side() is :downsizer {
+          <div><dt>"Term of a contribution"</dt><dd>{wording.term(@home.wish.years)}</dd></div>
+        }
       </dl>
     </div>
     <div class="card stack">
@@ -110,7 +113,10 @@ view PrivateFigures(details: Details) {
     <div><dt>"Your current rent"</dt><dd>{euros(@home.current_rent)}</dd></div>
     match @home.wish.aim {
       :downsize(saving) => <div><dt>"Saving you need"</dt><dd>{euros(saving)}</dd></div>
-      :grow(budget) => <div><dt>"Most you can spend"</dt><dd>{euros(budget)}</dd></div>
+      :grow(budget) => {
+        <div><dt>"Most you can spend"</dt><dd>{euros(budget)}</dd></div>
+        <div><dt>"Longest you'd pay"</dt><dd>{wording.term(@home.wish.years)}</dd></div>
+      }
     }
     <div><dt>"Looking for"</dt><dd>{wording.wish(@home.wish)}</dd></div>
     <div><dt>"Flat number"</dt><dd>"{@home.flat_number}"</dd></div>

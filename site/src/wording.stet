@@ -4,6 +4,7 @@ import ../../share/contacts { Contact }
 import ../../share/costs { Costs, Side }
 import ../../share/homes { Home, Rooms, Wish }
 import ../../share/money { Euros }
+import ../../share/months { Years }
 import ../../src/board { Prospect }
 
 // Cents are shown only if there are some.
@@ -26,6 +27,11 @@ pub fn rooms(count: Rooms) -> Text {
 pub fn wish(wanted: Wish) -> Text {
   "At least {rooms(wanted.min_rooms)}" + if wanted.needs_step_free { ", step-free" } else { "" }
 }
+
+pub fn years(count: Years) -> Text { count.with_noun("year", "years") }
+
+// What a household has chosen, or a contribution's term.
+pub fn term(count: Years?) -> Text { count.map(years) else "No end" }
 
 pub table direction(side: Side) -> Str {
   :downsizer => "less space"
