@@ -37,7 +37,7 @@ pub fn suggest(downsizer: Downsizer, grower: Grower) -> Euros? {
     }
   }
 
-  // Nobody pays more for less space, and nobody is paid to live in a flat.
+  // While it runs, nobody pays more for less space, and nobody is paid to live in a flat.
   claim if result is some(amount) { downsizer.next_rent - amount <= downsizer.current_rent }
   claim if result is some(amount) and downsizer.saving <= downsizer.current_rent {
     amount <= downsizer.next_rent

@@ -63,8 +63,8 @@ pub fn Home.side(self) -> Side {
   if @wish.aim is :downsize(_) { :downsizer } else { :grower }
 }
 
-pub fn Home.costs_in(self, next: Flat, contribution: Euros) -> Costs {
-  Costs { side: @side(), current_rent: @current_rent, next_rent: next.new_rent, contribution }
+pub fn Home.costs_in(self, next: Flat, contribution: Euros, years: Years?) -> Costs {
+  Costs { side: @side(), current_rent: @current_rent, next_rent: next.new_rent, contribution, years }
 }
 
 // Why another flat isn't a match for a member's own, in words for that member.

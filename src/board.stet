@@ -78,7 +78,9 @@ spec fn no_stands(db: State, me: Party, other: Party) -> Bool {
 spec fn is_right(prospect: Prospect, mine: Home, theirs: Home) -> Bool {
   :matches(costs) =
     prospect else return (prospect is :turned_down) == (matching.fit(mine, theirs) is :matches(_))
+  downsizers_years = if mine.wish.aim is :downsize(_) { mine.wish.years } else { theirs.wish.years }
   matching.fit(mine, theirs) == :matches(costs.contribution)
+    and costs.years == (if costs.contribution > 0 { downsizers_years } else { none })
     and costs.current_rent == mine.current_rent
     and costs.next_rent == theirs.flat.new_rent
     and match mine.wish.aim {
@@ -100,7 +102,8 @@ fn prospect(db: State, user: User, id: Str, theirs: Home) -> Prospect {
   match matching.fit(mine, theirs) {
     :matches(_) if was_turned_down(db, user, mine, Party { member_id: id, home: theirs }) =>
       :turned_down
-    :matches(amount) => :matches(mine.costs_in(theirs.flat, amount))
+    :matches(amount) =>
+      :matches(mine.costs_in(theirs.flat, amount, matching.term(mine, theirs, amount)))
     :short_by(amount) => :short_by(amount)
     :blocked(obstacle) => :blocked(obstacle)
   }

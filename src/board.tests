@@ -39,7 +39,9 @@ test "a downsizer's matches come cheapest first, with what each costs" with scen
     helga = on_board("helga", helga_home)
     tab = helga.open_tab("/")
     expect tab.has_text(css(".empty"), "Nothing matches yet.")
-    expect tab.is_visible("Smaller flats in which you'd pay at most €560 a month.")
+    expect tab.is_visible(
+      "Smaller flats in which you'd pay at most €560 a month, while any contribution runs."
+    )
     _ = (on_board("emre", emre_home), on_board("lena", lena_home), on_board("otto", otto_home))
     tab.reload()
     expect tab.texts(css(".match h2")) == ["2.5 rooms in Lichtenberg", "2 rooms in Neukölln"]

@@ -32,7 +32,7 @@ test "a member lists their flat, and reads it back" with scenarios, test_tabs {
     fill_in_as_helga(tab)
     tab.click("It has a balcony")
     tab.click("I need a step-free flat")
-    expect tab.is_visible("You'd pay at most €560.40 a month.")
+    expect tab.is_visible("You'd pay at most €560.40 a month, while any contribution runs.")
     tab.click("Send to the office")
 
     expect tab.is_visible("3.5 rooms in Pankow")

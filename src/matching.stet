@@ -36,6 +36,12 @@ pub fn fit(mine: Home, theirs: Home) -> Fit {
   :short_by(grower.next_rent + contribution.needed(downsizer) - grower.budget)
 }
 
+// A contribution's term is the downsizer's choice, whichever of the two that is.
+pub fn term(one: Home, other: Home, amount: Euros) -> Years? {
+  if amount == 0 { return none }
+  if one.side() is :downsizer { one.wish.years } else { other.wish.years }
+}
+
 // What the brief asks of a swap in which `larger` is given up for `smaller`.
 pub spec fn works(larger: Home, smaller: Home, amount: Euros) -> Bool {
   larger.wish.aim is :downsize(saving)

@@ -37,7 +37,7 @@ pub type Yes = proposal(Terms) | repeat(Text) | agreement(Text)
 
 // Refuse a proposal here, and not in `propose`, so that the proof about privacy covers it.
 pub fn meaning_of_yes(db: State, user: User, now: Moment, seen: Seen<Offer>) -> Yes {
-  // Nobody says yes to another figure than the one that they saw.
+  // Nobody says yes to another figure or term than the one that they saw.
   claim if succeeds and result is :proposal(terms) { was_shown(seen.value, terms) }
   claim if succeeds and result is :agreement(id) {
     db.swaps.row(id) is some(swap) and was_shown(seen.value, swap.terms)
@@ -69,6 +69,7 @@ spec fn was_shown(offer: Offer, terms: Terms) -> Bool {
   other = if offer.side is :downsizer { terms.downsizer } else { terms.grower }
   offer.prospect is :matches(costs)
     and terms.contribution == costs.contribution
+    and (if terms.contribution > 0 { terms.downsizer.home.wish.years == costs.years })
     and other.member_id == offer.id
     and other.home.flat == offer.flat
 }

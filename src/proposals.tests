@@ -72,7 +72,7 @@ test "nobody proposes a figure that they haven't seen, or one of their own" with
   play(() => {
     (helga, emre) = (on_board("helga", helga_home), on_board("emre", emre_home))
     seen = offer_of(emre, helga_home)
-    free = Offer { ..seen.value, prospect: :matches(emre_home.costs_in(helga_home.flat, 0)) }
+    free = Offer { ..seen.value, prospect: :matches(emre_home.costs_in(helga_home.flat, 0, none)) }
     expect emre.send(Server.proposals.propose(Seen.of(free))) fails e and e.kind is :invalid
 
     change_home(helga, Home { ..helga_home, current_rent: 600 })

@@ -3,6 +3,7 @@ import time
 import server/store
 import ../share/homes { Home }
 import ../share/money { Euros }
+import ../share/months { Years }
 import ../share/stages { Stage }
 
 // A household, with its listing as that stood when the swap was proposed.
@@ -24,6 +25,11 @@ pub data Swap {
 
 pub fn Swap.after(self, step: Step) -> Swap {
   Swap { ..self, stage: step.stage, history: @history + [step] }
+}
+
+// It's none if there's no end, or no contribution.
+pub fn Terms.years(self) -> Years? {
+  if @contribution == 0 { none } else { @downsizer.home.wish.years }
 }
 
 pub fn Terms.involves(self, member_id: Str) -> Bool {

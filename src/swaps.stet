@@ -5,6 +5,7 @@ import ../share/contacts { Contact }
 import ../share/costs { Costs }
 import ../share/homes { Flat }
 import ../share/money { Euros }
+import ../share/months { Years }
 import ../share/stages { Stage }
 import ./access
 import ./account
@@ -33,6 +34,7 @@ pub data ShownSwap {
   stage: Stage,
   viewpoint: Viewpoint,
   contribution: Euros,
+  years: Years?,  // none if there's no end, or no contribution
   downsizer: Household,
   grower: Household,
   history: List<Event>,
@@ -49,10 +51,12 @@ export query one(user: User, db: State, id: Text) -> ShownSwap {
 }
 
 pub fn shown(db: State, user: User, id: Str, swap: Swap) -> ShownSwap {
-  // Everyone is shown the figure that was saved, and each household the rent of the other's flat.
+  // Everyone is shown the figure and the term that were saved, and each household the rent of the
+  // other's flat.
   claim result.contribution == swap.terms.contribution
-  claim shows_costs(result.downsizer, swap.terms.downsizer, swap.terms.grower, result.contribution)
-  claim shows_costs(result.grower, swap.terms.grower, swap.terms.downsizer, result.contribution)
+  claim if result.contribution > 0 { result.years == swap.terms.downsizer.home.wish.years }
+  claim shows_costs(result.downsizer, swap.terms.downsizer, swap.terms.grower, result)
+  claim shows_costs(result.grower, swap.terms.grower, swap.terms.downsizer, result)
 
   terms = swap.terms
   ShownSwap {
@@ -60,6 +64,7 @@ pub fn shown(db: State, user: User, id: Str, swap: Swap) -> ShownSwap {
     stage: swap.stage,
     viewpoint: viewpoint(user, swap),
     contribution: terms.contribution,
+    years: terms.years(),
     downsizer: household(db, user, id, swap, terms.downsizer, moving_to: terms.grower.home.flat),
     grower: household(db, user, id, swap, terms.grower, moving_to: terms.downsizer.home.flat),
     moving_day: swap.moving_day,
@@ -72,9 +77,10 @@ pub fn shown(db: State, user: User, id: Str, swap: Swap) -> ShownSwap {
   }
 }
 
-spec fn shows_costs(shown: Household, party: Party, other: Party, contribution: Euros) -> Bool {
+spec fn shows_costs(shown: Household, party: Party, other: Party, swap: ShownSwap) -> Bool {
   costs = shown.costs else return not shown.is_mine
-  costs.contribution == contribution
+  costs.contribution == swap.contribution
+    and costs.years == swap.years
     and costs.current_rent == party.home.current_rent
     and costs.next_rent == other.home.flat.new_rent
     and (costs.side is :downsizer) == (party.home.wish.aim is :downsize(_))
@@ -94,7 +100,7 @@ fn household(
   moving_to: Flat,
 ) -> Household {
   id = party.member_id
-  costs = party.home.costs_in(moving_to, swap.terms.contribution)
+  costs = party.home.costs_in(moving_to, swap.terms.contribution, swap.terms.years())
   identity = Identity { name: account.name_of(db, id), flat_number: party.home.flat_number }
   Household {
     id,

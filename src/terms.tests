@@ -1,13 +1,17 @@
 // How long a contribution runs, from the listing form to saying yes.
 import test_tabs { css }
 import server/scenarios
-import ./account { joined }
+import ../share/homes { Home }
+import ../share/money { Rent }
+import ./account { joined, signed_in }
 import ./households {
-  details, emre_for_10_years, helga_for_5_years, on_board, round_emre, round_helga, saved_details,
-  with_years,
+  change_home, lena_home, details, emre_for_10_years, helga_for_5_years, on_board, round_emre,
+  round_helga, saved_details, with_years,
 }
 import ./listings
-import ./main { play }
+import ./main { catch_up, play }
+import ./proposals { offer_of, propose_to }
+import ./swaps
 
 test "a household chooses its years, or no end, and stays on the board" with scenarios, test_tabs {
   (home, label) =
@@ -46,5 +50,91 @@ test "both boards give the years as the reason" with scenarios, test_tabs {
     expect helga.open_tab("/board").texts(css("tbody td")).last() == "More years than they'd pay"
     expect emre.open_tab("/board").texts(css("tbody td")).last()
       == "Needs more years than you'd pay"
+  })
+}
+
+const five_years = "The contribution runs for 5 years, and comes to €9,000 in all."
+const helgas_warning = "After 5 years, you'd pay €100 a month more than today."
+
+test "both households and the office see the term and the total before they say yes"
+    with scenarios, test_tabs {
+  longest = each(10, 5)
+  play(() => {
+    helga = on_board("helga", helga_for_5_years).open_tab("/")
+    emre = on_board("emre", with_years(round_emre, longest)).open_tab("/board")
+    expect emre.texts(css("tbody td")).last() == "A match at €1,130 for 5 years"
+    emre.click("Pankow")
+    expect emre.texts(css(".outcome")) == ["€1,130 a month, €440 more than today, for 5 years"]
+    expect emre.texts(css(".outlook")) == ["{five_years} After that you'd pay €980 a month."]
+    expect emre.count(css(".warning")) == 0
+    emre.click("Propose this swap")
+    expect emre.has_text(css("dialog"), "{five_years} After that you'd pay €980 a month.")
+    emre.click("Yes, I agree")
+
+    catch_up()
+    helga.click("2 rooms in Pankow")
+    expect helga.texts(css(".outcome")) == ["€570 a month, €50 less than today, for 5 years"]
+    expect helga.texts(css(".outlook")) == ["{five_years} After that you'd pay €720 a month."]
+    expect helga.texts(css(".alert.warning")) == [helgas_warning]
+    helga.click("Agree")
+    expect helga.has_text(css("dialog"), "you'd pay €720 a month. {helgas_warning}")
+    helga.click("Yes, I agree")
+
+    office = signed_in("admin").open_tab("/")
+    office.click("helga and emre")
+    expect office.texts(css(".outlook")) == [five_years] and office.is_visible("Approve")
+  })
+}
+
+test "a downsizer is warned only if they'd later pay more than today" with scenarios, test_tabs {
+  (current_rent, warnings) = each((Rent(720), 0), (Rent(719.99), 1))
+  play(() => {
+    _ = on_board("emre", round_emre)
+    tab = on_board("helga", Home { ..helga_for_5_years, current_rent }).open_tab("/")
+    tab.click("2 rooms in Pankow")
+    expect tab.has_text(css(".outlook"), "After that you'd pay €720 a month.")
+    expect tab.count(css(".alert.warning")) == warnings
+  })
+}
+
+test "with no end, both households are told so" with scenarios, test_tabs {
+  play(() => {
+    for member in [on_board("helga", round_helga), on_board("emre", round_emre)] {
+      tab = member.open_tab("/board")
+      tab.click("Pankow")
+      expect tab.texts(css(".outlook")) == ["The contribution has no end."]
+      expect tab.count(css(".warning")) == 0
+      tab.click("Propose this swap")
+      expect tab.has_text(css("dialog"), "The contribution has no end.")
+    }
+  })
+}
+
+test "a match with no contribution has no term" with scenarios, test_tabs {
+  play(() => {
+    (helga, lena) =
+      (on_board("helga", helga_for_5_years), on_board("lena", with_years(lena_home, 1)))
+    id = propose_to(lena, round_helga)
+    expect helga.send(Server.swaps.one(id)).years is none
+    for tab in [helga.open_tab("/swaps/{id}"), lena.open_tab("/")] {
+      expect tab.count(css(".outcome")) == 1
+      expect not tab.screen().contains("year") and not tab.screen().contains("no end")
+    }
+  })
+}
+
+test "other years lapse a proposal, and can't be proposed unseen" with scenarios, test_tabs {
+  play(() => {
+    (helga, emre) = (on_board("helga", helga_for_5_years), on_board("emre", emre_for_10_years))
+    (id, stale) = (propose_to(helga, round_emre), offer_of(emre, round_helga))
+    change_home(helga, with_years(round_helga, 6))
+    expect helga.send(Server.swaps.one(id)).stage is :lapsed
+    expect emre.send(Server.proposals.propose(stale)) fails e
+      and e.message.contains("changed since")
+
+    tab = emre.open_tab("/")
+    tab.click("4 rooms in Pankow")
+    expect tab.has_text(css("main"), "A contribution of €150 a month from you")
+    expect tab.has_text(css(".outlook"), "runs for 6 years, and comes to €10,800 in all.")
   })
 }

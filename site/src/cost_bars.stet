@@ -9,6 +9,8 @@ pub view CostsCard(costs: Costs, children: view()) {
     <Outcome costs={costs}/>
     <CostBars costs={costs}/>
     <p>{wording.contribution(costs)}</p>
+    if wording.outlook(costs) is some(outlook) { <p class="outlook">{outlook}</p> }
+    if wording.rent_warning(costs) is some(warning) { <p class="alert warning">{warning}</p> }
     children()
   </div>
 }

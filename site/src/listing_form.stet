@@ -217,7 +217,7 @@ view WishFields(edit home: Draft<Home>) {
 fn saving_hint(home: Draft<Home>) -> Text {
   match (home.current_rent.value(), home.wish.aim.downsize.value()) {
     (some(rent), some(saving)) if saving <= rent =>
-      "You'd pay at most {euros(rent - saving)} a month."
+      "You'd pay at most {euros(rent - saving)} a month, while any contribution runs."
     else => "Enter 0 if you just don't want to pay more."
   }
 }

@@ -42,6 +42,9 @@ pub view OfficesView(swap: ShownSwap) {
       " from {name_of(swap.grower)} to {name_of(swap.downsizer)}."
     }
   </p>
+  if swap.contribution > 0 {
+    <p class="outlook">{wording.term_and_total(swap.contribution, swap.years)}</p>
+  }
   <div class="pair">
     <Party heading="Downsizing from" household={swap.downsizer} swap={swap}/>
     <Party heading="Growing out of" household={swap.grower} swap={swap}/>

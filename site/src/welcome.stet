@@ -14,7 +14,7 @@ pub view Welcome() {
       <div class="stack">
         <h1>"Move to a smaller flat, and pay less for it."</h1>
         <p class="lead">
-          "An old lease on four rooms can cost less than a new one on two, so nobody moves. Here, the household that gains the space makes up the difference."
+          "An old lease on four rooms can cost less than a new one on two, so nobody moves. Here, the household that gains the space makes up the difference, for as long as you both agree."
         </p>
         <HowItWorks/>
       </div>
@@ -26,7 +26,7 @@ pub view Welcome() {
 
 pub view HowItWorks() {
   <ol class="how">
-    <li><b>"List your flat."</b>" Say what you need to save, or the most you can spend."</li>
+    <li><b>"List your flat."</b>" Say what you need to save, or the most you can spend, and for how long."</li>
     <li><b>"See your matches,"</b>" each with the smallest contribution that works."</li>
     <li><b>"Agree to the figure."</b>" Addresses appear only when you both have."</li>
     <li><b>"The office approves"</b>" the exchange, and sets the moving day."</li>
@@ -62,6 +62,7 @@ view Example() {
               current_rent: @helga.current_rent,
               next_rent: @helga.next_rent,
               contribution: amount,
+              years: none,
             }}
           />
         </div>
@@ -73,12 +74,14 @@ view Example() {
               current_rent: 655,
               next_rent: family.next_rent,
               contribution: amount,
+              years: none,
             }}
           />
         </div>
       </div>
       <p role="status">
         "The family contributes {euros(amount)} a month, and stays within its budget of {euros(family.budget)}."
+        " Helga has her saving for as long as the contribution runs."
       </p>
     } else {
       <p role="status" class="alert warning">
