@@ -1,4 +1,5 @@
-// How long a contribution runs.
+// How long a contribution runs, and in which months.
+import time
 import ./money { Euros }
 
 pub const max_years = 30
@@ -7,3 +8,28 @@ pub const max_years = 30
 pub type Years = Int where 1 <= it <= max_years, "Choose 1 to 30 whole years, or no end."
 
 pub fn total(monthly: Euros, years: Years) -> Euros { monthly * (12 * years) }
+
+// A calendar month, counted from January of the year 0. A moving day can be as late as the year
+// 9999, where time.YearMonth stops, and a term runs on from there.
+pub type Month = Int
+
+pub fn of(month: time.YearMonth) -> Month { 12 * Int(month.year) + month.month - 1 }
+
+pub fn year(month: Month) -> Int { month.floor_div(12) }
+
+// January is 1.
+pub fn number_in_year(month: Month) -> Int { month.floor_mod(12) + 1 }
+
+// The first month that begins on or after this day.
+pub fn first_from(day: time.Date) -> Month {
+  of(day.year_month()) + if day.day == 1 { 0 } else { 1 }
+}
+
+// The months that have a payment, including `first` and `last`. `last` is none if there's no end.
+pub data Span { first: Month, last: Month? }
+
+pub fn Span.starting(first: Month, years: Years?) -> Span {
+  Span { first, last: years.map(count => first + 12 * count - 1) }
+}
+
+pub fn Span.payment_count(self) -> Int? { @last.map(last => last - @first + 1) }

@@ -8,6 +8,7 @@ import ./cost_bars { CostBars, Outcome }
 import ./layout { Field, Shell }
 import ./reason_dialog { ReasonDialog }
 import ./swap_parts { HouseholdCard, Progress, Summary, SwapHeader }
+import ./swap_payments { Payments }
 import ./swap_screen { SwapInFull }
 import ./wording { euros }
 
@@ -49,6 +50,7 @@ pub view OfficesView(swap: ShownSwap) {
     <Party heading="Downsizing from" household={swap.downsizer} swap={swap}/>
     <Party heading="Growing out of" household={swap.grower} swap={swap}/>
   </div>
+  <Payments swap={swap}/>
 }
 
 view Party(heading: Str, household: Household, swap: ShownSwap) {

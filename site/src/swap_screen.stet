@@ -6,6 +6,7 @@ import ./cost_bars { CostBars, CostsCard }
 import ./layout { Shell }
 import ./office_swap { OfficesView }
 import ./swap_parts { History, HouseholdCard, Progress, Summary, SwapHeader, sides }
+import ./swap_payments { Payments }
 import ./wording
 import ./flats
 
@@ -31,6 +32,7 @@ pub view HouseholdsView(swap: ShownSwap) {
     <HouseholdCard heading="Their flat" household={theirs} stage={swap.stage}/>
     if mine.costs is some(costs) { <CostsCard costs={costs}/> }
   </div>
+  <Payments swap={swap}/>
 }
 
 view NextStep(swap: ShownSwap) {

@@ -1,10 +1,11 @@
 // How amounts and flats are put into words.
 import locale
+import time
 import ../../share/contacts { Contact }
 import ../../share/costs { Costs, Side }
 import ../../share/homes { Home, Rooms, Wish }
 import ../../share/money { Euros }
-import ../../share/months { Years }
+import ../../share/months { Month, Years }
 import ../../src/board { Prospect }
 
 // Cents are shown only if there are some.
@@ -33,6 +34,12 @@ pub fn years(count: Years) -> Text { count.with_noun("year", "years") }
 
 // What a household has chosen, or a contribution's term.
 pub fn term(count: Years?) -> Text { count.map(years) else "No end" }
+
+pub fn month(counted: Month) -> Text {
+  "{locale.month_name(time.Month(months.number_in_year(counted)))} {months.year(counted)}"
+}
+
+pub fn last_month(last: Month?) -> Text { last.map(month) else "No end" }
 
 pub table direction(side: Side) -> Str {
   :downsizer => "less space"

@@ -1,0 +1,73 @@
+import test_tabs { css }
+import time
+import server/scenarios { TestClient }
+import ../share/homes { Home }
+import ./account { signed_in }
+import ./exchanges { position }
+import ./households {
+  emre_for_10_years, helga_for_5_years, lena_home, on_board, round_emre, round_helga,
+}
+import ./main { play }
+import ./proposals { propose_to }
+
+pub fn date(text: Str) -> time.Date { time.Date.parse(text) else panic("not a date") }
+
+// Puts both homes on the board, and returns the id of the swap that their households agree to.
+pub fn agree_between(one: Str, one_home: Home, other: Str, other_home: Home) -> Text {
+  (asked, proposer) = (on_board(one, one_home), on_board(other, other_home))
+  id = propose_to(proposer, one_home)
+  asked.send(Server.proposals.accept(id))
+  id
+}
+
+pub fn approve(id: Text, moving_day: Str) {
+  office = signed_in("admin")
+  office.send(Server.exchanges.approve(position(office, id), date(moving_day)))
+}
+
+// What one of the cards under "Payments" says, for someone who opens the swap's page.
+pub fn figures(viewer: Str, id: Str, card: Str) -> List<Text> {
+  tab = signed_in(viewer).open_tab("/swaps/{id}")
+  shown = tab.texts(css(".payments .{card} dd"))
+  tab.close()
+  shown
+}
+
+test "once a swap is approved, both households and the office see its months"
+    with scenarios, test_tabs {
+  play(() => {
+    id = agree_between("helga", helga_for_5_years, "emre", emre_for_10_years)
+    expect figures("emre", id, "agreed").is_empty()
+    for (moving_day, first, last) in [
+      ("2027-03-20", "April 2027", "March 2032"),
+      ("2027-04-01", "April 2027", "March 2032"),
+      ("2027-04-02", "May 2027", "April 2032"),
+      ("9999-12-31", "January 10000", "December 10004"),
+    ] {
+      approve(id, moving_day)
+      for viewer in ["helga", "emre", "admin"] {
+        expect figures(viewer, id, "agreed") == [first, last, "60", "€9,000"]
+      }
+    }
+
+    office = signed_in("admin")
+    office.send(Server.exchanges.decline(position(office, id), "No."))
+    expect figures("emre", id, "agreed").is_empty()
+  })
+}
+
+test "a contribution with no end has a first month, and no last" with scenarios, test_tabs {
+  play(() => {
+    id = agree_between("helga", round_helga, "emre", round_emre)
+    approve(id, "2027-03-20")
+    expect figures("emre", id, "agreed") == ["April 2027", "No end"]
+  })
+}
+
+test "a swap with no contribution has no months" with scenarios, test_tabs {
+  play(() => {
+    id = agree_between("helga", helga_for_5_years, "lena", lena_home)
+    approve(id, "2027-03-20")
+    expect not signed_in("lena").open_tab("/swaps/{id}").is_visible("Payments")
+  })
+}
