@@ -32,4 +32,11 @@ pub fn Span.starting(first: Month, years: Years?) -> Span {
   Span { first, last: years.map(count => first + 12 * count - 1) }
 }
 
+pub fn Span.has(self, month: Month) -> Bool { @first <= month and @lasts_until(month) }
+
+pub fn Span.lasts_until(self, month: Month) -> Bool {
+  last = @last else return true
+  month <= last
+}
+
 pub fn Span.payment_count(self) -> Int? { @last.map(last => last - @first + 1) }

@@ -69,6 +69,8 @@ fieldset[name=code] { display: contents }
 .swap-lines { margin-block-end: 1rem; padding-block: 0.4rem }
 .swap-line a { font-weight: 600 }
 
+.month-choice { align-items: end }
+
 /* What to do next */
 
 .notice { display: flex; flex-wrap: wrap; gap: 0.75rem 2rem; align-items: center; justify-content: space-between; padding: 1rem 1.4rem }

@@ -8,6 +8,7 @@ import ./exchanges { march, position }
 import ./households { details, emre_home, helga_home, listed, on_board }
 import ./listings
 import ./main { play }
+import ./payments
 import ./people { id_of }
 import ./proposals { propose_to }
 import ./swaps
@@ -69,7 +70,9 @@ fn set_up_users(name: Str) -> Customer {
   Customer {
     people: [user, partner, newcomer],
     staff: [copy admin, copy clerk],  // They may see every user's data.
-    staff_only: ["/_calls/people/*", "/_calls/checks/*", "/_calls/exchanges/*"],
+    staff_only: [
+      "/_calls/people/*", "/_calls/checks/*", "/_calls/exchanges/*", "/_calls/payments/*",
+    ],
     refused: [(signed_out, "/_calls/account/my_name"), (clerk, only_for_admins)],
     leavers: [(leaver, admin.new_call(Server.people.set_disabled(leaver_id, true)))],
   }
@@ -97,6 +100,7 @@ fn list_twice(name: Str, home: Home) -> TestClient {
 
 // Leaves a listing to check, and a swap whose handover is due.
 fn do_office_work(name: Str, office: TestClient) {
+  _ = office.send(Server.payments.list(march(1).year_month()))
   _ = listed("waiting-{name}", home_for(name, helga_home, 6))
   downsizer = signed_in("downsizer-{name}")
   id = propose_to(signed_in("grower-{name}"), home_for(name, helga_home, 3))

@@ -8,3 +8,5 @@ pub fn time_zone() -> Zone {
 }
 
 pub fn date(now: Moment) -> time.Date { time_zone().to_local(now).date }
+
+pub fn month(now: Moment) -> time.YearMonth { date(now).year_month() }

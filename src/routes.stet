@@ -8,6 +8,7 @@ import ./checks
 import ./exchanges
 import ./listings
 import ./notices
+import ./payments
 import ./people
 import ./proposals
 import ./reset
@@ -28,6 +29,7 @@ pub fn add(edit router: backend.Router) {
   checks.add_routes(edit router)
   exchanges.add_routes(edit router)
   listings.add_routes(edit router)
+  payments.add_routes(edit router)
   people.add_routes(edit router)
   proposals.add_routes(edit router)
   reset.add_routes(edit router)

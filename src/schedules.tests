@@ -1,6 +1,6 @@
 import test_tabs { css }
 import time
-import server/scenarios { TestClient }
+import server/scenarios { move_clock }
 import ../share/homes { Home }
 import ./account { signed_in }
 import ./exchanges { position }
@@ -23,6 +23,27 @@ pub fn agree_between(one: Str, one_home: Home, other: Str, other_home: Home) -> 
 pub fn approve(id: Text, moving_day: Str) {
   office = signed_in("admin")
   office.send(Server.exchanges.approve(position(office, id), date(moving_day)))
+}
+
+// Sets the server's clock to that day, at about ten in the morning. Sessions may end meanwhile.
+pub fn go_to(day: Str) {
+  today = signed_in("admin").send(Server.exchanges.today())
+  move_clock(24h * time.days_between(today, date(day)))
+}
+
+// The office approves the swap for that day, and records the handover then.
+pub fn move_on(id: Text, moving_day: Str) {
+  approve(id, moving_day)
+  go_to(moving_day)
+  office = signed_in("admin")
+  office.send(Server.exchanges.complete(position(office, id)))
+}
+
+// Emre pays Helga €150 a month from April 2027 to March 2032. Returns their swap's id.
+pub fn their_move() -> Text {
+  id = agree_between("helga", helga_for_5_years, "emre", emre_for_10_years)
+  move_on(id, "2027-03-20")
+  id
 }
 
 // What one of the cards under "Payments" says, for someone who opens the swap's page.

@@ -73,6 +73,11 @@ pub fn State.homes_on_offer(self) -> List<(Text, Home)> {
   @listings.all().keys().filter_map(id => @home_on_offer(id).map(home => (id, home)))
 }
 
+// The swap that a member completed last. Later swaps have greater ids.
+pub fn State.last_move(self, member_id: Str) -> Swap? {
+  @swaps.all_with_key(it => it.moved_member, member_id).reversed().limit(1).values().first()
+}
+
 pub const database = saved_state.Database<State>.new()
 
 // Users sign in with an email address that they've shown is theirs. Their session is in a cookie.

@@ -36,6 +36,10 @@ pub fn Terms.involves(self, member_id: Str) -> Bool {
   member_id == @downsizer.member_id or member_id == @grower.member_id
 }
 
+pub fn Terms.partner_of(self, member_id: Str) -> Party {
+  if member_id == @downsizer.member_id { @grower } else { @downsizer }
+}
+
 pub fn Terms.is_between(self, one: Party, other: Party) -> Bool {
   (@downsizer == one and @grower == other) or (@downsizer == other and @grower == one)
 }
@@ -44,6 +48,7 @@ pub fn Terms.is_between(self, one: Party, other: Party) -> Bool {
 pub data SwapIndexes {
   member: store.Index<Text>,
   pair: store.Index<(Text, Text)>,  // the two members, each way round
+  moved_member: store.Index<Text>,  // only the swaps that are completed
   held_member: store.Index<Text>,
   held_flat: store.Index<Int>,
 }
@@ -63,6 +68,11 @@ pub SwapIndexes is store.Indexes<Text, Swap> {
     @member.add(grower.member_id)
     @pair.add((downsizer.member_id, grower.member_id))
     @pair.add((grower.member_id, downsizer.member_id))
+    if swap.stage is :completed {
+      @moved_member.add(downsizer.member_id)
+      @moved_member.add(grower.member_id)
+    }
+
     if not swap.stage.holds_flats { return }
     @held_member.add(downsizer.member_id)
     @held_member.add(grower.member_id)

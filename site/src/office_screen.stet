@@ -7,6 +7,7 @@ import ../../src/exchanges
 import ../../src/swaps { ShownSwap }
 import ./layout { Shell }
 import ./office_listings { ListingsTable, ListingToCheck }
+import ./office_payments { PaymentsList }
 import ./office_swap { is_handover_due }
 import ./office_swaps { SwapsTable, SwapsToDo }
 
@@ -14,9 +15,10 @@ table Section | title: Str {
   to_do       | "To do"
   listings    | "Listings"
   swaps       | "Swaps"
+  payments    | "Payments"
 }
 
-view OfficeScreen(edit show: Section = :to_do) at "/office" in Shell {
+view OfficeScreen(edit show: Section = :to_do, edit month: time.YearMonth? = none) at "/office" in Shell {
   live entries = await Server.checks.list()
   live swaps = await Server.exchanges.list()
   live today = await Server.exchanges.today()
@@ -43,6 +45,7 @@ view OfficeScreen(edit show: Section = :to_do) at "/office" in Shell {
       :to_do => <ToDo entries={@entries} swaps={@swaps} today={@today}/>
       :listings => <ListingsTable entries={@entries}/>
       :swaps => <SwapsTable swaps={@swaps}/>
+      :payments => <PaymentsList month={edit @month} today={@today}/>
     }
   </tabs.Panel>
 }
