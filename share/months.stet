@@ -32,6 +32,11 @@ pub fn Span.starting(first: Month, years: Years?) -> Span {
   Span { first, last: years.map(count => first + 12 * count - 1) }
 }
 
+// The same months, but none after this one. If that leaves none, `last` is just before `first`.
+pub fn Span.ending_by(self, month: Month) -> Span {
+  if @lasts_until(month) { Span { ..self, last: max(month, @first - 1) } } else { self }
+}
+
 pub fn Span.has(self, month: Month) -> Bool { @first <= month and @lasts_until(month) }
 
 pub fn Span.lasts_until(self, month: Month) -> Bool {

@@ -13,7 +13,13 @@ import ./mail_settings { Mailer }
 import ./roles { Role }
 import ./state { database, State }
 
-pub type News = on_board | sent_back | new_match | swap_moved(Text, Stage) | office_has_work
+pub type News =
+  | on_board
+  | sent_back
+  | new_match
+  | swap_moved(Text, Stage)
+  | office_has_work
+  | contribution_ends(Text)
 
 data Notice { recipient_id: Text, news: News }
 
@@ -39,16 +45,24 @@ pub fn send_queued() {
 
 fn send(mailer: Mailer, site_url: Href, job: jobs.Job<Notice>) {
   member = database.members().get(job.value.recipient_id) else return
-  if member.disabled { return }
+  news = job.value.news
+
+  // Someone who has left goes on paying, or being paid, so they still need to hear when that stops.
+  if member.disabled and news is not :contribution_ends(_) { return }
   address = smtp.Address.parse_international(member.name)
     else fail jobs.give_up(error.other("that address can't be mailed"))
 
-  news = job.value.news
+  advice = if member.disabled {
+    "The office can tell you more."
+  } else {
+    "Sign in to see more:\n\n{link(site_url, news)}"
+  }
+
   message = smtp.Mail {
     sender: smtp.Mailbox { name: "Smaller Flat, Smaller Rent", address: mailer.sender },
     to: [smtp.Mailbox { name: "", address }],
     subject: subject(news),
-    text: "{subject(news)}. Sign in to see more:\n\n{link(site_url, news)}\n",
+    text: "{subject(news)}. {advice}\n",
   }
 
   jobs.require_sent(mail.try_send_smtp(mailer.relay, job.idempotency_key, message))
@@ -60,6 +74,7 @@ fn subject(news: News) -> Text {
     :sent_back => "The office has sent your listing back"
     :new_match => "A new flat matches yours"
     :office_has_work => "Something is waiting for the office"
+    :contribution_ends(_) => "The contribution from your swap ends early"
     :swap_moved(_, stage) => swap_subject(stage)
   }
 }
@@ -78,7 +93,7 @@ table swap_subject(stage: Stage) -> Str {
 
 fn link(site_url: Href, news: News) -> Href {
   match news {
-    :swap_moved(id, _) => "{site_url}/swaps/{id}"
+    :swap_moved(id, _) | :contribution_ends(id) => "{site_url}/swaps/{id}"
     :office_has_work => "{site_url}/office"
     :on_board | :sent_back | :new_match => "{site_url}/"
   }

@@ -7,7 +7,7 @@ import ./main { play }
 import ./proposals { agreed_swap, propose_to }
 
 // Waits for the queue to empty, and returns the subjects in alphabetical order.
-fn subjects(since: Checkpoint, name: Str) -> List<Text> {
+pub fn subjects(since: Checkpoint, name: Str) -> List<Text> {
   wait(5s)
   mails = since.outgoing_calls("MAIL {name}@example.com")
   mails.map(mail => last_as_reply([mail]).header("subject")).sorted()

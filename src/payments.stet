@@ -1,17 +1,22 @@
 // Who pays whom in which month, once their swap is completed. The app moves no money.
+import calls { Seen }
 import csv
 import time
 import unicode
-import server/backend { Now, Staff }
+import server/backend { Now, Staff, Tx }
 import ../share/money { Euros }
-import ../share/months { Month }
+import ../share/months { Month, Span }
+import ../share/stages { Reason }
 import ./access
 import ./account
 import ./berlin
+import ./notices
 import ./schedules
 import ./state { State }
-import ./swap_rows { Swap }
+import ./swap_rows { EarlyEnd, Swap }
 import ./swaps { Identity }
+
+// ## The office's list
 
 // `id` is the swap's. Each flat number is the one that its household last moved into.
 pub data Payment {
@@ -44,7 +49,7 @@ pub fn due_in(db: State, staff: Staff, month: Month) -> List<Payment> {
 
 pub fn payment_in(db: State, id: Str, swap: Swap, month: Month) -> Payment? {
   if swap.stage is not :completed { return none }
-  span = try schedules.agreed_months(swap)
+  span = try schedules.of(db, id, swap)?.actual
   if not span.has(month) { return none }
   Payment {
     id,
@@ -86,4 +91,36 @@ fn as_csv(rows: [Payment]) -> Text {
 
 fn as_digits(month: Month) -> Text {
   "{months.year(month)}-{months.number_in_year(month).zero_pad(2)}"
+}
+
+// ## Ending early
+
+// All that could have changed since a completed swap was shown.
+pub data PaidMonths { key id: Text, span: Span }
+
+// For when someone has died or left.
+export mutation end_early(
+  _: Staff,
+  edit db: State,
+  edit tx: Tx,
+  seen: Seen<PaidMonths>,
+  last_month: time.YearMonth,
+  reason: Reason,
+) {
+  id = seen.value.id
+  swap = access.swap_to_decide(db, tx, id)
+  if swap.stage is not :completed { fail calls.invalid("This swap has to be completed first.") }
+  span = schedules.of(db, id, swap)?.actual else fail calls.invalid("This swap has no contribution.")
+  seen.check_unchanged(PaidMonths { id, span })
+  if months.of(last_month) < months.of(berlin.month(tx.now)) {
+    fail calls.invalid("That month is already over.", field: "month")
+  }
+
+  if not span.lasts_until(months.of(last_month) + 1) {
+    fail calls.invalid("Choose a month that's earlier than the last month so far.", field: "month")
+  }
+
+  db.early_ends.put(id, EarlyEnd { last_month, reason })
+  notices.tell(edit tx, swap.terms.downsizer.member_id, :contribution_ends(id))
+  notices.tell(edit tx, swap.terms.grower.member_id, :contribution_ends(id))
 }

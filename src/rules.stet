@@ -3,6 +3,7 @@
 import server/saved_state { Tx }
 import ../share/homes { Flat, Home, Wish }
 import ../share/stages { Stage }
+import ./berlin
 import ./roles { Role }
 import ./secrets
 import ./state { Listing, State }
@@ -282,4 +283,23 @@ pub fn one_agreed_swap_per_flat(before: State, after: State) -> Bool {
 
 fn swaps_holding(db: State, flat_number: Int) -> Int {
   db.swaps.count_by(it => it.held_flat, flat_number)
+}
+
+// ## Payments
+
+pub fn only_office_ends_early(before: State, after: State, tx: Tx) -> Bool {
+  after.early_ends.all_changes(before.early_ends, (id, _, new_row) => {
+    (some(swap), some(ending)) = (before.swaps.get(id), new_row) else return false
+    swap.stage is :completed and actor(swap, tx) is :office and not ending.reason.is_blank()
+  })
+}
+
+// So an ending is never taken back, and never changes a list for a month that's over.
+pub fn ends_only_come_sooner(before: State, after: State, tx: Tx) -> Bool {
+  after.early_ends.all_changes(before.early_ends, (_, old_row, new_row) => {
+    ending = new_row else return false
+    if ending.last_month.months_until(berlin.month(tx.now)) > 0 { return false }
+    earlier = old_row else return true
+    ending.last_month.months_until(earlier.last_month) > 0
+  })
 }

@@ -10,7 +10,7 @@ import ../share/stages { Standing }
 import ./roles { Role }
 import ./rules
 import ./secrets
-import ./swap_rows { Swap, SwapIndexes }
+import ./swap_rows { EarlyEnd, Swap, SwapIndexes }
 
 // A form shows the message that follows each `where`.
 pub type UserName = Text
@@ -42,6 +42,7 @@ pub type State {
   pub contacts: store.Table<Text, Private<SavedContact>> = store.Table(),
 
   pub swaps: store.Table<Text, Swap, store.InMemory, SwapIndexes> = store.Table(),  // by id
+  pub early_ends: store.Table<Text, EarlyEnd> = store.Table(),  // by the swap's id
 }
 
 pub State is store.Tables
@@ -100,7 +101,7 @@ pub State is saved_state.Stored {
   // nothing is saved. Each `proved require` shows that no change ever breaks that rule.
   fn rules(before: State, after: State, edit tx: saved_state.Tx) {
     // A new table won't compile until it's listed here, which is a reminder to give it a rule.
-    State { names: _, listings: _, contacts: _, swaps: _ } = after
+    State { names: _, listings: _, contacts: _, swaps: _, early_ends: _ } = after
 
     tx.guard_rule("only staff can set someone else's name", rules.only_own_name(before, after, tx))
 
@@ -147,6 +148,15 @@ pub State is saved_state.Stored {
     as_listed = rules.agreed_as_listed(before, after)
     kept_as_listed = tx.keeps_rule("households agree to the listings as they stand", as_listed)
     proved require kept_as_listed
+
+    by_office = rules.only_office_ends_early(before, after, tx)
+    kept_by_office =
+      tx.keeps_rule("only the office ends a contribution, and not their own", by_office)
+    proved require kept_by_office
+
+    sooner = rules.ends_only_come_sooner(before, after, tx)
+    kept_sooner = tx.keeps_rule("a last month only moves earlier, and not into the past", sooner)
+    proved require kept_sooner
   }
 
   // These are proved too, and a release tests them on the rows that it starts with.

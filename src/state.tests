@@ -390,3 +390,35 @@ test "a flat is in only one agreed swap, even under another account" {
   after.swaps.put("2", Swap { ..swap_at(:agreed), terms: second })
   expect not rules.one_agreed_swap_per_flat(before, after)
 }
+
+// ## Payments
+
+// These rules run on 1 January 1970.
+fn ending(month: Str, reason: Str = "Helga has died.") -> EarlyEnd {
+  EarlyEnd { last_month: time.YearMonth.parse(month) else panic("not a month"), reason }
+}
+
+test "only the office ends a contribution, with a reason, once it's completed, and not their own" {
+  (who, role) =
+    each(("clerk", Role.staff), ("emre", Role.admin), ("helga", Role.admin), ("lena", Role.member))
+  (stage, reason) = (each(Stage.approved, Stage.completed), each("Helga has died.", " "))
+  broken = refusal(
+    with_swap(stage),
+    who,
+    role,
+    db => db.early_ends.put("1", ending("1970-06", reason: reason)),
+  )
+  expect (broken is none) == (who == "clerk" and stage is :completed and reason != " ")
+}
+
+test "a last month only moves earlier, and not into the past" {
+  var before = with_swap(:completed)
+  before.early_ends.put("1", ending("1970-06"))
+  allowed = ["1969-12", "1970-01", "1970-05", "1970-06", "1970-07"].filter(month => {
+    refusal(before, "clerk", :staff, db => db.early_ends.put("1", ending(month, reason: "Left.")))
+      is none
+  })
+
+  expect allowed == ["1970-01", "1970-05"]
+  expect refusal(before, "clerk", :staff, db => db.early_ends.remove("1")) is not none
+}

@@ -23,6 +23,9 @@ pub data Swap {
   office_note: Text = "",  // why it was declined
 }
 
+// The office has cut a completed swap's contribution short. The swap still says what was agreed.
+pub data EarlyEnd { last_month: time.YearMonth, reason: Text }
+
 pub fn Swap.after(self, step: Step) -> Swap {
   Swap { ..self, stage: step.stage, history: @history + [step] }
 }

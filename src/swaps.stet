@@ -5,11 +5,11 @@ import ../share/contacts { Contact }
 import ../share/costs { Costs }
 import ../share/homes { Flat }
 import ../share/money { Euros }
-import ../share/months { Span, Years }
+import ../share/months { Years }
 import ../share/stages { Stage }
 import ./access
 import ./account
-import ./schedules
+import ./schedules { Schedule }
 import ./state { State }
 import ./swap_rows { Party, Step, Swap }
 
@@ -40,7 +40,7 @@ pub data ShownSwap {
   grower: Household,
   history: List<Event>,
   moving_day: time.Date?,
-  months: Span?,
+  schedule: Schedule?,
   office_note: Text,
 }
 
@@ -70,7 +70,7 @@ pub fn shown(db: State, user: User, id: Str, swap: Swap) -> ShownSwap {
     downsizer: household(db, user, id, swap, terms.downsizer, moving_to: terms.grower.home.flat),
     grower: household(db, user, id, swap, terms.grower, moving_to: terms.downsizer.home.flat),
     moving_day: swap.moving_day,
-    months: schedules.agreed_months(swap),
+    schedule: schedules.of(db, id, swap),
     office_note: swap.office_note,
     history: swap.history.map(step => Event {
       stage: step.stage,

@@ -2,19 +2,34 @@
 import ../../share/money { Euros }
 import ../../share/months { Span, Years }
 import ../../src/swaps { ShownSwap }
+import ./end_early { EndEarly }
 import ./wording { euros }
 
 pub view Payments(swap: ShownSwap) {
-  agreed = swap.months else return
+  schedule = swap.schedule else return
 
   <section class="payments stack">
-    <h2>"Payments"</h2>
+    <header class="row">
+      <h2>"Payments"</h2>
+      if swap.viewpoint is :office and swap.stage is :completed {
+        <EndEarly id={swap.id} span={schedule.actual} monthly={swap.contribution}/>
+      }
+    </header>
     <div class="pair">
       <div class="card stack agreed">
         <p class="eyebrow">"As agreed"</p>
         <p>{agreement(swap.contribution, swap.years)}</p>
-        <Months span={agreed} monthly={swap.contribution}/>
+        <Months span={schedule.agreed} monthly={swap.contribution}/>
       </div>
+      if schedule.actual != schedule.agreed {
+        <div class="card stack actual">
+          <p class="eyebrow">"Ended early"</p>
+          if schedule.office_reason is some(reason) {
+            <p class="typed">"The office's reason: {reason}"</p>
+          }
+          <Months span={schedule.actual} monthly={swap.contribution}/>
+        </div>
+      }
     </div>
   </section>
 }
@@ -26,8 +41,12 @@ fn agreement(monthly: Euros, years: Years?) -> Text {
 
 view Months(span: Span, monthly: Euros) {
   <dl class="figures">
-    <div><dt>"First month"</dt><dd>{wording.month(span.first)}</dd></div>
-    <div><dt>"Last month"</dt><dd>{wording.last_month(span.last)}</dd></div>
+    if span.payment_count() == 0 {
+      <div><dt>"Months"</dt><dd>"Nothing is paid"</dd></div>
+    } else {
+      <div><dt>"First month"</dt><dd>{wording.month(span.first)}</dd></div>
+      <div><dt>"Last month"</dt><dd>{wording.last_month(span.last)}</dd></div>
+    }
     if span.payment_count() is some(count) {
       <div><dt>"Number of payments"</dt><dd>"{count}"</dd></div>
       <div><dt>"Total"</dt><dd>{euros(monthly * count)}</dd></div>

@@ -1,0 +1,146 @@
+// The office ends a contribution early.
+import calls { Seen }
+import tasks
+import test_tabs { css }
+import server/scenarios { TestClient, checkpoint, last_as_reply, power_loss, start, wait }
+import ../share/months { Span }
+import ./account { signed_in }
+import ./households { emre_for_10_years, helga_for_5_years, lena_home }
+import ./main { play }
+import ./notices { subjects }
+import ./payments { PaidMonths, emre_pays_helga, listed_in, month }
+import ./people { id_of, invited }
+import ./schedules { agree_between, approve, figures, go_to, move_on, their_move }
+import ./swaps
+
+pub const ends_early = "The contribution from your swap ends early"
+
+pub fn paid_months(viewer: TestClient, id: Str) -> Seen<PaidMonths> {
+  span = viewer.send(Server.swaps.one(id)).schedule?.actual else Span { first: 0, last: none }
+  Seen.of(PaidMonths { id, span })
+}
+
+pub fn end_with(office: TestClient, id: Str, last_month: Str) {
+  office.send(
+    Server.payments.end_early(paid_months(office, id), month(last_month), "Emre has left.")
+  )
+}
+
+const too_late = "Choose a month that's earlier than the last month so far."
+
+test "the office ends a contribution, and both households see that beside what they agreed"
+    with scenarios, test_tabs {
+  play(() => {
+    id = their_move()
+    go_to("2028-06-10")
+    tab = signed_in("admin").open_tab("/office/swaps/{id}")
+    tab.click("End early")
+    tab.type("Last month", "5")
+    tab.type("Reason", "Emre is leaving Berlin.")
+    tab.click("End it")
+    tab.click("Yes, end it")
+    expect tab.is_visible("That month is already over.")
+
+    since = checkpoint()
+    tab.type("Last month", "8")
+    tab.click("End it")
+    expect tab.has_text(css("dialog.confirm"), "End the contribution with August 2028?")
+    expect tab.has_text(css("dialog.confirm"), "That makes 17 payments, €2,550 in all.")
+    expect listed_in("2028-09") == [emre_pays_helga]
+    tab.click("Yes, end it")
+    expect tab.count(css("dialog")) == 0
+
+    for name in ["helga", "emre"] { expect subjects(since, name) == [ends_early] }
+    for secret in ["Berlin", "August", "2,550"] { expect since.places_reached(secret).is_empty() }
+    for name in ["helga", "emre", "admin"] {
+      theirs = signed_in(name).open_tab("/swaps/{id}")
+      expect theirs.has_text(css(".agreed"), "€150 a month for 5 years.")
+      expect theirs.texts(css(".agreed dd")) == ["April 2027", "March 2032", "60", "€9,000"]
+      expect theirs.has_text(css(".actual"), "The office's reason: Emre is leaving Berlin.")
+      expect theirs.texts(css(".actual dd")) == ["April 2027", "August 2028", "17", "€2,550"]
+      expect theirs.is_visible("End early") == (name == "admin")
+    }
+  })
+}
+
+test "the last month is the current one or later, and earlier than the last so far" with scenarios {
+  play(() => {
+    id = their_move()
+    go_to("2028-06-10")
+    office = signed_in("admin")
+    expect end_with(office, id, "2028-05") fails e and e.message == "That month is already over."
+    expect end_with(office, id, "2032-03") fails e and e.message == too_late
+    call =
+      office.new_call(Server.payments.end_early(paid_months(office, id), month("2028-08"), "Why"))
+    expect office.post(call.path, call.body.replace("Why", " ")).status() == 400
+
+    end_with(office, id, "2028-08")
+    office.send(Server.people.set_disabled(id_of(office, "emre"), true))
+    power_loss()
+    start([])
+    expect listed_in("2028-08") == [emre_pays_helga] and listed_in("2028-09").is_empty()
+    expect end_with(office, id, "2028-10") fails e and e.message == too_late
+    expect end_with(office, id, "2028-08") fails e and e.message == too_late
+
+    // Emre hears of it although he has left.
+    wait(5s)
+    since = checkpoint()
+    end_with(office, id, "2028-06")
+    expect listed_in("2028-06") == [emre_pays_helga] and listed_in("2028-07").is_empty()
+    expect subjects(since, "emre") == [ends_early]
+    expect last_as_reply(since.outgoing_calls("MAIL emre@"))
+      .contains("The office can tell you more.")
+  })
+}
+
+test "if it's ended before its first month, nothing is paid" with scenarios, test_tabs {
+  play(() => {
+    id = their_move()
+    end_with(signed_in("admin"), id, "2027-03")
+    expect listed_in("2027-03").is_empty() and listed_in("2027-04").is_empty()
+    expect figures("emre", id, "actual") == ["Nothing is paid", "0", "€0"]
+    expect not signed_in("admin").open_tab("/swaps/{id}").is_visible("End early")
+  })
+}
+
+test "a household can't end its own contribution, even if it works in the office" with scenarios {
+  name = each("helga", "emre")
+  play(() => {
+    (id, admin, member) = (their_move(), signed_in("admin"), signed_in(name))
+    expect end_with(member, id, "2028-08") fails e and e.kind is :forbidden
+    admin.send(Server.people.set_role(id_of(admin, name), :staff))
+    expect end_with(signed_in(name), id, "2028-08") fails e
+      and e.message == "A colleague has to decide on your own swap."
+    end_with(admin, id, "2028-08")
+  })
+}
+
+test "there's nothing to end before the handover, or with no contribution" with scenarios {
+  play(() => {
+    id = agree_between("helga", helga_for_5_years, "lena", lena_home)
+    approve(id, "2027-03-20")
+    expect end_with(signed_in("admin"), id, "2028-08") fails e
+      and e.message == "This swap has to be completed first."
+    move_on(id, "2027-03-20")
+    expect end_with(signed_in("admin"), id, "2028-08") fails e
+      and e.message == "This swap has no contribution."
+  })
+}
+
+test "of two endings at the same time, just one stands" with scenarios {
+  play(() => {
+    (id, admin, (clerk, _)) = (their_move(), signed_in("admin"), invited("clerk", :staff))
+    seen = paid_months(admin, id)
+    simulate(only: [], () => {
+      (first, second) = tasks.all(
+        () => admin.post_call(Server.payments.end_early(seen, month("2028-08"), "Left.")),
+        () => clerk.post_call(Server.payments.end_early(seen, month("2028-07"), "Died.")),
+      )
+
+      expect (first.status() == 200) != (second.status() == 200)
+      schedule = admin.send(Server.swaps.one(id)).schedule else panic("it has a contribution")
+      expect (schedule.office_reason, schedule.actual.payment_count())
+        == if first.status() == 200 { (some("Left."), some(17)) } else { (some("Died."), some(16)) }
+    })
+  })
+}
