@@ -2,10 +2,13 @@
 import calls { Seen }
 import time
 import server/backend { Now, Staff, Tx, User }
+import ../share/months { Month }
 import ../share/stages { Reason, Stage }
 import ./access
 import ./berlin
 import ./lifecycle
+import ./notices
+import ./schedules
 import ./state { State }
 import ./swap_rows { Swap }
 import ./swaps { ShownSwap }
@@ -62,11 +65,23 @@ export mutation decline(
 export mutation complete(_: Staff, edit db: State, edit tx: Tx, seen: Seen<Position>) {
   swap = swap_to_decide(db, tx, seen)
   if swap.stage is not :approved { fail calls.invalid("This swap has to be approved first.") }
-  if swap.moving_day is some(day) and berlin.date(tx.now) < day {
-    fail calls.invalid("The moving day hasn't come yet.")
+  if swap.moving_day is some(day) {
+    if berlin.date(tx.now) < day { fail calls.invalid("The moving day hasn't come yet.") }
+    tell_payer(db, edit tx, swap.terms.downsizer.member_id, months.first_from(day))
+    tell_payer(db, edit tx, swap.terms.grower.member_id, months.first_from(day))
   }
 
   lifecycle.advance(edit db, edit tx, seen.value.id, swap, :completed)
   lifecycle.delete_listing(edit db, swap.terms.downsizer.member_id)
   lifecycle.delete_listing(edit db, swap.terms.grower.member_id)
+}
+
+// A move ends the contribution that the member gets from their last one, unless that's over by
+// then.
+fn tell_payer(db: State, edit tx: Tx, member_id: Str, first_month: Month) {
+  (id, earlier) = db.last_move(member_id) else return
+  schedule = schedules.of(db, id, earlier) else return
+  if earlier.terms.downsizer.member_id == member_id and schedule.actual.lasts_until(first_month) {
+    notices.tell(edit tx, earlier.terms.grower.member_id, :contribution_ends(id))
+  }
 }

@@ -89,6 +89,36 @@ pub const round_emre = Home {
 pub const helga_for_5_years = with_years(round_helga, 5)
 pub const emre_for_10_years = with_years(round_emre, 10)
 
+// After that move, Helga would leave flat 2 for Jonas's, at 600 - (720 - 150) = €30 for two years.
+pub const helga_again = Home {
+  flat_number: 2,
+  flat: Flat { ..round_emre.flat, new_rent: 760 },
+  current_rent: 720,
+  wish: Wish { aim: :downsize(150), min_rooms: 1, needs_step_free: false, years: 2 },
+}
+
+pub const jonas_home = Home {
+  flat_number: 4,
+  flat: Flat { ..lena_home.flat, district: :spandau, rooms: 1, new_rent: 600 },
+  current_rent: 480,
+  wish: Wish { aim: :grow(900), min_rooms: 2, needs_step_free: false },
+}
+
+// And Emre would leave flat 1 for Otto's five rooms, at 1,000 - (1,000 - 100) = €100 for a year.
+pub const emre_again = Home {
+  flat_number: 1,
+  flat: Flat { ..round_helga.flat, new_rent: 1_000 },
+  current_rent: 980,
+  wish: Wish { aim: :grow(1_400), min_rooms: 5, needs_step_free: false, years: 10 },
+}
+
+pub const large_otto = Home {
+  flat_number: 5,
+  flat: Flat { ..otto_home.flat, rooms: 5, new_rent: 1_300 },
+  current_rent: 1_000,
+  wish: Wish { aim: :downsize(100), min_rooms: 3, needs_step_free: false, years: 1 },
+}
+
 // Emre's home, with each fact that the office checks changed in turn.
 pub const emre_with_other_facts: [Home] = [
   Home { ..round_emre, flat_number: 9 },

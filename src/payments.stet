@@ -61,7 +61,7 @@ pub fn payment_in(db: State, id: Str, swap: Swap, month: Month) -> Payment? {
 }
 
 fn resident(db: State, member_id: Str) -> Identity {
-  move = db.last_move(member_id) else panic("they've completed a swap")
+  (_, move) = db.last_move(member_id) else panic("they've completed a swap")
   Identity {
     name: account.name_of(db, member_id),
     flat_number: move.terms.partner_of(member_id).home.flat_number,

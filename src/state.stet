@@ -74,9 +74,14 @@ pub fn State.homes_on_offer(self) -> List<(Text, Home)> {
   @listings.all().keys().filter_map(id => @home_on_offer(id).map(home => (id, home)))
 }
 
-// The swap that a member completed last. Later swaps have greater ids.
-pub fn State.last_move(self, member_id: Str) -> Swap? {
-  @swaps.all_with_key(it => it.moved_member, member_id).reversed().limit(1).values().first()
+// The swap that a member completed last. They complete theirs in the order of the ids, since an
+// agreement makes their other proposals lapse.
+pub fn State.last_move(self, member_id: Str) -> (Text, Swap)? {
+  @swaps.all_with_key(it => it.moved_member, member_id).reversed().limit(1).to_list().first()
+}
+
+pub fn State.move_after(self, member_id: Str, swap_id: Text) -> (Text, Swap)? {
+  @swaps.all_with_key(it => it.moved_member, member_id).after(swap_id).limit(1).to_list().first()
 }
 
 pub const database = saved_state.Database<State>.new()

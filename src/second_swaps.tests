@@ -1,0 +1,118 @@
+// A household that pays or gets a contribution swaps again.
+import test_tabs { css }
+import server/scenarios { checkpoint, wait }
+import ../share/homes { Home, Wish }
+import ../share/months
+import ./account { signed_in }
+import ./early_ends { end_with, ends_early }
+import ./exchanges { position }
+import ./households {
+  details, emre_again, helga_again, jonas_home, large_otto, on_board, pass_check, with_aim,
+}
+import ./listings
+import ./main { play }
+import ./notices { subjects }
+import ./payments { emre_pays_helga, listed_in, month }
+import ./people { id_of }
+import ./proposals { propose_to }
+import ./schedules { approve, figures, go_to, move_on, their_move }
+import ./swaps
+
+// Someone who has moved lists their new flat, and agrees a swap with a newcomer. Returns its id.
+fn agree_again(name: Str, home: Home, newcomer: Str, newcomers_home: Home) -> Text {
+  member = signed_in(name)
+  member.send(Server.listings.create(details(name, home)))
+  pass_check(name)
+  id = propose_to(on_board(newcomer, newcomers_home), home)
+  member.send(Server.proposals.accept(id))
+  id
+}
+
+test "a receiver's next move ends the contribution, and the payer learns no more"
+    with scenarios, test_tabs {
+  play(() => {
+    first = their_move()
+    second = agree_again("helga", helga_again, "jonas", jonas_home)
+    since = checkpoint()
+    move_on(second, "2029-09-15")
+    expect subjects(since, "emre").count(it => it == ends_early) == 1
+    expect not subjects(since, "helga").has(ends_early)
+      and not subjects(since, "jonas").has(ends_early)
+
+    tab = signed_in("emre").open_tab("/swaps/{first}")
+    expect tab.has_text(css(".actual"), "helga has moved again, which ends the contribution.")
+    expect tab.texts(css(".actual dd")) == ["April 2027", "September 2029", "30", "€4,500"]
+    expect tab.texts(css(".agreed dd")) == ["April 2027", "March 2032", "60", "€9,000"]
+    for secret in ["jonas", second, id_of(signed_in("admin"), "jonas"), "spandau", "2029-09-15"] {
+      expect not tab.received_text().contains(secret)
+    }
+
+    expect listed_in("2029-09") == ["emre (1) pays helga (4) 150.00"]
+    expect listed_in("2029-10") == ["jonas (2) pays helga (4) 30.00"]
+    october = signed_in("admin").send(Server.payments.list(month("2029-10")))
+    expect october.rows[0].last_month == months.of(month("2031-09"))
+    expect end_with(signed_in("admin"), first, "2029-10") fails e and e.kind is :invalid
+  })
+}
+
+test "a swap that isn't completed ends nothing" with scenarios {
+  play(() => {
+    _ = their_move()
+    second = agree_again("helga", helga_again, "jonas", jonas_home)
+    approve(second, "2029-09-15")
+    expect listed_in("2032-03") == [emre_pays_helga]
+    office = signed_in("admin")
+    office.send(Server.exchanges.decline(position(office, second), "No."))
+    expect listed_in("2032-03") == [emre_pays_helga]
+  })
+}
+
+const growing_helga = Home {
+  ..helga_again,
+  wish: Wish { aim: :grow(1_500), min_rooms: 5, needs_step_free: false },
+}
+
+const modest_otto = Home { ..large_otto, wish: Wish { ..large_otto.wish, min_rooms: 2 } }
+
+test "it ends even if the next swap has no contribution, or the receiver pays in it"
+    with scenarios {
+  (home, other) =
+    each((with_aim(helga_again, :downsize(0)), jonas_home), (growing_helga, modest_otto))
+  play(() => {
+    _ = their_move()
+    since = checkpoint()
+    move_on(agree_again("helga", home, "jonas", other), "2029-09-01")
+    expect subjects(since, "emre").has(ends_early)
+    expect listed_in("2029-08").any(it => it.starts_with("emre"))
+    expect not listed_in("2029-09").any(it => it.starts_with("emre"))
+  })
+}
+
+test "if it ends by then anyway, the payer hears nothing of the move" with scenarios, test_tabs {
+  (last_month, count, is_told) =
+    each(("2029-08", "29", false), ("2029-09", "30", false), ("2029-10", "30", true))
+  play(() => {
+    first = their_move()
+    end_with(signed_in("admin"), first, last_month)
+    wait(5s)
+    since = checkpoint()
+    move_on(agree_again("helga", helga_again, "jonas", jonas_home), "2029-09-15")
+    expect subjects(since, "emre").has(ends_early) == is_told
+    tab = signed_in("emre").open_tab("/swaps/{first}")
+    expect tab.has_text(css(".actual"), "has moved again") == is_told
+    expect tab.texts(css(".actual dd"))[2] == count
+  })
+}
+
+test "a payer who swaps again goes on paying" with scenarios {
+  play(() => {
+    _ = their_move()
+    since = checkpoint()
+    move_on(agree_again("emre", emre_again, "otto", large_otto), "2030-01-01")
+    for name in ["emre", "helga"] { expect not subjects(since, name).has(ends_early) }
+    expect listed_in("2030-01")
+      == ["emre (5) pays otto (1) 100.00", "emre (5) pays helga (2) 150.00"]
+    expect signed_in("admin").send(Server.payments.list(none)).total == 250
+    expect listed_in("2031-01") == ["emre (5) pays helga (2) 150.00"]
+  })
+}
