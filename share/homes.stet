@@ -64,7 +64,13 @@ pub fn Home.side(self) -> Side {
 }
 
 pub fn Home.costs_in(self, next: Flat, contribution: Euros, years: Years?) -> Costs {
-  Costs { side: @side(), current_rent: @current_rent, next_rent: next.new_rent, contribution, years }
+  Costs {
+    side: @side(),
+    current_rent: @current_rent,
+    next_rent: next.new_rent,
+    contribution,
+    years,
+  }
 }
 
 // Why another flat isn't a match for a member's own, in words for that member.

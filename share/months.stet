@@ -34,14 +34,15 @@ pub fn Span.starting(first: Month, years: Years?) -> Span {
 
 // The same months, but none after this one. If that leaves none, `last` is just before `first`.
 pub fn Span.ending_by(self, month: Month) -> Span {
-  if @lasts_until(month) { Span { ..self, last: max(month, @first - 1) } } else { self }
+  if @has_any_from(month + 1) { Span { ..self, last: max(month, @first - 1) } } else { self }
 }
 
-pub fn Span.has(self, month: Month) -> Bool { @first <= month and @lasts_until(month) }
+pub fn Span.has(self, month: Month) -> Bool { @first <= month and @has_any_from(month) }
 
-pub fn Span.lasts_until(self, month: Month) -> Bool {
+// Whether there's a payment in this month or a later one.
+pub fn Span.has_any_from(self, month: Month) -> Bool {
   last = @last else return true
-  month <= last
+  max(month, @first) <= last
 }
 
 pub fn Span.payment_count(self) -> Int? { @last.map(last => last - @first + 1) }

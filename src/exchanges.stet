@@ -81,7 +81,7 @@ export mutation complete(_: Staff, edit db: State, edit tx: Tx, seen: Seen<Posit
 fn tell_payer(db: State, edit tx: Tx, member_id: Str, first_month: Month) {
   (id, earlier) = db.last_move(member_id) else return
   schedule = schedules.of(db, id, earlier) else return
-  if earlier.terms.downsizer.member_id == member_id and schedule.actual.lasts_until(first_month) {
+  if earlier.terms.downsizer.member_id == member_id and schedule.actual.has_any_from(first_month) {
     notices.tell(edit tx, earlier.terms.grower.member_id, :contribution_ends(id))
   }
 }

@@ -110,13 +110,14 @@ export mutation end_early(
   id = seen.value.id
   swap = access.swap_to_decide(db, tx, id)
   if swap.stage is not :completed { fail calls.invalid("This swap has to be completed first.") }
-  span = schedules.of(db, id, swap)?.actual else fail calls.invalid("This swap has no contribution.")
+  span =
+    schedules.of(db, id, swap)?.actual else fail calls.invalid("This swap has no contribution.")
   seen.check_unchanged(PaidMonths { id, span })
   if months.of(last_month) < months.of(berlin.month(tx.now)) {
     fail calls.invalid("That month is already over.", field: "month")
   }
 
-  if not span.lasts_until(months.of(last_month) + 1) {
+  if not span.has_any_from(months.of(last_month) + 1) {
     fail calls.invalid("Choose a month that's earlier than the last month so far.", field: "month")
   }
 

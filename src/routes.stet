@@ -4,6 +4,7 @@ import server/http
 import ./account
 import ./account_mail
 import ./board
+import ./carry_overs
 import ./checks
 import ./exchanges
 import ./listings
@@ -26,6 +27,7 @@ pub fn config() -> http.Config {
 pub fn add(edit router: backend.Router) {
   account.add_routes(edit router)
   board.add_routes(edit router)
+  carry_overs.add_routes(edit router)
   checks.add_routes(edit router)
   exchanges.add_routes(edit router)
   listings.add_routes(edit router)

@@ -247,7 +247,8 @@ pub fn terms_are_short_enough(before: State, after: State) -> Bool {
     swap => swap.terms,
     terms => {
       longest = terms.grower.home.wish.years else return true
-      terms.contribution == 0 or (terms.downsizer.home.wish.years is some(years) and years <= longest)
+      terms.contribution == 0
+        or (terms.downsizer.home.wish.years is some(years) and years <= longest)
     },
   )
 }

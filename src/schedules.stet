@@ -12,7 +12,8 @@ pub fn of(db: State, id: Str, swap: Swap) -> Schedule? {
   agreed = Span.starting(months.first_from(try swap.moving_day), swap.terms.years())
   ending = db.early_ends.get(id)
   allowed = ending.map(it => agreed.ending_by(months.of(it.last_month))) else agreed
-  actual = receivers_next_start(db, id, swap).map(start => allowed.ending_by(start - 1)) else allowed
+  actual =
+    receivers_next_start(db, id, swap).map(start => allowed.ending_by(start - 1)) else allowed
   Schedule { agreed, actual, office_reason: ending?.reason, has_receiver_moved: actual != allowed }
 }
 

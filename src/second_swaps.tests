@@ -16,10 +16,9 @@ import ./payments { emre_pays_helga, listed_in, month }
 import ./people { id_of }
 import ./proposals { propose_to }
 import ./schedules { approve, figures, go_to, move_on, their_move }
-import ./swaps
 
 // Someone who has moved lists their new flat, and agrees a swap with a newcomer. Returns its id.
-fn agree_again(name: Str, home: Home, newcomer: Str, newcomers_home: Home) -> Text {
+pub fn agree_again(name: Str, home: Home, newcomer: Str, newcomers_home: Home) -> Text {
   member = signed_in(name)
   member.send(Server.listings.create(details(name, home)))
   pass_check(name)
@@ -67,7 +66,7 @@ test "a swap that isn't completed ends nothing" with scenarios {
   })
 }
 
-const growing_helga = Home {
+pub const growing_helga = Home {
   ..helga_again,
   wish: Wish { aim: :grow(1_500), min_rooms: 5, needs_step_free: false },
 }

@@ -37,7 +37,7 @@ table distance(prospect: Prospect) -> Int {
   :matches(_)                                  => 0
   :short_by(_) or :blocked(:over_their_budget) => 1
   :blocked(:over_my_years) or :blocked(:over_their_years) => 1
-  else => 2
+  else                                         => 2
 }
 
 view BoardScreen(

@@ -29,7 +29,8 @@ pub view EndEarly(id: Text, span: Span, monthly: Euros) {
   }
 
   current = @today?.year_month() else return
-  if span.lasts_until(months.of(current) + 1) {
+
+  if span.has_any_from(months.of(current) + 1) {
     <button class="end" on.click={@is_asking = true}>"End early"</button>
   }
   if @is_asking {

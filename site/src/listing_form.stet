@@ -4,25 +4,33 @@ import router
 import widgets/toasts
 import ../../share/homes { District, Flat, Home }
 import ../../share/months { Years }
+import ../../src/carry_overs { CarryOver }
 import ../../src/listings { Details }
+import ./carry_over_notices { OwnCarryOvers }
 import ./layout { Field, Shell }
 import ./wording { euros }
 
 view ListingFormScreen() at "/listing/edit" in Shell {
   live mine = await Server.listings.mine()
+  live earlier = await Server.carry_overs.mine()
 
   if @mine is some(listing) {
-    <ListingEditor details={listing.details} is_checked={listing.standing.is_checked}/>
+    <ListingEditor
+      details={listing.details}
+      is_checked={listing.standing.is_checked}
+      earlier={@earlier}
+    />
   } else {
-    <NewListing/>
+    <NewListing earlier={@earlier}/>
   }
 }
 
-view NewListing() {
+view NewListing(earlier: List<CarryOver>) {
   var draft = Draft<Details>.blank()
 
   <title>"List your flat"</title>
   <h1>"List your flat"</h1>
+  <OwnCarryOvers earlier={earlier}/>
   <form
     edits={edit @draft}
     key={"new"}
@@ -36,7 +44,7 @@ view NewListing() {
   </form>
 }
 
-view ListingEditor(details: Details, is_checked: Bool) {
+view ListingEditor(details: Details, is_checked: Bool, earlier: List<CarryOver>) {
   var draft = Draft.of(details)
 
   <title>"Change your listing"</title>
@@ -44,6 +52,7 @@ view ListingEditor(details: Details, is_checked: Bool) {
     <h1>"Change your listing"</h1>
     <p>"A change to anything but your address or phone number ends your open proposals."</p>
   </hgroup>
+  <OwnCarryOvers earlier={earlier}/>
   if is_checked { <NewCheckNotice/> }
   <form
     edits={edit @draft}

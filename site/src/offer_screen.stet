@@ -56,7 +56,10 @@ view Deal(offer: Offer, costs: Costs, open: ShownSwap?, may_propose: Bool) {
   live decision = calls.deciding_on(offer)
 
   fn propose() {
-    detail = wording.agreement_detail(costs, "If they agree too, you'll see each other's names and addresses, and the office is asked to approve.")
+    detail = wording.agreement_detail(
+      costs,
+      "If they agree too, you'll see each other's names and addresses, and the office is asked to approve.",
+    )
     if await dialog.confirm(wording.agreement(costs), detail: detail, accept: "Yes, I agree") {
       id = await Server.proposals.propose(@decision.seen)
       router.push("/swaps/{id}")

@@ -1,9 +1,9 @@
 // Who pays whom in one month, as the office lists it.
 import browser
 import fields
+import icons { Icon }
 import time
 import extra/data_table { DataTable }
-import icons { Icon }
 import ../../share/months
 import ../../src/payments { MonthlyList, Payment }
 import ./month_fields { MonthFields }
@@ -52,13 +52,17 @@ view PaymentsTable(list: MonthlyList) {
         "{list.rows.size.with_noun("payment", "payments")}, {euros(list.total)} in all"
       </p>
     </hgroup>
-    <button class="end" on.click={await download()}><Icon name={icons.download}/>"Download as CSV"</button>
+    <button class="end" on.click={await download()}>
+      <Icon name={icons.download}/>"Download as CSV"
+    </button>
   </header>
   <DataTable table={@table} label="Payments" empty="Nobody pays a contribution in this month.">
     view cell(row, field) {
       payment = row.payment
       match field {
-        "payment.payer.name" => <a class="row-link" href="/office/swaps/{payment.id}">{payment.payer.name}</a>
+        "payment.payer.name" => <a class="row-link" href="/office/swaps/{payment.id}">
+          {payment.payer.name}
+        </a>
         "payment.payer.flat_number" => "{payment.payer.flat_number}"
         "payment.receiver.flat_number" => "{payment.receiver.flat_number}"
         "payment.amount" => "{euros(payment.amount)}"

@@ -18,7 +18,10 @@ table Section | title: Str {
   payments    | "Payments"
 }
 
-view OfficeScreen(edit show: Section = :to_do, edit month: time.YearMonth? = none) at "/office" in Shell {
+view OfficeScreen(
+  edit show: Section = :to_do,
+  edit month: time.YearMonth? = none,
+) at "/office" in Shell {
   live entries = await Server.checks.list()
   live swaps = await Server.exchanges.list()
   live today = await Server.exchanges.today()

@@ -4,6 +4,7 @@ import time
 import widgets/dialog
 import ../../src/exchanges { Position }
 import ../../src/swaps { Household, ShownSwap }
+import ./carry_over_notices { CarryOversForOffice }
 import ./cost_bars { CostBars, Outcome }
 import ./layout { Field, Shell }
 import ./reason_dialog { ReasonDialog }
@@ -34,6 +35,7 @@ pub view OfficesView(swap: ShownSwap) {
     <Summary swap={swap}/>
     if swap.stage.holds_flats { <Decisions swap={swap}/> }
   </div>
+  if swap.stage.holds_flats { <CarryOversForOffice swap={swap}/> }
   <p class="payment">
     if swap.contribution == 0 {
       "No contribution is needed."

@@ -28,7 +28,9 @@ pub view Payments(swap: ShownSwap) {
             <p class="typed">"The office's reason: {reason}"</p>
           }
           if schedule.has_receiver_moved {
-            <p>"{swap.downsizer.identity?.name else "The receiver"} has moved again, which ends the contribution."</p>
+            <p>
+              "{swap.downsizer.identity?.name else "The receiver"} has moved again, which ends the contribution."
+            </p>
           }
           <Months span={schedule.actual} monthly={swap.contribution}/>
         </div>

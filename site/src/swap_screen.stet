@@ -65,7 +65,10 @@ view Answer(swap: ShownSwap) {
 
 fn accept(swap: ShownSwap) {
   costs = sides(swap).0.costs else panic("a household is sent its own costs")
-  detail = wording.agreement_detail(costs, "You'll see each other's names and addresses, both flats leave the board, and the office is asked to approve.")
+  detail = wording.agreement_detail(
+    costs,
+    "You'll see each other's names and addresses, both flats leave the board, and the office is asked to approve.",
+  )
   if await dialog.confirm(wording.agreement(costs), detail: detail, accept: "Yes, I agree") {
     await Server.proposals.accept(swap.id)
   }

@@ -26,7 +26,10 @@ pub view Welcome() {
 
 pub view HowItWorks() {
   <ol class="how">
-    <li><b>"List your flat."</b>" Say what you need to save, or the most you can spend, and for how long."</li>
+    <li>
+      <b>"List your flat."</b>
+      " Say what you need to save, or the most you can spend, and for how long."
+    </li>
     <li><b>"See your matches,"</b>" each with the smallest contribution that works."</li>
     <li><b>"Agree to the figure."</b>" Addresses appear only when you both have."</li>
     <li><b>"The office approves"</b>" the exchange, and sets the moving day."</li>

@@ -48,8 +48,7 @@ pub table direction(side: Side) -> Str {
 
 pub fn aim(home: Home) -> Text {
   match home.wish.aim {
-    :downsize(saving) =>
-      "Smaller flats in which you'd pay at most {euros(home.current_rent - saving)} a month, while any contribution runs."
+    :downsize(saving) => "Smaller flats in which you'd pay at most {euros(home.current_rent - saving)} a month, while any contribution runs."
     :grow(budget) =>
       "Larger flats in which you'd pay at most {euros(budget)} a month, contribution included."
   }

@@ -1,0 +1,114 @@
+import test_tabs { css }
+import server/scenarios
+import ../share/homes { Home, Wish }
+import ./account { signed_in }
+import ./early_ends { end_with }
+import ./households {
+  details, emre_again, helga_again, jonas_home, large_otto, pass_check, round_emre, round_helga,
+  with_aim,
+}
+import ./listings
+import ./main { play }
+import ./proposals { propose_to }
+import ./schedules { agree_between, approve, go_to, move_on, their_move }
+import ./second_swaps { agree_again, growing_helga }
+
+fn notices_for(name: Str, address: Str) -> List<Text> {
+  tab = signed_in(name).open_tab(address)
+  shown = tab.texts(css(".carry-over"))
+  tab.close()
+  shown
+}
+
+const helga_would_lose = "If you complete another swap, the €150 a month from emre would end. Your matches don't count it, so allow for losing it."
+const emre_still_owes = "You still owe helga €150 a month until March 2032, even if you swap again. Your matches don't count it, so allow for paying it too."
+
+test "a receiver's form and the office's page say what would end" with scenarios, test_tabs {
+  play(() => {
+    _ = their_move()
+    expect notices_for("helga", "/listing/edit") == [helga_would_lose]
+    id = agree_again("helga", helga_again, "jonas", jonas_home)
+    expect notices_for("helga", "/listing/edit") == [helga_would_lose]
+
+    gets = "From an earlier swap, helga gets €150 a month from emre. Completing this one ends that"
+    expect notices_for("admin", "/swaps/{id}") == ["{gets}. The figures below don't count it."]
+    approve(id, "2032-03-02")
+    expect notices_for("admin", "/swaps/{id}").is_empty()
+    approve(id, "2029-09-15")
+    expect notices_for("admin", "/swaps/{id}")
+      == ["{gets} with September 2029. The figures below don't count it."]
+    expect not signed_in("jonas").open_tab("/swaps/{id}").received_text().contains("emre")
+
+    move_on(id, "2029-09-15")
+    expect notices_for("admin", "/swaps/{id}").is_empty()
+    expect notices_for("helga", "/listing/edit")
+      == [helga_would_lose.replace("€150 a month from emre", "€30 a month from jonas")]
+  })
+}
+
+test "a payer's form and the office's page say what's still owed, and the partner isn't told"
+    with scenarios, test_tabs {
+  play(() => {
+    _ = their_move()
+    expect notices_for("emre", "/listing/edit") == [emre_still_owes]
+    id = agree_again("emre", emre_again, "otto", large_otto)
+    expect notices_for("admin", "/office/swaps/{id}") == [
+      "From an earlier swap, emre still owes helga €150 a month until March 2032. The figures below don't count it.",
+    ]
+
+    otto = signed_in("otto")
+    tab = otto.open_tab("/swaps/{id}")
+    expect tab.has_text(css("main"), "A contribution of €100 a month to you")
+    expect not tab.received_text().contains("helga") and not tab.screen().contains("2032")
+    expect otto.send(Server.carry_overs.into_swap(id)) fails e and e.kind is :forbidden
+    expect otto.send(Server.carry_overs.mine()).is_empty()
+  })
+}
+
+test "a contribution with no end is owed with no end" with scenarios, test_tabs {
+  play(() => {
+    move_on(agree_between("helga", round_helga, "emre", round_emre), "2027-03-20")
+    expect notices_for("emre", "/listing/edit")
+      == [emre_still_owes.replace("until March 2032", "with no end")]
+  })
+}
+
+fn effects_for(name: Str) -> List<Effect> {
+  signed_in(name).send(Server.carry_overs.mine()).map(it => it.effect)
+}
+
+test "nothing is said of a contribution that's over, or that no move could shorten" with scenarios {
+  play(() => {
+    _ = their_move()
+    go_to("2032-03-01")
+    expect effects_for("helga") == [:ends] and effects_for("emre") == [:still_owed]
+    go_to("2032-03-02")
+    expect effects_for("helga") == [] and effects_for("emre") == [:still_owed]
+    go_to("2032-04-01")
+    expect effects_for("helga") == [] and effects_for("emre") == []
+  })
+}
+
+test "nor of one that was ended before its first month" with scenarios {
+  play(() => {
+    id = their_move()
+    end_with(signed_in("admin"), id, "2027-03")
+    expect effects_for("helga") == [] and effects_for("emre") == []
+  })
+}
+
+test "if the same two swap back, the office is told just that it ends" with scenarios {
+  emre_shrinks = Home { ..emre_again, wish: Wish { ..round_helga.wish, aim: :downsize(0) } }
+  helga_grows = Home { ..growing_helga, wish: Wish { ..growing_helga.wish, min_rooms: 3 } }
+  play(() => {
+    _ = their_move()
+    for (name, home) in [("helga", helga_grows), ("emre", emre_shrinks)] {
+      signed_in(name).send(Server.listings.create(details(name, home)))
+      pass_check(name)
+    }
+
+    id = propose_to(signed_in("emre"), helga_grows)
+    signed_in("helga").send(Server.proposals.accept(id))
+    expect signed_in("admin").send(Server.carry_overs.into_swap(id)).map(it => it.effect) == [:ends]
+  })
+}
