@@ -4,13 +4,15 @@ import server/scenarios { TestClient }
 import ../share/homes { Flat, FlatNumber, Home }
 import ./account { joined, signed_in }
 import ./checks { entry_shown_to }
+import ./early_ends { paid_months }
 import ./exchanges { march, position }
-import ./households { details, emre_home, helga_home, listed, on_board }
+import ./households { details, emre_home, helga_home, listed, on_board, pass_check }
 import ./listings
 import ./main { play }
-import ./payments
+import ./payments { month }
 import ./people { id_of }
 import ./proposals { propose_to }
+import ./schedules { agree_between, move_on }
 import ./swaps
 
 // This fails if a user can see or change what's another's, or use what's only for staff. It finds
@@ -42,7 +44,11 @@ fn home_for(name: Str, like: Home, serial: Int) -> Home {
 fn play_with_board(scene: fn()) {
   play(() => {
     for name in access_test.names {
-      _ = on_board(name, home_for(name, helga_home, 1))
+      // The user gets a contribution from an earlier swap.
+      (larger, smaller) = (home_for(name, helga_home, 7), home_for(name, emre_home, 8))
+      move_on(agree_between(name, larger, "payer-{name}", smaller), "2027-03-01")
+      signed_in(name).send(Server.listings.create(details(name, home_for(name, helga_home, 1))))
+      pass_check(name)
       _ = on_board("partner-{name}", home_for(name, emre_home, 2))
       _ = on_board("downsizer-{name}", home_for(name, helga_home, 3))
       _ = on_board("grower-{name}", home_for(name, emre_home, 4))
@@ -104,6 +110,8 @@ fn do_office_work(name: Str, office: TestClient) {
   _ = office.send(Server.payments.list(march(1).year_month()))
   _ = listed("waiting-{name}", home_for(name, helga_home, 6))
   downsizer = signed_in("downsizer-{name}")
+  payer = signed_in("payer-{name}")
+  paid = paid_months(payer, payer.send(Server.swaps.mine())[0].id)
   id = propose_to(signed_in("grower-{name}"), home_for(name, helga_home, 3))
   downsizer.send(Server.proposals.accept(id))
 
@@ -112,5 +120,6 @@ fn do_office_work(name: Str, office: TestClient) {
   (agreed, entry) = (position(downsizer, id), entry_shown_to(office, "newcomer-{name}"))
   office.send(Server.exchanges.approve(agreed, march(1)))
   office.send(Server.checks.confirm(entry))
+  office.send(Server.payments.end_early(paid, month("2030-12"), "Reason of {name}"))
   office.send(Server.people.invite("new-{name}", "new-{name}@example.com", :member))
 }

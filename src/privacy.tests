@@ -5,18 +5,23 @@ import calls { Edit, Seen }
 import server/scenarios { Reply, TestClient, anonymous, as_user }
 import server/two_worlds
 import ../share/contacts { Contact }
-import ../share/homes { Home, Wish }
+import ../share/homes { Flat, Home, Wish }
 import ./account { joined, signed_in }
 import ./checks { entry_of }
+import ./early_ends { end_with, paid_months }
 import ./exchanges { march, position }
 import ./households {
-  details, emre_home, helga_home, lena_home, on_board, otto_home, saved_details,
+  details, emre_home, helga_home, lena_home, on_board, otto_home, saved_details, with_aim,
+  with_years, helga_again, jonas_home, emre_again, large_otto,
 }
 import ./listings { Details }
 import ./main { play }
+import ./payments { month }
 import ./people { invited }
 import ./proposals { offer_of, propose_to }
 import ./reset
+import ./schedules { their_move }
+import ./second_swaps { agree_again }
 
 // A member who, with the office, has used every route that writes, and has no listing left.
 // two_worlds only tries a write if it has seen an outsider make it work.
@@ -30,13 +35,14 @@ fn old_hand(name: Str) -> TestClient {
   put_on_board(member, name, lena_home)
   for is_paused in [true, false] { member.send(Server.listings.set_paused(is_paused)) }
 
-  otto = on_board("otto", otto_home)
+  otto = on_board("otto", with_aim(otto_home, :downsize(200)))
   member.send(Server.proposals.say_no(propose_to(member, otto_home)))
   member.send(Server.proposals.call_off(agree(otto, member, lena_home)))
   office.send(Server.exchanges.decline(position(member, agree(otto, member, lena_home)), "No."))
   id = agree(otto, member, lena_home)
   office.send(Server.exchanges.approve(position(member, id), march(1)))
   office.send(Server.exchanges.complete(position(member, id)))
+  end_with(office, id, "2030-12")
 
   otto.send(Server.listings.create(details("otto", lena_home)))
   office.send(Server.people.set_disabled(entry_of("otto").value.id, true))
@@ -91,12 +97,13 @@ test "nobody can tell where someone lives while no swap is agreed" with scenario
   })
 }
 
-test "neither the other household nor the office can tell a budget that's enough" with scenarios {
+test "neither the other household nor the office can tell a budget or a longest that's enough"
+    with scenarios {
   set_time_limit(10m)
   two_worlds.run(play, worlds => {
     (helga, emre, office) = (old_hand("helga"), joined("emre"), signed_in("admin"))
-    put_on_board(helga, "helga", helga_home)
-    richer = Home { ..emre_home, wish: Wish { ..emre_home.wish, aim: :grow(1_999) } }
+    put_on_board(helga, "helga", with_years(helga_home, 5))
+    richer = with_years(with_aim(emre_home, :grow(1_999)), 7)
     _ = worlds.secretly_either(
       owner: emre,
       outsiders: [copy helga, copy office, anonymous()],
@@ -219,5 +226,50 @@ test "neither a third household nor the office can tell that a swap was proposed
     })
 
     _ = propose_to(lena, helga_home)
+  })
+}
+
+// The partner's name, flat and rent all differ, and so does the new contribution.
+test "a payer can't tell whom their receiver has swapped with since" with scenarios {
+  set_time_limit(10m)
+
+  // two_worlds would replay these with the partner's own code and password.
+  with_credentials: [Str] = ["POST /_calls/account/join", "POST /_calls/account/sign_in"]
+  two_worlds.run(play, except: with_credentials, worlds => {
+    emre = old_hand("emre")
+    put_on_board(emre, "emre", emre_home)
+    (helga, office) = (on_board("helga", helga_home), signed_in("admin"))
+    _ = hand_over(agree(emre, helga, helga_home))
+    dearer = Home { ..jonas_home, flat_number: 6, flat: Flat { ..jonas_home.flat, new_rent: 650 } }
+    _ = worlds.secretly_either(
+      owner: office,
+      outsiders: [emre, anonymous()],
+      () => hand_over(agree_again("helga", helga_again, "jonas", jonas_home)),
+      () => hand_over(agree_again("helga", helga_again, "jakob", dearer)),
+    )
+  })
+}
+
+fn hand_over(id: Text) -> Reply {
+  office = signed_in("admin")
+  office.send(Server.exchanges.approve(position(office, id), march(1)))
+  office.post_call(Server.exchanges.complete(position(office, id)))
+}
+
+test "a payer's new partner can't tell what they still owe" with scenarios {
+  set_time_limit(10m)
+  two_worlds.run(play, worlds => {
+    (partner, office) = (old_hand("partner"), signed_in("admin"))
+    (helga, emre) = (on_board("helga", helga_home), on_board("emre", emre_home))
+    id = agree(emre, helga, helga_home)
+    _ = hand_over(id)
+    seen = paid_months(office, id)
+    _ = worlds.secretly(owner: office, outsiders: [copy partner, anonymous()], () => {
+      office.post_call(Server.payments.end_early(seen, month("2027-03"), "Helga has died."))
+    })
+
+    put_on_board(partner, "partner", large_otto)
+    put_on_board(emre, "emre", emre_again)
+    _ = hand_over(agree(emre, partner, large_otto))
   })
 }
