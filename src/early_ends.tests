@@ -5,7 +5,7 @@ import test_tabs { css }
 import server/scenarios { TestClient, checkpoint, last_as_reply, power_loss, start, wait }
 import ../share/months { Span }
 import ./account { signed_in }
-import ./households { emre_for_10_years, helga_for_5_years, lena_home }
+import ./households { emre_for_10_years, helga_for_5_years, lena_home, round_emre, round_helga }
 import ./main { play }
 import ./notices { subjects }
 import ./payments { PaidMonths, emre_pays_helga, listed_in, month }
@@ -142,5 +142,19 @@ test "of two endings at the same time, just one stands" with scenarios {
       expect (schedule.office_reason, schedule.actual.payment_count())
         == if first.status() == 200 { (some("Left."), some(17)) } else { (some("Died."), some(16)) }
     })
+  })
+}
+
+// Rows that an earlier release saved have no years, so they're read with the default, as these are.
+test "a swap from before there were terms is paid for good, until the office ends it"
+    with scenarios {
+  play(() => {
+    go_to("2027-01-01")
+    id = agree_between("helga", round_helga, "emre", round_emre)
+    move_on(id, "2027-01-01")
+    expect listed_in("2026-12").is_empty()
+    for text in ["2027-01", "2060-01"] { expect listed_in(text) == [emre_pays_helga] }
+    end_with(signed_in("admin"), id, "2059-12")
+    expect listed_in("2059-12") == [emre_pays_helga] and listed_in("2060-01").is_empty()
   })
 }

@@ -7,10 +7,14 @@ import server/backend
 import server/private_rows { Private }
 import server/saved_state
 import ../share/homes { Home }
+import ../share/months
 import ./board
+import ./carry_overs
 import ./households { emre_home, helga_home }
 import ./listings
+import ./payments { month }
 import ./proposals
+import ./schedules { date }
 import ./state { Listing, SavedContact, State }
 import ./swap_rows { Party, Step, Swap, Terms }
 import ./swaps
@@ -80,4 +84,35 @@ test "with four times the listings and swaps, no call does much over four times 
   small = work_for(request, member_id, other_id, sought_after(families, proposals))
   large = work_for(request, member_id, other_id, sought_after(4 * families, 4 * proposals))
   expect large <= 6 * small
+}
+
+// Helga has swapped with one family after another.
+fn much_moved(moves: Int) -> State {
+  var db = sought_after(10, moves)
+  for id in db.swaps.all().keys() {
+    _ = db.swaps.update(id, swap => {
+      swap.stage = :completed
+      swap.moving_day = date("2027-03-20")
+    })
+  }
+
+  db
+}
+
+type Read = swaps | carry_overs | payments
+
+fn work_to_read(what: Read, db: State) -> Int {
+  (helga, april) = (backend.fake_user("helga"), months.of(month("2027-04")))
+  sim.bytes_allocated(() => match what {
+    :swaps => { _ = swaps.mine(helga, db) }
+    :carry_overs => { _ = carry_overs.mine(helga, db, Moment.epoch()) }
+    :payments => for (id, swap) in db.swaps.all().to_list() {
+      _ = payments.payment_in(db, id, swap, april)
+    }
+  })
+}
+
+test "nor does any with four times the completed swaps" {
+  what = each(Read.all)
+  expect work_to_read(what, much_moved(400)) <= 6 * work_to_read(what, much_moved(100))
 }
