@@ -69,7 +69,10 @@ fieldset[name=code] { display: contents }
 .swap-lines { margin-block-end: 1rem; padding-block: 0.4rem }
 .swap-line a { font-weight: 600 }
 
-.month-choice { align-items: end }
+.month-choice { max-width: 30rem }
+.month-choice > button { align-self: end }
+.payments .card:only-child { max-width: 35rem }
+.carry-over { max-width: 58rem }
 
 /* What to do next */
 

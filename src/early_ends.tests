@@ -54,12 +54,16 @@ test "the office ends a contribution, and both households see that beside what t
     for secret in ["Berlin", "August", "2,550"] { expect since.places_reached(secret).is_empty() }
     for name in ["helga", "emre", "admin"] {
       theirs = signed_in(name).open_tab("/swaps/{id}")
+      expect theirs.has_text(css(".notice"), "The contribution ends earlier than was agreed")
       expect theirs.has_text(css(".agreed"), "€150 a month for 5 years.")
       expect theirs.texts(css(".agreed dd")) == ["April 2027", "March 2032", "60", "€9,000"]
       expect theirs.has_text(css(".actual"), "The office's reason: Emre is leaving Berlin.")
       expect theirs.texts(css(".actual dd")) == ["April 2027", "August 2028", "17", "€2,550"]
       expect theirs.is_visible("End early") == (name == "admin")
     }
+
+    expect signed_in("helga").open_tab("/swaps").texts(css(".swap-line small"))
+      == ["€570 a month, €50 less than today, for 5 years (ended early)"]
   })
 }
 

@@ -31,7 +31,7 @@ pub view EndEarly(id: Text, span: Span, monthly: Euros) {
   current = @today?.year_month() else return
 
   if span.has_any_from(months.of(current) + 1) {
-    <button class="end" on.click={@is_asking = true}>"End early"</button>
+    <button on.click={@is_asking = true}>"End early"</button>
   }
   if @is_asking {
     <dialog.Dialog aria-label="End early" on.close={@is_asking = false}>

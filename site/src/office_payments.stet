@@ -48,7 +48,7 @@ view PaymentsTable(list: MonthlyList) {
   <header class="row">
     <hgroup>
       <h2>{wording.month(months.of(list.month))}</h2>
-      <p class="sum-of-month">
+      <p>
         "{list.rows.size.with_noun("payment", "payments")}, {euros(list.total)} in all"
       </p>
     </hgroup>

@@ -15,6 +15,10 @@ pub fn is_my_turn(swap: ShownSwap) -> Bool { swap.stage is :proposed and swap.vi
 
 pub fn is_open(swap: ShownSwap) -> Bool { swap.stage is :proposed or swap.stage.holds_flats }
 
+pub fn has_ended_early(swap: ShownSwap) -> Bool {
+  swap.schedule is some(schedule) and schedule.actual != schedule.agreed
+}
+
 pub fn open_proposal(swaps: [ShownSwap], other_id: Str) -> ShownSwap? {
   swaps.first_where(swap => swap.stage is :proposed and sides(swap).1.id == other_id)
 }
@@ -48,6 +52,9 @@ pub view Summary(swap: ShownSwap) {
       " The moving day is {locale.date(day, :long)}."
     }
     if swap.stage is :declined { " {swap.office_note}" }
+    if has_ended_early(swap) {
+      " The contribution ends earlier than was agreed, as you can see under Payments."
+    }
   </p>
 }
 
@@ -124,7 +131,10 @@ pub view SwapLine(swap: ShownSwap) {
     <div>
       <a href="/swaps/{swap.id}">{flats.title(theirs.flat)}</a>
       if mine.costs is some(costs) {
-        <small>"{euros(costs.monthly())} a month, {wording.difference(costs)}"</small>
+        <small>
+          "{euros(costs.monthly())} a month, {wording.difference(costs)}"
+          if has_ended_early(swap) { " (ended early)" }
+        </small>
       }
     </div>
     <StageBadge swap={swap}/>

@@ -3,13 +3,14 @@ import ../../share/money { Euros }
 import ../../share/months { Span, Years }
 import ../../src/swaps { ShownSwap }
 import ./end_early { EndEarly }
+import ./swap_parts
 import ./wording { euros }
 
 pub view Payments(swap: ShownSwap) {
   schedule = swap.schedule else return
 
-  <section class="payments stack">
-    <header class="row">
+  <section class="payments">
+    <header>
       <h2>"Payments"</h2>
       if swap.viewpoint is :office and swap.stage is :completed {
         <EndEarly id={swap.id} span={schedule.actual} monthly={swap.contribution}/>
@@ -21,7 +22,7 @@ pub view Payments(swap: ShownSwap) {
         <p>{agreement(swap.contribution, swap.years)}</p>
         <Months span={schedule.agreed} monthly={swap.contribution}/>
       </div>
-      if schedule.actual != schedule.agreed {
+      if swap_parts.has_ended_early(swap) {
         <div class="card stack actual">
           <p class="eyebrow">"Ended early"</p>
           if schedule.office_reason is some(reason) {
