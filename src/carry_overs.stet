@@ -29,7 +29,7 @@ pub data Move { member_ids: List<Text>, day: time.Date }
 export query mine(user: User, db: State, now: Now) -> List<CarryOver> {
   today = berlin.date(now)
   move = Move { member_ids: [user.id], day: today }
-  access.own_swaps(db, user).filter_map(((id, swap)) => carry_over(db, id, swap, move, today))
+  among(db, access.own_swaps(db, user), move, today)
 }
 
 // For both households of a swap that's agreed or approved.
@@ -37,9 +37,13 @@ export query into_swap(staff: Staff, db: State, now: Now, id: Text) -> List<Carr
   next = access.swap(db, User.of_staff(staff), id)
   if not next.stage.holds_flats { return [] }
   today = berlin.date(now)
-  move = move_in(next, today)
-  access.agreed_swaps(db, staff)
-    .filter_map(((earlier_id, swap)) => carry_over(db, earlier_id, swap, move, today))
+  among(db, access.agreed_swaps(db, staff), move_in(next, today), today)
+}
+
+// The proofs of privacy know that each of `map`'s calls returned, which they don't of
+// `filter_map`'s.
+fn among(db: State, swaps: [(Text, Swap)], move: Move, today: time.Date) -> List<CarryOver> {
+  swaps.map(((id, swap)) => carry_over(db, id, swap, move, today)).filter_map(it => it)
 }
 
 pub fn move_in(swap: Swap, today: time.Date) -> Move {

@@ -10,6 +10,7 @@ import ../share/stages { Reason }
 import ./access
 import ./account
 import ./berlin
+import ./list_lemmas
 import ./notices
 import ./schedules
 import ./state { State }
@@ -31,6 +32,9 @@ pub data MonthlyList { month: time.YearMonth, rows: List<Payment>, total: Euros 
 
 // With no month, this lists the current one.
 export query list(staff: Staff, db: State, now: Now, chosen: time.YearMonth?) -> MonthlyList {
+  claim if succeeds { lists_rightly(db, result.rows, months.of(result.month)) }
+  claim if succeeds and chosen is some(asked_for) { result.month == asked_for }
+
   month = chosen else berlin.month(now)
   rows = due_in(db, staff, months.of(month))
   MonthlyList { month, rows, total: rows.sum(row => row.amount) }
@@ -41,13 +45,70 @@ export query sheet(staff: Staff, db: State, month: time.YearMonth) -> Text {
   as_csv(due_in(db, staff, months.of(month)))
 }
 
+// Just the completed swaps with a payment in the month are listed, each once and as it was agreed.
+spec fn lists_rightly(db: State, rows: [Payment], month: Month) -> Bool {
+  (every id: Text {
+    rows.count(row => row.id == id) == if is_paid(db, id, month) { 1 } else { 0 }
+  }) and every row in rows { is_as_agreed(db, row) }
+}
+
+spec fn is_paid(db: State, id: Text, month: Month) -> Bool {
+  db.swaps.row(id) is some(swap)
+    and swap.stage is :completed
+    and schedules.is_due(db, id, swap, month)
+}
+
+spec fn is_as_agreed(db: State, row: Payment) -> Bool {
+  db.swaps.row(row.id) is some(swap)
+    and row.amount == swap.terms.contribution
+    and row.payer.name == account.name_of(db, swap.terms.grower.member_id)
+    and row.receiver.name == account.name_of(db, swap.terms.downsizer.member_id)
+}
+
 pub fn due_in(db: State, staff: Staff, month: Month) -> List<Payment> {
-  access.agreed_swaps(db, staff)
-    .filter_map(((id, swap)) => payment_in(db, id, swap, month))
-    .sorted_by(row => (row.payer.flat_number, row.receiver.flat_number))
+  claim lists_rightly(db, result, month)
+
+  swaps = access.agreed_swaps(db, staff)
+
+  // A proof knows that each of `map`'s calls returned, which it doesn't of `filter_map`'s.
+  found = swaps.map(((id, swap)) => payment_in(db, id, swap, month))
+  prove every id: Text {
+    if is_paid(db, id, month) { swaps.any(row => row.0 == id) }
+  }
+
+  prove every i in 0..swaps.size {
+    (found[i] is not none) == is_paid(db, swaps[i].0, month)
+      and if found[i] is some(row) { row.id == swaps[i].0 and is_as_agreed(db, row) }
+  }
+
+  rows = found.filter_map(it => it)
+  prove every id: Text { rows.any(row => row.id == id) == is_paid(db, id, month) }
+
+  // No swap comes twice, since the walk gives each id once.
+  proof list_lemmas.filter_keeps_order(
+    db.swaps.all().reversed().to_list(),
+    ((_, swap)) => swap.stage.was_agreed,
+    (x, y) => x.0 > y.0,
+  )
+  prove swaps.strictly_sorted((x, y) => x.0 > y.0)
+  prove every id: Text { rows.count(row => row.id == id) <= 1 } by { comes_once(found, id) }
+  rows.sorted_by(row => (row.payer.flat_number, row.receiver.flat_number))
+}
+
+proof fn comes_once(found: [Payment?], id: Text) {
+  require every j in 0..found.size {
+    every i in 0..j { found[i]?.id != id or found[j]?.id != id }
+  }
+
+  claim found.filter_map(it => it).count(row => row.id == id) == Int(found.any(it => it?.id == id))
+
+  if found.size > 0 { comes_once(found[..found.size - 1], id) }
 }
 
 pub fn payment_in(db: State, id: Str, swap: Swap, month: Month) -> Payment? {
+  claim (result is not none) == (swap.stage is :completed and schedules.is_due(db, id, swap, month))
+  claim if result is some(row) { row.id == id }
+
   if swap.stage is not :completed { return none }
   span = try schedules.of(db, id, swap)?.actual
   if not span.has(month) { return none }
@@ -60,7 +121,7 @@ pub fn payment_in(db: State, id: Str, swap: Swap, month: Month) -> Payment? {
   }
 }
 
-fn resident(db: State, member_id: Str) -> Identity {
+pub fn resident(db: State, member_id: Str) -> Identity {
   (_, move) = db.last_move(member_id) else panic("they've completed a swap")
   Identity {
     name: account.name_of(db, member_id),
@@ -107,6 +168,17 @@ export mutation end_early(
   last_month: time.YearMonth,
   reason: Reason,
 ) {
+  // It drops just this swap's months after `last_month`, and brings none back.
+  claim if succeeds {
+    every id: Text {
+      every month: Month {
+        is_paid(db, id, month)
+          == (is_paid(old db, id, month)
+            and (id != seen.value.id or month <= months.of(last_month)))
+      }
+    }
+  }
+
   id = seen.value.id
   swap = access.swap_to_decide(db, tx, id)
   if swap.stage is not :completed { fail calls.invalid("This swap has to be completed first.") }

@@ -20,7 +20,6 @@ import ./payments { month }
 import ./people { invited }
 import ./proposals { offer_of, propose_to }
 import ./reset
-import ./schedules { their_move }
 import ./second_swaps { agree_again }
 
 // A member who, with the office, has used every route that writes, and has no listing left.

@@ -4,22 +4,13 @@ part of privacy
 
 import ../share/homes { Home }
 import ../share/money { Euros }
+import ./list_lemmas { filter_keeps_order }
 import ./matching
+import ./schedules
 import ./secrets {
   checked_home, is_agreed, is_party, may_know_of, may_see_board, on_offer, was_agreed,
 }
 import ./swap_rows { Party, Swap, Terms }
-
-proof fn filter_keeps_order<T: Exact>(items: [T], keep: fn(T) -> Bool, before: fn(T, T) -> Bool) {
-  require items.strictly_sorted(before)
-  claim items.filter(keep).strictly_sorted(before)
-
-  last = items.last() else return
-  earlier = items[..items.size - 1]
-  filter_keeps_order(earlier, keep, before)
-  filter_join(earlier, [last], keep)
-  filter_is(earlier, keep)
-}
 
 spec fn has_id<T: Exact>(rows: [(Text, T)], id: Text) -> Bool {
   any row in rows { row.0 == id }
@@ -118,14 +109,15 @@ proof fn same_shown_swap(user: User, a: State, b: State, id: Text, x: Swap, y: S
   require look_alike(user, a, b), may_know_of(user, x)
   require identical(a.swaps.row(id), some(x)), identical(b.swaps.row(id), some(y))
   claim identical(swaps.shown(a, user, id, x), swaps.shown(b, user, id, y))
+
+  same_schedule(user, a, b, id)
 }
 
 proof fn same_shown_swaps(user: User, a: State, b: State, xs: [(Text, Swap)], ys: [(Text, Swap)]) {
   require look_alike(user, a, b), same_rows(user, a, b, xs, ys)
-  claim identical(
-    xs.map(((id, swap)) => swaps.shown(a, user, id, swap)),
-    ys.map(((id, swap)) => swaps.shown(b, user, id, swap)),
-  )
+  claim every i in 0..xs.size {
+    identical(swaps.shown(a, user, xs[i].0, xs[i].1), swaps.shown(b, user, ys[i].0, ys[i].1))
+  }
 
   prove every i in 0..xs.size {
     identical(swaps.shown(a, user, xs[i].0, xs[i].1), swaps.shown(b, user, ys[i].0, ys[i].1))
@@ -387,5 +379,135 @@ proof fn same_listings(staff: Staff, a: State, b: State) {
   line_up(xs, ys, (x, y) => x < y)
   prove every id: Text { a.is_in_agreed_swap(id) == b.is_in_agreed_swap(id) } by {
     same_held_member(User.of_staff(staff), a, b, id)
+  }
+}
+
+// ## Payments
+
+// Two spans that begin together and have the same months end together.
+proof fn same_span(x: months.Span, y: months.Span) {
+  require x.first == y.first, every month: months.Month { x.has(month) == y.has(month) }
+  require ends_in_range(x), ends_in_range(y)
+  claim x == y
+
+  if x.last is some(last) {
+    prove x.has(last) == y.has(last) and x.has(last + 1) == y.has(last + 1)
+  }
+
+  if y.last is some(last) {
+    prove x.has(last) == y.has(last) and x.has(last + 1) == y.has(last + 1)
+  }
+}
+
+spec fn ends_in_range(span: months.Span) -> Bool {
+  if span.last is some(last) { span.first - 1 <= last < Int.max_value() }
+}
+
+proof fn same_schedule(user: User, a: State, b: State, id: Text) {
+  require look_alike(user, a, b)
+  claim if a.swaps.row(id) is some(x) and b.swaps.row(id) is some(y) and may_know_of(user, x) {
+    identical(schedules.of(a, id, x), schedules.of(b, id, y))
+  }
+
+  (some(x), some(y)) = (a.swaps.row(id), b.swaps.row(id)) else return
+  if may_know_of(user, x)
+      and schedules.of(a, id, x) is some(one)
+      and schedules.of(b, id, y) is some(other) {
+    prove secrets.same_payments(user, a, b, id) and secrets.same_swap(user, x, y)
+    same_span(one.actual, other.actual)
+  }
+}
+
+proof fn same_carry_overs(
+  user: User,
+  a: State,
+  b: State,
+  xs: [(Text, Swap)],
+  ys: [(Text, Swap)],
+  move: carry_overs.Move,
+  today: time.Date,
+) {
+  require look_alike(user, a, b), same_rows(user, a, b, xs, ys)
+  claim every i in 0..xs.size {
+    identical(
+      carry_overs.carry_over(a, xs[i].0, xs[i].1, move, today),
+      carry_overs.carry_over(b, ys[i].0, ys[i].1, move, today),
+    )
+  }
+
+  prove every i in 0..xs.size {
+    identical(
+      carry_overs.carry_over(a, xs[i].0, xs[i].1, move, today),
+      carry_overs.carry_over(b, ys[i].0, ys[i].1, move, today),
+    )
+  } by {
+    same_schedule(user, a, b, xs[i].0)
+    prove secrets.same_swap(user, xs[i].1, ys[i].1)
+  }
+}
+
+proof fn same_resident(user: User, a: State, b: State, member_id: Text) {
+  require is_office(user), look_alike(user, a, b)
+  claim if payments.resident(a, member_id) returns one
+      and payments.resident(b, member_id) returns other {
+    identical(one, other)
+  }
+
+  prove every id: Text {
+    secrets.is_move_of(a, member_id, id) == secrets.is_move_of(b, member_id, id)
+  }
+
+  prove secrets.same_person(user, a, b, member_id)
+}
+
+proof fn same_payment(
+  user: User,
+  a: State,
+  b: State,
+  id: Text,
+  x: Swap,
+  y: Swap,
+  month: months.Month,
+) {
+  require is_office(user), look_alike(user, a, b), may_know_of(user, x)
+  require identical(a.swaps.row(id), some(x)), identical(b.swaps.row(id), some(y))
+  claim if payments.payment_in(a, id, x, month) returns one
+      and payments.payment_in(b, id, y, month) returns other {
+    identical(one, other)
+  }
+
+  same_schedule(user, a, b, id)
+  prove secrets.same_swap(user, x, y)
+  prove x.terms.grower.member_id == y.terms.grower.member_id
+    and x.terms.downsizer.member_id == y.terms.downsizer.member_id
+  if x.stage is :completed {
+    same_resident(user, a, b, x.terms.grower.member_id)
+    same_resident(user, a, b, x.terms.downsizer.member_id)
+  }
+}
+
+proof fn same_payments_due(
+  user: User,
+  a: State,
+  b: State,
+  xs: [(Text, Swap)],
+  ys: [(Text, Swap)],
+  month: months.Month,
+) {
+  require is_office(user), look_alike(user, a, b), same_rows(user, a, b, xs, ys)
+  claim every i in 0..xs.size {
+    if payments.payment_in(a, xs[i].0, xs[i].1, month) returns one
+        and payments.payment_in(b, ys[i].0, ys[i].1, month) returns other {
+      identical(one, other)
+    }
+  }
+
+  prove every i in 0..xs.size {
+    if payments.payment_in(a, xs[i].0, xs[i].1, month) returns one
+        and payments.payment_in(b, ys[i].0, ys[i].1, month) returns other {
+      identical(one, other)
+    }
+  } by {
+    same_payment(user, a, b, xs[i].0, xs[i].1, ys[i].1, month)
   }
 }

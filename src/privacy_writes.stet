@@ -10,6 +10,7 @@ import ./board { Offer }
 import ./checks { Entry }
 import ./exchanges { Position }
 import ./listings { Details }
+import ./payments { PaidMonths }
 import ./proposals
 
 // ## Members
@@ -191,6 +192,27 @@ pub fn complete(
   claim result
 
   same_reply(a, b, start, (db, tx) => exchanges.complete(staff, edit db, edit tx, seen))
+}
+
+pub fn end_early(
+  staff: Staff,
+  a: State,
+  b: State,
+  start: Tx,
+  seen: Seen<PaidMonths>,
+  last_month: time.YearMonth,
+  reason: Reason,
+) -> ProofOnly<Bool> fails nothing {
+  proved require is_office(User.of_staff(staff)), look_alike(User.of_staff(staff), a, b)
+  claim result
+
+  proof same_schedule(User.of_staff(staff), a, b, seen.value.id)
+  same_reply(
+    a,
+    b,
+    start,
+    (db, tx) => payments.end_early(staff, edit db, edit tx, seen, last_month, reason),
+  )
 }
 
 // ## Comparing

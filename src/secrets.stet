@@ -4,6 +4,7 @@
 import server/backend { User }
 import ../share/homes { Flat, Home, Wish }
 import ./roles { Role }
+import ./schedules
 import ./state { Listing, State }
 import ./swap_rows { Party, Step, Swap }
 
@@ -22,6 +23,7 @@ pub spec fn look_alike(user: User, a: State, b: State) -> Bool {
       if is_office(user) { same_entry(a.listings.row(id), b.listings.row(id)) }
     })
     and (every id: Text { same_answer(user, a, b, id) })
+    and (every id: Text { same_payments(user, a, b, id) })
 }
 
 pub spec fn is_office(user: User) -> Bool { user.role >= Role.staff.rank() }
@@ -46,6 +48,10 @@ pub spec fn has_agreed(db: State, member_id: Str) -> Bool {
   any id: Text {
     db.swaps.row(id) is some(swap) and is_agreed(swap) and is_party(swap, member_id)
   }
+}
+
+pub spec fn is_move_of(db: State, member_id: Str, id: Text) -> Bool {
+  db.swaps.row(id) is some(swap) and swap.stage is :completed and is_party(swap, member_id)
 }
 
 // ## People
@@ -117,17 +123,24 @@ pub spec fn same_advert(a: Home, b: Home) -> Bool {
 }
 
 // All that matching has to give away to the household in `mine`. That's whether their flat suits,
-// and either the most that a downsizer would pay, or whether a budget is enough.
+// and either the most that a downsizer would pay and the term of a contribution, or whether a
+// budget and a longest are enough.
 pub spec fn same_terms(mine: Home, a: Home, b: Home) -> Bool {
   suits(mine.flat, a.wish) == suits(mine.flat, b.wish)
     and match (mine.wish.aim, a.wish.aim, b.wish.aim) {
       (:grow(_), :downsize(one), :downsize(other)) => a.current_rent - one == b.current_rent - other
+        and if mine.flat.new_rent > a.current_rent - one { a.wish.years == b.wish.years }
       (:downsize(saving), :grow(one), :grow(other)) => {
         price = mine.flat.new_rent + max(a.flat.new_rent - (mine.current_rent - saving), 0)
         (price <= one) == (price <= other)
+          and covers(a.wish, mine.wish) == covers(b.wish, mine.wish)
       }
       else => true
     }
+}
+
+spec fn covers(payer: Wish, receiver: Wish) -> Bool {
+  if payer.years is some(longest) { receiver.years is some(needed) and needed <= longest }
 }
 
 spec fn suits(flat: Flat, wish: Wish) -> Bool {
@@ -177,6 +190,9 @@ pub spec fn same_swap(user: User, a: Swap, b: Swap) -> Bool {
     and a.moving_day == b.moving_day
     and a.office_note == b.office_note
     and a.terms.contribution == b.terms.contribution
+    and (if a.terms.contribution != 0 {
+      a.terms.downsizer.home.wish.years == b.terms.downsizer.home.wish.years
+    })
     and same_party(user, a, a.terms.downsizer, b.terms.downsizer)
     and same_party(user, a, a.terms.grower, b.terms.grower)
     and a.history.size == b.history.size
@@ -198,6 +214,18 @@ pub spec fn same_step(swap: Swap, a: Step, b: Step) -> Bool {
     and (a.stage is :lapsed
       or a.by_id == b.by_id
       or not (is_party(swap, a.by_id) or is_party(swap, b.by_id)))
+}
+
+// ## Payments
+
+// How the office ended a contribution, and in which months it's paid. That's all that a payer
+// learns of their receiver's next swap.
+pub spec fn same_payments(user: User, a: State, b: State, id: Str) -> Bool {
+  if a.swaps.row(id) is some(one) and b.swaps.row(id) is some(other) and may_know_of(user, one) {
+    identical(a.early_ends.row(id), b.early_ends.row(id)) and every month: Int {
+      schedules.is_due(a, id, one, month) == schedules.is_due(b, id, other, month)
+    }
+  }
 }
 
 // ## What stays secret
@@ -248,7 +276,8 @@ pub proof fn proposal_is_secret(user: User, a: State, b: State, id: Text, swap: 
 }
 
 // Of a listing on the board, that's its email address, its flat number, its current rent, and a
-// saving or a budget, as long as a downsizer's limit stays the same and a budget is ample.
+// saving, a budget or a longest, as long as a downsizer's limit stays the same and the other two
+// are ample.
 pub proof fn figures_are_secret(
   user: User,
   a: State,
@@ -264,13 +293,50 @@ pub proof fn figures_are_secret(
   require user.id != owner_id, not is_office(user), have_no_swap(a, user, owner_id)
   require not is_taken(a, one.home.flat_number), not is_taken(a, other.home.flat_number)
   require one.standing == other.standing, one.home.flat == other.home.flat
-  require other.home.wish == Wish { ..one.home.wish, aim: other.home.wish.aim }
+  require other.home.wish
+    == Wish { ..one.home.wish, aim: other.home.wish.aim, years: other.home.wish.years }
+  require one.home.wish.years == other.home.wish.years
+    or (one.home.wish.aim is :grow(_)
+      and checked_home(user, a) is some(viewer)
+      and covers(one.home.wish, viewer.wish)
+      and covers(other.home.wish, viewer.wish))
   require match (one.home.wish.aim, other.home.wish.aim) {
     (:downsize(x), :downsize(y)) => one.home.current_rent - x == other.home.current_rent - y
     (:grow(x), :grow(y)) => x == y
       or checked_home(user, a) is some(mine)
         and min(x, y) >= mine.flat.new_rent + one.home.flat.new_rent
     else => false
+  }
+
+  claim look_alike(user, a, b)
+}
+
+pub proof fn early_end_is_secret(user: User, a: State, b: State, id: Text) {
+  require identical(b, State { ..a, early_ends: b.early_ends }),
+    b.early_ends.differs_only_at(a.early_ends, id)
+  require not is_office(user), a.swaps.row(id) is some(swap) and not is_party(swap, user.id)
+  claim look_alike(user, a, b)
+}
+
+// Another household's completed swap may have any flats, figures and term, and any partner whom the
+// user has never paid. So a payer learns nothing else of their receiver's move, and nor does a new
+// partner of an earlier swap.
+pub proof fn others_swap_is_secret(
+  user: User,
+  a: State,
+  b: State,
+  id: Text,
+  one: Swap,
+  other: Swap,
+) {
+  require identical(b, State { ..a, swaps: b.swaps }), b.swaps.differs_only_at(a.swaps, id)
+  require identical(a.swaps.row(id), some(one)), identical(b.swaps.row(id), some(other))
+  require not is_office(user), not is_party(one, user.id), not is_party(other, user.id)
+  require one.stage is :completed, other.stage is :completed, one.moving_day == other.moving_day
+  require every own_id: Text {
+    if a.swaps.row(own_id) is some(own) and is_party(own, user.id) {
+      is_party(one, own.terms.downsizer.member_id) == is_party(other, own.terms.downsizer.member_id)
+    }
   }
 
   claim look_alike(user, a, b)

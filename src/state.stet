@@ -77,11 +77,33 @@ pub fn State.homes_on_offer(self) -> List<(Text, Home)> {
 // The swap that a member completed last. They complete theirs in the order of the ids, since an
 // agreement makes their other proposals lapse.
 pub fn State.last_move(self, member_id: Str) -> (Text, Swap)? {
+  claim if result is some((id, swap)) {
+    identical(@swaps.row(id), some(swap)) and secrets.is_move_of(self, member_id, id)
+  }
+
+  claim every id: Text {
+    if secrets.is_move_of(self, member_id, id) { result is some((last_id, _)) and id <= last_id }
+  }
+
   @swaps.all_with_key(it => it.moved_member, member_id).reversed().limit(1).to_list().first()
 }
 
-pub fn State.move_after(self, member_id: Str, swap_id: Text) -> (Text, Swap)? {
-  @swaps.all_with_key(it => it.moved_member, member_id).after(swap_id).limit(1).to_list().first()
+// The id of the first swap that a member completed after this one.
+pub fn State.move_after(self, member_id: Text, swap_id: Text) -> Text? {
+  claim if result is some(id) { secrets.is_move_of(self, member_id, id) and id > swap_id }
+  claim every id: Text {
+    if secrets.is_move_of(self, member_id, id) and id > swap_id {
+      result is some(next_id) and next_id <= id
+    }
+  }
+
+  later = @swaps.all_with_key(it => it.moved_member, member_id).after(swap_id)
+  prove every id: Text {
+    (later.rows_left().get(id) is not none)
+      == (id > swap_id and secrets.is_move_of(self, member_id, id))
+  }
+
+  later.limit(1).keys().first()
 }
 
 pub const database = saved_state.Database<State>.new()

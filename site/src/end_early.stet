@@ -37,6 +37,7 @@ pub view EndEarly(id: Text, span: Span, monthly: Euros) {
     <dialog.Dialog aria-label="End early" on.close={@is_asking = false}>
       <h2>"End this contribution early"</h2>
       <p>"That's for when someone has died or left. Both households see the reason."</p>
+      // allow(unchecked-edit): it only suggests the current month
       <form on.submit={await send(form)}>
         <div class="row month-choice"><MonthFields label="Last month" preset={current}/></div>
         <label>"Reason" <textarea name="reason" rows="3" required></textarea></label>

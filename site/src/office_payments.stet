@@ -48,9 +48,7 @@ view PaymentsTable(list: MonthlyList) {
   <header class="row">
     <hgroup>
       <h2>{wording.month(months.of(list.month))}</h2>
-      <p>
-        "{list.rows.size.with_noun("payment", "payments")}, {euros(list.total)} in all"
-      </p>
+      <p>"{list.rows.size.with_noun("payment", "payments")}, {euros(list.total)} in all"</p>
     </hgroup>
     <button class="end" on.click={await download()}>
       <Icon name={icons.download}/>"Download as CSV"
