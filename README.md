@@ -1,6 +1,6 @@
 # Smaller Flat, Smaller Rent
 
-A swap board for a Berlin housing cooperative. Members list their flat, and say what they need to save or the most that they can spend. The app finds direct swaps, and works out the smallest monthly contribution that lets the downsizer pay less without breaking the other household's budget. Both households agree to the figure, then see each other's address, and the office approves the exchange.
+A swap board for a Berlin housing cooperative. Members list their flat, and say what they need to save or the most that they can spend. The app finds direct swaps, and works out the smallest monthly contribution that lets the downsizer pay less without breaking the other household's budget. Both households agree to the figure and its term, then see each other's address, and the office approves the exchange. After the handover, the office gets a list of who pays whom in each month. The app moves no money.
 
 NOTES.md has the rules, and what the cooperative has decided.
 
@@ -19,16 +19,22 @@ To try a swap, create two accounts, and list a flat for each. Sign in as the off
 
 ## What's proved
 For any two listings (src/matching.stet, share/contribution.stet):
-- They match exactly when the flats suit each other and some contribution satisfies both. The suggested one is the smallest that gives the downsizer their saving, and keeps the other household within its budget.
-- The downsizer never pays more than today, and never gets more than their new rent.
+- They match exactly when the flats suit each other and some contribution satisfies both, for a term that's no longer than the growing household would pay. A zero contribution needs no term. The suggested one is the smallest that gives the downsizer their saving, and keeps the other household within its budget.
+- While the contribution runs, the downsizer never pays more than today, and never gets more than their new rent.
 
 For what's shown and agreed to (src/board.stet, src/swaps.stet, src/proposals.stet):
-- The board has every other flat that's on offer. To a member with a checked listing, it shows a match just when there is one, with that contribution and the right rents, unless that household has turned down these very listings and neither has proposed since. Then it says so instead.
-- The function that turns a swap into a reply gives the contribution and the rents that were saved.
-- The terms worked out for a proposal have the flat and the contribution that the member was shown.
+- The board has every other flat that's on offer. To a member with a checked listing, it shows a match just when there is one, with that contribution, its term and the right rents, unless that household has turned down these very listings and neither has proposed since. Then it says so instead.
+- The function that turns a swap into a reply gives the contribution, the term and the rents that were saved.
+- The terms worked out for a proposal have the flat, the contribution and the term that the member was shown.
+
+For payments (src/schedules.stet, src/payments.stet):
+- A contribution is due from the first month that begins on or after the moving day, for twelve months a year, and in no other month. Just two things cut that short: the last month that the office has named, and the first month of the next swap that its receiver completed. "Next" goes by the swaps' ids. That this is the order of the handovers is only tested.
+- Nobody has more payments than twelve for each year that was agreed.
+- A month's list has each completed swap that's due in it exactly once, and no other, with the amount that was agreed and the right names as payer and receiver.
+- When the office ends a contribution, that drops just its months after the one that's named. It brings none back, and changes no other swap's.
 
 For every change that the server can save (src/rules.stet). These are also checked on each change as it runs.
-- A swap's contribution is that smallest amount, each flat suits the household that would move in, and its terms never change.
+- A swap's contribution is that smallest amount, its term is no longer than its payer would pay, each flat suits the household that would move in, and its terms never change.
 - A swap is proposed by one of its households and agreed by the other, while both listings are on the board and say what the swap says.
 - No account makes a proposal to another if it has made three to them in the last 720 hours, and the time of a proposal never changes.
 - A flat number is in only one agreed swap at a time. That the number is the right one rests on the office's check.
@@ -36,6 +42,7 @@ For every change that the server can save (src/rules.stet). These are also check
 - Only the office approves a swap, sets its moving day or gives a reason, and never for their own. It approves only once both have agreed. Only the office lets a listing onto the board, and never their own.
 - A listing stays checked only while its flat number, district, rooms, area, floor, step-free access, balcony and both rents stay the same.
 - Only its owner can change a listing's flat, rents, wishes, email or address. A handover deletes both listings, and an address goes whenever its listing does.
+- Only the office ends a contribution, with a reason, once its swap is completed, and never their own. The month that it names is never in the past, is earlier than any that it named before, and can't be taken back.
 - Apart from a handover, only its owner can delete a listing, or the office while that account is disabled.
 
 For saving, checking and deleting a listing (src/listings.stet, src/checks.stet):
@@ -43,13 +50,15 @@ For saving, checking and deleting a listing (src/listings.stet, src/checks.stet)
 - A check goes through only if the flat, its number and its rents are those that the office's page sent. That the page shows them is only tested.
 - The office's deletion removes that listing and its address, and changes no swap and no other listing.
 
-For who sees what (src/privacy.stet and src/privacy_writes.stet). src/secrets.stet lists all that a user may know. The queries about the board, listings and swaps give a caller the same reply or refusal, however the rest of the saved data differs. So do the mutations of listings and swaps. So none of them gives away:
+For who sees what (src/privacy.stet and src/privacy_writes.stet). src/secrets.stet lists all that a user may know. The queries about the board, listings, swaps and payments give a caller the same reply or refusal, however the rest of the saved data differs. So do the mutations of listings, swaps and payments. So none of them gives away:
 - an address or a phone number, except to its owner, and to the other household and the office while a swap is agreed or approved;
 - a name, an email address or a flat number to another member, before both have agreed;
-- a current rent or a saving to another member, or a budget to anyone else;
-- a proposal, or even that there is one, to anyone but its two households, until it's agreed.
+- a current rent or a saving to another member, or a budget or the longest that a household would pay to anyone else;
+- a proposal, or even that there is one, to anyone but its two households, until it's agreed;
+- a swap's payments, or why they ended, to anyone but its two households and the office. That includes a later partner of either;
+- anything of a receiver's next swap to their payer, apart from the months that it ends.
 
-Matching has to tell a member three things about a flat on the board, and the proofs allow them: whether their own flat suits that household, the most that a downsizer would pay, and whether a budget is enough. So by changing their own saving, a downsizer can work out a budget. A household may also tell whether the other listing in a swap of its own has changed. The office sees current rents, so it can work out a saving from a contribution.
+Matching has to tell a member some things about a flat on the board, and the proofs allow them: whether their own flat suits that household, the most that a downsizer would pay, the term of a contribution to them, and whether a budget and a longest are enough. So by changing their own saving or years, a downsizer can work out a budget or a longest. A household may also tell whether the other listing in a swap of its own has changed. The office sees current rents, so it can work out a saving from a contribution. It also sees each agreed term.
 
 Code can reach a saved address only through the six exports that src/main.stet lists, and the compiler refuses any other way. It doesn't stop new code from calling one of the six and passing the address on. Saving a listing stores its address and its flat just as they were sent, and leaves every name and the office's note alone, so the address isn't copied into those.
 
@@ -59,10 +68,13 @@ Code can reach a saved address only through the six exports that src/main.stet l
 - They're about one call at a time. That no mutation copies a secret to where a later query may show it is only tested, apart from the rules above.
 - They treat an account's id as public, and it's sent with each of that member's flats.
 - A deleted address is gone from every screen at once, but can stay in the server's files for up to two days, and in backups.
-- Rows that an earlier release saved are tested at a start, for their contribution, their flats, one agreed swap a flat, and an address for each listing.
+- Rows that an earlier release saved are tested at a start, for their contribution, its term, their flats, one agreed swap a flat, and an address for each listing.
 
 ## What's only tested
 - That the screens and their bars show the right figures, and that the board gives the right reason or shortfall for a flat that isn't a match.
+- The totals, the later rent and its warning, and what the form and the office are told would end or is still owed.
+- The list's order, flat numbers, last months and sum, that it begins at Berlin's current month, and its CSV file. src/payments_model.tests compares the lists with a plain model, as households swap again and again.
+- That the office can't name a month at or after the last one so far.
 - That no route at all gives away one of the secrets above, or lets a user at another's data. src/privacy.tests plays a scene in two worlds that differ only in a secret, and compares all that outsiders are sent as they try each read and write. It and src/access.tests find a new export by themselves.
 - That allowed steps succeed, such as deleting a disabled account's listing, that an address does appear once both have agreed, that proposals lapse when they should and only then, that proposing is refused while a no stands, the moving day's rules, the daily limit on proposals, the day that a fourth proposal is told, and the emails.
 - That the work of a member's call grows no faster than the listings and swaps.
@@ -84,3 +96,5 @@ For a hosting service, run `stet release --verify --target x86_64-linux-gnu` and
 - DATA is the folder that it saves in, which has to be on a disk that lasts. After the first start, set DATA_THERE=1, so that it won't start empty if that disk is missing. Back it up with `out/backup --from FOLDER --to NEW_FOLDER`, and never with cp.
 - ADMIN_EMAIL and ADMIN_PASSWORD add an admin. Use an address that's yours, since its mail can reset the password. If no admin can sign in, a new address adds another.
 - SMTP is the mail relay's HOST:PORT, and SMTP_LOGIN is user:password@HOST if it needs a login. MAIL_FROM is the sender's address, and SITE_URL is where a mail's links lead.
+
+Once anyone has chosen a number of years, or a contribution has ended early, a release from before there were terms may refuse to start on the data. So take a backup before you upgrade from one.

@@ -295,7 +295,7 @@ pub fn only_office_ends_early(before: State, after: State, tx: Tx) -> Bool {
   })
 }
 
-// So an ending is never taken back, and never changes a list for a month that's over.
+// So an ending is never taken back, and never drops a month that's over.
 pub fn ends_only_come_sooner(before: State, after: State, tx: Tx) -> Bool {
   after.early_ends.all_changes(before.early_ends, (_, old_row, new_row) => {
     ending = new_row else return false
