@@ -14,7 +14,7 @@ pub view Welcome() {
       <div class="stack">
         <h1>"Move to a smaller flat, and pay less for it."</h1>
         <p class="lead">
-          "An old lease on four rooms can cost less than a new one on two, so nobody moves. Here, the household that gains the space makes up the difference, for as long as you both agree."
+          "An old lease on four rooms can cost less than a new one on two, so nobody moves. Here, the household that gains the space makes up the difference, for a term that you both agree to."
         </p>
         <HowItWorks/>
       </div>
