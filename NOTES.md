@@ -1,7 +1,7 @@
 # Notes
 
 ## Open questions
-There are none.
+- Should a decline still be taken back if the same two households have tried again since, and one of them has said no or called that swap off? Today it can be, and either can then call it off until the office approves. Refusing after a no would tell the office of a proposal (rule 16).
 
 ## Rules that always hold
 
@@ -33,12 +33,16 @@ There are none.
 19. Only the office ends a contribution early, with a reason, and never their own. The last month that it names is the current one in Berlin or later, and earlier than the last month so far.
 20. Only its two households and the office see a swap's payments, and the office's list has no address, saving or budget. Of a receiver's next swap, the payer learns only that they've moved, and so which month is the last. A new partner isn't told of an earlier contribution.
 
+### Taking back a decline
+21. Only the office takes back a decline, within 14 days (336 hours) of it, and never for their own swap. No other way in which a swap has ended can be taken back.
+22. A swap that comes back has the contribution and the term that you said yes to.
+
 | Who | Sees | Does |
 |-|-|-|
 | A visitor | How the board works | Joins, or signs in |
 | Someone whose listing isn't checked | Their own listing and swaps | Writes, changes or deletes their listing |
 | A member with a checked listing | Also the flats on the board, with no names, and what each match would cost them | Also pauses their listing, and proposes, agrees to or leaves a swap |
-| The office (staff) | The board, each listing's owner, flat number and rents, the swaps that were agreed, and each month's payments | Checks listings, approves or declines exchanges, records handovers, ends contributions early, invites or disables members, and deletes a disabled account's listing |
+| The office (staff) | The board, each listing's owner, flat number and rents, the swaps that were agreed, and each month's payments | Checks listings, approves or declines exchanges, takes back a decline, records handovers, ends contributions early, invites or disables members, and deletes a disabled account's listing |
 | An admin | The same as the office | Also gives out roles |
 
 ## Other rules that a user would notice
@@ -56,6 +60,9 @@ There are none.
 - A household can make 20 proposals in 24 hours, and three to any one account in 30 days. A fourth is told the day and the time in Berlin at which that second limit ends, even if the daily one applies too. While a no stands, they're told of the no instead.
 - Agreeing to a proposal, even by proposing the same swap back, counts towards neither limit, and neither refuses it.
 - Either household can call off an agreed swap until the office approves it. After that only the office can, and it has to give a reason.
+- The office confirms before it takes back a decline, even one that an earlier release saved, and gives no reason. The same swap is then agreed again, with no moving day and without the reason for the decline. Its history keeps the decline, and says that the office took it back. Another decline starts the 14 days anew. Taking one back counts towards neither limit on proposals, and neither refuses it.
+- A decline can't be taken back while either flat is in another agreed swap (rule 6), or unless both listings are on the board and say just what was agreed to (rule 5). A new address or phone number doesn't count as a change. The office is told that a listing has changed or left the board, but not whose or how. Nor can it be taken back once either household has completed a later swap (rule 18). The page offers it all the same, and the refusal says why.
+- When a swap comes back, both households' open proposals lapse, as at any agreement, and the office isn't told of them.
 - The office sets a moving day, which can't be in the past in Berlin, and may move it. From that day on it can record the handover, which deletes both listings and their addresses.
 - There are twelve whole payments a year. The first is for the first calendar month that begins on or after the moving day. From approval on, a swap's page and printout have the first and last month, the number of payments and the total.
 - The office's list for a month, by default the current one in Berlin, has each completed swap with a payment in it, and their sum. It goes by the payer's flat number and then the receiver's. Those are the flats that they last moved into, even in the list for an earlier month. It downloads as a CSV file, in which no name can run as a formula.
@@ -64,7 +71,7 @@ There are none.
 - Matching counts neither. A member's listing form, and the office's page for a swap that's agreed or approved, say what would end and what's still owed.
 - Disabling an account takes its listing off the board, and ends its swaps that aren't yet approved.
 - Anyone in the office can then delete that listing from its list, after confirming, unless it's in an approved swap. The address and phone number go with it, unseen. Past swaps stay as they are, and no email is sent.
-- People get an email when their listing is checked, when a newly checked flat matches theirs, and when someone else moves their swap on. Both households get one when the office ends their contribution, and the payer does when the receiver's move ends it. Only that email goes to a disabled account too, since its payments go on. The office gets one at 8:00 on each day that a listing or a swap is waiting for it. No email has a name, an address or a figure in it.
+- People get an email when their listing is checked, when a newly checked flat matches theirs, and when someone else moves their swap on. Both households get one when the office takes back a decline. They also do when it ends their contribution, and the payer does when the receiver's move ends it. Only the email about an end goes to a disabled account too, since its payments go on. The office gets one at 8:00 on each day that a listing or a swap is waiting for it. No email has a name, an address or a figure in it.
 
 ### What the cooperative has decided
 - Only the suggested figure can be agreed, so a household that wants another changes its saving or its budget. A later rent increase doesn't change it, and the app moves no money.
