@@ -151,6 +151,7 @@ table may_move(from: Stage, to: Stage, who: Actor) -> Bool {
   :agreed              | :called_off             | :proposer or :asked or :office => true
   :agreed or :approved | :approved or :declined  | :office                        => true
   :approved            | :completed              | :office                        => true
+  :declined | :agreed | :office => true
   _                    | _                       | _                              => false
 }
 
@@ -200,6 +201,22 @@ pub fn nobody_is_pestered(before: State, after: State, tx: Tx) -> Bool {
     recent < 3
       and after.swaps.count_by(it => it.pair, pair)
         <= before.swaps.count_by(it => it.pair, pair) + 1
+  })
+}
+
+// The 14 days go by the last step of a declined swap's history.
+pub fn declines_are_dated(before: State, after: State, tx: Tx) -> Bool {
+  after.swaps.all_changes(before.swaps, (_, _, new_row) => {
+    swap = new_row else return true
+    swap.stage is not :declined or swap.history.last()?.at == tx.now
+  })
+}
+
+pub fn declines_are_taken_back_in_time(before: State, after: State, tx: Tx) -> Bool {
+  after.swaps.all_changes(before.swaps, (_, old_row, _) => {
+    earlier = old_row else return true
+    earlier.stage is not :declined
+      or (earlier.history.last() is some(step) and tx.now - step.at < 336h)
   })
 }
 

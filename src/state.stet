@@ -168,6 +168,14 @@ pub State is saved_state.Stored {
     kept_in_peace = tx.keeps_rule("nobody asks one household a fourth time in 30 days", in_peace)
     proved require kept_in_peace
 
+    declines_dated = rules.declines_are_dated(before, after, tx)
+    kept_declines_dated = tx.keeps_rule("a decline is saved with its time", declines_dated)
+    proved require kept_declines_dated
+
+    in_time = rules.declines_are_taken_back_in_time(before, after, tx)
+    kept_in_time = tx.keeps_rule("a decline is only taken back within 14 days", in_time)
+    proved require kept_in_time
+
     official = rules.only_office_writes_on_swaps(before, after, tx)
     kept_official = tx.keeps_rule("only the office sets a moving day or gives a reason", official)
     proved require kept_official

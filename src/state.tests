@@ -147,7 +147,12 @@ const terms = Terms {
 
 // Emre has proposed this one to Helga.
 fn swap_at(stage: Stage) -> Swap {
+  if stage is :declined { return declined_at(Moment.epoch()) }
   Swap { terms, proposer_id: "emre", stage, history: [proposal_at(Moment.epoch())] }
+}
+
+fn declined_at(at: Moment) -> Swap {
+  swap_at(:agreed).after(Step { stage: :declined, at, by_id: "clerk" })
 }
 
 fn proposal_at(at: Moment) -> Step { Step { stage: :proposed, at, by_id: "emre" } }
@@ -193,6 +198,7 @@ test "each step of a swap is taken by the right person" {
     "agreed > declined: clerk",
     "approved > completed: clerk",
     "approved > declined: clerk",
+    "declined > agreed: clerk",
   ]
 }
 
@@ -238,6 +244,20 @@ test "nor can four be made in one change" {
   expect broken == no_fourth
 }
 
+test "a decline is saved with its time" {
+  misdated = declined_at(Moment.epoch() + each(-1ms, 1ms))
+  expect refusal(with_swap(:agreed), "clerk", :staff, db => db.swaps.put("1", misdated))
+    == "a decline is saved with its time"
+}
+
+test "a decline is only taken back within 14 days" {
+  age = each(336h - 1ms, 336h)
+  var before = two_listings()
+  before.swaps.insert("1", declined_at(Moment.epoch() - age))
+  expect refusal(before, "clerk", :staff, db => db.swaps.put("1", swap_at(:agreed)))
+    == if age < 336h { none } else { some("a decline is only taken back within 14 days") }
+}
+
 test "only the office sets a moving day or gives a reason, and not on their own swap" {
   ended = swap_at(:called_off)
   written = each(
@@ -255,6 +275,10 @@ test "households agree to the listings as they stand" {
   changed = each(listing(emre_home, :paused), listing(Home { ..emre_home, current_rent: 700 }))
   before.listings.put("emre", changed)
   expect refusal(before, "helga", db => db.swaps.put("1", swap_at(:agreed))) is not none
+
+  before.swaps.put("1", swap_at(:declined))
+  expect refusal(before, "clerk", :staff, db => db.swaps.put("1", swap_at(:agreed)))
+    == "households agree to the listings as they stand"
 }
 
 const listing_is_fixed = "a listing doesn't change while it's in an agreed swap"
