@@ -10,7 +10,7 @@ import ./lifecycle
 import ./notices
 import ./schedules
 import ./state { State }
-import ./swap_rows { Swap }
+import ./swap_rows { Swap, Terms }
 import ./swaps { ShownSwap }
 
 // All that a colleague could have changed since a swap was shown.
@@ -83,5 +83,46 @@ fn tell_payer(db: State, edit tx: Tx, member_id: Str, first_month: Month) {
   schedule = schedules.of(db, id, earlier) else return
   if earlier.terms.downsizer.member_id == member_id and schedule.actual.has_any_from(first_month) {
     notices.tell(edit tx, earlier.terms.grower.member_id, :contribution_ends(id))
+  }
+}
+
+// ## Taking back a decline
+
+const time_to_take_back = 336h
+
+// A swap can be declined again, so the time says which decline was shown.
+pub data Decline { key id: Text, at: Moment }
+
+// Returns none unless the swap was declined, and there's still time to take that back.
+fn recent_decline(id: Str, swap: Swap, now: Moment) -> Decline? {
+  at = try swap.history.last()?.at
+  if swap.stage is :declined and now - at < time_to_take_back { Decline { id, at } } else { none }
+}
+
+export mutation take_back(_: Staff, edit db: State, edit tx: Tx, seen: Seen<Decline>) {
+  id = seen.value.id
+  swap = access.swap_to_decide(db, tx, id)
+  if swap.stage is not :declined { fail calls.invalid(swap.stage.summary) }
+  decline = recent_decline(id, swap, tx.now)
+    else fail calls.invalid("A decline can only be taken back for 14 days.")
+  seen.check_unchanged(decline)
+  check_still_stands(db, id, swap.terms)
+  lifecycle.agree(edit db, edit tx, id, Swap { ..swap, moving_day: none, office_note: "" })
+}
+
+// The decline freed both households, so either may have gone on to something else.
+fn check_still_stands(db: State, id: Text, terms: Terms) {
+  Terms { downsizer, grower, .. } = terms
+  if db.is_held(downsizer.home.flat_number) or db.is_held(grower.home.flat_number) {
+    fail calls.invalid("One of the flats is now in another agreed swap.")
+  }
+
+  // Even if they've moved back since. Payments take a household's moves in the order of the ids.
+  if db.move_after(downsizer.member_id, id) is not none or db.move_after(grower.member_id, id) is not none {
+    fail calls.invalid("One of the households has completed another swap since.")
+  }
+
+  if not (lifecycle.is_current(db, downsizer) and lifecycle.is_current(db, grower)) {
+    fail calls.invalid("One of the listings has changed or left the board since the decline.")
   }
 }

@@ -2,7 +2,7 @@
 import calls
 import server/backend { Tx }
 import ../share/stages { Stage }
-import ./notices
+import ./notices { News }
 import ./secrets
 import ./state { Listing, State }
 import ./swap_rows { Party, Step, Swap, Terms }
@@ -12,25 +12,26 @@ pub fn propose(edit db: State, edit tx: Tx, terms: Terms) -> Text {
   id = tx.new_id()
   history: List<Step> = [Step { stage: :proposed, at: tx.now, by_id: tx.user_id }]
   db.swaps.insert(id, Swap { terms, proposer_id: tx.user_id, stage: :proposed, history })
-  tell_households(edit tx, id, terms, :proposed)
+  tell_households(edit tx, terms, :swap_moved(id, :proposed))
   id
 }
 
 pub fn advance(edit db: State, edit tx: Tx, id: Str, swap: Swap, stage: Stage) {
   db.swaps.put(id, swap.after(Step { stage, at: tx.now, by_id: tx.user_id }))
-  tell_households(edit tx, id, swap.terms, stage)
+  news: News = if swap.stage is :declined { :decline_taken_back(id) } else { :swap_moved(id, stage) }
+  tell_households(edit tx, swap.terms, news)
 }
 
 // Whoever took the step knows of it already.
-fn tell_households(edit tx: Tx, id: Str, terms: Terms, stage: Stage) {
+fn tell_households(edit tx: Tx, terms: Terms, news: News) {
   claim tx.user_id == old tx.user_id and tx.role == old tx.role
 
   for member_id in [terms.downsizer.member_id, terms.grower.member_id] {
-    if member_id != tx.user_id { notices.tell(edit tx, member_id, :swap_moved(id, stage)) }
+    if member_id != tx.user_id { notices.tell(edit tx, member_id, news) }
   }
 }
 
-// The second household says yes, which takes both flats off the board.
+// The second household says yes, or the office takes back a decline. That takes both flats off the board.
 pub fn agree(edit db: State, edit tx: Tx, id: Str, swap: Swap) {
   lapse_proposals(edit db, edit tx, swap.terms.downsizer.member_id, keep: id)
   lapse_proposals(edit db, edit tx, swap.terms.grower.member_id, keep: id)
@@ -41,7 +42,7 @@ pub fn agree(edit db: State, edit tx: Tx, id: Str, swap: Swap) {
   advance(edit db, edit tx, id, swap, :agreed)
 }
 
-fn is_current(db: State, party: Party) -> Bool { db.home_on_offer(party.member_id) == party.home }
+pub fn is_current(db: State, party: Party) -> Bool { db.home_on_offer(party.member_id) == party.home }
 
 // Ends each proposal that this member has made or been sent, since its terms no longer stand.
 pub fn lapse_proposals(edit db: State, edit tx: Tx, member_id: Str, keep: Str = "") {

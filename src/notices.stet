@@ -20,6 +20,7 @@ pub type News =
   | swap_moved(Text, Stage)
   | office_has_work
   | contribution_ends(Text)
+  | decline_taken_back(Text)
 
 data Notice { recipient_id: Text, news: News }
 
@@ -75,6 +76,7 @@ fn subject(news: News) -> Text {
     :new_match => "A new flat matches yours"
     :office_has_work => "Something is waiting for the office"
     :contribution_ends(_) => "The contribution from your swap ends early"
+    :decline_taken_back(_) => "The office has taken back its decline of your swap"
     :swap_moved(_, stage) => swap_subject(stage)
   }
 }
@@ -93,7 +95,7 @@ table swap_subject(stage: Stage) -> Str {
 
 fn link(site_url: Href, news: News) -> Href {
   match news {
-    :swap_moved(id, _) | :contribution_ends(id) => "{site_url}/swaps/{id}"
+    :swap_moved(id, _) | :contribution_ends(id) | :decline_taken_back(id) => "{site_url}/swaps/{id}"
     :office_has_work => "{site_url}/office"
     :on_board | :sent_back | :new_match => "{site_url}/"
   }

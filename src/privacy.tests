@@ -21,6 +21,7 @@ import ./people { invited }
 import ./proposals { offer_of, propose_to }
 import ./reset
 import ./second_swaps { agree_again }
+import ./take_backs { decline_with, take_back_as }
 
 // A member who, with the office, has used every route that writes, and has no listing left.
 // two_worlds only tries a write if it has seen an outsider make it work.
@@ -37,7 +38,10 @@ fn old_hand(name: Str) -> TestClient {
   otto = on_board("otto", with_aim(otto_home, :downsize(200)))
   member.send(Server.proposals.say_no(propose_to(member, otto_home)))
   member.send(Server.proposals.call_off(agree(otto, member, lena_home)))
-  office.send(Server.exchanges.decline(position(member, agree(otto, member, lena_home)), "No."))
+  declined = agree(otto, member, lena_home)
+  decline_with(declined, "No.")
+  take_back_as(office, declined)
+  decline_with(declined, "Still no.")
   id = agree(otto, member, lena_home)
   office.send(Server.exchanges.approve(position(member, id), march(1)))
   office.send(Server.exchanges.complete(position(member, id)))

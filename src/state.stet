@@ -75,7 +75,7 @@ pub fn State.homes_on_offer(self) -> List<(Text, Home)> {
 }
 
 // The swap that a member completed last. They complete theirs in the order of the ids, since an
-// agreement makes their other proposals lapse.
+// agreement makes their other proposals lapse, and no decline is taken back after a later move.
 pub fn State.last_move(self, member_id: Str) -> (Text, Swap)? {
   claim if result is some((id, swap)) {
     identical(@swaps.row(id), some(swap)) and secrets.is_move_of(self, member_id, id)

@@ -1,0 +1,192 @@
+// The office takes back a decline.
+import calls { Seen }
+import sim
+import tasks
+import time
+import server/scenarios {
+  TestClient, checkpoint, last_as_reply, move_clock, power_loss, start, wait,
+}
+import ../share/stages { Reason, Stage }
+import ./account { joined, signed_in }
+import ./exchanges { Decline, position }
+import ./households { emre_for_10_years, helga_for_5_years, on_board }
+import ./main { play }
+import ./notices { subjects }
+import ./people { id_of, invited }
+import ./proposals { propose_to }
+import ./swaps
+import ./board
+
+const taken_back = "The office has taken back its decline of your swap"
+const too_late = "A decline can only be taken back for 14 days."
+
+pub fn last_decline(viewer: TestClient, id: Str) -> Seen<Decline> {
+  event = viewer.send(Server.swaps.one(id)).history.last_where(it => it.stage is :declined)
+  Seen.of(Decline { id, at: event?.at else Moment.epoch() })
+}
+
+pub fn decline_with(id: Text, reason: Text) {
+  office = signed_in("admin")
+  office.send(Server.exchanges.decline(position(office, id), Reason(reason)))
+}
+
+pub fn take_back_as(office: TestClient, id: Str) {
+  office.send(Server.exchanges.take_back(last_decline(office, id)))
+}
+
+// Moves the clock to that time in Berlin, in March 2027.
+pub fn set_march(day: Int, clock: Str) {
+  moment = time.parse("2027-03-{day.zero_pad(2)}T{clock}:00+01:00") else panic("not a time")
+  move_clock(Duration.from_ms(moment.ms() - checkpoint().at))
+}
+
+// Helga proposes on 1 March, after withdrawing as many proposals as given, and Emre agrees.
+fn their_agreement(withdrawn: Int = 0) -> Text {
+  (helga, emre) = (on_board("helga", helga_for_5_years), on_board("emre", emre_for_10_years))
+  for _ in 0..withdrawn {
+    helga.send(Server.proposals.say_no(propose_to(helga, emre_for_10_years)))
+  }
+
+  id = propose_to(helga, emre_for_10_years)
+  emre.send(Server.proposals.accept(id))
+  id
+}
+
+// The office declines it at 10:00 on 2 March. It's then noon on the 3rd.
+pub fn their_declined_swap(withdrawn: Int = 0) -> Text {
+  (id, office) = (their_agreement(withdrawn), signed_in("admin"))
+  seen = position(office, id)
+  set_march(2, "10:00")
+  office.send(Server.exchanges.decline(seen, "Papers missing"))
+  wait(5s)
+  set_march(3, "12:00")
+  id
+}
+
+pub fn stage_of(id: Text) -> Stage { position(signed_in("admin"), id).value.stage }
+
+fn flats_on_board() -> Int { signed_in("admin").send(Server.board.list())?.size else 0 }
+
+test "the same swap is agreed again, and each household gets one email with no details"
+    with scenarios {
+  play(() => {
+    (id, since) = (their_declined_swap(), checkpoint())
+    expect flats_on_board() == 2
+    take_back_as(signed_in("admin"), id)
+    for name in ["helga", "emre"] { expect subjects(since, name) == [taken_back] }
+    expect last_as_reply(since.outgoing_calls("MAIL emre@"))
+      .contains("https://app.example/swaps/{id}")
+    for secret in ["straße", "030 555", "€", "Papers"] {
+      expect since.places_reached(secret).is_empty()
+    }
+
+    power_loss()
+    start([])
+    expect flats_on_board() == 0
+    for name in ["helga", "emre"] {
+      [swap] = signed_in(name).send(Server.swaps.mine())[..] else panic("they have just one swap")
+      expect swap.id == id and swap.contribution == 150 and swap.years == 5
+      expect swap.office_note == ""
+      expect swap.history.map(it => it.stage) == [:proposed, :agreed, :declined, :agreed]
+    }
+  })
+}
+
+test "a decline can be taken back for just 336 hours" with scenarios {
+  sim.set_max_delay(0ms)  // so that each call comes at just the time that's set
+  (clock, is_in_time) = each(("09:59", true), ("10:00", false))
+  play(() => {
+    id = their_declined_swap()
+    set_march(16, "09:00")
+    office = signed_in("admin")
+    seen = last_decline(office, id)
+    set_march(16, clock)
+    if is_in_time {
+      office.send(Server.exchanges.take_back(seen))
+    } else {
+      expect office.send(Server.exchanges.take_back(seen)) fails e and e.message == too_late
+    }
+
+    expect stage_of(id) == if is_in_time { :agreed } else { :declined }
+  })
+}
+
+test "a second decline starts the 14 days anew, and an old screen can't take it back"
+    with scenarios {
+  play(() => {
+    id = their_declined_swap()
+    first = last_decline(signed_in("admin"), id)
+    take_back_as(signed_in("admin"), id)
+    set_march(10, "10:00")
+    decline_with(id, "Arrears")
+    for name in ["helga", "emre"] {
+      expect signed_in(name).send(Server.swaps.one(id)).office_note == "Arrears"
+    }
+
+    expect signed_in("admin").send(Server.exchanges.take_back(first)) fails e
+      and e.message.contains("changed since")
+    set_march(20, "10:00")
+    take_back_as(signed_in("admin"), id)
+    expect signed_in("emre").send(Server.swaps.one(id)).history.map(it => it.stage)
+      == [:proposed, :agreed, :declined, :agreed, :declined, :agreed]
+  })
+}
+
+test "either household can then call it off, and the office can't take that back" with scenarios {
+  name = each("helga", "emre")
+  play(() => {
+    (id, office) = (their_declined_swap(), signed_in("admin"))
+    take_back_as(office, id)
+    signed_in(name).send(Server.proposals.call_off(id))
+    expect flats_on_board() == 2
+    expect take_back_as(office, id) fails e and e.message == "This swap was called off."
+  })
+}
+
+test "no member takes back a decline, and nobody in the office their own" with scenarios {
+  play(() => {
+    (id, admin) = (their_declined_swap(), signed_in("admin"))
+    seen = last_decline(admin, id)
+    for member in [signed_in("helga"), signed_in("emre"), joined("lena")] {
+      expect member.send(Server.exchanges.take_back(seen)) fails e and e.kind is :forbidden
+    }
+
+    admin.send(Server.people.set_role(id_of(admin, "emre"), :staff))
+    expect take_back_as(signed_in("emre"), id) fails e
+      and e.message == "A colleague has to decide on your own swap."
+    take_back_as(admin, id)
+    expect stage_of(id) is :agreed
+  })
+}
+
+test "when two colleagues take it back at the same time, it happens once" with scenarios {
+  play(() => {
+    (id, admin, (clerk, _)) = (their_declined_swap(), signed_in("admin"), invited("clerk", :staff))
+    (seen, since) = (last_decline(admin, id), checkpoint())
+    simulate(only: [], () => {
+      (first, second) = tasks.all(
+        () => admin.post_call(Server.exchanges.take_back(seen)),
+        () => clerk.post_call(Server.exchanges.take_back(seen)),
+      )
+
+      expect (first.status(), second.status()) is (200, 400) | (400, 200)
+      expect admin.send(Server.swaps.one(id)).history.size == 4
+      for name in ["helga", "emre"] { expect subjects(since, name) == [taken_back] }
+    })
+  })
+}
+
+test "taking back isn't a proposal, so the limit neither refuses nor counts it" with scenarios {
+  withdrawn = each(1, 2)
+  play(() => {
+    (id, helga) = (their_declined_swap(withdrawn), signed_in("helga"))
+    take_back_as(signed_in("admin"), id)
+    signed_in("emre").send(Server.proposals.call_off(id))
+    if withdrawn == 1 {
+      helga.send(Server.proposals.say_no(propose_to(helga, emre_for_10_years)))
+    }
+
+    expect propose_to(helga, emre_for_10_years) fails e
+      and e.message.contains("three times in 30 days")
+  })
+}
