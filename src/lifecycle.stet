@@ -18,7 +18,12 @@ pub fn propose(edit db: State, edit tx: Tx, terms: Terms) -> Text {
 
 pub fn advance(edit db: State, edit tx: Tx, id: Str, swap: Swap, stage: Stage) {
   db.swaps.put(id, swap.after(Step { stage, at: tx.now, by_id: tx.user_id }))
-  news: News = if swap.stage is :declined { :decline_taken_back(id) } else { :swap_moved(id, stage) }
+  news: News = if swap.stage is :declined {
+    :decline_taken_back(id)
+  } else {
+    :swap_moved(id, stage)
+  }
+
   tell_households(edit tx, swap.terms, news)
 }
 
@@ -31,7 +36,8 @@ fn tell_households(edit tx: Tx, terms: Terms, news: News) {
   }
 }
 
-// The second household says yes, or the office takes back a decline. That takes both flats off the board.
+// The second household says yes, or the office takes back a decline. That takes both flats off the
+// board.
 pub fn agree(edit db: State, edit tx: Tx, id: Str, swap: Swap) {
   lapse_proposals(edit db, edit tx, swap.terms.downsizer.member_id, keep: id)
   lapse_proposals(edit db, edit tx, swap.terms.grower.member_id, keep: id)
@@ -42,7 +48,9 @@ pub fn agree(edit db: State, edit tx: Tx, id: Str, swap: Swap) {
   advance(edit db, edit tx, id, swap, :agreed)
 }
 
-pub fn is_current(db: State, party: Party) -> Bool { db.home_on_offer(party.member_id) == party.home }
+pub fn is_current(db: State, party: Party) -> Bool {
+  db.home_on_offer(party.member_id) == party.home
+}
 
 // Ends each proposal that this member has made or been sent, since its terms no longer stand.
 pub fn lapse_proposals(edit db: State, edit tx: Tx, member_id: Str, keep: Str = "") {

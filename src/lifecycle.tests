@@ -9,7 +9,8 @@ import ./households { emre_home, helga_home, lena_home, on_board, otto_home }
 import ./listings
 import ./main { play }
 import ./proposals
-import ./swaps { Viewpoint }
+import ./swaps { ShownSwap, Viewpoint }
+import ./take_backs { last_decline }
 
 type Name = helga | otto | emre | lena
 
@@ -26,16 +27,26 @@ const pairs: [(Name, Name)] = [
   (:lena, :otto),
 ]
 
-type Deed = propose | accept | say_no | call_off | pause_and_resume | approve | decline
+type Deed = propose | accept | say_no | call_off | pause_and_resume | approve | decline | take_back
 type PairNumber = Int where 0 <= it < 6
 
-// Each pair is a household and the one that it has said yes to.
-type Model { yeses: Set<(Name, Name)> = Set() }
+// Each pair in `yeses` is a household and the one that it has said yes to. `declines` has a pair
+// each way round for each swap that's declined.
+type Model { yeses: Set<(Name, Name)> = Set(), declines: List<(Name, Name)> = [] }
 
 fn Model.have_agreed(self, a: Name, b: Name) -> Bool { @yeses.has((a, b)) and @yeses.has((b, a)) }
 
+// No run takes 14 days, or leaves a listing changed.
+fn Model.may_take_back(self, a: Name, b: Name) -> Bool {
+  @declines.has((a, b)) and not Name.all.any(it => @have_agreed(a, it) or @have_agreed(b, it))
+}
+
 fn Model.record(edit self, deed: Deed, me: Name, other: Name) {
   match deed {
+    :take_back => for (a, b) in [(me, other), (other, me)] {
+      _ = @declines.remove(@declines.find((a, b)) else panic("it wasn't declined"))
+      @record(:accept, a, b)
+    }
     :propose | :accept => {
       _ = @yeses.add((me, other))
       if not @have_agreed(me, other) { return }
@@ -45,6 +56,7 @@ fn Model.record(edit self, deed: Deed, me: Name, other: Name) {
     }
     :say_no | :call_off | :decline => {
       _ = (@yeses.swap_remove((me, other)), @yeses.swap_remove((other, me)))
+      if deed is :decline { @declines.extend([(me, other), (other, me)]) }
     }
     :pause_and_resume => @forget(me)
     :approve => {}
@@ -57,12 +69,21 @@ fn Model.forget(edit self, name: Name) {
   }
 }
 
+// That's the newest, unless there's a decline to take back, or an older swap has come back.
+fn current(swaps: [ShownSwap], deed: Deed) -> ShownSwap? {
+  swaps.first_where(it => if deed is :take_back {
+    it.stage is :declined
+  } else {
+    it.stage.holds_flats
+  }) else swaps.first()
+}
+
 // Returns whether the server allowed it.
 fn attempt(deed: Deed, member: TestClient, office: TestClient, other: Name) -> Bool {
   flat = home_of(other).flat
   with_them = member.send(Server.swaps.mine())
     .filter(it => flat == it.downsizer.flat or flat == it.grower.flat)
-  id = with_them.first()?.id else ""
+  id = current(with_them, deed)?.id else ""
   offers = member.send(Server.board.list()) else []
   {
     match deed {
@@ -78,6 +99,7 @@ fn attempt(deed: Deed, member: TestClient, office: TestClient, other: Name) -> B
       }
       :approve => office.send(Server.exchanges.approve(position(member, id), march(20)))
       :decline => office.send(Server.exchanges.decline(position(member, id), "No."))
+      :take_back => office.send(Server.exchanges.take_back(last_decline(member, id)))
     }
   } catch refusal {
     expect refusal.kind is :invalid | :forbidden | :not_found
@@ -92,17 +114,39 @@ test "in any order, just the right proposals stay open, and just the right addre
   steps: [(PairNumber, Deed, PairNumber); 6],
 ) with scenarios {
   set_time_limit(2m)
+  compare_with_model(steps.flat_map(((first, deed, second)) => [
+    (Deed.propose, first),
+    (deed, second),
+  ]))
+}
+
+// Few runs of that test get as far as a decline, so here each pair begins with one.
+test "and so they do as declines are taken back, which works just while both flats are free" (
+  steps: [(Deed, PairNumber, PairNumber); 5],
+) with scenarios {
+  set_time_limit(2m)
+  var deeds = List<(Deed, PairNumber)>()
+  for pair in [PairNumber(0), 2, 4] {
+    deeds.extend([(:propose, pair), (:accept, pair + 1), (:decline, pair)])
+  }
+
+  for (deed, first, second) in steps { deeds.extend([(deed, first), (:take_back, second)]) }
+  compare_with_model(deeds)
+}
+
+fn compare_with_model(deeds: [(Deed, PairNumber)]) {
   play(() => {
     (members, office) =
       (Name.all.map(name => on_board(name.name, home_of(name))), signed_in("admin"))
     var model = Model {}
-    for (first, next_deed, second) in steps {
-      for (deed, (me, other)) in [(Deed.propose, pairs[first]), (next_deed, pairs[second])] {
-        if attempt(deed, members[Int(me)], office, other) { model.record(deed, me, other) }
-        for viewer in Name.all {
-          check_addresses(model, viewer, members[Int(viewer)])
-          check_proposals(model, viewer, members[Int(viewer)])
-        }
+    for (deed, pair) in deeds {
+      (me, other) = pairs[pair]
+      was_allowed = attempt(deed, members[Int(me)], office, other)
+      if deed is :take_back { expect was_allowed == model.may_take_back(me, other) }
+      if was_allowed { model.record(deed, me, other) }
+      for viewer in Name.all {
+        check_addresses(model, viewer, members[Int(viewer)])
+        check_proposals(model, viewer, members[Int(viewer)])
       }
     }
   })

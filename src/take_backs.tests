@@ -1,19 +1,28 @@
 // The office takes back a decline.
-import calls { Seen }
+import calls { Edit, Seen }
 import sim
 import tasks
 import time
 import server/scenarios {
   TestClient, checkpoint, last_as_reply, move_clock, power_loss, start, wait,
 }
+import ../share/contacts { Contact }
+import ../share/homes { Aim, Flat, Home }
+import ../share/months { Years }
 import ../share/stages { Reason, Stage }
 import ./account { joined, signed_in }
 import ./exchanges { Decline, position }
-import ./households { emre_for_10_years, helga_for_5_years, on_board }
+import ./checks { entry_of }
+import ./households {
+  change_home, details, emre_for_10_years, helga_for_5_years, lena_home, on_board, otto_home,
+  pass_check, saved_details, with_aim, with_years,
+}
+import ./listings { Details }
 import ./main { play }
 import ./notices { subjects }
 import ./people { id_of, invited }
 import ./proposals { propose_to }
+import ./schedules { move_on }
 import ./swaps
 import ./board
 
@@ -188,5 +197,118 @@ test "taking back isn't a proposal, so the limit neither refuses nor counts it" 
 
     expect propose_to(helga, emre_for_10_years) fails e
       and e.message.contains("three times in 30 days")
+  })
+}
+
+// ## What the households have done meanwhile
+
+const has_changed = "One of the listings has changed or left the board since the decline."
+
+type Change = figure | years | rent | paused | deleted | sent_back | disabled
+
+test "it's refused once either listing has changed or left the board" with scenarios {
+  change = each(Change.all)
+  (name, home, aim) = each(
+    ("helga", helga_for_5_years, Aim.downsize(60)),
+    ("emre", emre_for_10_years, Aim.grow(1_100)),
+  )
+  play(() => {
+    (id, office, member) = (their_declined_swap(), signed_in("admin"), signed_in(name))
+    match change {
+      :figure => change_home(member, with_aim(home, aim))
+      :years => change_home(member, with_years(home, 4))
+      :rent => {
+        change_home(member, Home { ..home, current_rent: 650 })
+        pass_check(name)
+      }
+      :paused => member.send(Server.listings.set_paused(true))
+      :deleted => member.send(Server.listings.delete(Seen.of(saved_details(member))))
+      :sent_back => office.send(Server.checks.send_back(entry_of(name), "Wrong rent."))
+      :disabled => office.send(Server.people.set_disabled(id_of(office, name), true))
+    }
+
+    expect take_back_as(office, id) fails e and e.message == has_changed
+    expect stage_of(id) is :declined
+  })
+}
+
+test "neither a new phone number nor a change that was undone is in the way" with scenarios {
+  play(() => {
+    (id, helga, emre) = (their_declined_swap(), signed_in("helga"), signed_in("emre"))
+    for is_paused in [true, false] { helga.send(Server.listings.set_paused(is_paused)) }
+    for years in [4, 5] {
+      change_home(helga, with_years(helga_for_5_years, Years(years)))
+    }
+
+    saved = saved_details(emre)
+    changed = Details { ..saved, contact: Contact { ..saved.contact, phone: "030 777" } }
+    _ = emre.send(Server.listings.update(Edit.of(saved, changed)))
+
+    take_back_as(signed_in("admin"), id)
+    expect helga.send(Server.swaps.one(id)).grower.reach?.contact.phone == "030 777"
+  })
+}
+
+const is_taken = "One of the flats is now in another agreed swap."
+
+test "it's refused for as long as either flat is in another agreed swap" with scenarios {
+  like_helgas = Home {
+    ..helga_for_5_years,
+    flat_number: 7,
+    flat: Flat { ..helga_for_5_years.flat, area: 99 },
+  }
+
+  (name, other_home) = each(("helga", lena_home), ("emre", like_helgas))
+  play(() => {
+    (id, office, other) = (their_declined_swap(), signed_in("admin"), on_board("other", other_home))
+    second = propose_to(signed_in(name), other_home)
+    other.send(Server.proposals.accept(second))
+    expect take_back_as(office, id) fails e and e.message == is_taken
+
+    other.send(Server.proposals.call_off(second))
+    take_back_as(office, id)
+  })
+}
+
+test "of a taking back and another agreement at the same time, just one stands" with scenarios {
+  play(() => {
+    (id, office, lena) = (their_declined_swap(), signed_in("admin"), on_board("lena", lena_home))
+    (second, seen) = (propose_to(signed_in("helga"), lena_home), last_decline(office, id))
+    simulate(only: [], () => {
+      (taking_back, agreeing) = tasks.all(
+        () => office.post_call(Server.exchanges.take_back(seen)),
+        () => lena.post_call(Server.proposals.accept(second)),
+      )
+
+      stages = (position(office, id).value.stage, position(lena, second).value.stage)
+      expect (taking_back.status(), agreeing.status(), stages) is (200, 400, (:agreed, :lapsed))
+        | (400, 200, (:declined, :agreed))
+    })
+  })
+}
+
+test "both households' open proposals lapse, even one between the two" with scenarios {
+  play(() => {
+    (id, helga, lena) = (their_declined_swap(), signed_in("helga"), on_board("lena", lena_home))
+    _ = on_board("otto", otto_home)
+    _ = (propose_to(helga, emre_for_10_years), propose_to(lena, helga_for_5_years))
+    _ = propose_to(lena, otto_home)
+    take_back_as(signed_in("admin"), id)
+    expect helga.send(Server.swaps.mine()).map(it => it.stage) == [:lapsed, :lapsed, :agreed]
+    expect lena.send(Server.swaps.mine()).map(it => it.stage) == [:proposed, :lapsed]
+  })
+}
+
+// Were it completed now, Helga's move with Lena would pass for her next, and end its payments.
+test "it's refused after a later move, even if the same flat is listed again" with scenarios {
+  play(() => {
+    (id, helga, lena) = (their_declined_swap(), signed_in("helga"), on_board("lena", lena_home))
+    second = propose_to(helga, lena_home)
+    lena.send(Server.proposals.accept(second))
+    move_on(second, "2027-03-04")
+    signed_in("helga").send(Server.listings.create(details("helga", helga_for_5_years)))
+    pass_check("helga")
+    expect take_back_as(signed_in("admin"), id) fails e
+      and e.message == "One of the households has completed another swap since."
   })
 }
