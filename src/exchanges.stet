@@ -99,6 +99,11 @@ fn recent_decline(id: Str, swap: Swap, now: Moment) -> Decline? {
   if swap.stage is :declined and now - at < time_to_take_back { Decline { id, at } } else { none }
 }
 
+// The page asks, since the browser's clock may be wrong.
+export query has_recent_decline(staff: Staff, db: State, now: Now, id: Text) -> Bool {
+  recent_decline(id, access.swap(db, User.of_staff(staff), id), now) is not none
+}
+
 export mutation take_back(_: Staff, edit db: State, edit tx: Tx, seen: Seen<Decline>) {
   id = seen.value.id
   swap = access.swap_to_decide(db, tx, id)

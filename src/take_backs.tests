@@ -27,7 +27,7 @@ import ./swaps
 import ./board
 
 const taken_back = "The office has taken back its decline of your swap"
-const too_late = "A decline can only be taken back for 14 days."
+pub const too_late = "A decline can only be taken back for 14 days."
 
 pub fn last_decline(viewer: TestClient, id: Str) -> Seen<Decline> {
   event = viewer.send(Server.swaps.one(id)).history.last_where(it => it.stage is :declined)
@@ -50,7 +50,7 @@ pub fn set_march(day: Int, clock: Str) {
 }
 
 // Helga proposes on 1 March, after withdrawing as many proposals as given, and Emre agrees.
-fn their_agreement(withdrawn: Int = 0) -> Text {
+pub fn their_agreement(withdrawn: Int = 0) -> Text {
   (helga, emre) = (on_board("helga", helga_for_5_years), on_board("emre", emre_for_10_years))
   for _ in 0..withdrawn {
     helga.send(Server.proposals.say_no(propose_to(helga, emre_for_10_years)))
@@ -202,7 +202,7 @@ test "taking back isn't a proposal, so the limit neither refuses nor counts it" 
 
 // ## What the households have done meanwhile
 
-const has_changed = "One of the listings has changed or left the board since the decline."
+pub const has_changed = "One of the listings has changed or left the board since the decline."
 
 type Change = figure | years | rent | paused | deleted | sent_back | disabled
 

@@ -2,7 +2,7 @@
 import calls
 import time
 import widgets/dialog
-import ../../src/exchanges { Position }
+import ../../src/exchanges { Decline, Position }
 import ../../src/swaps { Household, ShownSwap }
 import ./carry_over_notices { CarryOversForOffice }
 import ./cost_bars { CostBars, Outcome }
@@ -34,6 +34,7 @@ pub view OfficesView(swap: ShownSwap) {
   <div class="alert notice">
     <Summary swap={swap}/>
     if swap.stage.holds_flats { <Decisions swap={swap}/> }
+    if swap.stage is :declined and swap.history.last() is some(event) { <TakeBack decline={Decline { id: swap.id, at: event.at }}/> }
   </div>
   if swap.stage.holds_flats { <CarryOversForOffice swap={swap}/> }
   <p class="payment">
@@ -106,6 +107,20 @@ view Decisions(swap: ShownSwap) {
       on.close={@asking = none}
     />
   }
+}
+
+view TakeBack(decline: Decline) {
+  live is_recent = Server.exchanges.has_recent_decline(decline.id)
+  live decision = calls.deciding_on(decline)
+
+  fn take_back() {
+    detail = "The swap is agreed again, and waits for the office's approval. Both flats leave the board, and both households are told."
+    if await dialog.confirm("Take back this decline?", detail: detail, accept: "Yes, take it back") {
+      await Server.exchanges.take_back(@decision.seen)
+    }
+  }
+
+  if @is_recent == true { <button on.click={await take_back()}>"Take back the decline"</button> }
 }
 
 view MovingDayDialog(on.send: time.Date, on.close) {
