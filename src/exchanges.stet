@@ -9,8 +9,9 @@ import ./berlin
 import ./lifecycle
 import ./notices
 import ./schedules
+import ./secrets
 import ./state { State }
-import ./swap_rows { Swap, Terms }
+import ./swap_rows { Step, Swap, Terms }
 import ./swaps { ShownSwap }
 
 // All that a colleague could have changed since a swap was shown.
@@ -105,6 +106,31 @@ export query has_recent_decline(staff: Staff, db: State, now: Now, id: Text) -> 
 }
 
 export mutation take_back(_: Staff, edit db: State, edit tx: Tx, seen: Seen<Decline>) {
+  spec was = (old db).swaps.row(seen.value.id)
+  spec step = Step { stage: :agreed, at: old tx.now, by_id: old tx.user_id }
+
+  // It's the same swap, with no moving day or reason, and one more step in its history.
+  claim if succeeds {
+    was is some(declined)
+      and declined.stage is :declined
+      and db.swaps.row(seen.value.id) is some(swap)
+      and swap.stage is :agreed
+      and swap.terms == declined.terms
+      and swap.moving_day is none
+      and swap.office_note == ""
+      and swap.history == declined.history + [step]
+  }
+
+  // It can't be completed after a swap that payments would take for a household's next move.
+  claim if succeeds and was is some(declined) {
+    every later_id: Text {
+      if later_id > seen.value.id {
+        not secrets.is_move_of(old db, declined.terms.downsizer.member_id, later_id)
+          and not secrets.is_move_of(old db, declined.terms.grower.member_id, later_id)
+      }
+    }
+  }
+
   id = seen.value.id
   swap = access.swap_to_decide(db, tx, id)
   if swap.stage is not :declined { fail calls.invalid(swap.stage.summary) }
@@ -123,7 +149,8 @@ fn check_still_stands(db: State, id: Text, terms: Terms) {
   }
 
   // Even if they've moved back since. Payments take a household's moves in the order of the ids.
-  if db.move_after(downsizer.member_id, id) is not none or db.move_after(grower.member_id, id) is not none {
+  if db.move_after(downsizer.member_id, id) is not none
+      or db.move_after(grower.member_id, id) is not none {
     fail calls.invalid("One of the households has completed another swap since.")
   }
 

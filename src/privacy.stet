@@ -102,6 +102,14 @@ pub fn office_swaps(staff: Staff, a: State, b: State) -> ProofOnly<Bool> fails n
   same_outcome(a, b, db => exchanges.list(staff, db))
 }
 
+pub fn office_decline(staff: Staff, a: State, b: State, now: Now, id: Text) -> ProofOnly<Bool>
+    fails nothing {
+  proved require is_office(User.of_staff(staff)), look_alike(User.of_staff(staff), a, b)
+  claim result
+
+  same_outcome(a, b, db => exchanges.has_recent_decline(staff, db, now, id))
+}
+
 pub fn office_listings(staff: Staff, a: State, b: State) -> ProofOnly<Bool> fails nothing {
   proved require is_office(User.of_staff(staff)), look_alike(User.of_staff(staff), a, b)
   claim result

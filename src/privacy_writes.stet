@@ -8,7 +8,7 @@ import server/backend { Tx }
 import ../share/stages { Reason }
 import ./board { Offer }
 import ./checks { Entry }
-import ./exchanges { Position }
+import ./exchanges { Decline, Position }
 import ./listings { Details }
 import ./payments { PaidMonths }
 import ./proposals
@@ -179,6 +179,19 @@ pub fn decline(
   claim result
 
   same_reply(a, b, start, (db, tx) => exchanges.decline(staff, edit db, edit tx, seen, reason))
+}
+
+pub fn take_back(
+  staff: Staff,
+  a: State,
+  b: State,
+  start: Tx,
+  seen: Seen<Decline>,
+) -> ProofOnly<Bool> fails nothing {
+  proved require is_office(User.of_staff(staff)), look_alike(User.of_staff(staff), a, b)
+  claim result
+
+  same_reply(a, b, start, (db, tx) => exchanges.take_back(staff, edit db, edit tx, seen))
 }
 
 pub fn complete(

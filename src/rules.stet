@@ -151,7 +151,7 @@ table may_move(from: Stage, to: Stage, who: Actor) -> Bool {
   :agreed              | :called_off             | :proposer or :asked or :office => true
   :agreed or :approved | :approved or :declined  | :office                        => true
   :approved            | :completed              | :office                        => true
-  :declined | :agreed | :office => true
+  :declined            | :agreed                 | :office                        => true
   _                    | _                       | _                              => false
 }
 

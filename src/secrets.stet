@@ -6,7 +6,7 @@ import ../share/homes { Flat, Home, Wish }
 import ./roles { Role }
 import ./schedules
 import ./state { Listing, State }
-import ./swap_rows { Party, Step, Swap }
+import ./swap_rows { Party, Step, Swap, Terms }
 
 // Whether two states agree on all that the user may know. Whatever isn't named here may differ in
 // any way, so a field or a table that's added later is a secret until it's listed. The exception is
@@ -23,6 +23,9 @@ pub spec fn look_alike(user: User, a: State, b: State) -> Bool {
       if is_office(user) { same_entry(a.listings.row(id), b.listings.row(id)) }
     })
     and (every id: Text { same_answer(user, a, b, id) })
+    and (every id: Text {
+      if is_office(user) { same_way_back(a, b, id) }
+    })
     and (every id: Text { same_payments(user, a, b, id) })
 }
 
@@ -171,6 +174,19 @@ pub spec fn same_answer(user: User, a: State, b: State, id: Str) -> Bool {
 
 spec fn is_current(user: User, db: State, party: Party) -> Bool {
   party.member_id == user.id or on_offer(db, party.member_id) == party.home
+}
+
+// Taking back a decline tells the office whether that swap's listings are still on offer as they
+// were agreed to, but not which has changed, or how.
+pub spec fn same_way_back(a: State, b: State, id: Str) -> Bool {
+  if a.swaps.row(id) is some(one) and b.swaps.row(id) is some(other) and one.stage is :declined {
+    is_still_offered(a, one.terms) == is_still_offered(b, other.terms)
+  }
+}
+
+spec fn is_still_offered(db: State, terms: Terms) -> Bool {
+  on_offer(db, terms.downsizer.member_id) == terms.downsizer.home
+    and on_offer(db, terms.grower.member_id) == terms.grower.home
 }
 
 pub spec fn may_know_of(user: User, row: Swap?) -> Bool {

@@ -34,7 +34,9 @@ pub view OfficesView(swap: ShownSwap) {
   <div class="alert notice">
     <Summary swap={swap}/>
     if swap.stage.holds_flats { <Decisions swap={swap}/> }
-    if swap.stage is :declined and swap.history.last() is some(event) { <TakeBack decline={Decline { id: swap.id, at: event.at }}/> }
+    if swap.stage is :declined and swap.history.last() is some(event) {
+      <TakeBack decline={Decline { id: swap.id, at: event.at }}/>
+    }
   </div>
   if swap.stage.holds_flats { <CarryOversForOffice swap={swap}/> }
   <p class="payment">
@@ -115,12 +117,18 @@ view TakeBack(decline: Decline) {
 
   fn take_back() {
     detail = "The swap is agreed again, and waits for the office's approval. Both flats leave the board, and both households are told."
-    if await dialog.confirm("Take back this decline?", detail: detail, accept: "Yes, take it back") {
+    if await dialog.confirm(
+      "Take back this decline?",
+      detail: detail,
+      accept: "Yes, take it back",
+    ) {
       await Server.exchanges.take_back(@decision.seen)
     }
   }
 
-  if @is_recent == true { <button on.click={await take_back()}>"Take back the decline"</button> }
+  if @is_recent == true {
+    <button on.click={await take_back()}>"Take back the decline"</button>
+  }
 }
 
 view MovingDayDialog(on.send: time.Date, on.close) {

@@ -113,7 +113,11 @@ pub view History(events: List<Event>) {
       for i, event in events key i {
         <li>
           <div>
-            if i > 0 and events[i - 1].stage is :declined { "Decline taken back" } else { {event.stage.title} }
+            if i > 0 and events[i - 1].stage is :declined {
+              "Decline taken back"
+            } else {
+              {event.stage.title}
+            }
             if event.by is some(who) { " by {who}" }
           </div>
           <span class="muted">{locale.date_time(event.at)}</span>
