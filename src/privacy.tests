@@ -232,6 +232,23 @@ test "neither a third household nor the office can tell that a swap was proposed
   })
 }
 
+test "taking back a decline doesn't tell the office of the proposals since" with scenarios {
+  set_time_limit(10m)
+  two_worlds.run(play, worlds => {
+    (emre, office) = (old_hand("emre"), signed_in("admin"))
+    put_on_board(emre, "emre", emre_home)
+    helga = on_board("helga", helga_home)
+    id = agree(emre, helga, helga_home)
+    decline_with(id, "Papers missing")
+    _ = worlds.secretly(owner: helga, outsiders: [copy office, anonymous()], () => {
+      helga.send(Server.proposals.say_no(propose_to(emre, helga_home)))
+      helga.post_call(Server.proposals.propose(offer_of(helga, emre_home)))
+    })
+
+    take_back_as(office, id)
+  })
+}
+
 // The partner's name, flat and rent all differ, and so does the new contribution.
 test "a payer can't tell whom their receiver has swapped with since" with scenarios {
   set_time_limit(10m)

@@ -200,6 +200,18 @@ test "taking back isn't a proposal, so the limit neither refuses nor counts it" 
   })
 }
 
+// A decline is saved just as earlier releases saved it, so theirs are read as this one is.
+test "a decline from before the server last started can be taken back" with scenarios {
+  play(() => {
+    id = their_declined_swap()
+    power_loss()
+    start([])
+    set_march(5, "10:00")
+    take_back_as(signed_in("admin"), id)
+    expect stage_of(id) is :agreed
+  })
+}
+
 // ## What the households have done meanwhile
 
 pub const has_changed = "One of the listings has changed or left the board since the decline."
