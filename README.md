@@ -1,6 +1,6 @@
 # Smaller Flat, Smaller Rent
 
-A swap board for a Berlin housing cooperative. Members list their flat, and say what they need to save or the most that they can spend. The app finds direct swaps, and works out the smallest monthly contribution that lets the downsizer pay less without breaking the other household's budget. Both households agree to the figure and its term, then see each other's address, and the office approves the exchange. After the handover, the office gets a list of who pays whom in each month. The app moves no money.
+A swap board for a Berlin housing cooperative. Members list their flat, and say what they need to save or the most that they can spend. The app finds direct swaps, and works out the smallest monthly contribution that lets the downsizer pay less without breaking the other household's budget. Both households agree to the figure and its term, then see each other's address, and the office approves the exchange. If it declines, it can take that back for 14 days. After the handover, the office gets a list of who pays whom in each month. The app moves no money.
 
 NOTES.md has the rules, and what the cooperative has decided.
 
@@ -36,6 +36,7 @@ For payments (src/schedules.stet, src/payments.stet):
 For every change that the server can save (src/rules.stet). These are also checked on each change as it runs.
 - A swap's contribution is that smallest amount, its term is no longer than its payer would pay, each flat suits the household that would move in, and its terms never change.
 - A swap is proposed by one of its households and agreed by the other, while both listings are on the board and say what the swap says.
+- Only the office takes back a decline, within 336 hours of it, and never for their own swap. Then too, both listings are on the board and say what the swap says. A swap that ended in any other way stays ended.
 - No account makes a proposal to another if it has made three to them in the last 720 hours, and the time of a proposal never changes.
 - A flat number is in only one agreed swap at a time. That the number is the right one rests on the office's check.
 - While a swap is agreed or approved, its households can't change, pause or delete their listings, addresses or phone numbers. The office can only take such a listing off the board, or delete it at the handover.
@@ -50,6 +51,10 @@ For saving, checking and deleting a listing (src/listings.stet, src/checks.stet)
 - A check goes through only if the flat, its number and its rents are those that the office's page sent. That the page shows them is only tested.
 - The office's deletion removes that listing and its address, and changes no swap and no other listing.
 
+For taking back a decline (src/exchanges.stet):
+- The same swap is agreed again, with the same contribution and term, and with no moving day or reason. Its history gains one step and loses none.
+- It goes through only if neither household has completed a swap with a later id.
+
 For who sees what (src/privacy.stet and src/privacy_writes.stet). src/secrets.stet lists all that a user may know. The queries about the board, listings, swaps and payments give a caller the same reply or refusal, however the rest of the saved data differs. So do the mutations of listings, swaps and payments. So none of them gives away:
 - an address or a phone number, except to its owner, and to the other household and the office while a swap is agreed or approved;
 - a name, an email address or a flat number to another member, before both have agreed;
@@ -58,7 +63,7 @@ For who sees what (src/privacy.stet and src/privacy_writes.stet). src/secrets.st
 - a swap's payments, or why they ended, to anyone but its two households and the office. That includes a later partner of either;
 - anything of a receiver's next swap to their payer, apart from the months that it ends.
 
-Matching has to tell a member some things about a flat on the board, and the proofs allow them: whether their own flat suits that household, the most that a downsizer would pay, the term of a contribution to them, and whether a budget and a longest are enough. So by changing their own saving or years, a downsizer can work out a budget or a longest. A household may also tell whether the other listing in a swap of its own has changed. The office sees current rents, so it can work out a saving from a contribution. It also sees each agreed term.
+Matching has to tell a member some things about a flat on the board, and the proofs allow them: whether their own flat suits that household, the most that a downsizer would pay, the term of a contribution to them, and whether a budget and a longest are enough. So by changing their own saving or years, a downsizer can work out a budget or a longest. A household may also tell whether the other listing in a swap of its own has changed. By trying to take back a decline, the office may tell whether that swap's two listings are still on the board unchanged, but not what has changed. The proofs allow that after the 14 days too. The office sees current rents, so it can work out a saving from a contribution. It also sees each agreed term.
 
 Code can reach a saved address only through the six exports that src/main.stet lists, and the compiler refuses any other way. It doesn't stop new code from calling one of the six and passing the address on. Saving a listing stores its address and its flat just as they were sent, and leaves every name and the office's note alone, so the address isn't copied into those.
 
@@ -74,6 +79,7 @@ Code can reach a saved address only through the six exports that src/main.stet l
 - That the screens and their bars show the right figures, and that the board gives the right reason or shortfall for a flat that isn't a match.
 - The totals, the later rent and its warning, and what the form and the office are told would end or is still owed.
 - The list's order, flat numbers, last months and sum, that it begins at Berlin's current month, and its CSV file. src/payments_model.tests compares the lists with a plain model, as households swap again and again.
+- That a decline can be taken back whenever both listings are free and unchanged, whatever the limits on proposals, that the page offers it for just the 14 days, and its line in the history. src/lifecycle.tests compares that first part with a plain model.
 - That the office can't name a month at or after the last one so far.
 - That no route at all gives away one of the secrets above, or lets a user at another's data. src/privacy.tests plays a scene in two worlds that differ only in a secret, and compares all that outsiders are sent as they try each read and write. It and src/access.tests find a new export by themselves.
 - That allowed steps succeed, such as deleting a disabled account's listing, that an address does appear once both have agreed, that proposals lapse when they should and only then, that proposing is refused while a no stands, the moving day's rules, the daily limit on proposals, the day that a fourth proposal is told, and the emails.
@@ -97,4 +103,4 @@ For a hosting service, run `stet release --verify --target x86_64-linux-gnu` and
 - ADMIN_EMAIL and ADMIN_PASSWORD add an admin. Use an address that's yours, since its mail can reset the password. If no admin can sign in, a new address adds another.
 - SMTP is the mail relay's HOST:PORT, and SMTP_LOGIN is user:password@HOST if it needs a login. MAIL_FROM is the sender's address, and SITE_URL is where a mail's links lead.
 
-Once anyone has chosen a number of years, or a contribution has ended early, a release from before there were terms may refuse to start on the data. So take a backup before you upgrade from one.
+Once anyone has chosen a number of years, or a contribution has ended early, a release from before there were terms may refuse to start on the data. So take a backup before you upgrade from one. A release from before a decline could be taken back can't read the email about that, so let any such email go out before you go back to one.
