@@ -240,6 +240,10 @@ test "taking back a decline doesn't tell the office of the proposals since" with
     helga = on_board("helga", helga_home)
     id = agree(emre, helga, helga_home)
     decline_with(id, "Papers missing")
+
+    // So that two_worlds has arguments for this route too.
+    office.send(Server.people.invite("guest", "guest@example.com", :member))
+    office.send(Server.people.withdraw(people.id_of(office, "guest")))
     _ = worlds.secretly(owner: helga, outsiders: [copy office, anonymous()], () => {
       helga.send(Server.proposals.say_no(propose_to(emre, helga_home)))
       helga.post_call(Server.proposals.propose(offer_of(helga, emre_home)))
