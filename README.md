@@ -20,30 +20,34 @@ To try a swap, create two accounts, and list a flat for each. Sign in as the off
 ## What's proved
 For any two listings (src/matching.stet, share/contribution.stet):
 - They match exactly when the flats suit each other and some contribution satisfies both, for a term that's no longer than the growing household would pay. A zero contribution needs no term. The suggested one is the smallest that gives the downsizer their saving, and keeps the other household within its budget.
-- While the contribution runs, the downsizer never pays more than today, and never gets more than their new rent.
+- While the contribution runs, the downsizer never pays more than their current rent, and never gets more than their new rent.
+
+Both count just this swap. A household that still pays a contribution from an earlier one can end up over its budget, and one that loses an earlier contribution by moving can end up paying more.
 
 For what's shown and agreed to (src/board.stet, src/swaps.stet, src/proposals.stet):
-- The board has every other flat that's on offer. To a member with a checked listing, it shows a match just when there is one, with that contribution, its term and the right rents, unless that household has turned down these very listings and neither has proposed since. Then it says so instead.
-- The function that turns a swap into a reply gives the contribution, the term and the rents that were saved.
-- The terms worked out for a proposal have the flat, the contribution and the term that the member was shown.
+- The board has every other flat that's on offer. A member with a checked listing is sent a match just when there is one, with the right contribution, term and rents.
+- They're told of a no instead, just when that household has turned down these very listings and neither has proposed since.
+- A swap's details have the contribution, the term and the rents that were saved.
+- A proposal passes its checks only with the flat, the contribution and the term that the member's page sent. That the page showed those, and that they're what is then saved, is only tested.
 
 For payments (src/schedules.stet, src/payments.stet):
-- A contribution is due from the first month that begins on or after the moving day, for twelve months a year, and in no other month. Just two things cut that short: the last month that the office has named, and the first month of the next swap that its receiver completed. "Next" goes by the swaps' ids. That this is the order of the handovers is only tested.
+- A contribution is due from the first month that begins on or after the moving day, for twelve months in each year of its term, and in no other month.
+- It stops sooner in just two cases: after a last month that the office has named, or before the first month of the next swap that its receiver completed. "Next" goes by when the swaps were proposed. That their handovers come in that order is only tested.
 - Nobody has more payments than twelve for each year that was agreed.
-- A month's list has each completed swap that's due in it exactly once, and no other, with the amount that was agreed and the right names as payer and receiver.
+- A month's list has each completed swap that's due in it exactly once, and no other, with the amount that was agreed and the right names as payer and receiver. It goes by the handovers recorded so far, so a late one can change the list for a past month.
 - When the office ends a contribution, that drops just its months after the one that's named. It brings none back, and changes no other swap's.
 
-For every change that the server can save (src/rules.stet). These are also checked on each change as it runs.
+For every change that the server can save (src/rules.stet). These are also checked on each change as it runs. "Their own" goes by the account, so it doesn't stop an admin who invites a second address of theirs to the office.
 - A swap's contribution is that smallest amount, its term is no longer than its payer would pay, each flat suits the household that would move in, and its terms never change.
 - A swap is proposed by one of its households and agreed by the other, while both listings are on the board and say what the swap says.
-- Only the office takes back a decline, within 336 hours of it, and never for their own swap. Then too, both listings are on the board and say what the swap says. A swap that ended in any other way stays ended.
+- Only the office takes back a decline, within 336 hours of it, and never for their own swap. Both listings still have to be on the board and say what the swap says. Neither household is asked again, even one that has since said no to the other. A swap that ended in any other way stays ended.
 - No account makes a proposal to another if it has made three to them in the last 720 hours, and the time of a proposal never changes.
 - A flat number is in only one agreed swap at a time. That the number is the right one rests on the office's check.
 - While a swap is agreed or approved, its households can't change, pause or delete their listings, addresses or phone numbers. The office can only take such a listing off the board, or delete it at the handover.
 - Only the office approves a swap, sets its moving day or gives a reason, and never for their own. It approves only once both have agreed. Only the office lets a listing onto the board, and never their own.
 - A listing stays checked only while its flat number, district, rooms, area, floor, step-free access, balcony and both rents stay the same.
 - Only its owner can change a listing's flat, rents, wishes, email or address. A handover deletes both listings, and an address goes whenever its listing does.
-- Only the office ends a contribution, with a reason, once its swap is completed, and never their own. The month that it names is never in the past, is earlier than any that it named before, and can't be taken back.
+- Only the office names a contribution's last month, with a reason, once its swap is completed, and never for their own. That month is never in the past, is earlier than any that it named before, and can't be taken back. Working out the current month in Berlin is only tested.
 - Apart from a handover, only its owner can delete a listing, or the office while that account is disabled.
 
 For saving, checking and deleting a listing (src/listings.stet, src/checks.stet):
@@ -53,9 +57,9 @@ For saving, checking and deleting a listing (src/listings.stet, src/checks.stet)
 
 For taking back a decline (src/exchanges.stet):
 - The same swap is agreed again, with the same contribution and term, and with no moving day or reason. Its history gains one step and loses none.
-- It goes through only if neither household has completed a swap with a later id.
+- It goes through only if neither household has completed a swap that was proposed later.
 
-For who sees what (src/privacy.stet and src/privacy_writes.stet). src/secrets.stet lists all that a user may know. The queries about the board, listings, swaps and payments give a caller the same reply or refusal, however the rest of the saved data differs. So do the mutations of listings, swaps and payments. So none of them gives away:
+For who sees what (src/privacy.stet, src/privacy_writes.stet). When someone reads or changes the board, a listing, a swap or its payments, the answer depends only on what src/secrets.stet lets them know. So apart from what can be worked out, as listed below, no answer or refusal gives away:
 - an address or a phone number, except to its owner, and to the other household and the office while a swap is agreed or approved;
 - a name, an email address or a flat number to another member, before both have agreed;
 - a current rent or a saving to another member, or a budget or the longest that a household would pay to anyone else;
@@ -63,7 +67,12 @@ For who sees what (src/privacy.stet and src/privacy_writes.stet). src/secrets.st
 - a swap's payments, or why they ended, to anyone but its two households and the office. That includes a later partner of either;
 - anything of a receiver's next swap to their payer, apart from the months that it ends.
 
-Matching has to tell a member some things about a flat on the board, and the proofs allow them: whether their own flat suits that household, the most that a downsizer would pay, the term of a contribution to them, and whether a budget and a longest are enough. So by changing their own saving or years, a downsizer can work out a budget or a longest. A household may also tell whether the other listing in a swap of its own has changed. By trying to take back a decline, the office may tell whether that swap's two listings are still on the board unchanged, but not what has changed. The proofs allow that after the 14 days too. The office sees current rents, so it can work out a saving from a contribution. It also sees each agreed term.
+The proofs allow these to be seen or worked out:
+- A member can tell whether their own flat suits another household, the most that a downsizer would pay, and the term of a contribution to them.
+- A downsizer can tell whether a household's budget and years are enough. So by changing their own saving or years, they can work out that budget, or the longest that it would pay.
+- A household can tell whether the other listing in a swap of its own has changed.
+- The office sees each listing's owner, flat number and current rent, and each agreed term. So it can work out a saving from a contribution. That includes someone in the office who has a listing of their own.
+- The office can tell whether a declined swap's two listings are still on the board unchanged, even after the 14 days, but not what has changed.
 
 Code can reach a saved address only through the six exports that src/main.stet lists, and the compiler refuses any other way. It doesn't stop new code from calling one of the six and passing the address on. Saving a listing stores its address and its flat just as they were sent, and leaves every name and the office's note alone, so the address isn't copied into those.
 
