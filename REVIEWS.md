@@ -1,5 +1,32 @@
 # Reviews
 
+## 9 January 2027, a second review of the same code
+
+**One small bug found.**
+
+### The bug
+**Sorting the board by "For you" puts amounts in the wrong order.** Emre is TICKET.md's. Three flats like Helga's are on the board, with new rents of €800, €980 and €1,090. He opens Board, and presses the heading "For you".
+- **The right answer** is the matches at €950, €1,130 and €1,240, in that order, since that's what each would cost him. A second press should reverse it.
+- **The program** gives €1,130, €1,240, €950, so the cheapest comes last. A second press gives €950, €1,240, €1,130. I saw it on the built server in Chromium. The figures themselves are right.
+
+### What I tried
+- Upgrades: data from two earlier releases, with swaps at six stages and a disabled member, opened by this one, directly and through the releases between. An old decline was taken back, and the release before this one still started afterwards.
+- Accounts: joining or being invited with an address that's taken, invited or disabled, addresses with umlauts, ADMIN_EMAIL set to a member's, and a page left open while its user is demoted or disabled.
+- Mail: a relay that's down, and the office's reminder over the change to summer time and with the server down at 8:00.
+- The listing form: odd numbers, switching between less and more space, and typing that's kept over a reload, a closed tab or an agreement.
+- 3,000 listings in Chromium, where the matches, the board, the office's lists and People each opened in about a second or less, and the tables' sorting and searching.
+- Names that look like formulas in the CSV file, a clock set back between two swaps, and that a deleted address leaves the server's files within two days, even with restarts.
+
+I couldn't try README.md's Docker and backup steps, since `stet deploy docker` needs a tool that wasn't installed.
+
+### For the owner to decide
+I saw each of these, and none is in the review below. The most harmful comes first.
+
+1. **A payer who works in the office can cut their own payments short, through the receiver's next swap.** Emre is in the office, and pays Helga €150. A colleague approves her swap with Jonas for 1 December. On 1 June, Emre changes the day to 1 June and records the handover. His last month is then May and not November, which saves him €900, and it can't be undone. Rule 19 says that nobody ends their own contribution, but the cooperative has decided that he's only kept from his own swap.
+2. **After a mail outage, the last email can say "declined" about a swap that's agreed.** While the relay is down, the office declines a swap, and takes that back a minute later. Both households get "The office has taken back its decline of your swap", and then "The office has declined your swap", which has the later date too. Someone who trusts that won't know to call the swap off before the office approves it. The link shows the true state.
+3. **A flat's old listing can go on the board after its handover.** Hans, who lives with Helga, listed flat 1 too, and his listing is still waiting. After the handover, the office can put it on the board, at Helga's old rent, with no hint that Emre has moved in since it was sent. Only the office's register would show that.
+4. **Nobody can correct the name or the email address of an account that's in use.** The office checks both against its register, and a name goes on the payments list for years. Inviting the same address again is refused, and so is joining with it again. So a mistyped name stays, unless its owner starts over with another address.
+
 ## 9 January 2027, after "Let the office take back a decline"
 
 **No bug found.**
