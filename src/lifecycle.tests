@@ -29,9 +29,10 @@ const pairs: [(Name, Name)] = [
 
 type Deed = propose | accept | say_no | call_off | pause_and_resume | approve | decline | take_back
 type PairNumber = Int where 0 <= it < 6
+type HelgaOrEmre = PairNumber where it < 2
 
 // Each pair in `yeses` is a household and the one that it has said yes to. `declines` has a pair
-// each way round for each swap that's declined.
+// each way round for each swap that's declined, until either says no to the other.
 type Model { yeses: Set<(Name, Name)> = Set(), declines: List<(Name, Name)> = [] }
 
 fn Model.have_agreed(self, a: Name, b: Name) -> Bool { @yeses.has((a, b)) and @yeses.has((b, a)) }
@@ -56,7 +57,11 @@ fn Model.record(edit self, deed: Deed, me: Name, other: Name) {
     }
     :say_no | :call_off | :decline => {
       _ = (@yeses.swap_remove((me, other)), @yeses.swap_remove((other, me)))
-      if deed is :decline { @declines.extend([(me, other), (other, me)]) }
+      if deed is :decline {
+        @declines.extend([(me, other), (other, me)])
+      } else {
+        @declines.retain(pair => pair != (me, other) and pair != (other, me))
+      }
     }
     :pause_and_resume => @forget(me)
     :approve => {}
@@ -121,7 +126,7 @@ test "in any order, just the right proposals stay open, and just the right addre
 }
 
 // Few runs of that test get as far as a decline, so here each pair begins with one.
-test "and so they do as declines are taken back, which works just while both flats are free" (
+test "and so they do as declines are taken back, while both flats are free and nobody has said no" (
   steps: [(Deed, PairNumber, PairNumber); 5],
 ) with scenarios {
   set_time_limit(2m)
@@ -131,6 +136,21 @@ test "and so they do as declines are taken back, which works just while both fla
   }
 
   for (deed, first, second) in steps { deeds.extend([(deed, first), (:take_back, second)]) }
+  compare_with_model(deeds)
+}
+
+// Here one pair proposes again before each taking back, so that many runs have a no.
+test "and so they do as two households try again after a decline" (
+  steps: [(HelgaOrEmre, Bool, Deed, HelgaOrEmre); 3],
+) with scenarios {
+  set_time_limit(2m)
+  var deeds: List<(Deed, PairNumber)> = [(:propose, 0), (:accept, 1), (:decline, 0)]
+  for (proposer, is_agreed, deed, doer) in steps {
+    deeds.push((:propose, proposer))
+    if is_agreed { deeds.extend([(:accept, 0), (:accept, 1)]) }
+    deeds.extend([(deed, doer), (:take_back, 0)])
+  }
+
   compare_with_model(deeds)
 }
 

@@ -1,5 +1,6 @@
 // The tests that `State.rules` makes of every change. NOTES.md has the rules in a user's words.
-// They repeat what the mutations check, and share no helper with them, so one slip can't fool both.
+// They repeat what the mutations check, and share no helper with them unless a claim says just what
+// it returns, so one slip can't fool both.
 import server/saved_state { Tx }
 import ../share/homes { Flat, Home, Wish }
 import ../share/stages { Stage }
@@ -217,6 +218,22 @@ pub fn declines_are_taken_back_in_time(before: State, after: State, tx: Tx) -> B
     earlier = old_row else return true
     earlier.stage is not :declined
       or (earlier.history.last() is some(step) and tx.now - step.at < 336h)
+  })
+}
+
+// The next rule goes by the last step of a swap that has ended in one of these ways.
+pub fn noes_are_recorded(before: State, after: State, tx: Tx) -> Bool {
+  after.swaps.all_changes(before.swaps, (_, _, new_row) => {
+    swap = new_row else return true
+    swap.stage is not :turned_down | :withdrawn | :called_off
+      or (swap.history.last() is some(step) and step.at == tx.now and step.by_id == tx.user_id)
+  })
+}
+
+pub fn nothing_comes_back_after_a_no(before: State, after: State) -> Bool {
+  after.swaps.all_changes(before.swaps, (id, old_row, _) => {
+    earlier = old_row else return true
+    earlier.stage is not :declined or not before.has_no_since(id, earlier)
   })
 }
 

@@ -57,6 +57,25 @@ pub spec fn is_move_of(db: State, member_id: Str, id: Text) -> Bool {
   db.swaps.row(id) is some(swap) and swap.stage is :completed and is_party(swap, member_id)
 }
 
+// Whether either household of a declined swap has said no to the other since the decline.
+pub spec fn has_no_since(db: State, id: Text, declined: Swap) -> Bool {
+  any other_id: Text {
+    db.swaps.row(other_id) is some(other)
+      and is_pair(other, declined.terms.downsizer.member_id, declined.terms.grower.member_id)
+      and is_no_since(other_id, other, id, declined)
+  }
+}
+
+// The clock can be set back, so the ids count too. Two households can't propose again until their
+// swap is first declined.
+spec fn is_no_since(other_id: Text, other: Swap, id: Text, declined: Swap) -> Bool {
+  other.stage is :turned_down | :withdrawn | :called_off
+    and other.history.last() is some(no)
+    and is_party(declined, no.by_id)
+    and ((declined.history.last() is some(decline) and no.at >= decline.at)
+      or (other_id > id and declined.history.count(step => step.stage is :declined) == 1))
+}
+
 // ## People
 
 pub spec fn same_person(user: User, a: State, b: State, id: Str) -> Bool {

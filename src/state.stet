@@ -106,6 +106,21 @@ pub fn State.move_after(self, member_id: Text, swap_id: Text) -> Text? {
   later.limit(1).keys().first()
 }
 
+// Whether either household of a declined swap has said no to the other since the decline.
+pub fn State.has_no_since(self, id: Text, declined: Swap) -> Bool {
+  claim result == secrets.has_no_since(self, id, declined)
+
+  pair = (declined.terms.downsizer.member_id, declined.terms.grower.member_id)
+  is_first_decline = declined.history.count(step => step.stage is :declined) == 1
+  @swaps.all_with_key(it => it.pair, pair).to_list().any(((other_id, other)) => {
+    other.stage is :turned_down | :withdrawn | :called_off
+      and other.history.last() is some(no)
+      and declined.terms.involves(no.by_id)
+      and ((declined.history.last() is some(decline) and no.at >= decline.at)
+        or (is_first_decline and other_id > id))
+  })
+}
+
 pub const database = saved_state.Database<State>.new()
 
 // Users sign in with an email address that they've shown is theirs. Their session is in a cookie.
@@ -175,6 +190,14 @@ pub State is saved_state.Stored {
     in_time = rules.declines_are_taken_back_in_time(before, after, tx)
     kept_in_time = tx.keeps_rule("a decline is only taken back within 14 days", in_time)
     proved require kept_in_time
+
+    recorded = rules.noes_are_recorded(before, after, tx)
+    kept_recorded = tx.keeps_rule("a no is saved with its time, and who said it", recorded)
+    proved require kept_recorded
+
+    wanted = rules.nothing_comes_back_after_a_no(before, after)
+    kept_wanted = tx.keeps_rule("a swap doesn't come back after a household's no", wanted)
+    proved require kept_wanted
 
     official = rules.only_office_writes_on_swaps(before, after, tx)
     kept_official = tx.keeps_rule("only the office sets a moving day or gives a reason", official)

@@ -146,14 +146,16 @@ const terms = Terms {
 }
 
 // Emre has proposed this one to Helga.
-fn swap_at(stage: Stage) -> Swap {
-  if stage is :declined { return declined_at(Moment.epoch()) }
+fn swap_at(stage: Stage, by_id: Str = "emre") -> Swap {
+  if stage is not :proposed { return moved_at(stage, Moment.epoch(), by_id) }
   Swap { terms, proposer_id: "emre", stage, history: [proposal_at(Moment.epoch())] }
 }
 
-fn declined_at(at: Moment) -> Swap {
-  swap_at(:agreed).after(Step { stage: :declined, at, by_id: "clerk" })
+fn moved_at(stage: Stage, at: Moment, by_id: Str) -> Swap {
+  swap_at(:proposed).after(Step { stage, at, by_id })
 }
+
+fn declined_at(at: Moment) -> Swap { moved_at(:declined, at, "clerk") }
 
 fn proposal_at(at: Moment) -> Step { Step { stage: :proposed, at, by_id: "emre" } }
 
@@ -168,12 +170,12 @@ fn who_may_move(from: Stage, to: Stage) -> List<Text> {
   people: List<Text> = ["emre", "helga", "clerk", "lena"]
   people.filter(who => {
     role = if who == "lena" { Role.member } else { Role.staff }
-    refusal(with_swap(from), who, role, db => move_swap(edit db, to)) is none
+    refusal(with_swap(from), who, role, db => move_swap(edit db, to, who)) is none
   })
 }
 
-fn move_swap(edit db: State, to: Stage) {
-  db.swaps.put("1", swap_at(to))
+fn move_swap(edit db: State, to: Stage, by_id: Str) {
+  db.swaps.put("1", swap_at(to, by_id: by_id))
   if to is :completed {
     for id in ["helga", "emre"] { delete_listing(edit db, id) }
   }
@@ -258,16 +260,60 @@ test "a decline is only taken back within 14 days" {
     == if age < 336h { none } else { some("a decline is only taken back within 14 days") }
 }
 
+test "a no is saved with its time, and who said it" {
+  (from, to, who) = each(
+    (Stage.proposed, Stage.withdrawn, "emre"),
+    (Stage.proposed, Stage.turned_down, "helga"),
+    (Stage.agreed, Stage.called_off, "helga"),
+  )
+
+  wrong = each(moved_at(to, Moment.epoch() - 1ms, who), moved_at(to, Moment.epoch(), "clerk"))
+  expect refusal(with_swap(from), who, db => db.swaps.put("1", wrong))
+    == "a no is saved with its time, and who said it"
+}
+
+const not_after_a_no = "a swap doesn't come back after a household's no"
+
+// Swap 1 was declined an hour ago, and the two have one other.
+fn refusal_to_take_back(declined: Swap, other_id: Str, other: Swap) -> Text? {
+  var before = two_listings()
+  before.swaps.insert("1", declined)
+  before.swaps.insert(other_id, other)
+  refusal(before, "clerk", :staff, db => db.swaps.put("1", swap_at(:agreed)))
+}
+
+const an_hour_ago = Moment.epoch() - 1h
+
+test "a swap doesn't come back after a household's no" {
+  stage = each(Stage.withdrawn, Stage.turned_down, Stage.called_off, Stage.lapsed, Stage.declined)
+  (who, later) = (each("helga", "emre", "clerk"), each(-1ms, 0ms, 1ms))
+  other = moved_at(stage, an_hour_ago + later, who)
+  is_no_since = stage is not :lapsed | :declined and who != "clerk" and later >= 0ms
+  expect refusal_to_take_back(declined_at(an_hour_ago), "0", other)
+    == if is_no_since { some(not_after_a_no) } else { none }
+}
+
+test "a no to a later swap counts whatever its time, unless the swap has come back since" {
+  no = moved_at(:turned_down, an_hour_ago - 1m, "helga")
+  expect refusal_to_take_back(declined_at(an_hour_ago), "2", no) == not_after_a_no
+
+  // An earlier release let it come back.
+  declined_again = declined_at(an_hour_ago - 2m)
+    .after(Step { stage: :agreed, at: an_hour_ago - 1s, by_id: "clerk" })
+    .after(Step { stage: :declined, at: an_hour_ago, by_id: "clerk" })
+  expect refusal_to_take_back(declined_again, "2", no) is none
+}
+
 test "only the office sets a moving day or gives a reason, and not on their own swap" {
-  ended = swap_at(:called_off)
+  (who, refused) =
+    each(("clerk", none), ("emre", some("only the office sets a moving day or gives a reason")))
+  ended = swap_at(:called_off, by_id: who)
   written = each(
     Swap { ..ended, office_note: "Ring me on 030 555" },
     Swap { ..ended, moving_day: time.Date.of(2027, 3, 20) },
   )
 
-  expect refusal(with_swap(:agreed), "clerk", :staff, db => db.swaps.put("1", written)) is none
-  expect refusal(with_swap(:agreed), "emre", :staff, db => db.swaps.put("1", written))
-    == "only the office sets a moving day or gives a reason"
+  expect refusal(with_swap(:agreed), who, :staff, db => db.swaps.put("1", written)) == refused
 }
 
 test "households agree to the listings as they stand" {
@@ -307,7 +353,7 @@ test "no part of a listing changes while it's in an agreed swap" {
 test "an address doesn't change as its swap is agreed or called off" {
   (from, to) = each((Stage.proposed, Stage.agreed), (Stage.agreed, Stage.called_off))
   broken = refusal(with_swap(from), "helga", db => {
-    move_swap(edit db, to)
+    move_swap(edit db, to, "helga")
     db.contacts.put("helga", address("helga", "Neustraße 2"))
   })
 
