@@ -1,7 +1,7 @@
 # Notes
 
 ## Open questions
-- Should a decline still be taken back if the same two households have tried again since, and one of them has said no or called that swap off? Today it can be, and either can then call it off until the office approves. Refusing after a no would tell the office of a proposal (rule 16).
+None.
 
 ## Rules that always hold
 
@@ -25,7 +25,7 @@
 13. Your address and phone number appear only while you're in a swap that both have agreed to, and only to the other household and the office.
 14. Other members don't see your name, email address or flat number until you've both agreed.
 15. Nobody else is shown your budget or the longest you'd pay, and no other member is shown your current rent or your saving. Another household can still work out your figure from its matches, with no limit on its tries, and the listing form says so.
-16. A proposal is seen only by its two households, and nobody else can tell that there is one.
+16. A proposal is seen only by its two households, and nobody else can tell that there is one. The office may learn only that a decline can't be taken back (rule 23).
 
 ### Payments
 17. You're never listed as paying another amount, or for more months, than you saw when you said yes.
@@ -36,6 +36,7 @@
 ### Taking back a decline
 21. Only the office takes back a decline, within 14 days (336 hours) of it, and never for their own swap. No other way in which a swap has ended can be taken back.
 22. A swap that comes back has the contribution and the term that you said yes to.
+23. A swap never comes back if either household has turned down, withdrawn or called off any swap between the two since its decline, even under an earlier release. The office is refused in the same words as for a changed listing.
 
 | Who | Sees | Does |
 |-|-|-|
@@ -61,7 +62,8 @@
 - Agreeing to a proposal, even by proposing the same swap back, counts towards neither limit, and neither refuses it.
 - Either household can call off an agreed swap until the office approves it. After that only the office can, and it has to give a reason.
 - The office confirms before it takes back a decline, even one that an earlier release saved, and gives no reason. The same swap is then agreed again, with no moving day and without the reason for the decline. Its history keeps the decline, and says that the office took it back. Another decline starts the 14 days anew. Taking one back counts towards neither limit on proposals, and neither refuses it.
-- A decline can't be taken back while either flat is in another agreed swap (rule 6), or unless both listings are on the board and say just what was agreed to (rule 5). A new address or phone number doesn't count as a change. The office is told that a listing has changed or left the board, but not whose or how. Nor can it be taken back once either household has completed a later swap (rule 18). The page offers it all the same, and the refusal says why.
+- A decline can't be taken back while either flat is in another agreed swap (rule 6), or unless both listings are on the board and say just what was agreed to (rule 5). A new address or phone number doesn't count as a change. The office is told that either a listing has changed or left the board, or a household has said no (rule 23), but not which, or whose. Nor can it be taken back once either household has completed a later swap (rule 18). The page offers it all the same, and the refusal says why.
+- A later swap between the two isn't in the way if it's still proposed, has lapsed or was declined, or if the office called it off by disabling an account. A swap that an earlier release let come back after a no stays.
 - When a swap comes back, both households' open proposals lapse, as at any agreement, and the office isn't told of them.
 - The office sets a moving day, which can't be in the past in Berlin, and may move it. From that day on it can record the handover, which deletes both listings and their addresses.
 - There are twelve whole payments a year. The first is for the first calendar month that begins on or after the moving day. From approval on, a swap's page and printout have the first and last month, the number of payments and the total.

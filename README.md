@@ -40,7 +40,7 @@ For payments (src/schedules.stet, src/payments.stet):
 For every change that the server can save (src/rules.stet). These are also checked on each change as it runs. "Their own" goes by the account, so it doesn't stop an admin who invites a second address of theirs to the office.
 - A swap's contribution is that smallest amount, its term is no longer than its payer would pay, each flat suits the household that would move in, and its terms never change.
 - A swap is proposed by one of its households and agreed by the other, while both listings are on the board and say what the swap says.
-- Only the office takes back a decline, within 336 hours of it, and never for their own swap. Both listings still have to be on the board and say what the swap says. Neither household is asked again, even one that has since said no to the other. A swap that ended in any other way stays ended.
+- Only the office takes back a decline, within 336 hours of it, and never for their own swap. Both listings still have to be on the board and say what the swap says. Neither household is asked again, but no swap comes back if either has turned down, withdrawn or called off a swap between the two since the decline. For a swap that was proposed earlier, or after a second decline, "since" goes by the server's clock. A swap that ended in any other way stays ended.
 - No account makes a proposal to another if it has made three to them in the last 720 hours, and the time of a proposal never changes.
 - A flat number is in only one agreed swap at a time. That the number is the right one rests on the office's check.
 - While a swap is agreed or approved, its households can't change, pause or delete their listings, addresses or phone numbers. The office can only take such a listing off the board, or delete it at the handover.
@@ -72,7 +72,7 @@ The proofs allow these to be seen or worked out:
 - A downsizer can tell whether a household's budget and years are enough. So by changing their own saving or years, they can work out that budget, or the longest that it would pay.
 - A household can tell whether the other listing in a swap of its own has changed.
 - The office sees each listing's owner, flat number and current rent, and each agreed term. So it can work out a saving from a contribution. That includes someone in the office who has a listing of their own.
-- The office can tell whether a declined swap's two listings are still on the board unchanged, even after the 14 days, but not what has changed.
+- The office can tell whether a declined swap is still wanted, even after the 14 days. That's when both listings are on the board unchanged, and neither household has said no to the other since. It isn't told which of those fails, though the board shows it some changes.
 
 Code can reach a saved address only through the six exports that src/main.stet lists, and the compiler refuses any other way. It doesn't stop new code from calling one of the six and passing the address on. Saving a listing stores its address and its flat just as they were sent, and leaves every name and the office's note alone, so the address isn't copied into those.
 
@@ -88,7 +88,7 @@ Code can reach a saved address only through the six exports that src/main.stet l
 - That the screens and their bars show the right figures, and that the board gives the right reason or shortfall for a flat that isn't a match.
 - The totals, the later rent and its warning, and what the form and the office are told would end or is still owed.
 - The list's order, flat numbers, last months and sum, that it begins at Berlin's current month, and its CSV file. src/payments_model.tests compares the lists with a plain model, as households swap again and again.
-- That a decline can be taken back whenever both listings are free and unchanged, whatever the limits on proposals, that the page offers it for just the 14 days, and its line in the history. src/lifecycle.tests compares that first part with a plain model.
+- That a decline can be taken back whenever both listings are free and unchanged and nobody has said no, whatever the limits on proposals, that the page offers it for just the 14 days, and its line in the history. src/lifecycle.tests compares that first part with a plain model.
 - That the office can't name a month at or after the last one so far.
 - That no route at all gives away one of the secrets above, or lets a user at another's data. src/privacy.tests plays a scene in two worlds that differ only in a secret, and compares all that outsiders are sent as they try each read and write. It and src/access.tests find a new export by themselves.
 - That allowed steps succeed, such as deleting a disabled account's listing, that an address does appear once both have agreed, that proposals lapse when they should and only then, that proposing is refused while a no stands, the moving day's rules, the daily limit on proposals, the day that a fourth proposal is told, and the emails.

@@ -137,13 +137,13 @@ export mutation take_back(_: Staff, edit db: State, edit tx: Tx, seen: Seen<Decl
   decline = recent_decline(id, swap, tx.now)
     else fail calls.invalid("A decline can only be taken back for 14 days.")
   seen.check_unchanged(decline)
-  check_still_stands(db, id, swap.terms)
+  check_still_stands(db, id, swap)
   lifecycle.agree(edit db, edit tx, id, Swap { ..swap, moving_day: none, office_note: "" })
 }
 
 // The decline freed both households, so either may have gone on to something else.
-fn check_still_stands(db: State, id: Text, terms: Terms) {
-  Terms { downsizer, grower, .. } = terms
+fn check_still_stands(db: State, id: Text, swap: Swap) {
+  Terms { downsizer, grower, .. } = swap.terms
   if db.is_held(downsizer.home.flat_number) or db.is_held(grower.home.flat_number) {
     fail calls.invalid("One of the flats is now in another agreed swap.")
   }
@@ -154,7 +154,9 @@ fn check_still_stands(db: State, id: Text, terms: Terms) {
     fail calls.invalid("One of the households has completed another swap since.")
   }
 
-  if not (lifecycle.is_current(db, downsizer) and lifecycle.is_current(db, grower)) {
-    fail calls.invalid("One of the listings has changed or left the board since the decline.")
+  // These share their words, so that the office can't tell whether there was a proposal.
+  is_unchanged = lifecycle.is_current(db, downsizer) and lifecycle.is_current(db, grower)
+  if not is_unchanged or db.has_no_since(id, swap) {
+    fail calls.invalid("Since the decline, either a listing has changed or left the board, or one household has said no to the other.")
   }
 }

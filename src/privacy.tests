@@ -232,24 +232,49 @@ test "neither a third household nor the office can tell that a swap was proposed
   })
 }
 
+// Helga and Emre, and the id of their swap, which the office has declined.
+fn declined_pair() -> (TestClient, TestClient, Text) {
+  (emre, office) = (old_hand("emre"), signed_in("admin"))
+  put_on_board(emre, "emre", emre_home)
+  helga = on_board("helga", helga_home)
+  id = agree(emre, helga, helga_home)
+  decline_with(id, "Papers missing")
+
+  // So that two_worlds has arguments for this route too.
+  office.send(Server.people.invite("guest", "guest@example.com", :member))
+  office.send(Server.people.withdraw(people.id_of(office, "guest")))
+  (helga, emre, id)
+}
+
+// The secret is two proposals, one lapsed and one open.
 test "taking back a decline doesn't tell the office of the proposals since" with scenarios {
   set_time_limit(10m)
   two_worlds.run(play, worlds => {
-    (emre, office) = (old_hand("emre"), signed_in("admin"))
-    put_on_board(emre, "emre", emre_home)
-    helga = on_board("helga", helga_home)
-    id = agree(emre, helga, helga_home)
-    decline_with(id, "Papers missing")
-
-    // So that two_worlds has arguments for this route too.
-    office.send(Server.people.invite("guest", "guest@example.com", :member))
-    office.send(Server.people.withdraw(people.id_of(office, "guest")))
+    ((helga, emre, id), office) = (declined_pair(), signed_in("admin"))
     _ = worlds.secretly(owner: helga, outsiders: [copy office, anonymous()], () => {
-      helga.send(Server.proposals.say_no(propose_to(emre, helga_home)))
+      _ = propose_to(emre, helga_home)
+      for is_paused in [true, false] { helga.send(Server.listings.set_paused(is_paused)) }
       helga.post_call(Server.proposals.propose(offer_of(helga, emre_home)))
     })
 
     take_back_as(office, id)
+  })
+}
+
+test "nor does a refusal tell a no from a changed budget" with scenarios {
+  set_time_limit(10m)
+  two_worlds.run(play, worlds => {
+    ((helga, emre, id), office) = (declined_pair(), signed_in("admin"))
+    saved = saved_details(emre)
+    richer = Details { ..saved, home: with_aim(emre_home, :grow(1_999)) }
+    _ = worlds.secretly_either(
+      owner: emre,
+      outsiders: [copy office, anonymous()],
+      () => emre.post_call(Server.proposals.say_no(propose_to(helga, emre_home))),
+      () => emre.post_call(Server.listings.update(Edit.of(saved, richer))),
+    )
+
+    expect take_back_as(office, id) fails e and e.kind is :invalid
   })
 }
 

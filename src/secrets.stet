@@ -60,16 +60,15 @@ pub spec fn is_move_of(db: State, member_id: Str, id: Text) -> Bool {
 // Whether either household of a declined swap has said no to the other since the decline.
 pub spec fn has_no_since(db: State, id: Text, declined: Swap) -> Bool {
   any other_id: Text {
-    db.swaps.row(other_id) is some(other)
-      and is_pair(other, declined.terms.downsizer.member_id, declined.terms.grower.member_id)
-      and is_no_since(other_id, other, id, declined)
+    db.swaps.row(other_id) is some(other) and is_no_since(other_id, other, id, declined)
   }
 }
 
 // The clock can be set back, so the ids count too. Two households can't propose again until their
 // swap is first declined.
 spec fn is_no_since(other_id: Text, other: Swap, id: Text, declined: Swap) -> Bool {
-  other.stage is :turned_down | :withdrawn | :called_off
+  is_pair(other, declined.terms.downsizer.member_id, declined.terms.grower.member_id)
+    and other.stage is :turned_down | :withdrawn | :called_off
     and other.history.last() is some(no)
     and is_party(declined, no.by_id)
     and ((declined.history.last() is some(decline) and no.at >= decline.at)
@@ -195,17 +194,19 @@ spec fn is_current(user: User, db: State, party: Party) -> Bool {
   party.member_id == user.id or on_offer(db, party.member_id) == party.home
 }
 
-// Taking back a decline tells the office whether that swap's listings are still on offer as they
-// were agreed to, but not which has changed, or how.
-pub spec fn same_way_back(a: State, b: State, id: Str) -> Bool {
+// Taking back a decline tells the office that a listing has changed or a household has said no, but
+// not which of the two it was, or whose doing.
+pub spec fn same_way_back(a: State, b: State, id: Text) -> Bool {
   if a.swaps.row(id) is some(one) and b.swaps.row(id) is some(other) and one.stage is :declined {
-    is_still_offered(a, one.terms) == is_still_offered(b, other.terms)
+    is_still_wanted(a, id, one) == is_still_wanted(b, id, other)
   }
 }
 
-spec fn is_still_offered(db: State, terms: Terms) -> Bool {
-  on_offer(db, terms.downsizer.member_id) == terms.downsizer.home
-    and on_offer(db, terms.grower.member_id) == terms.grower.home
+spec fn is_still_wanted(db: State, id: Text, declined: Swap) -> Bool {
+  Terms { downsizer, grower, .. } = declined.terms
+  on_offer(db, downsizer.member_id) == downsizer.home
+    and on_offer(db, grower.member_id) == grower.home
+    and not has_no_since(db, id, declined)
 }
 
 pub spec fn may_know_of(user: User, row: Swap?) -> Bool {
@@ -302,11 +303,17 @@ pub proof fn name_is_secret(user: User, a: State, b: State, owner_id: Text) {
   claim look_alike(user, a, b)
 }
 
-// From the office too.
+// From the office too, unless it ended in a no that stands in the way of taking back a decline.
 pub proof fn proposal_is_secret(user: User, a: State, b: State, id: Text, swap: Swap) {
   require identical(b, State { ..a, swaps: b.swaps }), b.swaps.differs_only_at(a.swaps, id)
   require a.swaps.row(id) is none, identical(b.swaps.row(id), some(swap))
   require swap.stage is :proposed | :withdrawn | :turned_down | :lapsed, not is_party(swap, user.id)
+  require every declined_id: Text {
+    if is_office(user) and a.swaps.row(declined_id) is some(declined) and declined.stage is :declined {
+      not is_no_since(id, swap, declined_id, declined)
+    }
+  }
+
   claim look_alike(user, a, b)
 }
 

@@ -214,7 +214,7 @@ test "a decline from before the server last started can be taken back" with scen
 
 // ## What the households have done meanwhile
 
-pub const has_changed = "One of the listings has changed or left the board since the decline."
+pub const has_changed = "Since the decline, either a listing has changed or left the board, or one household has said no to the other."
 
 type Change = figure | years | rent | paused | deleted | sent_back | disabled
 
