@@ -14,7 +14,7 @@ import ./proposals { propose_to }
 import ./schedules { approve, go_to, move_on, their_move }
 import ./swaps
 
-fn list_again(name: Str, home: Home) -> TestClient {
+pub fn list_again(name: Str, home: Home) -> TestClient {
   member = signed_in(name)
   member.send(Server.listings.create(details(name, home)))
   pass_check(name)
@@ -29,7 +29,7 @@ fn listed_in_may(name: Str, home: Home) -> TestClient {
 }
 
 // Presses the button, and returns the question that it asks.
-fn question_after(tab: BrowserTab, button: Str) -> Text {
+pub fn question_after(tab: BrowserTab, button: Str) -> Text {
   tab.click(button)
   tab.texts(css("dialog")).join(" ")
 }
