@@ -38,6 +38,9 @@ None.
 22. A swap that comes back has the contribution and the term that you said yes to.
 23. A swap never comes back if either household has turned down, withdrawn or called off any swap between the two since its decline, even under an earlier release. The office is refused in the same words as for a changed listing.
 
+### Second swaps
+24. Before you say yes, you're shown what you'd pay in all, with your earlier contributions, and the other household learns nothing of those.
+
 | Who | Sees | Does |
 |-|-|-|
 | A visitor | How the board works | Joins, or signs in |
@@ -71,6 +74,8 @@ None.
 - The office confirms before it ends a contribution. If the last month is before the first, nothing is paid. Both households see the reason, and the new months and total beside what was agreed. If the office ends it again, sooner still, the new reason replaces the old.
 - When a receiver completes another swap, the contribution to them ends with the month before that swap's first month, even if that swap has no contribution, unless it ends by then anyway. That goes by the moving day, however late the handover is recorded, and covers swaps that an earlier release completed, for which no email is sent. A payer who swaps again goes on paying.
 - Matching counts neither. A member's listing form, and the office's page for a swap that's agreed or approved, say what would end and what's still owed.
+- A household's own figures count each earlier contribution that its listing form warns of today, whatever the moving day. A match's card and page, the question before a yes, and a swap's page until it's over say what it pays today in all, what it would pay in all, and the difference. If that's over its budget or short of its saving, it's warned, with the amount, and can still say yes. The bars, and an open swap's line under My swaps, count them too.
+- Other figures on those screens and on the board say so if they leave an earlier contribution out. What a household would pay after a new term leaves out what it still owes. A swap that's over shows just its own figures, and so does the office's page.
 - Disabling an account takes its listing off the board, and ends its swaps that aren't yet approved.
 - Anyone in the office can then delete that listing from its list, after confirming, unless it's in an approved swap. The address and phone number go with it, unseen. Past swaps stay as they are, and no email is sent.
 - People get an email when their listing is checked, when a newly checked flat matches theirs, and when someone else moves their swap on. Both households get one when the office takes back a decline. They also do when it ends their contribution, and the payer does when the receiver's move ends it. Only the email about an end goes to a disabled account too, since its payments go on. The office gets one at 8:00 on each day that a listing or a swap is waiting for it. No email has a name, an address or a figure in it.

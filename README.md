@@ -22,7 +22,7 @@ For any two listings (src/matching.stet, share/contribution.stet):
 - They match exactly when the flats suit each other and some contribution satisfies both, for a term that's no longer than the growing household would pay. A zero contribution needs no term. The suggested one is the smallest that gives the downsizer their saving, and keeps the other household within its budget.
 - While the contribution runs, the downsizer never pays more than their current rent, and never gets more than their new rent.
 
-Both count just this swap. A household that still pays a contribution from an earlier one can end up over its budget, and one that loses an earlier contribution by moving can end up paying more.
+Both count just this swap. A household that still pays a contribution from an earlier one can end up over its budget, and one that loses an earlier contribution by moving can end up paying more. Its page tells it so before it says yes, which is only tested.
 
 For what's shown and agreed to (src/board.stet, src/swaps.stet, src/proposals.stet):
 - The board has every other flat that's on offer. A member with a checked listing is sent a match just when there is one, with the right contribution, term and rents.
@@ -87,6 +87,7 @@ Code can reach a saved address only through the six exports that src/main.stet l
 ## What's only tested
 - That the screens and their bars show the right figures, and that the board gives the right reason or shortfall for a flat that isn't a match.
 - The totals, the later rent and its warning, and what the form and the office are told would end or is still owed.
+- What a household is told that it would pay in all, and its warning. src/in_all_model.tests compares each screen with the office's list of payments, after drawn earlier swaps.
 - The list's order, flat numbers, last months and sum, that it begins at Berlin's current month, and its CSV file. src/payments_model.tests compares the lists with a plain model, as households swap again and again.
 - That a decline can be taken back whenever both listings are free and unchanged and nobody has said no, whatever the limits on proposals, that the page offers it for just the 14 days, and its line in the history. src/lifecycle.tests compares that first part with a plain model.
 - That the office can't name a month at or after the last one so far.

@@ -144,7 +144,7 @@ test "a payer is told what he'd pay with what he still owes, and can propose all
     expect tab.texts(css(".in-all")) == told
     expect tab.has_text(
       css(".outlook"),
-      "After that you'd pay €1,300 a month, leaving out what you owe from before.",
+      "The new contribution runs for 1 year, and comes to €1,200 in all. After that you'd pay €1,300 a month, leaving out what you owe from before.",
     )
     expect question_after(tab, "Propose this swap").contains(told.join(" "))
     tab.click("Yes, I agree")

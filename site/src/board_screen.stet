@@ -4,6 +4,7 @@ import locale
 import extra/data_table { DataTable, Query }
 import ../../share/homes { Flat }
 import ../../src/board { Offer, Prospect }
+import ../../src/carry_overs
 import ./layout { Shell }
 import ./wording
 
@@ -48,6 +49,7 @@ view BoardScreen(
   edit page_size: Int = 25,
 ) at "/board" in Shell {
   live offers = await Server.board.list()
+  live earlier = await Server.carry_overs.mine()
   live rows = (@offers else []).sorted_by(it => (distance(it.prospect), it.flat.rooms)).map(row_for)
   live query = Query {
     search: @search,
@@ -68,7 +70,12 @@ view BoardScreen(
   <title>"The board"</title>
   <hgroup>
     <h1>"The board"</h1>
-    <p>"The flats that other members would swap."</p>
+    <p>
+      "The flats that other members would swap."
+      if not @earlier.is_empty() {
+        " “For you” leaves out {wording.contributions(@earlier)}, so open a match to see what you'd pay in all."
+      }
+    </p>
   </hgroup>
   if @offers is none {
     <div class="empty">

@@ -29,10 +29,7 @@ pub view CarryOversForOffice(swap: ShownSwap) {
   }
 }
 
-fn owed(earlier: CarryOver) -> Text {
-  last = earlier.last_month else return "{euros(earlier.amount)} a month with no end"
-  "{euros(earlier.amount)} a month until {wording.month(last)}"
-}
+fn owed(earlier: CarryOver) -> Text { "{euros(earlier.amount)} a month {wording.until(earlier)}" }
 
 fn when_it_ends(swap: ShownSwap) -> Text {
   day = swap.moving_day else return ""

@@ -15,6 +15,7 @@
 .bar { min-width: 3px }
 .bar.today { background: color-mix(in oklab, var(--muted-foreground) 45%, transparent) }
 .bar.rent, .key.rent::before { background: var(--primary) }
+.bar.owed, .key.owed::before { background: var(--muted-foreground) }
 .bar.contribution, .key.contribution::before { background: var(--ochre) }
 
 /* The downsizer's stripes are the part of their rent that they don't pay themselves. */

@@ -1,48 +1,58 @@
 // Draws a household's monthly costs before and after a swap, to one scale.
-import ../../share/costs { Costs }
 import ../../share/money { Euros }
+import ./bills { Bill }
 import ./wording { euros }
 
-pub view CostsCard(costs: Costs, children: view()) {
+pub view CostsCard(bill: Bill, children: view()) {
   <div class="card stack">
     <p class="eyebrow">"What you'd pay"</p>
-    <Outcome costs={costs}/>
-    <CostBars costs={costs}/>
-    <p>{wording.contribution(costs)}</p>
-    if wording.outlook(costs) is some(outlook) { <p class="outlook">{outlook}</p> }
-    if wording.rent_warning(costs) is some(warning) { <p class="alert warning">{warning}</p> }
+    <Outcome bill={bill}/>
+    <CostBars bill={bill}/>
+    <p>{wording.leaving_out(wording.contribution(bill.costs), bill.earlier)}</p>
+    if wording.outlook(bill) is some(outlook) { <p class="outlook">{outlook}</p> }
+    if wording.rent_warning(bill) is some(warning) { <p class="alert warning">{warning}</p> }
     children()
   </div>
 }
 
-pub view Outcome(costs: Costs) {
-  <p class="outcome"><b>{euros(costs.monthly())}</b>" a month, {wording.difference(costs)}"</p>
+pub view Outcome(bill: Bill) {
+  <div class="stack">
+    <p class="outcome"><b>{euros(bill.after())}</b>" {wording.difference(bill)}"</p>
+    if wording.in_all(bill) is some(sums) { <p class="in-all">{sums}</p> }
+    if wording.shortfall(bill) is some(warning) { <p class="alert warning in-all">{warning}</p> }
+  </div>
 }
 
-pub view CostBars(costs: Costs) {
-  // A downsizer's contribution is a part of their new rent, and a grower's comes on top of theirs.
-  live own_rent = min(costs.next_rent, costs.monthly())
-  live scale = max(costs.current_rent, @own_rent + costs.contribution)
+pub view CostBars(bill: Bill) {
+  live costs = bill.costs
+  live owed = bill.total(:still_owed)
 
-  <div class="cost-bars {costs.side.name}">
+  // A downsizer's contribution is a part of their new rent, and a grower's comes on top of theirs.
+  live own_rent = min(@costs.next_rent, @costs.monthly())
+  live scale = max(bill.today(), @own_rent + @owed + @costs.contribution)
+
+  <div class="cost-bars {@costs.side.name}">
     <span>"Today"</span>
     <div class="track" aria-hidden="true">
-      <div class="bar today" style.width="{percent(costs.current_rent, @scale)}%"></div>
+      // A rent can have fallen below the contribution that's paid towards it.
+      <div class="bar today" style.width="{percent(max(bill.today(), 0), @scale)}%"></div>
     </div>
-    <b>{euros(costs.current_rent)}</b>
+    <b>{euros(bill.today())}</b>
     <span>"After"</span>
     <div class="track" aria-hidden="true">
       <div class="bar rent" style.width="{percent(@own_rent, @scale)}%"></div>
-      if costs.contribution > 0 {
-        <div class="bar contribution" style.width="{percent(costs.contribution, @scale)}%"></div>
+      if @owed > 0 { <div class="bar owed" style.width="{percent(@owed, @scale)}%"></div> }
+      if @costs.contribution > 0 {
+        <div class="bar contribution" style.width="{percent(@costs.contribution, @scale)}%"></div>
       }
     </div>
-    <b>{euros(costs.monthly())}</b>
+    <b>{euros(bill.after())}</b>
     <p class="sum">
-      <span class="key rent">"{euros(costs.next_rent)} rent"</span>
-      if costs.contribution > 0 {
-        sign = if costs.side is :downsizer { "−" } else { "+" }
-        <span class="key contribution">"{sign} {euros(costs.contribution)} contribution"</span>
+      <span class="key rent">"{euros(@costs.next_rent)} rent"</span>
+      if @owed > 0 { <span class="key owed">"+ {euros(@owed)} still owed"</span> }
+      if @costs.contribution > 0 {
+        sign = if @costs.side is :downsizer { "−" } else { "+" }
+        <span class="key contribution">"{sign} {euros(@costs.contribution)} contribution"</span>
       }
     </p>
   </div>

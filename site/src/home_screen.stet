@@ -1,10 +1,11 @@
 // The first screen after signing in, which has a member's matches, or the swap that they've agreed.
 import router
-import ../../share/costs { Costs }
 import ../../src/account
 import ../../src/board { Offer }
+import ../../src/carry_overs
 import ../../src/listings
 import ../../src/swaps { ShownSwap }
+import ./bills { Bill, Finances }
 import ./cost_bars { CostBars, Outcome }
 import ./flats { FlatFacts }
 import ./layout { Shell }
@@ -15,21 +16,23 @@ import ./wording
 
 view HomeScreen() at "/" in Shell {
   live mine = await Server.listings.mine()
+  live earlier = await Server.carry_overs.mine()
   live offers = await Server.board.list()
   live swaps = await Server.swaps.mine()
   live is_staff = await Server.account.is_staff()
+  live finances = Finances { listing: @mine, earlier: @earlier }
 
   if @swaps.first_where(swap => swap.stage.holds_flats) is some(swap) {
     <title>"Your swap"</title>
-    <HouseholdsView swap={swap}/>
+    <HouseholdsView swap={swap} finances={@finances}/>
   } else if @mine is some(listing) {
     <title>"Your matches"</title>
     <hgroup>
       <h1>"Your matches"</h1>
-      <p>{wording.aim(listing.details.home)}</p>
+      <p>{wording.leaving_out(wording.aim(listing.details.home), @earlier)}</p>
     </hgroup>
     <StandingNotice listing={listing}/>
-    if listing.standing is :on_board { <Matches offers={@offers else []} swaps={@swaps}/> }
+    if listing.standing is :on_board { <Matches offers={@offers else []} swaps={@swaps} finances={@finances}/> }
   } else if @is_staff {
     <ToTheDesk/>
   } else {
@@ -50,23 +53,24 @@ view ToTheDesk() {
   <title>"Office"</title>
 }
 
-data Match { offer: Offer, costs: Costs, proposal: ShownSwap? }
+data Match { offer: Offer, bill: Bill, proposal: ShownSwap? }
 
 fn Match.is_my_turn(self) -> Bool { @proposal is some(swap) and swap_parts.is_my_turn(swap) }
 
 // Those that wait for an answer come first, and then the cheapest for this member.
-fn matches_in(offers: [Offer], swaps: [ShownSwap]) -> List<Match> {
+fn matches_in(offers: [Offer], swaps: [ShownSwap], finances: Finances) -> List<Match> {
   var matches = List<Match>()
   for offer in offers {
     :matches(costs) = offer.prospect else continue
-    matches.push(Match { offer, costs, proposal: swap_parts.open_proposal(swaps, offer.id) })
+    proposal = swap_parts.open_proposal(swaps, offer.id)
+    matches.push(Match { offer, bill: finances.bill(costs), proposal })
   }
 
-  matches.sorted_by(it => (not it.is_my_turn(), it.costs.monthly(), it.costs.contribution))
+  matches.sorted_by(it => (not it.is_my_turn(), it.bill.after(), it.bill.costs.contribution))
 }
 
-view Matches(offers: List<Offer>, swaps: List<ShownSwap>) {
-  live matches = matches_in(offers, swaps)
+view Matches(offers: List<Offer>, swaps: List<ShownSwap>, finances: Finances) {
+  live matches = matches_in(offers, swaps, finances)
 
   if @matches.is_empty() {
     <div class="empty">
@@ -93,8 +97,8 @@ view MatchCard(found: Match) {
       }
     </h2>
     <FlatFacts flat={found.offer.flat}/>
-    <Outcome costs={found.costs}/>
-    <CostBars costs={found.costs}/>
+    <Outcome bill={found.bill}/>
+    <CostBars bill={found.bill}/>
     <p class="match-foot">
       if found.proposal is some(swap) {
         <StageBadge swap={swap}/>

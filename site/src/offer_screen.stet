@@ -2,11 +2,12 @@
 import calls
 import router
 import widgets/dialog
-import ../../share/costs { Costs }
 import ../../src/board { Offer }
+import ../../src/carry_overs
 import ../../src/listings
 import ../../src/proposals
 import ../../src/swaps { ShownSwap }
+import ./bills { Bill, Finances }
 import ./cost_bars { CostsCard }
 import ./flats { FlatDescription, FlatFacts }
 import ./layout { Shell }
@@ -16,6 +17,7 @@ import ./wording { euros }
 view OfferScreen(id: Text) at "/board/{id}" in Shell {
   live offer = await Server.board.one(id)
   live mine = await Server.listings.mine()
+  live earlier = await Server.carry_overs.mine()
   live swaps = await Server.swaps.mine()
   live is_on_board =
     @mine is some(listing) and listing.standing is :on_board and not listing.is_in_agreed_swap
@@ -38,7 +40,7 @@ view OfferScreen(id: Text) at "/board/{id}" in Shell {
     match @offer.prospect {
       :matches(costs) => <Deal
         offer={@offer}
-        costs={costs}
+        bill={Finances { listing: @mine, earlier: @earlier }.bill(costs)}
         open={swap_parts.open_proposal(@swaps, id)}
         may_propose={@is_on_board}
       />
@@ -52,21 +54,21 @@ view OfferScreen(id: Text) at "/board/{id}" in Shell {
   </div>
 }
 
-view Deal(offer: Offer, costs: Costs, open: ShownSwap?, may_propose: Bool) {
+view Deal(offer: Offer, bill: Bill, open: ShownSwap?, may_propose: Bool) {
   live decision = calls.deciding_on(offer)
 
   fn propose() {
     detail = wording.agreement_detail(
-      costs,
+      bill,
       "If they agree too, you'll see each other's names and addresses, and the office is asked to approve.",
     )
-    if await dialog.confirm(wording.agreement(costs), detail: detail, accept: "Yes, I agree") {
+    if await dialog.confirm(wording.agreement(bill.costs), detail: detail, accept: "Yes, I agree") {
       id = await Server.proposals.propose(@decision.seen)
       router.push("/swaps/{id}")
     }
   }
 
-  <CostsCard costs={costs}>
+  <CostsCard bill={bill}>
     if open is some(swap) {
       <p><a class="button" href="/swaps/{swap.id}">"Go to the proposal"</a></p>
     } else if may_propose {

@@ -2,8 +2,11 @@
 import calls
 import time
 import widgets/dialog
+import ../../src/carry_overs
 import ../../src/exchanges { Decline, Position }
+import ../../src/listings
 import ../../src/swaps { Household, ShownSwap }
+import ./bills { Finances }
 import ./carry_over_notices { CarryOversForOffice }
 import ./cost_bars { CostBars, Outcome }
 import ./layout { Field, Shell }
@@ -23,9 +26,11 @@ pub fn is_handover_due(swap: ShownSwap, today: time.Date) -> Bool {
 
 view OfficeSwapScreen(id: Text) at "/office/swaps/{id}" in Shell {
   live swap = await Server.swaps.one(id)
+  live mine = await Server.listings.mine()
+  live earlier = await Server.carry_overs.mine()
 
   <title>"Swap"</title>
-  <SwapInFull swap={@swap}/>
+  <SwapInFull swap={@swap} finances={Finances { listing: @mine, earlier: @earlier }}/>
 }
 
 pub view OfficesView(swap: ShownSwap) {
@@ -60,10 +65,10 @@ pub view OfficesView(swap: ShownSwap) {
 
 view Party(heading: Str, household: Household, swap: ShownSwap) {
   <HouseholdCard heading={heading} household={household} stage={swap.stage}>
-    if household.costs is some(costs) {
+    if household.costs.map(bills.of_swap_alone) is some(bill) {
       <p class="eyebrow">"Their costs in the other flat"</p>
-      <Outcome costs={costs}/>
-      <CostBars costs={costs}/>
+      <Outcome bill={bill}/>
+      <CostBars bill={bill}/>
     }
   </HouseholdCard>
 }

@@ -3,6 +3,7 @@ import icons { Icon }
 import locale
 import ../../share/stages { Stage }
 import ../../src/swaps { Event, Household, ShownSwap }
+import ./bills { Bill, Finances }
 import ./flats { FlatDescription, FlatFacts }
 import ./wording { euros }
 
@@ -14,6 +15,12 @@ pub fn sides(swap: ShownSwap) -> (Household, Household) {
 pub fn is_my_turn(swap: ShownSwap) -> Bool { swap.stage is :proposed and swap.viewpoint is :asked }
 
 pub fn is_open(swap: ShownSwap) -> Bool { swap.stage is :proposed or swap.stage.holds_flats }
+
+// For one of the swap's households.
+pub fn own_bill(swap: ShownSwap, finances: Finances) -> Bill {
+  costs = sides(swap).0.costs else panic("a household is sent its own costs")
+  if is_open(swap) { finances.bill(costs) } else { bills.of_swap_alone(costs) }
+}
 
 pub fn has_ended_early(swap: ShownSwap) -> Bool {
   swap.schedule is some(schedule) and schedule.actual != schedule.agreed
@@ -128,18 +135,17 @@ pub view History(events: List<Event>) {
 }
 
 // A line in a list of the member's own swaps.
-pub view SwapLine(swap: ShownSwap) {
-  (mine, theirs) = sides(swap)
+pub view SwapLine(swap: ShownSwap, finances: Finances) {
+  theirs = sides(swap).1
+  bill = own_bill(swap, finances)
 
   <li class="swap-line">
     <div>
       <a href="/swaps/{swap.id}">{flats.title(theirs.flat)}</a>
-      if mine.costs is some(costs) {
-        <small>
-          "{euros(costs.monthly())} a month, {wording.difference(costs)}"
-          if has_ended_early(swap) { " (ended early)" }
-        </small>
-      }
+      <small>
+        "{euros(bill.after())} {wording.difference(bill)}"
+        if has_ended_early(swap) { " (ended early)" }
+      </small>
     </div>
     <StageBadge swap={swap}/>
   </li>

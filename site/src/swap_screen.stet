@@ -1,7 +1,10 @@
 // One swap, for either of its households or for the office.
 import widgets/dialog
+import ../../src/carry_overs
+import ../../src/listings
 import ../../src/proposals
 import ../../src/swaps { Household, ShownSwap }
+import ./bills { Bill, Finances }
 import ./cost_bars { CostBars, CostsCard }
 import ./layout { Shell }
 import ./office_swap { OfficesView }
@@ -12,33 +15,36 @@ import ./flats
 
 view SwapScreen(id: Text) at "/swaps/{id}" in Shell {
   live swap = await Server.swaps.one(id)
+  live mine = await Server.listings.mine()
+  live earlier = await Server.carry_overs.mine()
 
   <title>"Swap"</title>
-  <SwapInFull swap={@swap}/>
+  <SwapInFull swap={@swap} finances={Finances { listing: @mine, earlier: @earlier }}/>
 }
 
-pub view SwapInFull(swap: ShownSwap) {
-  if swap.viewpoint is :office { <OfficesView swap={swap}/> } else { <HouseholdsView swap={swap}/> }
+pub view SwapInFull(swap: ShownSwap, finances: Finances) {
+  if swap.viewpoint is :office { <OfficesView swap={swap}/> } else { <HouseholdsView swap={swap} finances={finances}/> }
   <History events={swap.history}/>
 }
 
-pub view HouseholdsView(swap: ShownSwap) {
-  (mine, theirs) = sides(swap)
+pub view HouseholdsView(swap: ShownSwap, finances: Finances) {
+  theirs = sides(swap).1
+  bill = swap_parts.own_bill(swap, finances)
 
   <SwapHeader title="Your swap for {flats.title(theirs.flat)}" swap={swap}/>
   <Progress stage={swap.stage}/>
-  <NextStep swap={swap}/>
+  <NextStep swap={swap} bill={bill}/>
   <div class="pair">
     <HouseholdCard heading="Their flat" household={theirs} stage={swap.stage}/>
-    if mine.costs is some(costs) { <CostsCard costs={costs}/> }
+    <CostsCard bill={bill}/>
   </div>
   <Payments swap={swap}/>
 }
 
-view NextStep(swap: ShownSwap) {
+view NextStep(swap: ShownSwap, bill: Bill) {
   <div class="alert notice">
     match swap.stage {
-      :proposed if swap.viewpoint is :asked => <Answer swap={swap}/>
+      :proposed if swap.viewpoint is :asked => <Answer swap={swap} bill={bill}/>
       :proposed => {
         <p>"You've agreed to the figure. You'll get an email when the other household answers."</p>
         <button on.click={await Server.proposals.say_no(swap.id)}>"Withdraw"</button>
@@ -55,22 +61,21 @@ view NextStep(swap: ShownSwap) {
   </div>
 }
 
-view Answer(swap: ShownSwap) {
+view Answer(swap: ShownSwap, bill: Bill) {
   <p><b>"This household would like to swap with you."</b>" They've agreed to the figure below."</p>
   <div class="row">
     <button on.click={await Server.proposals.say_no(swap.id)}>"No, thank you"</button>
-    <button class="primary" on.click={await accept(swap)}>"Agree"</button>
+    <button class="primary" on.click={await accept(swap.id, bill)}>"Agree"</button>
   </div>
 }
 
-fn accept(swap: ShownSwap) {
-  costs = sides(swap).0.costs else panic("a household is sent its own costs")
+fn accept(id: Text, bill: Bill) {
   detail = wording.agreement_detail(
-    costs,
+    bill,
     "You'll see each other's names and addresses, both flats leave the board, and the office is asked to approve.",
   )
-  if await dialog.confirm(wording.agreement(costs), detail: detail, accept: "Yes, I agree") {
-    await Server.proposals.accept(swap.id)
+  if await dialog.confirm(wording.agreement(bill.costs), detail: detail, accept: "Yes, I agree") {
+    await Server.proposals.accept(id)
   }
 }
 
@@ -89,24 +94,27 @@ fn call_off(id: Text) {
 
 view SwapsScreen() at "/swaps" in Shell {
   live swaps = await Server.swaps.mine()
+  live mine = await Server.listings.mine()
+  live earlier = await Server.carry_overs.mine()
+  live finances = Finances { listing: @mine, earlier: @earlier }
   live open = @swaps.filter(swap_parts.is_open)
-  live earlier = @swaps.filter(swap => not swap_parts.is_open(swap))
+  live over = @swaps.filter(swap => not swap_parts.is_open(swap))
 
   <title>"My swaps"</title>
   <h1>"My swaps"</h1>
   if @open.is_empty() {
     <p class="empty">"No swap is under way. Those that you propose or are offered will be here."</p>
   } else {
-    <SwapLines swaps={@open}/>
+    <SwapLines swaps={@open} finances={@finances}/>
   }
-  if not @earlier.is_empty() {
+  if not @over.is_empty() {
     <h2>"Earlier"</h2>
-    <SwapLines swaps={@earlier}/>
+    <SwapLines swaps={@over} finances={@finances}/>
   }
 }
 
-view SwapLines(swaps: List<ShownSwap>) {
+view SwapLines(swaps: List<ShownSwap>, finances: Finances) {
   <ul class="list card swap-lines">
-    for swap in swaps { <swap_parts.SwapLine swap={swap}/> }
+    for swap in swaps { <swap_parts.SwapLine swap={swap} finances={finances}/> }
   </ul>
 }

@@ -2,6 +2,7 @@
 import ../../share/contribution { Downsizer, Grower }
 import ../../share/costs { Costs }
 import ../../share/money { Saving }
+import ./bills
 import ./cost_bars { CostBars }
 import ./layout { Brand }
 import ./sign_in { SignInForm }
@@ -60,25 +61,25 @@ view Example() {
         <div class="stack">
           <h3>"Helga moves from 4 rooms to 2"</h3>
           <CostBars
-            costs={Costs {
+            bill={bills.of_swap_alone(Costs {
               side: :downsizer,
               current_rent: @helga.current_rent,
               next_rent: @helga.next_rent,
               contribution: amount,
               years: none,
-            }}
+            })}
           />
         </div>
         <div class="stack">
           <h3>"A family moves from 2 rooms to 4"</h3>
           <CostBars
-            costs={Costs {
+            bill={bills.of_swap_alone(Costs {
               side: :grower,
               current_rent: 655,
               next_rent: family.next_rent,
               contribution: amount,
               years: none,
-            }}
+            })}
           />
         </div>
       </div>

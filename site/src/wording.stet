@@ -7,19 +7,27 @@ import ../../share/homes { Home, Rooms, Wish }
 import ../../share/money { Euros }
 import ../../share/months { Month, Years }
 import ../../src/board { Prospect }
+import ../../src/carry_overs { CarryOver }
+import ./bills { Bill }
 
 // Cents are shown only if there are some.
 pub fn euros(amount: Euros) -> Text {
   locale.money(amount, "EUR", decimals: if amount.units % 100 == 0 { 0 } else { 2 })
 }
 
-// Compares a new monthly cost with the current one, and says how long that lasts.
-pub fn difference(costs: Costs) -> Text {
-  (current, next) = (costs.current_rent, costs.monthly())
-  lasting = if costs.years is some(count) { ", for {years(count)}" } else { "" }
-  if next < current { return "{euros(current - next)} less than today{lasting}" }
-  if next > current { return "{euros(next - current)} more than today{lasting}" }
-  "the same as today{lasting}"
+// Follows a new monthly cost. It compares that with the current one, and says how long it lasts.
+pub fn difference(bill: Bill) -> Text {
+  unit = if bill.earlier.is_empty() { "a month" } else { "a month in all" }
+  comparison = change(bill).map(it => "{it} than today") else "the same as today"
+  lasting = if bill.costs.years is some(count) { ", for {years(count)}" } else { "" }
+  "{unit}, {comparison}{lasting}"
+}
+
+fn change(bill: Bill) -> Text? {
+  (today, after) = (bill.today(), bill.after())
+  if after < today { return "{euros(today - after)} less" }
+  if after > today { return "{euros(after - today)} more" }
+  none
 }
 
 pub fn rooms(count: Rooms) -> Text {
@@ -81,27 +89,72 @@ pub fn contribution(costs: Costs) -> Text {
 }
 
 // For a contribution that's above zero.
-pub fn term_and_total(monthly: Euros, agreed: Years?) -> Text {
-  count = agreed else return "The contribution has no end."
-  "The contribution runs for {years(count)}, and comes to {euros(months.total(monthly, count))} in all."
+pub fn term_and_total(monthly: Euros, agreed: Years?, subject: Str = "The contribution") -> Text {
+  count = agreed else return "{subject} has no end."
+  "{subject} runs for {years(count)}, and comes to {euros(months.total(monthly, count))} in all."
 }
 
 // Says how long a household's contribution runs, and what it pays once that's over.
-pub fn outlook(costs: Costs) -> Text? {
+pub fn outlook(bill: Bill) -> Text? {
+  costs = bill.costs
   if costs.contribution == 0 { return none }
-  running = term_and_total(costs.contribution, costs.years)
+  subject = if bill.earlier.is_empty() { "The contribution" } else { "The new contribution" }
+  running = term_and_total(costs.contribution, costs.years, subject: subject)
   if costs.years is none { return running }
-  "{running} After that you'd pay {euros(costs.next_rent)} a month."
+  "{running} After that you'd pay {euros(costs.next_rent)} a month{without_owed(bill)}."
 }
 
-pub fn rent_warning(costs: Costs) -> Text? {
-  if costs.side is not :downsizer or costs.next_rent <= costs.current_rent { return none }
-  "After {years(try costs.years)}, you'd pay {euros(costs.next_rent - costs.current_rent)} a month more than today."
+pub fn rent_warning(bill: Bill) -> Text? {
+  costs = bill.costs
+  rise = costs.next_rent - (costs.current_rent - bill.total(:ends))
+  if costs.side is not :downsizer or rise <= 0 { return none }
+  "After {years(try costs.years)}, you'd pay {euros(rise)} a month more than today{without_owed(bill)}."
 }
 
-// Goes under the question below, so that nobody says yes without having the term in front of them.
-pub fn agreement_detail(costs: Costs, what_follows: Text) -> Text {
-  [outlook(costs), rent_warning(costs), some(what_follows)].filter_map(it => it).join(" ")
+// What's owed today may or may not have ended by the time that the new contribution does.
+fn without_owed(bill: Bill) -> Str {
+  if bill.total(:still_owed) > 0 { ", leaving out what you owe from before" } else { "" }
+}
+
+// For a household with earlier contributions, whose words about one swap mustn't pass for the whole.
+pub fn leaving_out(words: Text, earlier: [CarryOver]) -> Text {
+  if earlier.is_empty() { words } else { "{words} That leaves out {contributions(earlier)}." }
+}
+
+pub fn contributions(earlier: [CarryOver]) -> Str {
+  if earlier.size == 1 { "your earlier contribution" } else { "your earlier contributions" }
+}
+
+pub fn in_all(bill: Bill) -> Text? {
+  if bill.earlier.is_empty() { return none }
+  counted = bill.earlier.map(it => match it.effect {
+    :ends => "the {euros(it.amount)} a month from {it.payer}, which would end"
+    :still_owed => "the {euros(it.amount)} a month that you owe {it.receiver} {until(it)}"
+  })
+
+  (today, after) = (euros(bill.today()), euros(bill.after()))
+  sums = "In all, you pay {today} a month today, and would pay {after}"
+  "{sums}, which is {change(bill) else "the same"}. That counts {counted.join(", and ")}."
+}
+
+pub fn until(earlier: CarryOver) -> Text {
+  earlier.last_month.map(last => "until {month(last)}") else "with no end"
+}
+
+pub fn shortfall(bill: Bill) -> Text? {
+  amount = euros(try bill.shortfall())
+  match bill.costs.side {
+    :downsizer => "You'd be {amount} short of your saving."
+    :grower => "You'd be {amount} over your budget."
+  }
+}
+
+// Goes under the question below, so that nobody says yes without having the term in front of them,
+// and what they'd pay in all.
+pub fn agreement_detail(bill: Bill, what_follows: Text) -> Text {
+  [in_all(bill), shortfall(bill), outlook(bill), rent_warning(bill), some(what_follows)]
+    .filter_map(it => it)
+    .join(" ")
 }
 
 // The question that a household answers when it proposes or accepts.
