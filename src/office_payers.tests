@@ -1,0 +1,109 @@
+// Someone who works in the office pays a contribution, and its receiver swaps again.
+import test_tabs { css }
+import server/scenarios
+import ./account { signed_in }
+import ./early_ends { end_with }
+import ./exchanges { position }
+import ./households { emre_again, helga_again, jonas_home, large_otto, lena_home, otto_home }
+import ./main { play }
+import ./payments { listed_in }
+import ./people { id_of }
+import ./schedules { agree_between, approve, date, go_to, their_move }
+import ./second_swaps { agree_again }
+import ./take_backs { stage_of, take_back_as }
+
+pub const needs_colleague =
+  "A colleague has to do this, since that moving day would shorten a contribution that you pay."
+
+pub fn join_office(name: Str) {
+  admin = signed_in("admin")
+  admin.send(Server.people.set_role(id_of(admin, name), :staff))
+}
+
+// Emre pays Helga until March 2032, and she has agreed a swap with Jonas. Returns both swaps' ids.
+fn helga_swaps_again() -> (Text, Text) {
+  first = their_move()
+  join_office("emre")
+  (first, agree_again("helga", helga_again, "jonas", jonas_home))
+}
+
+pub fn approve_as(name: Str, id: Text, day: Str) {
+  clerk = signed_in(name)
+  clerk.send(Server.exchanges.approve(position(clerk, id), date(day)))
+}
+
+pub fn complete_as(name: Str, id: Text) {
+  clerk = signed_in(name)
+  clerk.send(Server.exchanges.complete(position(clerk, id)))
+}
+
+test "a payer can't approve the swap that ends their payments, move its day or record its handover"
+    with scenarios {
+  play(() => {
+    second = helga_swaps_again().1
+    expect approve_as("emre", second, "2027-12-01") fails e and e.message == needs_colleague
+    approve(second, "2027-12-01")
+    go_to("2027-06-01")
+    for day in ["2027-06-01", "2027-12-01", "2028-01-01"] {
+      expect approve_as("emre", second, day) fails e and e.message == needs_colleague
+    }
+
+    go_to("2027-12-01")
+    expect complete_as("emre", second) fails e and e.message == needs_colleague
+    complete_as("admin", second)
+    expect listed_in("2027-11") == ["emre (1) pays helga (4) 150.00"]
+    expect listed_in("2027-12") == ["jonas (2) pays helga (4) 30.00"]
+  })
+}
+
+test "the page tells them that a colleague has to" with scenarios, test_tabs {
+  play(() => {
+    second = helga_swaps_again().1
+    approve(second, "2027-03-20")
+    tab = signed_in("emre").open_tab("/office/swaps/{second}")
+    tab.click("Change the day")
+    tab.type("Moving day", "2027-06-01")
+    tab.click("Approve for that day")
+    expect tab.has_text(css("dialog"), needs_colleague)
+    tab.click("Cancel")
+    tab.click("Record the handover")
+    tab.click("Yes, they have")
+    expect tab.has_text(css("body"), needs_colleague) and stage_of(second) is :approved
+  })
+}
+
+test "they can for a day by which their payments end anyway" with scenarios {
+  (last_month, too_soon, day) =
+    each((none, "2032-03-01", "2032-03-02"), (some("2027-08"), "2027-08-01", "2027-08-02"))
+  play(() => {
+    (first, second) = helga_swaps_again()
+    if last_month is some(month) { end_with(signed_in("admin"), first, month) }
+    expect approve_as("emre", second, too_soon) fails e and e.message == needs_colleague
+    approve_as("emre", second, day)
+    go_to(day)
+    complete_as("emre", second)
+    expect listed_in(day[..7]) == ["emre (1) pays helga (4) 150.00"]
+  })
+}
+
+test "they can decline it and take that back, and decide on other households' swaps"
+    with scenarios {
+  play(() => {
+    (second, emre) = (helga_swaps_again().1, signed_in("emre"))
+    emre.send(Server.exchanges.decline(position(emre, second), "Papers missing"))
+    take_back_as(emre, second)
+    others = agree_between("otto", otto_home, "lena", lena_home)
+    approve_as("emre", others, "2027-03-20")
+    complete_as("emre", others)
+  })
+}
+
+test "a receiver in the office can decide on their payer's next swap" with scenarios {
+  play(() => {
+    _ = their_move()
+    join_office("helga")
+    second = agree_again("emre", emre_again, "otto", large_otto)
+    approve_as("helga", second, "2027-03-20")
+    complete_as("helga", second)
+  })
+}
