@@ -157,6 +157,8 @@ fn check_still_stands(db: State, id: Text, swap: Swap) {
   // These share their words, so that the office can't tell whether there was a proposal.
   is_unchanged = lifecycle.is_current(db, downsizer) and lifecycle.is_current(db, grower)
   if not is_unchanged or db.has_no_since(id, swap) {
-    fail calls.invalid("Since the decline, either a listing has changed or left the board, or one household has said no to the other.")
+    fail calls.invalid(
+      "Since the decline, either a listing has changed or left the board, or one household has said no to the other."
+    )
   }
 }

@@ -10,7 +10,6 @@ import ./households {
 }
 import ./listings
 import ./main { catch_up, play }
-import ./proposals { propose_to }
 import ./schedules { approve, go_to, move_on, their_move }
 import ./swaps
 

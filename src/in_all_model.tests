@@ -11,7 +11,6 @@ import ./main { play }
 import ./payments
 import ./proposals { propose_to }
 import ./schedules { move_on }
-import ./swaps
 
 type Amount = Int where 0 <= it <= 200
 

@@ -309,7 +309,9 @@ pub proof fn proposal_is_secret(user: User, a: State, b: State, id: Text, swap: 
   require a.swaps.row(id) is none, identical(b.swaps.row(id), some(swap))
   require swap.stage is :proposed | :withdrawn | :turned_down | :lapsed, not is_party(swap, user.id)
   require every declined_id: Text {
-    if is_office(user) and a.swaps.row(declined_id) is some(declined) and declined.stage is :declined {
+    if is_office(user)
+        and a.swaps.row(declined_id) is some(declined)
+        and declined.stage is :declined {
       not is_no_since(id, swap, declined_id, declined)
     }
   }

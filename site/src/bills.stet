@@ -1,5 +1,5 @@
-// What a household pays in all, before and after a swap. The server's figures are about one swap, so
-// that its partner learns nothing of earlier ones, and only the household's own page adds those.
+// What a household pays in all, before and after a swap. The server's figures are about one swap,
+// so that its partner learns nothing of earlier ones, and only the household's own page adds those.
 import ../../share/costs { Costs }
 import ../../share/homes { Aim }
 import ../../share/money { Euros }
@@ -11,8 +11,8 @@ pub type Bill { pub readonly costs: Costs, pub readonly earlier: List<CarryOver>
 // For someone else's figures, or a swap that's over.
 pub fn of_swap_alone(costs: Costs) -> Bill { Bill { costs, earlier: [], aim: none } }
 
-// A screen awaits both of these, so that it never shows a figure without them. Until a swap is over,
-// the listing says what the swap does.
+// A screen awaits both of these, so that it never shows a figure without them. Until a swap is
+// over, the listing says what the swap does.
 pub data Finances { listing: OwnListing?, earlier: List<CarryOver> }
 
 pub fn Finances.bill(self, costs: Costs) -> Bill {

@@ -41,7 +41,9 @@ pub view CostBars(bill: Bill) {
     <span>"After"</span>
     <div class="track" aria-hidden="true">
       <div class="bar rent" style.width="{percent(@own_rent, @scale)}%"></div>
-      if @owed > 0 { <div class="bar owed" style.width="{percent(@owed, @scale)}%"></div> }
+      if @owed > 0 {
+        <div class="bar owed" style.width="{percent(@owed, @scale)}%"></div>
+      }
       if @costs.contribution > 0 {
         <div class="bar contribution" style.width="{percent(@costs.contribution, @scale)}%"></div>
       }

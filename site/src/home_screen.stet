@@ -32,7 +32,9 @@ view HomeScreen() at "/" in Shell {
       <p>{wording.leaving_out(wording.aim(listing.details.home), @earlier)}</p>
     </hgroup>
     <StandingNotice listing={listing}/>
-    if listing.standing is :on_board { <Matches offers={@offers else []} swaps={@swaps} finances={@finances}/> }
+    if listing.standing is :on_board {
+      <Matches offers={@offers else []} swaps={@swaps} finances={@finances}/>
+    }
   } else if @is_staff {
     <ToTheDesk/>
   } else {

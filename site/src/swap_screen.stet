@@ -23,7 +23,11 @@ view SwapScreen(id: Text) at "/swaps/{id}" in Shell {
 }
 
 pub view SwapInFull(swap: ShownSwap, finances: Finances) {
-  if swap.viewpoint is :office { <OfficesView swap={swap}/> } else { <HouseholdsView swap={swap} finances={finances}/> }
+  if swap.viewpoint is :office {
+    <OfficesView swap={swap}/>
+  } else {
+    <HouseholdsView swap={swap} finances={finances}/>
+  }
   <History events={swap.history}/>
 }
 

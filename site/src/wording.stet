@@ -116,7 +116,8 @@ fn without_owed(bill: Bill) -> Str {
   if bill.total(:still_owed) > 0 { ", leaving out what you owe from before" } else { "" }
 }
 
-// For a household with earlier contributions, whose words about one swap mustn't pass for the whole.
+// For a household with earlier contributions, whose words about one swap mustn't pass for the
+// whole.
 pub fn leaving_out(words: Text, earlier: [CarryOver]) -> Text {
   if earlier.is_empty() { words } else { "{words} That leaves out {contributions(earlier)}." }
 }
