@@ -139,6 +139,20 @@ export mutation take_back(_: Staff, edit db: State, edit tx: Tx, seen: Seen<Decl
   seen.check_unchanged(decline)
   check_still_stands(db, id, swap)
   lifecycle.agree(edit db, edit tx, id, Swap { ..swap, moving_day: none, office_note: "" })
+
+  // No move is added or lost, so no payment changes.
+  prove every member_id: Text {
+    every month: Int {
+      every paid_id: Text {
+        schedules.has_moved_again(db, member_id, paid_id, month)
+          == schedules.has_moved_again(old db, member_id, paid_id, month)
+      }
+    }
+  } by {
+    prove every other_id: Text {
+      secrets.is_move_of(db, member_id, other_id) == secrets.is_move_of(old db, member_id, other_id)
+    }
+  }
 }
 
 // The decline freed both households, so either may have gone on to something else.

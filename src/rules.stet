@@ -3,9 +3,11 @@
 // it returns, so one slip can't fool both.
 import server/saved_state { Tx }
 import ../share/homes { Flat, Home, Wish }
+import ../share/months { Month }
 import ../share/stages { Stage }
 import ./berlin
 import ./roles { Role }
+import ./schedules
 import ./secrets
 import ./state { Listing, State }
 import ./swap_rows { Party, Swap, Terms }
@@ -337,4 +339,29 @@ pub fn ends_only_come_sooner(before: State, after: State, tx: Tx) -> Bool {
     earlier = old_row else return true
     ending.last_month.months_until(earlier.last_month) > 0
   })
+}
+
+// A receiver's next move ends their contribution, so its payer mustn't be the one to settle that.
+pub fn payers_leave_it_to_colleagues(before: State, after: State, tx: Tx) -> Bool {
+  after.swaps.all_changes(before.swaps, (_, _, new_row) => {
+    swap = new_row else return true
+    day = swap.moving_day else return true
+    swap.stage is not :approved | :completed
+      or not schedules.would_shorten(before, tx.user_id, swap.terms, day)
+  })
+}
+
+// Whoever makes a change still has each payment to make that they had before it.
+pub spec fn keeps_payments_of(before: State, after: State, member_id: Str) -> Bool {
+  every id: Text {
+    every month: Month {
+      if has_to_pay(before, member_id, id, month) { has_to_pay(after, member_id, id, month) }
+    }
+  }
+}
+
+spec fn has_to_pay(db: State, member_id: Str, id: Text, month: Month) -> Bool {
+  db.swaps.row(id) is some(swap)
+    and schedules.is_paid_by(swap, member_id)
+    and schedules.is_due(db, id, swap, month)
 }

@@ -3,7 +3,7 @@ import time
 import ../share/months { Month, Span }
 import ./secrets
 import ./state { State }
-import ./swap_rows { Swap }
+import ./swap_rows { Swap, Terms }
 
 // `actual` is what's left of the agreed months, if the contribution has been ended early.
 pub data Schedule { agreed: Span, actual: Span, office_reason: Text?, has_receiver_moved: Bool }
@@ -40,6 +40,35 @@ fn receivers_next_start(db: State, id: Str, swap: Swap) -> Month? {
   months.first_from(try next.moving_day)
 }
 
+// Whether completing a swap with this moving day would shorten a contribution that the member pays.
+pub fn would_shorten(db: State, payer_id: Str, next: Terms, day: time.Date) -> Bool {
+  claim result == any id: Text {
+    db.swaps.row(id) is some(swap)
+      and is_paid_by(swap, payer_id)
+      and next.involves(swap.terms.downsizer.member_id)
+      and is_due_from(db, id, swap, day)
+  }
+
+  db.swaps.all_with_key(it => it.moved_member, payer_id).to_list().any(((id, swap)) => {
+    swap.terms.grower.member_id == payer_id
+      and next.involves(swap.terms.downsizer.member_id)
+      and would_end(db, id, swap, day)
+  })
+}
+
+// Whether a move by its receiver on this day would end a swap's contribution early.
+pub fn would_end(db: State, id: Str, swap: Swap, day: time.Date) -> Bool {
+  claim result == is_due_from(db, id, swap, day)
+
+  schedule = of(db, id, swap) else return false
+  spec soonest = max(months.first_from(day), schedule.actual.first)
+  prove if schedule.actual.has(soonest) {
+    is_due(db, id, swap, soonest) and begins_on_or_after(soonest, day)
+  }
+
+  schedule.actual.has_any_from(months.first_from(day))
+}
+
 // ## What the months have to be
 // None of this runs, and it calls nothing in share/months.stet, so one slip can't fool both.
 
@@ -49,6 +78,16 @@ pub spec fn is_due(db: State, id: Str, swap: Swap, month: Int) -> Bool {
       month < 12 * ending.last_month.year + ending.last_month.month
     })
     and not has_moved_again(db, swap.terms.downsizer.member_id, id, month)
+}
+
+spec fn is_due_from(db: State, id: Str, swap: Swap, day: time.Date) -> Bool {
+  any month: Month {
+    is_due(db, id, swap, month) and begins_on_or_after(month, day)
+  }
+}
+
+pub spec fn is_paid_by(swap: Swap, member_id: Str) -> Bool {
+  swap.stage is :completed and swap.terms.grower.member_id == member_id
 }
 
 spec fn is_in_term(swap: Swap, month: Int) -> Bool {

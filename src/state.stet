@@ -215,6 +215,15 @@ pub State is saved_state.Stored {
     sooner = rules.ends_only_come_sooner(before, after, tx)
     kept_sooner = tx.keeps_rule("a last month only moves earlier, and not into the past", sooner)
     proved require kept_sooner
+
+    impartial = rules.payers_leave_it_to_colleagues(before, after, tx)
+    kept_impartial = tx.keeps_rule("nobody settles a move that shortens what they pay", impartial)
+    proved require kept_impartial
+
+    // No step at all ends the payments of whoever takes it. This is only proved, and never runs.
+    if not tx.skips_proof {
+      proved require rules.keeps_payments_of(before, after, tx.user_id)
+    }
   }
 
   // These are proved too, and a release tests them on the rows that it starts with.

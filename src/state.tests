@@ -492,3 +492,26 @@ test "a last month only moves earlier, and not into the past" {
   expect allowed == ["1970-01", "1970-05"]
   expect refusal(before, "clerk", :staff, db => db.early_ends.remove("1")) is not none
 }
+
+// Helga's and Emre's swap is her next. The clerk pays her from January to December 1970.
+test "nobody settles a move that shortens what they pay" {
+  (to, who) = (each(Stage.approved, Stage.completed, Stage.declined), each("clerk", "colleague"))
+  (day, is_sooner) = each((time.Date.of(1970, 12, 1), true), (time.Date.of(1970, 12, 2), false))
+  earlier = Terms {
+    ..terms,
+    downsizer: Party { member_id: "helga", home: with_years(helga_home, 1) },
+    grower: Party { member_id: "clerk", home: emre_home },
+  }
+
+  var before = with_swap(:approved)
+  moving_day = time.Date.of(1970, 1, 1)
+  before.swaps.insert("0", Swap { ..swap_at(:completed), terms: earlier, moving_day })
+  broken = refusal(before, who, :staff, db => {
+    move_swap(edit db, to, who)
+    _ = db.swaps.update("1", swap => { swap.moving_day = day })
+  })
+
+  is_refused = who == "clerk" and is_sooner and to is not :declined
+  expect broken
+    == if is_refused { some("nobody settles a move that shortens what they pay") } else { none }
+}
