@@ -40,6 +40,7 @@ None.
 
 ### Second swaps
 24. Before you say yes, you're shown what you'd pay in all, with your earlier contributions, and the other household learns nothing of those.
+25. No step that you take with your office account ends your own payments early. So nobody approves a swap, changes its day or records its handover if, with that moving day, it would shorten a contribution that they pay. They're told that a colleague has to.
 
 | Who | Sees | Does |
 |-|-|-|
@@ -87,6 +88,6 @@ None.
 - A flat is free again after its handover, and its new occupant may list it.
 - The office doesn't see or check an address before both households agree. It may work out a saving from a rent and a contribution.
 - A former partner may recognise a later listing, by the account's id that's sent with it.
-- Someone in the office may have a listing. They can't check it or decide on their own swap, and otherwise see and do all that the office does.
+- Someone in the office may have a listing. They can't check it, decide on their own swap or shorten their own payments (rule 25), and otherwise see and do all that the office does. So they can decline their receiver's next swap, or take that back.
 - Nobody can block another member.
 - Accounts and swaps, with their names, rents, savings and budgets, are kept for good.

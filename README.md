@@ -48,6 +48,7 @@ For every change that the server can save (src/rules.stet). These are also check
 - A listing stays checked only while its flat number, district, rooms, area, floor, step-free access, balcony and both rents stay the same.
 - Only its owner can change a listing's flat, rents, wishes, email or address. A handover deletes both listings, and an address goes whenever its listing does.
 - Only the office names a contribution's last month, with a reason, once its swap is completed, and never for their own. That month is never in the past, is earlier than any that it named before, and can't be taken back. Working out the current month in Berlin is only tested.
+- Nobody approves a swap, changes its day or records its handover if that moving day would shorten a contribution that they pay. And no change at all drops a month from the payments of whoever makes it, which is proved but not checked as it runs.
 - Apart from a handover, only its owner can delete a listing, or the office while that account is disabled.
 
 For saving, checking and deleting a listing (src/listings.stet, src/checks.stet):
@@ -92,7 +93,7 @@ Code can reach a saved address only through the six exports that src/main.stet l
 - That a decline can be taken back whenever both listings are free and unchanged and nobody has said no, whatever the limits on proposals, that the page offers it for just the 14 days, and its line in the history. src/lifecycle.tests compares that first part with a plain model.
 - That the office can't name a month at or after the last one so far.
 - That no route at all gives away one of the secrets above, or lets a user at another's data. src/privacy.tests plays a scene in two worlds that differ only in a secret, and compares all that outsiders are sent as they try each read and write. It and src/access.tests find a new export by themselves.
-- That allowed steps succeed, such as deleting a disabled account's listing, that an address does appear once both have agreed, that proposals lapse when they should and only then, that proposing is refused while a no stands, the moving day's rules, the daily limit on proposals, the day that a fourth proposal is told, and the emails.
+- That allowed steps succeed, such as deleting a disabled account's listing or a payer's approving a move that ends nothing, that an address does appear once both have agreed, that proposals lapse when they should and only then, that proposing is refused while a no stands, the moving day's rules, the daily limit on proposals, the day that a fourth proposal is told, and the emails.
 - That the work of a member's call grows no faster than the listings and swaps.
 - Screens that are out of date, people acting at once, lost replies and restarts.
 

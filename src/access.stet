@@ -1,11 +1,13 @@
 // Who may see and do what. Queries and mutations get their rows from these functions, and don't
 // test the user themselves.
 import calls
+import time
 import server/backend { Staff, Tx, User }
 import server/private_rows
 import ../share/contacts { Contact }
 import ../share/homes { Home }
 import ./roles { Role }
+import ./schedules
 import ./secrets { is_party }
 import ./state { Listing, SavedContact, State }
 import ./swap_rows { Swap }
@@ -110,6 +112,15 @@ pub fn swap_to_decide(db: State, tx: Tx, id: Str) -> Swap {
   }
 
   found
+}
+
+// A receiver's next move ends their contribution, so its payer has an interest in the day.
+pub fn check_may_settle_move(db: State, tx: Tx, found: Swap, day: time.Date) {
+  if schedules.would_shorten(db, tx.user_id, found.terms, day) {
+    fail calls.forbidden(
+      "A colleague has to do this, since that moving day would shorten a contribution that you pay."
+    )
+  }
 }
 
 fn no_such_swap() -> calls.CallError { calls.not_found("There's no such swap.") }

@@ -2,7 +2,6 @@
 import calls { Seen }
 import time
 import server/backend { Now, Staff, Tx, User }
-import ../share/months { Month }
 import ../share/stages { Reason, Stage }
 import ./access
 import ./berlin
@@ -42,6 +41,7 @@ export mutation approve(
   moving_day: time.Date,
 ) {
   swap = swap_to_decide(db, tx, seen)
+  access.check_may_settle_move(db, tx, swap, moving_day)
   if swap.moving_day == moving_day { return }
   if moving_day < berlin.date(tx.now) {
     fail calls.invalid("That day has already passed.", field: "moving_day")
@@ -67,9 +67,10 @@ export mutation complete(_: Staff, edit db: State, edit tx: Tx, seen: Seen<Posit
   swap = swap_to_decide(db, tx, seen)
   if swap.stage is not :approved { fail calls.invalid("This swap has to be approved first.") }
   if swap.moving_day is some(day) {
+    access.check_may_settle_move(db, tx, swap, day)
     if berlin.date(tx.now) < day { fail calls.invalid("The moving day hasn't come yet.") }
-    tell_payer(db, edit tx, swap.terms.downsizer.member_id, months.first_from(day))
-    tell_payer(db, edit tx, swap.terms.grower.member_id, months.first_from(day))
+    tell_payer(db, edit tx, swap.terms.downsizer.member_id, day)
+    tell_payer(db, edit tx, swap.terms.grower.member_id, day)
   }
 
   lifecycle.advance(edit db, edit tx, seen.value.id, swap, :completed)
@@ -79,10 +80,9 @@ export mutation complete(_: Staff, edit db: State, edit tx: Tx, seen: Seen<Posit
 
 // A move ends the contribution that the member gets from their last one, unless that's over by
 // then.
-fn tell_payer(db: State, edit tx: Tx, member_id: Str, first_month: Month) {
+fn tell_payer(db: State, edit tx: Tx, member_id: Str, day: time.Date) {
   (id, earlier) = db.last_move(member_id) else return
-  schedule = schedules.of(db, id, earlier) else return
-  if earlier.terms.downsizer.member_id == member_id and schedule.actual.has_any_from(first_month) {
+  if earlier.terms.downsizer.member_id == member_id and schedules.would_end(db, id, earlier, day) {
     notices.tell(edit tx, earlier.terms.grower.member_id, :contribution_ends(id))
   }
 }

@@ -418,6 +418,17 @@ proof fn same_schedule(user: User, a: State, b: State, id: Text) {
   }
 }
 
+proof fn same_interest(user: User, a: State, b: State, payer_id: Text, id: Text) {
+  require is_office(user), look_alike(user, a, b)
+  claim if a.swaps.row(id) is some(x)
+      and b.swaps.row(id) is some(y)
+      and may_know_of(user, x)
+      and x.moving_day is some(day) {
+    schedules.would_shorten(a, payer_id, x.terms, day)
+      == schedules.would_shorten(b, payer_id, y.terms, day)
+  }
+}
+
 proof fn same_carry_overs(
   user: User,
   a: State,

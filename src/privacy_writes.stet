@@ -204,6 +204,11 @@ pub fn complete(
   proved require is_office(User.of_staff(staff)), look_alike(User.of_staff(staff), a, b)
   claim result
 
+  prove every id: Text {
+    secrets.same_swap_row(User.of_staff(staff), a.swaps.row(id), b.swaps.row(id))
+  }
+
+  proof same_interest(User.of_staff(staff), a, b, start.user_id, seen.value.id)
   same_reply(a, b, start, (db, tx) => exchanges.complete(staff, edit db, edit tx, seen))
 }
 
