@@ -1,12 +1,15 @@
 // The order of someone's emails, when the relay is down.
 import server/scenarios { Checkpoint, checkpoint, kill, last_as_reply, set_peer, start, wait }
+import ../share/stages { Stage }
 import ./account { signed_in }
 import ./checks { entry_of }
 import ./early_ends { end_with, ends_early }
+import ./exchanges { position }
 import ./households { emre_home, listed, pass_check }
 import ./main { play }
+import ./proposals
 import ./schedules { approve, move_on }
-import ./take_backs { decline_with, take_back_as, their_agreement }
+import ./take_backs { decline_with, stage_of, take_back_as, their_agreement }
 
 pub const declined = "The office has declined your swap"
 pub const taken_back = "The office has taken back its decline of your swap"
@@ -79,5 +82,80 @@ test "or that a listing was sent back" with scenarios {
       () => signed_in("admin").send(Server.checks.send_back(entry_of("emre"), "Wrong rent.")),
     )
     expect inbox(since, "emre").last() == "The office has sent your listing back"
+  })
+}
+
+// ## Any steps, with any outages
+
+type Deed = approve | decline | take_back | complete | end_early | call_off
+type Relay = up | down
+type Seconds = Int where 1 <= it <= 100
+
+// The relay is set before the deed, and the pause and any restart come after it.
+data Turn { relay: Relay, deed: Deed, pause: Seconds, restarts: Bool }
+
+table subject_for(deed: Deed) -> Str {
+  :approve   => "The office has set your moving day"
+  :decline   => declined
+  :take_back => taken_back
+  :complete  => "Your swap is complete"
+  :end_early => ends_early
+  :call_off  => "Your swap was called off"
+}
+
+// Most deeds would be refused at most stages, so one that would be gives way to one that wouldn't.
+table possible(stage: Stage, deed: Deed) -> Deed {
+  :declined  | _                                   => :take_back
+  :completed | _                                   => :end_early
+  :approved  | :complete or :end_early             => :complete
+  :agreed    | :call_off                           => :call_off
+  :agreed    | :approve or :complete or :end_early => :approve
+  _          | _                                   => :decline
+}
+
+fn take_step(deed: Deed, id: Text, serial: Int) {
+  office = signed_in("admin")
+  match deed {
+    :approve => approve(id, "2027-03-01")
+    :decline => decline_with(id, "No.")
+    :take_back => take_back_as(office, id)
+    :complete => office.send(Server.exchanges.complete(position(office, id)))
+    :end_early => end_with(office, id, "2030-0{9 - serial}")
+    :call_off => signed_in("emre").send(Server.proposals.call_off(id))
+  }
+}
+
+fn is_in_order(mails: [Text], events: [Text]) -> Bool {
+  first = mails.first() else return true
+  events.find(first) is some(at) and is_in_order(mails[1..], events[at + 1..])
+}
+
+test "whenever mail is down, Helga's emails come in the order of events, and end with the last" (
+  turns: [Turn; 5],
+) with scenarios {
+  set_time_limit(2m)
+  play(() => {
+    id = their_agreement()
+    wait(5s)
+    since = checkpoint()
+    var events = List<Text>()
+    for serial, turn in turns {
+      if stage_of(id) is :called_off { break }
+      deed = possible(stage_of(id), turn.deed)
+      set_peer("smtp", if turn.relay is :up { :ok } else { :down }, optional: true)
+      take_step(deed, id, serial)
+      events.push(subject_for(deed))
+      wait(1s * turn.pause)
+      if turn.restarts {
+        kill()
+        start([])
+      }
+    }
+
+    set_peer("smtp", :ok, optional: true)
+    wait(30m)
+    mails = inbox(since, "helga")
+    expect is_in_order(mails, events) and mails.last() == events.last()
+    if turns.all(it => it.relay is :up) { expect mails == events }
   })
 }
