@@ -42,6 +42,9 @@ None.
 24. Before you say yes, you're shown what you'd pay in all, with your earlier contributions, and the other household learns nothing of those.
 25. No step that you take with your office account ends your own payments early. So nobody approves a swap, changes its day or records its handover if, with that moving day, it would shorten a contribution that they pay. They're told that a colleague has to.
 
+### Mail
+26. Your emails about a swap go out in the order of events, and one person's undeliverable mail holds up nobody else's.
+
 | Who | Sees | Does |
 |-|-|-|
 | A visitor | How the board works | Joins, or signs in |
@@ -80,6 +83,7 @@ None.
 - Disabling an account takes its listing off the board, and ends its swaps that aren't yet approved.
 - Anyone in the office can then delete that listing from its list, after confirming, unless it's in an approved swap. The address and phone number go with it, unseen. Past swaps stay as they are, and no email is sent.
 - People get an email when their listing is checked, when a newly checked flat matches theirs, and when someone else moves their swap on. Both households get one when the office takes back a decline. They also do when it ends their contribution, and the payer does when the receiver's move ends it. Only the email about an end goes to a disabled account too, since its payments go on. The office gets one at 8:00 on each day that a listing or a swap is waiting for it. No email has a name, an address or a figure in it.
+- An email that's still waiting is left out once its swap has moved on, or once its listing is no longer checked or sent back as it says. One about an early end never is.
 
 ### What the cooperative has decided
 - Only the suggested figure can be agreed, so a household that wants another changes its saving or its budget. A later rent increase doesn't change it, and the app moves no money.

@@ -1,12 +1,11 @@
-// A scene's own relay treats all mail alike. This one is slow to take a decline, and puts off all
-// of Lena's mail, since her mailbox is full.
+// A scene's own relay treats all mail alike. This one is slow to take a decline, puts off all of
+// Lena's mail, since her mailbox is full, and hangs on Otto's.
 import net
 import streams
 import tasks
 import server/scenarios { start, wait }
 import ./account { signed_in }
 import ./households { lena_home, on_board, otto_home }
-import ./listings
 import ./mail_order { declined, taken_back }
 import ./main { play_beside }
 import ./proposals { propose_to }
@@ -52,6 +51,7 @@ fn take_mail(client: net.Conn) {
     }
 
     if line.strip_prefix("RCPT TO:<") is some(address) { name = address.cut('@').0 }
+    if name == "otto" { _ = tasks.sleep(1h) }
     is_in_mail = line == "DATA"
     client.add(match line {
       "DATA" => "354 Go on\r\n"
@@ -79,20 +79,20 @@ test "an email that the relay is slow to take isn't overtaken" with scenarios {
 }
 
 test "one person's undeliverable mail holds up nobody else's" with scenarios {
-  pause = each(0s, 10s, 1h)
+  pause = each(0s, 10s, 90s, 200s, 1h)
   play_beside(relay, () => {
     id = their_agreement()
     (lena, otto) = (on_board("lena", lena_home), on_board("otto", otto_home))
     switch_to_relay()
     for _ in 0..3 {
-      _ = propose_to(otto, lena_home)
-      for is_paused in [true, false] { otto.send(Server.listings.set_paused(is_paused)) }
+      otto.send(Server.proposals.say_no(propose_to(otto, lena_home)))
+      lena.send(Server.proposals.say_no(propose_to(lena, otto_home)))
     }
 
     wait(pause)
     signed_in("helga").send(Server.proposals.call_off(id))
     wait(2s)
     expect Delivery.inbox("emre") == ["Your swap was called off"]
-    expect Delivery.inbox("lena").is_empty()
+    expect Delivery.inbox("lena").is_empty() and Delivery.inbox("otto").is_empty()
   })
 }

@@ -11,6 +11,7 @@ import ../share/stages { Stage }
 import ./berlin
 import ./mail_settings { Mailer }
 import ./roles { Role }
+import ./schedules
 import ./state { database, State }
 
 pub type News =
@@ -41,12 +42,17 @@ pub fn tell(edit tx: Tx, recipient_id: Str, news: News) {
 // Runs until the server stops. account_mail.stet logs what's wrong with the settings.
 pub fn send_queued() {
   (mailer, site_url) = (mail_settings.mailer(), mail_settings.site_url()) catch _ { return }
-  Notices {}.run_calls(database, :one_peer, job => send(mailer, site_url, job))
+
+  // Each person's emails go one at a time, so that none overtakes one that the relay is still
+  // taking.
+  options = jobs.Options { max_concurrent_per_owner: 1 }
+  Notices {}.run_calls(database, :one_peer, job => send(mailer, site_url, job), options: options)
 }
 
 fn send(mailer: Mailer, site_url: Href, job: jobs.Job<Notice>) {
   member = database.members().get(job.value.recipient_id) else return
   news = job.value.news
+  if is_outdated(database.state(), job.value, job.added_at) { return }
 
   // Someone who has left goes on paying, or being paid, so they still need to hear when that stops.
   if member.disabled and news is not :contribution_ends(_) { return }
@@ -67,6 +73,27 @@ fn send(mailer: Mailer, site_url: Href, job: jobs.Job<Notice>) {
   }
 
   jobs.require_sent(mail.try_send_smtp(mailer.relay, job.idempotency_key, message))
+}
+
+// The queue tries its jobs again in any order. So an email is left out once there's later news of
+// its swap or listing, which has its own email unless it was the recipient's doing.
+fn is_outdated(db: State, notice: Notice, queued_at: Moment) -> Bool {
+  standing = db.listings.get(notice.recipient_id)?.standing
+  match notice.news {
+    :swap_moved(id, stage) => has_moved_on(db, id, stage, queued_at)
+    :decline_taken_back(id) => has_moved_on(db, id, :agreed, queued_at)
+    :on_board => standing?.is_checked != true
+    :sent_back => standing != :sent_back
+    :contribution_ends(_) | :new_match | :office_has_work => false
+  }
+}
+
+// A swap can return to a stage, and the clock can be set back, so neither of those is enough alone.
+fn has_moved_on(db: State, id: Str, stage: Stage, since: Moment) -> Bool {
+  swap = db.swaps.get(id) else panic("no swap is ever deleted")
+  swap.stage != stage
+    or (swap.history.last() is some(step) and step.at > since)
+    or (schedules.of(db, id, swap) is some(schedule) and schedule.actual != schedule.agreed)
 }
 
 fn subject(news: News) -> Text {

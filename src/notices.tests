@@ -40,6 +40,7 @@ test "each household hears what others do to its swap, and no details" with scen
       .contains("https://app.example/swaps/{id}")
 
     emre.send(Server.proposals.accept(id))
+    wait(5s)  // so that the emails about that have gone before they're out of date
     office.send(Server.exchanges.approve(position(office, id), march(20)))
     expect subjects(since, "lena") == ["A proposal has lapsed"]
     expect subjects(since, "emre")
