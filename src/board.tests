@@ -1,7 +1,11 @@
 import test_tabs { BrowserTab, css }
 import server/scenarios
+import ../share/homes { Flat, Home, Rooms }
+import ../share/money { Rent }
 import ./account { joined, signed_in }
-import ./households { emre_home, helga_home, lena_home, listed, on_board, otto_home }
+import ./households {
+  emre_home, helga_home, lena_home, listed, on_board, otto_home, round_emre, round_helga,
+}
 import ./listings
 import ./main { play }
 
@@ -74,5 +78,37 @@ test "a growing household sees why each flat is or isn't a match" with scenarios
       "Mitte 3.5 88 Yes €1,150 less space €36.50 over your budget",
       "Lichtenberg 2.5 61 No €540 more space Looking for the same as you",
     ]
+  })
+}
+
+// ## Sorting by "For you"
+
+// Puts a flat like Helga's on the board. Emre would pay its rent and €150, and can spend €1,250.
+fn add_flat(number: Int, new_rent: Rent, rooms: Rooms = 4) {
+  flat = Flat { ..round_helga.flat, new_rent, rooms }
+  _ = on_board("owner-{number}", Home { ..round_helga, flat_number: 10 + number, flat })
+}
+
+fn for_you(tab: BrowserTab) -> List<Text> { tab.texts(css("tbody td:last-child")) }
+
+test "matches come cheapest first, then the flats over budget nearest first, and then the rest"
+    with scenarios, test_tabs {
+  play(() => {
+    add_flat(0, 700, rooms: 2.5)
+    for i, rent in [Rent(1_120), 1_090, 1_200, 800, 1_105, 980] { add_flat(i + 1, rent) }
+    tab = on_board("emre", round_emre).open_tab("/board")
+    in_order: List<Text> = [
+      "A match at €950", "A match at €1,130", "A match at €1,240", "€5 over your budget",
+      "€20 over your budget", "€100 over your budget", "Fewer rooms than you need",
+    ]
+
+    tab.click("For you")
+    expect for_you(tab) == in_order
+    tab.click("For you")
+    expect for_you(tab) == in_order.reversed()
+
+    tab.type(css("input[type=search]"), "over your budget")
+    scenarios.wait(1s)
+    expect for_you(tab) == in_order[3..6].reversed()
   })
 }
