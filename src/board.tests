@@ -1,10 +1,10 @@
 import test_tabs { BrowserTab, css }
 import server/scenarios
 import ../share/homes { Flat, Home, Rooms }
-import ../share/money { Rent }
+import ../share/money { Euros, Rent }
 import ./account { joined, signed_in }
 import ./households {
-  emre_home, helga_home, lena_home, listed, on_board, otto_home, round_emre, round_helga,
+  emre_home, helga_home, lena_home, listed, on_board, otto_home, round_emre, round_helga, with_aim,
 }
 import ./listings
 import ./main { play }
@@ -110,5 +110,38 @@ test "matches come cheapest first, then the flats over budget nearest first, and
     tab.type(css("input[type=search]"), "over your budget")
     scenarios.wait(1s)
     expect for_you(tab) == in_order[3..6].reversed()
+  })
+}
+
+type Cents = Int where 5_000 <= it <= 300_000
+
+// The amount in a cell, in cents.
+fn cents_in(cell: Str) -> Int {
+  digits = cell.cut_text("€").1?.words().list()[0].replace(",", "") else panic("it has no amount")
+  (Euros.read(digits) else panic("that's no amount")).units
+}
+
+// The budget is drawn too, so that a shortfall can be more than what a match costs.
+test "whatever the rents and the budget, that's the order, and a second press is its reverse" (
+  flats: [(Cents, Bool); 6],
+  budget: Cents,
+) with scenarios, test_tabs {
+  set_time_limit(2m)
+  play(() => {
+    for i, (rent, is_small) in flats {
+      add_flat(i, Rent(Euros.units(rent)), rooms: if is_small { 2.5 } else { 4 })
+    }
+
+    emre = on_board("emre", with_aim(round_emre, :grow(Rent(Euros.units(budget)))))
+    tab = emre.open_tab("/board")
+    tab.click("For you")
+    (cells, rows) = (for_you(tab), tab.texts(css("tbody tr")))
+    prices = flats.filter(it => not it.1).map(it => it.0 + 15_000).sorted()
+    expect cells[..prices.size].map(it => (it.starts_with("A match"), cents_in(it)))
+      == prices.map(it => if it <= budget { (true, it) } else { (false, it - budget) })
+    expect cells.size == flats.size
+
+    tab.click("For you")
+    expect tab.texts(css("tbody tr")) == rows.reversed()
   })
 }
