@@ -59,6 +59,7 @@ None.
 - A saving may be zero, and can't be more than the current rent.
 - A downsizer says how long they need their saving, and a growing household the longest it would pay: 1 to 30 whole years, or "no end", which is the default and the longest. Listings and swaps that an earlier release saved have no end.
 - A contribution's term is the downsizer's choice, so a household that matches sees it. A zero contribution has no term, and years don't affect that match. The board gives the years as the reason only when nothing else is in the way.
+- Pressing "For you" on the board gives the matches, cheapest first, then the flats over one's own budget, nearest first, and then the rest, by their reason. A second press gives just the reverse.
 - Before saying yes, each household sees the term, the total and what it would pay afterwards, or that there's no end. A downsizer who'd then pay more than today is warned, with the difference. The office sees the term and the total before approving.
 - Changing the flat number, district, rooms, area, floor, step-free access, balcony or either rent sends a listing to be checked again, and changing it back doesn't restore the check. So does saving a listing that the office sent back. Once it's checked, it goes on the board even if it was paused. The form says which changes those are.
 - The description, what the household needs, its years, the address and the phone number can change with no check.

@@ -86,7 +86,7 @@ Code can reach a saved address only through the six exports that src/main.stet l
 - Rows that an earlier release saved are tested at a start, for their contribution, its term, their flats, one agreed swap a flat, and an address for each listing.
 
 ## What's only tested
-- That the screens and their bars show the right figures, and that the board gives the right reason or shortfall for a flat that isn't a match.
+- That the screens and their bars show the right figures, and that the board gives the right reason or shortfall for a flat that isn't a match, and the right order.
 - The totals, the later rent and its warning, and what the form and the office are told would end or is still owed.
 - What a household is told that it would pay in all, and its warning. src/in_all_model.tests compares each screen with the office's list of payments, after drawn earlier swaps.
 - The list's order, flat numbers, last months and sum, that it begins at Berlin's current month, and its CSV file. src/payments_model.tests compares the lists with a plain model, as households swap again and again.

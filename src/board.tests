@@ -110,6 +110,11 @@ test "matches come cheapest first, then the flats over budget nearest first, and
     tab.type(css("input[type=search]"), "over your budget")
     scenarios.wait(1s)
     expect for_you(tab) == in_order[3..6].reversed()
+
+    // Of these three rows, only the place that one is sorted by has a 3 in it.
+    tab.type(css("input[type=search]"), "budget 3")
+    scenarios.wait(1s)
+    expect tab.count(css("tbody .row-link")) == 0
   })
 }
 

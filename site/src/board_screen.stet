@@ -3,12 +3,23 @@ import fields
 import locale
 import extra/data_table { DataTable, Query }
 import ../../share/homes { Flat }
+import ../../share/money { Euros }
 import ../../src/board { Offer, Prospect }
 import ../../src/carry_overs
 import ./layout { Shell }
 import ./wording
 
-data Row { id: Text, flat: Flat, district: Text, wants: Text, fit: Text, is_match: Bool }
+// A column sorts by its field, so `fit` is the row's place under "For you", and `fit_text` is
+// shown.
+data Row {
+  id: Text,
+  flat: Flat,
+  district: Text,
+  wants: Text,
+  fit: Text,
+  fit_text: Text,
+  is_match: Bool,
+}
 
 Row is fields.Fields
 
@@ -19,21 +30,40 @@ const columns = [
   data_table.column("flat.is_step_free", "Step-free", filter: true),
   data_table.column("flat.new_rent", "New rent"),
   data_table.column("wants", "They want", filter: true),
-  data_table.column("fit", "For you"),
+  data_table.column("fit", "For you", searchable: false, also_shows: ["fit_text"]),
 ]
 
-fn row_for(offer: Offer) -> Row {
+fn rows_for(offers: [Offer]) -> List<Row> {
+  var places = Map<Text, Int>()
+  for place, offer in offers.sorted_by(it => fit_order(it.prospect)) { places[offer.id] = place }
+  offers
+    .sorted_by(it => (distance(it.prospect), it.flat.rooms))
+    .map(offer => row_for(offer, places.get(offer.id) else panic("each has a place")))
+}
+
+fn row_for(offer: Offer, place: Int) -> Row {
   Row {
     id: offer.id,
     flat: offer.flat,
     district: offer.flat.district.title,
     wants: wording.direction(offer.side),
-    fit: wording.prospect(offer.prospect),
+    fit: place.zero_pad(9),  // As a number, it would align the column to the right.
+    fit_text: wording.prospect(offer.prospect),
     is_match: offer.prospect is :matches(_),
   }
 }
 
-// Matches come first, and then the flats that only money or its years are in the way of.
+// Matches go cheapest first, then the flats over budget nearest first, and then the rest by reason.
+fn fit_order(prospect: Prospect) -> (Int, Euros, Text) {
+  match prospect {
+    :matches(costs) => (0, costs.monthly(), "")
+    :short_by(amount) => (1, amount, "")
+    else => (2, 0, wording.prospect(prospect))
+  }
+}
+
+// Until a heading is pressed, matches come first, and then the flats that only money or its years
+// are in the way of.
 table distance(prospect: Prospect) -> Int {
   :matches(_)                                  => 0
   :short_by(_) or :blocked(:over_their_budget) => 1
@@ -50,7 +80,7 @@ view BoardScreen(
 ) at "/board" in Shell {
   live offers = await Server.board.list()
   live earlier = await Server.carry_overs.mine()
-  live rows = (@offers else []).sorted_by(it => (distance(it.prospect), it.flat.rooms)).map(row_for)
+  live rows = rows_for(@offers else [])
   live query = Query {
     search: @search,
     filter: @filter,
@@ -91,7 +121,7 @@ view BoardScreen(
           "flat.is_step_free" => if row.flat.is_step_free { "Yes" } else { "No" }
           "flat.new_rent" => "{wording.euros(row.flat.new_rent)}"
           "fit" => <span class={if row.is_match { "badge success" } else { "muted" }}>
-            {row.fit}
+            {row.fit_text}
           </span>
           else => "{@table.cell_text(row, field)}"
         }
