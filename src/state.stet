@@ -221,9 +221,7 @@ pub State is saved_state.Stored {
     proved require kept_impartial
 
     // No step at all ends the payments of whoever takes it. This is only proved, and never runs.
-    if not tx.skips_proof {
-      proved require rules.keeps_payments_of(before, after, tx.user_id)
-    }
+    proved require rules.keeps_payments_of(before, after, tx.user_id)
   }
 
   // These are proved too, and a release tests them on the rows that it starts with.
