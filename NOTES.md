@@ -84,7 +84,7 @@ None.
 - Disabling an account takes its listing off the board, and ends its swaps that aren't yet approved.
 - Anyone in the office can then delete that listing from its list, after confirming, unless it's in an approved swap. The address and phone number go with it, unseen. Past swaps stay as they are, and no email is sent.
 - People get an email when their listing is checked, when a newly checked flat matches theirs, and when someone else moves their swap on. Both households get one when the office takes back a decline. They also do when it ends their contribution, and the payer does when the receiver's move ends it. Only the email about an end goes to a disabled account too, since its payments go on. The office gets one at 8:00 on each day that a listing or a swap is waiting for it. No email has a name, an address or a figure in it.
-- An email that's still waiting is left out once its swap has moved on, or once its listing is no longer checked or sent back as it says. One about an early end never is.
+- An email that's still waiting is left out once its swap has moved on, or once its listing is no longer checked or sent back as it says. One about an early end never is. Any email is given up once it has failed for three days.
 
 ### What the cooperative has decided
 - Only the suggested figure can be agreed, so a household that wants another changes its saving or its budget. A later rent increase doesn't change it, and the app moves no money.

@@ -93,8 +93,8 @@ Code can reach a saved address only through the six exports that src/main.stet l
 - That a decline can be taken back whenever both listings are free and unchanged and nobody has said no, whatever the limits on proposals, that the page offers it for just the 14 days, and its line in the history. src/lifecycle.tests compares that first part with a plain model.
 - That the office can't name a month at or after the last one so far.
 - That no route at all gives away one of the secrets above, or lets a user at another's data. src/privacy.tests plays a scene in two worlds that differ only in a secret, and compares all that outsiders are sent as they try each read and write. It and src/access.tests find a new export by themselves.
-- That allowed steps succeed, such as deleting a disabled account's listing or a payer's approving a move that ends nothing, that an address does appear once both have agreed, that proposals lapse when they should and only then, that proposing is refused while a no stands, the moving day's rules, the daily limit on proposals, the day that a fourth proposal is told, and the emails.
-- That emails keep the order of events through outages and restarts, and that one full or hanging mailbox holds up no other. src/mail_order.tests draws the steps and the outages. The order in which a mailbox gets them from the relay isn't the app's to decide.
+- That allowed steps succeed, such as deleting a disabled account's listing or approving a move that leaves one's own payments as they are, that an address does appear once both have agreed, that proposals lapse when they should and only then, that proposing is refused while a no stands, the moving day's rules, the daily limit on proposals, the day that a fourth proposal is told, and the emails.
+- That emails keep the order of events through outages and restarts, and that one full or hanging mailbox holds up no other. src/mail_order.tests draws the steps and the outages. The tests stop at the relay, which could still deliver them in another order.
 - That the work of a member's call grows no faster than the listings and swaps.
 - Screens that are out of date, people acting at once, lost replies and restarts.
 
