@@ -382,6 +382,28 @@ proof fn same_listings(staff: Staff, a: State, b: State) {
   }
 }
 
+// ## Taking back a decline
+
+proof fn same_obstacles(user: User, a: State, b: State, id: Text) {
+  require is_office(user), look_alike(user, a, b)
+  claim if a.swaps.row(id) is some(x) and b.swaps.row(id) is some(y) and x.stage is :declined {
+    secrets.same_swap(user, x, y)
+      and secrets.same_way_back(a, b, id)
+      and same_freedom(a, b, id, x.terms.downsizer)
+      and same_freedom(a, b, id, x.terms.grower)
+  }
+
+  prove every other_id: Text {
+    secrets.same_swap_row(user, a.swaps.row(other_id), b.swaps.row(other_id))
+  }
+}
+
+// Whether both states agree on the party's being in an agreed swap, and on its having moved since.
+spec fn same_freedom(a: State, b: State, id: Text, party: Party) -> Bool {
+  a.is_held(party.home.flat_number) == b.is_held(party.home.flat_number)
+    and (a.move_after(party.member_id, id) is none) == (b.move_after(party.member_id, id) is none)
+}
+
 // ## Payments
 
 // Two spans that begin together and have the same months end together.

@@ -191,6 +191,7 @@ pub fn take_back(
   proved require is_office(User.of_staff(staff)), look_alike(User.of_staff(staff), a, b)
   claim result
 
+  proof same_obstacles(User.of_staff(staff), a, b, seen.value.id)
   same_reply(a, b, start, (db, tx) => exchanges.take_back(staff, edit db, edit tx, seen))
 }
 

@@ -9,6 +9,7 @@ import ./berlin
 import ./board { Offer }
 import ./lifecycle
 import ./matching
+import ./rules
 import ./secrets
 import ./state { State }
 import ./swap_rows { Party, Swap, Terms }
@@ -41,6 +42,14 @@ pub fn meaning_of_yes(db: State, user: User, now: Moment, seen: Seen<Offer>) -> 
   claim if succeeds and result is :proposal(terms) { was_shown(seen.value, terms) }
   claim if succeeds and result is :agreement(id) {
     db.swaps.row(id) is some(swap) and was_shown(seen.value, swap.terms)
+  }
+
+  // The proof of the rule about a fourth proposal needs these.
+  claim if succeeds and result is :proposal(terms) {
+    terms.involves(user.id)
+      and terms.partner_of(user.id).member_id == seen.value.id
+      and seen.value.id != user.id
+      and rules.recent_proposals(db, user.id, seen.value.id, now) < 3
   }
 
   other_id = seen.value.id
@@ -109,8 +118,7 @@ fn check_household_limit(db: State, user: User, other_id: Str, now: Moment) {
 
 pub fn recent_proposal_times(db: State, user: User, other_id: Str, now: Moment) -> List<Moment> {
   // The proof of the rule about a fourth proposal needs this as a count.
-  claim result.size == access.own_swaps_with(db, user, other_id)
-    .count(((_, swap)) => time_if_counted(swap, user, now) is not none)
+  claim result.size == rules.recent_proposals(db, user.id, other_id, now)
 
   access.own_swaps_with(db, user, other_id)
     .filter_map(((_, swap)) => time_if_counted(swap, user, now))

@@ -191,20 +191,22 @@ pub fn nobody_is_pestered(before: State, after: State, tx: Tx) -> Bool {
     }
 
     pair = (swap.proposer_id, asked_id)
-    recent = before.swaps
-      .all_with_key(it => it.pair, pair)
-      .reversed()
-      .to_list()
-      .count(((_, earlier)) => {
-        earlier.proposer_id == swap.proposer_id
-          and earlier.history.first() is some(step)
-          and tx.now - step.at < 720h
-      })
-
-    recent < 3
+    recent_proposals(before, pair.0, pair.1, tx.now) < 3
       and after.swaps.count_by(it => it.pair, pair)
         <= before.swaps.count_by(it => it.pair, pair) + 1
   })
+}
+
+pub fn recent_proposals(db: State, proposer_id: Str, asked_id: Str, now: Moment) -> Int {
+  db.swaps
+    .all_with_key(it => it.pair, (proposer_id, asked_id))
+    .reversed()
+    .to_list()
+    .count(((_, swap)) => {
+      swap.proposer_id == proposer_id
+        and swap.history.first() is some(step)
+        and now - step.at < 720h
+    })
 }
 
 // The 14 days go by the last step of a declined swap's history.
