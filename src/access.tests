@@ -2,15 +2,15 @@ import calls { Seen }
 import server/access_test { Customer }
 import server/scenarios { TestClient }
 import ../share/homes { Flat, FlatNumber, Home }
-import ./account { joined, signed_in }
 import ./checks { entry_shown_to }
 import ./early_ends { paid_months }
 import ./exchanges { march, position }
-import ./households { details, emre_home, helga_home, listed, on_board, pass_check }
+import ./helpers/accounts { id_of, joined, signed_in }
+import ./helpers/households { details, emre_home, helga_home, listed, on_board, pass_check }
 import ./listings
 import ./main { play }
 import ./payments { month }
-import ./people { id_of }
+import ./people
 import ./proposals { propose_to }
 import ./schedules { agree_between, move_on }
 import ./swaps

@@ -2,8 +2,8 @@ import test_tabs { BrowserTab, css }
 import server/scenarios
 import ../share/homes { Flat, Home, Rooms }
 import ../share/money { Euros, Rent }
-import ./account { joined, signed_in }
-import ./households {
+import ./helpers/accounts { joined, signed_in }
+import ./helpers/households {
   emre_home, helga_home, lena_home, listed, on_board, otto_home, round_emre, round_helga, with_aim,
 }
 import ./listings

@@ -1,11 +1,10 @@
 import test_tabs { css }
 import server/scenarios
 import ../share/homes { Home, Wish }
-import ./account { signed_in }
 import ./early_ends { end_with }
-import ./households {
+import ./helpers/accounts { signed_in }
+import ./helpers/households {
   details, emre_again, helga_again, jonas_home, large_otto, pass_check, round_emre, round_helga,
-  with_aim,
 }
 import ./listings
 import ./main { play }

@@ -3,15 +3,14 @@ import test_tabs { css }
 import server/scenarios { TestClient }
 import ../share/contacts { Contact }
 import ../share/homes { Home, Wish }
-import ./account { signed_in }
 import ./board
-import ./households {
+import ./helpers/accounts { invited, signed_in }
+import ./helpers/households {
   change_home, details, emre_home, emre_with_other_facts, emre_with_same_facts, helga_home, listed,
   on_board, pass_check, round_emre, round_helga, saved_details,
 }
 import ./listings
 import ./main { catch_up, play }
-import ./people { invited }
 import ./proposals { propose_to }
 import ./swaps
 

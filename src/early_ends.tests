@@ -4,12 +4,11 @@ import tasks
 import test_tabs { css }
 import server/scenarios { TestClient, checkpoint, last_as_reply, power_loss, start, wait }
 import ../share/months { Span }
-import ./account { signed_in }
-import ./households { emre_for_10_years, helga_for_5_years, lena_home, round_emre, round_helga }
+import ./helpers/accounts { invited, join_office, set_disabled, signed_in }
+import ./helpers/households { helga_for_5_years, lena_home, round_emre, round_helga }
 import ./main { play }
 import ./notices { subjects }
 import ./payments { PaidMonths, emre_pays_helga, listed_in, month }
-import ./people { id_of, invited }
 import ./schedules { agree_between, approve, figures, go_to, move_on, their_move }
 import ./swaps
 
@@ -79,7 +78,7 @@ test "the last month is the current one or later, and earlier than the last so f
     expect office.post(call.path, call.body.replace("Why", " ")).status() == 400
 
     end_with(office, id, "2028-08")
-    office.send(Server.people.set_disabled(id_of(office, "emre"), true))
+    set_disabled("emre", true)
     power_loss()
     start([])
     expect listed_in("2028-08") == [emre_pays_helga] and listed_in("2028-09").is_empty()
@@ -112,7 +111,7 @@ test "a household can't end its own contribution, even if it works in the office
   play(() => {
     (id, admin, member) = (their_move(), signed_in("admin"), signed_in(name))
     expect end_with(member, id, "2028-08") fails e and e.kind is :forbidden
-    admin.send(Server.people.set_role(id_of(admin, name), :staff))
+    join_office(name)
     expect end_with(signed_in(name), id, "2028-08") fails e
       and e.message == "A colleague has to decide on your own swap."
     end_with(admin, id, "2028-08")

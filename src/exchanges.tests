@@ -1,11 +1,10 @@
 import tasks
 import server/scenarios { TestClient, move_clock, power_loss, start, stored_rows }
-import ./account { signed_in }
 import ./checks { entry_of }
-import ./households { details, emre_home, helga_home, listed, on_board }
+import ./helpers/accounts { invited, set_disabled, signed_in }
+import ./helpers/households { details, emre_home, helga_home, listed, on_board }
 import ./listings
 import ./main { play }
-import ./people { invited }
 import ./proposals { agreed_swap, propose_to }
 
 // A scene starts on 1 March 2027, just after 10:00 in Berlin.
@@ -85,7 +84,7 @@ test "a flat in an approved swap can't be listed by another account" with scenar
   play(() => {
     ((_, _, id), office) = (agreed_swap(), signed_in("admin"))
     office.send(Server.exchanges.approve(position(office, id), march(20)))
-    office.send(Server.people.set_disabled(entry_of("helga").value.id, true))
+    set_disabled("helga", true)
     _ = listed("hans", helga_home)
     expect office.send(Server.checks.confirm(entry_of("hans"))) fails e
       and e.message == "Flat 1041 is in an agreed swap."

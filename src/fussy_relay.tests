@@ -4,8 +4,8 @@ import net
 import streams
 import tasks
 import server/scenarios { start, wait }
-import ./account { signed_in }
-import ./households { lena_home, on_board, otto_home }
+import ./helpers/accounts { signed_in }
+import ./helpers/households { lena_home, on_board, otto_home }
 import ./mail_order { declined, taken_back }
 import ./main { play_beside }
 import ./proposals { propose_to }

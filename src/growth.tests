@@ -10,7 +10,7 @@ import ../share/homes { Home }
 import ../share/months
 import ./board
 import ./carry_overs
-import ./households { emre_home, helga_home }
+import ./helpers/households { emre_home, helga_home }
 import ./listings
 import ./payments { month }
 import ./proposals

@@ -3,8 +3,8 @@
 import test_tabs { BrowserTab, css }
 import server/scenarios { TestClient }
 import ../share/homes { Home }
-import ./account { signed_in }
-import ./households {
+import ./helpers/accounts { signed_in }
+import ./helpers/households {
   change_home, details, emre_again, helga_again, jonas_home, large_otto, on_board, pass_check,
   with_aim,
 }

@@ -4,8 +4,8 @@ import test_tabs { BrowserTab, css }
 import server/scenarios { TestClient }
 import ../share/homes { Home }
 import ../share/money { Euros, Rent }
-import ./account { joined, signed_in }
-import ./households { on_board, round_emre, round_helga, with_aim }
+import ./helpers/accounts { joined, signed_in }
+import ./helpers/households { on_board, round_emre, round_helga, with_aim }
 import ./in_all { list_again, question_after }
 import ./main { play }
 import ./payments

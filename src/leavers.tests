@@ -2,22 +2,17 @@
 import tasks
 import test_tabs { css }
 import server/scenarios { TestClient, checkpoint, stored_rows, wait }
-import ./account { signed_in }
 import ./checks { entry_of }
 import ./exchanges { march, position }
-import ./households {
+import ./helpers/accounts { invited, set_disabled, signed_in }
+import ./helpers/households {
   change_home, details, listed, on_board, pass_check, round_emre, round_helga, saved_details,
 }
 import ./listings
 import ./main { play }
-import ./people { id_of, invited }
+import ./people
 import ./proposals { propose_to }
 import ./swaps
-
-fn set_disabled(name: Str, is_disabled: Bool) {
-  office = signed_in("admin")
-  office.send(Server.people.set_disabled(id_of(office, name), is_disabled))
-}
 
 fn is_saved(text: Str) -> Bool { stored_rows().any(row => row.value.contains(text)) }
 

@@ -2,10 +2,10 @@
 // yes.
 import server/scenarios { TestClient }
 import ../share/homes { Home }
-import ./account { signed_in }
 import ./board
 import ./exchanges { march, position }
-import ./households { emre_home, helga_home, lena_home, on_board, otto_home }
+import ./helpers/accounts { signed_in }
+import ./helpers/households { emre_home, helga_home, lena_home, on_board, otto_home }
 import ./listings
 import ./main { play }
 import ./proposals

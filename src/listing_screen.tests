@@ -1,10 +1,10 @@
 import test_tabs { BrowserTab, css }
 import server/scenarios
-import ./account { joined }
 import ./error_screen { addresses }
-import ./households { details, helga_home, listed, on_board, round_emre }
-import ./main { play }
+import ./helpers/accounts { joined }
+import ./helpers/households { helga_home, listed, on_board, round_emre }
 import ./listings
+import ./main { play }
 
 fn fill_in_as_helga(tab: BrowserTab) {
   tab.click("Less space")

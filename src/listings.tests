@@ -1,6 +1,6 @@
 import server/scenarios { anonymous, kill, start, stored_rows }
-import ./account { joined }
-import ./households { details, emre_home, helga_home, listed }
+import ./helpers/accounts { joined }
+import ./helpers/households { details, emre_home, helga_home, listed }
 import ./main { play }
 
 test "a listing is saved once, even if it's sent again after the server is killed" with scenarios {

@@ -1,11 +1,11 @@
 // The order of someone's emails, when the relay is down.
 import server/scenarios { Checkpoint, checkpoint, kill, last_as_reply, set_peer, start, wait }
 import ../share/stages { Stage }
-import ./account { signed_in }
 import ./checks { entry_of }
 import ./early_ends { end_with, ends_early }
 import ./exchanges { position }
-import ./households { emre_home, listed, pass_check }
+import ./helpers/accounts { signed_in }
+import ./helpers/households { emre_home, listed, pass_check }
 import ./main { play }
 import ./proposals
 import ./schedules { approve, move_on }

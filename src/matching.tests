@@ -1,4 +1,4 @@
-import ./households {
+import ./helpers/households {
   emre_for_10_years, emre_home, helga_for_5_years, helga_home, lena_home, with_aim, with_years,
 }
 

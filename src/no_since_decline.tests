@@ -2,16 +2,17 @@
 import tasks
 import server/scenarios { checkpoint, move_clock, power_loss, start, wait }
 import ../share/homes { Home }
-import ./account { signed_in }
+import ./board
 import ./exchanges { position }
-import ./households { change_home, emre_for_10_years, helga_for_5_years, on_board, pass_check }
+import ./helpers/accounts { set_disabled, signed_in }
+import ./helpers/households {
+  change_home, emre_for_10_years, helga_for_5_years, on_board, pass_check,
+}
 import ./listings
 import ./main { play }
 import ./notices { subjects }
-import ./people { id_of }
 import ./proposals { propose_to }
 import ./swaps
-import ./board
 import ./take_backs {
   decline_with, has_changed, last_decline, set_march, stage_of, take_back_as, their_declined_swap,
 }
@@ -90,9 +91,7 @@ test "only a no between the two since the decline is in the way" with scenarios 
       }
       :called_off_by_office => {
         _ = agree_again()
-        for is_disabled in [true, false] {
-          office.send(Server.people.set_disabled(id_of(office, "emre"), is_disabled))
-        }
+        for is_disabled in [true, false] { set_disabled("emre", is_disabled) }
 
         change_home(signed_in("emre"), emre_for_10_years)
         pass_check("emre")

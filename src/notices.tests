@@ -1,8 +1,8 @@
 import server/scenarios { Checkpoint, checkpoint, last_as_reply, set_peer, wait }
-import ./account { signed_in }
 import ./checks { entry_of }
 import ./exchanges { march, position }
-import ./households { emre_home, helga_home, lena_home, listed, on_board, otto_home }
+import ./helpers/accounts { signed_in }
+import ./helpers/households { emre_home, helga_home, lena_home, listed, on_board, otto_home }
 import ./main { play }
 import ./proposals { agreed_swap, propose_to }
 

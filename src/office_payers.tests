@@ -1,24 +1,20 @@
 // Someone who works in the office pays a contribution, and its receiver swaps again.
 import test_tabs { css }
 import server/scenarios
-import ./account { signed_in }
 import ./early_ends { end_with }
 import ./exchanges { position }
-import ./households { emre_again, helga_again, jonas_home, large_otto, lena_home, otto_home }
+import ./helpers/accounts { join_office, signed_in }
+import ./helpers/households {
+  emre_again, helga_again, jonas_home, large_otto, lena_home, otto_home,
+}
 import ./main { play }
 import ./payments { listed_in }
-import ./people { id_of }
 import ./schedules { agree_between, approve, date, go_to, their_move }
 import ./second_swaps { agree_again }
 import ./take_backs { stage_of, take_back_as }
 
 pub const needs_colleague =
   "A colleague has to do this, since that moving day would shorten a contribution that you pay."
-
-pub fn join_office(name: Str) {
-  admin = signed_in("admin")
-  admin.send(Server.people.set_role(id_of(admin, name), :staff))
-}
 
 // Emre pays Helga until March 2032, and she has agreed a swap with Jonas. Returns both swaps' ids.
 fn helga_swaps_again() -> (Text, Text) {

@@ -1,7 +1,7 @@
 import test_tabs { css }
 import server/scenarios
-import ./account { signed_in }
-import ./households { lena_home, listed, on_board, otto_home }
+import ./helpers/accounts { signed_in }
+import ./helpers/households { lena_home, listed, on_board, otto_home }
 import ./main { catch_up, play }
 import ./proposals { agreed_swap }
 

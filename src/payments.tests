@@ -1,8 +1,8 @@
 import test_tabs { css }
 import server/scenarios { anonymous, move_clock }
 import ../share/homes { Flat, Home }
-import ./account { signed_in }
-import ./households {
+import ./helpers/accounts { signed_in }
+import ./helpers/households {
   emre_for_10_years, helga_for_5_years, lena_home, round_emre, round_helga, with_years,
 }
 import ./main { play }

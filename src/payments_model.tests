@@ -4,10 +4,10 @@ import time { YearMonth }
 import server/scenarios { move_clock }
 import ../share/homes { Home }
 import ../share/money { Euros, Rent }
-import ./account { joined, signed_in }
 import ./early_ends { end_with }
 import ./exchanges { position }
-import ./households { details, pass_check, round_emre, round_helga, with_years }
+import ./helpers/accounts { joined, signed_in }
+import ./helpers/households { details, pass_check, round_emre, round_helga, with_years }
 import ./listings
 import ./main { play }
 import ./payments

@@ -6,18 +6,19 @@ import server/scenarios { Reply, TestClient, anonymous, as_user }
 import server/two_worlds
 import ../share/contacts { Contact }
 import ../share/homes { Flat, Home, Wish }
-import ./account { joined, signed_in }
+import ./account
 import ./checks { entry_of }
 import ./early_ends { end_with, paid_months }
 import ./exchanges { march, position }
-import ./households {
-  details, emre_home, helga_home, lena_home, on_board, otto_home, saved_details, with_aim,
-  with_years, helga_again, jonas_home, emre_again, large_otto,
+import ./helpers/accounts { id_of, invited, joined, signed_in }
+import ./helpers/households {
+  details, emre_again, emre_home, helga_again, helga_home, jonas_home, large_otto, lena_home,
+  on_board, otto_home, saved_details, with_aim, with_years,
 }
 import ./listings { Details }
 import ./main { play }
 import ./payments { month }
-import ./people { invited }
+import ./people
 import ./proposals { offer_of, propose_to }
 import ./reset
 import ./second_swaps { agree_again }
@@ -242,7 +243,7 @@ fn declined_pair() -> (TestClient, TestClient, Text) {
 
   // So that two_worlds has arguments for this route too.
   office.send(Server.people.invite("guest", "guest@example.com", :member))
-  office.send(Server.people.withdraw(people.id_of(office, "guest")))
+  office.send(Server.people.withdraw(id_of(office, "guest")))
   (helga, emre, id)
 }
 

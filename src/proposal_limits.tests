@@ -9,11 +9,11 @@ import server/saved_state
 import server/scenarios { TestClient, checkpoint, move_clock, wait }
 import ../share/homes { Flat, Home }
 import ../share/money { Euros, Rent }
-import ./account { signed_in }
 import ./berlin
 import ./board
 import ./growth { add_listing }
-import ./households {
+import ./helpers/accounts { signed_in }
+import ./helpers/households {
   change_home, details, on_board, pass_check, round_emre, round_helga, saved_details, with_aim,
 }
 import ./listings { Details }

@@ -1,15 +1,14 @@
 import tasks
 import server/scenarios { TestClient, kill, start, stored_rows }
-import ./account { signed_in }
 import ./checks { entry_of }
 import ./exchanges { march, position }
-import ./listings { Details }
-import ./households {
-  saved_details, change_home, emre_home, helga_home, lena_home, on_board, otto_home, pass_check,
+import ./helpers/accounts { set_disabled, signed_in }
+import ./helpers/households {
+  change_home, emre_home, helga_home, lena_home, on_board, otto_home, pass_check, saved_details,
   with_aim,
 }
+import ./listings { Details }
 import ./main { play }
-import ./people
 import ./swaps
 
 // The offer of this home, as `member` sees it on the board.
@@ -129,7 +128,7 @@ test "a proposal lapses when a listing changes or leaves the board" with scenari
       "paused" => emre.send(Server.listings.set_paused(true))
       "deleted" => emre.send(Server.listings.delete(Seen.of(saved_details(emre))))
       "sent back" => office.send(Server.checks.send_back(entry_of("emre"), "Wrong rent."))
-      else => office.send(Server.people.set_disabled(entry_of("emre").value.id, true))
+      else => set_disabled("emre", true)
     }
 
     expect helga.send(Server.proposals.accept(id)) fails e and e.message.contains("lapsed")
@@ -249,7 +248,7 @@ test "a no doesn't come back once the household that said it has proposed" with 
 test "disabling an account frees the household that had agreed with it" with scenarios {
   play(() => {
     (helga, _, id) = agreed_swap()
-    signed_in("admin").send(Server.people.set_disabled(entry_of("emre").value.id, true))
+    set_disabled("emre", true)
     expect helga.send(Server.proposals.call_off(id)) fails e
       and e.message == "This swap was called off."
     expect board_size(helga) == 0 and board_size(signed_in("admin")) == 1

@@ -2,9 +2,9 @@ import test_tabs { css }
 import time
 import server/scenarios { move_clock }
 import ../share/homes { Home }
-import ./account { signed_in }
 import ./exchanges { position }
-import ./households {
+import ./helpers/accounts { signed_in }
+import ./helpers/households {
   emre_for_10_years, helga_for_5_years, lena_home, on_board, round_emre, round_helga,
 }
 import ./main { play }

@@ -3,17 +3,16 @@ import test_tabs { css }
 import server/scenarios { checkpoint, wait }
 import ../share/homes { Home, Wish }
 import ../share/months
-import ./account { signed_in }
 import ./early_ends { end_with, ends_early }
 import ./exchanges { position }
-import ./households {
+import ./helpers/accounts { id_of, signed_in }
+import ./helpers/households {
   details, emre_again, helga_again, jonas_home, large_otto, on_board, pass_check, with_aim,
 }
 import ./listings
 import ./main { play }
 import ./notices { subjects }
 import ./payments { emre_pays_helga, listed_in, month }
-import ./people { id_of }
 import ./proposals { propose_to }
 import ./schedules { approve, figures, go_to, move_on, their_move }
 

@@ -3,7 +3,7 @@
 import time
 import ../share/homes { Flat, Wish }
 import ../share/stages { Stage }
-import ./households {
+import ./helpers/households {
   emre_home, emre_with_other_facts, emre_with_same_facts, helga_home, lena_home, round_emre,
   with_years,
 }

@@ -1,6 +1,6 @@
 import test_tabs { css }
 import server/scenarios
-import ./households { change_home, emre_home, helga_home, lena_home, on_board, with_aim }
+import ./helpers/households { change_home, emre_home, helga_home, lena_home, on_board, with_aim }
 import ./listings
 import ./main { catch_up, play }
 import ./proposals { agreed_swap, propose_to }

@@ -1,6 +1,6 @@
 import server/scenarios { TestClient }
-import ./account { signed_in }
-import ./households { details, emre_home, helga_home, lena_home, on_board }
+import ./helpers/accounts { signed_in }
+import ./helpers/households { details, emre_home, helga_home, lena_home, on_board }
 import ./main { play }
 import ./proposals { agreed_swap, propose_to }
 

@@ -1,18 +1,17 @@
 // Taking back a decline, as the office and both households see it.
 import test_tabs { css }
 import server/scenarios { checkpoint }
-import ./account { signed_in }
 import ./exchanges { position }
+import ./helpers/accounts { join_office, signed_in }
 import ./listings
 import ./main { catch_up, play }
 import ./payments { emre_pays_helga, listed_in }
-import ./people { id_of }
+import ./proposals
 import ./schedules { approve, figures, move_on }
 import ./take_backs {
   decline_with, has_changed, set_march, stage_of, take_back_as, their_agreement,
   their_declined_swap, too_late,
 }
-import ./proposals
 
 const button = "Take back the decline"
 
@@ -122,7 +121,7 @@ test "it isn't offered to a household, even in the office, or once the swap is c
     with scenarios, test_tabs {
   play(() => {
     (id, admin) = (their_declined_swap(), signed_in("admin"))
-    admin.send(Server.people.set_role(id_of(admin, "emre"), :staff))
+    join_office("emre")
     for name in ["helga", "emre"] {
       tab = signed_in(name).open_tab("/office/swaps/{id}")
       expect tab.has_text(css(".notice"), "Papers missing") and not tab.is_visible(button)

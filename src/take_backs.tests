@@ -10,21 +10,20 @@ import ../share/contacts { Contact }
 import ../share/homes { Aim, Flat, Home }
 import ../share/months { Years }
 import ../share/stages { Reason, Stage }
-import ./account { joined, signed_in }
-import ./exchanges { Decline, position }
+import ./board
 import ./checks { entry_of }
-import ./households {
+import ./exchanges { Decline, position }
+import ./helpers/accounts { invited, join_office, joined, set_disabled, signed_in }
+import ./helpers/households {
   change_home, details, emre_for_10_years, helga_for_5_years, lena_home, on_board, otto_home,
   pass_check, saved_details, with_aim, with_years,
 }
 import ./listings { Details }
 import ./main { play }
 import ./notices { subjects }
-import ./people { id_of, invited }
 import ./proposals { propose_to }
 import ./schedules { move_on }
 import ./swaps
-import ./board
 
 const taken_back = "The office has taken back its decline of your swap"
 pub const too_late = "A decline can only be taken back for 14 days."
@@ -160,7 +159,7 @@ test "no member takes back a decline, and nobody in the office their own" with s
       expect member.send(Server.exchanges.take_back(seen)) fails e and e.kind is :forbidden
     }
 
-    admin.send(Server.people.set_role(id_of(admin, "emre"), :staff))
+    join_office("emre")
     expect take_back_as(signed_in("emre"), id) fails e
       and e.message == "A colleague has to decide on your own swap."
     take_back_as(admin, id)
@@ -236,7 +235,7 @@ test "it's refused once either listing has changed or left the board" with scena
       :paused => member.send(Server.listings.set_paused(true))
       :deleted => member.send(Server.listings.delete(Seen.of(saved_details(member))))
       :sent_back => office.send(Server.checks.send_back(entry_of(name), "Wrong rent."))
-      :disabled => office.send(Server.people.set_disabled(id_of(office, name), true))
+      :disabled => set_disabled(name, true)
     }
 
     expect take_back_as(office, id) fails e and e.message == has_changed

@@ -3,9 +3,9 @@ import test_tabs { css }
 import server/scenarios
 import ../share/homes { Home }
 import ../share/money { Rent }
-import ./account { joined, signed_in }
-import ./households {
-  change_home, lena_home, details, emre_for_10_years, helga_for_5_years, on_board, round_emre,
+import ./helpers/accounts { joined, signed_in }
+import ./helpers/households {
+  change_home, details, emre_for_10_years, helga_for_5_years, lena_home, on_board, round_emre,
   round_helga, saved_details, with_years,
 }
 import ./listings

@@ -1,12 +1,12 @@
 // The households that the tests share.
 import calls { Edit }
 import server/scenarios { TestClient }
-import ../share/contacts { Contact }
-import ../share/homes { Aim, Flat, Home, Wish }
-import ../share/months { Years }
-import ./account { joined, signed_in }
-import ./checks { entry_of }
-import ./listings { Details }
+import ../../share/contacts { Contact }
+import ../../share/homes { Aim, Flat, Home, Wish }
+import ../../share/months { Years }
+import ../checks { entry_of }
+import ../listings { Details }
+import ./accounts { joined, signed_in }
 
 // Helga has had four rooms for decades, at an old rent. She wants two, and to pay €50 less.
 pub const helga_home = Home {
