@@ -4,12 +4,13 @@ import server/scenarios { TestClient }
 import ../share/homes { Flat, FlatNumber, Home }
 import ./checks { entry_shown_to }
 import ./early_ends { paid_months }
-import ./exchanges { march, position }
+import ./exchanges { position }
 import ./helpers/accounts { id_of, joined, signed_in }
+import ./helpers/dates { date, month }
 import ./helpers/households { details, emre_home, helga_home, listed, on_board, pass_check }
 import ./listings
 import ./main { play }
-import ./payments { month }
+import ./payments
 import ./people
 import ./proposals { propose_to }
 import ./schedules { agree_between, move_on }
@@ -107,7 +108,7 @@ fn list_twice(name: Str, home: Home) -> TestClient {
 
 // Leaves a listing to check, and a swap whose handover is due.
 fn do_office_work(name: Str, office: TestClient) {
-  _ = office.send(Server.payments.list(march(1).year_month()))
+  _ = office.send(Server.payments.list(month("2027-03")))
   _ = listed("waiting-{name}", home_for(name, helga_home, 6))
   downsizer = signed_in("downsizer-{name}")
   payer = signed_in("payer-{name}")
@@ -118,7 +119,7 @@ fn do_office_work(name: Str, office: TestClient) {
   // Each of these only works once. So that every other user can try it first, no request after it
   // may come from one of them or list them.
   (agreed, entry) = (position(downsizer, id), entry_shown_to(office, "newcomer-{name}"))
-  office.send(Server.exchanges.approve(agreed, march(1)))
+  office.send(Server.exchanges.approve(agreed, date("2027-03-01")))
   office.send(Server.checks.confirm(entry))
   office.send(Server.payments.end_early(paid, month("2030-12"), "Reason of {name}"))
   office.send(Server.people.invite("new-{name}", "new-{name}@example.com", :member))

@@ -3,13 +3,14 @@ import server/scenarios
 import ../share/homes { Home, Wish }
 import ./early_ends { end_with }
 import ./helpers/accounts { signed_in }
+import ./helpers/dates { go_to }
 import ./helpers/households {
   details, emre_again, helga_again, jonas_home, large_otto, pass_check, round_emre, round_helga,
 }
 import ./listings
 import ./main { play }
 import ./proposals { propose_to }
-import ./schedules { agree_between, approve, go_to, move_on, their_move }
+import ./schedules { agree_between, approve, move_on, their_move }
 import ./second_swaps { agree_again, growing_helga }
 
 fn notices_for(name: Str, address: Str) -> List<Text> {

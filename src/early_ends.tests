@@ -5,11 +5,12 @@ import test_tabs { css }
 import server/scenarios { TestClient, checkpoint, last_as_reply, power_loss, start, wait }
 import ../share/months { Span }
 import ./helpers/accounts { invited, join_office, set_disabled, signed_in }
+import ./helpers/dates { go_to, month }
 import ./helpers/households { helga_for_5_years, lena_home, round_emre, round_helga }
 import ./main { play }
 import ./notices { subjects }
-import ./payments { PaidMonths, emre_pays_helga, listed_in, month }
-import ./schedules { agree_between, approve, figures, go_to, move_on, their_move }
+import ./payments { PaidMonths, emre_pays_helga, listed_in }
+import ./schedules { agree_between, approve, figures, move_on, their_move }
 import ./swaps
 
 pub const ends_early = "The contribution from your swap ends early"

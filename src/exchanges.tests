@@ -2,13 +2,11 @@ import tasks
 import server/scenarios { TestClient, move_clock, power_loss, start, stored_rows }
 import ./checks { entry_of }
 import ./helpers/accounts { invited, set_disabled, signed_in }
+import ./helpers/dates { date }
 import ./helpers/households { details, emre_home, helga_home, listed, on_board }
 import ./listings
 import ./main { play }
 import ./proposals { agreed_swap, propose_to }
-
-// A scene starts on 1 March 2027, just after 10:00 in Berlin.
-pub fn march(day: Int) -> time.Date { time.Date.of(2027, 3, day) else panic("not a day in March") }
 
 pub fn position(viewer: TestClient, id: Str) -> Seen<Position> {
   swap = viewer.send(Server.swaps.one(id))
@@ -20,18 +18,20 @@ test "only the office decides, and only once both have agreed" with scenarios {
     (helga, emre) = (on_board("helga", helga_home), on_board("emre", emre_home))
     (id, office) = (propose_to(emre, helga_home), signed_in("admin"))
     expect office.send(Server.exchanges.list()).is_empty()
-    expect office.send(Server.exchanges.approve(position(emre, id), march(20))) fails e
+    expect office.send(Server.exchanges.approve(position(emre, id), date("2027-03-20"))) fails e
       and e.kind is :not_found
 
     helga.send(Server.proposals.accept(id))
     seen = position(helga, id)
-    expect helga.send(Server.exchanges.approve(seen, march(20))) fails e and e.kind is :forbidden
+    expect helga.send(Server.exchanges.approve(seen, date("2027-03-20"))) fails e
+      and e.kind is :forbidden
     expect office.send(Server.exchanges.complete(seen)) fails e
       and e.message == "This swap has to be approved first."
-    office.send(Server.exchanges.approve(seen, march(20)))
+    office.send(Server.exchanges.approve(seen, date("2027-03-20")))
     power_loss()
     start([])
-    expect position(emre, id).value == Position { id, stage: :approved, moving_day: march(20) }
+    expect position(emre, id).value
+      == Position { id, stage: :approved, moving_day: date("2027-03-20") }
     expect emre.send(Server.proposals.call_off(id)) fails e and e.kind is :forbidden
   })
 }
@@ -43,7 +43,7 @@ test "someone in the office is just a household in their own swap" with scenario
     signed_in("admin").send(Server.checks.confirm(entry_of("clerk")))
     id = propose_to(clerk, helga_home)
     helga.send(Server.proposals.accept(id))
-    expect clerk.send(Server.exchanges.approve(position(clerk, id), march(20))) fails e
+    expect clerk.send(Server.exchanges.approve(position(clerk, id), date("2027-03-20"))) fails e
       and e.message == "A colleague has to decide on your own swap."
     expect clerk.send(Server.swaps.one(id)).downsizer.costs is none
   })
@@ -52,14 +52,14 @@ test "someone in the office is just a household in their own swap" with scenario
 test "the days go by Berlin's clock" with scenarios {
   play(() => {
     ((_, _, id), office) = (agreed_swap(), signed_in("admin"))
-    office.send(Server.exchanges.approve(position(office, id), march(2)))
+    office.send(Server.exchanges.approve(position(office, id), date("2027-03-02")))
     move_clock(13h + 30m)
     expect office.send(Server.exchanges.complete(position(office, id))) fails e
       and e.message == "The moving day hasn't come yet."
 
     // It's now 00:30 on the 2nd in Berlin, and still the 1st in UTC.
     move_clock(1h)
-    expect office.send(Server.exchanges.approve(position(office, id), march(1))) fails e
+    expect office.send(Server.exchanges.approve(position(office, id), date("2027-03-01"))) fails e
       and e.message == "That day has already passed."
     office.send(Server.exchanges.complete(position(office, id)))
   })
@@ -68,7 +68,7 @@ test "the days go by Berlin's clock" with scenarios {
 test "a handover deletes both listings, and each can list their new flat" with scenarios {
   play(() => {
     ((helga, emre, id), office) = (agreed_swap(), signed_in("admin"))
-    office.send(Server.exchanges.approve(position(office, id), march(1)))
+    office.send(Server.exchanges.approve(position(office, id), date("2027-03-01")))
     office.send(Server.exchanges.complete(position(office, id)))
     expect stored_rows("listings").is_empty() and stored_rows("contacts").is_empty()
 
@@ -83,7 +83,7 @@ test "a handover deletes both listings, and each can list their new flat" with s
 test "a flat in an approved swap can't be listed by another account" with scenarios {
   play(() => {
     ((_, _, id), office) = (agreed_swap(), signed_in("admin"))
-    office.send(Server.exchanges.approve(position(office, id), march(20)))
+    office.send(Server.exchanges.approve(position(office, id), date("2027-03-20")))
     set_disabled("helga", true)
     _ = listed("hans", helga_home)
     expect office.send(Server.checks.confirm(entry_of("hans"))) fails e
@@ -95,7 +95,7 @@ test "a decision made on an old screen is refused" with scenarios {
   play(() => {
     ((_, _, id), office) = (agreed_swap(), signed_in("admin"))
     stale = position(office, id)
-    invited("clerk", :staff).0.send(Server.exchanges.approve(stale, march(20)))
+    invited("clerk", :staff).0.send(Server.exchanges.approve(stale, date("2027-03-20")))
     expect office.send(Server.exchanges.decline(stale, "No.")) fails e
       and e.message.contains("changed since")
   })
@@ -107,7 +107,7 @@ test "of an approval and a calling off at the same time, just one stands" with s
     seen = position(office, id)
     simulate(only: [], () => {
       (approval, calling_off) = tasks.all(
-        () => office.post_call(Server.exchanges.approve(seen, march(20))),
+        () => office.post_call(Server.exchanges.approve(seen, date("2027-03-20"))),
         () => helga.post_call(Server.proposals.call_off(id)),
       )
 

@@ -10,11 +10,11 @@ import ../share/homes { Home }
 import ../share/months
 import ./board
 import ./carry_overs
+import ./helpers/dates { date, month }
 import ./helpers/households { emre_home, helga_home }
 import ./listings
-import ./payments { month }
+import ./payments
 import ./proposals
-import ./schedules { date }
 import ./state { Listing, SavedContact, State }
 import ./swap_rows { Party, Step, Swap, Terms }
 import ./swaps

@@ -4,13 +4,14 @@ import test_tabs { BrowserTab, css }
 import server/scenarios { TestClient }
 import ../share/homes { Home }
 import ./helpers/accounts { signed_in }
+import ./helpers/dates { go_to }
 import ./helpers/households {
   change_home, details, emre_again, helga_again, jonas_home, large_otto, on_board, pass_check,
   with_aim,
 }
 import ./listings
 import ./main { catch_up, play }
-import ./schedules { approve, go_to, move_on, their_move }
+import ./schedules { approve, move_on, their_move }
 import ./swaps
 
 pub fn list_again(name: Str, home: Home) -> TestClient {

@@ -3,8 +3,9 @@ import tasks
 import test_tabs { css }
 import server/scenarios { TestClient, checkpoint, stored_rows, wait }
 import ./checks { entry_of }
-import ./exchanges { march, position }
+import ./exchanges { position }
 import ./helpers/accounts { invited, set_disabled, signed_in }
+import ./helpers/dates { date }
 import ./helpers/households {
   change_home, details, listed, on_board, pass_check, round_emre, round_helga, saved_details,
 }
@@ -131,7 +132,7 @@ fn bring_emre_to(situation: Situation, helga: TestClient, office: TestClient) {
       id = propose_to(helga, round_emre)
       emre.send(Server.proposals.accept(id))
       if situation is :approved {
-        office.send(Server.exchanges.approve(position(office, id), march(20)))
+        office.send(Server.exchanges.approve(position(office, id), date("2027-03-20")))
       }
     }
   }

@@ -3,8 +3,9 @@
 import server/scenarios { TestClient }
 import ../share/homes { Home }
 import ./board
-import ./exchanges { march, position }
+import ./exchanges { position }
 import ./helpers/accounts { signed_in }
+import ./helpers/dates { date }
 import ./helpers/households { emre_home, helga_home, lena_home, on_board, otto_home }
 import ./listings
 import ./main { play }
@@ -102,7 +103,7 @@ fn attempt(deed: Deed, member: TestClient, office: TestClient, other: Name) -> B
       :pause_and_resume => for is_paused in [true, false] {
         member.send(Server.listings.set_paused(is_paused))
       }
-      :approve => office.send(Server.exchanges.approve(position(member, id), march(20)))
+      :approve => office.send(Server.exchanges.approve(position(member, id), date("2027-03-20")))
       :decline => office.send(Server.exchanges.decline(position(member, id), "No."))
       :take_back => office.send(Server.exchanges.take_back(last_decline(member, id)))
     }

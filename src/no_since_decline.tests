@@ -5,6 +5,7 @@ import ../share/homes { Home }
 import ./board
 import ./exchanges { position }
 import ./helpers/accounts { set_disabled, signed_in }
+import ./helpers/dates { go_to }
 import ./helpers/households {
   change_home, emre_for_10_years, helga_for_5_years, on_board, pass_check,
 }
@@ -14,7 +15,7 @@ import ./notices { subjects }
 import ./proposals { propose_to }
 import ./swaps
 import ./take_backs {
-  decline_with, has_changed, last_decline, set_march, stage_of, take_back_as, their_declined_swap,
+  decline_with, has_changed, last_decline, stage_of, take_back_as, their_declined_swap,
 }
 
 fn propose_again() -> Text { propose_to(signed_in("helga"), emre_for_10_years) }
@@ -50,7 +51,7 @@ test "after a no it's refused as for a changed listing, and nothing comes of it"
     wait(5s)
     power_loss()
     start([])
-    set_march(4, "12:00")
+    go_to("2027-03-04", at: "12:00")
     since = checkpoint()
     expect_refused(id)
     for name in ["helga", "emre"] {

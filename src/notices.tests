@@ -1,7 +1,8 @@
 import server/scenarios { Checkpoint, checkpoint, last_as_reply, set_peer, wait }
 import ./checks { entry_of }
-import ./exchanges { march, position }
+import ./exchanges { position }
 import ./helpers/accounts { signed_in }
+import ./helpers/dates { date }
 import ./helpers/households { emre_home, helga_home, lena_home, listed, on_board, otto_home }
 import ./main { play }
 import ./proposals { agreed_swap, propose_to }
@@ -41,7 +42,7 @@ test "each household hears what others do to its swap, and no details" with scen
 
     emre.send(Server.proposals.accept(id))
     wait(5s)  // so that the emails about that have gone before they're out of date
-    office.send(Server.exchanges.approve(position(office, id), march(20)))
+    office.send(Server.exchanges.approve(position(office, id), date("2027-03-20")))
     expect subjects(since, "lena") == ["A proposal has lapsed"]
     expect subjects(since, "emre")
       == ["A household would like to swap with you", "The office has set your moving day"]
@@ -86,7 +87,7 @@ test "the office is reminded of a swap to approve, and of a handover on its day"
     ((_, _, id), office, since) = (agreed_swap(), signed_in("admin"), checkpoint())
     wait(24h)
     expect subjects(since, "admin").size == 1
-    office.send(Server.exchanges.approve(position(office, id), march(4)))
+    office.send(Server.exchanges.approve(position(office, id), date("2027-03-04")))
     wait(24h)
     expect subjects(since, "admin").size == 1
     wait(24h)

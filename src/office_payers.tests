@@ -4,12 +4,13 @@ import server/scenarios
 import ./early_ends { end_with }
 import ./exchanges { position }
 import ./helpers/accounts { join_office, signed_in }
+import ./helpers/dates { date, go_to }
 import ./helpers/households {
   emre_again, helga_again, jonas_home, large_otto, lena_home, otto_home,
 }
 import ./main { play }
 import ./payments { listed_in }
-import ./schedules { agree_between, approve, date, go_to, their_move }
+import ./schedules { agree_between, approve, their_move }
 import ./second_swaps { agree_again }
 import ./take_backs { stage_of, take_back_as }
 

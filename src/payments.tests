@@ -2,13 +2,12 @@ import test_tabs { css }
 import server/scenarios { anonymous, move_clock }
 import ../share/homes { Flat, Home }
 import ./helpers/accounts { signed_in }
+import ./helpers/dates { go_to, month }
 import ./helpers/households {
   emre_for_10_years, helga_for_5_years, lena_home, round_emre, round_helga, with_years,
 }
 import ./main { play }
-import ./schedules { agree_between, approve, go_to, move_on, their_move }
-
-pub fn month(text: Str) -> time.YearMonth { time.YearMonth.parse(text) else panic("not a month") }
+import ./schedules { agree_between, approve, move_on, their_move }
 
 // Each row of the office's list for that month, in a few words.
 pub fn listed_in(text: Str) -> List<Text> {

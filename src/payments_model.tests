@@ -7,12 +7,13 @@ import ../share/money { Euros, Rent }
 import ./early_ends { end_with }
 import ./exchanges { position }
 import ./helpers/accounts { joined, signed_in }
+import ./helpers/dates { date, today }
 import ./helpers/households { details, pass_check, round_emre, round_helga, with_years }
 import ./listings
 import ./main { play }
 import ./payments
 import ./proposals { propose_to }
-import ./schedules { approve, date }
+import ./schedules { approve }
 
 type Name = ann | bo | cy
 type FewYears = Int where 1 <= it <= 2
@@ -35,8 +36,6 @@ data Paid { id: Text, payer: Name, receiver: Name, amount: Euros, months: List<Y
 
 // `flats` has each household's flat number.
 type Model { paid: List<Paid> = [], flats: List<Int> = [100, 30, 9] }
-
-fn today() -> time.Date { signed_in("admin").send(Server.exchanges.today()) }
 
 // Returns the id of the swap that the two have agreed to.
 fn Model.agree(self, receiver: Name, payer: Name, years: FewYears?, amount: Euros) -> Text {

@@ -9,15 +9,16 @@ import ../share/homes { Flat, Home, Wish }
 import ./account
 import ./checks { entry_of }
 import ./early_ends { end_with, paid_months }
-import ./exchanges { march, position }
+import ./exchanges { position }
 import ./helpers/accounts { id_of, invited, joined, signed_in }
+import ./helpers/dates { date, month }
 import ./helpers/households {
   details, emre_again, emre_home, helga_again, helga_home, jonas_home, large_otto, lena_home,
   on_board, otto_home, saved_details, with_aim, with_years,
 }
 import ./listings { Details }
 import ./main { play }
-import ./payments { month }
+import ./payments
 import ./people
 import ./proposals { offer_of, propose_to }
 import ./reset
@@ -44,7 +45,7 @@ fn old_hand(name: Str) -> TestClient {
   take_back_as(office, declined)
   decline_with(declined, "Still no.")
   id = agree(otto, member, lena_home)
-  office.send(Server.exchanges.approve(position(member, id), march(1)))
+  office.send(Server.exchanges.approve(position(member, id), date("2027-03-01")))
   office.send(Server.exchanges.complete(position(member, id)))
   end_with(office, id, "2030-12")
 
@@ -302,7 +303,7 @@ test "a payer can't tell whom their receiver has swapped with since" with scenar
 
 fn hand_over(id: Text) -> Reply {
   office = signed_in("admin")
-  office.send(Server.exchanges.approve(position(office, id), march(1)))
+  office.send(Server.exchanges.approve(position(office, id), date("2027-03-01")))
   office.post_call(Server.exchanges.complete(position(office, id)))
 }
 

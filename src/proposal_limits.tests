@@ -13,6 +13,7 @@ import ./berlin
 import ./board
 import ./growth { add_listing }
 import ./helpers/accounts { signed_in }
+import ./helpers/dates { go_to }
 import ./helpers/households {
   change_home, details, on_board, pass_check, round_emre, round_helga, saved_details, with_aim,
 }
@@ -23,24 +24,18 @@ import ./state { State }
 import ./swap_rows { Party, Step, Swap, Terms }
 import ./swaps
 
-// Moves the clock to that time in Berlin, in the January after the scene begins.
-fn set_january(day: Int, clock: Str) {
-  moment = time.parse("2028-01-{day.zero_pad(2)}T{clock}:00+01:00") else panic("not a time")
-  move_clock(Duration.from_ms(moment.ms() - checkpoint().at))
-}
-
 // Emre proposes to Helga at 10:00 on 1, 2 and 3 January, and withdraws each time. It's then the
 // 4th.
 fn after_three_proposals() -> (TestClient, TestClient) {
-  set_january(1, "09:00")
+  go_to("2028-01-01", at: "09:00")
   (helga, emre) = (on_board("helga", round_helga), on_board("emre", round_emre))
   for day in 1..=3 {
-    set_january(day, "10:00")
+    go_to("2028-01-0{day}", at: "10:00")
     emre.send(Server.proposals.say_no(propose_to(emre, round_helga)))
     wait(5s)
   }
 
-  set_january(4, "10:00")
+  go_to("2028-01-04", at: "10:00")
   (helga, emre)
 }
 
@@ -76,10 +71,10 @@ test "editing and relisting reset nothing, and the limit ends after just 720 hou
     pass_check("emre")
     expect propose_to(emre, round_helga) fails e and e.message == refusal
 
-    set_january(31, "09:59")
+    go_to("2028-01-31", at: "09:59")
     returning = signed_in("emre")
     expect propose_to(returning, round_helga) fails e and e.message == refusal
-    set_january(31, "10:00")
+    go_to("2028-01-31", at: "10:00")
     _ = propose_to(returning, round_helga)
   })
 }

@@ -1,8 +1,9 @@
 import tasks
 import server/scenarios { TestClient, kill, start, stored_rows }
 import ./checks { entry_of }
-import ./exchanges { march, position }
+import ./exchanges { position }
 import ./helpers/accounts { set_disabled, signed_in }
+import ./helpers/dates { date }
 import ./helpers/households {
   change_home, emre_home, helga_home, lena_home, on_board, otto_home, pass_check, saved_details,
   with_aim,
@@ -171,7 +172,7 @@ test "an address and a phone number are fixed too, until the swap is over" with 
   play(() => {
     ((helga, emre, id), office) = (agreed_swap(), signed_in("admin"))
     if is_approved {
-      office.send(Server.exchanges.approve(position(office, id), march(20)))
+      office.send(Server.exchanges.approve(position(office, id), date("2027-03-20")))
     }
 
     saved = saved_details(helga)

@@ -1,16 +1,14 @@
 import test_tabs { css }
-import time
 import server/scenarios { move_clock }
 import ../share/homes { Home }
 import ./exchanges { position }
 import ./helpers/accounts { signed_in }
+import ./helpers/dates { date, go_to }
 import ./helpers/households {
   emre_for_10_years, helga_for_5_years, lena_home, on_board, round_emre, round_helga,
 }
 import ./main { play }
 import ./proposals { propose_to }
-
-pub fn date(text: Str) -> time.Date { time.Date.parse(text) else panic("not a date") }
 
 // Puts both homes on the board, and returns the id of the swap that their households agree to.
 pub fn agree_between(one: Str, one_home: Home, other: Str, other_home: Home) -> Text {
@@ -23,12 +21,6 @@ pub fn agree_between(one: Str, one_home: Home, other: Str, other_home: Home) -> 
 pub fn approve(id: Text, moving_day: Str) {
   office = signed_in("admin")
   office.send(Server.exchanges.approve(position(office, id), date(moving_day)))
-}
-
-// Sets the server's clock to that day, at about ten in the morning. Sessions may end meanwhile.
-pub fn go_to(day: Str) {
-  today = signed_in("admin").send(Server.exchanges.today())
-  move_clock(24h * time.days_between(today, date(day)))
 }
 
 // The office approves the swap for that day, and records the handover then.

@@ -6,15 +6,16 @@ import ../share/months
 import ./early_ends { end_with, ends_early }
 import ./exchanges { position }
 import ./helpers/accounts { id_of, signed_in }
+import ./helpers/dates { month }
 import ./helpers/households {
   details, emre_again, helga_again, jonas_home, large_otto, on_board, pass_check, with_aim,
 }
 import ./listings
 import ./main { play }
 import ./notices { subjects }
-import ./payments { emre_pays_helga, listed_in, month }
+import ./payments { emre_pays_helga, listed_in }
 import ./proposals { propose_to }
-import ./schedules { approve, figures, go_to, move_on, their_move }
+import ./schedules { approve, figures, move_on, their_move }
 
 // Someone who has moved lists their new flat, and agrees a swap with a newcomer. Returns its id.
 pub fn agree_again(name: Str, home: Home, newcomer: Str, newcomers_home: Home) -> Text {

@@ -3,14 +3,14 @@ import test_tabs { css }
 import server/scenarios { checkpoint }
 import ./exchanges { position }
 import ./helpers/accounts { join_office, signed_in }
+import ./helpers/dates { go_to }
 import ./listings
 import ./main { catch_up, play }
 import ./payments { emre_pays_helga, listed_in }
 import ./proposals
 import ./schedules { approve, figures, move_on }
 import ./take_backs {
-  decline_with, has_changed, set_march, stage_of, take_back_as, their_agreement,
-  their_declined_swap, too_late,
+  decline_with, has_changed, stage_of, take_back_as, their_agreement, their_declined_swap, too_late,
 }
 
 const button = "Take back the decline"
@@ -56,9 +56,9 @@ test "a swap that had been approved has to be approved afresh" with scenarios, t
   play(() => {
     id = their_agreement()
     approve(id, "2027-03-20")
-    set_march(2, "10:00")
+    go_to("2027-03-02", at: "10:00")
     decline_with(id, "Papers missing")
-    set_march(3, "12:00")
+    go_to("2027-03-03", at: "12:00")
     office = signed_in("admin")
     take_back_as(office, id)
     expect position(office, id).value.moving_day is none
@@ -77,11 +77,11 @@ test "after 14 days a new page doesn't offer it, and an old one is refused"
     with scenarios, test_tabs {
   play(() => {
     id = their_declined_swap()
-    set_march(16, "09:59")
+    go_to("2027-03-16", at: "09:59")
     office = signed_in("admin")
     earlier = office.open_tab("/office/swaps/{id}")
     earlier.click(button)
-    set_march(16, "10:00")
+    go_to("2027-03-16", at: "10:00")
     earlier.click("Yes, take it back")
     expect earlier.has_text(css("body"), too_late) and stage_of(id) is :declined
 
@@ -95,14 +95,14 @@ test "a second decline shows only its own reason, and can be taken back too"
   play(() => {
     id = their_declined_swap()
     take_back_as(signed_in("admin"), id)
-    set_march(10, "10:00")
+    go_to("2027-03-10", at: "10:00")
     decline_with(id, "Arrears")
     for name in ["helga", "emre"] {
       expect signed_in(name).open_tab("/swaps/{id}").texts(css(".notice"))
         == ["The office has declined this swap. Arrears"]
     }
 
-    set_march(20, "10:00")
+    go_to("2027-03-20", at: "10:00")
     office = signed_in("admin").open_tab("/office/swaps/{id}")
     office.click(button)
     office.click("Yes, take it back")

@@ -2,7 +2,6 @@
 import calls { Edit, Seen }
 import sim
 import tasks
-import time
 import server/scenarios {
   TestClient, checkpoint, last_as_reply, move_clock, power_loss, start, wait,
 }
@@ -14,6 +13,7 @@ import ./board
 import ./checks { entry_of }
 import ./exchanges { Decline, position }
 import ./helpers/accounts { invited, join_office, joined, set_disabled, signed_in }
+import ./helpers/dates { go_to }
 import ./helpers/households {
   change_home, details, emre_for_10_years, helga_for_5_years, lena_home, on_board, otto_home,
   pass_check, saved_details, with_aim, with_years,
@@ -42,12 +42,6 @@ pub fn take_back_as(office: TestClient, id: Str) {
   office.send(Server.exchanges.take_back(last_decline(office, id)))
 }
 
-// Moves the clock to that time in Berlin, in March 2027.
-pub fn set_march(day: Int, clock: Str) {
-  moment = time.parse("2027-03-{day.zero_pad(2)}T{clock}:00+01:00") else panic("not a time")
-  move_clock(Duration.from_ms(moment.ms() - checkpoint().at))
-}
-
 // Helga proposes on 1 March, after withdrawing as many proposals as given, and Emre agrees.
 pub fn their_agreement(withdrawn: Int = 0) -> Text {
   (helga, emre) = (on_board("helga", helga_for_5_years), on_board("emre", emre_for_10_years))
@@ -64,10 +58,10 @@ pub fn their_agreement(withdrawn: Int = 0) -> Text {
 pub fn their_declined_swap(withdrawn: Int = 0) -> Text {
   (id, office) = (their_agreement(withdrawn), signed_in("admin"))
   seen = position(office, id)
-  set_march(2, "10:00")
+  go_to("2027-03-02", at: "10:00")
   office.send(Server.exchanges.decline(seen, "Papers missing"))
   wait(5s)
-  set_march(3, "12:00")
+  go_to("2027-03-03", at: "12:00")
   id
 }
 
@@ -105,10 +99,10 @@ test "a decline can be taken back for just 336 hours" with scenarios {
   (clock, is_in_time) = each(("09:59", true), ("10:00", false))
   play(() => {
     id = their_declined_swap()
-    set_march(16, "09:00")
+    go_to("2027-03-16", at: "09:00")
     office = signed_in("admin")
     seen = last_decline(office, id)
-    set_march(16, clock)
+    go_to("2027-03-16", at: clock)
     if is_in_time {
       office.send(Server.exchanges.take_back(seen))
     } else {
@@ -125,7 +119,7 @@ test "a second decline starts the 14 days anew, and an old screen can't take it 
     id = their_declined_swap()
     first = last_decline(signed_in("admin"), id)
     take_back_as(signed_in("admin"), id)
-    set_march(10, "10:00")
+    go_to("2027-03-10", at: "10:00")
     decline_with(id, "Arrears")
     for name in ["helga", "emre"] {
       expect signed_in(name).send(Server.swaps.one(id)).office_note == "Arrears"
@@ -133,7 +127,7 @@ test "a second decline starts the 14 days anew, and an old screen can't take it 
 
     expect signed_in("admin").send(Server.exchanges.take_back(first)) fails e
       and e.message.contains("changed since")
-    set_march(20, "10:00")
+    go_to("2027-03-20", at: "10:00")
     take_back_as(signed_in("admin"), id)
     expect signed_in("emre").send(Server.swaps.one(id)).history.map(it => it.stage)
       == [:proposed, :agreed, :declined, :agreed, :declined, :agreed]
@@ -205,7 +199,7 @@ test "a decline from before the server last started can be taken back" with scen
     id = their_declined_swap()
     power_loss()
     start([])
-    set_march(5, "10:00")
+    go_to("2027-03-05", at: "10:00")
     take_back_as(signed_in("admin"), id)
     expect stage_of(id) is :agreed
   })
