@@ -7,13 +7,11 @@ import ../share/months { Span }
 import ./helpers/accounts { invited, join_office, set_disabled, signed_in }
 import ./helpers/dates { go_to, month }
 import ./helpers/households { helga_for_5_years, lena_home, round_emre, round_helga }
+import ./helpers/inboxes { ends_early_subject, inbox }
 import ./main { play }
-import ./notices { subjects }
 import ./payments { PaidMonths, emre_pays_helga, listed_in }
 import ./schedules { agree_between, approve, figures, move_on, their_move }
 import ./swaps
-
-pub const ends_early = "The contribution from your swap ends early"
 
 pub fn paid_months(viewer: TestClient, id: Str) -> Seen<PaidMonths> {
   span = viewer.send(Server.swaps.one(id)).schedule?.actual else Span { first: 0, last: none }
@@ -50,7 +48,7 @@ test "the office ends a contribution, and both households see that beside what t
     tab.click("Yes, end it")
     expect tab.count(css("dialog")) == 0
 
-    for name in ["helga", "emre"] { expect subjects(since, name) == [ends_early] }
+    for name in ["helga", "emre"] { expect inbox(since, name) == [ends_early_subject] }
     for secret in ["Berlin", "August", "2,550"] { expect since.places_reached(secret).is_empty() }
     for name in ["helga", "emre", "admin"] {
       theirs = signed_in(name).open_tab("/swaps/{id}")
@@ -91,7 +89,7 @@ test "the last month is the current one or later, and earlier than the last so f
     since = checkpoint()
     end_with(office, id, "2028-06")
     expect listed_in("2028-06") == [emre_pays_helga] and listed_in("2028-07").is_empty()
-    expect subjects(since, "emre") == [ends_early]
+    expect inbox(since, "emre") == [ends_early_subject]
     expect last_as_reply(since.outgoing_calls("MAIL emre@"))
       .contains("The office can tell you more.")
   })

@@ -6,7 +6,7 @@ import tasks
 import server/scenarios { start, wait }
 import ./helpers/accounts { signed_in }
 import ./helpers/households { lena_home, on_board, otto_home }
-import ./mail_order { declined, taken_back }
+import ./helpers/inboxes { declined_subject, inbox, taken_back_subject }
 import ./main { play_beside }
 import ./proposals { propose_to }
 import ./take_backs { decline_with, take_back_as, their_agreement }
@@ -46,7 +46,7 @@ fn take_mail(client: net.Conn) {
     if is_in_mail {
       if line.strip_prefix("Subject: ") is some(words) { subject = words }
       if line != "." { continue }
-      if subject == declined { _ = tasks.sleep(20s) }
+      if subject == declined_subject { _ = tasks.sleep(20s) }
       Delivery.deliver(name, subject)
     }
 
@@ -74,7 +74,9 @@ test "an email that the relay is slow to take isn't overtaken" with scenarios {
     wait(1s)
     take_back_as(signed_in("admin"), id)
     wait(1m)
-    for name in ["helga", "emre"] { expect Delivery.inbox(name) == [declined, taken_back] }
+    for name in ["helga", "emre"] {
+      expect Delivery.inbox(name) == [declined_subject, taken_back_subject]
+    }
   })
 }
 

@@ -2,22 +2,15 @@
 import server/scenarios { Checkpoint, checkpoint, kill, last_as_reply, set_peer, start, wait }
 import ../share/stages { Stage }
 import ./checks { entry_of }
-import ./early_ends { end_with, ends_early }
+import ./early_ends { end_with }
 import ./exchanges { position }
 import ./helpers/accounts { signed_in }
 import ./helpers/households { emre_home, listed, pass_check }
+import ./helpers/inboxes { declined_subject, ends_early_subject, inbox, taken_back_subject }
 import ./main { play }
 import ./proposals
 import ./schedules { approve, move_on }
 import ./take_backs { decline_with, stage_of, take_back_as, their_agreement }
-
-pub const declined = "The office has declined your swap"
-pub const taken_back = "The office has taken back its decline of your swap"
-
-// The subjects of someone's emails, in the order that they went out.
-pub fn inbox(since: Checkpoint, name: Str) -> List<Text> {
-  since.outgoing_calls("MAIL {name}@example.com").map(it => last_as_reply([it]).header("subject"))
-}
 
 // Takes two steps a minute apart while mail is down, and then waits for all that's queued.
 fn during_outage(restarts: Bool = false, first: fn(), second: fn()) -> Checkpoint {
@@ -46,7 +39,7 @@ test "after an outage, the last email says that the decline was taken back" with
       () => decline_with(id, "Papers missing"),
       () => take_back_as(signed_in("admin"), id),
     )
-    for name in ["helga", "emre"] { expect inbox(since, name).last() == taken_back }
+    for name in ["helga", "emre"] { expect inbox(since, name).last() == taken_back_subject }
   })
 }
 
@@ -59,7 +52,7 @@ test "or that an approved swap was declined" with scenarios {
       () => approve(id, "2027-03-20"),
       () => decline_with(id, "Papers missing"),
     )
-    for name in ["helga", "emre"] { expect inbox(since, name).last() == declined }
+    for name in ["helga", "emre"] { expect inbox(since, name).last() == declined_subject }
   })
 }
 
@@ -70,7 +63,7 @@ test "or that a completed swap's contribution ends early" with scenarios {
       () => move_on(id, "2027-03-01"),
       () => end_with(signed_in("admin"), id, "2027-08"),
     )
-    for name in ["helga", "emre"] { expect inbox(since, name).last() == ends_early }
+    for name in ["helga", "emre"] { expect inbox(since, name).last() == ends_early_subject }
   })
 }
 
@@ -96,10 +89,10 @@ data Turn { relay: Relay, deed: Deed, pause: Seconds, restarts: Bool }
 
 table subject_for(deed: Deed) -> Str {
   :approve   => "The office has set your moving day"
-  :decline   => declined
-  :take_back => taken_back
+  :decline   => declined_subject
+  :take_back => taken_back_subject
   :complete  => "Your swap is complete"
-  :end_early => ends_early
+  :end_early => ends_early_subject
   :call_off  => "Your swap was called off"
 }
 

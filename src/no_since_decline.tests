@@ -9,9 +9,9 @@ import ./helpers/dates { go_to }
 import ./helpers/households {
   change_home, emre_for_10_years, helga_for_5_years, on_board, pass_check,
 }
+import ./helpers/inboxes { inbox }
 import ./listings
 import ./main { play }
-import ./notices { subjects }
 import ./proposals { propose_to }
 import ./swaps
 import ./take_backs {
@@ -55,7 +55,7 @@ test "after a no it's refused as for a changed listing, and nothing comes of it"
     since = checkpoint()
     expect_refused(id)
     for name in ["helga", "emre"] {
-      expect subjects(since, name).is_empty()
+      expect inbox(since, name).is_empty()
       expect not signed_in(name).post_call(Server.swaps.mine()).contains("straße")
     }
 

@@ -4,15 +4,9 @@ import ./exchanges { position }
 import ./helpers/accounts { signed_in }
 import ./helpers/dates { date }
 import ./helpers/households { emre_home, helga_home, lena_home, listed, on_board, otto_home }
+import ./helpers/inboxes { inbox }
 import ./main { play }
 import ./proposals { agreed_swap, propose_to }
-
-// Waits for the queue to empty, and returns the subjects in alphabetical order.
-pub fn subjects(since: Checkpoint, name: Str) -> List<Text> {
-  wait(5s)
-  mails = since.outgoing_calls("MAIL {name}@example.com")
-  mails.map(mail => last_as_reply([mail]).header("subject")).sorted()
-}
 
 test "a checked listing is announced to its owner, and to those it matches" with scenarios {
   play(() => {
@@ -20,12 +14,12 @@ test "a checked listing is announced to its owner, and to those it matches" with
     wait(5s)
     since = checkpoint()
     signed_in("admin").send(Server.checks.confirm(entry_of("otto")))
-    expect subjects(since, "otto") == ["Your flat is on the board"]
-    expect subjects(since, "lena") == ["A new flat matches yours"]
-    expect subjects(since, "emre").is_empty()
+    expect inbox(since, "otto") == ["Your flat is on the board"]
+    expect inbox(since, "lena") == ["A new flat matches yours"]
+    expect inbox(since, "emre").is_empty()
 
     signed_in("admin").send(Server.checks.send_back(entry_of("emre"), "Wrong rent."))
-    expect subjects(since, "emre") == ["The office has sent your listing back"]
+    expect inbox(since, "emre") == ["The office has sent your listing back"]
   })
 }
 
@@ -36,17 +30,17 @@ test "each household hears what others do to its swap, and no details" with scen
     wait(5s)
     since = checkpoint()
     (id, _) = (propose_to(helga, emre_home), propose_to(lena, helga_home))
-    expect subjects(since, "emre") == ["A household would like to swap with you"]
+    expect inbox(since, "emre") == ["A household would like to swap with you"]
     expect last_as_reply(since.outgoing_calls("MAIL emre@example.com"))
       .contains("https://app.example/swaps/{id}")
 
     emre.send(Server.proposals.accept(id))
     wait(5s)  // so that the emails about that have gone before they're out of date
     office.send(Server.exchanges.approve(position(office, id), date("2027-03-20")))
-    expect subjects(since, "lena") == ["A proposal has lapsed"]
-    expect subjects(since, "emre")
+    expect inbox(since, "lena") == ["A proposal has lapsed"]
+    expect inbox(since, "emre")
       == ["A household would like to swap with you", "The office has set your moving day"]
-    expect subjects(since, "helga").has("You've both agreed to your swap")
+    expect inbox(since, "helga").has("You've both agreed to your swap")
     for secret in ["straße", "030 555", "160.50"] { expect since.places_reached(secret).is_empty() }
   })
 }
@@ -61,7 +55,7 @@ test "an email waits while the relay is down" with scenarios {
     since = checkpoint()
     set_peer("smtp", :ok)
     wait(10m)
-    expect subjects(since, "emre") == ["Your swap was called off"]
+    expect inbox(since, "emre") == ["Your swap was called off"]
   })
 }
 
@@ -70,15 +64,15 @@ test "the office gets one reminder a morning, while something is waiting" with s
     _ = (listed("helga", helga_home), listed("emre", emre_home))
     since = checkpoint()
     wait(24h)
-    expect subjects(since, "admin") == ["Something is waiting for the office"]
-    expect subjects(since, "helga").is_empty()
+    expect inbox(since, "admin") == ["Something is waiting for the office"]
+    expect inbox(since, "helga").is_empty()
 
     for name in ["helga", "emre"] {
       signed_in("admin").send(Server.checks.confirm(entry_of(name)))
     }
 
     wait(24h)
-    expect subjects(since, "admin").size == 1
+    expect inbox(since, "admin").size == 1
   })
 }
 
@@ -86,11 +80,11 @@ test "the office is reminded of a swap to approve, and of a handover on its day"
   play(() => {
     ((_, _, id), office, since) = (agreed_swap(), signed_in("admin"), checkpoint())
     wait(24h)
-    expect subjects(since, "admin").size == 1
+    expect inbox(since, "admin").size == 1
     office.send(Server.exchanges.approve(position(office, id), date("2027-03-04")))
     wait(24h)
-    expect subjects(since, "admin").size == 1
+    expect inbox(since, "admin").size == 1
     wait(24h)
-    expect subjects(since, "admin").size == 2
+    expect inbox(since, "admin").size == 2
   })
 }

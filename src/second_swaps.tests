@@ -3,16 +3,16 @@ import test_tabs { css }
 import server/scenarios { checkpoint, wait }
 import ../share/homes { Home, Wish }
 import ../share/months
-import ./early_ends { end_with, ends_early }
+import ./early_ends { end_with }
 import ./exchanges { position }
 import ./helpers/accounts { id_of, signed_in }
 import ./helpers/dates { month }
 import ./helpers/households {
   details, emre_again, helga_again, jonas_home, large_otto, on_board, pass_check, with_aim,
 }
+import ./helpers/inboxes { ends_early_subject, inbox }
 import ./listings
 import ./main { play }
-import ./notices { subjects }
 import ./payments { emre_pays_helga, listed_in }
 import ./proposals { propose_to }
 import ./schedules { approve, figures, move_on, their_move }
@@ -34,9 +34,9 @@ test "a receiver's next move ends the contribution, and the payer learns no more
     second = agree_again("helga", helga_again, "jonas", jonas_home)
     since = checkpoint()
     move_on(second, "2029-09-15")
-    expect subjects(since, "emre").count(it => it == ends_early) == 1
-    expect not subjects(since, "helga").has(ends_early)
-      and not subjects(since, "jonas").has(ends_early)
+    expect inbox(since, "emre").count(it => it == ends_early_subject) == 1
+    expect not inbox(since, "helga").has(ends_early_subject)
+      and not inbox(since, "jonas").has(ends_early_subject)
 
     tab = signed_in("emre").open_tab("/swaps/{first}")
     expect tab.has_text(css(".actual"), "helga has moved again, which ends the contribution.")
@@ -81,7 +81,7 @@ test "it ends even if the next swap has no contribution, or the receiver pays in
     _ = their_move()
     since = checkpoint()
     move_on(agree_again("helga", home, "jonas", other), "2029-09-01")
-    expect subjects(since, "emre").has(ends_early)
+    expect inbox(since, "emre").has(ends_early_subject)
     expect listed_in("2029-08").any(it => it.starts_with("emre"))
     expect not listed_in("2029-09").any(it => it.starts_with("emre"))
   })
@@ -96,7 +96,7 @@ test "if it ends by then anyway, the payer hears nothing of the move" with scena
     wait(5s)
     since = checkpoint()
     move_on(agree_again("helga", helga_again, "jonas", jonas_home), "2029-09-15")
-    expect subjects(since, "emre").has(ends_early) == is_told
+    expect inbox(since, "emre").has(ends_early_subject) == is_told
     tab = signed_in("emre").open_tab("/swaps/{first}")
     expect tab.has_text(css(".actual"), "has moved again") == is_told
     expect tab.texts(css(".actual dd"))[2] == count
@@ -108,7 +108,7 @@ test "a payer who swaps again goes on paying" with scenarios {
     _ = their_move()
     since = checkpoint()
     move_on(agree_again("emre", emre_again, "otto", large_otto), "2030-01-01")
-    for name in ["emre", "helga"] { expect not subjects(since, name).has(ends_early) }
+    for name in ["emre", "helga"] { expect not inbox(since, name).has(ends_early_subject) }
     expect listed_in("2030-01")
       == ["emre (5) pays otto (1) 100.00", "emre (5) pays helga (2) 150.00"]
     expect signed_in("admin").send(Server.payments.list(none)).total == 250

@@ -18,14 +18,13 @@ import ./helpers/households {
   change_home, details, emre_for_10_years, helga_for_5_years, lena_home, on_board, otto_home,
   pass_check, saved_details, with_aim, with_years,
 }
+import ./helpers/inboxes { inbox, taken_back_subject }
 import ./listings { Details }
 import ./main { play }
-import ./notices { subjects }
 import ./proposals { propose_to }
 import ./schedules { move_on }
 import ./swaps
 
-const taken_back = "The office has taken back its decline of your swap"
 pub const too_late = "A decline can only be taken back for 14 days."
 
 pub fn last_decline(viewer: TestClient, id: Str) -> Seen<Decline> {
@@ -75,7 +74,7 @@ test "the same swap is agreed again, and each household gets one email with no d
     (id, since) = (their_declined_swap(), checkpoint())
     expect flats_on_board() == 2
     take_back_as(signed_in("admin"), id)
-    for name in ["helga", "emre"] { expect subjects(since, name) == [taken_back] }
+    for name in ["helga", "emre"] { expect inbox(since, name) == [taken_back_subject] }
     expect last_as_reply(since.outgoing_calls("MAIL emre@"))
       .contains("https://app.example/swaps/{id}")
     for secret in ["straße", "030 555", "€", "Papers"] {
@@ -173,7 +172,7 @@ test "when two colleagues take it back at the same time, it happens once" with s
 
       expect (first.status(), second.status()) is (200, 400) | (400, 200)
       expect admin.send(Server.swaps.one(id)).history.size == 4
-      for name in ["helga", "emre"] { expect subjects(since, name) == [taken_back] }
+      for name in ["helga", "emre"] { expect inbox(since, name) == [taken_back_subject] }
     })
   })
 }
