@@ -4,7 +4,8 @@ import ../share/homes { Flat, Home, Rooms }
 import ../share/money { Euros, Rent }
 import ./helpers/accounts { joined, signed_in }
 import ./helpers/households {
-  emre_home, helga_home, lena_home, listed, on_board, otto_home, round_emre, round_helga, with_aim,
+  emre_home, helga_home, lena_home, listed, marta_home, on_board, otto_home, with_aim, with_years,
+  yusuf_home,
 }
 import ./listings
 import ./main { play }
@@ -40,13 +41,13 @@ test "a paused or unchecked listing isn't on the board" with scenarios {
 
 test "a downsizer's matches come cheapest first, with what each costs" with scenarios, test_tabs {
   play(() => {
-    helga = on_board("helga", helga_home)
-    tab = helga.open_tab("/")
+    marta = on_board("marta", marta_home)
+    tab = marta.open_tab("/")
     expect tab.has_text(css(".empty"), "Nothing matches yet.")
     expect tab.is_visible(
       "Smaller flats in which you'd pay at most €560 a month, while any contribution runs."
     )
-    _ = (on_board("emre", emre_home), on_board("lena", lena_home), on_board("otto", otto_home))
+    _ = (on_board("yusuf", yusuf_home), on_board("lena", lena_home), on_board("otto", otto_home))
     tab.reload()
     expect tab.texts(css(".match h2")) == ["2.5 rooms in Lichtenberg", "2 rooms in Neukölln"]
     expect tab.texts(css(".outcome"))
@@ -63,8 +64,8 @@ test "a downsizer's matches come cheapest first, with what each costs" with scen
 
 test "a growing household sees why each flat is or isn't a match" with scenarios, test_tabs {
   play(() => {
-    _ = (on_board("helga", helga_home), on_board("lena", lena_home), on_board("otto", otto_home))
-    tab = on_board("emre", emre_home).open_tab("/")
+    _ = (on_board("marta", marta_home), on_board("lena", lena_home), on_board("otto", otto_home))
+    tab = on_board("yusuf", yusuf_home).open_tab("/")
     expect tab.texts(css(".outcome")) == ["€1,140.50 a month, €485.50 more than today"]
     expect tab.has_text(css("hgroup"), "you'd pay at most €1,234 a month")
 
@@ -83,11 +84,17 @@ test "a growing household sees why each flat is or isn't a match" with scenarios
 
 // ## Sorting by "For you"
 
-// Puts a flat like Helga's on the board. Emre would pay its rent and €150, and can spend €1,250.
+// Puts a flat like Helga's on the board. Emre would pay its rent and €150, with no end.
 fn add_flat(number: Int, new_rent: Rent, rooms: Rooms = 4) {
-  flat = Flat { ..round_helga.flat, new_rent, rooms }
-  _ = on_board("owner-{number}", Home { ..round_helga, flat_number: 10 + number, flat })
+  flat = Flat { ..helga_home.flat, new_rent, rooms }
+  _ = on_board(
+    "owner-{number}",
+    with_years(Home { ..helga_home, flat_number: 10 + number, flat }, none),
+  )
 }
+
+// He can spend €1,250.
+const emre_with_no_end = with_years(emre_home, none)
 
 fn for_you(tab: BrowserTab) -> List<Text> { tab.texts(css("tbody td:last-child")) }
 
@@ -96,7 +103,7 @@ test "matches come cheapest first, then the flats over budget nearest first, and
   play(() => {
     add_flat(0, 700, rooms: 2.5)
     for i, rent in [Rent(1_120), 1_090, 1_200, 800, 1_105, 980] { add_flat(i + 1, rent) }
-    tab = on_board("emre", round_emre).open_tab("/board")
+    tab = on_board("emre", emre_with_no_end).open_tab("/board")
     in_order: List<Text> = [
       "A match at €950", "A match at €1,130", "A match at €1,240", "€5 over your budget",
       "€20 over your budget", "€100 over your budget", "Fewer rooms than you need",
@@ -137,7 +144,7 @@ test "whatever the rents and the budget, that's the order, and a second press is
       add_flat(i, Rent(Euros.units(rent)), rooms: if is_small { 2.5 } else { 4 })
     }
 
-    emre = on_board("emre", with_aim(round_emre, :grow(Rent(Euros.units(budget)))))
+    emre = on_board("emre", with_aim(emre_with_no_end, :grow(Rent(Euros.units(budget)))))
     tab = emre.open_tab("/board")
     tab.click("For you")
     (cells, rows) = (for_you(tab), tab.texts(css("tbody tr")))

@@ -5,7 +5,8 @@ import ./early_ends { end_with }
 import ./helpers/accounts { signed_in }
 import ./helpers/dates { go_to }
 import ./helpers/households {
-  details, emre_again, helga_again, jonas_home, large_otto, pass_check, round_emre, round_helga,
+  details, emre_after_move, emre_home, helga_after_move, helga_home, jonas_home, pass_check,
+  paul_home, with_years,
 }
 import ./listings
 import ./main { play }
@@ -27,7 +28,7 @@ test "a receiver's form and the office's page say what would end" with scenarios
   play(() => {
     _ = their_move()
     expect notices_for("helga", "/listing/edit") == [helga_would_lose]
-    id = agree_again("helga", helga_again, "jonas", jonas_home)
+    id = agree_again("helga", helga_after_move, "jonas", jonas_home)
     expect notices_for("helga", "/listing/edit") == [helga_would_lose]
 
     gets = "From an earlier swap, helga gets €150 a month from emre. Completing this one ends that"
@@ -51,23 +52,26 @@ test "a payer's form and the office's page say what's still owed, and the partne
   play(() => {
     _ = their_move()
     expect notices_for("emre", "/listing/edit") == [emre_still_owes]
-    id = agree_again("emre", emre_again, "otto", large_otto)
+    id = agree_again("emre", emre_after_move, "paul", paul_home)
     expect notices_for("admin", "/office/swaps/{id}") == [
       "From an earlier swap, emre still owes helga €150 a month until March 2032. The figures below don't count it.",
     ]
 
-    otto = signed_in("otto")
-    tab = otto.open_tab("/swaps/{id}")
+    paul = signed_in("paul")
+    tab = paul.open_tab("/swaps/{id}")
     expect tab.has_text(css("main"), "A contribution of €100 a month to you")
     expect not tab.received_text().contains("helga") and not tab.screen().contains("2032")
-    expect otto.send(Server.carry_overs.into_swap(id)) fails e and e.kind is :forbidden
-    expect otto.send(Server.carry_overs.mine()).is_empty()
+    expect paul.send(Server.carry_overs.into_swap(id)) fails e and e.kind is :forbidden
+    expect paul.send(Server.carry_overs.mine()).is_empty()
   })
 }
 
 test "a contribution with no end is owed with no end" with scenarios, test_tabs {
   play(() => {
-    move_on(agree_between("helga", round_helga, "emre", round_emre), "2027-03-20")
+    move_on(
+      agree_between("helga", with_years(helga_home, none), "emre", with_years(emre_home, none)),
+      "2027-03-20",
+    )
     expect notices_for("emre", "/listing/edit")
       == [emre_still_owes.replace("until March 2032", "with no end")]
   })
@@ -98,7 +102,7 @@ test "nor of one that was ended before its first month" with scenarios {
 }
 
 test "if the same two swap back, the office is told just that it ends" with scenarios {
-  emre_shrinks = Home { ..emre_again, wish: Wish { ..round_helga.wish, aim: :downsize(0) } }
+  emre_shrinks = Home { ..emre_after_move, wish: Wish { ..helga_home.wish, aim: :downsize(0) } }
   helga_grows = Home { ..growing_helga, wish: Wish { ..growing_helga.wish, min_rooms: 3 } }
   play(() => {
     _ = their_move()

@@ -7,7 +7,7 @@ import ./board
 import ./helpers/accounts { invited, signed_in }
 import ./helpers/households {
   change_home, details, emre_home, emre_with_other_facts, emre_with_same_facts, helga_home, listed,
-  on_board, pass_check, round_emre, round_helga, saved_details,
+  marta_home, on_board, pass_check, saved_details,
 }
 import ./listings
 import ./main { catch_up, play }
@@ -37,16 +37,16 @@ test "only the office checks a listing, and never their own" with scenarios {
 
 test "a flat is on the board once, even if two people list it" with scenarios {
   play(() => {
-    (helga, _) = (on_board("helga", helga_home), listed("hans", helga_home))
-    helga.send(Server.listings.set_paused(each(true, false)))
+    (marta, _) = (on_board("marta", marta_home), listed("hans", marta_home))
+    marta.send(Server.listings.set_paused(each(true, false)))
     expect signed_in("admin").send(Server.checks.confirm(entry_of("hans"))) fails e
-      and e.message == "helga has already listed flat 1041."
+      and e.message == "marta has already listed flat 1041."
   })
 }
 
 test "a check is of the facts that the office saw" with scenarios {
   play(() => {
-    (emre, office) = (listed("emre", round_emre), signed_in("admin"))
+    (emre, office) = (listed("emre", emre_home), signed_in("admin"))
     seen = entry_of("emre")
     for home in emre_with_other_facts {
       change_home(emre, home)
@@ -59,7 +59,7 @@ test "a check is of the facts that the office saw" with scenarios {
 test "a change to any one fact needs a new check, and no other change does" with scenarios {
   standing = each(Standing.on_board, Standing.paused)
   play(() => {
-    emre = on_board("emre", round_emre)
+    emre = on_board("emre", emre_home)
     emre.send(Server.listings.set_paused(standing is :paused))
     for home in emre_with_same_facts {
       change_home(emre, home)
@@ -69,7 +69,7 @@ test "a change to any one fact needs a new check, and no other change does" with
     for home in emre_with_other_facts {
       change_home(emre, home)
       expect standing_of(emre) == :unchecked
-      change_home(emre, round_emre)
+      change_home(emre, emre_home)
       expect standing_of(emre) == :unchecked
       pass_check("emre")
       emre.send(Server.listings.set_paused(standing is :paused))
@@ -79,12 +79,12 @@ test "a change to any one fact needs a new check, and no other change does" with
 
 test "a listing that changes as the office checks it is left to be checked" with scenarios {
   play(() => {
-    (emre, office) = (listed("emre", round_emre), signed_in("admin"))
+    (emre, office) = (listed("emre", emre_home), signed_in("admin"))
     seen = entry_of("emre")
     simulate(only: [], () => {
       _ = tasks.all(
         () => office.post_call(Server.checks.confirm(seen)),
-        () => change_home(emre, Home { ..round_emre, current_rent: 300 }),
+        () => change_home(emre, Home { ..emre_home, current_rent: 300 }),
       )
     })
 
@@ -101,15 +101,15 @@ fn contributions(member: TestClient) -> List<Euros?> {
 test "a new rent takes a flat off the board until it's checked, even if it's changed back"
     with scenarios {
   play(() => {
-    (helga, emre) = (on_board("helga", round_helga), on_board("emre", round_emre))
-    id = propose_to(helga, round_emre)
-    change_home(emre, Home { ..round_emre, flat: Flat { ..round_emre.flat, new_rent: 300 } })
+    (helga, emre) = (on_board("helga", helga_home), on_board("emre", emre_home))
+    id = propose_to(helga, emre_home)
+    change_home(emre, Home { ..emre_home, flat: Flat { ..emre_home.flat, new_rent: 300 } })
     expect helga.send(Server.swaps.one(id)).stage is :lapsed
     expect contributions(helga) == []
     waiting = entry_of("emre").value
     expect waiting.standing is :unchecked and waiting.flat.new_rent == 300
 
-    change_home(emre, round_emre)
+    change_home(emre, emre_home)
     expect entry_of("emre").value.standing is :unchecked and contributions(helga) == []
     pass_check("emre")
     expect contributions(helga) == [some(150)] and contributions(emre) == [some(150)]
@@ -118,13 +118,13 @@ test "a new rent takes a flat off the board until it's checked, even if it's cha
 
 test "a new saving, description, address and phone number need no check" with scenarios {
   play(() => {
-    (helga, emre) = (on_board("helga", round_helga), on_board("emre", round_emre))
+    (helga, emre) = (on_board("helga", helga_home), on_board("emre", emre_home))
     saved = saved_details(helga)
     var changed = copy saved
     changed.home = Home {
-      ..round_helga,
-      flat: Flat { ..round_helga.flat, description: "Newly painted." },
-      wish: Wish { ..round_helga.wish, aim: :downsize(80) },
+      ..helga_home,
+      flat: Flat { ..helga_home.flat, description: "Newly painted." },
+      wish: Wish { ..helga_home.wish, aim: :downsize(80) },
     }
 
     changed.contact = Contact { street: "Elsewhere 1", postcode: 10115, phone: "0176 555 0101" }
@@ -144,12 +144,12 @@ test "pausing and resuming doesn't get round the check" with scenarios {
 
 test "the office sends a listing back, and then puts it on the board" with scenarios, test_tabs {
   play(() => {
-    member = listed("helga", helga_home).open_tab("/listing")
+    member = listed("marta", marta_home).open_tab("/listing")
     expect member.has_text(css(".alert"), "The office is checking your listing")
     office = signed_in("admin").open_tab("/office")
-    expect office.texts(css(".card h3")) == ["helga, flat 1041"]
+    expect office.texts(css(".card h3")) == ["marta, flat 1041"]
     expect office.texts(css(".card dd")) == ["€610", "€980"]
-    office.click("Send back helga's listing")
+    office.click("Send back marta's listing")
     office.type("Reason", "The new rent is €995.")
     office.click("Send it back")
     expect office.is_visible("Nothing is waiting for the office.")
@@ -160,7 +160,7 @@ test "the office sends a listing back, and then puts it on the board" with scena
     member.type("Rent for a new occupant", "995")
     member.click("Save")
     catch_up()
-    office.click("Put helga's flat on the board")
+    office.click("Put marta's flat on the board")
     office.click("Listings")
     expect office.texts(css("tbody td"))[1..8]
       == ["1041", "Pankow", "4", "€610", "€995", "less space", "On the board"]

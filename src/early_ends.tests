@@ -6,7 +6,7 @@ import server/scenarios { TestClient, checkpoint, last_as_reply, power_loss, sta
 import ../share/months { Span }
 import ./helpers/accounts { invited, join_office, set_disabled, signed_in }
 import ./helpers/dates { go_to, month }
-import ./helpers/households { helga_for_5_years, lena_home, round_emre, round_helga }
+import ./helpers/households { emre_home, helga_home, lena_home, with_years }
 import ./helpers/inboxes { ends_early_subject, inbox }
 import ./main { play }
 import ./payments { PaidMonths, emre_pays_helga, listed_in }
@@ -119,7 +119,7 @@ test "a household can't end its own contribution, even if it works in the office
 
 test "there's nothing to end before the handover, or with no contribution" with scenarios {
   play(() => {
-    id = agree_between("helga", helga_for_5_years, "lena", lena_home)
+    id = agree_between("helga", helga_home, "lena", lena_home)
     approve(id, "2027-03-20")
     expect end_with(signed_in("admin"), id, "2028-08") fails e
       and e.message == "This swap has to be completed first."
@@ -152,7 +152,7 @@ test "a swap from before there were terms is paid for good, until the office end
     with scenarios {
   play(() => {
     go_to("2027-01-01")
-    id = agree_between("helga", round_helga, "emre", round_emre)
+    id = agree_between("helga", with_years(helga_home, none), "emre", with_years(emre_home, none))
     move_on(id, "2027-01-01")
     expect listed_in("2026-12").is_empty()
     for text in ["2027-01", "2060-01"] { expect listed_in(text) == [emre_pays_helga] }

@@ -76,7 +76,7 @@ test "a handover deletes both listings, and each can list their new flat" with s
     emre.send(Server.listings.create(details("emre", helga_home)))
     office.send(Server.checks.confirm(entry_of("emre")))
     record = helga.send(Server.swaps.one(id))
-    expect record.contribution == 160.50 and record.grower.reach is none
+    expect record.contribution == 150 and record.grower.reach is none
   })
 }
 
@@ -87,7 +87,7 @@ test "a flat in an approved swap can't be listed by another account" with scenar
     set_disabled("helga", true)
     _ = listed("hans", helga_home)
     expect office.send(Server.checks.confirm(entry_of("hans"))) fails e
-      and e.message == "Flat 1041 is in an agreed swap."
+      and e.message == "Flat 1 is in an agreed swap."
   })
 }
 

@@ -39,7 +39,7 @@ fn sought_after(families: Int, proposals: Int) -> State {
   for serial in 0..proposals {
     grower = family(serial % families)
     db.swaps.insert(serial.zero_pad(6), Swap {
-      terms: Terms { downsizer: helga, grower, contribution: 160.50 },
+      terms: Terms { downsizer: helga, grower, contribution: 150 },
       proposer_id: grower.member_id,
       stage: :withdrawn,
       history: [Step { stage: :proposed, at: Moment.epoch(), by_id: grower.member_id }],

@@ -6,8 +6,8 @@ import ../share/homes { Home }
 import ./helpers/accounts { signed_in }
 import ./helpers/dates { go_to }
 import ./helpers/households {
-  change_home, details, emre_again, helga_again, jonas_home, large_otto, on_board, pass_check,
-  with_aim,
+  change_home, details, emre_after_move, helga_after_move, jonas_home, on_board, pass_check,
+  paul_home, with_aim,
 }
 import ./listings
 import ./main { catch_up, play }
@@ -34,7 +34,7 @@ pub fn question_after(tab: BrowserTab, button: Str) -> Text {
   tab.texts(css("dialog")).join(" ")
 }
 
-const helga_saving_nothing = with_aim(helga_again, :downsize(0))
+const helga_saving_nothing = with_aim(helga_after_move, :downsize(0))
 
 const helga_pays_more: List<Text> = [
   "In all, you pay €570 a month today, and would pay €600, which is €30 more. That counts the €150 a month from emre, which would end.",
@@ -104,7 +104,7 @@ test "so do her swap's page until it's over and its question, and her partner is
 test "a new contribution isn't said to give her a saving that she wouldn't have"
     with scenarios, test_tabs {
   play(() => {
-    helga = listed_in_may("helga", helga_again)
+    helga = listed_in_may("helga", helga_after_move)
     _ = on_board("jonas", jonas_home)
     tab = helga.open_tab("/")
     tab.click("1 room in Spandau")
@@ -128,7 +128,7 @@ const emre_pays_more = "In all, you pay €1,130 a month today, and would pay �
 test "a payer is told what he'd pay with what he still owes, and can propose all the same"
     with scenarios, test_tabs {
   play(() => {
-    (emre, otto) = (listed_in_may("emre", emre_again), on_board("otto", large_otto))
+    (emre, paul) = (listed_in_may("emre", emre_after_move), on_board("paul", paul_home))
     told: List<Text> = [emre_pays_more, "You'd be €150 over your budget."]
     tab = emre.open_tab("/")
     expect tab.texts(css(".outcome")) == ["€1,550 a month in all, €420 more than today, for 1 year"]
@@ -149,18 +149,18 @@ test "a payer is told what he'd pay with what he still owes, and can propose all
     expect question_after(tab, "Propose this swap").contains(told.join(" "))
     tab.click("Yes, I agree")
     expect tab.is_visible("Waiting for their answer") and tab.texts(css(".in-all")) == told
-    expect otto.send(Server.swaps.mine()).map(it => it.contribution) == [100]
+    expect paul.send(Server.swaps.mine()).map(it => it.contribution) == [100]
   })
 }
 
 test "he's warned only if that's over his budget, and told nothing once he owes nothing"
     with scenarios, test_tabs {
   play(() => {
-    (emre, _) = (listed_in_may("emre", emre_again), on_board("otto", large_otto))
-    change_home(emre, with_aim(emre_again, :grow(1_549.99)))
+    (emre, _) = (listed_in_may("emre", emre_after_move), on_board("paul", paul_home))
+    change_home(emre, with_aim(emre_after_move, :grow(1_549.99)))
     tab = emre.open_tab("/")
     expect tab.texts(css(".in-all")) == [emre_pays_more, "You'd be €0.01 over your budget."]
-    change_home(emre, with_aim(emre_again, :grow(1_550)))
+    change_home(emre, with_aim(emre_after_move, :grow(1_550)))
     tab.reload()
     expect tab.texts(css(".in-all")) == [emre_pays_more]
     tab.close()

@@ -5,7 +5,7 @@ import server/scenarios { TestClient }
 import ../share/homes { Home }
 import ../share/money { Euros, Rent }
 import ./helpers/accounts { joined, signed_in }
-import ./helpers/households { on_board, round_emre, round_helga, with_aim }
+import ./helpers/households { emre_home, helga_home, on_board, with_aim, with_years }
 import ./in_all { list_again, question_after }
 import ./main { play }
 import ./payments
@@ -22,13 +22,13 @@ fn whole(amount: Int) -> Euros { Euros.units(100 * amount) }
 // Lists Ann's home and a newcomer's, who proposes to her. Returns her home and the swap's id.
 fn offer(deal: Deal, serial: Int) -> (Home, Text) {
   larger = Home {
-    ..with_aim(round_helga, :downsize(whole(deal.margin))),
+    ..with_aim(with_years(helga_home, none), :downsize(whole(deal.margin))),
     flat_number: 10 + serial,
     current_rent: Rent(whole(720 + deal.margin - deal.contribution)),
   }
 
   smaller = Home {
-    ..with_aim(round_emre, :grow(whole(980 + deal.contribution + deal.margin))),
+    ..with_aim(with_years(emre_home, none), :grow(whole(980 + deal.contribution + deal.margin))),
     flat_number: 20 + serial,
   }
 

@@ -7,7 +7,7 @@ import ./exchanges { position }
 import ./helpers/accounts { invited, set_disabled, signed_in }
 import ./helpers/dates { date }
 import ./helpers/households {
-  change_home, details, listed, on_board, pass_check, round_emre, round_helga, saved_details,
+  change_home, details, emre_home, helga_home, listed, on_board, pass_check, saved_details,
 }
 import ./listings
 import ./main { play }
@@ -20,7 +20,7 @@ fn is_saved(text: Str) -> Bool { stored_rows().any(row => row.value.contains(tex
 test "the office deletes a leaver's listing, and the address goes with it"
     with scenarios, test_tabs {
   play(() => {
-    _ = (on_board("helga", round_helga), on_board("emre", round_emre))
+    _ = (on_board("helga", helga_home), on_board("emre", emre_home))
     set_disabled("emre", true)
     office = signed_in("admin").open_tab("/office?show=listings")
     expect office.count(css("td", text: "Account disabled")) == 1
@@ -41,7 +41,7 @@ const not_disabled = "The office can only delete the listing of a disabled accou
 
 test "only the office deletes another's listing, and only while they're disabled" with scenarios {
   play(() => {
-    (helga, _) = (on_board("helga", round_helga), on_board("emre", round_emre))
+    (helga, _) = (on_board("helga", helga_home), on_board("emre", emre_home))
     office = signed_in("admin")
     expect office.send(Server.checks.delete(entry_of("emre"))) fails e and e.message == not_disabled
     stale = entry_of("emre")
@@ -61,16 +61,16 @@ test "only the office deletes another's listing, and only while they're disabled
     set_disabled("emre", false)
     emre = signed_in("emre")
     expect emre.send(Server.listings.mine()) is none and not is_saved("emrestraße")
-    emre.send(Server.listings.create(details("emre", round_emre)))
+    emre.send(Server.listings.create(details("emre", emre_home)))
     pass_check("emre")
-    _ = propose_to(emre, round_helga)
+    _ = propose_to(emre, helga_home)
   })
 }
 
 test "a leaver's listing stays while it's in an approved swap, and the swap stays after it"
     with scenarios, test_tabs {
   play(() => {
-    (helga, office) = (on_board("helga", round_helga), signed_in("admin"))
+    (helga, office) = (on_board("helga", helga_home), signed_in("admin"))
     bring_emre_to(:approved, helga, office)
     set_disabled("emre", true)
     deleting = Server.checks.delete(entry_of("emre"))
@@ -90,7 +90,7 @@ test "a leaver's listing stays while it's in an approved swap, and the swap stay
 test "the reply to a leaver's last save, which has their address, is gone in two days"
     with scenarios {
   play(() => {
-    change_home(listed("emre", round_emre), round_emre)
+    change_home(listed("emre", emre_home), emre_home)
     set_disabled("emre", true)
     signed_in("admin").send(Server.checks.delete(entry_of("emre")))
     wait(48h)
@@ -101,7 +101,7 @@ test "the reply to a leaver's last save, which has their address, is gone in two
 test "if an account is enabled as its listing is deleted, the listing goes whole or stays whole"
     with scenarios {
   play(() => {
-    (_, office) = (listed("emre", round_emre), signed_in("admin"))
+    (_, office) = (listed("emre", emre_home), signed_in("admin"))
     set_disabled("emre", true)
     seen = entry_of("emre")
     simulate(only: [], () => {
@@ -120,16 +120,16 @@ type Situation = unchecked | sent_back | on_board | paused | asking | asked | ag
 
 // Lists Emre's flat, and takes it as far as that.
 fn bring_emre_to(situation: Situation, helga: TestClient, office: TestClient) {
-  emre = listed("emre", round_emre)
+  emre = listed("emre", emre_home)
   if situation is not :unchecked { pass_check("emre") }
   match situation {
     :unchecked | :on_board => {}
     :sent_back => office.send(Server.checks.send_back(entry_of("emre"), "Wrong rent."))
     :paused => emre.send(Server.listings.set_paused(true))
-    :asking => { _ = propose_to(emre, round_helga) }
-    :asked => { _ = propose_to(helga, round_emre) }
+    :asking => { _ = propose_to(emre, helga_home) }
+    :asked => { _ = propose_to(helga, emre_home) }
     :agreed | :approved => {
-      id = propose_to(helga, round_emre)
+      id = propose_to(helga, emre_home)
       emre.send(Server.proposals.accept(id))
       if situation is :approved {
         office.send(Server.exchanges.approve(position(office, id), date("2027-03-20")))
@@ -142,7 +142,7 @@ test "however things stood when they left, the office can delete their address, 
     with scenarios, test_tabs {
   situation = each(Situation.all)
   play(() => {
-    (helga, (clerk, _)) = (on_board("helga", round_helga), invited("clerk", :staff))
+    (helga, (clerk, _)) = (on_board("helga", helga_home), invited("clerk", :staff))
     bring_emre_to(situation, helga, clerk)
     set_disabled("emre", true)
     for swap in clerk.send(Server.exchanges.list()).filter(it => it.stage is :approved) {
@@ -156,7 +156,7 @@ test "however things stood when they left, the office can delete their address, 
     expect not is_saved("emrestraße") and not is_saved("030 555 emre")
     expect since.places_reached("emrestraße").is_empty()
     expect stored_rows("listings").size == 1
-      and saved_details(helga) == details("helga", round_helga)
+      and saved_details(helga) == details("helga", helga_home)
     expect stored_rows("swaps") == past
     expect helga.send(Server.swaps.mine()).all(it => it.stage is :lapsed | :called_off | :declined)
   })

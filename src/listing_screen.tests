@@ -2,11 +2,11 @@ import test_tabs { BrowserTab, css }
 import server/scenarios
 import ./error_screen { addresses }
 import ./helpers/accounts { joined }
-import ./helpers/households { helga_home, listed, on_board, round_emre }
+import ./helpers/households { emre_home, helga_home, listed, marta_home, on_board }
 import ./listings
 import ./main { play }
 
-fn fill_in_as_helga(tab: BrowserTab) {
+fn fill_in_listing(tab: BrowserTab) {
   tab.click("Less space")
   for (label, text) in [
     ("District", "pankow"),
@@ -27,9 +27,9 @@ fn fill_in_as_helga(tab: BrowserTab) {
 
 test "a member lists their flat, and reads it back" with scenarios, test_tabs {
   play(() => {
-    tab = joined("helga").open_tab("/")
+    tab = joined("ann").open_tab("/")
     tab.click("List your flat")
-    fill_in_as_helga(tab)
+    fill_in_listing(tab)
     tab.click("It has a balcony")
     tab.click("I need a step-free flat")
     expect tab.is_visible("You'd pay at most €560.40 a month, while any contribution runs.")
@@ -58,19 +58,19 @@ test "the form says what's wrong, and saves nothing" with scenarios, test_tabs {
   )
 
   play(() => {
-    helga = joined("helga")
-    tab = helga.open_tab("/listing/edit")
-    fill_in_as_helga(tab)
+    ann = joined("ann")
+    tab = ann.open_tab("/listing/edit")
+    fill_in_listing(tab)
     tab.type(label, text)
     tab.click("Send to the office")
     expect tab.has_text(css("form"), message)
-    expect helga.send(Server.listings.mine()) is none
+    expect ann.send(Server.listings.mine()) is none
   })
 }
 
 test "a member changes their listing, and then deletes it" with scenarios, test_tabs {
   play(() => {
-    tab = listed("helga", helga_home).open_tab("/listing")
+    tab = listed("marta", marta_home).open_tab("/listing")
     tab.click("Change")
     tab.click("More space")
     tab.type("Most you can spend", "1300")
@@ -88,7 +88,7 @@ test "the form says which changes send a checked listing back to the office"
     with scenarios, test_tabs {
   is_paused = each(false, true)
   play(() => {
-    emre = on_board("emre", round_emre)
+    emre = on_board("emre", emre_home)
     emre.send(Server.listings.set_paused(is_paused))
     tab = emre.open_tab("/listing/edit")
     for words in [
@@ -120,7 +120,7 @@ test "the form warns that a saving or a budget can be worked out" with scenarios
 }
 
 test "each screen that has a member's saving or budget has that warning" with scenarios, test_tabs {
-  (home, label) = each((helga_home, "Saving you need"), (round_emre, "Most you can spend"))
+  (home, label) = each((helga_home, "Saving you need"), (emre_home, "Most you can spend"))
   play(() => {
     tab = on_board("ann", home).open_tab("/")
     var with_figure = List<Text>(), with_warning = List<Text>()

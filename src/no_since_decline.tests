@@ -6,9 +6,7 @@ import ./board
 import ./exchanges { position }
 import ./helpers/accounts { set_disabled, signed_in }
 import ./helpers/dates { go_to }
-import ./helpers/households {
-  change_home, emre_for_10_years, helga_for_5_years, on_board, pass_check,
-}
+import ./helpers/households { change_home, emre_home, helga_home, on_board, pass_check }
 import ./helpers/inboxes { inbox }
 import ./listings
 import ./main { play }
@@ -18,7 +16,7 @@ import ./take_backs {
   decline_with, has_changed, last_decline, stage_of, take_back_as, their_declined_swap,
 }
 
-fn propose_again() -> Text { propose_to(signed_in("helga"), emre_for_10_years) }
+fn propose_again() -> Text { propose_to(signed_in("helga"), emre_home) }
 
 fn agree_again() -> Text {
   id = propose_again()
@@ -87,14 +85,14 @@ test "only a no between the two since the decline is in the way" with scenarios 
         for is_paused in [true, false] { emre.send(Server.listings.set_paused(is_paused)) }
       }
       :no_to_another => {
-        other = on_board("other", Home { ..helga_for_5_years, flat_number: 7 })
-        emre.send(Server.proposals.say_no(propose_to(other, emre_for_10_years)))
+        other = on_board("other", Home { ..helga_home, flat_number: 7 })
+        emre.send(Server.proposals.say_no(propose_to(other, emre_home)))
       }
       :called_off_by_office => {
         _ = agree_again()
         for is_disabled in [true, false] { set_disabled("emre", is_disabled) }
 
-        change_home(signed_in("emre"), emre_for_10_years)
+        change_home(signed_in("emre"), emre_home)
         pass_check("emre")
       }
     }

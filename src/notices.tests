@@ -3,44 +3,46 @@ import ./checks { entry_of }
 import ./exchanges { position }
 import ./helpers/accounts { signed_in }
 import ./helpers/dates { date }
-import ./helpers/households { emre_home, helga_home, lena_home, listed, on_board, otto_home }
+import ./helpers/households {
+  emre_home, helga_home, lena_home, listed, marta_home, on_board, otto_home, yusuf_home,
+}
 import ./helpers/inboxes { inbox }
 import ./main { play }
 import ./proposals { agreed_swap, propose_to }
 
 test "a checked listing is announced to its owner, and to those it matches" with scenarios {
   play(() => {
-    _ = (on_board("emre", emre_home), on_board("lena", lena_home), listed("otto", otto_home))
+    _ = (on_board("yusuf", yusuf_home), on_board("lena", lena_home), listed("otto", otto_home))
     wait(5s)
     since = checkpoint()
     signed_in("admin").send(Server.checks.confirm(entry_of("otto")))
     expect inbox(since, "otto") == ["Your flat is on the board"]
     expect inbox(since, "lena") == ["A new flat matches yours"]
-    expect inbox(since, "emre").is_empty()
+    expect inbox(since, "yusuf").is_empty()
 
-    signed_in("admin").send(Server.checks.send_back(entry_of("emre"), "Wrong rent."))
-    expect inbox(since, "emre") == ["The office has sent your listing back"]
+    signed_in("admin").send(Server.checks.send_back(entry_of("yusuf"), "Wrong rent."))
+    expect inbox(since, "yusuf") == ["The office has sent your listing back"]
   })
 }
 
 test "each household hears what others do to its swap, and no details" with scenarios {
   play(() => {
-    (helga, emre) = (on_board("helga", helga_home), on_board("emre", emre_home))
+    (marta, yusuf) = (on_board("marta", marta_home), on_board("yusuf", yusuf_home))
     (lena, office) = (on_board("lena", lena_home), signed_in("admin"))
     wait(5s)
     since = checkpoint()
-    (id, _) = (propose_to(helga, emre_home), propose_to(lena, helga_home))
-    expect inbox(since, "emre") == ["A household would like to swap with you"]
-    expect last_as_reply(since.outgoing_calls("MAIL emre@example.com"))
+    (id, _) = (propose_to(marta, yusuf_home), propose_to(lena, marta_home))
+    expect inbox(since, "yusuf") == ["A household would like to swap with you"]
+    expect last_as_reply(since.outgoing_calls("MAIL yusuf@example.com"))
       .contains("https://app.example/swaps/{id}")
 
-    emre.send(Server.proposals.accept(id))
+    yusuf.send(Server.proposals.accept(id))
     wait(5s)  // so that the emails about that have gone before they're out of date
     office.send(Server.exchanges.approve(position(office, id), date("2027-03-20")))
     expect inbox(since, "lena") == ["A proposal has lapsed"]
-    expect inbox(since, "emre")
+    expect inbox(since, "yusuf")
       == ["A household would like to swap with you", "The office has set your moving day"]
-    expect inbox(since, "helga").has("You've both agreed to your swap")
+    expect inbox(since, "marta").has("You've both agreed to your swap")
     for secret in ["straße", "030 555", "160.50"] { expect since.places_reached(secret).is_empty() }
   })
 }

@@ -6,7 +6,7 @@ import ./exchanges { position }
 import ./helpers/accounts { join_office, signed_in }
 import ./helpers/dates { date, go_to }
 import ./helpers/households {
-  emre_again, helga_again, jonas_home, large_otto, lena_home, otto_home,
+  emre_after_move, helga_after_move, jonas_home, lena_home, otto_home, paul_home,
 }
 import ./main { play }
 import ./payments { listed_in }
@@ -21,7 +21,7 @@ pub const needs_colleague =
 fn helga_swaps_again() -> (Text, Text) {
   first = their_move()
   join_office("emre")
-  (first, agree_again("helga", helga_again, "jonas", jonas_home))
+  (first, agree_again("helga", helga_after_move, "jonas", jonas_home))
 }
 
 pub fn approve_as(name: Str, id: Text, day: Str) {
@@ -99,7 +99,7 @@ test "a receiver in the office can decide on their payer's next swap" with scena
   play(() => {
     _ = their_move()
     join_office("helga")
-    second = agree_again("emre", emre_again, "otto", large_otto)
+    second = agree_again("emre", emre_after_move, "paul", paul_home)
     approve_as("helga", second, "2027-03-20")
     complete_as("helga", second)
   })

@@ -1,22 +1,24 @@
 import test_tabs { css }
 import server/scenarios
 import ./helpers/accounts { signed_in }
-import ./helpers/households { lena_home, listed, on_board, otto_home }
+import ./helpers/households { lena_home, listed, marta_home, on_board, otto_home, yusuf_home }
 import ./main { catch_up, play }
 import ./proposals { agreed_swap }
+import ./schedules { agree_between }
 
 test "the office approves a swap, and records the handover on the day" with scenarios, test_tabs {
   play(() => {
-    helga = agreed_swap().0.open_tab("/")
+    _ = agree_between("marta", marta_home, "yusuf", yusuf_home)
+    marta = signed_in("marta").open_tab("/")
     _ = (on_board("otto", otto_home), listed("lena", lena_home))
     office = signed_in("admin").open_tab("/")
     expect office.texts(css(".stats dd")) == ["1", "0", "1", "0"]
     expect office.texts(css(".swap-line small"))
       == ["4 rooms for 2, with a contribution of €160.50"]
 
-    office.click("helga and emre")
+    office.click("marta and yusuf")
     expect office.texts(css(".payment"))
-      == ["The contribution is €160.50 a month, from emre to helga."]
+      == ["The contribution is €160.50 a month, from yusuf to marta."]
     expect office.texts(css(".cost-bars b")) == ["€610", "€560", "€655", "€1,140.50"]
     office.click("Approve")
     expect office.has_text(css("dialog"), "compare both flats and their rents with your register")
@@ -26,23 +28,23 @@ test "the office approves a swap, and records the handover on the day" with scen
     office.type("Moving day", "2027-03-02")
     office.click("Approve for that day")
     catch_up()
-    expect helga.has_text(css(".alert"), "The moving day is March 2, 2027.")
-    expect not helga.is_visible("Call it off") and not office.is_visible("Record the handover")
+    expect marta.has_text(css(".alert"), "The moving day is March 2, 2027.")
+    expect not marta.is_visible("Call it off") and not office.is_visible("Record the handover")
 
     scenarios.move_clock(24h)
     office.visit("/office")
     expect office.is_visible("Handovers to record") and not office.is_visible("Swaps to approve")
-    office.click("helga and emre")
+    office.click("marta and yusuf")
     office.click("Record the handover")
     office.click("Yes, they have")
     office.visit("/office?show=swaps")
     expect office.texts(css(".stats dd")) == ["1", "0", "0", "1"]
     expect office.texts(css("tbody td"))
-      == ["helga", "emre", "4 rooms for 2", "€160.50", "Mar 2, 2027", "Completed"]
+      == ["marta", "yusuf", "4 rooms for 2", "€160.50", "Mar 2, 2027", "Completed"]
 
-    helga.reload()
-    helga.click("See what you agreed")
-    expect helga.is_visible("The keys have been handed over.")
+    marta.reload()
+    marta.click("See what you agreed")
+    expect marta.is_visible("The keys have been handed over.")
   })
 }
 
@@ -53,7 +55,7 @@ test "a declined swap gives its reason, and frees both flats" with scenarios, te
     expect office.count(css("td", text: "In a swap")) == 2
     office.visit("/swaps/{id}")
     office.click("Decline")
-    office.type("Reason", "Flat 2217 is due for renovation.")
+    office.type("Reason", "Flat 2 is due for renovation.")
     office.click("Decline it")
 
     _ = on_board("lena", lena_home)
@@ -61,7 +63,7 @@ test "a declined swap gives its reason, and frees both flats" with scenarios, te
     expect office.texts(css(".stats dd")) == ["1", "2", "0", "0"]
 
     tab = emre.open_tab("/swaps/{id}")
-    expect tab.has_text(css(".alert"), "Flat 2217 is due for renovation.")
+    expect tab.has_text(css(".alert"), "Flat 2 is due for renovation.")
     expect tab.texts(css(".history li > div")).last() == "Declined by the office"
     tab.click("Matches")
     expect tab.count(css(".match")) == 1

@@ -3,9 +3,7 @@ import server/scenarios { anonymous, move_clock }
 import ../share/homes { Flat, Home }
 import ./helpers/accounts { signed_in }
 import ./helpers/dates { go_to, month }
-import ./helpers/households {
-  emre_for_10_years, helga_for_5_years, lena_home, round_emre, round_helga, with_years,
-}
+import ./helpers/households { emre_home, helga_home, lena_home, with_years }
 import ./main { play }
 import ./schedules { agree_between, approve, move_on, their_move }
 
@@ -27,7 +25,7 @@ test "a swap is listed once it's completed, for just the months of its term" wit
   )
 
   play(() => {
-    id = agree_between("helga", helga_for_5_years, "emre", emre_for_10_years)
+    id = agree_between("helga", helga_home, "emre", emre_home)
     approve(id, moving_day)
     expect listed_in(first).is_empty()
     move_on(id, moving_day)
@@ -38,10 +36,7 @@ test "a swap is listed once it's completed, for just the months of its term" wit
 
 test "a swap with no contribution is in no list" with scenarios {
   play(() => {
-    move_on(
-      agree_between("helga", helga_for_5_years, "lena", with_years(lena_home, 1)),
-      "2027-03-20",
-    )
+    move_on(agree_between("helga", helga_home, "lena", with_years(lena_home, 1)), "2027-03-20")
     for text in ["2027-03", "2027-04", "2028-04"] { expect listed_in(text).is_empty() }
   })
 }
@@ -66,16 +61,17 @@ fn numbered(home: Home, flat_number: Int) -> Home { Home { ..home, flat_number }
 test "the office reads a month's payments in order, and downloads them" with scenarios, test_tabs {
   play(() => {
     move_on(
-      agree_between("ann", numbered(round_helga, 1_000), "bo", numbered(round_emre, 3)),
+      agree_between(
+        "ann",
+        with_years(numbered(helga_home, 1_000), none),
+        "bo",
+        with_years(numbered(emre_home, 3), none),
+      ),
       "2027-03-02",
     )
-    dearer = Home {
-      ..round_emre,
-      flat_number: 7,
-      flat: Flat { ..round_emre.flat, new_rent: 720.50 },
-    }
+    dearer = Home { ..emre_home, flat_number: 7, flat: Flat { ..emre_home.flat, new_rent: 720.50 } }
 
-    move_on(agree_between("cy", numbered(helga_for_5_years, 20), "di", dearer), "2027-03-03")
+    move_on(agree_between("cy", numbered(helga_home, 20), "di", dearer), "2027-03-03")
     _ = their_move()
 
     tab = signed_in("admin").open_tab("/office")

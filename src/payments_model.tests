@@ -8,7 +8,7 @@ import ./early_ends { end_with }
 import ./exchanges { position }
 import ./helpers/accounts { joined, signed_in }
 import ./helpers/dates { date, today }
-import ./helpers/households { details, pass_check, round_emre, round_helga, with_years }
+import ./helpers/households { details, emre_home, helga_home, pass_check, with_years }
 import ./listings
 import ./main { play }
 import ./payments
@@ -39,8 +39,8 @@ type Model { paid: List<Paid> = [], flats: List<Int> = [100, 30, 9] }
 
 // Returns the id of the swap that the two have agreed to.
 fn Model.agree(self, receiver: Name, payer: Name, years: FewYears?, amount: Euros) -> Text {
-  larger = Home { ..with_years(round_helga, years), current_rent: Rent(770 - amount) }
-  sides = [(receiver, larger), (payer, round_emre)].sorted_by(side => Int(side.0))
+  larger = Home { ..with_years(helga_home, years), current_rent: Rent(770 - amount) }
+  sides = [(receiver, larger), (payer, with_years(emre_home, none))].sorted_by(side => Int(side.0))
   for (name, home) in sides {
     listed = details(name.name, Home { ..home, flat_number: @flats[Int(name)] })
     signed_in(name.name).send(Server.listings.create(listed))

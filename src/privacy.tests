@@ -13,8 +13,8 @@ import ./exchanges { position }
 import ./helpers/accounts { id_of, invited, joined, signed_in }
 import ./helpers/dates { date, month }
 import ./helpers/households {
-  details, emre_again, emre_home, helga_again, helga_home, jonas_home, large_otto, lena_home,
-  on_board, otto_home, saved_details, with_aim, with_years,
+  details, emre_after_move, emre_home, helga_after_move, helga_home, jonas_home, lena_home,
+  on_board, otto_home, paul_home, saved_details, with_aim, with_years,
 }
 import ./listings { Details }
 import ./main { play }
@@ -107,12 +107,13 @@ test "neither the other household nor the office can tell a budget or a longest 
   set_time_limit(10m)
   two_worlds.run(play, worlds => {
     (helga, emre, office) = (old_hand("helga"), joined("emre"), signed_in("admin"))
-    put_on_board(helga, "helga", with_years(helga_home, 5))
-    richer = with_years(with_aim(emre_home, :grow(1_999)), 7)
+    put_on_board(helga, "helga", helga_home)
+    (usual, richer) =
+      (with_years(emre_home, none), with_years(with_aim(emre_home, :grow(1_999)), 7))
     _ = worlds.secretly_either(
       owner: emre,
       outsiders: [copy helga, copy office, anonymous()],
-      () => emre.post_call(Server.listings.create(details("emre", emre_home))),
+      () => emre.post_call(Server.listings.create(details("emre", usual))),
       () => emre.post_call(Server.listings.create(details("emre", richer))),
     )
 
@@ -129,7 +130,7 @@ test "the other household can't tell a downsizer's rent from their saving" with 
     put_on_board(emre, "emre", emre_home)
     dearer = Home {
       ..helga_home,
-      current_rent: 660,
+      current_rent: 670,
       wish: Wish { ..helga_home.wish, aim: :downsize(100) },
     }
 
@@ -295,8 +296,8 @@ test "a payer can't tell whom their receiver has swapped with since" with scenar
     _ = worlds.secretly_either(
       owner: office,
       outsiders: [emre, anonymous()],
-      () => hand_over(agree_again("helga", helga_again, "jonas", jonas_home)),
-      () => hand_over(agree_again("helga", helga_again, "jakob", dearer)),
+      () => hand_over(agree_again("helga", helga_after_move, "jonas", jonas_home)),
+      () => hand_over(agree_again("helga", helga_after_move, "jakob", dearer)),
     )
   })
 }
@@ -319,8 +320,8 @@ test "a payer's new partner can't tell what they still owe" with scenarios {
       office.post_call(Server.payments.end_early(seen, month("2027-03"), "Helga has died."))
     })
 
-    put_on_board(partner, "partner", large_otto)
-    put_on_board(emre, "emre", emre_again)
-    _ = hand_over(agree(emre, partner, large_otto))
+    put_on_board(partner, "partner", paul_home)
+    put_on_board(emre, "emre", emre_after_move)
+    _ = hand_over(agree(emre, partner, paul_home))
   })
 }

@@ -15,7 +15,7 @@ import ./growth { add_listing }
 import ./helpers/accounts { signed_in }
 import ./helpers/dates { go_to }
 import ./helpers/households {
-  change_home, details, on_board, pass_check, round_emre, round_helga, saved_details, with_aim,
+  change_home, details, emre_home, helga_home, on_board, pass_check, saved_details, with_aim,
 }
 import ./listings { Details }
 import ./main { play }
@@ -28,10 +28,10 @@ import ./swaps
 // 4th.
 fn after_three_proposals() -> (TestClient, TestClient) {
   go_to("2028-01-01", at: "09:00")
-  (helga, emre) = (on_board("helga", round_helga), on_board("emre", round_emre))
+  (helga, emre) = (on_board("helga", helga_home), on_board("emre", emre_home))
   for day in 1..=3 {
     go_to("2028-01-0{day}", at: "10:00")
-    emre.send(Server.proposals.say_no(propose_to(emre, round_helga)))
+    emre.send(Server.proposals.say_no(propose_to(emre, helga_home)))
     wait(5s)
   }
 
@@ -42,16 +42,16 @@ fn after_three_proposals() -> (TestClient, TestClient) {
 // Another home that matches Emre's.
 fn downsizer(serial: Int) -> Home {
   Home {
-    ..round_helga,
+    ..helga_home,
     flat_number: 100 + serial,
-    flat: Flat { ..round_helga.flat, area: 100 + serial },
+    flat: Flat { ..helga_home.flat, area: 100 + serial },
   }
 }
 
 test "a fourth proposal to one household is refused, and they hear nothing of it" with scenarios {
   play(() => {
     ((helga, emre), since) = (after_three_proposals(), checkpoint())
-    expect propose_to(emre, round_helga) fails e and e.message.contains("31 January")
+    expect propose_to(emre, helga_home) fails e and e.message.contains("31 January")
     wait(5s)
     expect since.outgoing_calls("MAIL helga@example.com").is_empty()
     expect helga.send(Server.swaps.mine()).size == 3
@@ -63,19 +63,19 @@ test "editing and relisting reset nothing, and the limit ends after just 720 hou
   play(() => {
     (_, emre) = after_three_proposals()
     refusal = "You can propose to one household three times in 30 days. You may ask them again on 31 January, after 10:00."
-    change_home(emre, with_aim(round_emre, :grow(1_250.01)))
-    expect propose_to(emre, round_helga) fails e and e.message == refusal
+    change_home(emre, with_aim(emre_home, :grow(1_250.01)))
+    expect propose_to(emre, helga_home) fails e and e.message == refusal
 
     emre.send(Server.listings.delete(Seen.of(saved_details(emre))))
-    emre.send(Server.listings.create(details("emre", round_emre)))
+    emre.send(Server.listings.create(details("emre", emre_home)))
     pass_check("emre")
-    expect propose_to(emre, round_helga) fails e and e.message == refusal
+    expect propose_to(emre, helga_home) fails e and e.message == refusal
 
     go_to("2028-01-31", at: "09:59")
     returning = signed_in("emre")
-    expect propose_to(returning, round_helga) fails e and e.message == refusal
+    expect propose_to(returning, helga_home) fails e and e.message == refusal
     go_to("2028-01-31", at: "10:00")
-    _ = propose_to(returning, round_helga)
+    _ = propose_to(returning, helga_home)
   })
 }
 
@@ -86,9 +86,9 @@ test "someone who has asked three times can ask another household, and can agree
     _ = on_board("otto", downsizer(0))
     _ = propose_to(emre, downsizer(0))
 
-    id = propose_to(helga, round_emre)
+    id = propose_to(helga, emre_home)
     if is_proposed_back {
-      expect propose_to(emre, round_helga) == id
+      expect propose_to(emre, helga_home) == id
     } else {
       emre.send(Server.proposals.accept(id))
     }
@@ -110,8 +110,8 @@ test "the page says when they may ask again" with scenarios, test_tabs {
 
 test "proposing and withdrawing from several tabs at once still makes only three" with scenarios {
   play(() => {
-    (helga, emre) = (on_board("helga", round_helga), on_board("emre", round_emre))
-    seen = offer_of(emre, round_helga)
+    (helga, emre) = (on_board("helga", helga_home), on_board("emre", emre_home))
+    seen = offer_of(emre, helga_home)
     simulate(only: [], () => {
       _ = tasks.map_index(3, _ => {
         for _ in 0..3 {
@@ -131,7 +131,7 @@ test "proposing and withdrawing from several tabs at once still makes only three
 
 test "a household can make 20 proposals in 24 hours" with scenarios {
   play(() => {
-    emre = on_board("emre", round_emre)
+    emre = on_board("emre", emre_home)
     for serial in 0..7 { _ = on_board("downsizer-{serial}", downsizer(serial)) }
     for serial in 0..20 {
       emre.send(Server.proposals.say_no(propose_to(emre, downsizer(serial / 3))))
@@ -164,8 +164,8 @@ fn may_ask(asked_at: [Moment], now: Moment) -> Bool { asked_at.count(at => now <
 // Emre has proposed at these times, as often as an earlier release let him.
 fn with_earlier_proposals(times: [Moment]) -> State {
   var db = State {}
-  downsizer = Party { member_id: "helga", home: round_helga }
-  grower = Party { member_id: "emre", home: round_emre }
+  downsizer = Party { member_id: "helga", home: helga_home }
+  grower = Party { member_id: "emre", home: emre_home }
   add_listing(edit db, downsizer)
   add_listing(edit db, grower)
   for serial, at in times {

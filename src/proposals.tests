@@ -6,7 +6,7 @@ import ./helpers/accounts { set_disabled, signed_in }
 import ./helpers/dates { date }
 import ./helpers/households {
   change_home, emre_home, helga_home, lena_home, on_board, otto_home, pass_check, saved_details,
-  with_aim,
+  with_aim, yusuf_home,
 }
 import ./listings { Details }
 import ./main { play }
@@ -83,9 +83,11 @@ test "nobody proposes a figure that they haven't seen, or one of their own" with
 
 test "a swap that would break a budget can't be proposed by either side" with scenarios {
   play(() => {
-    (otto, emre) = (on_board("otto", otto_home), on_board("emre", emre_home))
-    expect propose_to(otto, emre_home) fails e and e.message == "That flat isn't a match for yours."
-    expect propose_to(emre, otto_home) fails e and e.message == "That flat isn't a match for yours."
+    (otto, yusuf) = (on_board("otto", otto_home), on_board("yusuf", yusuf_home))
+    expect propose_to(otto, yusuf_home) fails e
+      and e.message == "That flat isn't a match for yours."
+    expect propose_to(yusuf, otto_home) fails e
+      and e.message == "That flat isn't a match for yours."
   })
 }
 
@@ -124,8 +126,8 @@ test "a proposal lapses when a listing changes or leaves the board" with scenari
     (helga, emre) = (on_board("helga", helga_home), on_board("emre", emre_home))
     (id, office) = (propose_to(emre, helga_home), signed_in("admin"))
     match how {
-      "changed" => change_home(emre, Home { ..emre_home, current_rent: 656 })
-      "new budget" => change_home(emre, with_aim(emre_home, :grow(1_235)))
+      "changed" => change_home(emre, Home { ..emre_home, current_rent: 691 })
+      "new budget" => change_home(emre, with_aim(emre_home, :grow(1_251)))
       "paused" => emre.send(Server.listings.set_paused(true))
       "deleted" => emre.send(Server.listings.delete(Seen.of(saved_details(emre))))
       "sent back" => office.send(Server.checks.send_back(entry_of("emre"), "Wrong rent."))
@@ -223,7 +225,7 @@ test "a no ends when the listing changes, and isn't passed on to another account
       helga.send(Server.listings.delete(Seen.of(saved_details(helga))))
       _ = on_board("hans", helga_home)
     } else {
-      change_home(helga, Home { ..helga_home, current_rent: 620 })
+      change_home(helga, Home { ..helga_home, current_rent: 630 })
       pass_check("helga")
     }
 
@@ -236,7 +238,7 @@ test "a no doesn't come back once the household that said it has proposed" with 
   play(() => {
     (helga, emre) = (on_board("helga", helga_home), on_board("emre", emre_home))
     helga.send(Server.proposals.say_no(propose_to(emre, helga_home)))
-    change_home(emre, with_aim(emre_home, :grow(1_235)))
+    change_home(emre, with_aim(emre_home, :grow(1_251)))
     _ = propose_to(helga, emre_home)
 
     // Emre corrects his budget, which ends Helga's proposal, so he has to make one himself.

@@ -4,9 +4,7 @@ import ../share/homes { Home }
 import ./exchanges { position }
 import ./helpers/accounts { signed_in }
 import ./helpers/dates { date, go_to }
-import ./helpers/households {
-  emre_for_10_years, helga_for_5_years, lena_home, on_board, round_emre, round_helga,
-}
+import ./helpers/households { emre_home, helga_home, lena_home, on_board, with_years }
 import ./main { play }
 import ./proposals { propose_to }
 
@@ -33,7 +31,7 @@ pub fn move_on(id: Text, moving_day: Str) {
 
 // Emre pays Helga €150 a month from April 2027 to March 2032. Returns their swap's id.
 pub fn their_move() -> Text {
-  id = agree_between("helga", helga_for_5_years, "emre", emre_for_10_years)
+  id = agree_between("helga", helga_home, "emre", emre_home)
   move_on(id, "2027-03-20")
   id
 }
@@ -49,7 +47,7 @@ pub fn figures(viewer: Str, id: Str, card: Str) -> List<Text> {
 test "once a swap is approved, both households and the office see its months"
     with scenarios, test_tabs {
   play(() => {
-    id = agree_between("helga", helga_for_5_years, "emre", emre_for_10_years)
+    id = agree_between("helga", helga_home, "emre", emre_home)
     expect figures("emre", id, "agreed").is_empty()
     for (moving_day, first, last) in [
       ("2027-03-20", "April 2027", "March 2032"),
@@ -71,7 +69,7 @@ test "once a swap is approved, both households and the office see its months"
 
 test "a contribution with no end has a first month, and no last" with scenarios, test_tabs {
   play(() => {
-    id = agree_between("helga", round_helga, "emre", round_emre)
+    id = agree_between("helga", with_years(helga_home, none), "emre", with_years(emre_home, none))
     approve(id, "2027-03-20")
     expect figures("emre", id, "agreed") == ["April 2027", "No end"]
   })
@@ -79,7 +77,7 @@ test "a contribution with no end has a first month, and no last" with scenarios,
 
 test "a swap with no contribution has no months" with scenarios, test_tabs {
   play(() => {
-    id = agree_between("helga", helga_for_5_years, "lena", lena_home)
+    id = agree_between("helga", helga_home, "lena", lena_home)
     approve(id, "2027-03-20")
     expect not signed_in("lena").open_tab("/swaps/{id}").is_visible("Payments")
   })

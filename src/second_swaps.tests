@@ -8,7 +8,7 @@ import ./exchanges { position }
 import ./helpers/accounts { id_of, signed_in }
 import ./helpers/dates { month }
 import ./helpers/households {
-  details, emre_again, helga_again, jonas_home, large_otto, on_board, pass_check, with_aim,
+  details, emre_after_move, helga_after_move, jonas_home, on_board, pass_check, paul_home, with_aim,
 }
 import ./helpers/inboxes { ends_early_subject, inbox }
 import ./listings
@@ -31,7 +31,7 @@ test "a receiver's next move ends the contribution, and the payer learns no more
     with scenarios, test_tabs {
   play(() => {
     first = their_move()
-    second = agree_again("helga", helga_again, "jonas", jonas_home)
+    second = agree_again("helga", helga_after_move, "jonas", jonas_home)
     since = checkpoint()
     move_on(second, "2029-09-15")
     expect inbox(since, "emre").count(it => it == ends_early_subject) == 1
@@ -57,7 +57,7 @@ test "a receiver's next move ends the contribution, and the payer learns no more
 test "a swap that isn't completed ends nothing" with scenarios {
   play(() => {
     _ = their_move()
-    second = agree_again("helga", helga_again, "jonas", jonas_home)
+    second = agree_again("helga", helga_after_move, "jonas", jonas_home)
     approve(second, "2029-09-15")
     expect listed_in("2032-03") == [emre_pays_helga]
     office = signed_in("admin")
@@ -67,16 +67,16 @@ test "a swap that isn't completed ends nothing" with scenarios {
 }
 
 pub const growing_helga = Home {
-  ..helga_again,
+  ..helga_after_move,
   wish: Wish { aim: :grow(1_500), min_rooms: 5, needs_step_free: false },
 }
 
-const modest_otto = Home { ..large_otto, wish: Wish { ..large_otto.wish, min_rooms: 2 } }
+const modest_paul = Home { ..paul_home, wish: Wish { ..paul_home.wish, min_rooms: 2 } }
 
 test "it ends even if the next swap has no contribution, or the receiver pays in it"
     with scenarios {
   (home, other) =
-    each((with_aim(helga_again, :downsize(0)), jonas_home), (growing_helga, modest_otto))
+    each((with_aim(helga_after_move, :downsize(0)), jonas_home), (growing_helga, modest_paul))
   play(() => {
     _ = their_move()
     since = checkpoint()
@@ -95,7 +95,7 @@ test "if it ends by then anyway, the payer hears nothing of the move" with scena
     end_with(signed_in("admin"), first, last_month)
     wait(5s)
     since = checkpoint()
-    move_on(agree_again("helga", helga_again, "jonas", jonas_home), "2029-09-15")
+    move_on(agree_again("helga", helga_after_move, "jonas", jonas_home), "2029-09-15")
     expect inbox(since, "emre").has(ends_early_subject) == is_told
     tab = signed_in("emre").open_tab("/swaps/{first}")
     expect tab.has_text(css(".actual"), "has moved again") == is_told
@@ -107,10 +107,10 @@ test "a payer who swaps again goes on paying" with scenarios {
   play(() => {
     _ = their_move()
     since = checkpoint()
-    move_on(agree_again("emre", emre_again, "otto", large_otto), "2030-01-01")
+    move_on(agree_again("emre", emre_after_move, "paul", paul_home), "2030-01-01")
     for name in ["emre", "helga"] { expect not inbox(since, name).has(ends_early_subject) }
     expect listed_in("2030-01")
-      == ["emre (5) pays otto (1) 100.00", "emre (5) pays helga (2) 150.00"]
+      == ["emre (5) pays paul (1) 100.00", "emre (5) pays helga (2) 150.00"]
     expect signed_in("admin").send(Server.payments.list(none)).total == 250
     expect listed_in("2031-01") == ["emre (5) pays helga (2) 150.00"]
   })

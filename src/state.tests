@@ -4,8 +4,7 @@ import time
 import ../share/homes { Flat, Wish }
 import ../share/stages { Stage }
 import ./helpers/households {
-  emre_home, emre_with_other_facts, emre_with_same_facts, helga_home, lena_home, round_emre,
-  with_years,
+  emre_home, emre_with_other_facts, emre_with_same_facts, helga_home, lena_home, with_years,
 }
 import ./swap_rows { Party, Step, Terms }
 
@@ -126,7 +125,7 @@ test "only the office lets a listing onto the board, and not their own" {
 test "a check carries over just to a listing with the same facts" {
   (from, to) = (each(Standing.on_board, Standing.paused), each(Standing.on_board, Standing.paused))
   var before = State {}
-  before.listings.insert("emre", listing(round_emre, from))
+  before.listings.insert("emre", listing(emre_home, from))
   for home in emre_with_other_facts {
     expect refusal(before, "emre", :staff, db => db.listings.put("emre", listing(home, to)))
       == "a flat is on the board only as the office checked it"
@@ -142,7 +141,7 @@ test "a check carries over just to a listing with the same facts" {
 const terms = Terms {
   downsizer: Party { member_id: "helga", home: helga_home },
   grower: Party { member_id: "emre", home: emre_home },
-  contribution: 160.50,
+  contribution: 150,
 }
 
 // Emre has proposed this one to Helga.
@@ -394,13 +393,13 @@ test "an address is kept just as long as its listing" {
 }
 
 test "a contribution is the least that satisfies both" {
-  thrifty = Home { ..emre_home, wish: Wish { ..emre_home.wish, aim: :grow(1_140.49) } }
+  thrifty = Home { ..emre_home, wish: Wish { ..emre_home.wish, aim: :grow(1_129.99) } }
   unfair = each(
-    Terms { ..terms, contribution: 160.49 },
-    Terms { ..terms, contribution: 160.51 },
+    Terms { ..terms, contribution: 149.99 },
+    Terms { ..terms, contribution: 150.01 },
     Terms { ..terms, contribution: 0 },
     Terms { ..terms, grower: Party { member_id: "emre", home: thrifty } },
-    Terms { ..terms, grower: Party { member_id: "lena", home: lena_home }, contribution: -20 },
+    Terms { ..terms, grower: Party { member_id: "lena", home: lena_home }, contribution: -30 },
   )
 
   before = with_swap(:proposed)

@@ -1,8 +1,11 @@
 import server/scenarios { TestClient }
 import ./helpers/accounts { signed_in }
-import ./helpers/households { details, emre_home, helga_home, lena_home, on_board }
+import ./helpers/households {
+  details, emre_home, helga_home, lena_home, marta_home, on_board, yusuf_home,
+}
 import ./main { play }
-import ./proposals { agreed_swap, propose_to }
+import ./proposals { propose_to }
+import ./schedules { agree_between }
 
 // Whether a swap's reply has this text anywhere in it.
 fn is_told(viewer: TestClient, id: Str, text: Str) -> Bool {
@@ -38,9 +41,9 @@ test "an address appears once both have agreed, and goes if the swap is called o
 
 test "a household sees its own costs, and the office sees both" with scenarios {
   play(() => {
-    (helga, emre, id) = agreed_swap()
-    seen = [helga, emre, signed_in("admin")].map(viewer => {
-      swap = viewer.send(Server.swaps.one(id))
+    id = agree_between("marta", marta_home, "yusuf", yusuf_home)
+    seen = ["marta", "yusuf", "admin"].map(name => {
+      swap = signed_in(name).send(Server.swaps.one(id))
       (swap.downsizer.costs?.monthly(), swap.grower.costs?.monthly())
     })
 

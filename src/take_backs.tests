@@ -15,8 +15,8 @@ import ./exchanges { Decline, position }
 import ./helpers/accounts { invited, join_office, joined, set_disabled, signed_in }
 import ./helpers/dates { go_to }
 import ./helpers/households {
-  change_home, details, emre_for_10_years, helga_for_5_years, lena_home, on_board, otto_home,
-  pass_check, saved_details, with_aim, with_years,
+  change_home, details, emre_home, helga_home, lena_home, on_board, otto_home, pass_check,
+  saved_details, with_aim, with_years,
 }
 import ./helpers/inboxes { inbox, taken_back_subject }
 import ./listings { Details }
@@ -43,12 +43,12 @@ pub fn take_back_as(office: TestClient, id: Str) {
 
 // Helga proposes on 1 March, after withdrawing as many proposals as given, and Emre agrees.
 pub fn their_agreement(withdrawn: Int = 0) -> Text {
-  (helga, emre) = (on_board("helga", helga_for_5_years), on_board("emre", emre_for_10_years))
+  (helga, emre) = (on_board("helga", helga_home), on_board("emre", emre_home))
   for _ in 0..withdrawn {
-    helga.send(Server.proposals.say_no(propose_to(helga, emre_for_10_years)))
+    helga.send(Server.proposals.say_no(propose_to(helga, emre_home)))
   }
 
-  id = propose_to(helga, emre_for_10_years)
+  id = propose_to(helga, emre_home)
   emre.send(Server.proposals.accept(id))
   id
 }
@@ -184,11 +184,10 @@ test "taking back isn't a proposal, so the limit neither refuses nor counts it" 
     take_back_as(signed_in("admin"), id)
     signed_in("emre").send(Server.proposals.call_off(id))
     if withdrawn == 1 {
-      helga.send(Server.proposals.say_no(propose_to(helga, emre_for_10_years)))
+      helga.send(Server.proposals.say_no(propose_to(helga, emre_home)))
     }
 
-    expect propose_to(helga, emre_for_10_years) fails e
-      and e.message.contains("three times in 30 days")
+    expect propose_to(helga, emre_home) fails e and e.message.contains("three times in 30 days")
   })
 }
 
@@ -212,10 +211,8 @@ type Change = figure | years | rent | paused | deleted | sent_back | disabled
 
 test "it's refused once either listing has changed or left the board" with scenarios {
   change = each(Change.all)
-  (name, home, aim) = each(
-    ("helga", helga_for_5_years, Aim.downsize(60)),
-    ("emre", emre_for_10_years, Aim.grow(1_100)),
-  )
+  (name, home, aim) =
+    each(("helga", helga_home, Aim.downsize(60)), ("emre", emre_home, Aim.grow(1_100)))
   play(() => {
     (id, office, member) = (their_declined_swap(), signed_in("admin"), signed_in(name))
     match change {
@@ -240,9 +237,7 @@ test "neither a new phone number nor a change that was undone is in the way" wit
   play(() => {
     (id, helga, emre) = (their_declined_swap(), signed_in("helga"), signed_in("emre"))
     for is_paused in [true, false] { helga.send(Server.listings.set_paused(is_paused)) }
-    for years in [4, 5] {
-      change_home(helga, with_years(helga_for_5_years, Years(years)))
-    }
+    for years in [4, 5] { change_home(helga, with_years(helga_home, Years(years))) }
 
     saved = saved_details(emre)
     changed = Details { ..saved, contact: Contact { ..saved.contact, phone: "030 777" } }
@@ -256,11 +251,7 @@ test "neither a new phone number nor a change that was undone is in the way" wit
 const is_taken = "One of the flats is now in another agreed swap."
 
 test "it's refused for as long as either flat is in another agreed swap" with scenarios {
-  like_helgas = Home {
-    ..helga_for_5_years,
-    flat_number: 7,
-    flat: Flat { ..helga_for_5_years.flat, area: 99 },
-  }
+  like_helgas = Home { ..helga_home, flat_number: 7, flat: Flat { ..helga_home.flat, area: 99 } }
 
   (name, other_home) = each(("helga", lena_home), ("emre", like_helgas))
   play(() => {
@@ -295,7 +286,7 @@ test "both households' open proposals lapse, even one between the two" with scen
   play(() => {
     (id, helga, lena) = (their_declined_swap(), signed_in("helga"), on_board("lena", lena_home))
     _ = on_board("otto", otto_home)
-    _ = (propose_to(helga, emre_for_10_years), propose_to(lena, helga_for_5_years))
+    _ = (propose_to(helga, emre_home), propose_to(lena, helga_home))
     _ = propose_to(lena, otto_home)
     take_back_as(signed_in("admin"), id)
     expect helga.send(Server.swaps.mine()).map(it => it.stage) == [:lapsed, :lapsed, :agreed]
@@ -310,7 +301,7 @@ test "it's refused after a later move, even if the same flat is listed again" wi
     second = propose_to(helga, lena_home)
     lena.send(Server.proposals.accept(second))
     move_on(second, "2027-03-04")
-    signed_in("helga").send(Server.listings.create(details("helga", helga_for_5_years)))
+    signed_in("helga").send(Server.listings.create(details("helga", helga_home)))
     pass_check("helga")
     expect take_back_as(signed_in("admin"), id) fails e
       and e.message == "One of the households has completed another swap since."

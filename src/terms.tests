@@ -5,8 +5,7 @@ import ../share/homes { Home }
 import ../share/money { Rent }
 import ./helpers/accounts { joined, signed_in }
 import ./helpers/households {
-  change_home, details, emre_for_10_years, helga_for_5_years, lena_home, on_board, round_emre,
-  round_helga, saved_details, with_years,
+  change_home, details, emre_home, helga_home, lena_home, on_board, saved_details, with_years,
 }
 import ./listings
 import ./main { catch_up, play }
@@ -15,7 +14,7 @@ import ./swaps
 
 test "a household chooses its years, or no end, and stays on the board" with scenarios, test_tabs {
   (home, label) =
-    each((round_helga, "How long you need the saving"), (round_emre, "Longest you'd pay"))
+    each((helga_home, "How long you need the saving"), (emre_home, "Longest you'd pay"))
   play(() => {
     ann = on_board("ann", home)
     tab = ann.open_tab("/listing")
@@ -36,7 +35,7 @@ test "0, 31 and 2.5 years are refused" with scenarios {
   (years, status) = each(("0", 400), ("31", 400), ("2.5", 400), ("30", 200))
   play(() => {
     helga = joined("helga")
-    call = helga.new_call(Server.listings.create(details("helga", helga_for_5_years)))
+    call = helga.new_call(Server.listings.create(details("helga", helga_home)))
     reply = helga.post(call.path, call.body.replace(`"years":5`, "\"years\":{years}"))
     expect reply.status() == status
     expect (helga.send(Server.listings.mine()) is none) == (status == 400)
@@ -45,8 +44,8 @@ test "0, 31 and 2.5 years are refused" with scenarios {
 
 test "both boards give the years as the reason" with scenarios, test_tabs {
   play(() => {
-    helga = on_board("helga", helga_for_5_years)
-    emre = on_board("emre", with_years(emre_for_10_years, 4))
+    helga = on_board("helga", helga_home)
+    emre = on_board("emre", with_years(emre_home, 4))
     expect helga.open_tab("/board").texts(css("tbody td")).last() == "More years than they'd pay"
     expect emre.open_tab("/board").texts(css("tbody td")).last()
       == "Needs more years than you'd pay"
@@ -60,8 +59,8 @@ test "both households and the office see the term and the total before they say 
     with scenarios, test_tabs {
   longest = each(10, 5)
   play(() => {
-    helga = on_board("helga", helga_for_5_years).open_tab("/")
-    emre = on_board("emre", with_years(round_emre, longest)).open_tab("/board")
+    helga = on_board("helga", helga_home).open_tab("/")
+    emre = on_board("emre", with_years(emre_home, longest)).open_tab("/board")
     expect emre.texts(css("tbody td")).last() == "A match at €1,130 for 5 years"
     emre.click("Pankow")
     expect emre.texts(css(".outcome")) == ["€1,130 a month, €440 more than today, for 5 years"]
@@ -89,8 +88,8 @@ test "both households and the office see the term and the total before they say 
 test "a downsizer is warned only if they'd later pay more than today" with scenarios, test_tabs {
   (current_rent, warnings) = each((Rent(720), 0), (Rent(719.99), 1))
   play(() => {
-    _ = on_board("emre", round_emre)
-    tab = on_board("helga", Home { ..helga_for_5_years, current_rent }).open_tab("/")
+    _ = on_board("emre", emre_home)
+    tab = on_board("helga", Home { ..helga_home, current_rent }).open_tab("/")
     tab.click("2 rooms in Pankow")
     expect tab.has_text(css(".outlook"), "After that you'd pay €720 a month.")
     expect tab.count(css(".alert.warning")) == warnings
@@ -99,7 +98,10 @@ test "a downsizer is warned only if they'd later pay more than today" with scena
 
 test "with no end, both households are told so" with scenarios, test_tabs {
   play(() => {
-    for member in [on_board("helga", round_helga), on_board("emre", round_emre)] {
+    for member in [
+      on_board("helga", with_years(helga_home, none)),
+      on_board("emre", with_years(emre_home, none)),
+    ] {
       tab = member.open_tab("/board")
       tab.click("Pankow")
       expect tab.texts(css(".outlook")) == ["The contribution has no end."]
@@ -112,9 +114,8 @@ test "with no end, both households are told so" with scenarios, test_tabs {
 
 test "a match with no contribution has no term" with scenarios, test_tabs {
   play(() => {
-    (helga, lena) =
-      (on_board("helga", helga_for_5_years), on_board("lena", with_years(lena_home, 1)))
-    id = propose_to(lena, round_helga)
+    (helga, lena) = (on_board("helga", helga_home), on_board("lena", with_years(lena_home, 1)))
+    id = propose_to(lena, helga_home)
     expect helga.send(Server.swaps.one(id)).years is none
     for tab in [helga.open_tab("/swaps/{id}"), lena.open_tab("/")] {
       expect tab.count(css(".outcome")) == 1
@@ -125,9 +126,9 @@ test "a match with no contribution has no term" with scenarios, test_tabs {
 
 test "other years lapse a proposal, and can't be proposed unseen" with scenarios, test_tabs {
   play(() => {
-    (helga, emre) = (on_board("helga", helga_for_5_years), on_board("emre", emre_for_10_years))
-    (id, stale) = (propose_to(helga, round_emre), offer_of(emre, round_helga))
-    change_home(helga, with_years(round_helga, 6))
+    (helga, emre) = (on_board("helga", helga_home), on_board("emre", emre_home))
+    (id, stale) = (propose_to(helga, emre_home), offer_of(emre, helga_home))
+    change_home(helga, with_years(helga_home, 6))
     expect helga.send(Server.swaps.one(id)).stage is :lapsed
     expect emre.send(Server.proposals.propose(stale)) fails e
       and e.message.contains("changed since")

@@ -1,4 +1,5 @@
-// The households that the tests share.
+// The households that the tests share. Use Helga and Emre, unless a test needs what the comment on
+// another household says.
 import calls { Edit }
 import server/scenarios { TestClient }
 import ../../share/contacts { Contact }
@@ -8,9 +9,10 @@ import ../checks { entry_of }
 import ../listings { Details }
 import ./accounts { joined, signed_in }
 
-// Helga has had four rooms for decades, at an old rent. She wants two, and to pay €50 less.
+// Helga has had four rooms for decades, at an old rent. She wants two, and to pay €50 less for five
+// years.
 pub const helga_home = Home {
-  flat_number: 1041,
+  flat_number: 1,
   flat: Flat {
     district: :pankow,
     rooms: 4,
@@ -21,26 +23,26 @@ pub const helga_home = Home {
     new_rent: 980,
     description: "Bright corner flat on a quiet courtyard, five minutes from a primary school.",
   },
-  current_rent: 610,
-  wish: Wish { aim: :downsize(50), min_rooms: 2, needs_step_free: false },
+  current_rent: 620,
+  wish: Wish { aim: :downsize(50), min_rooms: 2, needs_step_free: false, years: 5 },
 }
 
-// Emre's family has outgrown two rooms. A swap with Helga takes 720.50 - (610 - 50) = €160.50 a
-// month, so they'd pay 980 + 160.50 = €1,140.50.
+// Emre's family has outgrown two rooms. A swap with Helga takes 720 - (620 - 50) = €150 a month, so
+// they'd pay 980 + 150 = €1,130.
 pub const emre_home = Home {
-  flat_number: 2217,
+  flat_number: 2,
   flat: Flat {
-    district: :neukoelln,
+    district: :pankow,
     rooms: 2,
     area: 54,
     floor: 0,
     is_step_free: true,
     has_balcony: false,
-    new_rent: 720.50,
+    new_rent: 720,
     description: "Ground floor with a door to the shared garden. The bathroom was redone in 2024.",
   },
-  current_rent: 655,
-  wish: Wish { aim: :grow(1_234), min_rooms: 3.5, needs_step_free: false },
+  current_rent: 690,
+  wish: Wish { aim: :grow(1_250), min_rooms: 3, needs_step_free: false, years: 10 },
 }
 
 // Lena's flat is cheap enough that Helga needs no contribution.
@@ -59,7 +61,8 @@ pub const lena_home = Home {
   wish: Wish { aim: :grow(1_300), min_rooms: 3, needs_step_free: false },
 }
 
-// Otto is downsizing too. He matches Lena, but is too dear for Emre.
+// Otto is downsizing too. He matches Lena, but is too dear for Emre and for Yusuf. He needs his
+// saving with no end, so only with Yusuf is money all that's in the way.
 pub const otto_home = Home {
   flat_number: 4410,
   flat: Flat {
@@ -75,24 +78,29 @@ pub const otto_home = Home {
   wish: Wish { aim: :downsize(100), min_rooms: 1.5, needs_step_free: false },
 }
 
-// Helga and Emre at round figures, which match at 720 - (620 - 50) = €150.
-pub const round_helga = Home { ..helga_home, flat_number: 1, current_rent: 620 }
+// ## For reading back cents and long flat numbers
+// Marta and Yusuf match at 720.50 - (610 - 50) = €160.50, with no end, so he'd pay €1,140.50.
 
-pub const round_emre = Home {
-  flat_number: 2,
-  flat: Flat { ..emre_home.flat, district: :pankow, new_rent: 720 },
-  current_rent: 690,
-  wish: Wish { aim: :grow(1_250), min_rooms: 3, needs_step_free: false },
+pub const marta_home = Home {
+  flat_number: 1041,
+  flat: helga_home.flat,
+  current_rent: 610,
+  wish: Wish { aim: :downsize(50), min_rooms: 2, needs_step_free: false },
 }
 
-// The same two, with a term of five years, and a longest of ten.
-pub const helga_for_5_years = with_years(round_helga, 5)
-pub const emre_for_10_years = with_years(round_emre, 10)
+pub const yusuf_home = Home {
+  flat_number: 2217,
+  flat: Flat { ..emre_home.flat, district: :neukoelln, new_rent: 720.50 },
+  current_rent: 655,
+  wish: Wish { aim: :grow(1_234), min_rooms: 3.5, needs_step_free: false },
+}
 
-// After that move, Helga would leave flat 2 for Jonas's, at 600 - (720 - 150) = €30 for two years.
-pub const helga_again = Home {
+// ## For a second swap, after Helga and Emre have moved
+
+// Helga would leave flat 2 for Jonas's, at 600 - (720 - 150) = €30 for two years.
+pub const helga_after_move = Home {
   flat_number: 2,
-  flat: Flat { ..round_emre.flat, new_rent: 760 },
+  flat: Flat { ..emre_home.flat, new_rent: 760 },
   current_rent: 720,
   wish: Wish { aim: :downsize(150), min_rooms: 1, needs_step_free: false, years: 2 },
 }
@@ -104,43 +112,45 @@ pub const jonas_home = Home {
   wish: Wish { aim: :grow(900), min_rooms: 2, needs_step_free: false },
 }
 
-// And Emre would leave flat 1 for Otto's five rooms, at 1,000 - (1,000 - 100) = €100 for a year.
-pub const emre_again = Home {
+// Emre would leave flat 1 for Paul's five rooms, at 1,000 - (1,000 - 100) = €100 for a year.
+pub const emre_after_move = Home {
   flat_number: 1,
-  flat: Flat { ..round_helga.flat, new_rent: 1_000 },
+  flat: Flat { ..helga_home.flat, new_rent: 1_000 },
   current_rent: 980,
   wish: Wish { aim: :grow(1_400), min_rooms: 5, needs_step_free: false, years: 10 },
 }
 
-pub const large_otto = Home {
+pub const paul_home = Home {
   flat_number: 5,
   flat: Flat { ..otto_home.flat, rooms: 5, new_rent: 1_300 },
   current_rent: 1_000,
   wish: Wish { aim: :downsize(100), min_rooms: 3, needs_step_free: false, years: 1 },
 }
 
+// ## Variations
+
 // Emre's home, with each fact that the office checks changed in turn.
 pub const emre_with_other_facts: [Home] = [
-  Home { ..round_emre, flat_number: 9 },
-  Home { ..round_emre, flat: Flat { ..round_emre.flat, district: :mitte } },
-  Home { ..round_emre, flat: Flat { ..round_emre.flat, rooms: 2.5 } },
-  Home { ..round_emre, flat: Flat { ..round_emre.flat, area: 55 } },
-  Home { ..round_emre, flat: Flat { ..round_emre.flat, floor: 1 } },
-  Home { ..round_emre, flat: Flat { ..round_emre.flat, is_step_free: false } },
-  Home { ..round_emre, flat: Flat { ..round_emre.flat, has_balcony: true } },
-  Home { ..round_emre, flat: Flat { ..round_emre.flat, new_rent: 719.99 } },
-  Home { ..round_emre, current_rent: 690.01 },
+  Home { ..emre_home, flat_number: 9 },
+  Home { ..emre_home, flat: Flat { ..emre_home.flat, district: :mitte } },
+  Home { ..emre_home, flat: Flat { ..emre_home.flat, rooms: 2.5 } },
+  Home { ..emre_home, flat: Flat { ..emre_home.flat, area: 55 } },
+  Home { ..emre_home, flat: Flat { ..emre_home.flat, floor: 1 } },
+  Home { ..emre_home, flat: Flat { ..emre_home.flat, is_step_free: false } },
+  Home { ..emre_home, flat: Flat { ..emre_home.flat, has_balcony: true } },
+  Home { ..emre_home, flat: Flat { ..emre_home.flat, new_rent: 719.99 } },
+  Home { ..emre_home, current_rent: 690.01 },
 ]
 
 // The same home unchanged, and then with each of the other things changed in turn.
 pub const emre_with_same_facts: [Home] = [
-  round_emre,
-  Home { ..round_emre, flat: Flat { ..round_emre.flat, description: "Newly painted." } },
-  Home { ..round_emre, wish: Wish { ..round_emre.wish, aim: :grow(1_300) } },
-  Home { ..round_emre, wish: Wish { ..round_emre.wish, min_rooms: 4 } },
-  Home { ..round_emre, wish: Wish { ..round_emre.wish, needs_step_free: true } },
-  emre_for_10_years,
-  Home { ..round_emre, wish: Wish { ..round_emre.wish, aim: :downsize(50), min_rooms: 1 } },
+  emre_home,
+  Home { ..emre_home, flat: Flat { ..emre_home.flat, description: "Newly painted." } },
+  Home { ..emre_home, wish: Wish { ..emre_home.wish, aim: :grow(1_300) } },
+  Home { ..emre_home, wish: Wish { ..emre_home.wish, min_rooms: 4 } },
+  Home { ..emre_home, wish: Wish { ..emre_home.wish, needs_step_free: true } },
+  with_years(emre_home, none),
+  Home { ..emre_home, wish: Wish { ..emre_home.wish, aim: :downsize(50), min_rooms: 1 } },
 ]
 
 // Each address has its owner's name in it, so that a leak is easy to spot.
