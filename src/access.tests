@@ -2,12 +2,14 @@ import calls { Seen }
 import server/access_test { Customer }
 import server/scenarios { TestClient }
 import ../share/homes { Flat, FlatNumber, Home }
-import ./checks { entry_shown_to }
+import ./checks
 import ./early_ends { paid_months }
 import ./exchanges { position }
 import ./helpers/accounts { id_of, joined, signed_in }
 import ./helpers/dates { date, month }
-import ./helpers/households { details, emre_home, helga_home, listed, on_board, pass_check }
+import ./helpers/households { details, emre_home, helga_home }
+import ./helpers/member_steps { list_flat, listed, on_board, put_on_board }
+import ./helpers/office_steps { entry_of }
 import ./listings
 import ./main { play }
 import ./payments
@@ -48,8 +50,7 @@ fn play_with_board(scene: fn()) {
       // The user gets a contribution from an earlier swap.
       (larger, smaller) = (home_for(name, helga_home, 7), home_for(name, emre_home, 8))
       move_on(agree_between(name, larger, "payer-{name}", smaller), "2027-03-01")
-      signed_in(name).send(Server.listings.create(details(name, home_for(name, helga_home, 1))))
-      pass_check(name)
+      put_on_board(signed_in(name), home_for(name, helga_home, 1))
       _ = on_board("partner-{name}", home_for(name, emre_home, 2))
       _ = on_board("downsizer-{name}", home_for(name, helga_home, 3))
       _ = on_board("grower-{name}", home_for(name, emre_home, 4))
@@ -102,7 +103,7 @@ fn take_each_step(user: TestClient, partner: TestClient, home: Home) -> Text {
 fn list_twice(name: Str, home: Home) -> TestClient {
   member = listed(name, emre_home)
   member.send(Server.listings.delete(Seen.of(details(name, emre_home))))
-  member.send(Server.listings.create(details(name, home)))
+  list_flat(member, home)
   member
 }
 
@@ -118,7 +119,7 @@ fn do_office_work(name: Str, office: TestClient) {
 
   // Each of these only works once. So that every other user can try it first, no request after it
   // may come from one of them or list them.
-  (agreed, entry) = (position(downsizer, id), entry_shown_to(office, "newcomer-{name}"))
+  (agreed, entry) = (position(downsizer, id), entry_of("newcomer-{name}", by: office))
   office.send(Server.exchanges.approve(agreed, date("2027-03-01")))
   office.send(Server.checks.confirm(entry))
   office.send(Server.payments.end_early(paid, month("2030-12"), "Reason of {name}"))

@@ -4,9 +4,9 @@ import ../share/homes { Flat, Home, Rooms }
 import ../share/money { Euros, Rent }
 import ./helpers/accounts { joined, signed_in }
 import ./helpers/households {
-  emre_home, helga_home, lena_home, listed, marta_home, on_board, otto_home, with_aim, with_years,
-  yusuf_home,
+  emre_home, helga_home, lena_home, marta_home, otto_home, with_aim, with_years, yusuf_home,
 }
+import ./helpers/member_steps { listed, on_board }
 import ./listings
 import ./main { play }
 

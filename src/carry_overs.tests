@@ -5,10 +5,9 @@ import ./early_ends { end_with }
 import ./helpers/accounts { signed_in }
 import ./helpers/dates { go_to }
 import ./helpers/households {
-  details, emre_after_move, emre_home, helga_after_move, helga_home, jonas_home, pass_check,
-  paul_home, with_years,
+  emre_after_move, emre_home, helga_after_move, helga_home, jonas_home, paul_home, with_years,
 }
-import ./listings
+import ./helpers/member_steps { put_on_board }
 import ./main { play }
 import ./proposals { propose_to }
 import ./schedules { agree_between, approve, move_on, their_move }
@@ -107,8 +106,7 @@ test "if the same two swap back, the office is told just that it ends" with scen
   play(() => {
     _ = their_move()
     for (name, home) in [("helga", helga_grows), ("emre", emre_shrinks)] {
-      signed_in(name).send(Server.listings.create(details(name, home)))
-      pass_check(name)
+      put_on_board(signed_in(name), home)
     }
 
     id = propose_to(signed_in("emre"), helga_grows)

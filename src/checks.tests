@@ -6,31 +6,25 @@ import ../share/homes { Home, Wish }
 import ./board
 import ./helpers/accounts { invited, signed_in }
 import ./helpers/households {
-  change_home, details, emre_home, emre_with_other_facts, emre_with_same_facts, helga_home, listed,
-  marta_home, on_board, pass_check, saved_details,
+  emre_home, emre_with_other_facts, emre_with_same_facts, helga_home, marta_home,
 }
+import ./helpers/member_steps { change_home, list_flat, listed, on_board, saved_details }
+import ./helpers/office_steps { entry_of, pass_check }
 import ./listings
 import ./main { catch_up, play }
 import ./proposals { propose_to }
 import ./swaps
-
-pub fn entry_of(name: Str) -> Seen<Entry> { entry_shown_to(signed_in("admin"), name) }
-
-pub fn entry_shown_to(office: TestClient, name: Str) -> Seen<Entry> {
-  entries = office.send(Server.checks.list())
-  Seen.of(entries.first_where(it => it.entry.name == name)?.entry else panic("not listed"))
-}
 
 fn standing_of(member: TestClient) -> Standing? { member.send(Server.listings.mine())?.standing }
 
 test "only the office checks a listing, and never their own" with scenarios {
   play(() => {
     (helga, (clerk, _)) = (listed("helga", helga_home), invited("clerk", :staff))
-    clerk.send(Server.listings.create(details("clerk", emre_home)))
-    expect helga.send(Server.checks.confirm(entry_of("helga"))) fails e and e.kind is :forbidden
-    expect clerk.send(Server.checks.confirm(entry_of("clerk"))) fails e
+    list_flat(clerk, emre_home)
+    expect pass_check("helga", by: helga) fails e and e.kind is :forbidden
+    expect pass_check("clerk", by: clerk) fails e
       and e.message == "A colleague has to check your own listing."
-    clerk.send(Server.checks.confirm(entry_of("helga")))
+    pass_check("helga", by: clerk)
     expect standing_of(helga) == :on_board and standing_of(clerk) == :unchecked
   })
 }
@@ -39,8 +33,7 @@ test "a flat is on the board once, even if two people list it" with scenarios {
   play(() => {
     (marta, _) = (on_board("marta", marta_home), listed("hans", marta_home))
     marta.send(Server.listings.set_paused(each(true, false)))
-    expect signed_in("admin").send(Server.checks.confirm(entry_of("hans"))) fails e
-      and e.message == "marta has already listed flat 1041."
+    expect pass_check("hans") fails e and e.message == "marta has already listed flat 1041."
   })
 }
 

@@ -1,10 +1,10 @@
 import tasks
 import server/scenarios { TestClient, move_clock, power_loss, start, stored_rows }
-import ./checks { entry_of }
 import ./helpers/accounts { invited, set_disabled, signed_in }
 import ./helpers/dates { date }
-import ./helpers/households { details, emre_home, helga_home, listed, on_board }
-import ./listings
+import ./helpers/households { emre_home, helga_home }
+import ./helpers/member_steps { listed, on_board, put_on_board }
+import ./helpers/office_steps { pass_check }
 import ./main { play }
 import ./proposals { agreed_swap, propose_to }
 
@@ -39,8 +39,7 @@ test "only the office decides, and only once both have agreed" with scenarios {
 test "someone in the office is just a household in their own swap" with scenarios {
   play(() => {
     (helga, (clerk, _)) = (on_board("helga", helga_home), invited("clerk", :staff))
-    clerk.send(Server.listings.create(details("clerk", emre_home)))
-    signed_in("admin").send(Server.checks.confirm(entry_of("clerk")))
+    put_on_board(clerk, emre_home)
     id = propose_to(clerk, helga_home)
     helga.send(Server.proposals.accept(id))
     expect clerk.send(Server.exchanges.approve(position(clerk, id), date("2027-03-20"))) fails e
@@ -73,8 +72,7 @@ test "a handover deletes both listings, and each can list their new flat" with s
     expect stored_rows("listings").is_empty() and stored_rows("contacts").is_empty()
 
     // The finished swap doesn't show the address that Emre lists next.
-    emre.send(Server.listings.create(details("emre", helga_home)))
-    office.send(Server.checks.confirm(entry_of("emre")))
+    put_on_board(emre, helga_home)
     record = helga.send(Server.swaps.one(id))
     expect record.contribution == 150 and record.grower.reach is none
   })
@@ -86,8 +84,7 @@ test "a flat in an approved swap can't be listed by another account" with scenar
     office.send(Server.exchanges.approve(position(office, id), date("2027-03-20")))
     set_disabled("helga", true)
     _ = listed("hans", helga_home)
-    expect office.send(Server.checks.confirm(entry_of("hans"))) fails e
-      and e.message == "Flat 1 is in an agreed swap."
+    expect pass_check("hans") fails e and e.message == "Flat 1 is in an agreed swap."
   })
 }
 

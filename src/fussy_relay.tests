@@ -5,8 +5,9 @@ import streams
 import tasks
 import server/scenarios { start, wait }
 import ./helpers/accounts { signed_in }
-import ./helpers/households { lena_home, on_board, otto_home }
+import ./helpers/households { lena_home, otto_home }
 import ./helpers/inboxes { declined_subject, inbox, taken_back_subject }
+import ./helpers/member_steps { on_board }
 import ./main { play_beside }
 import ./proposals { propose_to }
 import ./take_backs { decline_with, take_back_as, their_agreement }

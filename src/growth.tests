@@ -4,27 +4,19 @@
 import calls { Seen }
 import sim
 import server/backend
-import server/private_rows { Private }
 import server/saved_state
 import ../share/homes { Home }
 import ../share/months
 import ./board
 import ./carry_overs
 import ./helpers/dates { date, month }
-import ./helpers/households { emre_home, helga_home }
+import ./helpers/households { add_listing, emre_home, helga_home }
 import ./listings
 import ./payments
 import ./proposals
 import ./state { Listing, SavedContact, State }
 import ./swap_rows { Party, Step, Swap, Terms }
 import ./swaps
-
-pub fn add_listing(edit db: State, party: Party) {
-  id = party.member_id
-  listing = Listing { email: "", home: party.home, standing: :on_board, sent_at: Moment.epoch() }
-  db.listings.insert(id, listing)
-  db.contacts.insert(id, Private(id, SavedContact { street: "Weg 1", postcode: 13187, phone: "" }))
-}
 
 fn family(number: Int) -> Party {
   Party { member_id: "family-{number}", home: Home { ..emre_home, flat_number: 5_000 + number } }

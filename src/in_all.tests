@@ -5,27 +5,19 @@ import server/scenarios { TestClient }
 import ../share/homes { Home }
 import ./helpers/accounts { signed_in }
 import ./helpers/dates { go_to }
-import ./helpers/households {
-  change_home, details, emre_after_move, helga_after_move, jonas_home, on_board, pass_check,
-  paul_home, with_aim,
-}
-import ./listings
+import ./helpers/households { emre_after_move, helga_after_move, jonas_home, paul_home, with_aim }
+import ./helpers/member_steps { change_home, on_board, put_on_board }
 import ./main { catch_up, play }
 import ./schedules { approve, move_on, their_move }
 import ./swaps
-
-pub fn list_again(name: Str, home: Home) -> TestClient {
-  member = signed_in(name)
-  member.send(Server.listings.create(details(name, home)))
-  pass_check(name)
-  member
-}
 
 // It's May 2027, and Emre pays Helga €150. One of them has listed their new flat.
 fn listed_in_may(name: Str, home: Home) -> TestClient {
   _ = their_move()
   go_to("2027-05-10")
-  list_again(name, home)
+  member = signed_in(name)
+  put_on_board(member, home)
+  member
 }
 
 // Presses the button, and returns the question that it asks.

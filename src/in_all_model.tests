@@ -5,8 +5,9 @@ import server/scenarios { TestClient }
 import ../share/homes { Home }
 import ../share/money { Euros, Rent }
 import ./helpers/accounts { joined, signed_in }
-import ./helpers/households { emre_home, helga_home, on_board, with_aim, with_years }
-import ./in_all { list_again, question_after }
+import ./helpers/households { emre_home, helga_home, with_aim, with_years }
+import ./helpers/member_steps { on_board, put_on_board }
+import ./in_all { question_after }
 import ./main { play }
 import ./payments
 import ./proposals { propose_to }
@@ -33,7 +34,7 @@ fn offer(deal: Deal, serial: Int) -> (Home, Text) {
   }
 
   (hers, theirs) = if deal.is_downsizing { (larger, smaller) } else { (smaller, larger) }
-  _ = list_again("ann", hers)
+  put_on_board(signed_in("ann"), hers)
   (hers, propose_to(on_board("partner-{serial}", theirs), hers))
 }
 

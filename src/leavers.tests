@@ -2,13 +2,13 @@
 import tasks
 import test_tabs { css }
 import server/scenarios { TestClient, checkpoint, stored_rows, wait }
-import ./checks { entry_of }
+import ./checks
 import ./exchanges { position }
 import ./helpers/accounts { invited, set_disabled, signed_in }
 import ./helpers/dates { date }
-import ./helpers/households {
-  change_home, details, emre_home, helga_home, listed, on_board, pass_check, saved_details,
-}
+import ./helpers/households { details, emre_home, helga_home }
+import ./helpers/member_steps { change_home, listed, on_board, put_on_board, saved_details }
+import ./helpers/office_steps { entry_of, pass_check, send_listing_back }
 import ./listings
 import ./main { play }
 import ./people
@@ -61,8 +61,7 @@ test "only the office deletes another's listing, and only while they're disabled
     set_disabled("emre", false)
     emre = signed_in("emre")
     expect emre.send(Server.listings.mine()) is none and not is_saved("emrestraße")
-    emre.send(Server.listings.create(details("emre", emre_home)))
-    pass_check("emre")
+    put_on_board(emre, emre_home)
     _ = propose_to(emre, helga_home)
   })
 }
@@ -124,7 +123,7 @@ fn bring_emre_to(situation: Situation, helga: TestClient, office: TestClient) {
   if situation is not :unchecked { pass_check("emre") }
   match situation {
     :unchecked | :on_board => {}
-    :sent_back => office.send(Server.checks.send_back(entry_of("emre"), "Wrong rent."))
+    :sent_back => send_listing_back("emre")
     :paused => emre.send(Server.listings.set_paused(true))
     :asking => { _ = propose_to(emre, helga_home) }
     :asked => { _ = propose_to(helga, emre_home) }

@@ -6,7 +6,8 @@ import ./board
 import ./exchanges { position }
 import ./helpers/accounts { signed_in }
 import ./helpers/dates { date }
-import ./helpers/households { emre_home, helga_home, lena_home, on_board, otto_home }
+import ./helpers/households { emre_home, helga_home, lena_home, otto_home }
+import ./helpers/member_steps { on_board }
 import ./listings
 import ./main { play }
 import ./proposals

@@ -1,6 +1,7 @@
 import server/scenarios { anonymous, kill, start, stored_rows }
 import ./helpers/accounts { joined }
-import ./helpers/households { details, emre_home, helga_home, listed }
+import ./helpers/households { details, emre_home, helga_home }
+import ./helpers/member_steps { listed }
 import ./main { play }
 
 test "a listing is saved once, even if it's sent again after the server is killed" with scenarios {

@@ -1,12 +1,13 @@
 // The order of someone's emails, when the relay is down.
 import server/scenarios { Checkpoint, checkpoint, kill, last_as_reply, set_peer, start, wait }
 import ../share/stages { Stage }
-import ./checks { entry_of }
 import ./early_ends { end_with }
 import ./exchanges { position }
 import ./helpers/accounts { signed_in }
-import ./helpers/households { emre_home, listed, pass_check }
+import ./helpers/households { emre_home }
 import ./helpers/inboxes { declined_subject, ends_early_subject, inbox, taken_back_subject }
+import ./helpers/member_steps { listed }
+import ./helpers/office_steps { pass_check, send_listing_back }
 import ./main { play }
 import ./proposals
 import ./schedules { approve, move_on }
@@ -70,10 +71,7 @@ test "or that a completed swap's contribution ends early" with scenarios {
 test "or that a listing was sent back" with scenarios {
   play(() => {
     _ = listed("emre", emre_home)
-    since = during_outage(
-      () => pass_check("emre"),
-      () => signed_in("admin").send(Server.checks.send_back(entry_of("emre"), "Wrong rent.")),
-    )
+    since = during_outage(() => pass_check("emre"), () => send_listing_back("emre"))
     expect inbox(since, "emre").last() == "The office has sent your listing back"
   })
 }

@@ -2,12 +2,13 @@
 import tasks
 import server/scenarios { checkpoint, move_clock, power_loss, start, wait }
 import ../share/homes { Home }
-import ./board
 import ./exchanges { position }
 import ./helpers/accounts { set_disabled, signed_in }
 import ./helpers/dates { go_to }
-import ./helpers/households { change_home, emre_home, helga_home, on_board, pass_check }
+import ./helpers/households { emre_home, helga_home }
 import ./helpers/inboxes { inbox }
+import ./helpers/member_steps { board_size, change_home, on_board }
+import ./helpers/office_steps { pass_check }
 import ./listings
 import ./main { play }
 import ./proposals { propose_to }
@@ -57,7 +58,7 @@ test "after a no it's refused as for a changed listing, and nothing comes of it"
       expect not signed_in(name).post_call(Server.swaps.mine()).contains("straße")
     }
 
-    expect signed_in("admin").send(Server.board.list())?.size == 2
+    expect board_size(signed_in("admin")) == 2
   })
 }
 

@@ -1,12 +1,11 @@
 import server/scenarios { Checkpoint, checkpoint, last_as_reply, set_peer, wait }
-import ./checks { entry_of }
 import ./exchanges { position }
 import ./helpers/accounts { signed_in }
 import ./helpers/dates { date }
-import ./helpers/households {
-  emre_home, helga_home, lena_home, listed, marta_home, on_board, otto_home, yusuf_home,
-}
+import ./helpers/households { emre_home, helga_home, lena_home, marta_home, otto_home, yusuf_home }
 import ./helpers/inboxes { inbox }
+import ./helpers/member_steps { listed, on_board }
+import ./helpers/office_steps { pass_check, send_listing_back }
 import ./main { play }
 import ./proposals { agreed_swap, propose_to }
 
@@ -15,12 +14,12 @@ test "a checked listing is announced to its owner, and to those it matches" with
     _ = (on_board("yusuf", yusuf_home), on_board("lena", lena_home), listed("otto", otto_home))
     wait(5s)
     since = checkpoint()
-    signed_in("admin").send(Server.checks.confirm(entry_of("otto")))
+    pass_check("otto")
     expect inbox(since, "otto") == ["Your flat is on the board"]
     expect inbox(since, "lena") == ["A new flat matches yours"]
     expect inbox(since, "yusuf").is_empty()
 
-    signed_in("admin").send(Server.checks.send_back(entry_of("yusuf"), "Wrong rent."))
+    send_listing_back("yusuf")
     expect inbox(since, "yusuf") == ["The office has sent your listing back"]
   })
 }
@@ -69,9 +68,7 @@ test "the office gets one reminder a morning, while something is waiting" with s
     expect inbox(since, "admin") == ["Something is waiting for the office"]
     expect inbox(since, "helga").is_empty()
 
-    for name in ["helga", "emre"] {
-      signed_in("admin").send(Server.checks.confirm(entry_of(name)))
-    }
+    for name in ["helga", "emre"] { pass_check(name) }
 
     wait(24h)
     expect inbox(since, "admin").size == 1

@@ -1,7 +1,8 @@
 import test_tabs { css }
 import server/scenarios
 import ./helpers/accounts { signed_in }
-import ./helpers/households { lena_home, listed, marta_home, on_board, otto_home, yusuf_home }
+import ./helpers/households { lena_home, marta_home, otto_home, yusuf_home }
+import ./helpers/member_steps { listed, on_board }
 import ./main { catch_up, play }
 import ./proposals { agreed_swap }
 import ./schedules { agree_between }

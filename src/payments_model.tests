@@ -8,8 +8,8 @@ import ./early_ends { end_with }
 import ./exchanges { position }
 import ./helpers/accounts { joined, signed_in }
 import ./helpers/dates { date, today }
-import ./helpers/households { details, emre_home, helga_home, pass_check, with_years }
-import ./listings
+import ./helpers/households { emre_home, helga_home, with_years }
+import ./helpers/member_steps { put_on_board }
 import ./main { play }
 import ./payments
 import ./proposals { propose_to }
@@ -42,9 +42,7 @@ fn Model.agree(self, receiver: Name, payer: Name, years: FewYears?, amount: Euro
   larger = Home { ..with_years(helga_home, years), current_rent: Rent(770 - amount) }
   sides = [(receiver, larger), (payer, with_years(emre_home, none))].sorted_by(side => Int(side.0))
   for (name, home) in sides {
-    listed = details(name.name, Home { ..home, flat_number: @flats[Int(name)] })
-    signed_in(name.name).send(Server.listings.create(listed))
-    pass_check(name.name)
+    put_on_board(signed_in(name.name), Home { ..home, flat_number: @flats[Int(name)] })
   }
 
   // They take turns, so that nobody proposes to one household a fourth time.

@@ -7,15 +7,17 @@ import server/two_worlds
 import ../share/contacts { Contact }
 import ../share/homes { Flat, Home, Wish }
 import ./account
-import ./checks { entry_of }
+import ./checks
 import ./early_ends { end_with, paid_months }
 import ./exchanges { position }
 import ./helpers/accounts { id_of, invited, joined, signed_in }
 import ./helpers/dates { date, month }
 import ./helpers/households {
   details, emre_after_move, emre_home, helga_after_move, helga_home, jonas_home, lena_home,
-  on_board, otto_home, paul_home, saved_details, with_aim, with_years,
+  otto_home, paul_home, with_aim, with_years,
 }
+import ./helpers/member_steps { list_flat, on_board, put_on_board, saved_details }
+import ./helpers/office_steps { entry_of, pass_check, send_listing_back }
 import ./listings { Details }
 import ./main { play }
 import ./payments
@@ -31,10 +33,10 @@ fn old_hand(name: Str) -> TestClient {
   ((member, _), office) = (invited(name), signed_in("admin"))
   first = details(name, lena_home)
   member.send(Server.listings.create(first))
-  office.send(Server.checks.send_back(entry_of(name), "Wrong rent."))
+  send_listing_back(name)
   _ = member.send(Server.listings.update(Edit.of(first, first)))
   member.send(Server.listings.delete(Seen.of(first)))
-  put_on_board(member, name, lena_home)
+  put_on_board(member, lena_home)
   for is_paused in [true, false] { member.send(Server.listings.set_paused(is_paused)) }
 
   otto = on_board("otto", with_aim(otto_home, :downsize(200)))
@@ -49,15 +51,10 @@ fn old_hand(name: Str) -> TestClient {
   office.send(Server.exchanges.complete(position(member, id)))
   end_with(office, id, "2030-12")
 
-  otto.send(Server.listings.create(details("otto", lena_home)))
+  list_flat(otto, lena_home)
   office.send(Server.people.set_disabled(entry_of("otto").value.id, true))
   office.send(Server.checks.delete(entry_of("otto")))
   member
-}
-
-fn put_on_board(member: TestClient, name: Str, home: Home) {
-  member.send(Server.listings.create(details(name, home)))
-  signed_in("admin").send(Server.checks.confirm(entry_of(name)))
 }
 
 fn agree(proposer: TestClient, asked: TestClient, asked_home: Home) -> Text {
@@ -84,7 +81,7 @@ test "nobody can tell where someone lives while no swap is agreed" with scenario
   is_called_off = each(false, true)
   two_worlds.run(play, worlds => {
     (emre, helga) = (old_hand("emre"), on_board("helga", helga_home))
-    put_on_board(emre, "emre", emre_home)
+    put_on_board(emre, emre_home)
     id = propose_to(emre, helga_home)
     if is_called_off {
       helga.send(Server.proposals.accept(id))
@@ -107,7 +104,7 @@ test "neither the other household nor the office can tell a budget or a longest 
   set_time_limit(10m)
   two_worlds.run(play, worlds => {
     (helga, emre, office) = (old_hand("helga"), joined("emre"), signed_in("admin"))
-    put_on_board(helga, "helga", helga_home)
+    put_on_board(helga, helga_home)
     (usual, richer) =
       (with_years(emre_home, none), with_years(with_aim(emre_home, :grow(1_999)), 7))
     _ = worlds.secretly_either(
@@ -117,7 +114,7 @@ test "neither the other household nor the office can tell a budget or a longest 
       () => emre.post_call(Server.listings.create(details("emre", richer))),
     )
 
-    office.send(Server.checks.confirm(entry_of("emre")))
+    pass_check("emre")
     _ = agree(emre, helga, helga_home)
   })
 }
@@ -127,7 +124,7 @@ test "the other household can't tell a downsizer's rent from their saving" with 
   set_time_limit(10m)
   two_worlds.run(play, worlds => {
     (emre, helga) = (old_hand("emre"), joined("helga"))
-    put_on_board(emre, "emre", emre_home)
+    put_on_board(emre, emre_home)
     dearer = Home {
       ..helga_home,
       current_rent: 670,
@@ -141,7 +138,7 @@ test "the other household can't tell a downsizer's rent from their saving" with 
       () => helga.post_call(Server.listings.create(details("helga", dearer))),
     )
 
-    signed_in("admin").send(Server.checks.confirm(entry_of("helga")))
+    pass_check("helga")
     _ = agree(emre, helga, helga_home)
   })
 }
@@ -151,7 +148,7 @@ test "the other household can't tell a growing one's current rent, even once agr
   set_time_limit(10m)
   two_worlds.run(play, worlds => {
     (helga, emre) = (old_hand("helga"), joined("emre"))
-    put_on_board(helga, "helga", helga_home)
+    put_on_board(helga, helga_home)
     dearer = Home { ..emre_home, current_rent: 699 }
     _ = worlds.secretly_either(
       owner: emre,
@@ -160,7 +157,7 @@ test "the other household can't tell a growing one's current rent, even once agr
       () => emre.post_call(Server.listings.create(details("emre", dearer))),
     )
 
-    signed_in("admin").send(Server.checks.confirm(entry_of("emre")))
+    pass_check("emre")
     helga.send(Server.proposals.say_no(propose_to(emre, helga_home)))
     _ = agree(helga, emre, emre_home)
   })
@@ -168,7 +165,7 @@ test "the other household can't tell a growing one's current rent, even once agr
 
 // Puts this home on the board for a new member, and returns the reply that signed them in.
 fn newcomer(name: Str, home: Home) -> Reply {
-  put_on_board(joined(name), name, home)
+  put_on_board(joined(name), home)
   anonymous().post_call(Server.account.sign_in("{name}@example.com", "a-password"))
 }
 
@@ -184,7 +181,7 @@ test "a member can't tell whose flat it is before both have agreed" with scenari
   with_credentials: [Str] = ["POST /_calls/account/join", "POST /_calls/account/sign_in"]
   two_worlds.run(play, except: with_credentials, worlds => {
     me = old_hand("me")
-    put_on_board(me, "me", mine)
+    put_on_board(me, mine)
     signing_in = worlds.secretly_either(
       owner: signed_in("admin"),
       outsiders: [copy me, anonymous()],
@@ -223,7 +220,7 @@ test "neither a third household nor the office can tell that a swap was proposed
   set_time_limit(10m)
   two_worlds.run(play, worlds => {
     lena = old_hand("lena")
-    put_on_board(lena, "lena", lena_home)
+    put_on_board(lena, lena_home)
     (helga, emre) = (on_board("helga", helga_home), on_board("emre", emre_home))
     outsiders = [copy lena, signed_in("admin"), anonymous()]
     _ = worlds.secretly(owner: emre, outsiders: outsiders, () => {
@@ -238,7 +235,7 @@ test "neither a third household nor the office can tell that a swap was proposed
 // Helga and Emre, and the id of their swap, which the office has declined.
 fn declined_pair() -> (TestClient, TestClient, Text) {
   (emre, office) = (old_hand("emre"), signed_in("admin"))
-  put_on_board(emre, "emre", emre_home)
+  put_on_board(emre, emre_home)
   helga = on_board("helga", helga_home)
   id = agree(emre, helga, helga_home)
   decline_with(id, "Papers missing")
@@ -289,7 +286,7 @@ test "a payer can't tell whom their receiver has swapped with since" with scenar
   with_credentials: [Str] = ["POST /_calls/account/join", "POST /_calls/account/sign_in"]
   two_worlds.run(play, except: with_credentials, worlds => {
     emre = old_hand("emre")
-    put_on_board(emre, "emre", emre_home)
+    put_on_board(emre, emre_home)
     (helga, office) = (on_board("helga", helga_home), signed_in("admin"))
     _ = hand_over(agree(emre, helga, helga_home))
     dearer = Home { ..jonas_home, flat_number: 6, flat: Flat { ..jonas_home.flat, new_rent: 650 } }
@@ -320,8 +317,8 @@ test "a payer's new partner can't tell what they still owe" with scenarios {
       office.post_call(Server.payments.end_early(seen, month("2027-03"), "Helga has died."))
     })
 
-    put_on_board(partner, "partner", paul_home)
-    put_on_board(emre, "emre", emre_after_move)
+    put_on_board(partner, paul_home)
+    put_on_board(emre, emre_after_move)
     _ = hand_over(agree(emre, partner, paul_home))
   })
 }

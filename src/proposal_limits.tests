@@ -11,12 +11,10 @@ import ../share/homes { Flat, Home }
 import ../share/money { Euros, Rent }
 import ./berlin
 import ./board
-import ./growth { add_listing }
 import ./helpers/accounts { signed_in }
 import ./helpers/dates { go_to }
-import ./helpers/households {
-  change_home, details, emre_home, helga_home, on_board, pass_check, saved_details, with_aim,
-}
+import ./helpers/households { add_listing, emre_home, helga_home, with_aim }
+import ./helpers/member_steps { change_home, delete_listing, on_board, put_on_board }
 import ./listings { Details }
 import ./main { play }
 import ./proposals { offer_of, propose_to }
@@ -66,9 +64,8 @@ test "editing and relisting reset nothing, and the limit ends after just 720 hou
     change_home(emre, with_aim(emre_home, :grow(1_250.01)))
     expect propose_to(emre, helga_home) fails e and e.message == refusal
 
-    emre.send(Server.listings.delete(Seen.of(saved_details(emre))))
-    emre.send(Server.listings.create(details("emre", emre_home)))
-    pass_check("emre")
+    delete_listing(emre)
+    put_on_board(emre, emre_home)
     expect propose_to(emre, helga_home) fails e and e.message == refusal
 
     go_to("2028-01-31", at: "09:59")

@@ -1,13 +1,11 @@
 import tasks
 import server/scenarios { TestClient, kill, start, stored_rows }
-import ./checks { entry_of }
 import ./exchanges { position }
 import ./helpers/accounts { set_disabled, signed_in }
 import ./helpers/dates { date }
-import ./helpers/households {
-  change_home, emre_home, helga_home, lena_home, on_board, otto_home, pass_check, saved_details,
-  with_aim, yusuf_home,
-}
+import ./helpers/households { emre_home, helga_home, lena_home, otto_home, with_aim, yusuf_home }
+import ./helpers/member_steps { board_size, change_home, delete_listing, on_board, saved_details }
+import ./helpers/office_steps { pass_check, send_listing_back }
 import ./listings { Details }
 import ./main { play }
 import ./swaps
@@ -29,8 +27,6 @@ pub fn agreed_swap() -> (TestClient, TestClient, Text) {
   helga.send(Server.proposals.accept(id))
   (helga, emre, id)
 }
-
-fn board_size(member: TestClient) -> Int { member.send(Server.board.list())?.size else 0 }
 
 test "an agreed swap takes both flats off the board, and ends their other proposals"
     with scenarios {
@@ -129,8 +125,8 @@ test "a proposal lapses when a listing changes or leaves the board" with scenari
       "changed" => change_home(emre, Home { ..emre_home, current_rent: 691 })
       "new budget" => change_home(emre, with_aim(emre_home, :grow(1_251)))
       "paused" => emre.send(Server.listings.set_paused(true))
-      "deleted" => emre.send(Server.listings.delete(Seen.of(saved_details(emre))))
-      "sent back" => office.send(Server.checks.send_back(entry_of("emre"), "Wrong rent."))
+      "deleted" => delete_listing(emre)
+      "sent back" => send_listing_back("emre")
       else => set_disabled("emre", true)
     }
 
@@ -157,10 +153,8 @@ test "a listing is fixed while it's in an agreed swap, and free once that's call
     dearer = Home { ..helga_home, current_rent: 640 }
     expect change_home(helga, dearer) fails e and e.message == fixed
     expect helga.send(Server.listings.set_paused(true)) fails e and e.message == fixed
-    expect emre.send(Server.listings.delete(Seen.of(saved_details(emre)))) fails e
-      and e.message == fixed
-    expect signed_in("admin").send(Server.checks.send_back(entry_of("emre"), "No.")) fails e
-      and e.message.contains("decline the swap first")
+    expect delete_listing(emre) fails e and e.message == fixed
+    expect send_listing_back("emre") fails e and e.message.contains("decline the swap first")
 
     emre.send(Server.proposals.call_off(id))
     change_home(helga, dearer)
@@ -222,7 +216,7 @@ test "a no ends when the listing changes, and isn't passed on to another account
     helga.send(Server.proposals.say_no(propose_to(emre, helga_home)))
     expect offer_of(emre, helga_home).value.prospect is :turned_down
     if is_new_account {
-      helga.send(Server.listings.delete(Seen.of(saved_details(helga))))
+      delete_listing(helga)
       _ = on_board("hans", helga_home)
     } else {
       change_home(helga, Home { ..helga_home, current_rent: 630 })

@@ -4,7 +4,8 @@ import ../share/homes { Home }
 import ./exchanges { position }
 import ./helpers/accounts { signed_in }
 import ./helpers/dates { date, go_to }
-import ./helpers/households { emre_home, helga_home, lena_home, on_board, with_years }
+import ./helpers/households { emre_home, helga_home, lena_home, with_years }
+import ./helpers/member_steps { on_board }
 import ./main { play }
 import ./proposals { propose_to }
 

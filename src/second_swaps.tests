@@ -7,11 +7,9 @@ import ./early_ends { end_with }
 import ./exchanges { position }
 import ./helpers/accounts { id_of, signed_in }
 import ./helpers/dates { month }
-import ./helpers/households {
-  details, emre_after_move, helga_after_move, jonas_home, on_board, pass_check, paul_home, with_aim,
-}
+import ./helpers/households { emre_after_move, helga_after_move, jonas_home, paul_home, with_aim }
 import ./helpers/inboxes { ends_early_subject, inbox }
-import ./listings
+import ./helpers/member_steps { on_board, put_on_board }
 import ./main { play }
 import ./payments { emre_pays_helga, listed_in }
 import ./proposals { propose_to }
@@ -20,8 +18,7 @@ import ./schedules { approve, figures, move_on, their_move }
 // Someone who has moved lists their new flat, and agrees a swap with a newcomer. Returns its id.
 pub fn agree_again(name: Str, home: Home, newcomer: Str, newcomers_home: Home) -> Text {
   member = signed_in(name)
-  member.send(Server.listings.create(details(name, home)))
-  pass_check(name)
+  put_on_board(member, home)
   id = propose_to(on_board(newcomer, newcomers_home), home)
   member.send(Server.proposals.accept(id))
   id

@@ -1,7 +1,8 @@
 import test_tabs { css }
 import server/scenarios
 import ./helpers/accounts { signed_in }
-import ./helpers/households { change_home, lena_home, marta_home, on_board, with_aim, yusuf_home }
+import ./helpers/households { lena_home, marta_home, with_aim, yusuf_home }
+import ./helpers/member_steps { change_home, on_board }
 import ./listings
 import ./main { catch_up, play }
 import ./proposals { agreed_swap, propose_to }

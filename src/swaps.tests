@@ -1,8 +1,7 @@
 import server/scenarios { TestClient }
 import ./helpers/accounts { signed_in }
-import ./helpers/households {
-  details, emre_home, helga_home, lena_home, marta_home, on_board, yusuf_home,
-}
+import ./helpers/households { details, emre_home, helga_home, lena_home, marta_home, yusuf_home }
+import ./helpers/member_steps { on_board }
 import ./main { play }
 import ./proposals { propose_to }
 import ./schedules { agree_between }

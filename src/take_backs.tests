@@ -9,16 +9,15 @@ import ../share/contacts { Contact }
 import ../share/homes { Aim, Flat, Home }
 import ../share/months { Years }
 import ../share/stages { Reason, Stage }
-import ./board
-import ./checks { entry_of }
 import ./exchanges { Decline, position }
 import ./helpers/accounts { invited, join_office, joined, set_disabled, signed_in }
 import ./helpers/dates { go_to }
-import ./helpers/households {
-  change_home, details, emre_home, helga_home, lena_home, on_board, otto_home, pass_check,
-  saved_details, with_aim, with_years,
-}
+import ./helpers/households { emre_home, helga_home, lena_home, otto_home, with_aim, with_years }
 import ./helpers/inboxes { inbox, taken_back_subject }
+import ./helpers/member_steps {
+  board_size, change_home, delete_listing, on_board, put_on_board, saved_details,
+}
+import ./helpers/office_steps { pass_check, send_listing_back }
 import ./listings { Details }
 import ./main { play }
 import ./proposals { propose_to }
@@ -66,13 +65,11 @@ pub fn their_declined_swap(withdrawn: Int = 0) -> Text {
 
 pub fn stage_of(id: Text) -> Stage { position(signed_in("admin"), id).value.stage }
 
-fn flats_on_board() -> Int { signed_in("admin").send(Server.board.list())?.size else 0 }
-
 test "the same swap is agreed again, and each household gets one email with no details"
     with scenarios {
   play(() => {
     (id, since) = (their_declined_swap(), checkpoint())
-    expect flats_on_board() == 2
+    expect board_size(signed_in("admin")) == 2
     take_back_as(signed_in("admin"), id)
     for name in ["helga", "emre"] { expect inbox(since, name) == [taken_back_subject] }
     expect last_as_reply(since.outgoing_calls("MAIL emre@"))
@@ -83,7 +80,7 @@ test "the same swap is agreed again, and each household gets one email with no d
 
     power_loss()
     start([])
-    expect flats_on_board() == 0
+    expect board_size(signed_in("admin")) == 0
     for name in ["helga", "emre"] {
       [swap] = signed_in(name).send(Server.swaps.mine())[..] else panic("they have just one swap")
       expect swap.id == id and swap.contribution == 150 and swap.years == 5
@@ -139,7 +136,7 @@ test "either household can then call it off, and the office can't take that back
     (id, office) = (their_declined_swap(), signed_in("admin"))
     take_back_as(office, id)
     signed_in(name).send(Server.proposals.call_off(id))
-    expect flats_on_board() == 2
+    expect board_size(signed_in("admin")) == 2
     expect take_back_as(office, id) fails e and e.message == "This swap was called off."
   })
 }
@@ -223,8 +220,8 @@ test "it's refused once either listing has changed or left the board" with scena
         pass_check(name)
       }
       :paused => member.send(Server.listings.set_paused(true))
-      :deleted => member.send(Server.listings.delete(Seen.of(saved_details(member))))
-      :sent_back => office.send(Server.checks.send_back(entry_of(name), "Wrong rent."))
+      :deleted => delete_listing(member)
+      :sent_back => send_listing_back(name)
       :disabled => set_disabled(name, true)
     }
 
@@ -301,8 +298,7 @@ test "it's refused after a later move, even if the same flat is listed again" wi
     second = propose_to(helga, lena_home)
     lena.send(Server.proposals.accept(second))
     move_on(second, "2027-03-04")
-    signed_in("helga").send(Server.listings.create(details("helga", helga_home)))
-    pass_check("helga")
+    put_on_board(signed_in("helga"), helga_home)
     expect take_back_as(signed_in("admin"), id) fails e
       and e.message == "One of the households has completed another swap since."
   })

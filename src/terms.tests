@@ -4,9 +4,8 @@ import server/scenarios
 import ../share/homes { Home }
 import ../share/money { Rent }
 import ./helpers/accounts { joined, signed_in }
-import ./helpers/households {
-  change_home, details, emre_home, helga_home, lena_home, on_board, saved_details, with_years,
-}
+import ./helpers/households { details, emre_home, helga_home, lena_home, with_years }
+import ./helpers/member_steps { change_home, on_board, saved_details }
 import ./listings
 import ./main { catch_up, play }
 import ./proposals { offer_of, propose_to }

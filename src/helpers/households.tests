@@ -1,13 +1,12 @@
 // The households that the tests share. Use Helga and Emre, unless a test needs what the comment on
 // another household says.
-import calls { Edit }
-import server/scenarios { TestClient }
+import server/private_rows { Private }
 import ../../share/contacts { Contact }
 import ../../share/homes { Aim, Flat, Home, Wish }
 import ../../share/months { Years }
-import ../checks { entry_of }
 import ../listings { Details }
-import ./accounts { joined, signed_in }
+import ../state { Listing, SavedContact, State }
+import ../swap_rows { Party }
 
 // Helga has had four rooms for decades, at an old rent. She wants two, and to pay €50 less for five
 // years.
@@ -161,28 +160,6 @@ pub fn details(name: Str, home: Home) -> Details {
   }
 }
 
-// Someone who has joined and listed their flat.
-pub fn listed(name: Str, home: Home) -> TestClient {
-  member = joined(name)
-  member.send(Server.listings.create(details(name, home)))
-  member
-}
-
-// Someone whose listing the office has checked.
-pub fn on_board(name: Str, home: Home) -> TestClient {
-  member = listed(name, home)
-  pass_check(name)
-  member
-}
-
-pub fn pass_check(name: Str) {
-  signed_in("admin").send(Server.checks.confirm(entry_of(name)))
-}
-
-pub fn saved_details(member: TestClient) -> Details {
-  member.send(Server.listings.mine())?.details else panic("they have no listing")
-}
-
 // The same home, with another saving or budget, which needs no new check.
 pub fn with_aim(home: Home, aim: Aim) -> Home { Home { ..home, wish: Wish { ..home.wish, aim } } }
 
@@ -190,7 +167,10 @@ pub fn with_years(home: Home, years: Years?) -> Home {
   Home { ..home, wish: Wish { ..home.wish, years } }
 }
 
-pub fn change_home(member: TestClient, home: Home) {
-  saved = saved_details(member)
-  _ = member.send(Server.listings.update(Edit.of(saved, Details { ..saved, home })))
+// For a test that builds the tables by hand.
+pub fn add_listing(edit db: State, party: Party) {
+  id = party.member_id
+  listing = Listing { email: "", home: party.home, standing: :on_board, sent_at: Moment.epoch() }
+  db.listings.insert(id, listing)
+  db.contacts.insert(id, Private(id, SavedContact { street: "Weg 1", postcode: 13187, phone: "" }))
 }
