@@ -8,14 +8,14 @@ import ./exchanges { position }
 import ./helpers/accounts { id_of, joined, signed_in }
 import ./helpers/dates { date, month }
 import ./helpers/households { details, emre_home, helga_home }
-import ./helpers/member_steps { list_flat, listed, on_board, put_on_board }
+import ./helpers/member_steps { agree, list_flat, listed, on_board, propose_to, put_on_board }
 import ./helpers/office_steps { entry_of }
 import ./listings
 import ./main { play }
 import ./payments
 import ./people
-import ./proposals { propose_to }
-import ./schedules { agree_between, move_on }
+import ./proposals
+import ./schedules { move_on }
 import ./swaps
 
 // This fails if a user can see or change what's another's, or use what's only for staff. It finds
@@ -49,8 +49,9 @@ fn play_with_board(scene: fn()) {
     for name in access_test.names {
       // The user gets a contribution from an earlier swap.
       (larger, smaller) = (home_for(name, helga_home, 7), home_for(name, emre_home, 8))
-      move_on(agree_between(name, larger, "payer-{name}", smaller), "2027-03-01")
-      put_on_board(signed_in(name), home_for(name, helga_home, 1))
+      (user, payer) = (on_board(name, larger), on_board("payer-{name}", smaller))
+      move_on(agree(payer, user), "2027-03-01")
+      put_on_board(user, home_for(name, helga_home, 1))
       _ = on_board("partner-{name}", home_for(name, emre_home, 2))
       _ = on_board("downsizer-{name}", home_for(name, helga_home, 3))
       _ = on_board("grower-{name}", home_for(name, emre_home, 4))
@@ -92,8 +93,7 @@ fn set_up_users(name: Str) -> Customer {
 fn take_each_step(user: TestClient, partner: TestClient, home: Home) -> Text {
   for is_paused in [true, false] { user.send(Server.listings.set_paused(is_paused)) }
   partner.send(Server.proposals.say_no(propose_to(partner, home)))
-  id = propose_to(partner, home)
-  user.send(Server.proposals.accept(id))
+  id = agree(partner, user)
   user.send(Server.proposals.call_off(id))
   _ = propose_to(partner, home)
   id
@@ -114,8 +114,7 @@ fn do_office_work(name: Str, office: TestClient) {
   downsizer = signed_in("downsizer-{name}")
   payer = signed_in("payer-{name}")
   paid = paid_months(payer, payer.send(Server.swaps.mine())[0].id)
-  id = propose_to(signed_in("grower-{name}"), home_for(name, helga_home, 3))
-  downsizer.send(Server.proposals.accept(id))
+  id = agree(signed_in("grower-{name}"), downsizer)
 
   // Each of these only works once. So that every other user can try it first, no request after it
   // may come from one of them or list them.

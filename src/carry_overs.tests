@@ -4,14 +4,12 @@ import ../share/homes { Home, Wish }
 import ./early_ends { end_with }
 import ./helpers/accounts { signed_in }
 import ./helpers/dates { go_to }
-import ./helpers/households {
-  emre_after_move, emre_home, helga_after_move, helga_home, jonas_home, paul_home, with_years,
-}
-import ./helpers/member_steps { put_on_board }
+import ./helpers/households { emre_after_move, helga_after_move, helga_home, jonas_home, paul_home }
+import ./helpers/member_steps { agree, put_on_board }
+import ./helpers/stories { agreed_swap_with_no_end, second_swap }
 import ./main { play }
-import ./proposals { propose_to }
-import ./schedules { agree_between, approve, move_on, their_move }
-import ./second_swaps { agree_again, growing_helga }
+import ./schedules { approve, move_on, their_move }
+import ./second_swaps { growing_helga }
 
 fn notices_for(name: Str, address: Str) -> List<Text> {
   tab = signed_in(name).open_tab(address)
@@ -27,7 +25,7 @@ test "a receiver's form and the office's page say what would end" with scenarios
   play(() => {
     _ = their_move()
     expect notices_for("helga", "/listing/edit") == [helga_would_lose]
-    id = agree_again("helga", helga_after_move, "jonas", jonas_home)
+    id = second_swap("helga", helga_after_move, "jonas", jonas_home)
     expect notices_for("helga", "/listing/edit") == [helga_would_lose]
 
     gets = "From an earlier swap, helga gets €150 a month from emre. Completing this one ends that"
@@ -51,7 +49,7 @@ test "a payer's form and the office's page say what's still owed, and the partne
   play(() => {
     _ = their_move()
     expect notices_for("emre", "/listing/edit") == [emre_still_owes]
-    id = agree_again("emre", emre_after_move, "paul", paul_home)
+    id = second_swap("emre", emre_after_move, "paul", paul_home)
     expect notices_for("admin", "/office/swaps/{id}") == [
       "From an earlier swap, emre still owes helga €150 a month until March 2032. The figures below don't count it.",
     ]
@@ -67,10 +65,7 @@ test "a payer's form and the office's page say what's still owed, and the partne
 
 test "a contribution with no end is owed with no end" with scenarios, test_tabs {
   play(() => {
-    move_on(
-      agree_between("helga", with_years(helga_home, none), "emre", with_years(emre_home, none)),
-      "2027-03-20",
-    )
+    move_on(agreed_swap_with_no_end(), "2027-03-20")
     expect notices_for("emre", "/listing/edit")
       == [emre_still_owes.replace("until March 2032", "with no end")]
   })
@@ -109,8 +104,7 @@ test "if the same two swap back, the office is told just that it ends" with scen
       put_on_board(signed_in(name), home)
     }
 
-    id = propose_to(signed_in("emre"), helga_grows)
-    signed_in("helga").send(Server.proposals.accept(id))
+    id = agree(signed_in("emre"), signed_in("helga"))
     expect signed_in("admin").send(Server.carry_overs.into_swap(id)).map(it => it.effect) == [:ends]
   })
 }

@@ -8,11 +8,12 @@ import ./helpers/accounts { invited, signed_in }
 import ./helpers/households {
   emre_home, emre_with_other_facts, emre_with_same_facts, helga_home, marta_home,
 }
-import ./helpers/member_steps { change_home, list_flat, listed, on_board, saved_details }
+import ./helpers/member_steps {
+  change_home, list_flat, listed, on_board, propose_to, saved_details,
+}
 import ./helpers/office_steps { entry_of, pass_check }
 import ./listings
 import ./main { catch_up, play }
-import ./proposals { propose_to }
 import ./swaps
 
 fn standing_of(member: TestClient) -> Standing? { member.send(Server.listings.mine())?.standing }

@@ -6,11 +6,13 @@ import server/scenarios { TestClient, checkpoint, last_as_reply, power_loss, sta
 import ../share/months { Span }
 import ./helpers/accounts { invited, join_office, set_disabled, signed_in }
 import ./helpers/dates { go_to, month }
-import ./helpers/households { emre_home, helga_home, lena_home, with_years }
+import ./helpers/households { helga_home, lena_home }
 import ./helpers/inboxes { ends_early_subject, inbox }
+import ./helpers/member_steps { agree, on_board }
+import ./helpers/stories { agreed_swap_with_no_end }
 import ./main { play }
 import ./payments { PaidMonths, emre_pays_helga, listed_in }
-import ./schedules { agree_between, approve, figures, move_on, their_move }
+import ./schedules { approve, figures, move_on, their_move }
 import ./swaps
 
 pub fn paid_months(viewer: TestClient, id: Str) -> Seen<PaidMonths> {
@@ -119,7 +121,7 @@ test "a household can't end its own contribution, even if it works in the office
 
 test "there's nothing to end before the handover, or with no contribution" with scenarios {
   play(() => {
-    id = agree_between("helga", helga_home, "lena", lena_home)
+    id = agree(on_board("lena", lena_home), on_board("helga", helga_home))
     approve(id, "2027-03-20")
     expect end_with(signed_in("admin"), id, "2028-08") fails e
       and e.message == "This swap has to be completed first."
@@ -152,7 +154,7 @@ test "a swap from before there were terms is paid for good, until the office end
     with scenarios {
   play(() => {
     go_to("2027-01-01")
-    id = agree_between("helga", with_years(helga_home, none), "emre", with_years(emre_home, none))
+    id = agreed_swap_with_no_end()
     move_on(id, "2027-01-01")
     expect listed_in("2026-12").is_empty()
     for text in ["2027-01", "2060-01"] { expect listed_in(text) == [emre_pays_helga] }

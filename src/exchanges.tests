@@ -3,10 +3,11 @@ import server/scenarios { TestClient, move_clock, power_loss, start, stored_rows
 import ./helpers/accounts { invited, set_disabled, signed_in }
 import ./helpers/dates { date }
 import ./helpers/households { emre_home, helga_home }
-import ./helpers/member_steps { listed, on_board, put_on_board }
+import ./helpers/member_steps { agree, listed, on_board, propose_to, put_on_board }
 import ./helpers/office_steps { pass_check }
+import ./helpers/stories { agreed_swap }
 import ./main { play }
-import ./proposals { agreed_swap, propose_to }
+import ./proposals
 
 pub fn position(viewer: TestClient, id: Str) -> Seen<Position> {
   swap = viewer.send(Server.swaps.one(id))
@@ -40,8 +41,7 @@ test "someone in the office is just a household in their own swap" with scenario
   play(() => {
     (helga, (clerk, _)) = (on_board("helga", helga_home), invited("clerk", :staff))
     put_on_board(clerk, emre_home)
-    id = propose_to(clerk, helga_home)
-    helga.send(Server.proposals.accept(id))
+    id = agree(clerk, helga)
     expect clerk.send(Server.exchanges.approve(position(clerk, id), date("2027-03-20"))) fails e
       and e.message == "A colleague has to decide on your own swap."
     expect clerk.send(Server.swaps.one(id)).downsizer.costs is none

@@ -7,10 +7,11 @@ import server/scenarios { start, wait }
 import ./helpers/accounts { signed_in }
 import ./helpers/households { lena_home, otto_home }
 import ./helpers/inboxes { declined_subject, inbox, taken_back_subject }
-import ./helpers/member_steps { on_board }
+import ./helpers/member_steps { on_board, propose_to }
+import ./helpers/stories { agreed_swap }
 import ./main { play_beside }
-import ./proposals { propose_to }
-import ./take_backs { decline_with, take_back_as, their_agreement }
+import ./proposals
+import ./take_backs { decline_with, take_back_as }
 
 port Delivery {
   deliver(name: Text, subject: Text)
@@ -69,7 +70,7 @@ fn switch_to_relay() {
 
 test "an email that the relay is slow to take isn't overtaken" with scenarios {
   play_beside(relay, () => {
-    id = their_agreement()
+    (_, _, id) = agreed_swap()
     switch_to_relay()
     decline_with(id, "Papers missing")
     wait(1s)
@@ -84,7 +85,7 @@ test "an email that the relay is slow to take isn't overtaken" with scenarios {
 test "one person's undeliverable mail holds up nobody else's" with scenarios {
   pause = each(0s, 10s, 90s, 200s, 1h)
   play_beside(relay, () => {
-    id = their_agreement()
+    (_, _, id) = agreed_swap()
     (lena, otto) = (on_board("lena", lena_home), on_board("otto", otto_home))
     switch_to_relay()
     for _ in 0..3 {

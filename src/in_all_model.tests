@@ -6,11 +6,11 @@ import ../share/homes { Home }
 import ../share/money { Euros, Rent }
 import ./helpers/accounts { joined, signed_in }
 import ./helpers/households { emre_home, helga_home, with_aim, with_years }
-import ./helpers/member_steps { on_board, put_on_board }
+import ./helpers/member_steps { on_board, propose_to, put_on_board }
 import ./in_all { question_after }
 import ./main { play }
 import ./payments
-import ./proposals { propose_to }
+import ./proposals
 import ./schedules { move_on }
 
 type Amount = Int where 0 <= it <= 200

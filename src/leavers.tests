@@ -7,12 +7,13 @@ import ./exchanges { position }
 import ./helpers/accounts { invited, set_disabled, signed_in }
 import ./helpers/dates { date }
 import ./helpers/households { details, emre_home, helga_home }
-import ./helpers/member_steps { change_home, listed, on_board, put_on_board, saved_details }
+import ./helpers/member_steps {
+  agree, change_home, listed, on_board, propose_to, put_on_board, saved_details,
+}
 import ./helpers/office_steps { entry_of, pass_check, send_listing_back }
 import ./listings
 import ./main { play }
 import ./people
-import ./proposals { propose_to }
 import ./swaps
 
 fn is_saved(text: Str) -> Bool { stored_rows().any(row => row.value.contains(text)) }
@@ -128,8 +129,7 @@ fn bring_emre_to(situation: Situation, helga: TestClient, office: TestClient) {
     :asking => { _ = propose_to(emre, helga_home) }
     :asked => { _ = propose_to(helga, emre_home) }
     :agreed | :approved => {
-      id = propose_to(helga, emre_home)
-      emre.send(Server.proposals.accept(id))
+      id = agree(helga, emre)
       if situation is :approved {
         office.send(Server.exchanges.approve(position(office, id), date("2027-03-20")))
       }

@@ -8,10 +8,11 @@ import ./helpers/households { emre_home }
 import ./helpers/inboxes { declined_subject, ends_early_subject, inbox, taken_back_subject }
 import ./helpers/member_steps { listed }
 import ./helpers/office_steps { pass_check, send_listing_back }
+import ./helpers/stories { agreed_swap }
 import ./main { play }
 import ./proposals
 import ./schedules { approve, move_on }
-import ./take_backs { decline_with, stage_of, take_back_as, their_agreement }
+import ./take_backs { decline_with, stage_of, take_back_as }
 
 // Takes two steps a minute apart while mail is down, and then waits for all that's queued.
 fn during_outage(restarts: Bool = false, first: fn(), second: fn()) -> Checkpoint {
@@ -34,7 +35,7 @@ fn during_outage(restarts: Bool = false, first: fn(), second: fn()) -> Checkpoin
 test "after an outage, the last email says that the decline was taken back" with scenarios {
   restarts = each(false, true)
   play(() => {
-    id = their_agreement()
+    (_, _, id) = agreed_swap()
     since = during_outage(
       restarts: restarts,
       () => decline_with(id, "Papers missing"),
@@ -47,7 +48,7 @@ test "after an outage, the last email says that the decline was taken back" with
 test "or that an approved swap was declined" with scenarios {
   restarts = each(false, true)
   play(() => {
-    id = their_agreement()
+    (_, _, id) = agreed_swap()
     since = during_outage(
       restarts: restarts,
       () => approve(id, "2027-03-20"),
@@ -59,7 +60,7 @@ test "or that an approved swap was declined" with scenarios {
 
 test "or that a completed swap's contribution ends early" with scenarios {
   play(() => {
-    id = their_agreement()
+    (_, _, id) = agreed_swap()
     since = during_outage(
       () => move_on(id, "2027-03-01"),
       () => end_with(signed_in("admin"), id, "2027-08"),
@@ -126,7 +127,7 @@ test "whenever mail is down, Helga's emails come in the order of events, and end
 ) with scenarios {
   set_time_limit(2m)
   play(() => {
-    id = their_agreement()
+    (_, _, id) = agreed_swap()
     wait(5s)
     since = checkpoint()
     var events = List<Text>()

@@ -7,11 +7,11 @@ import ./helpers/accounts { set_disabled, signed_in }
 import ./helpers/dates { go_to }
 import ./helpers/households { emre_home, helga_home }
 import ./helpers/inboxes { inbox }
-import ./helpers/member_steps { board_size, change_home, on_board }
+import ./helpers/member_steps { agree, board_size, change_home, on_board, propose_to }
 import ./helpers/office_steps { pass_check }
 import ./listings
 import ./main { play }
-import ./proposals { propose_to }
+import ./proposals
 import ./swaps
 import ./take_backs {
   decline_with, has_changed, last_decline, stage_of, take_back_as, their_declined_swap,
@@ -19,20 +19,16 @@ import ./take_backs {
 
 fn propose_again() -> Text { propose_to(signed_in("helga"), emre_home) }
 
-fn agree_again() -> Text {
-  id = propose_again()
-  signed_in("emre").send(Server.proposals.accept(id))
-  id
-}
-
 type No = turned_down | withdrawn | called_off_by_helga | called_off_by_emre
 
 fn try_again_until(no: No) {
   match no {
     :turned_down => signed_in("emre").send(Server.proposals.say_no(propose_again()))
     :withdrawn => signed_in("helga").send(Server.proposals.say_no(propose_again()))
-    :called_off_by_helga => signed_in("helga").send(Server.proposals.call_off(agree_again()))
-    :called_off_by_emre => signed_in("emre").send(Server.proposals.call_off(agree_again()))
+    :called_off_by_helga => signed_in("helga")
+      .send(Server.proposals.call_off(agree(signed_in("helga"), signed_in("emre"))))
+    :called_off_by_emre => signed_in("emre")
+      .send(Server.proposals.call_off(agree(signed_in("helga"), signed_in("emre"))))
   }
 }
 
@@ -90,7 +86,7 @@ test "only a no between the two since the decline is in the way" with scenarios 
         emre.send(Server.proposals.say_no(propose_to(other, emre_home)))
       }
       :called_off_by_office => {
-        _ = agree_again()
+        _ = agree(signed_in("helga"), signed_in("emre"))
         for is_disabled in [true, false] { set_disabled("emre", is_disabled) }
 
         change_home(signed_in("emre"), emre_home)
@@ -107,7 +103,7 @@ test "of two declined swaps either can come back, but not the other once that's 
     with scenarios {
   chosen = each(0, 1)
   play(() => {
-    ids = [their_declined_swap(), agree_again()]
+    ids = [their_declined_swap(), agree(signed_in("helga"), signed_in("emre"))]
     decline_with(ids[1], "Still missing")
     take_back_as(signed_in("admin"), ids[chosen])
     signed_in("emre").send(Server.proposals.call_off(ids[chosen]))
@@ -119,7 +115,7 @@ test "a swap that they agree after a no can come back, but the earlier one can't
   play(() => {
     first = their_declined_swap()
     try_again_until(:withdrawn)
-    second = agree_again()
+    second = agree(signed_in("helga"), signed_in("emre"))
     decline_with(second, "Still missing")
     expect_refused(first)
     take_back_as(signed_in("admin"), second)

@@ -4,10 +4,11 @@ import ./helpers/accounts { signed_in }
 import ./helpers/dates { date }
 import ./helpers/households { emre_home, helga_home, lena_home, marta_home, otto_home, yusuf_home }
 import ./helpers/inboxes { inbox }
-import ./helpers/member_steps { listed, on_board }
+import ./helpers/member_steps { listed, on_board, propose_to }
 import ./helpers/office_steps { pass_check, send_listing_back }
+import ./helpers/stories { agreed_swap }
 import ./main { play }
-import ./proposals { agreed_swap, propose_to }
+import ./proposals
 
 test "a checked listing is announced to its owner, and to those it matches" with scenarios {
   play(() => {

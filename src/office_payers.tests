@@ -8,10 +8,11 @@ import ./helpers/dates { date, go_to }
 import ./helpers/households {
   emre_after_move, helga_after_move, jonas_home, lena_home, otto_home, paul_home,
 }
+import ./helpers/member_steps { agree, on_board }
+import ./helpers/stories { second_swap }
 import ./main { play }
 import ./payments { listed_in }
-import ./schedules { agree_between, approve, their_move }
-import ./second_swaps { agree_again }
+import ./schedules { approve, their_move }
 import ./take_backs { stage_of, take_back_as }
 
 pub const needs_colleague =
@@ -21,7 +22,7 @@ pub const needs_colleague =
 fn helga_swaps_again() -> (Text, Text) {
   first = their_move()
   join_office("emre")
-  (first, agree_again("helga", helga_after_move, "jonas", jonas_home))
+  (first, second_swap("helga", helga_after_move, "jonas", jonas_home))
 }
 
 pub fn approve_as(name: Str, id: Text, day: Str) {
@@ -89,7 +90,7 @@ test "they can decline it and take that back, and decide on other households' sw
     (second, emre) = (helga_swaps_again().1, signed_in("emre"))
     emre.send(Server.exchanges.decline(position(emre, second), "Papers missing"))
     take_back_as(emre, second)
-    others = agree_between("otto", otto_home, "lena", lena_home)
+    others = agree(on_board("lena", lena_home), on_board("otto", otto_home))
     approve_as("emre", others, "2027-03-20")
     complete_as("emre", others)
   })
@@ -99,7 +100,7 @@ test "a receiver in the office can decide on their payer's next swap" with scena
   play(() => {
     _ = their_move()
     join_office("helga")
-    second = agree_again("emre", emre_after_move, "paul", paul_home)
+    second = second_swap("emre", emre_after_move, "paul", paul_home)
     approve_as("helga", second, "2027-03-20")
     complete_as("helga", second)
   })

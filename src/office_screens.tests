@@ -2,14 +2,13 @@ import test_tabs { css }
 import server/scenarios
 import ./helpers/accounts { signed_in }
 import ./helpers/households { lena_home, marta_home, otto_home, yusuf_home }
-import ./helpers/member_steps { listed, on_board }
+import ./helpers/member_steps { agree, listed, on_board }
+import ./helpers/stories { agreed_swap }
 import ./main { catch_up, play }
-import ./proposals { agreed_swap }
-import ./schedules { agree_between }
 
 test "the office approves a swap, and records the handover on the day" with scenarios, test_tabs {
   play(() => {
-    _ = agree_between("marta", marta_home, "yusuf", yusuf_home)
+    _ = agree(on_board("yusuf", yusuf_home), on_board("marta", marta_home))
     marta = signed_in("marta").open_tab("/")
     _ = (on_board("otto", otto_home), listed("lena", lena_home))
     office = signed_in("admin").open_tab("/")

@@ -4,8 +4,10 @@ import ../share/homes { Flat, Home }
 import ./helpers/accounts { signed_in }
 import ./helpers/dates { go_to, month }
 import ./helpers/households { emre_home, helga_home, lena_home, with_years }
+import ./helpers/member_steps { agree, on_board }
+import ./helpers/stories { agreed_swap }
 import ./main { play }
-import ./schedules { agree_between, approve, move_on, their_move }
+import ./schedules { approve, move_on, their_move }
 
 // Each row of the office's list for that month, in a few words.
 pub fn listed_in(text: Str) -> List<Text> {
@@ -25,7 +27,7 @@ test "a swap is listed once it's completed, for just the months of its term" wit
   )
 
   play(() => {
-    id = agree_between("helga", helga_home, "emre", emre_home)
+    (_, _, id) = agreed_swap()
     approve(id, moving_day)
     expect listed_in(first).is_empty()
     move_on(id, moving_day)
@@ -36,7 +38,10 @@ test "a swap is listed once it's completed, for just the months of its term" wit
 
 test "a swap with no contribution is in no list" with scenarios {
   play(() => {
-    move_on(agree_between("helga", helga_home, "lena", with_years(lena_home, 1)), "2027-03-20")
+    move_on(
+      agree(on_board("lena", with_years(lena_home, 1)), on_board("helga", helga_home)),
+      "2027-03-20",
+    )
     for text in ["2027-03", "2027-04", "2028-04"] { expect listed_in(text).is_empty() }
   })
 }
@@ -60,18 +65,12 @@ fn numbered(home: Home, flat_number: Int) -> Home { Home { ..home, flat_number }
 // Neither the order of the swaps, nor that of the names or of the numbers as text, gives this one.
 test "the office reads a month's payments in order, and downloads them" with scenarios, test_tabs {
   play(() => {
-    move_on(
-      agree_between(
-        "ann",
-        with_years(numbered(helga_home, 1_000), none),
-        "bo",
-        with_years(numbered(emre_home, 3), none),
-      ),
-      "2027-03-02",
-    )
+    ann = on_board("ann", with_years(numbered(helga_home, 1_000), none))
+    bo = on_board("bo", with_years(numbered(emre_home, 3), none))
+    move_on(agree(bo, ann), "2027-03-02")
     dearer = Home { ..emre_home, flat_number: 7, flat: Flat { ..emre_home.flat, new_rent: 720.50 } }
 
-    move_on(agree_between("cy", numbered(helga_home, 20), "di", dearer), "2027-03-03")
+    move_on(agree(on_board("di", dearer), on_board("cy", numbered(helga_home, 20))), "2027-03-03")
     _ = their_move()
 
     tab = signed_in("admin").open_tab("/office")

@@ -9,10 +9,9 @@ import ./exchanges { position }
 import ./helpers/accounts { joined, signed_in }
 import ./helpers/dates { date, today }
 import ./helpers/households { emre_home, helga_home, with_years }
-import ./helpers/member_steps { put_on_board }
+import ./helpers/member_steps { agree, put_on_board }
 import ./main { play }
 import ./payments
-import ./proposals { propose_to }
 import ./schedules { approve }
 
 type Name = ann | bo | cy
@@ -38,7 +37,13 @@ data Paid { id: Text, payer: Name, receiver: Name, amount: Euros, months: List<Y
 type Model { paid: List<Paid> = [], flats: List<Int> = [100, 30, 9] }
 
 // Returns the id of the swap that the two have agreed to.
-fn Model.agree(self, receiver: Name, payer: Name, years: FewYears?, amount: Euros) -> Text {
+fn Model.list_and_agree(
+  self,
+  receiver: Name,
+  payer: Name,
+  years: FewYears?,
+  amount: Euros,
+) -> Text {
   larger = Home { ..with_years(helga_home, years), current_rent: Rent(770 - amount) }
   sides = [(receiver, larger), (payer, with_years(emre_home, none))].sorted_by(side => Int(side.0))
   for (name, home) in sides {
@@ -46,16 +51,14 @@ fn Model.agree(self, receiver: Name, payer: Name, years: FewYears?, amount: Euro
   }
 
   // They take turns, so that nobody proposes to one household a fourth time.
-  ((proposer, _), (asked, home)) = (sides[@paid.size % 2], sides[1 - @paid.size % 2])
-  id = propose_to(signed_in(proposer.name), home)
-  signed_in(asked.name).send(Server.proposals.accept(id))
-  id
+  (proposer, asked) = (sides[@paid.size % 2].0, sides[1 - @paid.size % 2].0)
+  agree(signed_in(proposer.name), signed_in(asked.name))
 }
 
 fn Model.swap(edit self, deed: Swapping) {
   (receiver, payer) = pairs[deed.pair]
   (amount, moving_day) = (Euros.units(if deed.is_free { 0 } else { 1 + @paid.size }), today())
-  id = @agree(receiver, payer, deed.years, amount)
+  id = @list_and_agree(receiver, payer, deed.years, amount)
   approve(id, "{moving_day}")
   move_clock(24h * deed.late)
   office = signed_in("admin")

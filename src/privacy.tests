@@ -16,15 +16,17 @@ import ./helpers/households {
   details, emre_after_move, emre_home, helga_after_move, helga_home, jonas_home, lena_home,
   otto_home, paul_home, with_aim, with_years,
 }
-import ./helpers/member_steps { list_flat, on_board, put_on_board, saved_details }
+import ./helpers/member_steps {
+  agree, list_flat, offer_of, on_board, propose_to, put_on_board, saved_details,
+}
 import ./helpers/office_steps { entry_of, pass_check, send_listing_back }
+import ./helpers/stories { agreed_swap, second_swap }
 import ./listings { Details }
 import ./main { play }
 import ./payments
 import ./people
-import ./proposals { offer_of, propose_to }
+import ./proposals
 import ./reset
-import ./second_swaps { agree_again }
 import ./take_backs { decline_with, take_back_as }
 
 // A member who, with the office, has used every route that writes, and has no listing left.
@@ -41,12 +43,12 @@ fn old_hand(name: Str) -> TestClient {
 
   otto = on_board("otto", with_aim(otto_home, :downsize(200)))
   member.send(Server.proposals.say_no(propose_to(member, otto_home)))
-  member.send(Server.proposals.call_off(agree(otto, member, lena_home)))
-  declined = agree(otto, member, lena_home)
+  member.send(Server.proposals.call_off(agree(otto, member)))
+  declined = agree(otto, member)
   decline_with(declined, "No.")
   take_back_as(office, declined)
   decline_with(declined, "Still no.")
-  id = agree(otto, member, lena_home)
+  id = agree(otto, member)
   office.send(Server.exchanges.approve(position(member, id), date("2027-03-01")))
   office.send(Server.exchanges.complete(position(member, id)))
   end_with(office, id, "2030-12")
@@ -55,12 +57,6 @@ fn old_hand(name: Str) -> TestClient {
   office.send(Server.people.set_disabled(entry_of("otto").value.id, true))
   office.send(Server.checks.delete(entry_of("otto")))
   member
-}
-
-fn agree(proposer: TestClient, asked: TestClient, asked_home: Home) -> Text {
-  id = propose_to(proposer, asked_home)
-  asked.send(Server.proposals.accept(id))
-  id
 }
 
 test "only staff can tell what a member's email address is" with scenarios {
@@ -115,7 +111,7 @@ test "neither the other household nor the office can tell a budget or a longest 
     )
 
     pass_check("emre")
-    _ = agree(emre, helga, helga_home)
+    _ = agree(emre, helga)
   })
 }
 
@@ -139,7 +135,7 @@ test "the other household can't tell a downsizer's rent from their saving" with 
     )
 
     pass_check("helga")
-    _ = agree(emre, helga, helga_home)
+    _ = agree(emre, helga)
   })
 }
 
@@ -159,7 +155,7 @@ test "the other household can't tell a growing one's current rent, even once agr
 
     pass_check("emre")
     helga.send(Server.proposals.say_no(propose_to(emre, helga_home)))
-    _ = agree(helga, emre, emre_home)
+    _ = agree(helga, emre)
   })
 }
 
@@ -237,7 +233,7 @@ fn declined_pair() -> (TestClient, TestClient, Text) {
   (emre, office) = (old_hand("emre"), signed_in("admin"))
   put_on_board(emre, emre_home)
   helga = on_board("helga", helga_home)
-  id = agree(emre, helga, helga_home)
+  id = agree(emre, helga)
   decline_with(id, "Papers missing")
 
   // So that two_worlds has arguments for this route too.
@@ -288,13 +284,13 @@ test "a payer can't tell whom their receiver has swapped with since" with scenar
     emre = old_hand("emre")
     put_on_board(emre, emre_home)
     (helga, office) = (on_board("helga", helga_home), signed_in("admin"))
-    _ = hand_over(agree(emre, helga, helga_home))
+    _ = hand_over(agree(emre, helga))
     dearer = Home { ..jonas_home, flat_number: 6, flat: Flat { ..jonas_home.flat, new_rent: 650 } }
     _ = worlds.secretly_either(
       owner: office,
       outsiders: [emre, anonymous()],
-      () => hand_over(agree_again("helga", helga_after_move, "jonas", jonas_home)),
-      () => hand_over(agree_again("helga", helga_after_move, "jakob", dearer)),
+      () => hand_over(second_swap("helga", helga_after_move, "jonas", jonas_home)),
+      () => hand_over(second_swap("helga", helga_after_move, "jakob", dearer)),
     )
   })
 }
@@ -309,8 +305,7 @@ test "a payer's new partner can't tell what they still owe" with scenarios {
   set_time_limit(10m)
   two_worlds.run(play, worlds => {
     (partner, office) = (old_hand("partner"), signed_in("admin"))
-    (helga, emre) = (on_board("helga", helga_home), on_board("emre", emre_home))
-    id = agree(emre, helga, helga_home)
+    (_, emre, id) = agreed_swap()
     _ = hand_over(id)
     seen = paid_months(office, id)
     _ = worlds.secretly(owner: office, outsiders: [copy partner, anonymous()], () => {
@@ -319,6 +314,6 @@ test "a payer's new partner can't tell what they still owe" with scenarios {
 
     put_on_board(partner, paul_home)
     put_on_board(emre, emre_after_move)
-    _ = hand_over(agree(emre, partner, paul_home))
+    _ = hand_over(agree(emre, partner))
   })
 }

@@ -14,10 +14,12 @@ import ./board
 import ./helpers/accounts { signed_in }
 import ./helpers/dates { go_to }
 import ./helpers/households { add_listing, emre_home, helga_home, with_aim }
-import ./helpers/member_steps { change_home, delete_listing, on_board, put_on_board }
+import ./helpers/member_steps {
+  change_home, delete_listing, offer_of, on_board, propose_to, put_on_board,
+}
 import ./listings { Details }
 import ./main { play }
-import ./proposals { offer_of, propose_to }
+import ./proposals
 import ./state { State }
 import ./swap_rows { Party, Step, Swap, Terms }
 import ./swaps

@@ -4,29 +4,14 @@ import ./exchanges { position }
 import ./helpers/accounts { set_disabled, signed_in }
 import ./helpers/dates { date }
 import ./helpers/households { emre_home, helga_home, lena_home, otto_home, with_aim, yusuf_home }
-import ./helpers/member_steps { board_size, change_home, delete_listing, on_board, saved_details }
+import ./helpers/member_steps {
+  agree, board_size, change_home, delete_listing, offer_of, on_board, propose_to, saved_details,
+}
 import ./helpers/office_steps { pass_check, send_listing_back }
+import ./helpers/stories { agreed_swap }
 import ./listings { Details }
 import ./main { play }
 import ./swaps
-
-// The offer of this home, as `member` sees it on the board.
-pub fn offer_of(member: TestClient, home: Home) -> Seen<Offer> {
-  offers = member.send(Server.board.list()) else []
-  Seen.of(offers.first_where(offer => offer.flat == home.flat) else panic("not on the board"))
-}
-
-pub fn propose_to(member: TestClient, home: Home) -> Text {
-  member.send(Server.proposals.propose(offer_of(member, home)))
-}
-
-// Helga and Emre, and the id of the swap that they've both agreed to.
-pub fn agreed_swap() -> (TestClient, TestClient, Text) {
-  (helga, emre) = (on_board("helga", helga_home), on_board("emre", emre_home))
-  id = propose_to(emre, helga_home)
-  helga.send(Server.proposals.accept(id))
-  (helga, emre, id)
-}
 
 test "an agreed swap takes both flats off the board, and ends their other proposals"
     with scenarios {
@@ -238,7 +223,7 @@ test "a no doesn't come back once the household that said it has proposed" with 
     // Emre corrects his budget, which ends Helga's proposal, so he has to make one himself.
     change_home(emre, emre_home)
     expect offer_of(emre, helga_home).value.prospect is :matches(_)
-    helga.send(Server.proposals.accept(propose_to(emre, helga_home)))
+    _ = agree(emre, helga)
   })
 }
 

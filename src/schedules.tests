@@ -1,21 +1,12 @@
 import test_tabs { css }
 import server/scenarios { move_clock }
-import ../share/homes { Home }
 import ./exchanges { position }
 import ./helpers/accounts { signed_in }
 import ./helpers/dates { date, go_to }
-import ./helpers/households { emre_home, helga_home, lena_home, with_years }
-import ./helpers/member_steps { on_board }
+import ./helpers/households { helga_home, lena_home }
+import ./helpers/member_steps { agree, on_board }
+import ./helpers/stories { agreed_swap, agreed_swap_with_no_end }
 import ./main { play }
-import ./proposals { propose_to }
-
-// Puts both homes on the board, and returns the id of the swap that their households agree to.
-pub fn agree_between(one: Str, one_home: Home, other: Str, other_home: Home) -> Text {
-  (asked, proposer) = (on_board(one, one_home), on_board(other, other_home))
-  id = propose_to(proposer, one_home)
-  asked.send(Server.proposals.accept(id))
-  id
-}
 
 pub fn approve(id: Text, moving_day: Str) {
   office = signed_in("admin")
@@ -32,7 +23,7 @@ pub fn move_on(id: Text, moving_day: Str) {
 
 // Emre pays Helga €150 a month from April 2027 to March 2032. Returns their swap's id.
 pub fn their_move() -> Text {
-  id = agree_between("helga", helga_home, "emre", emre_home)
+  (_, _, id) = agreed_swap()
   move_on(id, "2027-03-20")
   id
 }
@@ -48,7 +39,7 @@ pub fn figures(viewer: Str, id: Str, card: Str) -> List<Text> {
 test "once a swap is approved, both households and the office see its months"
     with scenarios, test_tabs {
   play(() => {
-    id = agree_between("helga", helga_home, "emre", emre_home)
+    (_, _, id) = agreed_swap()
     expect figures("emre", id, "agreed").is_empty()
     for (moving_day, first, last) in [
       ("2027-03-20", "April 2027", "March 2032"),
@@ -70,7 +61,7 @@ test "once a swap is approved, both households and the office see its months"
 
 test "a contribution with no end has a first month, and no last" with scenarios, test_tabs {
   play(() => {
-    id = agree_between("helga", with_years(helga_home, none), "emre", with_years(emre_home, none))
+    id = agreed_swap_with_no_end()
     approve(id, "2027-03-20")
     expect figures("emre", id, "agreed") == ["April 2027", "No end"]
   })
@@ -78,7 +69,7 @@ test "a contribution with no end has a first month, and no last" with scenarios,
 
 test "a swap with no contribution has no months" with scenarios, test_tabs {
   play(() => {
-    id = agree_between("helga", helga_home, "lena", lena_home)
+    id = agree(on_board("lena", lena_home), on_board("helga", helga_home))
     approve(id, "2027-03-20")
     expect not signed_in("lena").open_tab("/swaps/{id}").is_visible("Payments")
   })

@@ -9,26 +9,16 @@ import ./helpers/accounts { id_of, signed_in }
 import ./helpers/dates { month }
 import ./helpers/households { emre_after_move, helga_after_move, jonas_home, paul_home, with_aim }
 import ./helpers/inboxes { ends_early_subject, inbox }
-import ./helpers/member_steps { on_board, put_on_board }
+import ./helpers/stories { second_swap }
 import ./main { play }
 import ./payments { emre_pays_helga, listed_in }
-import ./proposals { propose_to }
 import ./schedules { approve, figures, move_on, their_move }
-
-// Someone who has moved lists their new flat, and agrees a swap with a newcomer. Returns its id.
-pub fn agree_again(name: Str, home: Home, newcomer: Str, newcomers_home: Home) -> Text {
-  member = signed_in(name)
-  put_on_board(member, home)
-  id = propose_to(on_board(newcomer, newcomers_home), home)
-  member.send(Server.proposals.accept(id))
-  id
-}
 
 test "a receiver's next move ends the contribution, and the payer learns no more"
     with scenarios, test_tabs {
   play(() => {
     first = their_move()
-    second = agree_again("helga", helga_after_move, "jonas", jonas_home)
+    second = second_swap("helga", helga_after_move, "jonas", jonas_home)
     since = checkpoint()
     move_on(second, "2029-09-15")
     expect inbox(since, "emre").count(it => it == ends_early_subject) == 1
@@ -54,7 +44,7 @@ test "a receiver's next move ends the contribution, and the payer learns no more
 test "a swap that isn't completed ends nothing" with scenarios {
   play(() => {
     _ = their_move()
-    second = agree_again("helga", helga_after_move, "jonas", jonas_home)
+    second = second_swap("helga", helga_after_move, "jonas", jonas_home)
     approve(second, "2029-09-15")
     expect listed_in("2032-03") == [emre_pays_helga]
     office = signed_in("admin")
@@ -77,7 +67,7 @@ test "it ends even if the next swap has no contribution, or the receiver pays in
   play(() => {
     _ = their_move()
     since = checkpoint()
-    move_on(agree_again("helga", home, "jonas", other), "2029-09-01")
+    move_on(second_swap("helga", home, "jonas", other), "2029-09-01")
     expect inbox(since, "emre").has(ends_early_subject)
     expect listed_in("2029-08").any(it => it.starts_with("emre"))
     expect not listed_in("2029-09").any(it => it.starts_with("emre"))
@@ -92,7 +82,7 @@ test "if it ends by then anyway, the payer hears nothing of the move" with scena
     end_with(signed_in("admin"), first, last_month)
     wait(5s)
     since = checkpoint()
-    move_on(agree_again("helga", helga_after_move, "jonas", jonas_home), "2029-09-15")
+    move_on(second_swap("helga", helga_after_move, "jonas", jonas_home), "2029-09-15")
     expect inbox(since, "emre").has(ends_early_subject) == is_told
     tab = signed_in("emre").open_tab("/swaps/{first}")
     expect tab.has_text(css(".actual"), "has moved again") == is_told
@@ -104,7 +94,7 @@ test "a payer who swaps again goes on paying" with scenarios {
   play(() => {
     _ = their_move()
     since = checkpoint()
-    move_on(agree_again("emre", emre_after_move, "paul", paul_home), "2030-01-01")
+    move_on(second_swap("emre", emre_after_move, "paul", paul_home), "2030-01-01")
     for name in ["emre", "helga"] { expect not inbox(since, name).has(ends_early_subject) }
     expect listed_in("2030-01")
       == ["emre (5) pays paul (1) 100.00", "emre (5) pays helga (2) 150.00"]

@@ -1,12 +1,10 @@
 import test_tabs { css }
 import server/scenarios
-import ./helpers/accounts { signed_in }
 import ./helpers/households { lena_home, marta_home, with_aim, yusuf_home }
-import ./helpers/member_steps { change_home, on_board }
+import ./helpers/member_steps { agree, change_home, on_board, propose_to }
+import ./helpers/stories { agreed_swap }
 import ./listings
 import ./main { catch_up, play }
-import ./proposals { agreed_swap, propose_to }
-import ./schedules { agree_between }
 import ./swaps
 
 test "two households agree, and only then see each other's address" with scenarios, test_tabs {
@@ -101,8 +99,9 @@ test "a member's swaps are listed with how each stands" with scenarios, test_tab
 
 test "calling a swap off hides the address, and brings the matches back" with scenarios, test_tabs {
   play(() => {
-    _ = agree_between("marta", marta_home, "yusuf", yusuf_home)
-    tab = signed_in("marta").open_tab("/listing")
+    marta = on_board("marta", marta_home)
+    _ = agree(on_board("yusuf", yusuf_home), marta)
+    tab = marta.open_tab("/listing")
     expect not tab.is_visible("Change") and not tab.is_visible("Delete")
     tab.click("Go to your swap")
     tab.click("Call it off")
@@ -123,7 +122,7 @@ test "a proposal comes before a cheaper match, and a lapse names nobody" with sc
     expect marta.open_tab("/").texts(css(".match h2"))
       == ["2 rooms in Neukölln", "2.5 rooms in Lichtenberg"]
 
-    lena.send(Server.proposals.accept(propose_to(marta, lena_home)))
+    _ = agree(marta, lena)
     expect yusuf.open_tab("/swaps/{id}").texts(css(".history li > div"))
       == ["Proposed by you", "Lapsed"]
   })

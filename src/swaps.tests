@@ -1,10 +1,9 @@
 import server/scenarios { TestClient }
 import ./helpers/accounts { signed_in }
 import ./helpers/households { details, emre_home, helga_home, lena_home, marta_home, yusuf_home }
-import ./helpers/member_steps { on_board }
+import ./helpers/member_steps { agree, on_board, propose_to }
 import ./main { play }
-import ./proposals { propose_to }
-import ./schedules { agree_between }
+import ./proposals
 
 // Whether a swap's reply has this text anywhere in it.
 fn is_told(viewer: TestClient, id: Str, text: Str) -> Bool {
@@ -40,9 +39,10 @@ test "an address appears once both have agreed, and goes if the swap is called o
 
 test "a household sees its own costs, and the office sees both" with scenarios {
   play(() => {
-    id = agree_between("marta", marta_home, "yusuf", yusuf_home)
-    seen = ["marta", "yusuf", "admin"].map(name => {
-      swap = signed_in(name).send(Server.swaps.one(id))
+    (marta, yusuf) = (on_board("marta", marta_home), on_board("yusuf", yusuf_home))
+    id = agree(yusuf, marta)
+    seen = [marta, yusuf, signed_in("admin")].map(viewer => {
+      swap = viewer.send(Server.swaps.one(id))
       (swap.downsizer.costs?.monthly(), swap.grower.costs?.monthly())
     })
 

@@ -4,13 +4,14 @@ import server/scenarios { checkpoint }
 import ./exchanges { position }
 import ./helpers/accounts { join_office, signed_in }
 import ./helpers/dates { go_to }
+import ./helpers/stories { agreed_swap }
 import ./listings
 import ./main { catch_up, play }
 import ./payments { emre_pays_helga, listed_in }
 import ./proposals
 import ./schedules { approve, figures, move_on }
 import ./take_backs {
-  decline_with, has_changed, stage_of, take_back_as, their_agreement, their_declined_swap, too_late,
+  decline_with, has_changed, stage_of, take_back_as, their_declined_swap, too_late,
 }
 
 const button = "Take back the decline"
@@ -54,7 +55,7 @@ test "the office confirms, and the same swap is waiting for it again" with scena
 
 test "a swap that had been approved has to be approved afresh" with scenarios, test_tabs {
   play(() => {
-    id = their_agreement()
+    (_, _, id) = agreed_swap()
     approve(id, "2027-03-20")
     go_to("2027-03-02", at: "10:00")
     decline_with(id, "Papers missing")

@@ -15,12 +15,12 @@ import ./helpers/dates { go_to }
 import ./helpers/households { emre_home, helga_home, lena_home, otto_home, with_aim, with_years }
 import ./helpers/inboxes { inbox, taken_back_subject }
 import ./helpers/member_steps {
-  board_size, change_home, delete_listing, on_board, put_on_board, saved_details,
+  agree, board_size, change_home, delete_listing, on_board, propose_to, put_on_board, saved_details,
 }
 import ./helpers/office_steps { pass_check, send_listing_back }
 import ./listings { Details }
 import ./main { play }
-import ./proposals { propose_to }
+import ./proposals
 import ./schedules { move_on }
 import ./swaps
 
@@ -40,21 +40,15 @@ pub fn take_back_as(office: TestClient, id: Str) {
   office.send(Server.exchanges.take_back(last_decline(office, id)))
 }
 
-// Helga proposes on 1 March, after withdrawing as many proposals as given, and Emre agrees.
-pub fn their_agreement(withdrawn: Int = 0) -> Text {
+// Helga proposes on 1 March, after withdrawing as many proposals as given, and Emre agrees. The
+// office declines it at 10:00 on 2 March. It's then noon on the 3rd.
+pub fn their_declined_swap(withdrawn: Int = 0) -> Text {
   (helga, emre) = (on_board("helga", helga_home), on_board("emre", emre_home))
   for _ in 0..withdrawn {
     helga.send(Server.proposals.say_no(propose_to(helga, emre_home)))
   }
 
-  id = propose_to(helga, emre_home)
-  emre.send(Server.proposals.accept(id))
-  id
-}
-
-// The office declines it at 10:00 on 2 March. It's then noon on the 3rd.
-pub fn their_declined_swap(withdrawn: Int = 0) -> Text {
-  (id, office) = (their_agreement(withdrawn), signed_in("admin"))
+  (id, office) = (agree(helga, emre), signed_in("admin"))
   seen = position(office, id)
   go_to("2027-03-02", at: "10:00")
   office.send(Server.exchanges.decline(seen, "Papers missing"))
@@ -253,8 +247,7 @@ test "it's refused for as long as either flat is in another agreed swap" with sc
   (name, other_home) = each(("helga", lena_home), ("emre", like_helgas))
   play(() => {
     (id, office, other) = (their_declined_swap(), signed_in("admin"), on_board("other", other_home))
-    second = propose_to(signed_in(name), other_home)
-    other.send(Server.proposals.accept(second))
+    second = agree(signed_in(name), other)
     expect take_back_as(office, id) fails e and e.message == is_taken
 
     other.send(Server.proposals.call_off(second))
@@ -295,9 +288,7 @@ test "both households' open proposals lapse, even one between the two" with scen
 test "it's refused after a later move, even if the same flat is listed again" with scenarios {
   play(() => {
     (id, helga, lena) = (their_declined_swap(), signed_in("helga"), on_board("lena", lena_home))
-    second = propose_to(helga, lena_home)
-    lena.send(Server.proposals.accept(second))
-    move_on(second, "2027-03-04")
+    move_on(agree(helga, lena), "2027-03-04")
     put_on_board(signed_in("helga"), helga_home)
     expect take_back_as(signed_in("admin"), id) fails e
       and e.message == "One of the households has completed another swap since."

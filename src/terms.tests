@@ -5,10 +5,10 @@ import ../share/homes { Home }
 import ../share/money { Rent }
 import ./helpers/accounts { joined, signed_in }
 import ./helpers/households { details, emre_home, helga_home, lena_home, with_years }
-import ./helpers/member_steps { change_home, on_board, saved_details }
+import ./helpers/member_steps { change_home, offer_of, on_board, propose_to, saved_details }
 import ./listings
 import ./main { catch_up, play }
-import ./proposals { offer_of, propose_to }
+import ./proposals
 import ./swaps
 
 test "a household chooses its years, or no end, and stays on the board" with scenarios, test_tabs {

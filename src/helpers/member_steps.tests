@@ -2,8 +2,9 @@
 import calls { Edit, Seen }
 import server/scenarios { TestClient }
 import ../../share/homes { Home }
-import ../board
+import ../board { Offer }
 import ../listings { Details }
+import ../proposals
 import ./accounts { joined }
 import ./households { details }
 import ./office_steps { pass_check }
@@ -48,3 +49,22 @@ pub fn delete_listing(member: TestClient) {
 }
 
 pub fn board_size(viewer: TestClient) -> Int { viewer.send(Server.board.list())?.size else 0 }
+
+// ## Proposing and agreeing
+
+// The offer of this home, as `member` sees it on the board.
+pub fn offer_of(member: TestClient, home: Home) -> Seen<Offer> {
+  offers = member.send(Server.board.list()) else []
+  Seen.of(offers.first_where(offer => offer.flat == home.flat) else panic("not on the board"))
+}
+
+pub fn propose_to(member: TestClient, home: Home) -> Text {
+  member.send(Server.proposals.propose(offer_of(member, home)))
+}
+
+// Both say yes, and this returns the swap's id.
+pub fn agree(proposer: TestClient, asked: TestClient) -> Text {
+  id = propose_to(proposer, saved_details(asked).home)
+  asked.send(Server.proposals.accept(id))
+  id
+}
