@@ -3,19 +3,17 @@ import server/access_test { Customer }
 import server/scenarios { TestClient }
 import ../share/homes { Flat, FlatNumber, Home }
 import ./checks
-import ./early_ends { paid_months }
-import ./exchanges { position }
+import ./exchanges
 import ./helpers/accounts { id_of, joined, signed_in }
 import ./helpers/dates { date, month }
 import ./helpers/households { details, emre_home, helga_home }
 import ./helpers/member_steps { agree, list_flat, listed, on_board, propose_to, put_on_board }
-import ./helpers/office_steps { entry_of }
+import ./helpers/office_steps { entry_of, move_on, paid_months, position }
 import ./listings
 import ./main { play }
 import ./payments
 import ./people
 import ./proposals
-import ./schedules { move_on }
 import ./swaps
 
 // This fails if a user can see or change what's another's, or use what's only for staff. It finds

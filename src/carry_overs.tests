@@ -1,14 +1,13 @@
 import test_tabs { css }
 import server/scenarios
 import ../share/homes { Home, Wish }
-import ./early_ends { end_with }
 import ./helpers/accounts { signed_in }
 import ./helpers/dates { go_to }
 import ./helpers/households { emre_after_move, helga_after_move, helga_home, jonas_home, paul_home }
 import ./helpers/member_steps { agree, put_on_board }
-import ./helpers/stories { agreed_swap_with_no_end, second_swap }
+import ./helpers/office_steps { approve_swap, end_contribution, move_on }
+import ./helpers/stories { agreed_swap_with_no_end, completed_swap, second_swap }
 import ./main { play }
-import ./schedules { approve, move_on, their_move }
 import ./second_swaps { growing_helga }
 
 fn notices_for(name: Str, address: Str) -> List<Text> {
@@ -23,16 +22,16 @@ const emre_still_owes = "You still owe helga €150 a month until March 2032, ev
 
 test "a receiver's form and the office's page say what would end" with scenarios, test_tabs {
   play(() => {
-    _ = their_move()
+    _ = completed_swap()
     expect notices_for("helga", "/listing/edit") == [helga_would_lose]
     id = second_swap("helga", helga_after_move, "jonas", jonas_home)
     expect notices_for("helga", "/listing/edit") == [helga_would_lose]
 
     gets = "From an earlier swap, helga gets €150 a month from emre. Completing this one ends that"
     expect notices_for("admin", "/swaps/{id}") == ["{gets}. The figures below don't count it."]
-    approve(id, "2032-03-02")
+    approve_swap(id, "2032-03-02")
     expect notices_for("admin", "/swaps/{id}").is_empty()
-    approve(id, "2029-09-15")
+    approve_swap(id, "2029-09-15")
     expect notices_for("admin", "/swaps/{id}")
       == ["{gets} with September 2029. The figures below don't count it."]
     expect not signed_in("jonas").open_tab("/swaps/{id}").received_text().contains("emre")
@@ -47,7 +46,7 @@ test "a receiver's form and the office's page say what would end" with scenarios
 test "a payer's form and the office's page say what's still owed, and the partner isn't told"
     with scenarios, test_tabs {
   play(() => {
-    _ = their_move()
+    _ = completed_swap()
     expect notices_for("emre", "/listing/edit") == [emre_still_owes]
     id = second_swap("emre", emre_after_move, "paul", paul_home)
     expect notices_for("admin", "/office/swaps/{id}") == [
@@ -77,7 +76,7 @@ fn effects_for(name: Str) -> List<Effect> {
 
 test "nothing is said of a contribution that's over, or that no move could shorten" with scenarios {
   play(() => {
-    _ = their_move()
+    _ = completed_swap()
     go_to("2032-03-01")
     expect effects_for("helga") == [:ends] and effects_for("emre") == [:still_owed]
     go_to("2032-03-02")
@@ -89,8 +88,8 @@ test "nothing is said of a contribution that's over, or that no move could short
 
 test "nor of one that was ended before its first month" with scenarios {
   play(() => {
-    id = their_move()
-    end_with(signed_in("admin"), id, "2027-03")
+    id = completed_swap()
+    end_contribution(id, "2027-03")
     expect effects_for("helga") == [] and effects_for("emre") == []
   })
 }
@@ -99,7 +98,7 @@ test "if the same two swap back, the office is told just that it ends" with scen
   emre_shrinks = Home { ..emre_after_move, wish: Wish { ..helga_home.wish, aim: :downsize(0) } }
   helga_grows = Home { ..growing_helga, wish: Wish { ..growing_helga.wish, min_rooms: 3 } }
   play(() => {
-    _ = their_move()
+    _ = completed_swap()
     for (name, home) in [("helga", helga_grows), ("emre", emre_shrinks)] {
       put_on_board(signed_in(name), home)
     }

@@ -3,35 +3,24 @@ import calls { Seen }
 import tasks
 import test_tabs { css }
 import server/scenarios { TestClient, checkpoint, last_as_reply, power_loss, start, wait }
-import ../share/months { Span }
 import ./helpers/accounts { invited, join_office, set_disabled, signed_in }
 import ./helpers/dates { go_to, month }
 import ./helpers/households { helga_home, lena_home }
 import ./helpers/inboxes { ends_early_subject, inbox }
 import ./helpers/member_steps { agree, on_board }
-import ./helpers/stories { agreed_swap_with_no_end }
+import ./helpers/office_steps { approve_swap, end_contribution, move_on, paid_months }
+import ./helpers/stories { agreed_swap_with_no_end, completed_swap }
 import ./main { play }
 import ./payments { PaidMonths, emre_pays_helga, listed_in }
-import ./schedules { approve, figures, move_on, their_move }
+import ./schedules { figures }
 import ./swaps
-
-pub fn paid_months(viewer: TestClient, id: Str) -> Seen<PaidMonths> {
-  span = viewer.send(Server.swaps.one(id)).schedule?.actual else Span { first: 0, last: none }
-  Seen.of(PaidMonths { id, span })
-}
-
-pub fn end_with(office: TestClient, id: Str, last_month: Str) {
-  office.send(
-    Server.payments.end_early(paid_months(office, id), month(last_month), "Emre has left.")
-  )
-}
 
 const too_late = "Choose a month that's earlier than the last month so far."
 
 test "the office ends a contribution, and both households see that beside what they agreed"
     with scenarios, test_tabs {
   play(() => {
-    id = their_move()
+    id = completed_swap()
     go_to("2028-06-10")
     tab = signed_in("admin").open_tab("/office/swaps/{id}")
     tab.click("End early")
@@ -69,27 +58,27 @@ test "the office ends a contribution, and both households see that beside what t
 
 test "the last month is the current one or later, and earlier than the last so far" with scenarios {
   play(() => {
-    id = their_move()
+    id = completed_swap()
     go_to("2028-06-10")
     office = signed_in("admin")
-    expect end_with(office, id, "2028-05") fails e and e.message == "That month is already over."
-    expect end_with(office, id, "2032-03") fails e and e.message == too_late
+    expect end_contribution(id, "2028-05") fails e and e.message == "That month is already over."
+    expect end_contribution(id, "2032-03") fails e and e.message == too_late
     call =
       office.new_call(Server.payments.end_early(paid_months(office, id), month("2028-08"), "Why"))
     expect office.post(call.path, call.body.replace("Why", " ")).status() == 400
 
-    end_with(office, id, "2028-08")
+    end_contribution(id, "2028-08")
     set_disabled("emre", true)
     power_loss()
     start([])
     expect listed_in("2028-08") == [emre_pays_helga] and listed_in("2028-09").is_empty()
-    expect end_with(office, id, "2028-10") fails e and e.message == too_late
-    expect end_with(office, id, "2028-08") fails e and e.message == too_late
+    expect end_contribution(id, "2028-10") fails e and e.message == too_late
+    expect end_contribution(id, "2028-08") fails e and e.message == too_late
 
     // Emre hears of it although he has left.
     wait(5s)
     since = checkpoint()
-    end_with(office, id, "2028-06")
+    end_contribution(id, "2028-06")
     expect listed_in("2028-06") == [emre_pays_helga] and listed_in("2028-07").is_empty()
     expect inbox(since, "emre") == [ends_early_subject]
     expect last_as_reply(since.outgoing_calls("MAIL emre@"))
@@ -99,8 +88,8 @@ test "the last month is the current one or later, and earlier than the last so f
 
 test "if it's ended before its first month, nothing is paid" with scenarios, test_tabs {
   play(() => {
-    id = their_move()
-    end_with(signed_in("admin"), id, "2027-03")
+    id = completed_swap()
+    end_contribution(id, "2027-03")
     expect listed_in("2027-03").is_empty() and listed_in("2027-04").is_empty()
     expect figures("emre", id, "actual") == ["Nothing is paid", "0", "€0"]
     expect not signed_in("admin").open_tab("/swaps/{id}").is_visible("End early")
@@ -110,30 +99,29 @@ test "if it's ended before its first month, nothing is paid" with scenarios, tes
 test "a household can't end its own contribution, even if it works in the office" with scenarios {
   name = each("helga", "emre")
   play(() => {
-    (id, admin, member) = (their_move(), signed_in("admin"), signed_in(name))
-    expect end_with(member, id, "2028-08") fails e and e.kind is :forbidden
+    (id, admin, member) = (completed_swap(), signed_in("admin"), signed_in(name))
+    expect end_contribution(id, "2028-08", by: member) fails e and e.kind is :forbidden
     join_office(name)
-    expect end_with(signed_in(name), id, "2028-08") fails e
+    expect end_contribution(id, "2028-08", by: signed_in(name)) fails e
       and e.message == "A colleague has to decide on your own swap."
-    end_with(admin, id, "2028-08")
+    end_contribution(id, "2028-08")
   })
 }
 
 test "there's nothing to end before the handover, or with no contribution" with scenarios {
   play(() => {
     id = agree(on_board("lena", lena_home), on_board("helga", helga_home))
-    approve(id, "2027-03-20")
-    expect end_with(signed_in("admin"), id, "2028-08") fails e
+    approve_swap(id, "2027-03-20")
+    expect end_contribution(id, "2028-08") fails e
       and e.message == "This swap has to be completed first."
     move_on(id, "2027-03-20")
-    expect end_with(signed_in("admin"), id, "2028-08") fails e
-      and e.message == "This swap has no contribution."
+    expect end_contribution(id, "2028-08") fails e and e.message == "This swap has no contribution."
   })
 }
 
 test "of two endings at the same time, just one stands" with scenarios {
   play(() => {
-    (id, admin, (clerk, _)) = (their_move(), signed_in("admin"), invited("clerk", :staff))
+    (id, admin, (clerk, _)) = (completed_swap(), signed_in("admin"), invited("clerk", :staff))
     seen = paid_months(admin, id)
     simulate(only: [], () => {
       (first, second) = tasks.all(
@@ -158,7 +146,7 @@ test "a swap from before there were terms is paid for good, until the office end
     move_on(id, "2027-01-01")
     expect listed_in("2026-12").is_empty()
     for text in ["2027-01", "2060-01"] { expect listed_in(text) == [emre_pays_helga] }
-    end_with(signed_in("admin"), id, "2059-12")
+    end_contribution(id, "2059-12")
     expect listed_in("2059-12") == [emre_pays_helga] and listed_in("2060-01").is_empty()
   })
 }

@@ -4,15 +4,10 @@ import ./helpers/accounts { invited, set_disabled, signed_in }
 import ./helpers/dates { date }
 import ./helpers/households { emre_home, helga_home }
 import ./helpers/member_steps { agree, listed, on_board, propose_to, put_on_board }
-import ./helpers/office_steps { pass_check }
+import ./helpers/office_steps { approve_swap, pass_check, position, record_handover }
 import ./helpers/stories { agreed_swap }
 import ./main { play }
 import ./proposals
-
-pub fn position(viewer: TestClient, id: Str) -> Seen<Position> {
-  swap = viewer.send(Server.swaps.one(id))
-  Seen.of(Position { id, stage: swap.stage, moving_day: swap.moving_day })
-}
 
 test "only the office decides, and only once both have agreed" with scenarios {
   play(() => {
@@ -42,7 +37,7 @@ test "someone in the office is just a household in their own swap" with scenario
     (helga, (clerk, _)) = (on_board("helga", helga_home), invited("clerk", :staff))
     put_on_board(clerk, emre_home)
     id = agree(clerk, helga)
-    expect clerk.send(Server.exchanges.approve(position(clerk, id), date("2027-03-20"))) fails e
+    expect approve_swap(id, "2027-03-20", by: clerk) fails e
       and e.message == "A colleague has to decide on your own swap."
     expect clerk.send(Server.swaps.one(id)).downsizer.costs is none
   })
@@ -51,24 +46,22 @@ test "someone in the office is just a household in their own swap" with scenario
 test "the days go by Berlin's clock" with scenarios {
   play(() => {
     ((_, _, id), office) = (agreed_swap(), signed_in("admin"))
-    office.send(Server.exchanges.approve(position(office, id), date("2027-03-02")))
+    approve_swap(id, "2027-03-02")
     move_clock(13h + 30m)
-    expect office.send(Server.exchanges.complete(position(office, id))) fails e
-      and e.message == "The moving day hasn't come yet."
+    expect record_handover(id) fails e and e.message == "The moving day hasn't come yet."
 
     // It's now 00:30 on the 2nd in Berlin, and still the 1st in UTC.
     move_clock(1h)
-    expect office.send(Server.exchanges.approve(position(office, id), date("2027-03-01"))) fails e
-      and e.message == "That day has already passed."
-    office.send(Server.exchanges.complete(position(office, id)))
+    expect approve_swap(id, "2027-03-01") fails e and e.message == "That day has already passed."
+    record_handover(id)
   })
 }
 
 test "a handover deletes both listings, and each can list their new flat" with scenarios {
   play(() => {
     ((helga, emre, id), office) = (agreed_swap(), signed_in("admin"))
-    office.send(Server.exchanges.approve(position(office, id), date("2027-03-01")))
-    office.send(Server.exchanges.complete(position(office, id)))
+    approve_swap(id, "2027-03-01")
+    record_handover(id)
     expect stored_rows("listings").is_empty() and stored_rows("contacts").is_empty()
 
     // The finished swap doesn't show the address that Emre lists next.
@@ -81,7 +74,7 @@ test "a handover deletes both listings, and each can list their new flat" with s
 test "a flat in an approved swap can't be listed by another account" with scenarios {
   play(() => {
     ((_, _, id), office) = (agreed_swap(), signed_in("admin"))
-    office.send(Server.exchanges.approve(position(office, id), date("2027-03-20")))
+    approve_swap(id, "2027-03-20")
     set_disabled("helga", true)
     _ = listed("hans", helga_home)
     expect pass_check("hans") fails e and e.message == "Flat 1 is in an agreed swap."

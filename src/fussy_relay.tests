@@ -8,10 +8,10 @@ import ./helpers/accounts { signed_in }
 import ./helpers/households { lena_home, otto_home }
 import ./helpers/inboxes { declined_subject, inbox, taken_back_subject }
 import ./helpers/member_steps { on_board, propose_to }
+import ./helpers/office_steps { decline_swap, take_back_decline }
 import ./helpers/stories { agreed_swap }
 import ./main { play_beside }
 import ./proposals
-import ./take_backs { decline_with, take_back_as }
 
 port Delivery {
   deliver(name: Text, subject: Text)
@@ -72,9 +72,9 @@ test "an email that the relay is slow to take isn't overtaken" with scenarios {
   play_beside(relay, () => {
     (_, _, id) = agreed_swap()
     switch_to_relay()
-    decline_with(id, "Papers missing")
+    decline_swap(id, "Papers missing")
     wait(1s)
-    take_back_as(signed_in("admin"), id)
+    take_back_decline(id)
     wait(1m)
     for name in ["helga", "emre"] {
       expect Delivery.inbox(name) == [declined_subject, taken_back_subject]

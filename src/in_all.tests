@@ -7,13 +7,14 @@ import ./helpers/accounts { signed_in }
 import ./helpers/dates { go_to }
 import ./helpers/households { emre_after_move, helga_after_move, jonas_home, paul_home, with_aim }
 import ./helpers/member_steps { change_home, on_board, put_on_board }
+import ./helpers/office_steps { approve_swap, move_on }
+import ./helpers/stories { completed_swap }
 import ./main { catch_up, play }
-import ./schedules { approve, move_on, their_move }
 import ./swaps
 
 // It's May 2027, and Emre pays Helga €150. One of them has listed their new flat.
 fn listed_in_may(name: Str, home: Home) -> TestClient {
-  _ = their_move()
+  _ = completed_swap()
   go_to("2027-05-10")
   member = signed_in(name)
   put_on_board(member, home)
@@ -73,7 +74,7 @@ test "so do her swap's page until it's over and its question, and her partner is
     expect tab.is_visible("Waiting for the office") and tab.texts(css(".in-all")) == helga_pays_more
 
     id = helga.send(Server.swaps.mine())[0].id
-    approve(id, "2027-05-20")
+    approve_swap(id, "2027-05-20")
     for address in ["/", "/swaps/{id}", "/office/swaps/{id}"] {
       tab.visit(address)
       expect tab.texts(css(".in-all")) == helga_pays_more

@@ -7,11 +7,11 @@ import ../share/money { Euros, Rent }
 import ./helpers/accounts { joined, signed_in }
 import ./helpers/households { emre_home, helga_home, with_aim, with_years }
 import ./helpers/member_steps { on_board, propose_to, put_on_board }
+import ./helpers/office_steps { move_on }
 import ./in_all { question_after }
 import ./main { play }
 import ./payments
 import ./proposals
-import ./schedules { move_on }
 
 type Amount = Int where 0 <= it <= 200
 

@@ -3,14 +3,15 @@ import tasks
 import test_tabs { css }
 import server/scenarios { TestClient, checkpoint, stored_rows, wait }
 import ./checks
-import ./exchanges { position }
+import ./exchanges
 import ./helpers/accounts { invited, set_disabled, signed_in }
-import ./helpers/dates { date }
 import ./helpers/households { details, emre_home, helga_home }
 import ./helpers/member_steps {
   agree, change_home, listed, on_board, propose_to, put_on_board, saved_details,
 }
-import ./helpers/office_steps { entry_of, pass_check, send_listing_back }
+import ./helpers/office_steps {
+  approve_swap, decline_swap, entry_of, pass_check, send_listing_back,
+}
 import ./listings
 import ./main { play }
 import ./people
@@ -79,7 +80,7 @@ test "a leaver's listing stays while it's in an approved swap, and the swap stay
     expect not office.open_tab("/office?show=listings").is_visible("Delete emre's listing")
 
     id = helga.send(Server.swaps.mine())[0].id
-    office.send(Server.exchanges.decline(position(office, id), "He has left."))
+    decline_swap(id, "He has left.")
     declined = helga.send(Server.swaps.one(id))
     office.send(deleting)
     expect declined.stage is :declined and declined.contribution == 150
@@ -130,9 +131,7 @@ fn bring_emre_to(situation: Situation, helga: TestClient, office: TestClient) {
     :asked => { _ = propose_to(helga, emre_home) }
     :agreed | :approved => {
       id = agree(helga, emre)
-      if situation is :approved {
-        office.send(Server.exchanges.approve(position(office, id), date("2027-03-20")))
-      }
+      if situation is :approved { approve_swap(id, "2027-03-20", by: office) }
     }
   }
 }
@@ -145,7 +144,7 @@ test "however things stood when they left, the office can delete their address, 
     bring_emre_to(situation, helga, clerk)
     set_disabled("emre", true)
     for swap in clerk.send(Server.exchanges.list()).filter(it => it.stage is :approved) {
-      clerk.send(Server.exchanges.decline(position(clerk, swap.id), "He has left."))
+      decline_swap(swap.id, "He has left.", by: clerk)
     }
 
     (past, since) = (stored_rows("swaps"), checkpoint())

@@ -3,16 +3,16 @@
 import server/scenarios { TestClient }
 import ../share/homes { Home }
 import ./board
-import ./exchanges { position }
+import ./exchanges
 import ./helpers/accounts { signed_in }
 import ./helpers/dates { date }
 import ./helpers/households { emre_home, helga_home, lena_home, otto_home }
 import ./helpers/member_steps { on_board }
+import ./helpers/office_steps { last_decline, position }
 import ./listings
 import ./main { play }
 import ./proposals
 import ./swaps { ShownSwap, Viewpoint }
-import ./take_backs { last_decline }
 
 type Name = helga | otto | emre | lena
 

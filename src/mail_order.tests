@@ -1,18 +1,17 @@
 // The order of someone's emails, when the relay is down.
 import server/scenarios { Checkpoint, checkpoint, kill, last_as_reply, set_peer, start, wait }
 import ../share/stages { Stage }
-import ./early_ends { end_with }
-import ./exchanges { position }
 import ./helpers/accounts { signed_in }
 import ./helpers/households { emre_home }
 import ./helpers/inboxes { declined_subject, ends_early_subject, inbox, taken_back_subject }
 import ./helpers/member_steps { listed }
-import ./helpers/office_steps { pass_check, send_listing_back }
+import ./helpers/office_steps {
+  approve_swap, decline_swap, end_contribution, move_on, pass_check, record_handover,
+  send_listing_back, stage_of, take_back_decline,
+}
 import ./helpers/stories { agreed_swap }
 import ./main { play }
 import ./proposals
-import ./schedules { approve, move_on }
-import ./take_backs { decline_with, stage_of, take_back_as }
 
 // Takes two steps a minute apart while mail is down, and then waits for all that's queued.
 fn during_outage(restarts: Bool = false, first: fn(), second: fn()) -> Checkpoint {
@@ -38,8 +37,8 @@ test "after an outage, the last email says that the decline was taken back" with
     (_, _, id) = agreed_swap()
     since = during_outage(
       restarts: restarts,
-      () => decline_with(id, "Papers missing"),
-      () => take_back_as(signed_in("admin"), id),
+      () => decline_swap(id, "Papers missing"),
+      () => take_back_decline(id),
     )
     for name in ["helga", "emre"] { expect inbox(since, name).last() == taken_back_subject }
   })
@@ -51,8 +50,8 @@ test "or that an approved swap was declined" with scenarios {
     (_, _, id) = agreed_swap()
     since = during_outage(
       restarts: restarts,
-      () => approve(id, "2027-03-20"),
-      () => decline_with(id, "Papers missing"),
+      () => approve_swap(id, "2027-03-20"),
+      () => decline_swap(id, "Papers missing"),
     )
     for name in ["helga", "emre"] { expect inbox(since, name).last() == declined_subject }
   })
@@ -61,10 +60,7 @@ test "or that an approved swap was declined" with scenarios {
 test "or that a completed swap's contribution ends early" with scenarios {
   play(() => {
     (_, _, id) = agreed_swap()
-    since = during_outage(
-      () => move_on(id, "2027-03-01"),
-      () => end_with(signed_in("admin"), id, "2027-08"),
-    )
+    since = during_outage(() => move_on(id, "2027-03-01"), () => end_contribution(id, "2027-08"))
     for name in ["helga", "emre"] { expect inbox(since, name).last() == ends_early_subject }
   })
 }
@@ -108,11 +104,11 @@ table possible(stage: Stage, deed: Deed) -> Deed {
 fn take_step(deed: Deed, id: Text, serial: Int) {
   office = signed_in("admin")
   match deed {
-    :approve => approve(id, "2027-03-01")
-    :decline => decline_with(id, "No.")
-    :take_back => take_back_as(office, id)
-    :complete => office.send(Server.exchanges.complete(position(office, id)))
-    :end_early => end_with(office, id, "2030-0{9 - serial}")
+    :approve => approve_swap(id, "2027-03-01")
+    :decline => decline_swap(id, "No.")
+    :take_back => take_back_decline(id)
+    :complete => record_handover(id)
+    :end_early => end_contribution(id, "2030-0{9 - serial}")
     :call_off => signed_in("emre").send(Server.proposals.call_off(id))
   }
 }

@@ -2,20 +2,20 @@
 import tasks
 import server/scenarios { checkpoint, move_clock, power_loss, start, wait }
 import ../share/homes { Home }
-import ./exchanges { position }
+import ./exchanges
 import ./helpers/accounts { set_disabled, signed_in }
 import ./helpers/dates { go_to }
 import ./helpers/households { emre_home, helga_home }
 import ./helpers/inboxes { inbox }
 import ./helpers/member_steps { agree, board_size, change_home, on_board, propose_to }
-import ./helpers/office_steps { pass_check }
+import ./helpers/office_steps {
+  decline_swap, last_decline, pass_check, position, stage_of, take_back_decline,
+}
 import ./listings
 import ./main { play }
 import ./proposals
 import ./swaps
-import ./take_backs {
-  decline_with, has_changed, last_decline, stage_of, take_back_as, their_declined_swap,
-}
+import ./take_backs { has_changed, their_declined_swap }
 
 fn propose_again() -> Text { propose_to(signed_in("helga"), emre_home) }
 
@@ -33,7 +33,7 @@ fn try_again_until(no: No) {
 }
 
 fn expect_refused(id: Text) {
-  expect take_back_as(signed_in("admin"), id) fails e and e.message == has_changed
+  expect take_back_decline(id) fails e and e.message == has_changed
   expect stage_of(id) is :declined
 }
 
@@ -94,7 +94,7 @@ test "only a no between the two since the decline is in the way" with scenarios 
       }
     }
 
-    take_back_as(office, id)
+    take_back_decline(id)
     expect stage_of(id) is :agreed
   })
 }
@@ -104,8 +104,8 @@ test "of two declined swaps either can come back, but not the other once that's 
   chosen = each(0, 1)
   play(() => {
     ids = [their_declined_swap(), agree(signed_in("helga"), signed_in("emre"))]
-    decline_with(ids[1], "Still missing")
-    take_back_as(signed_in("admin"), ids[chosen])
+    decline_swap(ids[1], "Still missing")
+    take_back_decline(ids[chosen])
     signed_in("emre").send(Server.proposals.call_off(ids[chosen]))
     expect_refused(ids[1 - chosen])
   })
@@ -116,9 +116,9 @@ test "a swap that they agree after a no can come back, but the earlier one can't
     first = their_declined_swap()
     try_again_until(:withdrawn)
     second = agree(signed_in("helga"), signed_in("emre"))
-    decline_with(second, "Still missing")
+    decline_swap(second, "Still missing")
     expect_refused(first)
-    take_back_as(signed_in("admin"), second)
+    take_back_decline(second)
   })
 }
 

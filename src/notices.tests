@@ -1,11 +1,9 @@
 import server/scenarios { Checkpoint, checkpoint, last_as_reply, set_peer, wait }
-import ./exchanges { position }
 import ./helpers/accounts { signed_in }
-import ./helpers/dates { date }
 import ./helpers/households { emre_home, helga_home, lena_home, marta_home, otto_home, yusuf_home }
 import ./helpers/inboxes { inbox }
 import ./helpers/member_steps { listed, on_board, propose_to }
-import ./helpers/office_steps { pass_check, send_listing_back }
+import ./helpers/office_steps { approve_swap, pass_check, send_listing_back }
 import ./helpers/stories { agreed_swap }
 import ./main { play }
 import ./proposals
@@ -38,7 +36,7 @@ test "each household hears what others do to its swap, and no details" with scen
 
     yusuf.send(Server.proposals.accept(id))
     wait(5s)  // so that the emails about that have gone before they're out of date
-    office.send(Server.exchanges.approve(position(office, id), date("2027-03-20")))
+    approve_swap(id, "2027-03-20")
     expect inbox(since, "lena") == ["A proposal has lapsed"]
     expect inbox(since, "yusuf")
       == ["A household would like to swap with you", "The office has set your moving day"]
@@ -81,7 +79,7 @@ test "the office is reminded of a swap to approve, and of a handover on its day"
     ((_, _, id), office, since) = (agreed_swap(), signed_in("admin"), checkpoint())
     wait(24h)
     expect inbox(since, "admin").size == 1
-    office.send(Server.exchanges.approve(position(office, id), date("2027-03-04")))
+    approve_swap(id, "2027-03-04")
     wait(24h)
     expect inbox(since, "admin").size == 1
     wait(24h)

@@ -1,54 +1,45 @@
 // Someone who works in the office pays a contribution, and its receiver swaps again.
 import test_tabs { css }
 import server/scenarios
-import ./early_ends { end_with }
-import ./exchanges { position }
 import ./helpers/accounts { join_office, signed_in }
-import ./helpers/dates { date, go_to }
+import ./helpers/dates { go_to }
 import ./helpers/households {
   emre_after_move, helga_after_move, jonas_home, lena_home, otto_home, paul_home,
 }
 import ./helpers/member_steps { agree, on_board }
-import ./helpers/stories { second_swap }
+import ./helpers/office_steps {
+  approve_swap, decline_swap, end_contribution, record_handover, stage_of, take_back_decline,
+}
+import ./helpers/stories { completed_swap, second_swap }
 import ./main { play }
 import ./payments { listed_in }
-import ./schedules { approve, their_move }
-import ./take_backs { stage_of, take_back_as }
 
 pub const needs_colleague =
   "A colleague has to do this, since that moving day would shorten a contribution that you pay."
 
 // Emre pays Helga until March 2032, and she has agreed a swap with Jonas. Returns both swaps' ids.
 fn helga_swaps_again() -> (Text, Text) {
-  first = their_move()
+  first = completed_swap()
   join_office("emre")
   (first, second_swap("helga", helga_after_move, "jonas", jonas_home))
-}
-
-pub fn approve_as(name: Str, id: Text, day: Str) {
-  clerk = signed_in(name)
-  clerk.send(Server.exchanges.approve(position(clerk, id), date(day)))
-}
-
-pub fn complete_as(name: Str, id: Text) {
-  clerk = signed_in(name)
-  clerk.send(Server.exchanges.complete(position(clerk, id)))
 }
 
 test "a payer can't approve the swap that ends their payments, move its day or record its handover"
     with scenarios {
   play(() => {
     second = helga_swaps_again().1
-    expect approve_as("emre", second, "2027-12-01") fails e and e.message == needs_colleague
-    approve(second, "2027-12-01")
+    expect approve_swap(second, "2027-12-01", by: signed_in("emre")) fails e
+      and e.message == needs_colleague
+    approve_swap(second, "2027-12-01")
     go_to("2027-06-01")
     for day in ["2027-06-01", "2027-12-01", "2028-01-01"] {
-      expect approve_as("emre", second, day) fails e and e.message == needs_colleague
+      expect approve_swap(second, day, by: signed_in("emre")) fails e
+        and e.message == needs_colleague
     }
 
     go_to("2027-12-01")
-    expect complete_as("emre", second) fails e and e.message == needs_colleague
-    complete_as("admin", second)
+    expect record_handover(second, by: signed_in("emre")) fails e and e.message == needs_colleague
+    record_handover(second)
     expect listed_in("2027-11") == ["emre (1) pays helga (4) 150.00"]
     expect listed_in("2027-12") == ["jonas (2) pays helga (4) 30.00"]
   })
@@ -57,7 +48,7 @@ test "a payer can't approve the swap that ends their payments, move its day or r
 test "the page tells them that a colleague has to" with scenarios, test_tabs {
   play(() => {
     second = helga_swaps_again().1
-    approve(second, "2027-03-20")
+    approve_swap(second, "2027-03-20")
     tab = signed_in("emre").open_tab("/office/swaps/{second}")
     tab.click("Change the day")
     tab.type("Moving day", "2027-06-01")
@@ -75,11 +66,12 @@ test "they can for a day by which their payments end anyway" with scenarios {
     each((none, "2032-03-01", "2032-03-02"), (some("2027-08"), "2027-08-01", "2027-08-02"))
   play(() => {
     (first, second) = helga_swaps_again()
-    if last_month is some(month) { end_with(signed_in("admin"), first, month) }
-    expect approve_as("emre", second, too_soon) fails e and e.message == needs_colleague
-    approve_as("emre", second, day)
+    if last_month is some(month) { end_contribution(first, month) }
+    expect approve_swap(second, too_soon, by: signed_in("emre")) fails e
+      and e.message == needs_colleague
+    approve_swap(second, day, by: signed_in("emre"))
     go_to(day)
-    complete_as("emre", second)
+    record_handover(second, by: signed_in("emre"))
     expect listed_in(day[..7]) == ["emre (1) pays helga (4) 150.00"]
   })
 }
@@ -88,20 +80,20 @@ test "they can decline it and take that back, and decide on other households' sw
     with scenarios {
   play(() => {
     (second, emre) = (helga_swaps_again().1, signed_in("emre"))
-    emre.send(Server.exchanges.decline(position(emre, second), "Papers missing"))
-    take_back_as(emre, second)
+    decline_swap(second, "Papers missing", by: emre)
+    take_back_decline(second, by: emre)
     others = agree(on_board("lena", lena_home), on_board("otto", otto_home))
-    approve_as("emre", others, "2027-03-20")
-    complete_as("emre", others)
+    approve_swap(others, "2027-03-20", by: signed_in("emre"))
+    record_handover(others, by: signed_in("emre"))
   })
 }
 
 test "a receiver in the office can decide on their payer's next swap" with scenarios {
   play(() => {
-    _ = their_move()
+    _ = completed_swap()
     join_office("helga")
     second = second_swap("emre", emre_after_move, "paul", paul_home)
-    approve_as("helga", second, "2027-03-20")
-    complete_as("helga", second)
+    approve_swap(second, "2027-03-20", by: signed_in("helga"))
+    record_handover(second, by: signed_in("helga"))
   })
 }

@@ -5,9 +5,9 @@ import ./helpers/accounts { signed_in }
 import ./helpers/dates { go_to, month }
 import ./helpers/households { emre_home, helga_home, lena_home, with_years }
 import ./helpers/member_steps { agree, on_board }
-import ./helpers/stories { agreed_swap }
+import ./helpers/office_steps { approve_swap, move_on }
+import ./helpers/stories { agreed_swap, completed_swap }
 import ./main { play }
-import ./schedules { approve, move_on, their_move }
 
 // Each row of the office's list for that month, in a few words.
 pub fn listed_in(text: Str) -> List<Text> {
@@ -28,7 +28,7 @@ test "a swap is listed once it's completed, for just the months of its term" wit
 
   play(() => {
     (_, _, id) = agreed_swap()
-    approve(id, moving_day)
+    approve_swap(id, moving_day)
     expect listed_in(first).is_empty()
     move_on(id, moving_day)
     expect listed_in(first) == [emre_pays_helga] and listed_in(last) == [emre_pays_helga]
@@ -48,7 +48,7 @@ test "a swap with no contribution is in no list" with scenarios {
 
 test "the current month is Berlin's" with scenarios {
   play(() => {
-    _ = their_move()
+    _ = completed_swap()
     go_to("2027-03-31")
     move_clock(12h + 30m)
     expect signed_in("admin").send(Server.payments.list(none)).month == month("2027-03")
@@ -71,7 +71,7 @@ test "the office reads a month's payments in order, and downloads them" with sce
     dearer = Home { ..emre_home, flat_number: 7, flat: Flat { ..emre_home.flat, new_rent: 720.50 } }
 
     move_on(agree(on_board("di", dearer), on_board("cy", numbered(helga_home, 20))), "2027-03-03")
-    _ = their_move()
+    _ = completed_swap()
 
     tab = signed_in("admin").open_tab("/office")
     tab.click("Payments")
@@ -115,7 +115,7 @@ test "no name runs as a formula" {
 
 test "only the office gets the list or its download" with scenarios {
   play(() => {
-    _ = their_move()
+    _ = completed_swap()
     for (outsider, status) in [(signed_in("emre"), 403), (anonymous(), 401)] {
       expect outsider.post_call(Server.payments.list(month("2027-04"))).status() == status
       expect outsider.post_call(Server.payments.sheet(month("2027-04"))).status() == status

@@ -4,15 +4,13 @@ import time { YearMonth }
 import server/scenarios { move_clock }
 import ../share/homes { Home }
 import ../share/money { Euros, Rent }
-import ./early_ends { end_with }
-import ./exchanges { position }
 import ./helpers/accounts { joined, signed_in }
 import ./helpers/dates { date, today }
 import ./helpers/households { emre_home, helga_home, with_years }
 import ./helpers/member_steps { agree, put_on_board }
+import ./helpers/office_steps { approve_swap, end_contribution, record_handover }
 import ./main { play }
 import ./payments
-import ./schedules { approve }
 
 type Name = ann | bo | cy
 type FewYears = Int where 1 <= it <= 2
@@ -59,10 +57,10 @@ fn Model.swap(edit self, deed: Swapping) {
   (receiver, payer) = pairs[deed.pair]
   (amount, moving_day) = (Euros.units(if deed.is_free { 0 } else { 1 + @paid.size }), today())
   id = @list_and_agree(receiver, payer, deed.years, amount)
-  approve(id, "{moving_day}")
+  approve_swap(id, "{moving_day}")
   move_clock(24h * deed.late)
   office = signed_in("admin")
-  office.send(Server.exchanges.complete(position(office, id)))
+  record_handover(id)
 
   for edit earlier in @paid {
     if earlier.receiver == receiver or earlier.receiver == payer {
@@ -81,10 +79,10 @@ fn Model.end(edit self, deed: Ending) {
   edit chosen = @paid[deed.swap % @paid.size]
   last = today().year_month().plus_months(deed.ahead) else panic("that's within the calendar")
   if deed.ahead >= 0 and chosen.months.any(month => month > last) {
-    end_with(signed_in("admin"), chosen.id, "{last}")
+    end_contribution(chosen.id, "{last}")
     chosen.months.retain(month => month <= last)
   } else {
-    expect end_with(signed_in("admin"), chosen.id, "{last}") fails e and e.kind is :invalid
+    expect end_contribution(chosen.id, "{last}") fails e and e.kind is :invalid
   }
 }
 

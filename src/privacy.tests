@@ -8,10 +8,9 @@ import ../share/contacts { Contact }
 import ../share/homes { Flat, Home, Wish }
 import ./account
 import ./checks
-import ./early_ends { end_with, paid_months }
-import ./exchanges { position }
+import ./exchanges
 import ./helpers/accounts { id_of, invited, joined, signed_in }
-import ./helpers/dates { date, month }
+import ./helpers/dates { month }
 import ./helpers/households {
   details, emre_after_move, emre_home, helga_after_move, helga_home, jonas_home, lena_home,
   otto_home, paul_home, with_aim, with_years,
@@ -19,7 +18,10 @@ import ./helpers/households {
 import ./helpers/member_steps {
   agree, list_flat, offer_of, on_board, propose_to, put_on_board, saved_details,
 }
-import ./helpers/office_steps { entry_of, pass_check, send_listing_back }
+import ./helpers/office_steps {
+  approve_swap, decline_swap, end_contribution, entry_of, move_on, paid_months, pass_check,
+  position, record_handover, send_listing_back, take_back_decline,
+}
 import ./helpers/stories { agreed_swap, second_swap }
 import ./listings { Details }
 import ./main { play }
@@ -27,7 +29,6 @@ import ./payments
 import ./people
 import ./proposals
 import ./reset
-import ./take_backs { decline_with, take_back_as }
 
 // A member who, with the office, has used every route that writes, and has no listing left.
 // two_worlds only tries a write if it has seen an outsider make it work.
@@ -45,13 +46,13 @@ fn old_hand(name: Str) -> TestClient {
   member.send(Server.proposals.say_no(propose_to(member, otto_home)))
   member.send(Server.proposals.call_off(agree(otto, member)))
   declined = agree(otto, member)
-  decline_with(declined, "No.")
-  take_back_as(office, declined)
-  decline_with(declined, "Still no.")
+  decline_swap(declined, "No.")
+  take_back_decline(declined)
+  decline_swap(declined, "Still no.")
   id = agree(otto, member)
-  office.send(Server.exchanges.approve(position(member, id), date("2027-03-01")))
-  office.send(Server.exchanges.complete(position(member, id)))
-  end_with(office, id, "2030-12")
+  approve_swap(id, "2027-03-01")
+  record_handover(id)
+  end_contribution(id, "2030-12")
 
   list_flat(otto, lena_home)
   office.send(Server.people.set_disabled(entry_of("otto").value.id, true))
@@ -234,7 +235,7 @@ fn declined_pair() -> (TestClient, TestClient, Text) {
   put_on_board(emre, emre_home)
   helga = on_board("helga", helga_home)
   id = agree(emre, helga)
-  decline_with(id, "Papers missing")
+  decline_swap(id, "Papers missing")
 
   // So that two_worlds has arguments for this route too.
   office.send(Server.people.invite("guest", "guest@example.com", :member))
@@ -253,7 +254,7 @@ test "taking back a decline doesn't tell the office of the proposals since" with
       helga.post_call(Server.proposals.propose(offer_of(helga, emre_home)))
     })
 
-    take_back_as(office, id)
+    take_back_decline(id)
   })
 }
 
@@ -270,8 +271,15 @@ test "nor does a refusal tell a no from a changed budget" with scenarios {
       () => emre.post_call(Server.listings.update(Edit.of(saved, richer))),
     )
 
-    expect take_back_as(office, id) fails e and e.kind is :invalid
+    expect take_back_decline(id) fails e and e.kind is :invalid
   })
+}
+
+// Returns the reply to the handover, which two_worlds needs.
+fn helga_moves_again(partner: Str, home: Home) -> Reply {
+  (id, office) = (second_swap("helga", helga_after_move, partner, home), signed_in("admin"))
+  approve_swap(id, "2027-03-01")
+  office.post_call(Server.exchanges.complete(position(office, id)))
 }
 
 // The partner's name, flat and rent all differ, and so does the new contribution.
@@ -284,21 +292,15 @@ test "a payer can't tell whom their receiver has swapped with since" with scenar
     emre = old_hand("emre")
     put_on_board(emre, emre_home)
     (helga, office) = (on_board("helga", helga_home), signed_in("admin"))
-    _ = hand_over(agree(emre, helga))
+    move_on(agree(emre, helga), "2027-03-01")
     dearer = Home { ..jonas_home, flat_number: 6, flat: Flat { ..jonas_home.flat, new_rent: 650 } }
     _ = worlds.secretly_either(
       owner: office,
       outsiders: [emre, anonymous()],
-      () => hand_over(second_swap("helga", helga_after_move, "jonas", jonas_home)),
-      () => hand_over(second_swap("helga", helga_after_move, "jakob", dearer)),
+      () => helga_moves_again("jonas", jonas_home),
+      () => helga_moves_again("jakob", dearer),
     )
   })
-}
-
-fn hand_over(id: Text) -> Reply {
-  office = signed_in("admin")
-  office.send(Server.exchanges.approve(position(office, id), date("2027-03-01")))
-  office.post_call(Server.exchanges.complete(position(office, id)))
 }
 
 test "a payer's new partner can't tell what they still owe" with scenarios {
@@ -306,7 +308,7 @@ test "a payer's new partner can't tell what they still owe" with scenarios {
   two_worlds.run(play, worlds => {
     (partner, office) = (old_hand("partner"), signed_in("admin"))
     (_, emre, id) = agreed_swap()
-    _ = hand_over(id)
+    move_on(id, "2027-03-01")
     seen = paid_months(office, id)
     _ = worlds.secretly(owner: office, outsiders: [copy partner, anonymous()], () => {
       office.post_call(Server.payments.end_early(seen, month("2027-03"), "Helga has died."))
@@ -314,6 +316,6 @@ test "a payer's new partner can't tell what they still owe" with scenarios {
 
     put_on_board(partner, paul_home)
     put_on_board(emre, emre_after_move)
-    _ = hand_over(agree(emre, partner))
+    move_on(agree(emre, partner), "2027-03-01")
   })
 }

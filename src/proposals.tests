@@ -1,13 +1,11 @@
 import tasks
 import server/scenarios { TestClient, kill, start, stored_rows }
-import ./exchanges { position }
 import ./helpers/accounts { set_disabled, signed_in }
-import ./helpers/dates { date }
 import ./helpers/households { emre_home, helga_home, lena_home, otto_home, with_aim, yusuf_home }
 import ./helpers/member_steps {
   agree, board_size, change_home, delete_listing, offer_of, on_board, propose_to, saved_details,
 }
-import ./helpers/office_steps { pass_check, send_listing_back }
+import ./helpers/office_steps { approve_swap, decline_swap, pass_check, send_listing_back }
 import ./helpers/stories { agreed_swap }
 import ./listings { Details }
 import ./main { play }
@@ -152,9 +150,7 @@ test "an address and a phone number are fixed too, until the swap is over" with 
   (is_approved, part) = (each(false, true), each("street", "postcode", "phone"))
   play(() => {
     ((helga, emre, id), office) = (agreed_swap(), signed_in("admin"))
-    if is_approved {
-      office.send(Server.exchanges.approve(position(office, id), date("2027-03-20")))
-    }
+    if is_approved { approve_swap(id, "2027-03-20") }
 
     saved = saved_details(helga)
     var changed = copy saved
@@ -169,7 +165,7 @@ test "an address and a phone number are fixed too, until the swap is over" with 
       and e.message == "Your listing can't change while it's in an agreed swap."
     expect emre.send(Server.swaps.one(id)).downsizer.reach?.contact == saved.contact
 
-    office.send(Server.exchanges.decline(position(office, id), "No."))
+    decline_swap(id, "No.")
     expect helga.send(saving) == changed
   })
 }

@@ -1,32 +1,11 @@
 import test_tabs { css }
 import server/scenarios { move_clock }
-import ./exchanges { position }
 import ./helpers/accounts { signed_in }
-import ./helpers/dates { date, go_to }
 import ./helpers/households { helga_home, lena_home }
 import ./helpers/member_steps { agree, on_board }
+import ./helpers/office_steps { approve_swap, decline_swap }
 import ./helpers/stories { agreed_swap, agreed_swap_with_no_end }
 import ./main { play }
-
-pub fn approve(id: Text, moving_day: Str) {
-  office = signed_in("admin")
-  office.send(Server.exchanges.approve(position(office, id), date(moving_day)))
-}
-
-// The office approves the swap for that day, and records the handover then.
-pub fn move_on(id: Text, moving_day: Str) {
-  approve(id, moving_day)
-  go_to(moving_day)
-  office = signed_in("admin")
-  office.send(Server.exchanges.complete(position(office, id)))
-}
-
-// Emre pays Helga €150 a month from April 2027 to March 2032. Returns their swap's id.
-pub fn their_move() -> Text {
-  (_, _, id) = agreed_swap()
-  move_on(id, "2027-03-20")
-  id
-}
 
 // What one of the cards under "Payments" says, for someone who opens the swap's page.
 pub fn figures(viewer: Str, id: Str, card: Str) -> List<Text> {
@@ -47,14 +26,14 @@ test "once a swap is approved, both households and the office see its months"
       ("2027-04-02", "May 2027", "April 2032"),
       ("9999-12-31", "January 10000", "December 10004"),
     ] {
-      approve(id, moving_day)
+      approve_swap(id, moving_day)
       for viewer in ["helga", "emre", "admin"] {
         expect figures(viewer, id, "agreed") == [first, last, "60", "€9,000"]
       }
     }
 
     office = signed_in("admin")
-    office.send(Server.exchanges.decline(position(office, id), "No."))
+    decline_swap(id, "No.")
     expect figures("emre", id, "agreed").is_empty()
   })
 }
@@ -62,7 +41,7 @@ test "once a swap is approved, both households and the office see its months"
 test "a contribution with no end has a first month, and no last" with scenarios, test_tabs {
   play(() => {
     id = agreed_swap_with_no_end()
-    approve(id, "2027-03-20")
+    approve_swap(id, "2027-03-20")
     expect figures("emre", id, "agreed") == ["April 2027", "No end"]
   })
 }
@@ -70,7 +49,7 @@ test "a contribution with no end has a first month, and no last" with scenarios,
 test "a swap with no contribution has no months" with scenarios, test_tabs {
   play(() => {
     id = agree(on_board("lena", lena_home), on_board("helga", helga_home))
-    approve(id, "2027-03-20")
+    approve_swap(id, "2027-03-20")
     expect not signed_in("lena").open_tab("/swaps/{id}").is_visible("Payments")
   })
 }

@@ -3,21 +3,19 @@ import test_tabs { css }
 import server/scenarios { checkpoint, wait }
 import ../share/homes { Home, Wish }
 import ../share/months
-import ./early_ends { end_with }
-import ./exchanges { position }
 import ./helpers/accounts { id_of, signed_in }
 import ./helpers/dates { month }
 import ./helpers/households { emre_after_move, helga_after_move, jonas_home, paul_home, with_aim }
 import ./helpers/inboxes { ends_early_subject, inbox }
-import ./helpers/stories { second_swap }
+import ./helpers/office_steps { approve_swap, decline_swap, end_contribution, move_on }
+import ./helpers/stories { completed_swap, second_swap }
 import ./main { play }
 import ./payments { emre_pays_helga, listed_in }
-import ./schedules { approve, figures, move_on, their_move }
 
 test "a receiver's next move ends the contribution, and the payer learns no more"
     with scenarios, test_tabs {
   play(() => {
-    first = their_move()
+    first = completed_swap()
     second = second_swap("helga", helga_after_move, "jonas", jonas_home)
     since = checkpoint()
     move_on(second, "2029-09-15")
@@ -37,18 +35,18 @@ test "a receiver's next move ends the contribution, and the payer learns no more
     expect listed_in("2029-10") == ["jonas (2) pays helga (4) 30.00"]
     october = signed_in("admin").send(Server.payments.list(month("2029-10")))
     expect october.rows[0].last_month == months.of(month("2031-09"))
-    expect end_with(signed_in("admin"), first, "2029-10") fails e and e.kind is :invalid
+    expect end_contribution(first, "2029-10") fails e and e.kind is :invalid
   })
 }
 
 test "a swap that isn't completed ends nothing" with scenarios {
   play(() => {
-    _ = their_move()
+    _ = completed_swap()
     second = second_swap("helga", helga_after_move, "jonas", jonas_home)
-    approve(second, "2029-09-15")
+    approve_swap(second, "2029-09-15")
     expect listed_in("2032-03") == [emre_pays_helga]
     office = signed_in("admin")
-    office.send(Server.exchanges.decline(position(office, second), "No."))
+    decline_swap(second, "No.")
     expect listed_in("2032-03") == [emre_pays_helga]
   })
 }
@@ -65,7 +63,7 @@ test "it ends even if the next swap has no contribution, or the receiver pays in
   (home, other) =
     each((with_aim(helga_after_move, :downsize(0)), jonas_home), (growing_helga, modest_paul))
   play(() => {
-    _ = their_move()
+    _ = completed_swap()
     since = checkpoint()
     move_on(second_swap("helga", home, "jonas", other), "2029-09-01")
     expect inbox(since, "emre").has(ends_early_subject)
@@ -78,8 +76,8 @@ test "if it ends by then anyway, the payer hears nothing of the move" with scena
   (last_month, count, is_told) =
     each(("2029-08", "29", false), ("2029-09", "30", false), ("2029-10", "30", true))
   play(() => {
-    first = their_move()
-    end_with(signed_in("admin"), first, last_month)
+    first = completed_swap()
+    end_contribution(first, last_month)
     wait(5s)
     since = checkpoint()
     move_on(second_swap("helga", helga_after_move, "jonas", jonas_home), "2029-09-15")
@@ -92,7 +90,7 @@ test "if it ends by then anyway, the payer hears nothing of the move" with scena
 
 test "a payer who swaps again goes on paying" with scenarios {
   play(() => {
-    _ = their_move()
+    _ = completed_swap()
     since = checkpoint()
     move_on(second_swap("emre", emre_after_move, "paul", paul_home), "2030-01-01")
     for name in ["emre", "helga"] { expect not inbox(since, name).has(ends_early_subject) }

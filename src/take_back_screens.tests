@@ -1,18 +1,18 @@
 // Taking back a decline, as the office and both households see it.
 import test_tabs { css }
 import server/scenarios { checkpoint }
-import ./exchanges { position }
 import ./helpers/accounts { join_office, signed_in }
 import ./helpers/dates { go_to }
+import ./helpers/office_steps {
+  approve_swap, decline_swap, move_on, position, record_handover, stage_of, take_back_decline,
+}
 import ./helpers/stories { agreed_swap }
 import ./listings
 import ./main { catch_up, play }
 import ./payments { emre_pays_helga, listed_in }
 import ./proposals
-import ./schedules { approve, figures, move_on }
-import ./take_backs {
-  decline_with, has_changed, stage_of, take_back_as, their_declined_swap, too_late,
-}
+import ./schedules { figures }
+import ./take_backs { has_changed, their_declined_swap, too_late }
 
 const button = "Take back the decline"
 
@@ -56,18 +56,17 @@ test "the office confirms, and the same swap is waiting for it again" with scena
 test "a swap that had been approved has to be approved afresh" with scenarios, test_tabs {
   play(() => {
     (_, _, id) = agreed_swap()
-    approve(id, "2027-03-20")
+    approve_swap(id, "2027-03-20")
     go_to("2027-03-02", at: "10:00")
-    decline_with(id, "Papers missing")
+    decline_swap(id, "Papers missing")
     go_to("2027-03-03", at: "12:00")
     office = signed_in("admin")
-    take_back_as(office, id)
+    take_back_decline(id)
     expect position(office, id).value.moving_day is none
     for name in ["helga", "emre", "admin"] { expect figures(name, id, "agreed").is_empty() }
-    expect office.send(Server.exchanges.complete(position(office, id))) fails e
-      and e.message == "This swap has to be approved first."
+    expect record_handover(id) fails e and e.message == "This swap has to be approved first."
 
-    approve(id, "2027-04-02")
+    approve_swap(id, "2027-04-02")
     expect figures("emre", id, "agreed") == ["May 2027", "April 2032", "60", "€9,000"]
     move_on(id, "2027-04-02")
     expect listed_in("2027-04").is_empty() and listed_in("2027-05") == [emre_pays_helga]
@@ -95,9 +94,9 @@ test "a second decline shows only its own reason, and can be taken back too"
     with scenarios, test_tabs {
   play(() => {
     id = their_declined_swap()
-    take_back_as(signed_in("admin"), id)
+    take_back_decline(id)
     go_to("2027-03-10", at: "10:00")
-    decline_with(id, "Arrears")
+    decline_swap(id, "Arrears")
     for name in ["helga", "emre"] {
       expect signed_in(name).open_tab("/swaps/{id}").texts(css(".notice"))
         == ["The office has declined this swap. Arrears"]
@@ -128,7 +127,7 @@ test "it isn't offered to a household, even in the office, or once the swap is c
       expect tab.has_text(css(".notice"), "Papers missing") and not tab.is_visible(button)
     }
 
-    take_back_as(admin, id)
+    take_back_decline(id)
     signed_in("emre").send(Server.proposals.call_off(id))
     office = admin.open_tab("/office/swaps/{id}")
     expect office.is_visible("This swap was called off.") and not office.is_visible(button)

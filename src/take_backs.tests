@@ -8,8 +8,7 @@ import server/scenarios {
 import ../share/contacts { Contact }
 import ../share/homes { Aim, Flat, Home }
 import ../share/months { Years }
-import ../share/stages { Reason, Stage }
-import ./exchanges { Decline, position }
+import ./exchanges { Decline }
 import ./helpers/accounts { invited, join_office, joined, set_disabled, signed_in }
 import ./helpers/dates { go_to }
 import ./helpers/households { emre_home, helga_home, lena_home, otto_home, with_aim, with_years }
@@ -17,28 +16,16 @@ import ./helpers/inboxes { inbox, taken_back_subject }
 import ./helpers/member_steps {
   agree, board_size, change_home, delete_listing, on_board, propose_to, put_on_board, saved_details,
 }
-import ./helpers/office_steps { pass_check, send_listing_back }
+import ./helpers/office_steps {
+  decline_swap, last_decline, move_on, pass_check, position, send_listing_back, stage_of,
+  take_back_decline,
+}
 import ./listings { Details }
 import ./main { play }
 import ./proposals
-import ./schedules { move_on }
 import ./swaps
 
 pub const too_late = "A decline can only be taken back for 14 days."
-
-pub fn last_decline(viewer: TestClient, id: Str) -> Seen<Decline> {
-  event = viewer.send(Server.swaps.one(id)).history.last_where(it => it.stage is :declined)
-  Seen.of(Decline { id, at: event?.at else Moment.epoch() })
-}
-
-pub fn decline_with(id: Text, reason: Text) {
-  office = signed_in("admin")
-  office.send(Server.exchanges.decline(position(office, id), Reason(reason)))
-}
-
-pub fn take_back_as(office: TestClient, id: Str) {
-  office.send(Server.exchanges.take_back(last_decline(office, id)))
-}
 
 // Helga proposes on 1 March, after withdrawing as many proposals as given, and Emre agrees. The
 // office declines it at 10:00 on 2 March. It's then noon on the 3rd.
@@ -57,14 +44,12 @@ pub fn their_declined_swap(withdrawn: Int = 0) -> Text {
   id
 }
 
-pub fn stage_of(id: Text) -> Stage { position(signed_in("admin"), id).value.stage }
-
 test "the same swap is agreed again, and each household gets one email with no details"
     with scenarios {
   play(() => {
     (id, since) = (their_declined_swap(), checkpoint())
     expect board_size(signed_in("admin")) == 2
-    take_back_as(signed_in("admin"), id)
+    take_back_decline(id)
     for name in ["helga", "emre"] { expect inbox(since, name) == [taken_back_subject] }
     expect last_as_reply(since.outgoing_calls("MAIL emre@"))
       .contains("https://app.example/swaps/{id}")
@@ -108,9 +93,9 @@ test "a second decline starts the 14 days anew, and an old screen can't take it 
   play(() => {
     id = their_declined_swap()
     first = last_decline(signed_in("admin"), id)
-    take_back_as(signed_in("admin"), id)
+    take_back_decline(id)
     go_to("2027-03-10", at: "10:00")
-    decline_with(id, "Arrears")
+    decline_swap(id, "Arrears")
     for name in ["helga", "emre"] {
       expect signed_in(name).send(Server.swaps.one(id)).office_note == "Arrears"
     }
@@ -118,7 +103,7 @@ test "a second decline starts the 14 days anew, and an old screen can't take it 
     expect signed_in("admin").send(Server.exchanges.take_back(first)) fails e
       and e.message.contains("changed since")
     go_to("2027-03-20", at: "10:00")
-    take_back_as(signed_in("admin"), id)
+    take_back_decline(id)
     expect signed_in("emre").send(Server.swaps.one(id)).history.map(it => it.stage)
       == [:proposed, :agreed, :declined, :agreed, :declined, :agreed]
   })
@@ -128,10 +113,10 @@ test "either household can then call it off, and the office can't take that back
   name = each("helga", "emre")
   play(() => {
     (id, office) = (their_declined_swap(), signed_in("admin"))
-    take_back_as(office, id)
+    take_back_decline(id)
     signed_in(name).send(Server.proposals.call_off(id))
     expect board_size(signed_in("admin")) == 2
-    expect take_back_as(office, id) fails e and e.message == "This swap was called off."
+    expect take_back_decline(id) fails e and e.message == "This swap was called off."
   })
 }
 
@@ -144,9 +129,9 @@ test "no member takes back a decline, and nobody in the office their own" with s
     }
 
     join_office("emre")
-    expect take_back_as(signed_in("emre"), id) fails e
+    expect take_back_decline(id, by: signed_in("emre")) fails e
       and e.message == "A colleague has to decide on your own swap."
-    take_back_as(admin, id)
+    take_back_decline(id)
     expect stage_of(id) is :agreed
   })
 }
@@ -172,7 +157,7 @@ test "taking back isn't a proposal, so the limit neither refuses nor counts it" 
   withdrawn = each(1, 2)
   play(() => {
     (id, helga) = (their_declined_swap(withdrawn), signed_in("helga"))
-    take_back_as(signed_in("admin"), id)
+    take_back_decline(id)
     signed_in("emre").send(Server.proposals.call_off(id))
     if withdrawn == 1 {
       helga.send(Server.proposals.say_no(propose_to(helga, emre_home)))
@@ -189,7 +174,7 @@ test "a decline from before the server last started can be taken back" with scen
     power_loss()
     start([])
     go_to("2027-03-05", at: "10:00")
-    take_back_as(signed_in("admin"), id)
+    take_back_decline(id)
     expect stage_of(id) is :agreed
   })
 }
@@ -219,7 +204,7 @@ test "it's refused once either listing has changed or left the board" with scena
       :disabled => set_disabled(name, true)
     }
 
-    expect take_back_as(office, id) fails e and e.message == has_changed
+    expect take_back_decline(id) fails e and e.message == has_changed
     expect stage_of(id) is :declined
   })
 }
@@ -234,7 +219,7 @@ test "neither a new phone number nor a change that was undone is in the way" wit
     changed = Details { ..saved, contact: Contact { ..saved.contact, phone: "030 777" } }
     _ = emre.send(Server.listings.update(Edit.of(saved, changed)))
 
-    take_back_as(signed_in("admin"), id)
+    take_back_decline(id)
     expect helga.send(Server.swaps.one(id)).grower.reach?.contact.phone == "030 777"
   })
 }
@@ -248,10 +233,10 @@ test "it's refused for as long as either flat is in another agreed swap" with sc
   play(() => {
     (id, office, other) = (their_declined_swap(), signed_in("admin"), on_board("other", other_home))
     second = agree(signed_in(name), other)
-    expect take_back_as(office, id) fails e and e.message == is_taken
+    expect take_back_decline(id) fails e and e.message == is_taken
 
     other.send(Server.proposals.call_off(second))
-    take_back_as(office, id)
+    take_back_decline(id)
   })
 }
 
@@ -278,7 +263,7 @@ test "both households' open proposals lapse, even one between the two" with scen
     _ = on_board("otto", otto_home)
     _ = (propose_to(helga, emre_home), propose_to(lena, helga_home))
     _ = propose_to(lena, otto_home)
-    take_back_as(signed_in("admin"), id)
+    take_back_decline(id)
     expect helga.send(Server.swaps.mine()).map(it => it.stage) == [:lapsed, :lapsed, :agreed]
     expect lena.send(Server.swaps.mine()).map(it => it.stage) == [:proposed, :lapsed]
   })
@@ -290,7 +275,7 @@ test "it's refused after a later move, even if the same flat is listed again" wi
     (id, helga, lena) = (their_declined_swap(), signed_in("helga"), on_board("lena", lena_home))
     move_on(agree(helga, lena), "2027-03-04")
     put_on_board(signed_in("helga"), helga_home)
-    expect take_back_as(signed_in("admin"), id) fails e
+    expect take_back_decline(id) fails e
       and e.message == "One of the households has completed another swap since."
   })
 }
