@@ -9,10 +9,10 @@ import ./helpers/households { helga_home, lena_home }
 import ./helpers/inboxes { ends_early_subject, inbox }
 import ./helpers/member_steps { agree, on_board }
 import ./helpers/office_steps { approve_swap, end_contribution, move_on, paid_months }
+import ./helpers/screens { emre_pays_helga, payment_figures, payments_in }
 import ./helpers/stories { agreed_swap_with_no_end, completed_swap }
 import ./main { play }
-import ./payments { PaidMonths, emre_pays_helga, listed_in }
-import ./schedules { figures }
+import ./payments { PaidMonths }
 import ./swaps
 
 const too_late = "Choose a month that's earlier than the last month so far."
@@ -35,7 +35,7 @@ test "the office ends a contribution, and both households see that beside what t
     tab.click("End it")
     expect tab.has_text(css("dialog.confirm"), "End the contribution with August 2028?")
     expect tab.has_text(css("dialog.confirm"), "That makes 17 payments, €2,550 in all.")
-    expect listed_in("2028-09") == [emre_pays_helga]
+    expect payments_in("2028-09") == [emre_pays_helga]
     tab.click("Yes, end it")
     expect tab.count(css("dialog")) == 0
 
@@ -71,7 +71,7 @@ test "the last month is the current one or later, and earlier than the last so f
     set_disabled("emre", true)
     power_loss()
     start([])
-    expect listed_in("2028-08") == [emre_pays_helga] and listed_in("2028-09").is_empty()
+    expect payments_in("2028-08") == [emre_pays_helga] and payments_in("2028-09").is_empty()
     expect end_contribution(id, "2028-10") fails e and e.message == too_late
     expect end_contribution(id, "2028-08") fails e and e.message == too_late
 
@@ -79,7 +79,7 @@ test "the last month is the current one or later, and earlier than the last so f
     wait(5s)
     since = checkpoint()
     end_contribution(id, "2028-06")
-    expect listed_in("2028-06") == [emre_pays_helga] and listed_in("2028-07").is_empty()
+    expect payments_in("2028-06") == [emre_pays_helga] and payments_in("2028-07").is_empty()
     expect inbox(since, "emre") == [ends_early_subject]
     expect last_as_reply(since.outgoing_calls("MAIL emre@"))
       .contains("The office can tell you more.")
@@ -90,8 +90,8 @@ test "if it's ended before its first month, nothing is paid" with scenarios, tes
   play(() => {
     id = completed_swap()
     end_contribution(id, "2027-03")
-    expect listed_in("2027-03").is_empty() and listed_in("2027-04").is_empty()
-    expect figures("emre", id, "actual") == ["Nothing is paid", "0", "€0"]
+    expect payments_in("2027-03").is_empty() and payments_in("2027-04").is_empty()
+    expect payment_figures("emre", id, "actual") == ["Nothing is paid", "0", "€0"]
     expect not signed_in("admin").open_tab("/swaps/{id}").is_visible("End early")
   })
 }
@@ -144,9 +144,9 @@ test "a swap from before there were terms is paid for good, until the office end
     go_to("2027-01-01")
     id = agreed_swap_with_no_end()
     move_on(id, "2027-01-01")
-    expect listed_in("2026-12").is_empty()
-    for text in ["2027-01", "2060-01"] { expect listed_in(text) == [emre_pays_helga] }
+    expect payments_in("2026-12").is_empty()
+    for text in ["2027-01", "2060-01"] { expect payments_in(text) == [emre_pays_helga] }
     end_contribution(id, "2059-12")
-    expect listed_in("2059-12") == [emre_pays_helga] and listed_in("2060-01").is_empty()
+    expect payments_in("2059-12") == [emre_pays_helga] and payments_in("2060-01").is_empty()
   })
 }

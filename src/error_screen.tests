@@ -1,12 +1,8 @@
 import test_tabs { css }
 import server/scenarios { anonymous }
 import ./helpers/accounts { joined, signed_in }
+import ./helpers/screens { addresses }
 import ./main { play }
-
-pub const addresses: [Str] = [
-  "/", "/board", "/board/gone", "/listing", "/listing/edit", "/swaps", "/swaps/gone", "/account",
-  "/office", "/office/swaps/gone", "/people", "/forgot-password", "/reset", "/nowhere",
-]
 
 test "whoever opens whatever address gets one logo, one main region and one heading"
     with scenarios, test_tabs {

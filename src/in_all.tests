@@ -8,6 +8,7 @@ import ./helpers/dates { go_to }
 import ./helpers/households { emre_after_move, helga_after_move, jonas_home, paul_home, with_aim }
 import ./helpers/member_steps { change_home, on_board, put_on_board }
 import ./helpers/office_steps { approve_swap, move_on }
+import ./helpers/screens { question_after }
 import ./helpers/stories { completed_swap }
 import ./main { catch_up, play }
 import ./swaps
@@ -19,12 +20,6 @@ fn listed_in_may(name: Str, home: Home) -> TestClient {
   member = signed_in(name)
   put_on_board(member, home)
   member
-}
-
-// Presses the button, and returns the question that it asks.
-pub fn question_after(tab: BrowserTab, button: Str) -> Text {
-  tab.click(button)
-  tab.texts(css("dialog")).join(" ")
 }
 
 const helga_saving_nothing = with_aim(helga_after_move, :downsize(0))

@@ -8,7 +8,7 @@ import ./helpers/accounts { joined, signed_in }
 import ./helpers/households { emre_home, helga_home, with_aim, with_years }
 import ./helpers/member_steps { on_board, propose_to, put_on_board }
 import ./helpers/office_steps { move_on }
-import ./in_all { question_after }
+import ./helpers/screens { question_after }
 import ./main { play }
 import ./payments
 import ./proposals

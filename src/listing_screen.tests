@@ -1,9 +1,9 @@
 import test_tabs { BrowserTab, css }
 import server/scenarios
-import ./error_screen { addresses }
 import ./helpers/accounts { joined }
 import ./helpers/households { emre_home, helga_home, marta_home }
 import ./helpers/member_steps { listed, on_board }
+import ./helpers/screens { addresses }
 import ./listings
 import ./main { play }
 

@@ -10,9 +10,9 @@ import ./helpers/member_steps { agree, on_board }
 import ./helpers/office_steps {
   approve_swap, decline_swap, end_contribution, record_handover, stage_of, take_back_decline,
 }
+import ./helpers/screens { payments_in }
 import ./helpers/stories { completed_swap, second_swap }
 import ./main { play }
-import ./payments { listed_in }
 
 pub const needs_colleague =
   "A colleague has to do this, since that moving day would shorten a contribution that you pay."
@@ -40,8 +40,8 @@ test "a payer can't approve the swap that ends their payments, move its day or r
     go_to("2027-12-01")
     expect record_handover(second, by: signed_in("emre")) fails e and e.message == needs_colleague
     record_handover(second)
-    expect listed_in("2027-11") == ["emre (1) pays helga (4) 150.00"]
-    expect listed_in("2027-12") == ["jonas (2) pays helga (4) 30.00"]
+    expect payments_in("2027-11") == ["emre (1) pays helga (4) 150.00"]
+    expect payments_in("2027-12") == ["jonas (2) pays helga (4) 30.00"]
   })
 }
 
@@ -72,7 +72,7 @@ test "they can for a day by which their payments end anyway" with scenarios {
     approve_swap(second, day, by: signed_in("emre"))
     go_to(day)
     record_handover(second, by: signed_in("emre"))
-    expect listed_in(day[..7]) == ["emre (1) pays helga (4) 150.00"]
+    expect payments_in(day[..7]) == ["emre (1) pays helga (4) 150.00"]
   })
 }
 

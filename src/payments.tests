@@ -6,18 +6,9 @@ import ./helpers/dates { go_to, month }
 import ./helpers/households { emre_home, helga_home, lena_home, with_years }
 import ./helpers/member_steps { agree, on_board }
 import ./helpers/office_steps { approve_swap, move_on }
+import ./helpers/screens { emre_pays_helga, payments_in }
 import ./helpers/stories { agreed_swap, completed_swap }
 import ./main { play }
-
-// Each row of the office's list for that month, in a few words.
-pub fn listed_in(text: Str) -> List<Text> {
-  signed_in("admin").send(Server.payments.list(month(text))).rows.map(row => {
-    Payment { payer, receiver, amount, .. } = row
-    "{payer.name} ({payer.flat_number}) pays {receiver.name} ({receiver.flat_number}) {amount}"
-  })
-}
-
-pub const emre_pays_helga = "emre (1) pays helga (2) 150.00"
 
 test "a swap is listed once it's completed, for just the months of its term" with scenarios {
   (moving_day, before, first, last, after) = each(
@@ -29,10 +20,10 @@ test "a swap is listed once it's completed, for just the months of its term" wit
   play(() => {
     (_, _, id) = agreed_swap()
     approve_swap(id, moving_day)
-    expect listed_in(first).is_empty()
+    expect payments_in(first).is_empty()
     move_on(id, moving_day)
-    expect listed_in(first) == [emre_pays_helga] and listed_in(last) == [emre_pays_helga]
-    expect listed_in(before).is_empty() and listed_in(after).is_empty()
+    expect payments_in(first) == [emre_pays_helga] and payments_in(last) == [emre_pays_helga]
+    expect payments_in(before).is_empty() and payments_in(after).is_empty()
   })
 }
 
@@ -42,7 +33,7 @@ test "a swap with no contribution is in no list" with scenarios {
       agree(on_board("lena", with_years(lena_home, 1)), on_board("helga", helga_home)),
       "2027-03-20",
     )
-    for text in ["2027-03", "2027-04", "2028-04"] { expect listed_in(text).is_empty() }
+    for text in ["2027-03", "2027-04", "2028-04"] { expect payments_in(text).is_empty() }
   })
 }
 

@@ -4,22 +4,15 @@ import ./helpers/accounts { signed_in }
 import ./helpers/households { helga_home, lena_home }
 import ./helpers/member_steps { agree, on_board }
 import ./helpers/office_steps { approve_swap, decline_swap }
+import ./helpers/screens { payment_figures }
 import ./helpers/stories { agreed_swap, agreed_swap_with_no_end }
 import ./main { play }
-
-// What one of the cards under "Payments" says, for someone who opens the swap's page.
-pub fn figures(viewer: Str, id: Str, card: Str) -> List<Text> {
-  tab = signed_in(viewer).open_tab("/swaps/{id}")
-  shown = tab.texts(css(".payments .{card} dd"))
-  tab.close()
-  shown
-}
 
 test "once a swap is approved, both households and the office see its months"
     with scenarios, test_tabs {
   play(() => {
     (_, _, id) = agreed_swap()
-    expect figures("emre", id, "agreed").is_empty()
+    expect payment_figures("emre", id, "agreed").is_empty()
     for (moving_day, first, last) in [
       ("2027-03-20", "April 2027", "March 2032"),
       ("2027-04-01", "April 2027", "March 2032"),
@@ -28,13 +21,13 @@ test "once a swap is approved, both households and the office see its months"
     ] {
       approve_swap(id, moving_day)
       for viewer in ["helga", "emre", "admin"] {
-        expect figures(viewer, id, "agreed") == [first, last, "60", "€9,000"]
+        expect payment_figures(viewer, id, "agreed") == [first, last, "60", "€9,000"]
       }
     }
 
     office = signed_in("admin")
     decline_swap(id, "No.")
-    expect figures("emre", id, "agreed").is_empty()
+    expect payment_figures("emre", id, "agreed").is_empty()
   })
 }
 
@@ -42,7 +35,7 @@ test "a contribution with no end has a first month, and no last" with scenarios,
   play(() => {
     id = agreed_swap_with_no_end()
     approve_swap(id, "2027-03-20")
-    expect figures("emre", id, "agreed") == ["April 2027", "No end"]
+    expect payment_figures("emre", id, "agreed") == ["April 2027", "No end"]
   })
 }
 

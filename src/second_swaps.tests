@@ -8,9 +8,10 @@ import ./helpers/dates { month }
 import ./helpers/households { emre_after_move, helga_after_move, jonas_home, paul_home, with_aim }
 import ./helpers/inboxes { ends_early_subject, inbox }
 import ./helpers/office_steps { approve_swap, decline_swap, end_contribution, move_on }
+import ./helpers/screens { emre_pays_helga, payments_in }
 import ./helpers/stories { completed_swap, second_swap }
 import ./main { play }
-import ./payments { emre_pays_helga, listed_in }
+import ./payments
 
 test "a receiver's next move ends the contribution, and the payer learns no more"
     with scenarios, test_tabs {
@@ -31,8 +32,8 @@ test "a receiver's next move ends the contribution, and the payer learns no more
       expect not tab.received_text().contains(secret)
     }
 
-    expect listed_in("2029-09") == ["emre (1) pays helga (4) 150.00"]
-    expect listed_in("2029-10") == ["jonas (2) pays helga (4) 30.00"]
+    expect payments_in("2029-09") == ["emre (1) pays helga (4) 150.00"]
+    expect payments_in("2029-10") == ["jonas (2) pays helga (4) 30.00"]
     october = signed_in("admin").send(Server.payments.list(month("2029-10")))
     expect october.rows[0].last_month == months.of(month("2031-09"))
     expect end_contribution(first, "2029-10") fails e and e.kind is :invalid
@@ -44,10 +45,10 @@ test "a swap that isn't completed ends nothing" with scenarios {
     _ = completed_swap()
     second = second_swap("helga", helga_after_move, "jonas", jonas_home)
     approve_swap(second, "2029-09-15")
-    expect listed_in("2032-03") == [emre_pays_helga]
+    expect payments_in("2032-03") == [emre_pays_helga]
     office = signed_in("admin")
     decline_swap(second, "No.")
-    expect listed_in("2032-03") == [emre_pays_helga]
+    expect payments_in("2032-03") == [emre_pays_helga]
   })
 }
 
@@ -67,8 +68,8 @@ test "it ends even if the next swap has no contribution, or the receiver pays in
     since = checkpoint()
     move_on(second_swap("helga", home, "jonas", other), "2029-09-01")
     expect inbox(since, "emre").has(ends_early_subject)
-    expect listed_in("2029-08").any(it => it.starts_with("emre"))
-    expect not listed_in("2029-09").any(it => it.starts_with("emre"))
+    expect payments_in("2029-08").any(it => it.starts_with("emre"))
+    expect not payments_in("2029-09").any(it => it.starts_with("emre"))
   })
 }
 
@@ -94,9 +95,9 @@ test "a payer who swaps again goes on paying" with scenarios {
     since = checkpoint()
     move_on(second_swap("emre", emre_after_move, "paul", paul_home), "2030-01-01")
     for name in ["emre", "helga"] { expect not inbox(since, name).has(ends_early_subject) }
-    expect listed_in("2030-01")
+    expect payments_in("2030-01")
       == ["emre (5) pays paul (1) 100.00", "emre (5) pays helga (2) 150.00"]
     expect signed_in("admin").send(Server.payments.list(none)).total == 250
-    expect listed_in("2031-01") == ["emre (5) pays helga (2) 150.00"]
+    expect payments_in("2031-01") == ["emre (5) pays helga (2) 150.00"]
   })
 }

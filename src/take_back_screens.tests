@@ -6,12 +6,11 @@ import ./helpers/dates { go_to }
 import ./helpers/office_steps {
   approve_swap, decline_swap, move_on, position, record_handover, stage_of, take_back_decline,
 }
+import ./helpers/screens { emre_pays_helga, payment_figures, payments_in }
 import ./helpers/stories { agreed_swap }
 import ./listings
 import ./main { catch_up, play }
-import ./payments { emre_pays_helga, listed_in }
 import ./proposals
-import ./schedules { figures }
 import ./take_backs { has_changed, their_declined_swap, too_late }
 
 const button = "Take back the decline"
@@ -63,13 +62,13 @@ test "a swap that had been approved has to be approved afresh" with scenarios, t
     office = signed_in("admin")
     take_back_decline(id)
     expect position(office, id).value.moving_day is none
-    for name in ["helga", "emre", "admin"] { expect figures(name, id, "agreed").is_empty() }
+    for name in ["helga", "emre", "admin"] { expect payment_figures(name, id, "agreed").is_empty() }
     expect record_handover(id) fails e and e.message == "This swap has to be approved first."
 
     approve_swap(id, "2027-04-02")
-    expect figures("emre", id, "agreed") == ["May 2027", "April 2032", "60", "€9,000"]
+    expect payment_figures("emre", id, "agreed") == ["May 2027", "April 2032", "60", "€9,000"]
     move_on(id, "2027-04-02")
-    expect listed_in("2027-04").is_empty() and listed_in("2027-05") == [emre_pays_helga]
+    expect payments_in("2027-04").is_empty() and payments_in("2027-05") == [emre_pays_helga]
   })
 }
 
