@@ -1,7 +1,7 @@
 import calls { Seen }
 import server/access_test { Customer }
 import server/scenarios { TestClient }
-import ../share/homes { Flat, FlatNumber, Home }
+import ../share/homes { Flat, Home }
 import ./checks
 import ./exchanges
 import ./helpers/accounts { id_of, joined, signed_in }

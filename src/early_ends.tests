@@ -1,8 +1,8 @@
 // The office ends a contribution early.
-import calls { Seen }
+import calls
 import tasks
 import test_tabs { css }
-import server/scenarios { TestClient, checkpoint, last_as_reply, power_loss, start, wait }
+import server/scenarios { checkpoint, last_as_reply, power_loss, start, wait }
 import ./helpers/accounts { invited, join_office, set_disabled, signed_in }
 import ./helpers/dates { go_to, month }
 import ./helpers/households { helga_home, lena_home }
@@ -12,7 +12,7 @@ import ./helpers/office_steps { approve_swap, end_contribution, move_on, paid_mo
 import ./helpers/screens { emre_pays_helga, payment_figures, payments_in }
 import ./helpers/stories { agreed_swap_with_no_end, completed_swap }
 import ./main { play }
-import ./payments { PaidMonths }
+import ./payments
 import ./swaps
 
 const too_late = "Choose a month that's earlier than the last month so far."
@@ -99,7 +99,7 @@ test "if it's ended before its first month, nothing is paid" with scenarios, tes
 test "a household can't end its own contribution, even if it works in the office" with scenarios {
   name = each("helga", "emre")
   play(() => {
-    (id, admin, member) = (completed_swap(), signed_in("admin"), signed_in(name))
+    (id, member) = (completed_swap(), signed_in(name))
     expect end_contribution(id, "2028-08", by: member) fails e and e.kind is :forbidden
     join_office(name)
     expect end_contribution(id, "2028-08", by: signed_in(name)) fails e

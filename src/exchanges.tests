@@ -1,5 +1,5 @@
 import tasks
-import server/scenarios { TestClient, move_clock, power_loss, start, stored_rows }
+import server/scenarios { move_clock, power_loss, start, stored_rows }
 import ./helpers/accounts { invited, set_disabled, signed_in }
 import ./helpers/dates { date }
 import ./helpers/households { emre_home, helga_home }
@@ -45,7 +45,7 @@ test "someone in the office is just a household in their own swap" with scenario
 
 test "the days go by Berlin's clock" with scenarios {
   play(() => {
-    ((_, _, id), office) = (agreed_swap(), signed_in("admin"))
+    (_, _, id) = agreed_swap()
     approve_swap(id, "2027-03-02")
     move_clock(13h + 30m)
     expect record_handover(id) fails e and e.message == "The moving day hasn't come yet."
@@ -59,7 +59,7 @@ test "the days go by Berlin's clock" with scenarios {
 
 test "a handover deletes both listings, and each can list their new flat" with scenarios {
   play(() => {
-    ((helga, emre, id), office) = (agreed_swap(), signed_in("admin"))
+    (helga, emre, id) = agreed_swap()
     approve_swap(id, "2027-03-01")
     record_handover(id)
     expect stored_rows("listings").is_empty() and stored_rows("contacts").is_empty()
@@ -73,7 +73,7 @@ test "a handover deletes both listings, and each can list their new flat" with s
 
 test "a flat in an approved swap can't be listed by another account" with scenarios {
   play(() => {
-    ((_, _, id), office) = (agreed_swap(), signed_in("admin"))
+    (_, _, id) = agreed_swap()
     approve_swap(id, "2027-03-20")
     set_disabled("helga", true)
     _ = listed("hans", helga_home)

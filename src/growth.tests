@@ -14,7 +14,7 @@ import ./helpers/households { add_listing, emre_home, helga_home }
 import ./listings
 import ./payments
 import ./proposals
-import ./state { Listing, SavedContact, State }
+import ./state { State }
 import ./swap_rows { Party, Step, Swap, Terms }
 import ./swaps
 

@@ -1,6 +1,6 @@
 // What a household is told that it would pay in all, when it has a contribution from an earlier
 // swap.
-import test_tabs { BrowserTab, css }
+import test_tabs { css }
 import server/scenarios { TestClient }
 import ../share/homes { Home }
 import ./helpers/accounts { signed_in }

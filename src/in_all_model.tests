@@ -1,7 +1,7 @@
 // Ann makes a few swaps, and is then offered another. Wherever she's told what she'd pay, that has
 // to fit her rents and the office's list of payments.
 import test_tabs { BrowserTab, css }
-import server/scenarios { TestClient }
+import server/scenarios
 import ../share/homes { Home }
 import ../share/money { Euros, Rent }
 import ./helpers/accounts { joined, signed_in }

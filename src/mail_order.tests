@@ -1,5 +1,5 @@
 // The order of someone's emails, when the relay is down.
-import server/scenarios { Checkpoint, checkpoint, kill, last_as_reply, set_peer, start, wait }
+import server/scenarios { Checkpoint, checkpoint, kill, set_peer, start, wait }
 import ../share/stages { Stage }
 import ./helpers/accounts { signed_in }
 import ./helpers/households { emre_home }

@@ -73,7 +73,7 @@ test "only a no between the two since the decline is in the way" with scenarios 
   what = each(Harmless.all)
   play(() => {
     id = their_declined_swap(withdrawn: if what is :withdrawn_before { 1 } else { 0 })
-    (emre, office) = (signed_in("emre"), signed_in("admin"))
+    emre = signed_in("emre")
     match what {
       :withdrawn_before => {}
       :still_open => { _ = propose_again() }

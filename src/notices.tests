@@ -1,5 +1,5 @@
-import server/scenarios { Checkpoint, checkpoint, last_as_reply, set_peer, wait }
-import ./helpers/accounts { signed_in }
+import server/scenarios { checkpoint, last_as_reply, set_peer, wait }
+import ./helpers/accounts
 import ./helpers/households { emre_home, helga_home, lena_home, marta_home, otto_home, yusuf_home }
 import ./helpers/inboxes { inbox }
 import ./helpers/member_steps { listed, on_board, propose_to }
@@ -26,7 +26,7 @@ test "a checked listing is announced to its owner, and to those it matches" with
 test "each household hears what others do to its swap, and no details" with scenarios {
   play(() => {
     (marta, yusuf) = (on_board("marta", marta_home), on_board("yusuf", yusuf_home))
-    (lena, office) = (on_board("lena", lena_home), signed_in("admin"))
+    lena = on_board("lena", lena_home)
     wait(5s)
     since = checkpoint()
     (id, _) = (propose_to(marta, yusuf_home), propose_to(lena, marta_home))
@@ -76,7 +76,7 @@ test "the office gets one reminder a morning, while something is waiting" with s
 
 test "the office is reminded of a swap to approve, and of a handover on its day" with scenarios {
   play(() => {
-    ((_, _, id), office, since) = (agreed_swap(), signed_in("admin"), checkpoint())
+    ((_, _, id), since) = (agreed_swap(), checkpoint())
     wait(24h)
     expect inbox(since, "admin").size == 1
     approve_swap(id, "2027-03-04")

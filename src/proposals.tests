@@ -1,5 +1,5 @@
 import tasks
-import server/scenarios { TestClient, kill, start, stored_rows }
+import server/scenarios { kill, start, stored_rows }
 import ./helpers/accounts { set_disabled, signed_in }
 import ./helpers/households { emre_home, helga_home, lena_home, otto_home, with_aim, yusuf_home }
 import ./helpers/member_steps {
@@ -7,7 +7,7 @@ import ./helpers/member_steps {
 }
 import ./helpers/office_steps { approve_swap, decline_swap, pass_check, send_listing_back }
 import ./helpers/stories { agreed_swap }
-import ./listings { Details }
+import ./listings
 import ./main { play }
 import ./swaps
 
@@ -103,7 +103,7 @@ test "a proposal lapses when a listing changes or leaves the board" with scenari
   how = each("changed", "new budget", "paused", "deleted", "sent back", "disabled")
   play(() => {
     (helga, emre) = (on_board("helga", helga_home), on_board("emre", emre_home))
-    (id, office) = (propose_to(emre, helga_home), signed_in("admin"))
+    id = propose_to(emre, helga_home)
     match how {
       "changed" => change_home(emre, Home { ..emre_home, current_rent: 691 })
       "new budget" => change_home(emre, with_aim(emre_home, :grow(1_251)))
@@ -149,7 +149,7 @@ test "a listing is fixed while it's in an agreed swap, and free once that's call
 test "an address and a phone number are fixed too, until the swap is over" with scenarios {
   (is_approved, part) = (each(false, true), each("street", "postcode", "phone"))
   play(() => {
-    ((helga, emre, id), office) = (agreed_swap(), signed_in("admin"))
+    (helga, emre, id) = agreed_swap()
     if is_approved { approve_swap(id, "2027-03-20") }
 
     saved = saved_details(helga)

@@ -1,5 +1,5 @@
-import test_tabs { css }
-import server/scenarios { move_clock }
+import test_tabs
+import server/scenarios
 import ./helpers/accounts { signed_in }
 import ./helpers/households { helga_home, lena_home }
 import ./helpers/member_steps { agree, on_board }

@@ -1,14 +1,12 @@
 // The office takes back a decline.
-import calls { Edit, Seen }
+import calls { Edit }
 import sim
 import tasks
-import server/scenarios {
-  TestClient, checkpoint, last_as_reply, move_clock, power_loss, start, wait,
-}
+import server/scenarios { checkpoint, last_as_reply, power_loss, start, wait }
 import ../share/contacts { Contact }
 import ../share/homes { Aim, Flat, Home }
 import ../share/months { Years }
-import ./exchanges { Decline }
+import ./exchanges
 import ./helpers/accounts { invited, join_office, joined, set_disabled, signed_in }
 import ./helpers/dates { go_to }
 import ./helpers/households { emre_home, helga_home, lena_home, otto_home, with_aim, with_years }
@@ -112,7 +110,7 @@ test "a second decline starts the 14 days anew, and an old screen can't take it 
 test "either household can then call it off, and the office can't take that back" with scenarios {
   name = each("helga", "emre")
   play(() => {
-    (id, office) = (their_declined_swap(), signed_in("admin"))
+    id = their_declined_swap()
     take_back_decline(id)
     signed_in(name).send(Server.proposals.call_off(id))
     expect board_size(signed_in("admin")) == 2
@@ -190,7 +188,7 @@ test "it's refused once either listing has changed or left the board" with scena
   (name, home, aim) =
     each(("helga", helga_home, Aim.downsize(60)), ("emre", emre_home, Aim.grow(1_100)))
   play(() => {
-    (id, office, member) = (their_declined_swap(), signed_in("admin"), signed_in(name))
+    (id, member) = (their_declined_swap(), signed_in(name))
     match change {
       :figure => change_home(member, with_aim(home, aim))
       :years => change_home(member, with_years(home, 4))
@@ -231,7 +229,7 @@ test "it's refused for as long as either flat is in another agreed swap" with sc
 
   (name, other_home) = each(("helga", lena_home), ("emre", like_helgas))
   play(() => {
-    (id, office, other) = (their_declined_swap(), signed_in("admin"), on_board("other", other_home))
+    (id, other) = (their_declined_swap(), on_board("other", other_home))
     second = agree(signed_in(name), other)
     expect take_back_decline(id) fails e and e.message == is_taken
 
