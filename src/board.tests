@@ -98,7 +98,7 @@ const emre_with_no_end = with_years(emre_home, none)
 
 fn for_you(tab: BrowserTab) -> List<Text> { tab.texts(css("tbody td:last-child")) }
 
-test "matches come cheapest first, then the flats over budget nearest first, and then the rest"
+test "“For you” sorts matches by cost, then flats over budget by how far, and then the rest"
     with scenarios, test_tabs {
   play(() => {
     add_flat(0, 700, rooms: 2.5)
@@ -134,7 +134,7 @@ fn cents_in(cell: Str) -> Int {
 }
 
 // The budget is drawn too, so that a shortfall can be more than what a match costs.
-test "whatever the rents and the budget, that's the order, and a second press is its reverse" (
+test "for any rents and budget, “For you” sorts by cost, and a second press reverses that" (
   flats: [(Cents, Bool); 6],
   budget: Cents,
 ) with scenarios, test_tabs {

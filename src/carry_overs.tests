@@ -20,7 +20,8 @@ fn notices_for(name: Str, address: Str) -> List<Text> {
 const helga_would_lose = "If you complete another swap, the €150 a month from emre would end. Your matches don't count it, so allow for losing it."
 const emre_still_owes = "You still owe helga €150 a month until March 2032, even if you swap again. Your matches don't count it, so allow for paying it too."
 
-test "a receiver's form and the office's page say what would end" with scenarios, test_tabs {
+test "a receiver's form and the office's page say which contribution a second swap would end"
+    with scenarios, test_tabs {
   play(() => {
     _ = completed_swap()
     expect notices_for("helga", "/listing/edit") == [helga_would_lose]
@@ -86,7 +87,7 @@ test "nothing is said of a contribution that's over, or that no move could short
   })
 }
 
-test "nor of one that was ended before its first month" with scenarios {
+test "nothing is said of a contribution that was ended before its first month" with scenarios {
   play(() => {
     id = completed_swap()
     end_contribution(id, "2027-03")
@@ -94,7 +95,8 @@ test "nor of one that was ended before its first month" with scenarios {
   })
 }
 
-test "if the same two swap back, the office is told just that it ends" with scenarios {
+test "if the same two swap back, the office is told just that their contribution ends"
+    with scenarios {
   emre_shrinks = Home { ..emre_after_move, wish: Wish { ..helga_home.wish, aim: :downsize(0) } }
   helga_grows = Home { ..growing_helga, wish: Wish { ..growing_helga.wish, min_rooms: 3 } }
   play(() => {

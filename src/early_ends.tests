@@ -86,7 +86,8 @@ test "the last month is the current one or later, and earlier than the last so f
   })
 }
 
-test "if it's ended before its first month, nothing is paid" with scenarios, test_tabs {
+test "if a contribution is ended before its first month, nothing is paid"
+    with scenarios, test_tabs {
   play(() => {
     id = completed_swap()
     end_contribution(id, "2027-03")

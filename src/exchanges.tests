@@ -9,7 +9,7 @@ import ./helpers/stories { agreed_swap }
 import ./main { play }
 import ./proposals
 
-test "only the office decides, and only once both have agreed" with scenarios {
+test "only the office decides on a swap, and only once both households have agreed" with scenarios {
   play(() => {
     (helga, emre) = (on_board("helga", helga_home), on_board("emre", emre_home))
     (id, office) = (propose_to(emre, helga_home), signed_in("admin"))
@@ -43,7 +43,7 @@ test "someone in the office is just a household in their own swap" with scenario
   })
 }
 
-test "the days go by Berlin's clock" with scenarios {
+test "a moving day goes by Berlin's clock" with scenarios {
   play(() => {
     (_, _, id) = agreed_swap()
     approve_swap(id, "2027-03-02")

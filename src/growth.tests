@@ -104,7 +104,7 @@ fn work_to_read(what: Read, db: State) -> Int {
   })
 }
 
-test "nor does any with four times the completed swaps" {
+test "with four times the completed swaps, no read does much over four times the work" {
   what = each(Read.all)
   expect work_to_read(what, much_moved(400)) <= 6 * work_to_read(what, much_moved(100))
 }

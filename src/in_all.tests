@@ -48,7 +48,7 @@ test "a receiver's card, the flat's page and the question count what she'd lose"
   })
 }
 
-test "so do her swap's page until it's over and its question, and her partner is sent nothing of it"
+test "a receiver's open swap counts what she'd lose, and her partner is sent nothing of it"
     with scenarios, test_tabs {
   play(() => {
     (helga, jonas) = (listed_in_may("helga", helga_saving_nothing), on_board("jonas", jonas_home))
@@ -89,7 +89,7 @@ test "so do her swap's page until it's over and its question, and her partner is
   })
 }
 
-test "a new contribution isn't said to give her a saving that she wouldn't have"
+test "a new contribution isn't said to give a receiver a saving that she wouldn't have"
     with scenarios, test_tabs {
   play(() => {
     helga = listed_in_may("helga", helga_after_move)
@@ -141,7 +141,7 @@ test "a payer is told what he'd pay with what he still owes, and can propose all
   })
 }
 
-test "he's warned only if that's over his budget, and told nothing once he owes nothing"
+test "a payer is warned only if he'd be over his budget, and told nothing once he owes nothing"
     with scenarios, test_tabs {
   play(() => {
     (emre, _) = (listed_in_may("emre", emre_after_move), on_board("paul", paul_home))

@@ -79,7 +79,7 @@ fn check_costs(tab: BrowserTab, truth: Truth) {
   }
 }
 
-test "whatever she pays or gets already, every screen has what she'd pay in all" (
+test "whatever a household pays or gets already, every screen has what it would pay in all" (
   earlier: [Deal; 3],
   next: Deal,
 ) with scenarios, test_tabs {

@@ -127,8 +127,8 @@ test "in any order, just the right proposals stay open, and just the right addre
   ]))
 }
 
-// Few runs of that test get as far as a decline, so here each pair begins with one.
-test "and so they do as declines are taken back, while both flats are free and nobody has said no" (
+// Few runs of the test above get as far as a decline, so here each pair begins with one.
+test "in any order, a decline is taken back just if both flats are free and nobody has said no" (
   steps: [(Deed, PairNumber, PairNumber); 5],
 ) with scenarios {
   set_time_limit(2m)
@@ -142,7 +142,7 @@ test "and so they do as declines are taken back, while both flats are free and n
 }
 
 // Here one pair proposes again before each taking back, so that many runs have a no.
-test "and so they do as two households try again after a decline" (
+test "however two households try again after a decline, it's taken back just when the model says" (
   steps: [(HelgaOrEmre, Bool, Deed, HelgaOrEmre); 3],
 ) with scenarios {
   set_time_limit(2m)

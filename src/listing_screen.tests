@@ -50,7 +50,7 @@ test "a member lists their flat, and reads it back" with scenarios, test_tabs {
   })
 }
 
-test "the form says what's wrong, and saves nothing" with scenarios, test_tabs {
+test "the listing form says what's wrong, and saves nothing" with scenarios, test_tabs {
   (label, text, message) = each(
     ("Saving you need", "610.41", "The saving can't be more than your current rent."),
     ("Fewest rooms you'd take", "3.5", "To get less space, ask for fewer rooms than you have now."),
@@ -120,7 +120,8 @@ test "the form warns that a saving or a budget can be worked out" with scenarios
   })
 }
 
-test "each screen that has a member's saving or budget has that warning" with scenarios, test_tabs {
+test "each screen that has a member's saving or budget warns that it can be worked out"
+    with scenarios, test_tabs {
   (home, label) = each((helga_home, "Saving you need"), (emre_home, "Most you can spend"))
   play(() => {
     tab = on_board("ann", home).open_tab("/")

@@ -44,7 +44,7 @@ test "after an outage, the last email says that the decline was taken back" with
   })
 }
 
-test "or that an approved swap was declined" with scenarios {
+test "after an outage, the last email says that an approved swap was declined" with scenarios {
   restarts = each(false, true)
   play(() => {
     (_, _, id) = agreed_swap()
@@ -57,7 +57,8 @@ test "or that an approved swap was declined" with scenarios {
   })
 }
 
-test "or that a completed swap's contribution ends early" with scenarios {
+test "after an outage, the last email says that a completed swap's contribution ends early"
+    with scenarios {
   play(() => {
     (_, _, id) = agreed_swap()
     since = during_outage(() => move_on(id, "2027-03-01"), () => end_contribution(id, "2027-08"))
@@ -65,7 +66,7 @@ test "or that a completed swap's contribution ends early" with scenarios {
   })
 }
 
-test "or that a listing was sent back" with scenarios {
+test "after an outage, the last email says that a checked listing was sent back" with scenarios {
   play(() => {
     _ = listed("emre", emre_home)
     since = during_outage(() => pass_check("emre"), () => send_listing_back("emre"))

@@ -46,7 +46,7 @@ test "there's a match if the term is no longer than the other household would pa
   expect fit(helga, emre) == :matches(150) and fit(emre, helga) == :matches(150)
 }
 
-test "if it's longer, each side is told that the years are in the way" {
+test "if the term is longer than the payer's longest, each is told that the years are in the way" {
   (needed, longest) = each((some(5), 4), (none, 10), (none, 30))
   (helga, emre) = (with_years(helga_home, needed), with_years(emre_home, longest))
   expect fit(helga, emre) == :blocked(:over_their_years)

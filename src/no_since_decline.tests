@@ -38,7 +38,8 @@ fn expect_refused(id: Text) {
 }
 
 // A no is saved just as earlier releases saved it, so the restart stands for an upgrade too.
-test "after a no it's refused as for a changed listing, and nothing comes of it" with scenarios {
+test "after a no, taking back is refused as for a changed listing, and nothing comes of it"
+    with scenarios {
   no = each(No.all)
   play(() => {
     id = their_declined_swap()
@@ -58,7 +59,8 @@ test "after a no it's refused as for a changed listing, and nothing comes of it"
   })
 }
 
-test "a no counts even if the clock was set back after the decline" with scenarios {
+test "a no keeps a swap from coming back, even if the clock was set back after the decline"
+    with scenarios {
   play(() => {
     id = their_declined_swap()
     move_clock(-48h)
@@ -69,7 +71,8 @@ test "a no counts even if the clock was set back after the decline" with scenari
 
 type Harmless = withdrawn_before | still_open | lapsed | no_to_another | called_off_by_office
 
-test "only a no between the two since the decline is in the way" with scenarios {
+test "only a no between the two since the decline keeps their swap from coming back"
+    with scenarios {
   what = each(Harmless.all)
   play(() => {
     id = their_declined_swap(withdrawn: if what is :withdrawn_before { 1 } else { 0 })

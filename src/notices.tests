@@ -1,5 +1,4 @@
 import server/scenarios { checkpoint, last_as_reply, set_peer, wait }
-import ./helpers/accounts
 import ./helpers/households { emre_home, helga_home, lena_home, marta_home, otto_home, yusuf_home }
 import ./helpers/inboxes { inbox }
 import ./helpers/member_steps { listed, on_board, propose_to }

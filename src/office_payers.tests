@@ -24,7 +24,7 @@ fn helga_swaps_again() -> (Text, Text) {
   (first, second_swap("helga", helga_after_move, "jonas", jonas_home))
 }
 
-test "a payer can't approve the swap that ends their payments, move its day or record its handover"
+test "a payer in the office can't approve, move or hand over the swap that ends their payments"
     with scenarios {
   play(() => {
     second = helga_swaps_again().1
@@ -45,7 +45,8 @@ test "a payer can't approve the swap that ends their payments, move its day or r
   })
 }
 
-test "the page tells them that a colleague has to" with scenarios, test_tabs {
+test "the page tells a payer in the office that a colleague has to settle their receiver's move"
+    with scenarios, test_tabs {
   play(() => {
     second = helga_swaps_again().1
     approve_swap(second, "2027-03-20")
@@ -61,7 +62,8 @@ test "the page tells them that a colleague has to" with scenarios, test_tabs {
   })
 }
 
-test "they can for a day by which their payments end anyway" with scenarios {
+test "a payer in the office can settle a move for a day by which their payments end anyway"
+    with scenarios {
   (last_month, too_soon, day) =
     each((none, "2032-03-01", "2032-03-02"), (some("2027-08"), "2027-08-01", "2027-08-02"))
   play(() => {
@@ -76,7 +78,7 @@ test "they can for a day by which their payments end anyway" with scenarios {
   })
 }
 
-test "they can decline it and take that back, and decide on other households' swaps"
+test "a payer in the office can decline their receiver's swap, take that back, and settle others"
     with scenarios {
   play(() => {
     (second, emre) = (helga_swaps_again().1, signed_in("emre"))

@@ -258,7 +258,7 @@ test "taking back a decline doesn't tell the office of the proposals since" with
   })
 }
 
-test "nor does a refusal tell a no from a changed budget" with scenarios {
+test "a refusal to take back a decline doesn't tell a no from a changed budget" with scenarios {
   set_time_limit(10m)
   two_worlds.run(play, worlds => {
     ((helga, emre, id), office) = (declined_pair(), signed_in("admin"))

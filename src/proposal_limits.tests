@@ -58,7 +58,8 @@ test "a fourth proposal to one household is refused, and they hear nothing of it
   })
 }
 
-test "editing and relisting reset nothing, and the limit ends after just 720 hours" with scenarios {
+test "the limit of three proposals outlasts editing and relisting, and ends after just 720 hours"
+    with scenarios {
   sim.set_max_delay(0ms)  // so that each call comes at just the time that's set
   play(() => {
     (_, emre) = after_three_proposals()
@@ -97,7 +98,8 @@ test "someone who has asked three times can ask another household, and can agree
   })
 }
 
-test "the page says when they may ask again" with scenarios, test_tabs {
+test "the page says when a household that has asked three times may ask again"
+    with scenarios, test_tabs {
   play(() => {
     tab = after_three_proposals().1.open_tab("/")
     tab.click("4 rooms in Pankow")

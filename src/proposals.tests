@@ -146,7 +146,8 @@ test "a listing is fixed while it's in an agreed swap, and free once that's call
   })
 }
 
-test "an address and a phone number are fixed too, until the swap is over" with scenarios {
+test "an address and a phone number are fixed from an agreement until the swap is over"
+    with scenarios {
   (is_approved, part) = (each(false, true), each("street", "postcode", "phone"))
   play(() => {
     (helga, emre, id) = agreed_swap()

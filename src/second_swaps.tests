@@ -40,7 +40,7 @@ test "a receiver's next move ends the contribution, and the payer learns no more
   })
 }
 
-test "a swap that isn't completed ends nothing" with scenarios {
+test "a receiver's next swap ends no contribution unless it's completed" with scenarios {
   play(() => {
     _ = completed_swap()
     second = second_swap("helga", helga_after_move, "jonas", jonas_home)
@@ -59,7 +59,7 @@ pub const growing_helga = Home {
 
 const modest_paul = Home { ..paul_home, wish: Wish { ..paul_home.wish, min_rooms: 2 } }
 
-test "it ends even if the next swap has no contribution, or the receiver pays in it"
+test "a contribution ends even if its receiver's next swap has none, or they pay in it"
     with scenarios {
   (home, other) =
     each((with_aim(helga_after_move, :downsize(0)), jonas_home), (growing_helga, modest_paul))
@@ -73,7 +73,8 @@ test "it ends even if the next swap has no contribution, or the receiver pays in
   })
 }
 
-test "if it ends by then anyway, the payer hears nothing of the move" with scenarios, test_tabs {
+test "a payer hears nothing of their receiver's move if the contribution ends by then anyway"
+    with scenarios, test_tabs {
   (last_month, count, is_told) =
     each(("2029-08", "29", false), ("2029-09", "30", false), ("2029-10", "30", true))
   play(() => {

@@ -237,7 +237,7 @@ test "nobody asks one household a fourth time in 30 days, however the three ende
   expect refusal(before, "helga", db => db.swaps.put("4", from_helga)) is none
 }
 
-test "nor can four be made in one change" {
+test "four proposals to one household can't be made in one change" {
   broken = refusal(two_listings(), "emre", db => {
     for id in ["1", "2", "3", "4"] { db.swaps.put(id, swap_at(:proposed)) }
   })

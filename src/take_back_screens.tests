@@ -15,7 +15,8 @@ import ./take_backs { has_changed, their_declined_swap, too_late }
 
 const button = "Take back the decline"
 
-test "the office confirms, and the same swap is waiting for it again" with scenarios, test_tabs {
+test "the office confirms taking back a decline, and the same swap is waiting for it again"
+    with scenarios, test_tabs {
   play(() => {
     (id, since) = (their_declined_swap(), checkpoint())
     office = signed_in("admin").open_tab("/office/swaps/{id}")
@@ -52,7 +53,8 @@ test "the office confirms, and the same swap is waiting for it again" with scena
   })
 }
 
-test "a swap that had been approved has to be approved afresh" with scenarios, test_tabs {
+test "a swap that comes back has to be approved afresh, even if it had been approved"
+    with scenarios, test_tabs {
   play(() => {
     (_, _, id) = agreed_swap()
     approve_swap(id, "2027-03-20")
@@ -72,7 +74,7 @@ test "a swap that had been approved has to be approved afresh" with scenarios, t
   })
 }
 
-test "after 14 days a new page doesn't offer it, and an old one is refused"
+test "after 14 days a new page doesn't offer to take a decline back, and an old one is refused"
     with scenarios, test_tabs {
   play(() => {
     id = their_declined_swap()
@@ -116,7 +118,7 @@ test "a second decline shows only its own reason, and can be taken back too"
   })
 }
 
-test "it isn't offered to a household, even in the office, or once the swap is called off"
+test "taking back isn't offered to a household, even in the office, or for a swap that's called off"
     with scenarios, test_tabs {
   play(() => {
     (id, admin) = (their_declined_swap(), signed_in("admin"))

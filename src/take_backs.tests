@@ -42,7 +42,7 @@ pub fn their_declined_swap(withdrawn: Int = 0) -> Text {
   id
 }
 
-test "the same swap is agreed again, and each household gets one email with no details"
+test "taking back agrees the same swap again, and each household gets one email with no details"
     with scenarios {
   play(() => {
     (id, since) = (their_declined_swap(), checkpoint())
@@ -107,7 +107,8 @@ test "a second decline starts the 14 days anew, and an old screen can't take it 
   })
 }
 
-test "either household can then call it off, and the office can't take that back" with scenarios {
+test "either household can call off a swap that has come back, and that can't be taken back"
+    with scenarios {
   name = each("helga", "emre")
   play(() => {
     id = their_declined_swap()
@@ -134,7 +135,7 @@ test "no member takes back a decline, and nobody in the office their own" with s
   })
 }
 
-test "when two colleagues take it back at the same time, it happens once" with scenarios {
+test "when two colleagues take back a decline at the same time, it happens once" with scenarios {
   play(() => {
     (id, admin, (clerk, _)) = (their_declined_swap(), signed_in("admin"), invited("clerk", :staff))
     (seen, since) = (last_decline(admin, id), checkpoint())
@@ -183,7 +184,7 @@ pub const has_changed = "Since the decline, either a listing has changed or left
 
 type Change = figure | years | rent | paused | deleted | sent_back | disabled
 
-test "it's refused once either listing has changed or left the board" with scenarios {
+test "taking back is refused once either listing has changed or left the board" with scenarios {
   change = each(Change.all)
   (name, home, aim) =
     each(("helga", helga_home, Aim.downsize(60)), ("emre", emre_home, Aim.grow(1_100)))
@@ -207,7 +208,8 @@ test "it's refused once either listing has changed or left the board" with scena
   })
 }
 
-test "neither a new phone number nor a change that was undone is in the way" with scenarios {
+test "neither a new phone number nor a change that was undone keeps a swap from coming back"
+    with scenarios {
   play(() => {
     (id, helga, emre) = (their_declined_swap(), signed_in("helga"), signed_in("emre"))
     for is_paused in [true, false] { helga.send(Server.listings.set_paused(is_paused)) }
@@ -224,7 +226,7 @@ test "neither a new phone number nor a change that was undone is in the way" wit
 
 const is_taken = "One of the flats is now in another agreed swap."
 
-test "it's refused for as long as either flat is in another agreed swap" with scenarios {
+test "taking back is refused for as long as either flat is in another agreed swap" with scenarios {
   like_helgas = Home { ..helga_home, flat_number: 7, flat: Flat { ..helga_home.flat, area: 99 } }
 
   (name, other_home) = each(("helga", lena_home), ("emre", like_helgas))
@@ -255,7 +257,8 @@ test "of a taking back and another agreement at the same time, just one stands" 
   })
 }
 
-test "both households' open proposals lapse, even one between the two" with scenarios {
+test "when a swap comes back, both households' open proposals lapse, even one between the two"
+    with scenarios {
   play(() => {
     (id, helga, lena) = (their_declined_swap(), signed_in("helga"), on_board("lena", lena_home))
     _ = on_board("otto", otto_home)
@@ -268,7 +271,8 @@ test "both households' open proposals lapse, even one between the two" with scen
 }
 
 // Were it completed now, Helga's move with Lena would pass for her next, and end its payments.
-test "it's refused after a later move, even if the same flat is listed again" with scenarios {
+test "taking back is refused after a later move, even if the same flat is listed again"
+    with scenarios {
   play(() => {
     (id, helga, lena) = (their_declined_swap(), signed_in("helga"), on_board("lena", lena_home))
     move_on(agree(helga, lena), "2027-03-04")

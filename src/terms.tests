@@ -30,7 +30,7 @@ test "a household chooses its years, or no end, and stays on the board" with sce
   })
 }
 
-test "0, 31 and 2.5 years are refused" with scenarios {
+test "a term of 0, 31 or 2.5 years is refused" with scenarios {
   (years, status) = each(("0", 400), ("31", 400), ("2.5", 400), ("30", 200))
   play(() => {
     helga = joined("helga")
@@ -95,7 +95,7 @@ test "a downsizer is warned only if they'd later pay more than today" with scena
   })
 }
 
-test "with no end, both households are told so" with scenarios, test_tabs {
+test "both households are told if a contribution has no end" with scenarios, test_tabs {
   play(() => {
     for member in [
       on_board("helga", with_years(helga_home, none)),
