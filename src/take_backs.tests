@@ -2,7 +2,8 @@
 import calls { Edit }
 import sim
 import tasks
-import server/scenarios { checkpoint, last_as_reply, power_loss, start, wait }
+import test_tabs { css }
+import server/scenarios { checkpoint, last_as_reply, move_clock, power_loss, start, wait }
 import ../share/contacts { Contact }
 import ../share/homes { Aim, Flat, Home }
 import ../share/months { Years }
@@ -15,19 +16,21 @@ import ./helpers/member_steps {
   agree, board_size, change_home, delete_listing, on_board, propose_to, put_on_board, saved_details,
 }
 import ./helpers/office_steps {
-  decline_swap, last_decline, move_on, pass_check, position, send_listing_back, stage_of,
-  take_back_decline,
+  approve_swap, decline_swap, last_decline, move_on, pass_check, position, record_handover,
+  send_listing_back, stage_of, take_back_decline,
 }
+import ./helpers/screens { emre_pays_helga, payment_figures, payments_in }
+import ./helpers/stories { agreed_swap }
 import ./listings { Details }
-import ./main { play }
+import ./main { catch_up, play }
 import ./proposals
 import ./swaps
 
-pub const too_late = "A decline can only be taken back for 14 days."
+const too_late = "A decline can only be taken back for 14 days."
 
 // Helga proposes on 1 March, after withdrawing as many proposals as given, and Emre agrees. The
 // office declines it at 10:00 on 2 March. It's then noon on the 3rd.
-pub fn their_declined_swap(withdrawn: Int = 0) -> Text {
+fn declined_swap(withdrawn: Int = 0) -> Text {
   (helga, emre) = (on_board("helga", helga_home), on_board("emre", emre_home))
   for _ in 0..withdrawn {
     helga.send(Server.proposals.say_no(propose_to(helga, emre_home)))
@@ -45,7 +48,7 @@ pub fn their_declined_swap(withdrawn: Int = 0) -> Text {
 test "taking back agrees the same swap again, and each household gets one email with no details"
     with scenarios {
   play(() => {
-    (id, since) = (their_declined_swap(), checkpoint())
+    (id, since) = (declined_swap(), checkpoint())
     expect board_size(signed_in("admin")) == 2
     take_back_decline(id)
     for name in ["helga", "emre"] { expect inbox(since, name) == [taken_back_subject] }
@@ -71,7 +74,7 @@ test "a decline can be taken back for just 336 hours" with scenarios {
   sim.set_max_delay(0ms)  // so that each call comes at just the time that's set
   (clock, is_in_time) = each(("09:59", true), ("10:00", false))
   play(() => {
-    id = their_declined_swap()
+    id = declined_swap()
     go_to("2027-03-16", at: "09:00")
     office = signed_in("admin")
     seen = last_decline(office, id)
@@ -89,7 +92,7 @@ test "a decline can be taken back for just 336 hours" with scenarios {
 test "a second decline starts the 14 days anew, and an old screen can't take it back"
     with scenarios {
   play(() => {
-    id = their_declined_swap()
+    id = declined_swap()
     first = last_decline(signed_in("admin"), id)
     take_back_decline(id)
     go_to("2027-03-10", at: "10:00")
@@ -111,7 +114,7 @@ test "either household can call off a swap that has come back, and that can't be
     with scenarios {
   name = each("helga", "emre")
   play(() => {
-    id = their_declined_swap()
+    id = declined_swap()
     take_back_decline(id)
     signed_in(name).send(Server.proposals.call_off(id))
     expect board_size(signed_in("admin")) == 2
@@ -121,7 +124,7 @@ test "either household can call off a swap that has come back, and that can't be
 
 test "no member takes back a decline, and nobody in the office their own" with scenarios {
   play(() => {
-    (id, admin) = (their_declined_swap(), signed_in("admin"))
+    (id, admin) = (declined_swap(), signed_in("admin"))
     seen = last_decline(admin, id)
     for member in [signed_in("helga"), signed_in("emre"), joined("lena")] {
       expect member.send(Server.exchanges.take_back(seen)) fails e and e.kind is :forbidden
@@ -137,7 +140,7 @@ test "no member takes back a decline, and nobody in the office their own" with s
 
 test "when two colleagues take back a decline at the same time, it happens once" with scenarios {
   play(() => {
-    (id, admin, (clerk, _)) = (their_declined_swap(), signed_in("admin"), invited("clerk", :staff))
+    (id, admin, (clerk, _)) = (declined_swap(), signed_in("admin"), invited("clerk", :staff))
     (seen, since) = (last_decline(admin, id), checkpoint())
     simulate(only: [], () => {
       (first, second) = tasks.all(
@@ -155,7 +158,7 @@ test "when two colleagues take back a decline at the same time, it happens once"
 test "taking back isn't a proposal, so the limit neither refuses nor counts it" with scenarios {
   withdrawn = each(1, 2)
   play(() => {
-    (id, helga) = (their_declined_swap(withdrawn), signed_in("helga"))
+    (id, helga) = (declined_swap(withdrawn), signed_in("helga"))
     take_back_decline(id)
     signed_in("emre").send(Server.proposals.call_off(id))
     if withdrawn == 1 {
@@ -169,7 +172,7 @@ test "taking back isn't a proposal, so the limit neither refuses nor counts it" 
 // A decline is saved just as earlier releases saved it, so theirs are read as this one is.
 test "a decline from before the server last started can be taken back" with scenarios {
   play(() => {
-    id = their_declined_swap()
+    id = declined_swap()
     power_loss()
     start([])
     go_to("2027-03-05", at: "10:00")
@@ -180,7 +183,7 @@ test "a decline from before the server last started can be taken back" with scen
 
 // ## What the households have done meanwhile
 
-pub const has_changed = "Since the decline, either a listing has changed or left the board, or one household has said no to the other."
+const has_changed = "Since the decline, either a listing has changed or left the board, or one household has said no to the other."
 
 type Change = figure | years | rent | paused | deleted | sent_back | disabled
 
@@ -189,7 +192,7 @@ test "taking back is refused once either listing has changed or left the board" 
   (name, home, aim) =
     each(("helga", helga_home, Aim.downsize(60)), ("emre", emre_home, Aim.grow(1_100)))
   play(() => {
-    (id, member) = (their_declined_swap(), signed_in(name))
+    (id, member) = (declined_swap(), signed_in(name))
     match change {
       :figure => change_home(member, with_aim(home, aim))
       :years => change_home(member, with_years(home, 4))
@@ -211,7 +214,7 @@ test "taking back is refused once either listing has changed or left the board" 
 test "neither a new phone number nor a change that was undone keeps a swap from coming back"
     with scenarios {
   play(() => {
-    (id, helga, emre) = (their_declined_swap(), signed_in("helga"), signed_in("emre"))
+    (id, helga, emre) = (declined_swap(), signed_in("helga"), signed_in("emre"))
     for is_paused in [true, false] { helga.send(Server.listings.set_paused(is_paused)) }
     for years in [4, 5] { change_home(helga, with_years(helga_home, Years(years))) }
 
@@ -224,16 +227,16 @@ test "neither a new phone number nor a change that was undone keeps a swap from 
   })
 }
 
-const is_taken = "One of the flats is now in another agreed swap."
+const in_another_swap = "One of the flats is now in another agreed swap."
 
 test "taking back is refused for as long as either flat is in another agreed swap" with scenarios {
   like_helgas = Home { ..helga_home, flat_number: 7, flat: Flat { ..helga_home.flat, area: 99 } }
 
   (name, other_home) = each(("helga", lena_home), ("emre", like_helgas))
   play(() => {
-    (id, other) = (their_declined_swap(), on_board("other", other_home))
+    (id, other) = (declined_swap(), on_board("other", other_home))
     second = agree(signed_in(name), other)
-    expect take_back_decline(id) fails e and e.message == is_taken
+    expect take_back_decline(id) fails e and e.message == in_another_swap
 
     other.send(Server.proposals.call_off(second))
     take_back_decline(id)
@@ -242,7 +245,7 @@ test "taking back is refused for as long as either flat is in another agreed swa
 
 test "of a taking back and another agreement at the same time, just one stands" with scenarios {
   play(() => {
-    (id, office, lena) = (their_declined_swap(), signed_in("admin"), on_board("lena", lena_home))
+    (id, office, lena) = (declined_swap(), signed_in("admin"), on_board("lena", lena_home))
     (second, seen) = (propose_to(signed_in("helga"), lena_home), last_decline(office, id))
     simulate(only: [], () => {
       (taking_back, agreeing) = tasks.all(
@@ -260,7 +263,7 @@ test "of a taking back and another agreement at the same time, just one stands" 
 test "when a swap comes back, both households' open proposals lapse, even one between the two"
     with scenarios {
   play(() => {
-    (id, helga, lena) = (their_declined_swap(), signed_in("helga"), on_board("lena", lena_home))
+    (id, helga, lena) = (declined_swap(), signed_in("helga"), on_board("lena", lena_home))
     _ = on_board("otto", otto_home)
     _ = (propose_to(helga, emre_home), propose_to(lena, helga_home))
     _ = propose_to(lena, otto_home)
@@ -274,10 +277,271 @@ test "when a swap comes back, both households' open proposals lapse, even one be
 test "taking back is refused after a later move, even if the same flat is listed again"
     with scenarios {
   play(() => {
-    (id, helga, lena) = (their_declined_swap(), signed_in("helga"), on_board("lena", lena_home))
+    (id, helga, lena) = (declined_swap(), signed_in("helga"), on_board("lena", lena_home))
     move_on(agree(helga, lena), "2027-03-04")
     put_on_board(signed_in("helga"), helga_home)
     expect take_back_decline(id) fails e
       and e.message == "One of the households has completed another swap since."
+  })
+}
+
+// ## A no since the decline
+
+fn propose_again() -> Text { propose_to(signed_in("helga"), emre_home) }
+
+type No = turned_down | withdrawn | called_off_by_helga | called_off_by_emre
+
+fn try_again_until(no: No) {
+  (helga, emre) = (signed_in("helga"), signed_in("emre"))
+  match no {
+    :turned_down => emre.send(Server.proposals.say_no(propose_again()))
+    :withdrawn => helga.send(Server.proposals.say_no(propose_again()))
+    :called_off_by_helga => helga.send(Server.proposals.call_off(agree(helga, emre)))
+    :called_off_by_emre => emre.send(Server.proposals.call_off(agree(helga, emre)))
+  }
+}
+
+fn expect_refused(id: Text) {
+  expect take_back_decline(id) fails e and e.message == has_changed
+  expect stage_of(id) is :declined
+}
+
+// A no is saved just as earlier releases saved it, so the restart stands for an upgrade too.
+test "after a no, taking back is refused as for a changed listing, and nothing comes of it"
+    with scenarios {
+  no = each(No.all)
+  play(() => {
+    id = declined_swap()
+    try_again_until(no)
+    wait(5s)
+    power_loss()
+    start([])
+    go_to("2027-03-04", at: "12:00")
+    since = checkpoint()
+    expect_refused(id)
+    for name in ["helga", "emre"] {
+      expect inbox(since, name).is_empty()
+      expect not signed_in(name).post_call(Server.swaps.mine()).contains("straße")
+    }
+
+    expect board_size(signed_in("admin")) == 2
+  })
+}
+
+test "a no keeps a swap from coming back, even if the clock was set back after the decline"
+    with scenarios {
+  play(() => {
+    id = declined_swap()
+    move_clock(-48h)
+    try_again_until(:turned_down)
+    expect_refused(id)
+  })
+}
+
+type Harmless = withdrawn_before | still_open | lapsed | no_to_another | called_off_by_office
+
+test "only a no between the two since the decline keeps their swap from coming back"
+    with scenarios {
+  what = each(Harmless.all)
+  play(() => {
+    id = declined_swap(withdrawn: if what is :withdrawn_before { 1 } else { 0 })
+    emre = signed_in("emre")
+    match what {
+      :withdrawn_before => {}
+      :still_open => { _ = propose_again() }
+      :lapsed => {
+        _ = propose_again()
+        for is_paused in [true, false] { emre.send(Server.listings.set_paused(is_paused)) }
+      }
+      :no_to_another => {
+        other = on_board("other", Home { ..helga_home, flat_number: 7 })
+        emre.send(Server.proposals.say_no(propose_to(other, emre_home)))
+      }
+      :called_off_by_office => {
+        _ = agree(signed_in("helga"), signed_in("emre"))
+        for is_disabled in [true, false] { set_disabled("emre", is_disabled) }
+
+        change_home(signed_in("emre"), emre_home)
+        pass_check("emre")
+      }
+    }
+
+    take_back_decline(id)
+    expect stage_of(id) is :agreed
+  })
+}
+
+test "of two declined swaps either can come back, but not the other once that's called off"
+    with scenarios {
+  chosen = each(0, 1)
+  play(() => {
+    ids = [declined_swap(), agree(signed_in("helga"), signed_in("emre"))]
+    decline_swap(ids[1], "Still missing")
+    take_back_decline(ids[chosen])
+    signed_in("emre").send(Server.proposals.call_off(ids[chosen]))
+    expect_refused(ids[1 - chosen])
+  })
+}
+
+test "a swap that they agree after a no can come back, but the earlier one can't" with scenarios {
+  play(() => {
+    first = declined_swap()
+    try_again_until(:withdrawn)
+    second = agree(signed_in("helga"), signed_in("emre"))
+    decline_swap(second, "Still missing")
+    expect_refused(first)
+    take_back_decline(second)
+  })
+}
+
+test "of a taking back and a no at the same time, just one stands" with scenarios {
+  play(() => {
+    (id, office, emre) = (declined_swap(), signed_in("admin"), signed_in("emre"))
+    (second, seen) = (propose_again(), last_decline(office, id))
+    simulate(only: [], () => {
+      (taking_back, saying_no) = tasks.all(
+        () => office.post_call(Server.exchanges.take_back(seen)),
+        () => emre.post_call(Server.proposals.say_no(second)),
+      )
+
+      stages = (position(emre, id).value.stage, position(emre, second).value.stage)
+      expect (taking_back.status(), saying_no.status(), stages) is (200, 400, (:agreed, :lapsed))
+        | (400, 200, (:declined, :turned_down))
+    })
+  })
+}
+
+// ## On the page
+
+const button = "Take back the decline"
+
+test "the office confirms taking back a decline, and the same swap is waiting for it again"
+    with scenarios, test_tabs {
+  play(() => {
+    (id, since) = (declined_swap(), checkpoint())
+    office = signed_in("admin").open_tab("/office/swaps/{id}")
+    office.click(button)
+    office.click("Cancel")
+    catch_up()
+    expect stage_of(id) is :declined and since.outgoing_calls("MAIL helga@").is_empty()
+
+    office.click(button)
+    office.click("Yes, take it back")
+    expect office.is_visible("Approve") and not office.is_visible(button)
+    expect office.texts(css(".history li > div")) == [
+      "Proposed by helga",
+      "Agreed by emre",
+      "Declined by the office",
+      "Decline taken back by the office",
+    ]
+
+    for (name, other) in [("helga", "emre"), ("emre", "helga")] {
+      tab = signed_in(name).open_tab("/swaps/{id}")
+      expect tab.is_visible("Waiting for the office") and tab.is_visible("Call it off")
+      for text in ["€150", "for 5 years", "€9,000 in all", "{other}straße 7"] {
+        expect tab.has_text(css("main"), text)
+      }
+
+      expect not tab.received_text().contains("Papers missing")
+      expect tab.texts(css(".history li > div"))[2..]
+        == ["Declined by the office", "Decline taken back by the office"]
+    }
+
+    office.visit("/office")
+    expect office.is_visible("Swaps to approve") and office.is_visible("helga and emre")
+    expect office.texts(css(".stats dd")) == ["0", "0", "1", "0"]
+  })
+}
+
+test "a swap that comes back has to be approved afresh, even if it had been approved"
+    with scenarios, test_tabs {
+  play(() => {
+    (_, _, id) = agreed_swap()
+    approve_swap(id, "2027-03-20")
+    go_to("2027-03-02", at: "10:00")
+    decline_swap(id, "Papers missing")
+    go_to("2027-03-03", at: "12:00")
+    office = signed_in("admin")
+    take_back_decline(id)
+    expect position(office, id).value.moving_day is none
+    for name in ["helga", "emre", "admin"] { expect payment_figures(name, id, "agreed").is_empty() }
+    expect record_handover(id) fails e and e.message == "This swap has to be approved first."
+
+    approve_swap(id, "2027-04-02")
+    expect payment_figures("emre", id, "agreed") == ["May 2027", "April 2032", "60", "€9,000"]
+    move_on(id, "2027-04-02")
+    expect payments_in("2027-04").is_empty() and payments_in("2027-05") == [emre_pays_helga]
+  })
+}
+
+test "after 14 days a new page doesn't offer to take a decline back, and an old one is refused"
+    with scenarios, test_tabs {
+  play(() => {
+    id = declined_swap()
+    go_to("2027-03-16", at: "09:59")
+    office = signed_in("admin")
+    earlier = office.open_tab("/office/swaps/{id}")
+    earlier.click(button)
+    go_to("2027-03-16", at: "10:00")
+    earlier.click("Yes, take it back")
+    expect earlier.has_text(css("body"), too_late) and stage_of(id) is :declined
+
+    later = office.open_tab("/office/swaps/{id}")
+    expect later.has_text(css(".notice"), "Papers missing") and not later.is_visible(button)
+  })
+}
+
+test "a second decline shows only its own reason, and can be taken back too"
+    with scenarios, test_tabs {
+  play(() => {
+    id = declined_swap()
+    take_back_decline(id)
+    go_to("2027-03-10", at: "10:00")
+    decline_swap(id, "Arrears")
+    for name in ["helga", "emre"] {
+      expect signed_in(name).open_tab("/swaps/{id}").texts(css(".notice"))
+        == ["The office has declined this swap. Arrears"]
+    }
+
+    go_to("2027-03-20", at: "10:00")
+    office = signed_in("admin").open_tab("/office/swaps/{id}")
+    office.click(button)
+    office.click("Yes, take it back")
+    expect office.texts(css(".history li > div")) == [
+      "Proposed by helga",
+      "Agreed by emre",
+      "Declined by the office",
+      "Decline taken back by the office",
+      "Declined by the office",
+      "Decline taken back by the office",
+    ]
+  })
+}
+
+test "taking back isn't offered to a household, even in the office, or for a swap that's called off"
+    with scenarios, test_tabs {
+  play(() => {
+    (id, admin) = (declined_swap(), signed_in("admin"))
+    join_office("emre")
+    for name in ["helga", "emre"] {
+      tab = signed_in(name).open_tab("/office/swaps/{id}")
+      expect tab.has_text(css(".notice"), "Papers missing") and not tab.is_visible(button)
+    }
+
+    take_back_decline(id)
+    signed_in("emre").send(Server.proposals.call_off(id))
+    office = admin.open_tab("/office/swaps/{id}")
+    expect office.is_visible("This swap was called off.") and not office.is_visible(button)
+  })
+}
+
+test "the page says why a swap can't come back" with scenarios, test_tabs {
+  play(() => {
+    id = declined_swap()
+    signed_in("emre").send(Server.listings.set_paused(true))
+    office = signed_in("admin").open_tab("/office/swaps/{id}")
+    office.click(button)
+    office.click("Yes, take it back")
+    expect office.has_text(css("body"), has_changed)
   })
 }
