@@ -1,5 +1,5 @@
 // Reads back what people are shown.
-import test_tabs { BrowserTab, css }
+import test_tabs { css }
 import ../payments { Payment }
 import ./accounts { signed_in }
 import ./dates { month }
@@ -28,9 +28,3 @@ pub fn payments_in(text: Str) -> List<Text> {
 
 // The row for `completed_swap`.
 pub const emre_pays_helga = "emre (1) pays helga (2) 150.00"
-
-// Presses the button, and returns the question that it asks.
-pub fn question_after(tab: BrowserTab, button: Str) -> Text {
-  tab.click(button)
-  tab.texts(css("dialog")).join(" ")
-}
