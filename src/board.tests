@@ -1,6 +1,6 @@
 import test_tabs { BrowserTab, css }
 import server/scenarios
-import ../share/homes { Flat, Home, Rooms }
+import ../share/homes { Flat, Home, Rooms, Wish }
 import ../share/money { Euros, Rent }
 import ./helpers/accounts { joined, signed_in }
 import ./helpers/households {
@@ -82,15 +82,44 @@ test "a growing household sees why each flat is or isn't a match" with scenarios
   })
 }
 
-// ## Sorting by "For you"
+// ## The board's two orders
+
+fn like_helgas(rooms: Rooms, new_rent: Rent) -> Home {
+  Home { ..helga_home, flat: Flat { ..helga_home.flat, rooms, new_rent } }
+}
+
+fn rooms_shown(tab: BrowserTab) -> List<Text> { tab.texts(css("tbody td:nth-child(2)")) }
+
+test "the board opens with the nearest misses after the matches, and “For you” has its own order"
+    with scenarios, test_tabs {
+  play(() => {
+    for i, home in [
+      like_helgas(5, 800),
+      like_helgas(3, 980),
+      like_helgas(4.5, 1_120),
+      like_helgas(2.5, 700),
+      with_years(like_helgas(4, 980), 20),
+      Home { ..like_helgas(3.5, 900), wish: Wish { ..emre_home.wish, min_rooms: 4 } },
+    ] {
+      _ = on_board("owner-{i}", Home { ..home, flat_number: 10 + i })
+    }
+
+    emre = on_board("emre", emre_home)
+    tab = emre.open_tab("/board")
+    expect rooms_shown(tab) == ["3", "5", "4", "4.5", "2.5", "3.5"]
+    tab.click("For you")
+    expect rooms_shown(tab) == ["5", "3", "4.5", "2.5", "3.5", "4"]
+
+    // Someone may have kept this address.
+    expect tab.address() == "/board?sort=fit"
+    expect rooms_shown(emre.open_tab("/board?sort=fit")) == rooms_shown(tab)
+  })
+}
 
 // Puts a flat like Helga's on the board. Emre would pay its rent and €150, with no end.
 fn add_flat(number: Int, new_rent: Rent, rooms: Rooms = 4) {
-  flat = Flat { ..helga_home.flat, new_rent, rooms }
-  _ = on_board(
-    "owner-{number}",
-    with_years(Home { ..helga_home, flat_number: 10 + number, flat }, none),
-  )
+  home = Home { ..like_helgas(rooms, new_rent), flat_number: 10 + number }
+  _ = on_board("owner-{number}", with_years(home, none))
 }
 
 // He can spend €1,250.

@@ -1,8 +1,10 @@
 import tasks
-import server/scenarios { move_clock, power_loss, start, stored_rows }
+import test_tabs { css }
+import server/scenarios { checkpoint, move_clock, power_loss, start, stored_rows, wait }
 import ./helpers/accounts { invited, set_disabled, signed_in }
 import ./helpers/dates { date }
 import ./helpers/households { emre_home, helga_home }
+import ./helpers/inboxes { inbox }
 import ./helpers/member_steps { agree, listed, on_board, propose_to, put_on_board }
 import ./helpers/office_steps { approve_swap, pass_check, position, record_handover }
 import ./helpers/stories { agreed_swap }
@@ -54,6 +56,30 @@ test "a moving day goes by Berlin's clock" with scenarios {
     move_clock(1h)
     expect approve_swap(id, "2027-03-01") fails e and e.message == "That day has already passed."
     record_handover(id)
+  })
+}
+
+fn approvals(id: Str) -> Int {
+  history = signed_in("emre").open_tab("/swaps/{id}").texts(css(".history li > div"))
+  history.count(it => it == "Approved by the office")
+}
+
+test "approving a swap for the same day again does nothing, and for another day is a new step"
+    with scenarios, test_tabs {
+  play(() => {
+    (helga, _, id) = agreed_swap()
+    approve_swap(id, "2027-03-20")
+    wait(5s)
+    (history, since) = (helga.send(Server.swaps.one(id)).history, checkpoint())
+    approve_swap(id, "2027-03-20")
+    expect helga.send(Server.swaps.one(id)).history == history and approvals(id) == 1
+    for name in ["helga", "emre"] { expect inbox(since, name).is_empty() }
+
+    approve_swap(id, "2027-03-25")
+    expect approvals(id) == 2
+    for name in ["helga", "emre"] {
+      expect inbox(since, name) == ["The office has set your moving day"]
+    }
   })
 }
 

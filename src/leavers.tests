@@ -7,7 +7,7 @@ import ./exchanges
 import ./helpers/accounts { invited, set_disabled, signed_in }
 import ./helpers/households { details, emre_home, helga_home }
 import ./helpers/member_steps {
-  agree, change_home, listed, on_board, propose_to, put_on_board, saved_details,
+  agree, board_size, change_home, listed, on_board, propose_to, put_on_board, saved_details,
 }
 import ./helpers/office_steps {
   approve_swap, decline_swap, entry_of, pass_check, send_listing_back,
@@ -36,6 +36,24 @@ test "the office deletes a leaver's listing, and the address goes with it"
     expect office.count(css("tbody tr")) == 1 and not office.has_text(css("tbody"), "emre")
     expect not is_saved("emrestraße") and not is_saved("030 555 emre")
     expect is_saved("helgastraße")
+  })
+}
+
+test "once an account is enabled again, its listing has to be saved and checked afresh"
+    with scenarios, test_tabs {
+  play(() => {
+    (helga, _) = (on_board("helga", helga_home), on_board("emre", emre_home))
+    for is_disabled in [true, false] { set_disabled("emre", is_disabled) }
+    emre = signed_in("emre")
+    expect emre.open_tab("/listing").texts(css(".alert p"))
+      == ["The office sent your listing back. Your account was disabled for a while."]
+    expect pass_check("emre") fails e and e.message == "That listing isn't waiting to be checked."
+    expect board_size(helga) == 0
+
+    change_home(emre, emre_home)
+    expect board_size(helga) == 0
+    pass_check("emre")
+    expect board_size(helga) == 1
   })
 }
 

@@ -3,16 +3,17 @@ import net
 import streams
 import tasks
 import server/scenarios { Checkpoint, checkpoint, kill, last_as_reply, set_peer, start, wait }
+import ../share/homes { Home }
 import ../share/stages { Stage }
 import ./helpers/accounts { signed_in }
 import ./helpers/households { emre_home, helga_home, lena_home, marta_home, otto_home, yusuf_home }
 import ./helpers/inboxes { declined_subject, ends_early_subject, inbox, taken_back_subject }
-import ./helpers/member_steps { listed, on_board, propose_to }
+import ./helpers/member_steps { change_home, listed, on_board, propose_to }
 import ./helpers/office_steps {
   approve_swap, decline_swap, end_contribution, move_on, pass_check, record_handover,
   send_listing_back, stage_of, take_back_decline,
 }
-import ./helpers/stories { agreed_swap }
+import ./helpers/stories { agreed_swap, completed_swap }
 import ./main { play, play_beside }
 import ./proposals
 
@@ -155,6 +156,29 @@ test "after an outage, the last email says that a checked listing was sent back"
     _ = listed("emre", emre_home)
     since = during_outage(() => pass_check("emre"), () => send_listing_back("emre"))
     expect inbox(since, "emre").last() == "The office has sent your listing back"
+  })
+}
+
+test "after an outage, both households get an email for each early end" with scenarios {
+  play(() => {
+    id = completed_swap()
+    since =
+      during_outage(() => end_contribution(id, "2028-08"), () => end_contribution(id, "2028-06"))
+    for name in ["helga", "emre"] {
+      expect inbox(since, name) == [ends_early_subject, ends_early_subject]
+    }
+  })
+}
+
+test "after an outage, nobody is told that a flat is on the board if it needs a new check"
+    with scenarios {
+  play(() => {
+    emre = listed("emre", emre_home)
+    since = during_outage(
+      () => pass_check("emre"),
+      () => change_home(emre, Home { ..emre_home, current_rent: 700 }),
+    )
+    expect inbox(since, "emre").is_empty()
   })
 }
 

@@ -1,6 +1,6 @@
 import test_tabs { css }
 import server/scenarios
-import ./helpers/accounts { signed_in }
+import ./helpers/accounts { join_office, signed_in }
 import ./helpers/households { lena_home, marta_home, otto_home, yusuf_home }
 import ./helpers/member_steps { agree, listed, on_board }
 import ./helpers/stories { agreed_swap }
@@ -67,6 +67,22 @@ test "a declined swap gives its reason, and frees both flats" with scenarios, te
     expect tab.texts(css(".history li > div")).last() == "Declined by the office"
     tab.click("Matches")
     expect tab.count(css(".match")) == 1
+  })
+}
+
+test "a swap of one's own is marked for a colleague, and opens as a household's page"
+    with scenarios, test_tabs {
+  play(() => {
+    (_, _, id) = agreed_swap()
+    join_office("emre")
+    expect signed_in("admin").open_tab("/office").texts(css(".swap-line .badge")).is_empty()
+    tab = signed_in("emre").open_tab("/office")
+    expect tab.texts(css(".swap-line .badge")) == ["For a colleague"]
+
+    tab.click("helga and emre")
+    expect tab.is_visible("Call it off") and not tab.is_visible("Approve")
+    expect tab.address() == "/office/swaps/{id}"
+    expect tab.texts(css("nav [aria-current]")) == ["Office"]
   })
 }
 

@@ -1,7 +1,7 @@
 // A household that pays or gets a contribution swaps again.
 import test_tabs { BrowserTab, css }
 import server/scenarios { TestClient, checkpoint, wait }
-import ../share/homes { Home, Wish }
+import ../share/homes { Flat, Home, Wish }
 import ../share/money { Euros, Rent }
 import ../share/months
 import ./carry_overs { Effect }
@@ -370,6 +370,62 @@ test "a payer is warned only if he'd be over his budget, and told nothing once h
     later = signed_in("emre").open_tab("/")
     expect later.texts(css(".outcome")) == ["€1,400 a month, €420 more than today, for 1 year"]
     expect later.count(css(".in-all")) == 0 and not later.screen().contains("earlier")
+  })
+}
+
+// Emre is a payer, and would be a receiver too, at 1,000 - (980 - 100) = €120 for two years.
+const emre_downsizing = Home {
+  ..emre_after_move,
+  wish: Wish { aim: :downsize(100), min_rooms: 3, needs_step_free: false, years: 2 },
+}
+
+const lena_in_three_rooms = Home {
+  ..lena_home,
+  flat: Flat { ..lena_home.flat, rooms: 3, new_rent: 1_000 },
+  wish: Wish { ..lena_home.wish, min_rooms: 4 },
+}
+
+test "a payer who downsizes has his saving, and his later rent leaves out what he owes"
+    with scenarios, test_tabs {
+  play(() => {
+    (emre, _) = (listed_in_may("emre", emre_downsizing), on_board("lena", lena_in_three_rooms))
+    sums = "In all, you pay €1,130 a month today, and would pay €1,030, which is €100 less. That counts the €150 a month that you owe helga until March 2032."
+    later =
+      "After 2 years, you'd pay €20 a month more than today, leaving out what you owe from before."
+    tab = emre.open_tab("/")
+    tab.click("3 rooms in Lichtenberg")
+    expect tab.has_text(css("main"), "A contribution of €120 a month to you")
+    expect tab.texts(css(".in-all")) == [sums] and tab.texts(css(".warning")) == [later]
+    question = question_after(tab, "Propose this swap")
+    expect question.contains(sums) and question.contains(later) and not question.contains("short")
+  })
+}
+
+test "a household that both pays and gets a contribution has both counted"
+    with scenarios, test_tabs {
+  in_lenas_flat = Home {
+    flat_number: lena_home.flat_number,
+    flat: Flat { ..lena_in_three_rooms.flat, new_rent: 1_020 },
+    current_rent: 1_000,
+    wish: Wish { aim: :downsize(0), min_rooms: 2, needs_step_free: false },
+  }
+
+  jonas_in_two_rooms = Home {
+    ..jonas_home,
+    flat: Flat { ..jonas_home.flat, rooms: 2, new_rent: 800 },
+    wish: Wish { ..jonas_home.wish, aim: :grow(1_100), min_rooms: 3 },
+  }
+
+  play(() => {
+    emre = listed_in_may("emre", emre_downsizing)
+    move_on(agree(emre, on_board("lena", lena_in_three_rooms)), "2027-06-01")
+    put_on_board(signed_in("emre"), in_lenas_flat)
+    _ = on_board("jonas", jonas_in_two_rooms)
+    tab = signed_in("emre").open_tab("/")
+    expect tab.texts(css(".match .in-all")) == [
+      "In all, you pay €1,030 a month today, and would pay €950, which is €80 less. That counts the €120 a month from lena, which would end, and the €150 a month that you owe helga until March 2032.",
+    ]
+    expect tab.texts(css("hgroup p"))[0].ends_with("That leaves out your earlier contributions.")
   })
 }
 
