@@ -79,7 +79,7 @@ view BoardScreen(
   edit page_size: Int = 25,
 ) at "/board" in Shell {
   live offers = await Server.board.list()
-  live earlier = await Server.carry_overs.mine()
+  live carry_overs = await Server.carry_overs.mine()
   live rows = rows_for(@offers else [])
   live query = Query {
     search: @search,
@@ -102,8 +102,8 @@ view BoardScreen(
     <h1>"The board"</h1>
     <p>
       "The flats that other members would swap."
-      if not @earlier.is_empty() {
-        " “For you” leaves out {wording.contributions(@earlier)}, so open a match to see what you'd pay in all."
+      if not @carry_overs.is_empty() {
+        " “For you” leaves out {wording.contributions(@carry_overs)}, so open a match to see what you'd pay in all."
       }
     </p>
   </hgroup>

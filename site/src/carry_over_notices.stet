@@ -4,8 +4,8 @@ import ../../src/carry_overs { CarryOver }
 import ../../src/swaps { ShownSwap }
 import ./wording { euros }
 
-pub view OwnCarryOvers(earlier: List<CarryOver>) {
-  for it in earlier {
+pub view OwnCarryOvers(carry_overs: List<CarryOver>) {
+  for it in carry_overs {
     <p class="alert warning notice carry-over">
       match it.effect {
         :ends => "If you complete another swap, the {euros(it.amount)} a month from {it.payer} would end. Your matches don't count it, so allow for losing it."
@@ -16,9 +16,9 @@ pub view OwnCarryOvers(earlier: List<CarryOver>) {
 }
 
 pub view CarryOversForOffice(swap: ShownSwap) {
-  live earlier = Server.carry_overs.into_swap(swap.id)
+  live carry_overs = Server.carry_overs.into_swap(swap.id)
 
-  for it in @earlier else [] {
+  for it in @carry_overs else [] {
     <p class="alert warning notice carry-over">
       match it.effect {
         :ends => "From an earlier swap, {it.receiver} gets {euros(it.amount)} a month from {it.payer}. Completing this one ends that{when_it_ends(swap)}."
@@ -29,7 +29,7 @@ pub view CarryOversForOffice(swap: ShownSwap) {
   }
 }
 
-fn owed(earlier: CarryOver) -> Text { "{euros(earlier.amount)} a month {wording.until(earlier)}" }
+fn owed(debt: CarryOver) -> Text { "{euros(debt.amount)} a month {wording.until(debt)}" }
 
 fn when_it_ends(swap: ShownSwap) -> Text {
   day = swap.moving_day else return ""

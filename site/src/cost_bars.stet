@@ -8,7 +8,7 @@ pub view CostsCard(bill: Bill, children: view()) {
     <p class="eyebrow">"What you'd pay"</p>
     <Outcome bill={bill}/>
     <CostBars bill={bill}/>
-    <p>{wording.leaving_out(wording.contribution(bill.costs), bill.earlier)}</p>
+    <p>{wording.leaving_out(wording.contribution(bill.costs), bill.carry_overs)}</p>
     if wording.outlook(bill) is some(outlook) { <p class="outlook">{outlook}</p> }
     if wording.rent_warning(bill) is some(warning) { <p class="alert warning">{warning}</p> }
     children()
@@ -25,7 +25,7 @@ pub view Outcome(bill: Bill) {
 
 pub view CostBars(bill: Bill) {
   live costs = bill.costs
-  live owed = bill.total(:still_owed)
+  live owed = bill.still_owed()
 
   // A downsizer's contribution is a part of their new rent, and a grower's comes on top of theirs.
   live own_rent = min(@costs.next_rent, @costs.monthly())

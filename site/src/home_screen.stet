@@ -2,10 +2,10 @@
 import router
 import ../../src/account
 import ../../src/board { Offer }
-import ../../src/carry_overs
-import ../../src/listings
+import ../../src/carry_overs { CarryOver }
+import ../../src/listings { OwnListing }
 import ../../src/swaps { ShownSwap }
-import ./bills { Bill, Finances }
+import ./bills { Bill }
 import ./cost_bars { CostBars, Outcome }
 import ./flats { FlatFacts }
 import ./layout { Shell }
@@ -16,24 +16,24 @@ import ./wording
 
 view HomeScreen() at "/" in Shell {
   live mine = await Server.listings.mine()
-  live earlier = await Server.carry_overs.mine()
+  live carry_overs = await Server.carry_overs.mine()
   live offers = await Server.board.list()
   live swaps = await Server.swaps.mine()
   live is_staff = await Server.account.is_staff()
-  live finances = Finances { listing: @mine, earlier: @earlier }
+  live matches = matches_in(@offers else [], @swaps, @mine, @carry_overs)
 
   if @swaps.first_where(swap => swap.stage.holds_flats) is some(swap) {
     <title>"Your swap"</title>
-    <HouseholdsView swap={swap} finances={@finances}/>
+    <HouseholdsView swap={swap} bill={bills.of_own_swap(swap, @mine, @carry_overs)}/>
   } else if @mine is some(listing) {
     <title>"Your matches"</title>
     <hgroup>
       <h1>"Your matches"</h1>
-      <p>{wording.leaving_out(wording.aim(listing.details.home), @earlier)}</p>
+      <p>{wording.leaving_out(wording.aim(listing.details.home), @carry_overs)}</p>
     </hgroup>
     <StandingNotice listing={listing}/>
     if listing.standing is :on_board {
-      <Matches offers={@offers else []} swaps={@swaps} finances={@finances}/>
+      <Matches matches={@matches} is_board_empty={(@offers else []).is_empty()}/>
     }
   } else if @is_staff {
     <ToTheDesk/>
@@ -60,28 +60,31 @@ data Match { offer: Offer, bill: Bill, proposal: ShownSwap? }
 fn Match.is_my_turn(self) -> Bool { @proposal is some(swap) and swap_parts.is_my_turn(swap) }
 
 // Those that wait for an answer come first, and then the cheapest for this member.
-fn matches_in(offers: [Offer], swaps: [ShownSwap], finances: Finances) -> List<Match> {
+fn matches_in(
+  offers: [Offer],
+  swaps: [ShownSwap],
+  listing: OwnListing?,
+  carry_overs: List<CarryOver>,
+) -> List<Match> {
   var matches = List<Match>()
   for offer in offers {
     :matches(costs) = offer.prospect else continue
     proposal = swap_parts.open_proposal(swaps, offer.id)
-    matches.push(Match { offer, bill: finances.bill(costs), proposal })
+    matches.push(Match { offer, bill: bills.of_match(costs, listing, carry_overs), proposal })
   }
 
   matches.sorted_by(it => (not it.is_my_turn(), it.bill.after(), it.bill.costs.contribution))
 }
 
-view Matches(offers: List<Offer>, swaps: List<ShownSwap>, finances: Finances) {
-  live matches = matches_in(offers, swaps, finances)
-
-  if @matches.is_empty() {
+view Matches(matches: List<Match>, is_board_empty: Bool) {
+  if matches.is_empty() {
     <div class="empty">
       <p>"Nothing matches yet. You'll get an email when a new listing does."</p>
-      if not offers.is_empty() { <a href="/board">"See why the other flats don't"</a> }
+      if not is_board_empty { <a href="/board">"See why the other flats don't"</a> }
     </div>
   }
   <ul class="cards">
-    for found in @matches key found.offer.id {
+    for found in matches key found.offer.id {
       <MatchCard found={found}/>
     }
   </ul>

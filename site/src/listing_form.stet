@@ -12,25 +12,25 @@ import ./wording { euros }
 
 view ListingFormScreen() at "/listing/edit" in Shell {
   live mine = await Server.listings.mine()
-  live earlier = await Server.carry_overs.mine()
+  live carry_overs = await Server.carry_overs.mine()
 
   if @mine is some(listing) {
     <ListingEditor
       details={listing.details}
       is_checked={listing.standing.is_checked}
-      earlier={@earlier}
+      carry_overs={@carry_overs}
     />
   } else {
-    <NewListing earlier={@earlier}/>
+    <NewListing carry_overs={@carry_overs}/>
   }
 }
 
-view NewListing(earlier: List<CarryOver>) {
+view NewListing(carry_overs: List<CarryOver>) {
   var draft = Draft<Details>.blank()
 
   <title>"List your flat"</title>
   <h1>"List your flat"</h1>
-  <OwnCarryOvers earlier={earlier}/>
+  <OwnCarryOvers carry_overs={carry_overs}/>
   <form
     edits={edit @draft}
     key={"new"}
@@ -44,7 +44,7 @@ view NewListing(earlier: List<CarryOver>) {
   </form>
 }
 
-view ListingEditor(details: Details, is_checked: Bool, earlier: List<CarryOver>) {
+view ListingEditor(details: Details, is_checked: Bool, carry_overs: List<CarryOver>) {
   var draft = Draft.of(details)
 
   <title>"Change your listing"</title>
@@ -52,7 +52,7 @@ view ListingEditor(details: Details, is_checked: Bool, earlier: List<CarryOver>)
     <h1>"Change your listing"</h1>
     <p>"A change to anything but your address or phone number ends your open proposals."</p>
   </hgroup>
-  <OwnCarryOvers earlier={earlier}/>
+  <OwnCarryOvers carry_overs={carry_overs}/>
   if is_checked { <NewCheckNotice/> }
   <form
     edits={edit @draft}

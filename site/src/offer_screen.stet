@@ -7,7 +7,7 @@ import ../../src/carry_overs
 import ../../src/listings
 import ../../src/proposals
 import ../../src/swaps { ShownSwap }
-import ./bills { Bill, Finances }
+import ./bills { Bill }
 import ./cost_bars { CostsCard }
 import ./flats { FlatDescription, FlatFacts }
 import ./layout { Shell }
@@ -17,7 +17,7 @@ import ./wording { euros }
 view OfferScreen(id: Text) at "/board/{id}" in Shell {
   live offer = await Server.board.one(id)
   live mine = await Server.listings.mine()
-  live earlier = await Server.carry_overs.mine()
+  live carry_overs = await Server.carry_overs.mine()
   live swaps = await Server.swaps.mine()
   live is_on_board =
     @mine is some(listing) and listing.standing is :on_board and not listing.is_in_agreed_swap
@@ -40,7 +40,7 @@ view OfferScreen(id: Text) at "/board/{id}" in Shell {
     match @offer.prospect {
       :matches(costs) => <Deal
         offer={@offer}
-        bill={Finances { listing: @mine, earlier: @earlier }.bill(costs)}
+        bill={bills.of_match(costs, @mine, @carry_overs)}
         open={swap_parts.open_proposal(@swaps, id)}
         may_propose={@is_on_board}
       />

@@ -2,18 +2,15 @@
 import calls
 import time
 import widgets/dialog
-import ../../src/carry_overs
 import ../../src/exchanges { Decline, Position }
-import ../../src/listings
 import ../../src/swaps { Household, ShownSwap }
-import ./bills { Finances }
+import ./bills
 import ./carry_over_notices { CarryOversForOffice }
 import ./cost_bars { CostBars, Outcome }
-import ./layout { Field, Shell }
+import ./layout { Field }
 import ./reason_dialog { ReasonDialog }
 import ./swap_parts { HouseholdCard, Progress, Summary, SwapHeader }
 import ./swap_payments { Payments }
-import ./swap_screen { SwapInFull }
 import ./wording { euros }
 
 pub fn name_of(household: Household) -> Text { household.identity?.name else "" }
@@ -22,15 +19,6 @@ pub fn title(swap: ShownSwap) -> Text { "{name_of(swap.downsizer)} and {name_of(
 
 pub fn is_handover_due(swap: ShownSwap, today: time.Date) -> Bool {
   swap.stage is :approved and swap.moving_day is some(day) and day <= today
-}
-
-view OfficeSwapScreen(id: Text) at "/office/swaps/{id}" in Shell {
-  live swap = await Server.swaps.one(id)
-  live mine = await Server.listings.mine()
-  live earlier = await Server.carry_overs.mine()
-
-  <title>"Swap"</title>
-  <SwapInFull swap={@swap} finances={Finances { listing: @mine, earlier: @earlier }}/>
 }
 
 pub view OfficesView(swap: ShownSwap) {

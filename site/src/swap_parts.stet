@@ -3,7 +3,7 @@ import icons { Icon }
 import locale
 import ../../share/stages { Stage }
 import ../../src/swaps { Event, Household, ShownSwap }
-import ./bills { Bill, Finances }
+import ./bills { Bill }
 import ./flats { FlatDescription, FlatFacts }
 import ./wording { euros }
 
@@ -15,12 +15,6 @@ pub fn sides(swap: ShownSwap) -> (Household, Household) {
 pub fn is_my_turn(swap: ShownSwap) -> Bool { swap.stage is :proposed and swap.viewpoint is :asked }
 
 pub fn is_open(swap: ShownSwap) -> Bool { swap.stage is :proposed or swap.stage.holds_flats }
-
-// For one of the swap's households.
-pub fn own_bill(swap: ShownSwap, finances: Finances) -> Bill {
-  costs = sides(swap).0.costs else panic("a household is sent its own costs")
-  if is_open(swap) { finances.bill(costs) } else { bills.of_swap_alone(costs) }
-}
 
 pub fn has_ended_early(swap: ShownSwap) -> Bool {
   swap.schedule is some(schedule) and schedule.actual != schedule.agreed
@@ -135,9 +129,8 @@ pub view History(events: List<Event>) {
 }
 
 // A line in a list of the member's own swaps.
-pub view SwapLine(swap: ShownSwap, finances: Finances) {
+pub view SwapLine(swap: ShownSwap, bill: Bill) {
   theirs = sides(swap).1
-  bill = own_bill(swap, finances)
 
   <li class="swap-line">
     <div>

@@ -1,10 +1,10 @@
 // One swap, for either of its households or for the office.
 import widgets/dialog
-import ../../src/carry_overs
-import ../../src/listings
+import ../../src/carry_overs { CarryOver }
+import ../../src/listings { OwnListing }
 import ../../src/proposals
 import ../../src/swaps { Household, ShownSwap }
-import ./bills { Bill, Finances }
+import ./bills { Bill }
 import ./cost_bars { CostBars, CostsCard }
 import ./layout { Shell }
 import ./office_swap { OfficesView }
@@ -16,24 +16,33 @@ import ./flats
 view SwapScreen(id: Text) at "/swaps/{id}" in Shell {
   live swap = await Server.swaps.one(id)
   live mine = await Server.listings.mine()
-  live earlier = await Server.carry_overs.mine()
+  live carry_overs = await Server.carry_overs.mine()
 
-  <title>"Swap"</title>
-  <SwapInFull swap={@swap} finances={Finances { listing: @mine, earlier: @earlier }}/>
+  <SwapPage swap={@swap} listing={@mine} carry_overs={@carry_overs}/>
 }
 
-pub view SwapInFull(swap: ShownSwap, finances: Finances) {
+// The office's lists link here, so that the menu stays on Office. A view has only one address.
+view SwapScreenUnderOffice(id: Text) at "/office/swaps/{id}" in Shell {
+  live swap = await Server.swaps.one(id)
+  live mine = await Server.listings.mine()
+  live carry_overs = await Server.carry_overs.mine()
+
+  <SwapPage swap={@swap} listing={@mine} carry_overs={@carry_overs}/>
+}
+
+// What's drawn goes by who is looking, and not by the address.
+view SwapPage(swap: ShownSwap, listing: OwnListing?, carry_overs: List<CarryOver>) {
+  <title>"Swap"</title>
   if swap.viewpoint is :office {
     <OfficesView swap={swap}/>
   } else {
-    <HouseholdsView swap={swap} finances={finances}/>
+    <HouseholdsView swap={swap} bill={bills.of_own_swap(swap, listing, carry_overs)}/>
   }
   <History events={swap.history}/>
 }
 
-pub view HouseholdsView(swap: ShownSwap, finances: Finances) {
+pub view HouseholdsView(swap: ShownSwap, bill: Bill) {
   theirs = sides(swap).1
-  bill = swap_parts.own_bill(swap, finances)
 
   <SwapHeader title="Your swap for {flats.title(theirs.flat)}" swap={swap}/>
   <Progress stage={swap.stage}/>
@@ -99,8 +108,7 @@ fn call_off(id: Text) {
 view SwapsScreen() at "/swaps" in Shell {
   live swaps = await Server.swaps.mine()
   live mine = await Server.listings.mine()
-  live earlier = await Server.carry_overs.mine()
-  live finances = Finances { listing: @mine, earlier: @earlier }
+  live carry_overs = await Server.carry_overs.mine()
   live open = @swaps.filter(swap_parts.is_open)
   live over = @swaps.filter(swap => not swap_parts.is_open(swap))
 
@@ -109,16 +117,18 @@ view SwapsScreen() at "/swaps" in Shell {
   if @open.is_empty() {
     <p class="empty">"No swap is under way. Those that you propose or are offered will be here."</p>
   } else {
-    <SwapLines swaps={@open} finances={@finances}/>
+    <SwapLines swaps={@open} listing={@mine} carry_overs={@carry_overs}/>
   }
   if not @over.is_empty() {
     <h2>"Earlier"</h2>
-    <SwapLines swaps={@over} finances={@finances}/>
+    <SwapLines swaps={@over} listing={@mine} carry_overs={@carry_overs}/>
   }
 }
 
-view SwapLines(swaps: List<ShownSwap>, finances: Finances) {
+view SwapLines(swaps: List<ShownSwap>, listing: OwnListing?, carry_overs: List<CarryOver>) {
   <ul class="list card swap-lines">
-    for swap in swaps { <swap_parts.SwapLine swap={swap} finances={finances}/> }
+    for swap in swaps {
+      <swap_parts.SwapLine swap={swap} bill={bills.of_own_swap(swap, listing, carry_overs)}/>
+    }
   </ul>
 }

@@ -17,7 +17,7 @@ pub fn euros(amount: Euros) -> Text {
 
 // Follows a new monthly cost. It compares that with the current one, and says how long it lasts.
 pub fn difference(bill: Bill) -> Text {
-  unit = if bill.earlier.is_empty() { "a month" } else { "a month in all" }
+  unit = if bill.carry_overs.is_empty() { "a month" } else { "a month in all" }
   comparison = change(bill).map(it => "{it} than today") else "the same as today"
   lasting = if bill.costs.years is some(count) { ", for {years(count)}" } else { "" }
   "{unit}, {comparison}{lasting}"
@@ -98,37 +98,39 @@ pub fn term_and_total(monthly: Euros, agreed: Years?, subject: Str = "The contri
 pub fn outlook(bill: Bill) -> Text? {
   costs = bill.costs
   if costs.contribution == 0 { return none }
-  subject = if bill.earlier.is_empty() { "The contribution" } else { "The new contribution" }
+  subject = if bill.carry_overs.is_empty() { "The contribution" } else { "The new contribution" }
   running = term_and_total(costs.contribution, costs.years, subject: subject)
   if costs.years is none { return running }
   "{running} After that you'd pay {euros(costs.next_rent)} a month{without_owed(bill)}."
 }
 
 pub fn rent_warning(bill: Bill) -> Text? {
-  costs = bill.costs
-  rise = costs.next_rent - (costs.current_rent - bill.total(:ends))
-  if costs.side is not :downsizer or rise <= 0 { return none }
-  "After {years(try costs.years)}, you'd pay {euros(rise)} a month more than today{without_owed(bill)}."
+  rise = euros(try bill.rise_after_term())
+  "After {years(try bill.costs.years)}, you'd pay {rise} a month more than today{without_owed(bill)}."
 }
 
 // What's owed today may or may not have ended by the time that the new contribution does.
 fn without_owed(bill: Bill) -> Str {
-  if bill.total(:still_owed) > 0 { ", leaving out what you owe from before" } else { "" }
+  if bill.still_owed() > 0 { ", leaving out what you owe from before" } else { "" }
 }
 
 // For a household with earlier contributions, whose words about one swap mustn't pass for the
 // whole.
-pub fn leaving_out(words: Text, earlier: [CarryOver]) -> Text {
-  if earlier.is_empty() { words } else { "{words} That leaves out {contributions(earlier)}." }
+pub fn leaving_out(words: Text, carry_overs: [CarryOver]) -> Text {
+  if carry_overs.is_empty() {
+    words
+  } else {
+    "{words} That leaves out {contributions(carry_overs)}."
+  }
 }
 
-pub fn contributions(earlier: [CarryOver]) -> Str {
-  if earlier.size == 1 { "your earlier contribution" } else { "your earlier contributions" }
+pub fn contributions(carry_overs: [CarryOver]) -> Str {
+  if carry_overs.size == 1 { "your earlier contribution" } else { "your earlier contributions" }
 }
 
 pub fn in_all(bill: Bill) -> Text? {
-  if bill.earlier.is_empty() { return none }
-  counted = bill.earlier.map(it => match it.effect {
+  if bill.carry_overs.is_empty() { return none }
+  counted = bill.carry_overs.map(it => match it.effect {
     :ends => "the {euros(it.amount)} a month from {it.payer}, which would end"
     :still_owed => "the {euros(it.amount)} a month that you owe {it.receiver} {until(it)}"
   })
@@ -138,8 +140,8 @@ pub fn in_all(bill: Bill) -> Text? {
   "{sums}, which is {change(bill) else "the same"}. That counts {counted.join(", and ")}."
 }
 
-pub fn until(earlier: CarryOver) -> Text {
-  earlier.last_month.map(last => "until {month(last)}") else "with no end"
+pub fn until(debt: CarryOver) -> Text {
+  debt.last_month.map(last => "until {month(last)}") else "with no end"
 }
 
 pub fn shortfall(bill: Bill) -> Text? {
