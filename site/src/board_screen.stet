@@ -7,6 +7,7 @@ import ../../share/money { Euros }
 import ../../src/board { Offer, Prospect }
 import ../../src/carry_overs
 import ./layout { Shell }
+import ./sentences
 import ./wording
 
 // A column sorts by its field, so `fit` is the row's place under "For you", and `fit_text` is
@@ -103,7 +104,7 @@ view BoardScreen(
     <p>
       "The flats that other members would swap."
       if not @carry_overs.is_empty() {
-        " “For you” leaves out {wording.contributions(@carry_overs)}, so open a match to see what you'd pay in all."
+        " “For you” leaves out {sentences.your_carry_overs(@carry_overs)}, so open a match to see what you'd pay in all."
       }
     </p>
   </hgroup>

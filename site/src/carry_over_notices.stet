@@ -29,7 +29,9 @@ pub view CarryOversForOffice(swap: ShownSwap) {
   }
 }
 
-fn owed(debt: CarryOver) -> Text { "{euros(debt.amount)} a month {wording.until(debt)}" }
+fn owed(debt: CarryOver) -> Text {
+  "{euros(debt.amount)} a month {wording.until(debt.last_month)}"
+}
 
 fn when_it_ends(swap: ShownSwap) -> Text {
   day = swap.moving_day else return ""

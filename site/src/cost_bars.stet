@@ -1,6 +1,7 @@
 // Draws a household's monthly costs before and after a swap, to one scale.
 import ../../share/money { Euros }
 import ./bills { Bill }
+import ./sentences
 import ./wording { euros }
 
 pub view CostsCard(bill: Bill, children: view()) {
@@ -8,18 +9,20 @@ pub view CostsCard(bill: Bill, children: view()) {
     <p class="eyebrow">"What you'd pay"</p>
     <Outcome bill={bill}/>
     <CostBars bill={bill}/>
-    <p>{wording.leaving_out(wording.contribution(bill.costs), bill.carry_overs)}</p>
-    if wording.outlook(bill) is some(outlook) { <p class="outlook">{outlook}</p> }
-    if wording.rent_warning(bill) is some(warning) { <p class="alert warning">{warning}</p> }
+    <p>{sentences.leaving_out(sentences.who_pays(bill.costs), bill.carry_overs)}</p>
+    if sentences.outlook(bill) is some(outlook) { <p class="outlook">{outlook}</p> }
+    if sentences.rise_warning(bill) is some(warning) { <p class="alert warning">{warning}</p> }
     children()
   </div>
 }
 
 pub view Outcome(bill: Bill) {
   <div class="stack">
-    <p class="outcome"><b>{euros(bill.after())}</b>" {wording.difference(bill)}"</p>
-    if wording.in_all(bill) is some(sums) { <p class="in-all">{sums}</p> }
-    if wording.shortfall(bill) is some(warning) { <p class="alert warning in-all">{warning}</p> }
+    <p class="outcome"><b>{euros(bill.after())}</b>" {sentences.difference(bill)}"</p>
+    if sentences.sums_with_carry_overs(bill) is some(sums) { <p class="in-all">{sums}</p> }
+    if sentences.shortfall_warning(bill) is some(warning) {
+      <p class="alert warning in-all">{warning}</p>
+    }
   </div>
 }
 

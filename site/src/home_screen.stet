@@ -10,9 +10,9 @@ import ./cost_bars { CostBars, Outcome }
 import ./flats { FlatFacts }
 import ./layout { Shell }
 import ./listing_screen { Invitation, StandingNotice }
+import ./sentences
 import ./swap_parts { StageBadge }
 import ./swap_screen { HouseholdsView }
-import ./wording
 
 view HomeScreen() at "/" in Shell {
   live mine = await Server.listings.mine()
@@ -29,7 +29,7 @@ view HomeScreen() at "/" in Shell {
     <title>"Your matches"</title>
     <hgroup>
       <h1>"Your matches"</h1>
-      <p>{wording.leaving_out(wording.aim(listing.details.home), @carry_overs)}</p>
+      <p>{sentences.leaving_out(sentences.what_matches(listing.details.home), @carry_overs)}</p>
     </hgroup>
     <StandingNotice listing={listing}/>
     if listing.standing is :on_board {

@@ -8,6 +8,7 @@ import ../../src/carry_overs { CarryOver }
 import ../../src/listings { Details }
 import ./carry_over_notices { OwnCarryOvers }
 import ./layout { Field, Shell }
+import ./sentences
 import ./wording { euros }
 
 view ListingFormScreen() at "/listing/edit" in Shell {
@@ -102,7 +103,7 @@ view ListingFields(edit details: Draft<Details>) {
   </Part>
   <Part
     title="What you need"
-    note="Other members aren't shown your saving or your budget. {wording.figure_warning}"
+    note="Other members aren't shown your saving or your budget. {sentences.figure_warning}"
   >
     <WishFields home={edit @details.home}/>
   </Part>

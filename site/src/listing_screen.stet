@@ -4,6 +4,7 @@ import widgets/dialog
 import ../../src/listings { Details, OwnListing }
 import ./flats { FlatDescription, FlatFacts }
 import ./layout { Shell }
+import ./sentences
 import ./welcome { HowItWorks }
 import ./wording { euros }
 
@@ -48,7 +49,7 @@ view Listing(listing: OwnListing) {
       <p class="eyebrow">"What they don't"</p>
       <PrivateFigures details={listing.details}/>
       <p class="muted">
-        "Members aren't shown your saving or your budget. {wording.figure_warning}"
+        "Members aren't shown your saving or your budget. {sentences.figure_warning}"
       </p>
     </div>
   </div>

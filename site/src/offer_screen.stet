@@ -1,7 +1,6 @@
 // One flat on the board.
 import calls
 import router
-import widgets/dialog
 import ../../src/board { Offer }
 import ../../src/carry_overs
 import ../../src/listings
@@ -13,6 +12,7 @@ import ./flats { FlatDescription, FlatFacts }
 import ./layout { Shell }
 import ./swap_parts
 import ./wording { euros }
+import ./yes_dialog
 
 view OfferScreen(id: Text) at "/board/{id}" in Shell {
   live offer = await Server.board.one(id)
@@ -58,11 +58,8 @@ view Deal(offer: Offer, bill: Bill, open: ShownSwap?, may_propose: Bool) {
   live decision = calls.deciding_on(offer)
 
   fn propose() {
-    detail = wording.agreement_detail(
-      bill,
-      "If they agree too, you'll see each other's names and addresses, and the office is asked to approve.",
-    )
-    if await dialog.confirm(wording.agreement(bill.costs), detail: detail, accept: "Yes, I agree") {
+    what_follows = "If they agree too, you'll see each other's names and addresses, and the office is asked to approve."
+    if await yes_dialog.says_yes(bill, what_follows) {
       id = await Server.proposals.propose(@decision.seen)
       router.push("/swaps/{id}")
     }

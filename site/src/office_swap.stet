@@ -9,6 +9,7 @@ import ./carry_over_notices { CarryOversForOffice }
 import ./cost_bars { CostBars, Outcome }
 import ./layout { Field }
 import ./reason_dialog { ReasonDialog }
+import ./sentences
 import ./swap_parts { HouseholdCard, Progress, Summary, SwapHeader }
 import ./swap_payments { Payments }
 import ./wording { euros }
@@ -42,7 +43,7 @@ pub view OfficesView(swap: ShownSwap) {
     }
   </p>
   if swap.contribution > 0 {
-    <p class="outlook">{wording.term_and_total(swap.contribution, swap.years)}</p>
+    <p class="outlook">{sentences.term_and_total(swap.contribution, swap.years)}</p>
   }
   <div class="pair">
     <Party heading="Downsizing from" household={swap.downsizer} swap={swap}/>

@@ -5,6 +5,7 @@ import ../../share/stages { Stage }
 import ../../src/swaps { Event, Household, ShownSwap }
 import ./bills { Bill }
 import ./flats { FlatDescription, FlatFacts }
+import ./sentences
 import ./wording { euros }
 
 // The viewer's own household and then the other, or for the office the downsizer first.
@@ -136,7 +137,7 @@ pub view SwapLine(swap: ShownSwap, bill: Bill) {
     <div>
       <a href="/swaps/{swap.id}">{flats.title(theirs.flat)}</a>
       <small>
-        "{euros(bill.after())} {wording.difference(bill)}"
+        "{euros(bill.after())} {sentences.difference(bill)}"
         if has_ended_early(swap) { " (ended early)" }
       </small>
     </div>

@@ -19,7 +19,7 @@ pub view Payments(swap: ShownSwap) {
     <div class="pair">
       <div class="card stack agreed">
         <p class="eyebrow">"As agreed"</p>
-        <p>{agreement(swap.contribution, swap.years)}</p>
+        <p>{amount_and_term(swap.contribution, swap.years)}</p>
         <Months span={schedule.agreed} monthly={swap.contribution}/>
       </div>
       if swap_parts.has_ended_early(swap) {
@@ -40,7 +40,7 @@ pub view Payments(swap: ShownSwap) {
   </section>
 }
 
-fn agreement(monthly: Euros, years: Years?) -> Text {
+fn amount_and_term(monthly: Euros, years: Years?) -> Text {
   count = years else return "{euros(monthly)} a month, with no end."
   "{euros(monthly)} a month for {wording.years(count)}."
 }

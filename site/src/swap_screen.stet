@@ -3,15 +3,15 @@ import widgets/dialog
 import ../../src/carry_overs { CarryOver }
 import ../../src/listings { OwnListing }
 import ../../src/proposals
-import ../../src/swaps { Household, ShownSwap }
+import ../../src/swaps { ShownSwap }
 import ./bills { Bill }
-import ./cost_bars { CostBars, CostsCard }
+import ./cost_bars { CostsCard }
+import ./flats
 import ./layout { Shell }
 import ./office_swap { OfficesView }
 import ./swap_parts { History, HouseholdCard, Progress, Summary, SwapHeader, sides }
 import ./swap_payments { Payments }
-import ./wording
-import ./flats
+import ./yes_dialog
 
 view SwapScreen(id: Text) at "/swaps/{id}" in Shell {
   live swap = await Server.swaps.one(id)
@@ -83,13 +83,8 @@ view Answer(swap: ShownSwap, bill: Bill) {
 }
 
 fn accept(id: Text, bill: Bill) {
-  detail = wording.agreement_detail(
-    bill,
-    "You'll see each other's names and addresses, both flats leave the board, and the office is asked to approve.",
-  )
-  if await dialog.confirm(wording.agreement(bill.costs), detail: detail, accept: "Yes, I agree") {
-    await Server.proposals.accept(id)
-  }
+  what_follows = "You'll see each other's names and addresses, both flats leave the board, and the office is asked to approve."
+  if await yes_dialog.says_yes(bill, what_follows) { await Server.proposals.accept(id) }
 }
 
 fn call_off(id: Text) {
