@@ -10,19 +10,19 @@ import ./layout { Shell }
 import ./sentences
 import ./wording
 
-// A column sorts by its field, so `fit` is the row's place under "For you", and `fit_text` is
-// shown.
+// A column sorts by its field, so "For you" sorts by `for_you_place`, and shows `for_you_text`.
 data Row {
   id: Text,
   flat: Flat,
   district: Text,
   wants: Text,
-  fit: Text,
-  fit_text: Text,
+  for_you_place: Text,
+  for_you_text: Text,
   is_match: Bool,
 }
 
-Row is fields.Fields
+// People keep addresses such as /board?sort=fit, so that's still this column's name.
+Row is fields.Fields { for_you_place as "fit" }
 
 const columns = [
   data_table.column("district", "District", filter: true),
@@ -31,14 +31,17 @@ const columns = [
   data_table.column("flat.is_step_free", "Step-free", filter: true),
   data_table.column("flat.new_rent", "New rent"),
   data_table.column("wants", "They want", filter: true),
-  data_table.column("fit", "For you", searchable: false, also_shows: ["fit_text"]),
+  data_table.column("fit", "For you", searchable: false, also_shows: ["for_you_text"]),
 ]
 
 fn rows_for(offers: [Offer]) -> List<Row> {
   var places = Map<Text, Int>()
-  for place, offer in offers.sorted_by(it => fit_order(it.prospect)) { places[offer.id] = place }
+  for place, offer in offers.sorted_by(it => for_you_order(it.prospect)) {
+    places[offer.id] = place
+  }
+
   offers
-    .sorted_by(it => (distance(it.prospect), it.flat.rooms))
+    .sorted_by(it => (opening_order(it.prospect), it.flat.rooms))
     .map(offer => row_for(offer, places.get(offer.id) else panic("each has a place")))
 }
 
@@ -48,14 +51,15 @@ fn row_for(offer: Offer, place: Int) -> Row {
     flat: offer.flat,
     district: offer.flat.district.title,
     wants: wording.direction(offer.side),
-    fit: place.zero_pad(9),  // As a number, it would align the column to the right.
-    fit_text: wording.prospect(offer.prospect),
+    for_you_place: place.zero_pad(9),  // As a number, it would align the column to the right.
+    for_you_text: wording.prospect(offer.prospect),
     is_match: offer.prospect is :matches(_),
   }
 }
 
-// Matches go cheapest first, then the flats over budget nearest first, and then the rest by reason.
-fn fit_order(prospect: Prospect) -> (Int, Euros, Text) {
+// Once "For you" is pressed, matches go cheapest first, then the flats over budget nearest first,
+// and then the rest by reason.
+fn for_you_order(prospect: Prospect) -> (Int, Euros, Text) {
   match prospect {
     :matches(costs) => (0, costs.monthly(), "")
     :short_by(amount) => (1, amount, "")
@@ -64,8 +68,8 @@ fn fit_order(prospect: Prospect) -> (Int, Euros, Text) {
 }
 
 // Until a heading is pressed, matches come first, and then the flats that only money or its years
-// are in the way of.
-table distance(prospect: Prospect) -> Int {
+// are in the way of. Each group goes by its rooms.
+table opening_order(prospect: Prospect) -> Int {
   :matches(_)                                  => 0
   :short_by(_) or :blocked(:over_their_budget) => 1
   :blocked(:over_my_years) or :blocked(:over_their_years) => 1
@@ -122,7 +126,7 @@ view BoardScreen(
           "flat.is_step_free" => if row.flat.is_step_free { "Yes" } else { "No" }
           "flat.new_rent" => "{wording.euros(row.flat.new_rent)}"
           "fit" => <span class={if row.is_match { "badge success" } else { "muted" }}>
-            {row.fit_text}
+            {row.for_you_text}
           </span>
           else => "{@table.cell_text(row, field)}"
         }
