@@ -46,3 +46,13 @@ pub fn Span.has_any_from(self, month: Month) -> Bool {
 }
 
 pub fn Span.payment_count(self) -> Int? { @last.map(last => last - @first + 1) }
+
+// `actual` is what's left of the agreed months, if the contribution has been ended early.
+pub data Schedule { agreed: Span, actual: Span, office_reason: Text?, has_receiver_moved: Bool }
+
+pub fn Schedule.has_ended_early(self) -> Bool { @actual != @agreed }
+
+// Whether its receiver's moving again on this day would drop any of a contribution's months.
+pub fn Schedule.is_cut_by_move(self, day: time.Date) -> Bool {
+  @actual.has_any_from(first_from(day))
+}

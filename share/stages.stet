@@ -1,4 +1,5 @@
 // Where a listing or a swap has got to.
+import time
 
 // A listing is checked once the office has found its owner and its flat in the register.
 pub table Standing | is_checked: Bool | title: Str {
@@ -19,6 +20,10 @@ pub table Stage | holds_flats: Bool | was_agreed: Bool | title: Str    | summary
   lapsed        | false             | false            | "Lapsed"      | "This proposal lapsed, as a listing changed or left the board."
   called_off    | false             | true             | "Called off"  | "This swap was called off."
   declined      | false             | true             | "Declined"    | "The office has declined this swap."
+}
+
+pub fn Stage.is_handover_due(self, moving_day: time.Date?, today: time.Date) -> Bool {
+  self is :approved and moving_day is some(day) and day <= today
 }
 
 // What the office tells a household when it says no.

@@ -56,8 +56,9 @@ pub fn move_in(swap: Swap, today: time.Date) -> Move {
 pub fn carry_over(db: State, id: Str, swap: Swap, move: Move, today: time.Date) -> CarryOver? {
   if swap.stage is not :completed { return none }
   (payer_id, receiver_id) = (swap.terms.grower.member_id, swap.terms.downsizer.member_id)
-  span = try schedules.of(db, id, swap)?.actual
-  effect = if move.member_ids.has(receiver_id) and span.has_any_from(months.first_from(move.day)) {
+  schedule = try schedules.of(db, id, swap)
+  span = schedule.actual
+  effect = if move.member_ids.has(receiver_id) and schedule.is_cut_by_move(move.day) {
     Effect.ends
   } else if move.member_ids.has(payer_id) and span.has_any_from(months.of(today.year_month())) {
     Effect.still_owed

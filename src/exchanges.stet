@@ -68,7 +68,10 @@ export mutation complete(_: Staff, edit db: State, edit tx: Tx, seen: Seen<Posit
   if swap.stage is not :approved { fail calls.invalid("This swap has to be approved first.") }
   if swap.moving_day is some(day) {
     access.check_may_settle_move(db, tx, swap, day)
-    if berlin.date(tx.now) < day { fail calls.invalid("The moving day hasn't come yet.") }
+    if not swap.stage.is_handover_due(day, berlin.date(tx.now)) {
+      fail calls.invalid("The moving day hasn't come yet.")
+    }
+
     tell_payer(db, edit tx, swap.terms.downsizer.member_id, day)
     tell_payer(db, edit tx, swap.terms.grower.member_id, day)
   }

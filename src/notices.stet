@@ -89,11 +89,12 @@ fn is_outdated(db: State, notice: Notice, queued_at: Moment) -> Bool {
 }
 
 // A swap can return to a stage, and the clock can be set back, so neither of those is enough alone.
+// An early end is later news too, though it changes no stage and isn't a step in the history.
 fn has_moved_on(db: State, id: Str, stage: Stage, since: Moment) -> Bool {
   swap = db.swaps.get(id) else panic("no swap is ever deleted")
   swap.stage != stage
     or (swap.history.last() is some(step) and step.at > since)
-    or (schedules.of(db, id, swap) is some(schedule) and schedule.actual != schedule.agreed)
+    or (schedules.of(db, id, swap) is some(schedule) and schedule.has_ended_early())
 }
 
 fn subject(news: News) -> Text {
@@ -145,7 +146,6 @@ fn remind_office(edit db: State, edit tx: Tx) {
 fn office_has_work(db: State, today: time.Date) -> Bool {
   db.listings.all().values().any(listing => listing.standing is :unchecked)
     or db.swaps.all().values().any(swap => {
-      swap.stage is :agreed
-        or (swap.stage is :approved and swap.moving_day is some(day) and day <= today)
+      swap.stage is :agreed or swap.stage.is_handover_due(swap.moving_day, today)
     })
 }

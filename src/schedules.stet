@@ -1,12 +1,9 @@
 // The months in which a swap's contribution is paid.
 import time
-import ../share/months { Month, Span }
+import ../share/months { Month, Schedule, Span }
 import ./secrets
 import ./state { State }
 import ./swap_rows { Swap, Terms }
-
-// `actual` is what's left of the agreed months, if the contribution has been ended early.
-pub data Schedule { agreed: Span, actual: Span, office_reason: Text?, has_receiver_moved: Bool }
 
 // Returns none if the swap has no contribution, or no moving day.
 pub fn of(db: State, id: Str, swap: Swap) -> Schedule? {
@@ -66,7 +63,7 @@ pub fn would_end(db: State, id: Str, swap: Swap, day: time.Date) -> Bool {
     is_due(db, id, swap, soonest) and begins_on_or_after(soonest, day)
   }
 
-  schedule.actual.has_any_from(months.first_from(day))
+  schedule.is_cut_by_move(day)
 }
 
 // ## What the months have to be

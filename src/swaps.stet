@@ -5,11 +5,11 @@ import ../share/contacts { Contact }
 import ../share/costs { Costs }
 import ../share/homes { Flat }
 import ../share/money { Euros }
-import ../share/months { Years }
+import ../share/months { Schedule, Years }
 import ../share/stages { Stage }
 import ./access
 import ./account
-import ./schedules { Schedule }
+import ./schedules
 import ./state { State }
 import ./swap_rows { Party, Step, Swap }
 

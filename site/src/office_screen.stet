@@ -8,7 +8,6 @@ import ../../src/swaps { ShownSwap }
 import ./layout { Shell }
 import ./office_listings { ListingsTable, ListingToCheck }
 import ./office_payments { PaymentsList }
-import ./office_swap { is_handover_due }
 import ./office_swaps { SwapsTable, SwapsToDo }
 
 table Section | title: Str {
@@ -63,7 +62,7 @@ fn looking(entries: [ListedEntry], side: Side) -> Int {
 view ToDo(entries: List<ListedEntry>, swaps: List<ShownSwap>, today: time.Date) {
   live unchecked = entries.filter(listed => listed.entry.standing is :unchecked)
   live agreed = swaps.filter(swap => swap.stage is :agreed).reversed()
-  live due = swaps.filter(swap => is_handover_due(swap, today)).reversed()
+  live due = swaps.filter(swap => swap.stage.is_handover_due(swap.moving_day, today)).reversed()
 
   if @unchecked.is_empty() and @agreed.is_empty() and @due.is_empty() {
     <p class="empty">"Nothing is waiting for the office."</p>

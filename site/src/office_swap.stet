@@ -18,10 +18,6 @@ pub fn name_of(household: Household) -> Text { household.identity?.name else "" 
 
 pub fn title(swap: ShownSwap) -> Text { "{name_of(swap.downsizer)} and {name_of(swap.grower)}" }
 
-pub fn is_handover_due(swap: ShownSwap, today: time.Date) -> Bool {
-  swap.stage is :approved and swap.moving_day is some(day) and day <= today
-}
-
 pub view OfficesView(swap: ShownSwap) {
   <SwapHeader title={title(swap)} swap={swap}/>
   <Progress stage={swap.stage}/>
@@ -86,7 +82,7 @@ view Decisions(swap: ShownSwap) {
     <button class.primary={swap.stage is :agreed} on.click={@asking = :moving_day}>
       if swap.stage is :agreed { "Approve" } else { "Change the day" }
     </button>
-    if @today is some(today) and is_handover_due(swap, today) {
+    if @today is some(today) and swap.stage.is_handover_due(swap.moving_day, today) {
       <button class="primary" on.click={await record_handover()}>"Record the handover"</button>
     }
   </div>

@@ -17,10 +17,6 @@ pub fn is_my_turn(swap: ShownSwap) -> Bool { swap.stage is :proposed and swap.vi
 
 pub fn is_open(swap: ShownSwap) -> Bool { swap.stage is :proposed or swap.stage.holds_flats }
 
-pub fn has_ended_early(swap: ShownSwap) -> Bool {
-  swap.schedule is some(schedule) and schedule.actual != schedule.agreed
-}
-
 pub fn open_proposal(swaps: [ShownSwap], other_id: Str) -> ShownSwap? {
   swaps.first_where(swap => swap.stage is :proposed and sides(swap).1.id == other_id)
 }
@@ -54,7 +50,7 @@ pub view Summary(swap: ShownSwap) {
       " The moving day is {locale.date(day, :long)}."
     }
     if swap.stage is :declined { " {swap.office_note}" }
-    if has_ended_early(swap) {
+    if swap.schedule?.has_ended_early() == true {
       " The contribution ends earlier than was agreed, as you can see under Payments."
     }
   </p>
@@ -138,7 +134,7 @@ pub view SwapLine(swap: ShownSwap, bill: Bill) {
       <a href="/swaps/{swap.id}">{flats.title(theirs.flat)}</a>
       <small>
         "{euros(bill.after())} {sentences.difference(bill)}"
-        if has_ended_early(swap) { " (ended early)" }
+        if swap.schedule?.has_ended_early() == true { " (ended early)" }
       </small>
     </div>
     <StageBadge swap={swap}/>

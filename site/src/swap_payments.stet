@@ -3,7 +3,6 @@ import ../../share/money { Euros }
 import ../../share/months { Span, Years }
 import ../../src/swaps { ShownSwap }
 import ./end_early { EndEarly }
-import ./swap_parts
 import ./wording { euros }
 
 pub view Payments(swap: ShownSwap) {
@@ -22,7 +21,7 @@ pub view Payments(swap: ShownSwap) {
         <p>{amount_and_term(swap.contribution, swap.years)}</p>
         <Months span={schedule.agreed} monthly={swap.contribution}/>
       </div>
-      if swap_parts.has_ended_early(swap) {
+      if schedule.has_ended_early() {
         <div class="card stack actual">
           <p class="eyebrow">"Ended early"</p>
           if schedule.office_reason is some(reason) {
