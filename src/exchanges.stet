@@ -141,7 +141,7 @@ export mutation take_back(_: Staff, edit db: State, edit tx: Tx, seen: Seen<Decl
     else fail calls.invalid("A decline can only be taken back for 14 days.")
   seen.check_unchanged(decline)
   check_still_stands(db, id, swap)
-  lifecycle.agree(edit db, edit tx, id, Swap { ..swap, moving_day: none, office_note: "" })
+  lifecycle.take_back_decline(edit db, edit tx, id, swap)
 
   // No move is added or lost, so no payment changes.
   prove every member_id: Text {

@@ -17,14 +17,12 @@ pub fn propose(edit db: State, edit tx: Tx, terms: Terms) -> Text {
 }
 
 pub fn advance(edit db: State, edit tx: Tx, id: Str, swap: Swap, stage: Stage) {
-  db.swaps.put(id, swap.after(Step { stage, at: tx.now, by_id: tx.user_id }))
-  news: News = if swap.stage is :declined {
-    :decline_taken_back(id)
-  } else {
-    :swap_moved(id, stage)
-  }
+  save_step(edit db, tx, id, swap, stage)
+  tell_households(edit tx, swap.terms, :swap_moved(id, stage))
+}
 
-  tell_households(edit tx, swap.terms, news)
+fn save_step(edit db: State, tx: Tx, id: Str, swap: Swap, stage: Stage) {
+  db.swaps.put(id, swap.after(Step { stage, at: tx.now, by_id: tx.user_id }))
 }
 
 // Whoever took the step knows of it already.
@@ -36,16 +34,26 @@ fn tell_households(edit tx: Tx, terms: Terms, news: News) {
   }
 }
 
-// The second household says yes, or the office takes back a decline. That takes both flats off the
-// board.
+// The second household says yes.
 pub fn agree(edit db: State, edit tx: Tx, id: Str, swap: Swap) {
-  lapse_proposals(edit db, edit tx, swap.terms.downsizer.member_id, keep: id)
-  lapse_proposals(edit db, edit tx, swap.terms.grower.member_id, keep: id)
-  if not (is_current(db, swap.terms.downsizer) and is_current(db, swap.terms.grower)) {
+  clear_way_to_agree(edit db, edit tx, id, swap.terms)
+  advance(edit db, edit tx, id, swap, :agreed)
+}
+
+// The swap is agreed again, and waits for the office as if it hadn't decided.
+pub fn take_back_decline(edit db: State, edit tx: Tx, id: Str, declined: Swap) {
+  clear_way_to_agree(edit db, edit tx, id, declined.terms)
+  save_step(edit db, tx, id, Swap { ..declined, moving_day: none, office_note: "" }, :agreed)
+  tell_households(edit tx, declined.terms, :decline_taken_back(id))
+}
+
+// An agreement takes both flats off the board, so their other proposals lapse.
+fn clear_way_to_agree(edit db: State, edit tx: Tx, id: Str, terms: Terms) {
+  lapse_proposals(edit db, edit tx, terms.downsizer.member_id, keep: id)
+  lapse_proposals(edit db, edit tx, terms.grower.member_id, keep: id)
+  if not (is_current(db, terms.downsizer) and is_current(db, terms.grower)) {
     fail calls.invalid("One of the listings has changed since this was proposed.")
   }
-
-  advance(edit db, edit tx, id, swap, :agreed)
 }
 
 pub fn is_current(db: State, party: Party) -> Bool {

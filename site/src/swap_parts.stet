@@ -104,6 +104,11 @@ pub view HiddenAddress() {
   </div>
 }
 
+// Taking back a decline is saved like any agreement. It's the only step that can follow a decline.
+fn is_take_back(events: [Event], position: Int) -> Bool {
+  position > 0 and events[position - 1].stage is :declined
+}
+
 pub view History(events: List<Event>) {
   <section class="history">
     <h2>"What has happened"</h2>
@@ -111,11 +116,7 @@ pub view History(events: List<Event>) {
       for i, event in events key i {
         <li>
           <div>
-            if i > 0 and events[i - 1].stage is :declined {
-              "Decline taken back"
-            } else {
-              {event.stage.title}
-            }
+            if is_take_back(events, i) { "Decline taken back" } else { {event.stage.title} }
             if event.by is some(who) { " by {who}" }
           </div>
           <span class="muted">{locale.date_time(event.at)}</span>
