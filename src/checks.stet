@@ -78,7 +78,7 @@ export mutation confirm(_: Staff, edit db: State, edit tx: Tx, seen: Seen<Entry>
     fail calls.invalid("{account.name_of(db, other_id)} has already listed flat {number}.")
   }
 
-  if db.is_held(number) or db.is_in_agreed_swap(seen.value.id) {
+  if db.is_flat_in_agreed_swap(number) or db.is_in_agreed_swap(seen.value.id) {
     fail calls.invalid("Flat {number} is in an agreed swap.")
   }
 

@@ -161,7 +161,8 @@ export mutation take_back(_: Staff, edit db: State, edit tx: Tx, seen: Seen<Decl
 // The decline freed both households, so either may have gone on to something else.
 fn check_still_stands(db: State, id: Text, swap: Swap) {
   Terms { downsizer, grower, .. } = swap.terms
-  if db.is_held(downsizer.home.flat_number) or db.is_held(grower.home.flat_number) {
+  if db.is_flat_in_agreed_swap(downsizer.home.flat_number)
+      or db.is_flat_in_agreed_swap(grower.home.flat_number) {
     fail calls.invalid("One of the flats is now in another agreed swap.")
   }
 
@@ -173,7 +174,7 @@ fn check_still_stands(db: State, id: Text, swap: Swap) {
 
   // These share their words, so that the office can't tell whether there was a proposal.
   is_unchanged = lifecycle.is_current(db, downsizer) and lifecycle.is_current(db, grower)
-  if not is_unchanged or db.has_no_since(id, swap) {
+  if not is_unchanged or db.someone_said_no_since(id, swap) {
     fail calls.invalid(
       "Since the decline, either a listing has changed or left the board, or one household has said no to the other."
     )

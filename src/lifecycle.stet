@@ -85,10 +85,10 @@ spec fn only_lapsed(before: State, after: State) -> Bool {
 
 spec fn holds_the_same(before: State, after: State) -> Bool {
   (every number: Int {
-    secrets.is_taken(after, number) == secrets.is_taken(before, number)
+    secrets.is_flat_in_agreed_swap(after, number) == secrets.is_flat_in_agreed_swap(before, number)
   })
     and (every id: Text {
-      secrets.has_agreed(after, id) == secrets.has_agreed(before, id)
+      secrets.is_in_agreed_swap(after, id) == secrets.is_in_agreed_swap(before, id)
     })
 }
 

@@ -33,7 +33,7 @@ pub fn my_listing(user: User, a: State, b: State) -> ProofOnly<Bool> fails nothi
   proved require look_alike(user, a, b)
   claim result
 
-  proof same_held_member(user, a, b, user.id)
+  proof same_in_agreed_swap(user, a, b, user.id)
   same_outcome(a, b, db => listings.mine(user, db))
 }
 

@@ -128,9 +128,9 @@ proof fn same_shown_swaps(user: User, a: State, b: State, xs: [(Text, Swap)], ys
 
 // ## Counts
 
-proof fn same_held_member(user: User, a: State, b: State, member_id: Text) {
+proof fn same_in_agreed_swap(user: User, a: State, b: State, member_id: Text) {
   require look_alike(user, a, b), member_id == user.id or is_office(user)
-  claim secrets.has_agreed(a, member_id) == secrets.has_agreed(b, member_id)
+  claim secrets.is_in_agreed_swap(a, member_id) == secrets.is_in_agreed_swap(b, member_id)
 }
 
 // ## The board
@@ -378,7 +378,7 @@ proof fn same_listings(staff: Staff, a: State, b: State) {
   (xs, ys) = (access.all_listings(a, staff), access.all_listings(b, staff))
   line_up(xs, ys, (x, y) => x < y)
   prove every id: Text { a.is_in_agreed_swap(id) == b.is_in_agreed_swap(id) } by {
-    same_held_member(User.of_staff(staff), a, b, id)
+    same_in_agreed_swap(User.of_staff(staff), a, b, id)
   }
 }
 
@@ -400,7 +400,8 @@ proof fn same_obstacles(user: User, a: State, b: State, id: Text) {
 
 // Whether both states agree on the party's being in an agreed swap, and on its having moved since.
 spec fn same_freedom(a: State, b: State, id: Text, party: Party) -> Bool {
-  a.is_held(party.home.flat_number) == b.is_held(party.home.flat_number)
+  a.is_flat_in_agreed_swap(party.home.flat_number)
+      == b.is_flat_in_agreed_swap(party.home.flat_number)
     and (a.move_after(party.member_id, id) is none) == (b.move_after(party.member_id, id) is none)
 }
 

@@ -20,7 +20,7 @@ pub fn create(user: User, a: State, b: State, start: Tx, details: Details) -> Pr
   proved require look_alike(user, a, b)
   claim result
 
-  proof same_held_member(user, a, b, user.id)
+  proof same_in_agreed_swap(user, a, b, user.id)
   same_reply(a, b, start, (db, tx) => listings.create(user, edit db, edit tx, details))
 }
 
@@ -29,7 +29,7 @@ pub fn update(user: User, a: State, b: State, start: Tx, change: Edit<Details>) 
   proved require look_alike(user, a, b)
   claim result
 
-  proof same_held_member(user, a, b, user.id)
+  proof same_in_agreed_swap(user, a, b, user.id)
   prove identical(access.own_listing(a, user), access.own_listing(b, user))
   prove identical(access.own_contact(a, user), access.own_contact(b, user))
   same_reply(a, b, start, (db, tx) => listings.update(user, edit db, edit tx, change))
@@ -40,7 +40,7 @@ pub fn set_paused(user: User, a: State, b: State, start: Tx, is_paused: Bool) ->
   proved require look_alike(user, a, b)
   claim result
 
-  proof same_held_member(user, a, b, user.id)
+  proof same_in_agreed_swap(user, a, b, user.id)
   same_reply(a, b, start, (db, tx) => listings.set_paused(user, edit db, edit tx, is_paused))
 }
 
@@ -49,7 +49,7 @@ pub fn delete(user: User, a: State, b: State, start: Tx, seen: Seen<Details>) ->
   proved require look_alike(user, a, b)
   claim result
 
-  proof same_held_member(user, a, b, user.id)
+  proof same_in_agreed_swap(user, a, b, user.id)
   same_reply(a, b, start, (db, tx) => listings.delete(user, edit db, edit tx, seen))
 }
 
@@ -60,7 +60,7 @@ pub fn propose(user: User, a: State, b: State, now: Moment, seen: Seen<Offer>) -
   proved require look_alike(user, a, b)
   claim result
 
-  proof same_held_member(user, a, b, user.id)
+  proof same_in_agreed_swap(user, a, b, user.id)
   proof same_shown_offer(user, a, b, seen.value.id)
   proof same_proposals_today(user, a, b, now)
   proof same_proposal_times(user, a, b, seen.value.id, now)
@@ -116,9 +116,9 @@ pub fn confirm(staff: Staff, a: State, b: State, start: Tx, seen: Seen<Entry>) -
   proved require is_office(User.of_staff(staff)), look_alike(User.of_staff(staff), a, b)
   claim result
 
-  proof same_held_member(User.of_staff(staff), a, b, seen.value.id)
+  proof same_in_agreed_swap(User.of_staff(staff), a, b, seen.value.id)
   spec number = seen.value.flat_number
-  prove secrets.is_taken(a, number) == secrets.is_taken(b, number)
+  prove secrets.is_flat_in_agreed_swap(a, number) == secrets.is_flat_in_agreed_swap(b, number)
   prove a.listings.find(it => it.checked_flat, number)?.0
     == b.listings.find(it => it.checked_flat, number)?.0
   same_reply(a, b, start, (db, tx) => checks.confirm(staff, edit db, edit tx, seen))
@@ -135,7 +135,7 @@ pub fn send_back(
   proved require is_office(User.of_staff(staff)), look_alike(User.of_staff(staff), a, b)
   claim result
 
-  proof same_held_member(User.of_staff(staff), a, b, seen.value.id)
+  proof same_in_agreed_swap(User.of_staff(staff), a, b, seen.value.id)
   same_reply(a, b, start, (db, tx) => checks.send_back(staff, edit db, edit tx, seen, reason))
 }
 
@@ -149,7 +149,7 @@ pub fn delete_for_leaver(
   proved require is_office(User.of_staff(staff)), look_alike(User.of_staff(staff), a, b)
   claim result
 
-  proof same_held_member(User.of_staff(staff), a, b, seen.value.id)
+  proof same_in_agreed_swap(User.of_staff(staff), a, b, seen.value.id)
   same_reply(a, b, start, (db, tx) => checks.delete(staff, edit db, edit tx, seen))
 }
 

@@ -48,7 +48,7 @@ fn office_may_delete(before: State, after: State, tx: Tx, owner_id: Str) -> Bool
 
 // The office is ending that member's agreed swap.
 fn is_handover(before: State, after: State, tx: Tx, owner_id: Str) -> Bool {
-  is_office(tx) and is_held(before, owner_id) and not is_held(after, owner_id)
+  is_office(tx) and is_in_agreed_swap(before, owner_id) and not is_in_agreed_swap(after, owner_id)
 }
 
 // A check is of the facts that the office saw, so it doesn't carry over to any others.
@@ -97,11 +97,12 @@ pub fn agreed_addresses_stay(before: State, after: State, tx: Tx) -> Bool {
 
 // Both ends count, so a change can't edit a listing as it agrees a swap or calls one off.
 fn is_free(before: State, after: State, member_id: Str) -> Bool {
-  not is_held(before, member_id) and not is_held(after, member_id)
+  not is_in_agreed_swap(before, member_id) and not is_in_agreed_swap(after, member_id)
 }
 
-fn is_held(db: State, member_id: Str) -> Bool {
-  claim result == secrets.has_agreed(db, member_id)
+// The rules' own copy of `State.is_in_agreed_swap`.
+fn is_in_agreed_swap(db: State, member_id: Str) -> Bool {
+  claim result == secrets.is_in_agreed_swap(db, member_id)
 
   db.swaps.count_by(it => it.held_member, member_id) > 0
 }
@@ -237,7 +238,7 @@ pub fn noes_are_recorded(before: State, after: State, tx: Tx) -> Bool {
 pub fn nothing_comes_back_after_a_no(before: State, after: State) -> Bool {
   after.swaps.all_changes(before.swaps, (id, old_row, _) => {
     earlier = old_row else return true
-    earlier.stage is not :declined or not before.has_no_since(id, earlier)
+    earlier.stage is not :declined or not before.someone_said_no_since(id, earlier)
   })
 }
 

@@ -47,7 +47,7 @@ pub spec fn was_agreed(swap: Swap) -> Bool {
   swap.stage is :agreed | :approved | :completed | :called_off | :declined
 }
 
-pub spec fn has_agreed(db: State, member_id: Str) -> Bool {
+pub spec fn is_in_agreed_swap(db: State, member_id: Str) -> Bool {
   any id: Text {
     db.swaps.row(id) is some(swap) and is_agreed(swap) and is_party(swap, member_id)
   }
@@ -58,15 +58,15 @@ pub spec fn is_move_of(db: State, member_id: Str, id: Text) -> Bool {
 }
 
 // Whether either household of a declined swap has said no to the other since the decline.
-pub spec fn has_no_since(db: State, id: Text, declined: Swap) -> Bool {
+pub spec fn someone_said_no_since(db: State, id: Text, declined: Swap) -> Bool {
   any other_id: Text {
-    db.swaps.row(other_id) is some(other) and is_no_since(other_id, other, id, declined)
+    db.swaps.row(other_id) is some(other) and is_a_no_after_decline(other_id, other, id, declined)
   }
 }
 
 // The clock can be set back, so the ids count too. Two households can't propose again until their
 // swap is first declined.
-spec fn is_no_since(other_id: Text, other: Swap, id: Text, declined: Swap) -> Bool {
+spec fn is_a_no_after_decline(other_id: Text, other: Swap, id: Text, declined: Swap) -> Bool {
   is_pair(other, declined.terms.downsizer.member_id, declined.terms.grower.member_id)
     and other.stage is :turned_down | :withdrawn | :called_off
     and other.history.last() is some(no)
@@ -114,7 +114,7 @@ pub spec fn may_see_board(user: User, db: State) -> Bool {
   is_office(user) or checked_home(user, db) is not none
 }
 
-pub spec fn is_taken(db: State, flat_number: Int) -> Bool {
+pub spec fn is_flat_in_agreed_swap(db: State, flat_number: Int) -> Bool {
   any id: Text {
     db.swaps.row(id) is some(swap)
       and is_agreed(swap)
@@ -125,7 +125,7 @@ pub spec fn is_taken(db: State, flat_number: Int) -> Bool {
 
 pub spec fn on_offer(db: State, owner_id: Str) -> Home? {
   listing = try db.listings.row(owner_id)
-  is_free = not is_taken(db, listing.home.flat_number)
+  is_free = not is_flat_in_agreed_swap(db, listing.home.flat_number)
   if listing.standing is :on_board and is_free { listing.home } else { none }
 }
 
@@ -206,7 +206,7 @@ spec fn is_still_wanted(db: State, id: Text, declined: Swap) -> Bool {
   Terms { downsizer, grower, .. } = declined.terms
   on_offer(db, downsizer.member_id) == downsizer.home
     and on_offer(db, grower.member_id) == grower.home
-    and not has_no_since(db, id, declined)
+    and not someone_said_no_since(db, id, declined)
 }
 
 pub spec fn may_know_of(user: User, row: Swap?) -> Bool {
@@ -312,7 +312,7 @@ pub proof fn proposal_is_secret(user: User, a: State, b: State, id: Text, swap: 
     if is_office(user)
         and a.swaps.row(declined_id) is some(declined)
         and declined.stage is :declined {
-      not is_no_since(id, swap, declined_id, declined)
+      not is_a_no_after_decline(id, swap, declined_id, declined)
     }
   }
 
@@ -335,7 +335,8 @@ pub proof fn figures_are_secret(
   require identical(a.listings.row(owner_id), some(one)),
     identical(b.listings.row(owner_id), some(other))
   require user.id != owner_id, not is_office(user), have_no_swap(a, user, owner_id)
-  require not is_taken(a, one.home.flat_number), not is_taken(a, other.home.flat_number)
+  require not is_flat_in_agreed_swap(a, one.home.flat_number),
+    not is_flat_in_agreed_swap(a, other.home.flat_number)
   require one.standing == other.standing, one.home.flat == other.home.flat
   require other.home.wish
     == Wish { ..one.home.wish, aim: other.home.wish.aim, years: other.home.wish.years }

@@ -47,14 +47,16 @@ pub type State {
 
 pub State is store.Tables
 
-pub fn State.is_held(self, flat_number: Int) -> Bool {
-  claim result == secrets.is_taken(self, flat_number)
+// A swap counts as agreed until it's over, so also once it's approved. Two accounts can list one
+// flat, so this isn't the same as its owner's being in one.
+pub fn State.is_flat_in_agreed_swap(self, flat_number: Int) -> Bool {
+  claim result == secrets.is_flat_in_agreed_swap(self, flat_number)
 
   @swaps.count_by(it => it.held_flat, flat_number) > 0
 }
 
 pub fn State.is_in_agreed_swap(self, member_id: Str) -> Bool {
-  claim result == secrets.has_agreed(self, member_id)
+  claim result == secrets.is_in_agreed_swap(self, member_id)
 
   @swaps.count_by(it => it.held_member, member_id) > 0
 }
@@ -62,7 +64,7 @@ pub fn State.is_in_agreed_swap(self, member_id: Str) -> Bool {
 // A member's home, if others may propose a swap with it.
 pub fn State.home_on_offer(self, owner_id: Str) -> Home? {
   listing = try @listings.get(owner_id)
-  is_free = not @is_held(listing.home.flat_number)
+  is_free = not @is_flat_in_agreed_swap(listing.home.flat_number)
   if listing.standing is :on_board and is_free { listing.home } else { none }
 }
 
@@ -107,11 +109,15 @@ pub fn State.move_after(self, member_id: Text, swap_id: Text) -> Text? {
 }
 
 // Whether either household of a declined swap has said no to the other since the decline.
-pub fn State.has_no_since(self, id: Text, declined: Swap) -> Bool {
-  claim result == secrets.has_no_since(self, id, declined)
+pub fn State.someone_said_no_since(self, id: Text, declined: Swap) -> Bool {
+  claim result == secrets.someone_said_no_since(self, id, declined)
 
   pair = (declined.terms.downsizer.member_id, declined.terms.grower.member_id)
   is_first_decline = declined.history.count(step => step.stage is :declined) == 1
+
+  // The clock can be set back, so the ids count too. A swap with a greater id was proposed later,
+  // and these two couldn't propose again until this one was first declined. So a no to that swap
+  // came after the first decline, whatever its time. After a second, only the clock can tell.
   @swaps.all_with_key(it => it.pair, pair).to_list().any(((other_id, other)) => {
     other.stage is :turned_down | :withdrawn | :called_off
       and other.history.last() is some(no)

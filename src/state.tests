@@ -287,9 +287,9 @@ test "a swap doesn't come back after a household's no" {
   stage = each(Stage.withdrawn, Stage.turned_down, Stage.called_off, Stage.lapsed, Stage.declined)
   (who, later) = (each("helga", "emre", "clerk"), each(-1ms, 0ms, 1ms))
   other = moved_at(stage, an_hour_ago + later, who)
-  is_no_since = stage is not :lapsed | :declined and who != "clerk" and later >= 0ms
+  is_a_no_after_decline = stage is not :lapsed | :declined and who != "clerk" and later >= 0ms
   expect refusal_to_take_back(declined_at(an_hour_ago), "0", other)
-    == if is_no_since { some(not_after_a_no) } else { none }
+    == if is_a_no_after_decline { some(not_after_a_no) } else { none }
 }
 
 test "a no to a later swap counts whatever its time, unless the swap has come back since" {

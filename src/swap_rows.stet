@@ -47,7 +47,8 @@ pub fn Terms.is_between(self, one: Party, other: Party) -> Bool {
   (@downsizer == one and @grower == other) or (@downsizer == other and @grower == one)
 }
 
-// The `held` indexes have only the swaps that are agreed and not yet over.
+// The `held` indexes have only the swaps that are agreed and not yet over. They answer
+// `State.is_in_agreed_swap` and `State.is_flat_in_agreed_swap`.
 pub data SwapIndexes {
   member: store.Index<Text>,
   pair: store.Index<(Text, Text)>,  // the two members, each way round
