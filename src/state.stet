@@ -146,110 +146,191 @@ pub State is saved_state.Stored {
   staff_role = Role.staff.rank()  // The lowest rank for an export that takes `Staff`.
 
   // This runs after every change, whichever mutation, job or sign-up made it. If a rule is broken,
-  // nothing is saved. Each `proved require` shows that no change ever breaks that rule.
+  // nothing is saved.
   fn rules(before: State, after: State, edit tx: saved_state.Tx) {
     // A new table won't compile until it's listed here, which is a reminder to give it a rule.
     State { names: _, listings: _, contacts: _, swaps: _, early_ends: _ } = after
 
     tx.guard_rule("only staff can set someone else's name", rules.only_own_name(before, after, tx))
-
-    own_listing = rules.only_own_listing(before, after, tx)
-    kept_own_listing = tx.keeps_rule("only its owner can change what a listing says", own_listing)
-    proved require kept_own_listing
-
-    own_contact = rules.only_own_contact(before, after, tx)
-    kept_own_contact = tx.keeps_rule("only its owner can change an address", own_contact)
-    proved require kept_own_contact
-
-    checked = rules.office_checks_listings(before, after, tx)
-    kept_checked = tx.keeps_rule("a flat is on the board only as the office checked it", checked)
-    proved require kept_checked
-
-    frozen = rules.agreed_listings_stay(before, after, tx)
-    kept_frozen = tx.keeps_rule("a listing doesn't change while it's in an agreed swap", frozen)
-    proved require kept_frozen
-
-    settled = rules.agreed_addresses_stay(before, after, tx)
-    kept_settled = tx.keeps_rule("an address doesn't change while it's in an agreed swap", settled)
-    proved require kept_settled
-
-    handed_over = rules.only_handovers_delete(before, after)
-    kept_handed_over = tx.keeps_rule("a swap's listings go just at its handover", handed_over)
-    proved require kept_handed_over
-
-    in_order = rules.swaps_move_in_order(before, after, tx)
-    kept_in_order = tx.keeps_rule("each step of a swap is taken by the right person", in_order)
-    proved require kept_in_order
-
-    dated = rules.proposals_keep_their_time(before, after, tx)
-    kept_dated = tx.keeps_rule("a proposal keeps the time at which it was made", dated)
-    proved require kept_dated
-
-    in_peace = rules.nobody_is_pestered(before, after, tx)
-    kept_in_peace = tx.keeps_rule("nobody asks one household a fourth time in 30 days", in_peace)
-    proved require kept_in_peace
-
-    declines_dated = rules.declines_are_dated(before, after, tx)
-    kept_declines_dated = tx.keeps_rule("a decline is saved with its time", declines_dated)
-    proved require kept_declines_dated
-
-    in_time = rules.declines_are_taken_back_in_time(before, after, tx)
-    kept_in_time = tx.keeps_rule("a decline is only taken back within 14 days", in_time)
-    proved require kept_in_time
-
-    recorded = rules.noes_are_recorded(before, after, tx)
-    kept_recorded = tx.keeps_rule("a no is saved with its time, and who said it", recorded)
-    proved require kept_recorded
-
-    wanted = rules.nothing_comes_back_after_a_no(before, after)
-    kept_wanted = tx.keeps_rule("a swap doesn't come back after a household's no", wanted)
-    proved require kept_wanted
-
-    official = rules.only_office_writes_on_swaps(before, after, tx)
-    kept_official = tx.keeps_rule("only the office sets a moving day or gives a reason", official)
-    proved require kept_official
-
-    as_listed = rules.agreed_as_listed(before, after)
-    kept_as_listed = tx.keeps_rule("households agree to the listings as they stand", as_listed)
-    proved require kept_as_listed
-
-    by_office = rules.only_office_ends_early(before, after, tx)
-    kept_by_office =
-      tx.keeps_rule("only the office ends a contribution, and not their own", by_office)
-    proved require kept_by_office
-
-    sooner = rules.ends_only_come_sooner(before, after, tx)
-    kept_sooner = tx.keeps_rule("a last month only moves earlier, and not into the past", sooner)
-    proved require kept_sooner
-
-    impartial = rules.payers_leave_it_to_colleagues(before, after, tx)
-    kept_impartial = tx.keeps_rule("nobody settles a move that shortens what they pay", impartial)
-    proved require kept_impartial
-
-    // No step at all ends the payments of whoever takes it. This is only proved, and never runs.
-    proved require rules.keeps_payments_of(before, after, tx.user_id)
+    keep_listing_rules(before, after, edit tx)
+    keep_agreement_rules(before, after, edit tx)
+    keep_office_rules(before, after, edit tx)
+    keep_payment_rules(before, after, edit tx)
   }
 
-  // These are proved too, and a release tests them on the rows that it starts with.
+  // These are rules about the rows themselves, so a release also tests the rows that it starts
+  // with.
   fn invariants(before: State, after: State, edit checks: saved_state.Checks) {
-    paired = rules.listings_have_addresses(before, after)
-    kept_paired = checks.keeps_rule("an address is kept just as long as its listing", paired)
-    proved require kept_paired
+    // Rule 4
+    listings_have_addresses = checks.keeps_rule(
+      "an address is kept just as long as its listing",
+      rules.listings_have_addresses(before, after),
+    )
+    proved require listings_have_addresses
 
-    fair = rules.contributions_are_fair(before, after)
-    kept_fair = checks.keeps_rule("a contribution is the least that satisfies both", fair)
-    proved require kept_fair
+    // Rules 1 and 2
+    contributions_are_fair = checks.keeps_rule(
+      "a contribution is the least that satisfies both",
+      rules.contributions_are_fair(before, after),
+    )
+    proved require contributions_are_fair
 
-    short = rules.terms_are_short_enough(before, after)
-    kept_short = checks.keeps_rule("a term is no longer than its payer would pay", short)
-    proved require kept_short
+    // Rule 2
+    terms_are_short_enough = checks.keeps_rule(
+      "a term is no longer than its payer would pay",
+      rules.terms_are_short_enough(before, after),
+    )
+    proved require terms_are_short_enough
 
-    suited = rules.flats_suit(before, after)
-    kept_suited = checks.keeps_rule("each flat suits the household that would move in", suited)
-    proved require kept_suited
+    // Rule 3
+    flats_suit = checks.keeps_rule(
+      "each flat suits the household that would move in",
+      rules.flats_suit(before, after),
+    )
+    proved require flats_suit
 
-    once = rules.one_agreed_swap_per_flat(before, after)
-    kept_once = checks.keeps_rule("a flat is in only one agreed swap", once)
-    proved require kept_once
+    // Rule 10
+    one_agreed_swap_per_flat = checks.keeps_rule(
+      "a flat is in only one agreed swap",
+      rules.one_agreed_swap_per_flat(before, after),
+    )
+    proved require one_agreed_swap_per_flat
   }
+}
+
+// ## The rules of every change
+// The numbers are those in NOTES.md, and rules.stet has the tests. `keeps_rule` makes a test as the
+// server runs, and `proved require` shows that no change ever fails it.
+
+fn keep_listing_rules(before: State, after: State, edit tx: saved_state.Tx) {
+  // Rule 4
+  only_own_listing = tx.keeps_rule(
+    "only its owner can change what a listing says",
+    rules.only_own_listing(before, after, tx),
+  )
+  proved require only_own_listing
+
+  // Rule 4
+  only_own_contact =
+    tx.keeps_rule("only its owner can change an address", rules.only_own_contact(before, after, tx))
+  proved require only_own_contact
+
+  // Rule 5, and 15 for their own listing
+  office_checks_listings = tx.keeps_rule(
+    "a flat is on the board only as the office checked it",
+    rules.office_checks_listings(before, after, tx),
+  )
+  proved require office_checks_listings
+
+  // Rule 6
+  agreed_listings_stay = tx.keeps_rule(
+    "a listing doesn't change while it's in an agreed swap",
+    rules.agreed_listings_stay(before, after, tx),
+  )
+  proved require agreed_listings_stay
+
+  // Rule 6
+  agreed_addresses_stay = tx.keeps_rule(
+    "an address doesn't change while it's in an agreed swap",
+    rules.agreed_addresses_stay(before, after, tx),
+  )
+  proved require agreed_addresses_stay
+
+  // Rule 6
+  only_handovers_delete = tx.keeps_rule(
+    "a swap's listings go just at its handover",
+    rules.only_handovers_delete(before, after),
+  )
+  proved require only_handovers_delete
+}
+
+fn keep_agreement_rules(before: State, after: State, edit tx: saved_state.Tx) {
+  // Rules 7, 8, 12 and 13, and 15 for their own swap
+  swaps_move_in_order = tx.keeps_rule(
+    "each step of a swap is taken by the right person",
+    rules.swaps_move_in_order(before, after, tx),
+  )
+  proved require swaps_move_in_order
+
+  // Rule 7
+  agreed_as_listed = tx.keeps_rule(
+    "households agree to the listings as they stand",
+    rules.agreed_as_listed(before, after),
+  )
+  proved require agreed_as_listed
+
+  // Rule 11 goes by this time.
+  proposals_keep_their_time = tx.keeps_rule(
+    "a proposal keeps the time at which it was made",
+    rules.proposals_keep_their_time(before, after, tx),
+  )
+  proved require proposals_keep_their_time
+
+  // Rule 11
+  nobody_is_pestered = tx.keeps_rule(
+    "nobody asks one household a fourth time in 30 days",
+    rules.nobody_is_pestered(before, after, tx),
+  )
+  proved require nobody_is_pestered
+}
+
+fn keep_office_rules(before: State, after: State, edit tx: saved_state.Tx) {
+  // Rule 12
+  only_office_writes_on_swaps = tx.keeps_rule(
+    "only the office sets a moving day or gives a reason",
+    rules.only_office_writes_on_swaps(before, after, tx),
+  )
+  proved require only_office_writes_on_swaps
+
+  // Rule 13 goes by this time.
+  declines_are_dated =
+    tx.keeps_rule("a decline is saved with its time", rules.declines_are_dated(before, after, tx))
+  proved require declines_are_dated
+
+  // Rule 13
+  declines_are_taken_back_in_time = tx.keeps_rule(
+    "a decline is only taken back within 14 days",
+    rules.declines_are_taken_back_in_time(before, after, tx),
+  )
+  proved require declines_are_taken_back_in_time
+
+  // Rule 14 goes by this step.
+  noes_are_recorded = tx.keeps_rule(
+    "a no is saved with its time, and who said it",
+    rules.noes_are_recorded(before, after, tx),
+  )
+  proved require noes_are_recorded
+
+  // Rule 14
+  nothing_comes_back_after_a_no = tx.keeps_rule(
+    "a swap doesn't come back after a household's no",
+    rules.nothing_comes_back_after_a_no(before, after),
+  )
+  proved require nothing_comes_back_after_a_no
+}
+
+fn keep_payment_rules(before: State, after: State, edit tx: saved_state.Tx) {
+  // Rule 17, and 15 for their own contribution
+  only_office_ends_early = tx.keeps_rule(
+    "only the office ends a contribution, and not their own",
+    rules.only_office_ends_early(before, after, tx),
+  )
+  proved require only_office_ends_early
+
+  // Rule 17
+  ends_only_come_sooner = tx.keeps_rule(
+    "a last month only moves earlier, and not into the past",
+    rules.ends_only_come_sooner(before, after, tx),
+  )
+  proved require ends_only_come_sooner
+
+  // Rule 15, for their receiver's next move
+  payers_leave_it_to_colleagues = tx.keeps_rule(
+    "nobody settles a move that shortens what they pay",
+    rules.payers_leave_it_to_colleagues(before, after, tx),
+  )
+  proved require payers_leave_it_to_colleagues
+
+  // Rule 15: no step at all ends the payments of whoever takes it. This is proved, and never runs.
+  proved require rules.keeps_payments_of(before, after, tx.user_id)
 }
