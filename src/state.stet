@@ -156,6 +156,10 @@ pub State is saved_state.Stored {
     keep_agreement_rules(before, after, edit tx)
     keep_office_rules(before, after, edit tx)
     keep_payment_rules(before, after, edit tx)
+
+    // Rule 15: no step at all ends the payments of whoever takes it. This is proved, and never
+    // runs. A line of this kind here also passes those of the four helpers on to each change.
+    proved require rules.keeps_payments_of(before, after, tx.user_id)
   }
 
   // These are rules about the rows themselves, so a release also tests the rows that it starts
@@ -330,7 +334,4 @@ fn keep_payment_rules(before: State, after: State, edit tx: saved_state.Tx) {
     rules.payers_leave_it_to_colleagues(before, after, tx),
   )
   proved require payers_leave_it_to_colleagues
-
-  // Rule 15: no step at all ends the payments of whoever takes it. This is proved, and never runs.
-  proved require rules.keeps_payments_of(before, after, tx.user_id)
 }
