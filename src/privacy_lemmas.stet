@@ -382,6 +382,29 @@ proof fn same_listings(staff: Staff, a: State, b: State) {
   }
 }
 
+// ## The handover
+
+// The listings go only if this was each household's one agreed swap.
+proof fn same_other_swaps(user: User, a: State, b: State, id: Text) {
+  require is_office(user), look_alike(user, a, b)
+  claim if a.swaps.row(id) is some(x) and b.swaps.row(id) is some(y) and x.stage is :approved {
+    secrets.same_swap(user, x, y)
+  }
+
+  claim every member_id: Text {
+    is_in_another(a, id, member_id) == is_in_another(b, id, member_id)
+  }
+}
+
+spec fn is_in_another(db: State, id: Text, member_id: Text) -> Bool {
+  any other_id: Text {
+    other_id != id
+      and db.swaps.row(other_id) is some(swap)
+      and swap.stage is :agreed | :approved
+      and swap.terms.involves(member_id)
+  }
+}
+
 // ## Taking back a decline
 
 proof fn same_obstacles(user: User, a: State, b: State, id: Text) {

@@ -210,6 +210,7 @@ pub fn complete(
   }
 
   proof same_interest(User.of_staff(staff), a, b, start.user_id, seen.value.id)
+  proof same_other_swaps(User.of_staff(staff), a, b, seen.value.id)
   same_reply(a, b, start, (db, tx) => exchanges.complete(staff, edit db, edit tx, seen))
 }
 
