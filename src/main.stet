@@ -40,8 +40,8 @@ fn main() {
     earlier_pages.remember(edit page, database.upload_folder().path)
     people.add_first_admin()
 
-    // Up to four cores serve requests. They share what's provided above, and each has its own
-    // copy of anything that's created inside this call (stet doc SERVICE.cores).
+    // Up to four cores serve requests. They share the store and the page, and each has its own
+    // router.
     cores.each(config.core_count(port), _ => {
       http.serve(
         host,
