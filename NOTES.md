@@ -4,43 +4,44 @@
 None.
 
 ## Rules that always hold
+Each ends with the file and the function where its check is. src/state.stet calls those in `rules`, under these same numbers.
 
 ### Matching
-1. The suggested contribution is the smallest amount, possibly zero, that gives the downsizer their saving for as long as it runs. So meanwhile nobody pays more for a smaller flat, and nobody gets more than their new rent.
-2. The growing household's new rent plus the contribution is never over its budget, and the term is never longer than it would pay. If either would be, there's no match.
-3. A swap pairs a downsizer with a growing household that has fewer rooms. Each flat has the rooms that its new household asked for, and is step-free if they need that.
+1. The suggested contribution is the smallest amount, possibly zero, that gives the downsizer their saving for as long as it runs. So meanwhile nobody pays more for a smaller flat, and nobody gets more than their new rent. (`rules.contributions_are_fair`, `contribution.suggest`)
+2. The growing household's new rent plus the contribution is never over its budget, and the term is never longer than it would pay. If either would be, there's no match. (`rules.contributions_are_fair`, `rules.terms_are_short_enough`, `matching.fit`)
+3. A swap pairs a downsizer with a growing household that has fewer rooms. Each flat has the rooms that its new household asked for, and is step-free if they need that. (`rules.flats_suit`, `matching.fit`)
 
 ### Listings
-4. Only you can change what your listing says, and nobody but you can delete it while your account is enabled, except by the handover. Your address is kept just as long as your listing.
-5. Only the office lets a listing onto the board, and a flat's facts and rents are there only as it last checked them.
-6. A listing, with its address and phone number, can't be changed, paused or deleted while it's in an agreed swap. The handover deletes both listings.
+4. Only you can change what your listing says, and nobody but you can delete it while your account is enabled, except by the handover. Your address is kept just as long as your listing. (`rules.only_own_listing`, `rules.only_own_contact`, `rules.listings_have_addresses`)
+5. Only the office lets a listing onto the board, and a flat's facts and rents are there only as it last checked them. (`rules.office_checks_listings`)
+6. A listing, with its address and phone number, can't be changed, paused or deleted while it's in an agreed swap. The handover deletes both listings. (`rules.agreed_listings_stay`, `rules.agreed_addresses_stay`, `rules.only_handovers_delete`)
 
 ### Agreeing
-7. A swap is agreed only when each household has said yes itself, to the listings as they stand.
-8. Once a swap is proposed, its flats, rents, contribution and term never change, even if it comes back after a decline. You're never listed as paying another amount, or for more months, than you saw when you said yes.
-9. Before you say yes, you're shown what you'd pay in all, with your earlier contributions.
-10. A flat is in only one agreed swap at a time, even if two accounts list it.
-11. Nobody makes a fourth proposal to the same account within 30 days (720 hours). Each counts however it ended, and editing, deleting or relisting resets nothing.
+7. A swap is agreed only when each household has said yes itself, to the listings as they stand. (`rules.swaps_move_in_order`, `rules.agreed_as_listed`)
+8. Once a swap is proposed, its flats, rents, contribution and term never change, even if it comes back after a decline. You're never listed as paying another amount, or for more months, than you saw when you said yes. (`rules.swaps_move_in_order`, `proposals.meaning_of_yes`, `payments.due_in`)
+9. Before you say yes, you're shown what you'd pay in all, with your earlier contributions. (`yes_dialog.says_yes`, `second_swaps.tests`)
+10. A flat is in only one agreed swap at a time, even if two accounts list it. (`rules.one_agreed_swap_per_flat`)
+11. Nobody makes a fourth proposal to the same account within 30 days (720 hours). Each counts however it ended, and editing, deleting or relisting resets nothing. (`rules.nobody_is_pestered`)
 
 ### The office
-12. Only the office approves or declines a swap and sets its moving day, and only after both households have agreed.
-13. Only the office takes back a decline, within 14 days (336 hours) of it. No other way in which a swap has ended can be taken back.
-14. A swap never comes back if either household has turned down, withdrawn or called off any swap between the two since its decline.
-15. Nobody in the office decides their own case. They can't check their own listing, decide on their own swap, take back its decline or end its contribution. No step of theirs ends their own payments early, so they can't approve a swap, change its day or record its handover if that moving day would shorten a contribution that they pay. They're told that a colleague has to.
+12. Only the office approves or declines a swap and sets its moving day, and only after both households have agreed. (`rules.swaps_move_in_order`, `rules.only_office_writes_on_swaps`)
+13. Only the office takes back a decline, within 14 days (336 hours) of it. No other way in which a swap has ended can be taken back. (`rules.swaps_move_in_order`, `rules.declines_are_taken_back_in_time`)
+14. A swap never comes back if either household has turned down, withdrawn or called off any swap between the two since its decline. (`rules.nothing_comes_back_after_a_no`)
+15. Nobody in the office decides their own case. They can't check their own listing, decide on their own swap, take back its decline or end its contribution. No step of theirs ends their own payments early, so they can't approve a swap, change its day or record its handover if that moving day would shorten a contribution that they pay. They're told that a colleague has to. (`rules.office_checks_listings`, `rules.swaps_move_in_order`, `rules.only_office_ends_early`, `rules.payers_leave_it_to_colleagues`, `rules.keeps_payments_of`)
 
 ### Payments
-16. A completed swap's contribution is listed exactly once for each month of its term, and in no other, unless the office ends it early or its receiver completes another swap. Disabling an account changes no payment.
-17. Only the office ends a contribution early, with a reason. The last month that it names is the current one in Berlin or later, and earlier than the last month so far.
+16. A completed swap's contribution is listed exactly once for each month of its term, and in no other, unless the office ends it early or its receiver completes another swap. Disabling an account changes no payment. (`payments.due_in`, `schedules.of`)
+17. Only the office ends a contribution early, with a reason. The last month that it names is the current one in Berlin or later, and earlier than the last month so far. (`rules.only_office_ends_early`, `rules.ends_only_come_sooner`)
 
 ### Who sees what
-18. Your address and phone number appear only while you're in a swap that both have agreed to, and only to the other household and the office.
-19. Other members don't see your name, email address or flat number until you've both agreed.
-20. Nobody else is shown your budget or the longest you'd pay, and no other member is shown your current rent or your saving. Another household can still work out your figure from its matches, with no limit on its tries, and the listing form says so.
-21. A proposal is seen only by its two households, and nobody else can tell that there is one. If a no keeps a decline from being taken back, the office is refused in the same words as for a changed listing, and isn't told which it was, or whose.
-22. Only its two households and the office see a swap's payments, so a new partner learns nothing of an earlier contribution. The office's list has no address, saving or budget. Of a receiver's next swap, the payer learns only that they've moved, and so which month is the last.
+18. Your address and phone number appear only while you're in a swap that both have agreed to, and only to the other household and the office. (`secrets.address_is_secret`)
+19. Other members don't see your name, email address or flat number until you've both agreed. (`secrets.name_is_secret`)
+20. Nobody else is shown your budget or the longest you'd pay, and no other member is shown your current rent or your saving. Another household can still work out your figure from its matches, with no limit on its tries, and the listing form says so. (`secrets.figures_are_secret`)
+21. A proposal is seen only by its two households, and nobody else can tell that there is one. If a no keeps a decline from being taken back, the office is refused in the same words as for a changed listing, and isn't told which it was, or whose. (`secrets.proposal_is_secret`, `secrets.same_way_back`)
+22. Only its two households and the office see a swap's payments, so a new partner learns nothing of an earlier contribution. The office's list has no address, saving or budget. Of a receiver's next swap, the payer learns only that they've moved, and so which month is the last. (`secrets.early_end_is_secret`, `secrets.others_swap_is_secret`)
 
 ### Mail
-23. Your emails about a swap go out in the order of events, and one person's undeliverable mail holds up nobody else's.
+23. Your emails about a swap go out in the order of events, and one person's undeliverable mail holds up nobody else's. (`notices.send_queued`, `notices.tests`)
 
 ## Other rules that a user would notice
 
