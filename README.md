@@ -1,118 +1,89 @@
 # Smaller Flat, Smaller Rent
 
-A swap board for a Berlin housing cooperative. Members list their flat, and say what they need to save or the most that they can spend. The app finds direct swaps, and works out the smallest monthly contribution that lets the downsizer pay less without breaking the other household's budget. Both households agree to the figure and its term, then see each other's address, and the office approves the exchange. If it declines, it can take that back for 14 days. After the handover, the office gets a list of who pays whom in each month. The app moves no money.
+This is a swap board for a Berlin housing cooperative. An old lease on four rooms can cost less than a new one on two, so people who'd like less space stay where they are. The app pairs such a *downsizer* with a *growing household*, and works out the smallest monthly *contribution* from the growing household that lets the downsizer pay less than today.
 
-NOTES.md has the rules, and what the cooperative has decided.
+Members list their flats, and the cooperative's office checks each listing. Two households that match agree to the contribution and to how long it runs, and only then see each other's address. The office approves the swap and later records the handover. From then on, it has a list of who pays whom in each month. The app moves no money.
 
-## Starting it
-It's written in Stet, and its tests and `stet run --watch` need Node 22.15 or later.
+## Try a swap
+
+The app is written in Stet. You need `stet`, and Node 22.15 or later. Start the server from this folder:
 
     ADMIN_EMAIL=office@example.com ADMIN_PASSWORD=choose-a-password stet run --watch
 
-Open http://127.0.0.1:8081. Emails, such as the code to join, are printed instead of sent. It also starts with no settings, but then there's no office to let a listing onto the board.
+When it has been built, open http://127.0.0.1:8081. The two settings make an account for the office. Emails are printed in the terminal instead of being sent, and the data is saved in data/. You'll play three people, so press the "Sign out" icon at the top right to change from one to the next.
 
-To try a swap, create two accounts, and list a flat for each. Sign in as the office and put both on the board, and each then sees the other under Matches. On the People screen, an admin gives colleagues the office's role. Admins can demote or disable each other.
+1. Press "Create an account", and join as Helga, with helga@example.com and the password `a-password`. Copy the code from the terminal, and press "Join" again.
+2. Press "List your flat", fill in Helga's column below, and press "Send to the office".
+3. Do both steps again as Emre, with emre@example.com.
 
-    stet prove              # proves the claims
-    stet test --scripts     # runs the tests, and opens the built server's page in Chromium
-    stet accept             # records the saved types, after they change
+| | Helga | Emre |
+|---|---|---|
+| District | Pankow | Pankow |
+| Rooms | 4 | 2 |
+| Size in m² | 96 | 54 |
+| Floor | 1 | 1 |
+| Your current rent | 620 | 690 |
+| Rent for a new occupant | 980 | 720 |
+| What you need | Less space | More space |
+| Fewest rooms you'd take | 2 | 3 |
+| Saving you need | 50 | |
+| How long you need the saving | 5 years | |
+| Most you can spend | | 1250 |
+| Longest you'd pay | | 10 years |
+| Street and house number | Florastraße 1 | Florastraße 2 |
+| Postcode | 13187 | 13187 |
+| Flat number on your lease | 1 | 2 |
 
-## What's proved
-For any two listings (src/matching.stet, share/contribution.stet):
-- They match exactly when the flats suit each other and some contribution satisfies both, for a term that's no longer than the growing household would pay. A zero contribution needs no term. The suggested one is the smallest that gives the downsizer their saving, and keeps the other household within its budget.
-- While the contribution runs, the downsizer never pays more than their current rent, and never gets more than their new rent.
+4. Sign in as office@example.com, with `choose-a-password`, and press "Put on the board" for both listings.
+5. Sign in as Emre. Open his match, "4 rooms in Pankow", and press "Propose this swap" and "Yes, I agree".
+6. Sign in as Helga. Open "2 rooms in Pankow", and press "Agree" and "Yes, I agree". She now sees Emre's address.
+7. Sign in as the office. Open "Helga and Emre", press "Approve", give today or a later day, and press "Approve for that day".
 
-Both count just this swap. A household that still pays a contribution from an earlier one can end up over its budget, and one that loses an earlier contribution by moving can end up paying more. Its page tells it so before it says yes, which is only tested.
+The page now says "The contribution is **€150 a month,** from Emre to Helga", which comes to €9,000 in five years. Helga wants to pay €620 − €50 = €570, and Emre's flat would cost her €720, so €150 is missing. Emre pays €980 + €150 = €1,130, which is within his €1,250.
 
-For what's shown and agreed to (src/board.stet, src/swaps.stet, src/proposals.stet):
-- The board has every other flat that's on offer. A member with a checked listing is sent a match just when there is one, with the right contribution, term and rents.
-- They're told of a no instead, just when that household has turned down these very listings and neither has proposed since.
-- A swap's details have the contribution, the term and the rents that were saved.
-- A proposal passes its checks only with the flat, the contribution and the term that the member's page sent. That the page showed those, and that they're what is then saved, is only tested.
+## What's proved, and what's only tested
 
-For payments (src/schedules.stet, src/payments.stet):
-- A contribution is due from the first month that begins on or after the moving day, for twelve months in each year of its term, and in no other month.
-- It stops sooner in just two cases: after a last month that the office has named, or before the first month of the next swap that its receiver completed. "Next" goes by when the swaps were proposed. That their handovers come in that order is only tested.
-- Nobody has more payments than twelve for each year that was agreed.
-- A month's list has each completed swap that's due in it exactly once, and no other, with the amount that was agreed and the right names as payer and receiver. It goes by the handovers recorded so far, so a late one can change the list for a past month.
-- When the office ends a contribution, that drops just its months after the one that's named. It brings none back, and changes no other swap's.
+A proof covers every possible input, and a test covers just those that it tries. `stet prove` runs the proofs, and `stet test --scripts` runs the tests, one of which types in the example above. NOTES.md has the rules in full, and says where each is checked.
 
-For every change that the server can save (src/rules.stet). These are also checked on each change as it runs. "Their own" goes by the account, so it doesn't stop an admin who invites a second address of theirs to the office.
-- A swap's contribution is that smallest amount, its term is no longer than its payer would pay, each flat suits the household that would move in, and its terms never change.
-- A swap is proposed by one of its households and agreed by the other, while both listings are on the board and say what the swap says.
-- Only the office takes back a decline, within 336 hours of it, and never for their own swap. Both listings still have to be on the board and say what the swap says. Neither household is asked again, but no swap comes back if either has turned down, withdrawn or called off a swap between the two since the decline. For a swap that was proposed earlier, or after a second decline, "since" goes by the server's clock. A swap that ended in any other way stays ended.
-- No account makes a proposal to another if it has made three to them in the last 720 hours, and the time of a proposal never changes.
-- A flat number is in only one agreed swap at a time. That the number is the right one rests on the office's check.
-- While a swap is agreed or approved, its households can't change, pause or delete their listings, addresses or phone numbers. The office can only take such a listing off the board, or delete it at the handover.
-- Only the office approves a swap, sets its moving day or gives a reason, and never for their own. It approves only once both have agreed. Only the office lets a listing onto the board, and never their own.
-- A listing stays checked only while its flat number, district, rooms, area, floor, step-free access, balcony and both rents stay the same.
-- Only its owner can change a listing's flat, rents, wishes, email or address. A handover deletes both listings, and an address goes whenever its listing does.
-- Only the office names a contribution's last month, with a reason, once its swap is completed, and never for their own. That month is never in the past, is earlier than any that it named before, and can't be taken back. Working out the current month in Berlin is only tested.
-- Nobody approves a swap, changes its day or records its handover if that moving day would shorten a contribution that they pay. And no change at all drops a month from the payments of whoever makes it, which is proved but not checked as it runs.
-- Apart from a handover, only its owner can delete a listing, or the office while that account is disabled.
+**The figures.** It's proved that two listings match exactly when each flat suits the other household, and some contribution satisfies both for a term that the payer accepts. The suggested contribution is the smallest such amount. A member is sent just those matches, apart from any household whose no to them still stands. A swap's amount, term and rents never change once it's proposed. These proofs count only the one swap. What a household would pay with its earlier contributions, the totals and the warnings are only tested. So is the board's reason for a flat that doesn't match, and that what a member saw is what's saved when they say yes.
 
-For saving, checking and deleting a listing (src/listings.stet, src/checks.stet):
-- A save that changes none of the facts above leaves a checked listing on the board, or paused, as it was.
-- A check goes through only if the flat, its number and its rents are those that the office's page sent. That the page shows them is only tested.
-- The office's deletion removes that listing and its address, and changes no swap and no other listing.
+**The steps of a swap.** It's proved that a swap is agreed only when both households have said yes to their listings as they stand, and that a flat number is in only one agreed swap. Only the office lets a listing onto the board, approves a swap or takes back a decline, and never their own. A decline is only taken back within 14 days, and not if either household has since said no to the other, where "since" may rest on the server's clock. Nobody else can change what your listing says, and its facts are on the board only as the office checked them. Nobody proposes to one account a fourth time in 30 days. The server also checks these rules on every change, and saves nothing that breaks one.
 
-For taking back a decline (src/exchanges.stet):
-- The same swap is agreed again, with the same contribution and term, and with no moving day or reason. Its history gains one step and loses none.
-- It goes through only if neither household has completed a swap that was proposed later.
+Those proofs say that no wrong step is saved. That a right one succeeds is only tested, as are the lapsing of proposals, the other limits on proposing and the rules for a moving day. One more rule, that only the office can set someone else's name, is checked on every change and isn't proved.
 
-For who sees what (src/privacy.stet, src/privacy_writes.stet). When someone reads or changes the board, a listing, a swap or its payments, the answer depends only on what src/secrets.stet lets them know. So apart from what can be worked out, as listed below, no answer or refusal gives away:
-- an address or a phone number, except to its owner, and to the other household and the office while a swap is agreed or approved;
-- a name, an email address or a flat number to another member, before both have agreed;
-- a current rent or a saving to another member, or a budget or the longest that a household would pay to anyone else;
-- a proposal, or even that there is one, to anyone but its two households, until it's agreed;
-- a swap's payments, or why they ended, to anyone but its two households and the office. That includes a later partner of either;
-- anything of a receiver's next swap to their payer, apart from the months that it ends.
+**The payments.** It's proved that a month's list has each completed swap that's due in it exactly once, and no other, with the agreed amount and the right payer and receiver. A contribution is due for the months of its term. It stops sooner only if the office ends it, or if its receiver completes another swap. No step that anyone takes drops a month from their own payments. Which of a receiver's swaps came next goes by when they were proposed, and that their handovers come in that order is only tested. So are the list's order, its sum, its CSV file and the current month in Berlin.
 
-The proofs allow these to be seen or worked out:
-- A member can tell whether their own flat suits another household, the most that a downsizer would pay, and the term of a contribution to them.
-- A downsizer can tell whether a household's budget and years are enough. So by changing their own saving or years, they can work out that budget, or the longest that it would pay.
-- A household can tell whether the other listing in a swap of its own has changed.
-- The office sees each listing's owner, flat number and current rent, and each agreed term. So it can work out a saving from a contribution. That includes someone in the office who has a listing of their own.
-- The office can tell whether a declined swap is still wanted, even after the 14 days. That's when both listings are on the board unchanged, and neither household has said no to the other since. It isn't told which of those fails, though the board shows it some changes.
+**The secrets.** It's proved that the server's answers about listings, swaps and payments depend only on what src/secrets.stet lets the caller know. So no answer or refusal gives another member your name or address before you've both agreed, or ever states your current rent, saving or budget. An open proposal is known only to its two households, and a swap's payments only to them and the office.
 
-Code can reach a saved address only through the six exports that src/main.stet lists, and the compiler refuses any other way. It doesn't stop new code from calling one of the six and passing the address on. Saving a listing stores its address and its flat just as they were sent, and leaves every name and the office's note alone, so the address isn't copied into those.
+Some things can still be worked out. By changing their own listing and watching their matches, a member can find the most that another household would pay, and for how long. The office sees current rents, so it can work out a saving from a contribution, and it can tell whether a declined swap is still wanted. These proofs are about one call at a time, and leave out accounts and the saving of a proposal. That nothing leaks over a series of calls, or by any other route, is only tested.
 
-### Where the proofs stop
-- They take the store and the sign-in library at their word, including who the caller is, whether they're in the office, and whether an account is disabled. They stop at what an export returns, so they don't cover the page, mail, logs, panics or timing.
-- The proofs of privacy cover the exports that they name, so a new export needs one of its own. They leave out accounts and the People screen. For proposing, the proof stops at the function that checks a proposal, just before it's saved.
-- They're about one call at a time. That no mutation copies a secret to where a later query may show it is only tested, apart from the rules above.
-- They treat an account's id as public, and it's sent with each of that member's flats.
-- A deleted address is gone from every screen at once, but can stay in the server's files for up to two days, and in backups.
-- Rows that an earlier release saved are tested at a start, for their contribution, its term, their flats, one agreed swap a flat, and an address for each listing.
+**The screens and the emails** are only tested. So are people acting at once, lost replies and restarts, and that the work of a member's call grows no faster than the data. The proofs take Stet's store and its sign-in library at their word, and don't cover logs, timing or what an earlier release saved.
 
-## What's only tested
-- That the screens and their bars show the right figures, and that the board gives the right reason or shortfall for a flat that isn't a match, and the right order.
-- The totals, the later rent and its warning, and what the form and the office are told would end or is still owed.
-- What a household is told that it would pay in all, and its warning. src/in_all_model.tests compares each screen with the office's list of payments, after drawn earlier swaps.
-- The list's order, flat numbers, last months and sum, that it begins at Berlin's current month, and its CSV file. src/payments_model.tests compares the lists with a plain model, as households swap again and again.
-- That a decline can be taken back whenever both listings are free and unchanged and nobody has said no, whatever the limits on proposals, that the page offers it for just the 14 days, and its line in the history. src/lifecycle.tests compares that first part with a plain model.
-- That the office can't name a month at or after the last one so far.
-- That no route at all gives away one of the secrets above, or lets a user at another's data. src/privacy.tests plays a scene in two worlds that differ only in a secret, and compares all that outsiders are sent as they try each read and write. It and src/access.tests find a new export by themselves.
-- That allowed steps succeed, such as deleting a disabled account's listing or approving a move that leaves one's own payments as they are, that an address does appear once both have agreed, that proposals lapse when they should and only then, that proposing is refused while a no stands, the moving day's rules, the daily limit on proposals, the day that a fourth proposal is told, and the emails.
-- That emails keep the order of events through outages and restarts, and that one full or hanging mailbox holds up no other. src/mail_order.tests draws the steps and the outages. The tests stop at the relay, which could still deliver them in another order.
-- That the work of a member's call grows no faster than the listings and swaps.
-- Screens that are out of date, people acting at once, lost replies and restarts.
+## Known limits
 
-That only the office can set someone else's name is checked on each change as it runs, and isn't proved.
+- If two people list the same flat, the listing that's left waiting can go on the board after the flat's handover. Only the office's register would show that it's out of date.
+- Nobody can correct the name or the email address of an account that's in use.
+- A handover that's recorded late can change the lists for past months, and nothing shows that a payer may have paid too much.
+- If a decline is taken back after the moving day, the swap can't get that day back, so its payments may begin a month later.
+- An admin can decide on their own swap by inviting a second address of theirs to the office.
+- A decline that's sent from an old screen can undo a taking back, with no warning. It can be taken back again.
+- If two households swap back, the payer's figures still count the contribution that this would end.
+- A deleted address leaves every screen at once, but can stay in the server's files for up to two days, and in backups.
 
 ## The code
-src/ is the server. Start at state.stet for the data, rules.stet for its rules, access.stet for who may see and do what, and secrets.stet for what each user may know. site/src/ is the page, which starts in app.stet, and share/ has what both use. The .tests files are the tests.
 
-The page uses Stet's look, data tables, dialogs, tabs, toasts and icons. Matches and listings to check are cards and not tables, since each has a drawing or a description to read. The cost bars are drawn by hand, since there's no part for charts.
+The server is in src/, the page is in site/src/, and share/ has what both use. AGENTS.md says where to start reading.
+
+The page uses Stet's look, data tables, dialogs, tabs, toasts and icons. Matches and listings to check are cards and not tables, since each has a drawing or a description to read. The cost bars are drawn by hand, since Stet has no part for charts.
 
 ## Putting it online
-Stet's pages are experimental, and `stet doc KNOWN.pages` lists their known bugs.
 
-For a hosting service, run `stet release --verify --target x86_64-linux-gnu` and then `stet deploy docker`, which adds a Dockerfile and out/backup. Ship everything in out/, and give it these settings. `stet doc DEPLOY BACKUPS` has the rest.
-- HOST=0.0.0.0 serves other machines, and PORT is 8080 by default. HOSTS lists the names that people call it by, separated by commas, such as notes.example.com or a router's nas.lan or nas.fritz.box. The server refuses any other, apart from an address or a local name such as localhost.
-- STET_BEHIND_PROXY=https says that a proxy in front of it handles TLS. With no proxy, as on a local network, set it to `none`. Passwords and cookies then travel unencrypted.
-- DATA is the folder that it saves in, which has to be on a disk that lasts. After the first start, set DATA_THERE=1, so that it won't start empty if that disk is missing. Back it up with `out/backup --from FOLDER --to NEW_FOLDER`, and never with cp.
-- ADMIN_EMAIL and ADMIN_PASSWORD add an admin. Use an address that's yours, since its mail can reset the password. If no admin can sign in, a new address adds another.
+Stet's pages are still experimental. For a hosting service, run `stet release --verify --target x86_64-linux-gnu` and then `stet deploy docker`, which adds a Dockerfile and out/backup. Ship everything in out/, and give it these settings.
+
+- HOST=0.0.0.0 serves other machines, and PORT is 8080 by default. HOSTS lists the names that people call it by, separated by commas. The server refuses any other, apart from an address or a local name such as localhost.
+- STET_BEHIND_PROXY=https says that a proxy in front of it handles TLS. With no proxy, set it to `none`, and passwords and cookies then travel unencrypted.
+- DATA is the folder that it saves in, on a disk that lasts. After the first start, set DATA_THERE=1, so that it won't start empty if that disk is missing. Back it up with `out/backup --from FOLDER --to NEW_FOLDER`, and never with cp.
+- ADMIN_EMAIL and ADMIN_PASSWORD add an admin. Use an address that's yours, since its mail can reset the password. If no admin can sign in, a new address adds another. On the People screen, an admin gives colleagues the office's role, and admins can demote or disable each other.
 - SMTP is the mail relay's HOST:PORT, and SMTP_LOGIN is user:password@HOST if it needs a login. MAIL_FROM is the sender's address, and SITE_URL is where a mail's links lead.
 
-Once anyone has chosen a number of years, or a contribution has ended early, a release from before there were terms may refuse to start on the data. So take a backup before you upgrade from one. A release from before a decline could be taken back can't read the email about that, so let any such email go out before you go back to one.
+Take a backup before you upgrade. A release from before contributions had terms may refuse to start on newer data. One from before a decline could be taken back can't read the email about that, so let those go out before you go back to it.
