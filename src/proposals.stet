@@ -52,6 +52,12 @@ pub fn meaning_of_yes(db: State, user: User, now: Moment, seen: Seen<Offer>) -> 
       and rules.recent_proposals(db, user.id, seen.value.id, now) < 3
   }
 
+  // And those of the other rules need these.
+  claim if succeeds and result is :proposal(terms) { rules.is_fair(terms) }
+  claim if succeeds and result is :agreement(id) {
+    db.swaps.row(id) is some(swap) and swap.stage is :proposed and swap.proposer_id != user.id
+  }
+
   other_id = seen.value.id
   theirs = access.home_on_board(db, user, other_id)
   mine = own_home_on_offer(db, user)

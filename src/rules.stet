@@ -271,7 +271,7 @@ pub fn contributions_are_fair(before: State, after: State) -> Bool {
 }
 
 // Any amount above zero has to give just the saving, or a cent less would do.
-fn is_fair(terms: Terms) -> Bool {
+pub fn is_fair(terms: Terms) -> Bool {
   (larger, smaller, amount) = (terms.downsizer.home, terms.grower.home, terms.contribution)
   :downsize(saving) = larger.wish.aim else return false
   :grow(budget) = smaller.wish.aim else return false
